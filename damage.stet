@@ -1,0 +1,70 @@
+// The steps of damage, and chains of them.
+
+import ./numbers
+
+// The kinds of damage that a caller can ask to have considered.
+pub type Kind = lost_zeros | truncation
+
+// How many characters a field has room for.
+pub type Width = Int where it >= 1
+
+pub type Step = lost_zeros | truncation(Width)
+
+Step is Shown {
+  fn text(self) -> Text {
+    match self {
+      :lost_zeros => "zeros lost"
+      :truncation(width) => "cut to {width.with_noun("character", "characters")}"
+    }
+  }
+}
+
+pub fn Step.kind(self) -> Kind {
+  match self {
+    :lost_zeros => :lost_zeros
+    :truncation(_) => :truncation
+  }
+}
+
+// Returns what this step turns the text into, or none if it leaves the text as it is.
+pub fn Step.change(self, text: Str) -> Text? {
+  damaged: Text = match self {
+    :lost_zeros => try numbers.lose_zeros(text)
+    :truncation(width) => text.first_chars(width)
+  }
+
+  if damaged == text { none } else { damaged }
+}
+
+// Steps that happen one after another. A chain with no steps does no damage.
+pub data Chain { steps: List<Step> = [] }
+
+Chain is Shown {
+  fn text(self) -> Text {
+    if @steps.is_empty() { "undamaged" } else { @steps.map(step => "{step}").join(", then ") }
+  }
+}
+
+// Returns what the chain makes of an identifier. As in a spreadsheet, a step passes over any text
+// that it doesn't apply to, so one chain can describe a whole column.
+pub fn Chain.apply(self, original: Str) -> Text {
+  var text: Text = original
+  for step in @steps {
+    if step.change(text) is some(damaged) { text = damaged }
+  }
+
+  text
+}
+
+// Returns the chain without the steps that pass over this identifier.
+pub fn Chain.trimmed_for(self, original: Str) -> Chain {
+  var text: Text = original, steps = List<Step>()
+  for step in @steps {
+    if step.change(text) is some(damaged) {
+      text = damaged
+      steps.push(step)
+    }
+  }
+
+  Chain { steps }
+}

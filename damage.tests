@@ -1,0 +1,26 @@
+test "truncation counts characters and not bytes" {
+  expect Step.truncation(3).change("ÅÄÖ-17") == "ÅÄÖ"
+}
+
+test "a step that changes nothing says so" {
+  expect Step.truncation(3).change(each("", "AB", "ÅÄÖ")) is none
+  expect Step.lost_zeros.change(each("123", "0A")) is none
+}
+
+test "a chain's steps happen in order" {
+  expect Chain { steps: [:lost_zeros, :truncation(3)] }.apply("0012345") == "123"
+  expect Chain { steps: [:truncation(3), :lost_zeros] }.apply("0012345") == "1"
+}
+
+test "a chain is trimmed to the steps that touch an identifier" {
+  chain = Chain { steps: [:lost_zeros, :truncation(4)] }
+  expect chain.trimmed_for("00123").steps == [:lost_zeros]
+  expect chain.trimmed_for("AB-123").steps == [:truncation(4)]
+  expect chain.trimmed_for("123") == Chain {}
+}
+
+test "a chain describes itself" {
+  expect "{Chain {}}" == "undamaged"
+  expect "{Chain { steps: [:lost_zeros, :truncation(4)] }}"
+    == "zeros lost, then cut to 4 characters"
+}
