@@ -1,27 +1,38 @@
 // The steps of damage, and chains of them.
 
-import ./numbers
+import ./numbers { Precision, Rounding }
 
 // The kinds of damage that a caller can ask to have considered.
-pub type Kind = lost_zeros | truncation
+pub type Kind = lost_zeros | rounding | truncation
 
 // How many characters a field has room for.
 pub type Width = Int where it >= 1
 
-pub type Step = lost_zeros | truncation(Width)
+pub type Step = lost_zeros | rounding(Rounding, Precision) | truncation(Width)
 
 Step is Shown {
   fn text(self) -> Text {
     match self {
       :lost_zeros => "zeros lost"
+      :rounding(rounding, precision) => {
+        "{rounding_verb(rounding)} {precision.with_noun("digit", "digits")}"
+      }
       :truncation(width) => "cut to {width.with_noun("character", "characters")}"
     }
   }
 }
 
+table rounding_verb(rounding: Rounding) -> Str {
+  :zeroed     => "zeroed after"
+  :nearest    => "rounded to"
+  :general    => "shown in General format with"
+  :scientific => "shown in scientific format with"
+}
+
 pub fn Step.kind(self) -> Kind {
   match self {
     :lost_zeros => :lost_zeros
+    :rounding(_, _) => :rounding
     :truncation(_) => :truncation
   }
 }
@@ -30,6 +41,7 @@ pub fn Step.kind(self) -> Kind {
 pub fn Step.change(self, text: Str) -> Text? {
   damaged: Text = match self {
     :lost_zeros => try numbers.lose_zeros(text)
+    :rounding(rounding, precision) => try numbers.round(text, rounding, precision)
     :truncation(width) => text.first_chars(width)
   }
 

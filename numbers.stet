@@ -29,3 +29,120 @@ pub fn lose_zeros(text: Str) -> Text? {
   sign = if number.sign == "-" { "-" } else { "" }
   Number { sign, whole: if whole.is_empty() { "0" } else { whole }, fraction }.spelled()
 }
+
+// How many significant digits are kept.
+pub type Precision = Int where it >= 1
+
+// What becomes of the digits that a number has no room for.
+pub type Rounding =
+  | zeroed      // They turn into zeros, as they do after the 15th in Excel.
+  | nearest     // The number is rounded, with a half going away from zero.
+  | general     // Excel's General format: a whole part of 12 digits or more is shown as 1.2E+11.
+  | scientific  // Every number is shown with an exponent and a fixed count of digits, as 1.20E+03.
+
+const general_switches_at_digits = 12
+
+// General shows an identifier such as 2310009E13 in the format 0.00E+00.
+const general_precision_with_exponent = 3
+
+// Excel keeps text such as 1E400 as it is, since the number would be out of its range.
+const max_exponent = 307
+
+// Returns the text with only so many significant digits, or none if this rounding doesn't apply.
+pub fn round(text: Str, rounding: Rounding, precision: Precision) -> Text? {
+  match rounding {
+    :zeroed => round_in_place(try read_number(text), precision, may_round_up: false)
+    :nearest => round_in_place(try read_number(text), precision, may_round_up: true)
+    :general => in_general_format(text, precision)
+    :scientific => in_scientific_format(text, precision)
+  }
+}
+
+// Adds one to a run of digits, which only gets longer if they're all nines.
+fn incremented(digits: Str) -> Text {
+  front = digits.trim_end_chars("9")
+  zeros = "0".repeat(digits.size - front.size)
+  last = front.bytes.last() else return "1{zeros}"
+  "{front[..front.size - 1]}{Char(last + 1)}{zeros}"
+}
+
+// Leading zeros stay, since losing them is another kind of damage.
+fn round_in_place(number: Number, precision: Precision, may_round_up: Bool) -> Text? {
+  digits = number.whole + number.fraction
+  significant = digits.trim_start_chars("0").size
+  if significant <= precision { return none }
+
+  dropped = significant - precision
+  kept = digits[..digits.size - dropped]
+  goes_up = may_round_up and digits[kept.size] >= '5'
+  var rounded: Text = if goes_up { incremented(kept) } else { kept }
+  rounded.add("0".repeat(max(dropped - number.fraction.size, 0)))
+
+  point = rounded.size - max(number.fraction.size - dropped, 0)
+  Number { sign: number.sign, whole: rounded[..point], fraction: rounded[point..] }.spelled()
+}
+
+// A number's exact value: 0.0120 has the digits "12" and the exponent -2. Zero has the digits "0".
+type Value { is_negative: Bool, digits: Text, exponent: Int }
+
+fn Number.value(self) -> Value {
+  written = @whole + @fraction
+  significant = written.trim_start_chars("0")
+  if significant.is_empty() {
+    return Value { is_negative: false, digits: "0", exponent: 0 }
+  }
+
+  Value {
+    is_negative: @sign == "-",
+    digits: significant.trim_end_chars("0"),
+    exponent: significant.size - @fraction.size - 1,
+  }
+}
+
+const exponent_marks = ascii_set("Ee")
+
+// Reads a number that may have an exponent, such as 123 or 2310009E13.
+fn read_value(text: Str) -> Value? {
+  (mantissa, suffix) = text.cut_in(exponent_marks)
+  value = (try read_number(mantissa)).value()
+  shift = try (suffix else return value).to_int()
+  exponent = try value.exponent.checked_add(shift)
+  if not (-max_exponent <= exponent <= max_exponent) { return none }
+  if value.digits == "0" { value } else { Value { ..value, exponent } }
+}
+
+fn Value.rounded(self, precision: Precision) -> Value {
+  if @digits.size <= precision { return self }
+  kept = @digits[..precision]
+  digits: Text = if @digits[precision] >= '5' { incremented(kept) } else { kept }
+  Value {
+    ..self,
+    digits: digits.trim_end_chars("0"),
+    exponent: @exponent + digits.size - precision,
+  }
+}
+
+// Writes the value as 1.20E+03, padded with zeros to at least so many digits.
+fn Value.with_exponent(self, min_digits: Precision) -> Text {
+  digits = @digits.pad_end(min_digits, '0')
+  mantissa = Number {
+    sign: if @is_negative { "-" } else { "" },
+    whole: digits[..1],
+    fraction: digits[1..],
+  }
+
+  "{mantissa.spelled()}E{if @exponent < 0 { "-" } else { "+" }}{@exponent.abs().zero_pad(2)}"
+}
+
+fn in_scientific_format(text: Str, precision: Precision) -> Text? {
+  (try read_value(text)).rounded(precision).with_exponent(precision)
+}
+
+fn in_general_format(text: Str, precision: Precision) -> Text? {
+  if read_number(text) is some(number) {
+    if number.whole.trim_start_chars("0").size < general_switches_at_digits { return none }
+    return number.value().rounded(precision).with_exponent(1)
+  }
+
+  in_scientific_format(text, general_precision_with_exponent)
+}

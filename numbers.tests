@@ -21,3 +21,63 @@ test "text that isn't a number keeps its zeros" {
 test "losing zeros undoes padding" (value: u64, padding: u8) {
   expect lose_zeros("0".repeat(padding) + "{value}") == "{value}"
 }
+
+test "digits past the precision turn into zeros" {
+  expect round("4111111111111119", :zeroed, 15) == "4111111111111110"
+  expect round("89014103211118510720", :zeroed, 15) == "89014103211118500000"
+  expect round("001239", :zeroed, 3) == "001230"
+  expect round("12.3456", :zeroed, 4) == "12.34"
+  expect round("123.45", :zeroed, 2) == "120"
+  expect round(each("000123", "12", "0", "12A45"), :zeroed, 3) is none
+}
+
+test "a half is rounded away from zero, and carries" {
+  expect round("12449", :nearest, 3) == "12400"
+  expect round("12450", :nearest, 3) == "12500"
+  expect round("-12450", :nearest, 3) == "-12500"
+  expect round("12995", :nearest, 4) == "13000"
+  expect round("9995", :nearest, 3) == "10000"
+  expect round("09995", :nearest, 3) == "10000"
+  expect round("9.995", :nearest, 3) == "10.00"
+  expect round("0.001255", :nearest, 3) == "0.00126"
+}
+
+test "numbers far beyond 64 bits keep their exact digits" {
+  nines = "9".repeat(400)
+  expect round("1{nines}5", :nearest, 401) == "2" + "0".repeat(401)
+  expect round("1{nines}5", :zeroed, 401) == "1{nines}0"
+  expect round("1{nines}5", :scientific, 2) == "2.0E+401"
+}
+
+test "the General format only gives long numbers an exponent" {
+  expect round("123456789012", :general, 6) == "1.23457E+11"
+  expect round("120000049999", :general, 6) == "1.2E+11"
+  expect round("999999999999", :general, 6) == "1E+12"
+  expect round(each("12345678901", "0012345678901"), :general, 6) is none
+}
+
+test "the scientific format has a fixed count of digits" {
+  expect round("1200", :scientific, 3) == "1.20E+03"
+  expect round("-0.01255", :scientific, 3) == "-1.26E-02"
+  expect round(each("000", "0E5"), :scientific, 3) == "0.00E+00"
+  expect round("95", :scientific, 1) == "1E+02"
+}
+
+test "an identifier with an E in it is taken for a number" {
+  expect round("2310009E13", :general, 6) == "2.31E+19"
+  expect round("12e-3", :scientific, 2) == "1.2E-02"
+  out_of_range = ["1E308", "12E9223372036854775807", "1E-9223372036854775808"]
+  expect round(each(out_of_range), :general, 6) is none
+  expect round(each("E5", "5E", "1E2E3", "1E2.5"), :general, 6) is none
+}
+
+type FewDigits = Int where 1 <= it <= 10
+
+test "rounding the text agrees with arithmetic" (small: u32, precision: FewDigits) {
+  value = Int(small)
+  unit = 10.pow(max("{value}".size - precision, 0))
+  nearest = (value + unit / 2) / unit * unit
+  expect (round("{value}", :zeroed, precision) else "{value}") == "{value / unit * unit}"
+  expect (round("{value}", :nearest, precision) else "{value}") == "{nearest}"
+  expect round("{value}", :scientific, precision)?.to_float() == F64(nearest)
+}

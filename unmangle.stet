@@ -3,6 +3,11 @@
 pub module
 
 import ./damage
+import ./numbers
+
+pub type Precision = numbers.Precision
+
+pub type Rounding = numbers.Rounding
 
 pub type Width = damage.Width
 
