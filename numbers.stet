@@ -30,8 +30,11 @@ pub fn lose_zeros(text: Str) -> Text? {
   Number { sign, whole: if whole.is_empty() { "0" } else { whole }, fraction }.spelled()
 }
 
+// A spreadsheet's number is a 64-bit float, which never has more significant digits than this.
+pub const max_precision = 17
+
 // How many significant digits are kept.
-pub type Precision = Int where it >= 1
+pub type Precision = Int where 1 <= it <= max_precision
 
 // What becomes of the digits that a number has no room for.
 pub type Rounding =
