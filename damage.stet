@@ -1,14 +1,19 @@
 // The steps of damage, and chains of them.
 
+import ./dates { DateConversion }
 import ./numbers { Precision, Rounding }
 
 // The kinds of damage that a caller can ask to have considered.
-pub type Kind = lost_zeros | rounding | truncation
+pub type Kind = lost_zeros | rounding | truncation | date_conversion
 
 // How many characters a field has room for.
 pub type Width = Int where it >= 1
 
-pub type Step = lost_zeros | rounding(Rounding, Precision) | truncation(Width)
+pub type Step =
+  | lost_zeros
+  | rounding(Rounding, Precision)
+  | truncation(Width)
+  | date_conversion(DateConversion)
 
 Step is Shown {
   fn text(self) -> Text {
@@ -18,6 +23,7 @@ Step is Shown {
         "{rounding_verb(rounding)} {precision.with_noun("digit", "digits")}"
       }
       :truncation(width) => "cut to {width.with_noun("character", "characters")}"
+      :date_conversion(conversion) => "{conversion}"
     }
   }
 }
@@ -34,6 +40,7 @@ pub fn Step.kind(self) -> Kind {
     :lost_zeros => :lost_zeros
     :rounding(_, _) => :rounding
     :truncation(_) => :truncation
+    :date_conversion(_) => :date_conversion
   }
 }
 
@@ -43,6 +50,7 @@ pub fn Step.change(self, text: Str) -> Text? {
     :lost_zeros => try numbers.lose_zeros(text)
     :rounding(rounding, precision) => try numbers.round(text, rounding, precision)
     :truncation(width) => text.first_chars(width)
+    :date_conversion(conversion) => try conversion.convert(text)
   }
 
   if damaged == text { none } else { damaged }

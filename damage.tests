@@ -24,3 +24,8 @@ test "a chain describes itself" {
   expect "{Chain { steps: [:lost_zeros, :truncation(4)] }}"
     == "zeros lost, then cut to 4 characters"
 }
+
+test "trimming a chain doesn't change what it does" (steps: List<Step>, text: Text) {
+  chain = Chain { steps }
+  expect chain.trimmed_for(text).apply(text) == chain.apply(text)
+}

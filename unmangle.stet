@@ -3,14 +3,15 @@
 pub module
 
 import ./damage
+import ./dates
 import ./numbers
 
-pub type Precision = numbers.Precision
-
-pub type Rounding = numbers.Rounding
-
-pub type Width = damage.Width
-
 pub type Kind = damage.Kind
-pub type Step = damage.Step
 pub type Chain = damage.Chain
+pub type Step = damage.Step
+pub type Width = damage.Width
+pub type Rounding = numbers.Rounding
+pub type Precision = numbers.Precision
+pub type DateConversion = dates.DateConversion
+pub type DateOrder = dates.DateOrder
+pub type DateStyle = dates.DateStyle
