@@ -151,3 +151,35 @@ pub fn DateConversion.convert(self, text: Str) -> Text? {
     :month_of_year(date) | :full(date) => @write(date)
   }
 }
+
+// Returns whether any conversion might change the text.
+pub fn looks_like_date(text: Str) -> Bool { read_parts(text) is some(parts) and parts.size >= 2 }
+
+// Returns the year of a record that's a full date, or a serial number from 1927 to 2173.
+fn year_shown(record: Str) -> Year? {
+  if record.parse_digits(10) is some(serial) and 10_000 <= serial <= 99_999 {
+    return Date.from_day_number(Int(serial) - serial_of_day_zero).year
+  }
+
+  DateOrder.all
+    .filter_map(order => {
+      if read_date(record, order) is some(:full(date)) { date.year } else { none }
+    })
+    .first()
+}
+
+// Returns the conversions that could have written these records. A year that was filled in has to
+// show in one of them.
+pub fn conversions_to_try(records: [Text]) -> List<DateConversion> {
+  years = Set.of(records.filter_map(record => year_shown(record))).keys().sorted()
+  var conversions = List<DateConversion>()
+  for style in DateStyle.all {
+    for order in DateOrder.all {
+      conversions.push(DateConversion { order, style })
+      if not style.shows_year { continue }
+      for year in years { conversions.push(DateConversion { order, style, year }) }
+    }
+  }
+
+  conversions
+}

@@ -62,3 +62,8 @@ test "a conversion describes itself" {
   expect "{DateConversion { ..serial, year: 2021 }}"
     == "read as a date (month first, serial, in 2021)"
 }
+
+test "the years to try are those that the records show" {
+  conversions = conversions_to_try(["44441", "2019-09-02", "31/12/2023", "123", "2-Sep"])
+  expect Set.of(conversions.filter_map(conversion => conversion.year)) == Set.of([2019, 2021, 2023])
+}

@@ -1,0 +1,29 @@
+test "each distinct text lists the identifiers that could be behind it" {
+  findings =
+    search(["00123", "12399", "123", "777"], ["123", "8", "123"], [:lost_zeros, :truncation])
+  expect findings.clues == [Clue { text: "123", suspects: [0, 1, 2] }, Clue { text: "8" }]
+}
+
+test "only the kinds that were asked for are tried" {
+  expect search(["00123", "12399"], ["123"], [:truncation]).clues[0].suspects == [1]
+  expect search(["00123", "12399"], ["123"], [:lost_zeros]).clues[0].suspects == [0]
+  expect search(["00123", "12399"], ["123"], []).chains == [Chain {}]
+}
+
+test "chains are made of the steps that led to a record, shortest first" {
+  expect search(["0012345"], ["12"], [:lost_zeros, :truncation]).chains.map(chain => "{chain}") == [
+    "undamaged",
+    "zeros lost",
+    "cut to 2 characters",
+    "cut to 4 characters",
+    "zeros lost, then cut to 2 characters",
+    "cut to 2 characters, then zeros lost",
+    "zeros lost, then cut to 4 characters",
+    "cut to 4 characters, then zeros lost",
+  ]
+}
+
+test "an identifier can be cut into a date" {
+  findings = search(["SEPT2-AS1"], ["2-Sep"], Kind.all)
+  expect findings.clues[0].suspects == [0]
+}
