@@ -4,7 +4,10 @@ pub module
 
 import ./damage
 import ./dates
+import ./evidence
+import ./matching
 import ./numbers
+import ./search
 
 pub type Kind = damage.Kind
 pub type Chain = damage.Chain
@@ -15,3 +18,20 @@ pub type Precision = numbers.Precision
 pub type DateConversion = dates.DateConversion
 pub type DateOrder = dates.DateOrder
 pub type DateStyle = dates.DateStyle
+pub type Candidate = matching.Candidate
+pub type Outcome = matching.Outcome
+
+pub data Report {
+  // One for each record, in order.
+  outcomes: List<Outcome>,
+  // The chains that best explain the column. The first is the one that does no damage.
+  accepted: List<Chain>,
+}
+
+// Works out which chains of these kinds of damage best explain the records, and which of the known
+// identifiers each record could be under them. Pass the whole column at once, since its records
+// are the evidence for each other.
+pub fn recover(known: [Text], records: [Text], kinds: [Kind]) -> Report {
+  accepted = evidence.accept_chains(known, search.search(known, records, kinds))
+  Report { outcomes: matching.match_records(known, records, accepted), accepted }
+}

@@ -1,0 +1,95 @@
+import ./helpers { summary }
+
+fn recovered(known: [Text], records: [Text]) -> List<Text> {
+  summary(recover(known, records, Kind.all).outcomes)
+}
+
+fn damage_found(known: [Text], records: [Text]) -> List<Text> {
+  recover(known, records, Kind.all).accepted[1..].map(chain => "{chain}")
+}
+
+test "00123 is recovered from 123, with its chain" {
+  report = recover(["00123", "00456"], ["123"], [:lost_zeros])
+  chain = Chain { steps: [:lost_zeros] }
+  expect report.outcomes == [:recovered(Candidate { original: "00123", chain })]
+  expect report.accepted == [Chain {}, chain]
+}
+
+test "the rest of the column decides what a record is" {
+  known: List<Text> = ["00123", "12399", "00456", "78900"]
+  expect recovered(known, ["123", "456"]) == ["00123|12399", "00456"]
+  expect recovered(known, ["123", "456", "78900"]) == ["00123", "00456", "78900"]
+  expect recovered(known, ["123", "004", "789"]) == ["12399", "00456", "78900"]
+  expect recovered(known, ["123"]) == ["00123|12399"]
+}
+
+test "a record that looks undamaged is in doubt until the column rules the damage out" {
+  known: List<Text> = ["123", "00123", "00456"]
+  expect recovered(known, ["123"]) == ["123|00123"]
+  expect recovered(known, ["123", "456"]) == ["123|00123", "00456"]
+  expect recovered(known, ["123", "00456"]) == ["123", "00456"]
+}
+
+test "truncation is noticed even if every record is a known identifier" {
+  known = List.filled_by(100, at => "A{at}")
+  expect recovered(known, ["A1", "A2"])[0] == "A1|A10|A11|A12|A13|A14|A15|A16|A17|A18|A19"
+  expect recovered(known, ["A1", "A2", "A30"]) == ["A1", "A2", "A30"]
+}
+
+test "long numbers that lost their last digits" {
+  known: List<Text> = ["4111111111111119", "4222222222222226", "4222222222222227"]
+  records: List<Text> = ["4111111111111110", "4222222222222220"]
+  expect recovered(known, records) == ["4111111111111119", "4222222222222226|4222222222222227"]
+  expect damage_found(known, records) == ["zeroed after 15 digits"]
+}
+
+test "numbers that a float couldn't tell apart are kept apart" {
+  known: List<Text> = ["09007199254740992", "09007199254740993"]
+  expect recovered(known, ["9007199254740993"]) == ["09007199254740993"]
+}
+
+test "one trip can damage each identifier in its own way" {
+  known: List<Text> = ["00123", "0123456789012", "SEPT2", "2310009E13", "TP53"]
+  records: List<Text> = ["123", "1.23457E+11", "2-Sep", "2.31E+19", "TP53"]
+  expect recovered(known, records) == known
+  expect damage_found(known, records) == [
+    "shown in General format with 6 digits, then zeros lost, then read as a date (month first, day month)",
+  ]
+}
+
+test "the year of a date is worked out from the column" {
+  known: List<Text> = ["SEPT2", "MARCH1", "MARC1", "TP53"]
+  records: List<Text> = ["44441", "44256", "TP53"]
+  expect recovered(known, records) == ["SEPT2", "MARCH1|MARC1", "TP53"]
+  expect damage_found(known, records) == ["read as a date (month first, serial, in 2021)"]
+}
+
+test "the order of day and month is worked out from the column" {
+  known: List<Text> = ["3-4", "4-3", "5-6"]
+  expect recovered(known, ["4-Mar"]) == ["3-4|4-3"]
+  expect recovered(known, ["4-Mar", "6-May"]) == ["3-4", "5-6"]
+  expect recovered(known, ["4-Mar", "5-Jun"]) == ["4-3", "5-6"]
+}
+
+test "truncation can come before or after the spreadsheet" {
+  known: List<Text> = ["0012345", "0098765", "5550000"]
+  expect damage_found(known, ["1234", "9876", "555000"]) == ["cut to 6 characters, then zeros lost"]
+  expect damage_found(known, ["1234", "9876", "5550"]) == ["zeros lost, then cut to 4 characters"]
+}
+
+test "a stray record isn't explained by damage that the others didn't suffer" {
+  known: List<Text> = ["AB-100", "AB-200", "XY-300"]
+  records: List<Text> = ["AB-100", "AB-200", "XY", "XY", "XY", ""]
+  expect recovered(known, records) == ["AB-100", "AB-200", "?", "?", "?", "?"]
+}
+
+test "only the kinds that were asked for are used" {
+  expect summary(recover(["00123", "7"], ["123", "7"], [:rounding]).outcomes) == ["?", "7"]
+  expect summary(recover(["00123", "7"], ["123", "7"], []).outcomes) == ["?", "7"]
+}
+
+test "either list may be empty" {
+  expect recovered([], ["123"]) == ["?"]
+  expect recovered(["00123"], []).is_empty()
+  expect recovered([""], [""]) == [""]
+}
