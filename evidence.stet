@@ -7,12 +7,34 @@
 import ./damage { Chain }
 import ./search { Clue, Findings }
 
+pub type TextCount = Int where it >= 1
+pub type Percent = Int where 0 <= it <= 100
+
+// What a further chain has to explain of the distinct texts that the chains so far have left over.
+// Without the percentage, a few of any large set of stray records would fit some chain by chance.
+pub data Support { min_texts: TextCount = 2, min_percent: Percent = 33 }
+
+fn Support.min_score(self, texts_left: Size) -> Int {
+  max(@min_texts, (texts_left * @min_percent).ceil_div(100))
+}
+
 // Returns the chains to accept. The first is always the one with no steps, so that a record that
 // is a known identifier can't be taken for a different one.
-pub fn accept_chains(known: [Text], findings: Findings) -> List<Chain> {
-  open = findings.clues.filter(clue => not clue.suspects.is_empty())
-  best = best_chains(known, open, findings.chains, min_score: 1)
-  [Chain {}] + without_redundant(known, findings.clues, best)
+pub fn accept_chains(known: [Text], findings: Findings, support: Support) -> List<Chain> {
+  var accepted: List<Chain> = [Chain {}], left = copy findings.clues, min_score = 1
+
+  // Parts of a merged column may have made different trips, so what's left gets another round.
+  loop {
+    hopeful = left.filter(clue => not clue.suspects.is_empty())
+    best = best_chains(known, hopeful, findings.chains, min_score)
+    if best.is_empty() { break }
+
+    accepted += best
+    left.retain(clue => not accepted.any(chain => explains(chain, known, clue)))
+    min_score = support.min_score(left.size)
+  }
+
+  [Chain {}] + without_redundant(known, findings.clues, accepted)
 }
 
 fn explains(chain: Chain, known: [Text], clue: Clue) -> Bool {

@@ -18,6 +18,9 @@ pub type Precision = numbers.Precision
 pub type DateConversion = dates.DateConversion
 pub type DateOrder = dates.DateOrder
 pub type DateStyle = dates.DateStyle
+pub type Support = evidence.Support
+pub type TextCount = evidence.TextCount
+pub type Percent = evidence.Percent
 pub type Candidate = matching.Candidate
 pub type Outcome = matching.Outcome
 
@@ -31,7 +34,12 @@ pub data Report {
 // Works out which chains of these kinds of damage best explain the records, and which of the known
 // identifiers each record could be under them. Pass the whole column at once, since its records
 // are the evidence for each other.
-pub fn recover(known: [Text], records: [Text], kinds: [Kind]) -> Report {
-  accepted = evidence.accept_chains(known, search.search(known, records, kinds))
+pub fn recover(
+  known: [Text],
+  records: [Text],
+  kinds: [Kind],
+  support: Support = Support {},
+) -> Report {
+  accepted = evidence.accept_chains(known, search.search(known, records, kinds), support)
   Report { outcomes: matching.match_records(known, records, accepted), accepted }
 }

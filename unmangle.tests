@@ -93,3 +93,33 @@ test "either list may be empty" {
   expect recovered(["00123"], []).is_empty()
   expect recovered([""], [""]) == [""]
 }
+
+const merged_known: List<Text> = [
+  "00123", "00456", "00789", "AB-1000", "CD-2000", "EF-3000", "GH-4000", "IJ-5000",
+]
+
+test "parts of a merged column can have different damage" {
+  records: List<Text> = ["123", "456", "EF-3000", "GH-4000", "AB-1", "CD-2", "00789"]
+  expect recovered(merged_known, records)
+    == ["00123", "00456", "EF-3000", "GH-4000", "AB-1000", "CD-2000", "00789"]
+}
+
+test "damage that only one record shows is accepted on request" {
+  records: List<Text> = ["00123", "00456", "789"]
+  expect recovered(merged_known, records) == ["00123", "00456", "?"]
+  expect summary(recover(merged_known, records, Kind.all, Support { min_texts: 1 }).outcomes)
+    == ["00123", "00456", "00789"]
+}
+
+test "a further chain has to explain a fair share of what's left" {
+  records = ["EF-3000", "GH-4000", "IJ-5000", "AB", "CD"] + List.filled_by(5, at => "stray {at}")
+  expect recovered(merged_known, records)[3..5] == ["?", "?"]
+  expect recovered(merged_known, records[..9])[3..5] == ["AB-1000", "CD-2000"]
+}
+
+test "a further chain puts earlier recoveries in doubt" {
+  known: List<Text> = ["00123", "00456", "78900", "99999", "12399", "AAA-1", "BBB-1"]
+  records: List<Text> = ["123", "456", "78900", "99999", "AAA", "BBB"]
+  expect recovered(known, records[..4])[0] == "00123"
+  expect recovered(known, records)[0] == "00123|12399"
+}
