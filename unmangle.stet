@@ -8,6 +8,7 @@ import ./evidence
 import ./matching
 import ./numbers
 import ./search
+import ./warning
 
 pub type Kind = damage.Kind
 pub type Chain = damage.Chain
@@ -23,12 +24,15 @@ pub type TextCount = evidence.TextCount
 pub type Percent = evidence.Percent
 pub type Candidate = matching.Candidate
 pub type Outcome = matching.Outcome
+pub type Hazard = warning.Hazard
 
 pub data Report {
   // One for each record, in order.
   outcomes: List<Outcome>,
   // The chains that best explain the column. The first is the one that does no damage.
   accepted: List<Chain>,
+  // The identifiers that the accepted chains, or a spreadsheet's defaults, would change.
+  vulnerable: List<Hazard>,
 }
 
 // Works out which chains of these kinds of damage best explain the records, and which of the known
@@ -41,5 +45,15 @@ pub fn recover(
   support: Support = Support {},
 ) -> Report {
   accepted = evidence.accept_chains(known, search.search(known, records, kinds), support)
-  Report { outcomes: matching.match_records(known, records, accepted), accepted }
+  Report {
+    outcomes: matching.match_records(known, records, accepted),
+    vulnerable: warning.hazards(known, accepted + warning.usual_chains(kinds)),
+    accepted,
+  }
+}
+
+// Returns the identifiers that a spreadsheet's defaults would change. It needs no records, so it
+// can be called before a list is sent out.
+pub fn find_vulnerable(known: [Text], kinds: [Kind]) -> List<Hazard> {
+  warning.hazards(known, warning.usual_chains(kinds))
 }

@@ -123,3 +123,32 @@ test "a further chain puts earlier recoveries in doubt" {
   expect recovered(known, records[..4])[0] == "00123"
   expect recovered(known, records)[0] == "00123|12399"
 }
+
+fn listed(hazards: [Hazard]) -> List<Text> {
+  hazards.map(hazard => "{hazard.candidates.map(each => each.original).join("|")} > {hazard.text}")
+}
+
+test "vulnerable identifiers are found before any damage is done" {
+  known: List<Text> = ["TP53", "00123", "SEPT2", "4111111111111119", "456", "12E3"]
+  expect listed(find_vulnerable(known, Kind.all)) == [
+    "00123 > 123",
+    "SEPT2 > 2-Sep",
+    "SEPT2 > 02-Sep",
+    "4111111111111119 > 4111111111111110",
+    "4111111111111119 > 4.11111E+15",
+    "12E3 > 1.20E+04",
+  ]
+
+  expect listed(find_vulnerable(known, [:lost_zeros, :truncation])) == ["00123 > 123"]
+}
+
+test "a warning says whether the damage could be undone" {
+  hazards = find_vulnerable(["00123", "123", "0456"], [:lost_zeros])
+  expect listed(hazards) == ["00123|123 > 123", "0456 > 456"]
+  expect hazards.map(hazard => hazard.is_collision()) == [true, false]
+}
+
+test "a report warns of the damage that it saw, even for identifiers that aren't in the column" {
+  report = recover(["AB-100", "CD-100", "CD-101", "X", "007"], ["AB-1"], Kind.all)
+  expect listed(report.vulnerable) == ["AB-100 > AB-1", "CD-100|CD-101 > CD-1", "007 > 7"]
+}
