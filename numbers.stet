@@ -4,7 +4,7 @@
 // A number as it was written, such as -007.50. The fraction is empty if there's no point.
 type Number { sign: Str, whole: Str, fraction: Str }
 
-pub fn is_digits(text: Str) -> Bool { not text.is_empty() and text.bytes.all(b => b.is_digit()) }
+fn is_digits(text: Str) -> Bool { not text.is_empty() and text.bytes.all(b => b.is_digit()) }
 
 fn read_number(text: Str) -> Number? {
   sign = if text.starts_with("-") { "-" } else if text.starts_with("+") { "+" } else { "" }
@@ -148,4 +148,14 @@ fn in_general_format(text: Str, precision: Precision) -> Text? {
   }
 
   in_scientific_format(text, general_precision_with_exponent)
+}
+
+// Returns the roundings that could have written these records. The formats with an exponent have
+// to show in one of them, or any one-digit record would pass for the start of 1.2E+11.
+pub fn roundings_to_try(records: [Text]) -> List<Rounding> {
+  if records.any(record => record.has('E') and read_value(record) is not none) {
+    [:zeroed, :nearest, :general, :scientific]
+  } else {
+    [:zeroed, :nearest]
+  }
 }

@@ -3,7 +3,7 @@
 // A chain has at most one step of each kind. A spreadsheet's own steps come in a fixed order, and
 // the identifier may be truncated either before them or after them.
 
-import ./damage { Chain, Kind, Step }
+import ./damage { Chain, Kind, Step, Width }
 import ./dates
 import ./numbers { Rounding }
 
@@ -21,85 +21,98 @@ pub data Findings { clues: List<Clue>, chains: List<Chain> }
 // The steps to try for one kind of damage.
 type Stage { kind: Kind, steps: List<Step> }
 
-// What the search has found so far.
-type Trail { clues: List<Clue>, clue_at: Map<Text, Size>, useful_steps: Set<Step> = Set() }
+// The position of each distinct text among the clues, and the steps that have led to one so far.
+type Tracker { clue_at: Map<Text, Size>, useful_steps: Set<Step> = Set() }
 
 pub fn search(known: [Text], records: [Text], kinds: [Kind]) -> Findings {
   texts = Set.of(records).keys()
-  var trail = Trail { clues: texts.map(text => Clue { text }), clue_at: Map() }
-  for at, text in texts { trail.clue_at[text] = at }
+  var clues = texts.map(text => Clue { text }), tracker = Tracker { clue_at: Map() }
+  for at, text in texts { tracker.clue_at[text] = at }
 
   may_truncate = kinds.has(:truncation)
   stages = spreadsheet_order.filter(kind => kinds.has(kind)).map(kind => stage_for(kind, texts))
   var cut_last = copy stages
   if may_truncate { cut_last.push(stage_for(:truncation, texts)) }
 
-  for suspect, original in known {
-    _ = trail.follow(suspect, original, cut_last)
-    if not may_truncate { continue }
-    for width in 1..original.char_count() {
-      if trail.follow(suspect, original.first_chars(width), stages) {
-        trail.useful_steps.add(:truncation(width))
+  // Sorted identifiers share their first characters with their neighbors, and so they share what
+  // comes of cutting them first. These are the clues that each width leads to, from a width of 1.
+  var reached_by_cut = List<List<Size>>(), previous: Str = ""
+  for suspect in List.filled_by(known.size, at => at).sorted_by(at => known[at][..]) {
+    original = known[suspect]
+    if may_truncate {
+      reached_by_cut.truncate(original.common_prefix(previous).char_count())
+      for width in reached_by_cut.size + 1..original.char_count() {
+        reached_by_cut.push(tracker.follow_cut(original, width, stages))
       }
+
+      previous = original
+    }
+
+    var reached = reached_by_cut.flat_map(each => each)
+    tracker.follow(original, cut_last, edit reached)
+    for at in reached {
+      if clues[at].suspects.last() != suspect { clues[at].suspects.push(suspect) }
     }
   }
 
-  Findings { chains: chains_of(trail.useful_steps.keys()), clues: take trail.clues }
+  // The steps are put in a fixed order, so that the chains don't depend on the order of the rows.
+  useful = tracker.useful_steps
+  cuts = useful.filter_map(step => if step is :truncation(width) { width } else { none }).sorted()
+  choices = stages.map(stage => stage.steps.filter(step => useful.has(step)))
+  Findings { clues, chains: chains_of(choices, cuts) }
 }
 
 fn stage_for(kind: Kind, texts: [Text]) -> Stage {
   steps: List<Step> = match kind {
     :lost_zeros => [:lost_zeros]
-    :rounding => Rounding.all.flat_map(rounding => roundings(rounding))
+    :rounding => numbers.roundings_to_try(texts).flat_map(rounding => at_each_precision(rounding))
     :date_conversion => dates.conversions_to_try(texts).map(each => Step.date_conversion(each))
     // As the last step, a truncation leaves text of exactly its width.
-    :truncation => Set.of(texts.map(text => text.char_count()))
-      .keys()
-      .sorted()
-      .filter(width => width >= 1)
+    :truncation => Set.of(texts.filter_map(text => Width.of(text.char_count())))
       .map(width => Step.truncation(width))
   }
 
   Stage { kind, steps }
 }
 
-fn roundings(rounding: Rounding) -> List<Step> {
-  List.filled_by(numbers.max_precision, at => Step.rounding(rounding, at + 1))
+// The mildest comes first, so that it's the one that's named when several fit.
+fn at_each_precision(rounding: Rounding) -> List<Step> {
+  List.filled_by(numbers.max_precision, at => Step.rounding(rounding, numbers.max_precision - at))
 }
 
-// Notes the suspect against every record that the stages can make of the text, and returns whether
-// there was one.
-fn Trail.follow(edit self, suspect: Size, text: Str, stages: [Stage]) -> Bool {
-  var is_found = false
-  if @clue_at.get(text) is some(at) {
-    is_found = true
-    if @clues[at].suspects.last() != suspect { @clues[at].suspects.push(suspect) }
-  }
+// Adds the position of every clue that the stages can make of the text.
+fn Tracker.follow(edit self, text: Str, stages: [Stage], edit reached: List<Size>) {
+  decreases stages.size
 
+  if @clue_at.get(text) is some(at) { reached.push(at) }
   for at, stage in stages {
     if stage.kind == :date_conversion and not dates.looks_like_date(text) { continue }
     for step in stage.steps {
       damaged = step.change(text) else continue
-      if @follow(suspect, damaged, stages[at + 1..]) {
-        is_found = true
-        @useful_steps.add(step)
-      }
+      before = reached.size
+      @follow(damaged, stages[at + 1..], edit reached)
+      if reached.size > before { @useful_steps.add(step) }
     }
   }
-
-  is_found
 }
 
-// Returns every chain that can be made of these steps, shortest first.
-fn chains_of(steps: [Step]) -> List<Chain> {
+fn Tracker.follow_cut(edit self, original: Str, width: Width, stages: [Stage]) -> List<Size> {
+  var reached = List<Size>()
+  @follow(original.first_chars(width), stages, edit reached)
+  if not reached.is_empty() { @useful_steps.add(:truncation(width)) }
+  reached
+}
+
+// Returns every chain with at most one of each stage's choices and one cut, shortest first.
+fn chains_of(stages: [List<Step>], cuts: [Width]) -> List<Chain> {
   var uncut: List<List<Step>> = [[]]
-  for kind in spreadsheet_order {
-    choices = steps.filter(step => step.kind() == kind)
+  for choices in stages {
     uncut += uncut.flat_map(before => choices.map(step => before + [step]))
   }
 
-  var chains = uncut.map(each => Chain { steps: each })
-  for cut in steps.filter(step => step.kind() == :truncation) {
+  var chains = uncut.map(steps => Chain { steps })
+  for width in cuts {
+    cut = Step.truncation(width)
     for others in uncut {
       chains.push(Chain { steps: others + [cut] })
       if not others.is_empty() { chains.push(Chain { steps: [cut] + others }) }

@@ -1,7 +1,8 @@
 test "each distinct text lists the identifiers that could be behind it" {
   findings =
     search(["00123", "12399", "123", "777"], ["123", "8", "123"], [:lost_zeros, :truncation])
-  expect findings.clues == [Clue { text: "123", suspects: [0, 1, 2] }, Clue { text: "8" }]
+  expect findings.clues.map(clue => clue.text) == ["123", "8"]
+  expect findings.clues.map(clue => clue.suspects.sorted()) == [[0, 1, 2], []]
 }
 
 test "only the kinds that were asked for are tried" {

@@ -1,0 +1,58 @@
+// Recovers large columns, and prints how long each took. An argument changes the number of rows.
+
+import random
+import unmangle { Chain, DateConversion, Kind, Step }
+
+data WrongOutcome { column: Text, row: Size }
+
+fn digits(edit rng: random.Rng, count: Int) -> Text {
+  var text = ""
+  for _ in 0..count { text.add_int(rng.below(10)) }
+  text
+}
+
+// Damages the rows by each of the trips in turn, and adds some stray records at the end.
+fn check(column: Str, known: [Text], trips: [List<Step>]) {
+  chains = trips.map(steps => Chain { steps })
+  records = List.filled_by(known.size, row => chains[row % chains.size].apply(known[row]))
+    + List.filled_by(100, at => "stray {at}")
+
+  start = Clock.monotonic()
+  report = unmangle.recover(known, records, Kind.all)
+  elapsed = Clock.monotonic() - start
+
+  var recovered = 0
+  for row, outcome in report.outcomes {
+    is_right = match outcome {
+      :recovered(candidate) => known.get(row) == candidate.original
+      :ambiguous(candidates) => candidates.value.any(each => known.get(row) == each.original)
+      :unmatched => row >= known.size
+    }
+
+    if not is_right { fail WrongOutcome { column, row } }
+    if outcome is :recovered(_) { recovered += 1 }
+  }
+
+  Console.print("{column}: recovered {recovered} of {known.size} in {elapsed.ms()} ms")
+}
+
+fn main() {
+  rows = Env.args().first()?.to_int() else 20_000
+  var rng = random.new(1)
+
+  codes = List.filled_by(rows, row => row.zero_pad(7))
+  check("consecutive codes", codes, [[:lost_zeros]])
+  check("consecutive codes, merged", codes, [[], [:lost_zeros]])
+
+  long = List.filled_by(rows, _ => digits(edit rng, 18))
+  check("18 digits, zeroed", long, [[:rounding(:zeroed, 15), :lost_zeros]])
+  check("18 digits, General", long, [[:rounding(:general, 6), :lost_zeros]])
+  check("18 digits, merged", long, [[], [:rounding(:zeroed, 15), :lost_zeros], [:truncation(12)]])
+
+  serial = DateConversion { order: :month_first, style: :serial, year: 2021 }
+  parts = List.filled_by(rows, row => if row < 28 { "SEPT{row + 1}" } else { "{row % 13}-{row}" })
+  check("part numbers and dates", parts, [[:date_conversion(serial)]])
+
+  keys = List.filled_by(rows, _ => "key-{digits(edit rng, 32)}")
+  check("36 characters, cut", keys, [[:truncation(20)]])
+}
