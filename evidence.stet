@@ -5,7 +5,7 @@
 // a mistake that's repeated on a thousand rows only counts once.
 
 import ./damage { Chain }
-import ./search { Clue, Findings }
+import ./search { Clue, Family, Findings }
 
 pub type TextCount = Int where it >= 1
 pub type Percent = Int where 0 <= it <= 100
@@ -21,16 +21,20 @@ fn Support.min_score(self, texts_left: Size) -> Int {
 // Returns the chains to accept. The first is always the one with no steps, so that a record that
 // is a known identifier can't be taken for a different one.
 pub fn accept_chains(known: [Text], findings: Findings, support: Support) -> List<Chain> {
-  var accepted: List<Chain> = [Chain {}], left = copy findings.clues, min_score = 1
+  var accepted: List<Family> = [Family { chains: [Chain {}] }]
+  var left = copy findings.clues, min_score = 1
 
   // Parts of a merged column may have made different trips, so what's left gets another round.
   loop {
     hopeful = left.filter(clue => not clue.suspects.is_empty())
-    best = best_chains(known, hopeful, findings.chains, min_score)
+    best = best_chains(known, hopeful, findings.families, min_score)
     if best.is_empty() { break }
 
-    accepted += best
-    left.retain(clue => not accepted.any(chain => explains(chain, known, clue)))
+    accepted += best.sorted_by(family => family.chains[0].steps.size)
+    left.retain(clue => not accepted.any(family => {
+      family.chains_for(clue).any(chain => explains(chain, known, clue))
+    }))
+
     min_score = support.min_score(left.size)
   }
 
@@ -41,39 +45,65 @@ fn explains(chain: Chain, known: [Text], clue: Clue) -> Bool {
   clue.suspects.any(suspect => chain.apply(known[suspect]) == clue.text)
 }
 
+// Moves a chain's position just past its next miss, or returns true if it has no more.
+fn run_lap(chain: Chain, known: [Text], clues: [Clue], edit position: Size) -> Bool {
+  hits = clues[position..].find_where(clue => not explains(chain, known, clue)) else return true
+  position += hits + 1
+  false
+}
+
+// A family runs as one through the clues that don't involve dates. Then its chains each run through
+// the others, and so each gets a position.
+type Runner = together(Size) | apart(List<Size>)
+
 // Returns all the chains that tie for the highest score. Preferring the shorter of two would be a
 // guess: it would rule out damage that nothing in the column speaks against.
-fn best_chains(known: [Text], clues: [Clue], chains: [Chain], min_score: Int) -> List<Chain> {
-  // The chains race through the clues, and each lap takes every chain just past its next miss.
-  // Those that finish first have the fewest misses, and a poor chain never sees most of the column.
-  var positions = List.filled(chains.size, 0), finished = List<Chain>()
+fn best_chains(known: [Text], clues: [Clue], families: [Family], min_score: Int) -> List<Family> {
+  plain = clues.filter(clue => not clue.involves_dates)
+  dated = clues.filter(clue => clue.involves_dates)
+
+  // The chains race through the clues, and a miss costs a lap. Those that finish first have the
+  // fewest misses, and a poor chain never sees most of the column.
+  var runners = List.filled(families.size, Runner.together(0)), winners = List<Family>()
   for _ in min_score..=clues.size {
-    for at, chain in chains {
-      match clues[positions[at]..].find_where(clue => not explains(chain, known, clue)) {
-        some(hits) => positions[at] += hits + 1
-        none => finished.push(chain)
+    for at, family in families {
+      if edit runners[at] is :together(position) {
+        if not run_lap(family.chains[0], known, plain, edit position) { continue }
+        runners[at] = :apart(List.filled(family.chains.size, 0))
+      }
+
+      if edit runners[at] is :apart(positions) {
+        var finished = List<Chain>()
+        for member, chain in family.chains {
+          if run_lap(chain, known, dated, edit positions[member]) { finished.push(chain) }
+        }
+
+        if not finished.is_empty() { winners.push(Family { chains: finished }) }
       }
     }
 
-    if not finished.is_empty() { break }
+    if not winners.is_empty() { break }
   }
 
-  finished
+  winners
 }
 
 // Keeps each chain that's the first to take some identifier to some record. The others would
 // change no outcome.
-fn without_redundant(known: [Text], clues: [Clue], chains: [Chain]) -> List<Chain> {
-  var needed = Set<Size>()
+fn without_redundant(known: [Text], clues: [Clue], families: [Family]) -> List<Chain> {
+  var needed = Set<(Size, Size)>()
   for clue in clues {
     for suspect in clue.suspects {
       original = known[suspect]
       if original == clue.text { continue }
-      if chains.find_where(chain => chain.apply(original) == clue.text) is some(at) {
-        needed.add(at)
+      for at, family in families {
+        member = family.chains_for(clue).find_where(chain => chain.apply(original) == clue.text)
+          else continue
+        needed.add((at, member))
+        break
       }
     }
   }
 
-  needed.keys().sorted().map(at => chains[at])
+  needed.keys().sorted().map(((at, member)) => families[at].chains[member])
 }

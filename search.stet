@@ -10,13 +10,27 @@ import ./numbers { Rounding }
 // Rounding comes first, since it can leave zeros at the end of a fraction.
 const spreadsheet_order: List<Kind> = [:rounding, :lost_zeros, :date_conversion]
 
-// One of the column's distinct texts, with the positions of the identifiers that could be behind
-// it.
-pub data Clue { text: Text, suspects: List<Size> = [] }
+// One of the column's distinct texts.
+pub data Clue {
+  text: Text,
+  // The positions of the identifiers that could be behind it.
+  suspects: List<Size> = [],
+  // Whether a date conversion could change any of those.
+  involves_dates: Bool = false,
+}
 
-// The chains are shortest first. One with a step that never leads to a record is left out, since it
-// can't explain anything that it wouldn't explain without that step.
-pub data Findings { clues: List<Clue>, chains: List<Chain> }
+// Chains that differ only in their date conversion. There can be hundreds, one for each year, but
+// they all agree on a clue that doesn't involve dates.
+pub data Family { chains: List<Chain> } where chains.size >= 1
+
+// Returns enough of the chains to stand for them all on this clue.
+pub fn Family.chains_for(self, clue: Clue) -> [Chain] {
+  if clue.involves_dates { @chains } else { @chains[..1] }
+}
+
+// A chain with a step that never leads to a record is left out, since it can't explain anything
+// that it wouldn't explain without that step.
+pub data Findings { clues: List<Clue>, families: List<Family> }
 
 // The steps to try for one kind of damage.
 type Stage { kind: Kind, steps: List<Step> }
@@ -50,16 +64,19 @@ pub fn search(known: [Text], records: [Text], kinds: [Kind]) -> Findings {
 
     var reached = reached_by_cut.flat_map(each => each)
     tracker.follow(original, cut_last, edit reached)
+    involves_dates = dates.starts_like_date(original)
     for at in reached {
-      if clues[at].suspects.last() != suspect { clues[at].suspects.push(suspect) }
+      edit clue = clues[at]
+      if clue.suspects.last() != suspect { clue.suspects.push(suspect) }
+      if involves_dates { clue.involves_dates = true }
     }
   }
 
   // The steps are put in a fixed order, so that the chains don't depend on the order of the rows.
   useful = tracker.useful_steps
   cuts = useful.filter_map(step => if step is :truncation(width) { width } else { none }).sorted()
-  choices = stages.map(stage => stage.steps.filter(step => useful.has(step)))
-  Findings { clues, chains: chains_of(choices, cuts) }
+  steps = stages.flat_map(stage => stage.steps.filter(step => useful.has(step)))
+  Findings { clues, families: families_of(steps, cuts) }
 }
 
 fn stage_for(kind: Kind, texts: [Text]) -> Stage {
@@ -103,22 +120,31 @@ fn Tracker.follow_cut(edit self, original: Str, width: Width, stages: [Stage]) -
   reached
 }
 
-// Returns every chain with at most one of each stage's choices and one cut, shortest first.
-fn chains_of(stages: [List<Step>], cuts: [Width]) -> List<Chain> {
-  var uncut: List<List<Step>> = [[]]
-  for choices in stages {
-    uncut += uncut.flat_map(before => choices.map(step => before + [step]))
-  }
-
-  var chains = uncut.map(steps => Chain { steps })
-  for width in cuts {
-    cut = Step.truncation(width)
-    for others in uncut {
-      chains.push(Chain { steps: others + [cut] })
-      if not others.is_empty() { chains.push(Chain { steps: [cut] + others }) }
+// Returns every chain that can be made of a spreadsheet's steps and one of the cuts.
+fn families_of(steps: [Step], cuts: [Width]) -> List<Family> {
+  var families = List<Family>()
+  conversions = at_most_one(steps, :date_conversion)
+  for rounding in at_most_one(steps, :rounding) {
+    for zeros in at_most_one(steps, :lost_zeros) {
+      uncut = conversions.map(conversion => rounding + zeros + conversion)
+      families.push(Family { chains: uncut.map(each => Chain { steps: each }) })
+      for width in cuts {
+        cut = [Step.truncation(width)]
+        families.push(Family { chains: uncut.map(each => Chain { steps: each + cut }) })
+        families.push(Family { chains: uncut.map(each => Chain { steps: cut + each }) })
+      }
     }
   }
 
-  chains.sort_by(chain => chain.steps.size)
-  chains
+  families
+}
+
+// Returns the ways to take no step of this kind, or one.
+fn at_most_one(steps: [Step], kind: Kind) -> List<List<Step>> {
+  var choices: List<List<Step>> = [[]]
+  for step in steps {
+    if step.kind() == kind { choices.push([step]) }
+  }
+
+  choices
 }

@@ -8,11 +8,12 @@ test "each distinct text lists the identifiers that could be behind it" {
 test "only the kinds that were asked for are tried" {
   expect search(["00123", "12399"], ["123"], [:truncation]).clues[0].suspects == [1]
   expect search(["00123", "12399"], ["123"], [:lost_zeros]).clues[0].suspects == [0]
-  expect search(["00123", "12399"], ["123"], []).chains == [Chain {}]
+  expect search(["00123", "12399"], ["123"], []).families == [Family { chains: [Chain {}] }]
 }
 
-test "chains are made of the steps that led to a record, shortest first" {
-  expect search(["0012345"], ["12"], [:lost_zeros, :truncation]).chains.map(chain => "{chain}") == [
+test "chains are made of the steps that led to a record" {
+  families = search(["0012345"], ["12"], [:lost_zeros, :truncation]).families
+  expect Set.of(families.flat_map(family => family.chains.map(chain => "{chain}"))) == Set.of([
     "undamaged",
     "zeros lost",
     "cut to 2 characters",
@@ -21,10 +22,10 @@ test "chains are made of the steps that led to a record, shortest first" {
     "cut to 2 characters, then zeros lost",
     "zeros lost, then cut to 4 characters",
     "cut to 4 characters, then zeros lost",
-  ]
+  ])
 }
 
 test "an identifier can be cut into a date" {
   findings = search(["SEPT2-AS1"], ["2-Sep"], Kind.all)
-  expect findings.clues[0].suspects == [0]
+  expect findings.clues[0].suspects == [0] and findings.clues[0].involves_dates
 }

@@ -43,6 +43,8 @@ fn main() {
   codes = List.filled_by(rows, row => row.zero_pad(7))
   check("consecutive codes", codes, [[:lost_zeros]])
   check("consecutive codes, merged", codes, [[], [:lost_zeros]])
+  with_dates = codes + ["SEPT2", "3-4", "12-25"]
+  check("consecutive codes and a few dates, merged", with_dates, [[], [:lost_zeros]])
 
   long = List.filled_by(rows, _ => digits(edit rng, 18))
   check("18 digits, zeroed", long, [[:rounding(:zeroed, 15), :lost_zeros]])
