@@ -1,0 +1,73 @@
+// What must never happen to a user, whichever way the chains are chosen.
+
+import random
+import unmangle { Chain, DateConversion, DateOrder, DateStyle, Kind, Outcome, Rounding, Step }
+
+const year = 2021
+
+const pieces: List<Text> = [
+  "0", "00", "1", "2", "5", "9", "12", "9999999", "1234567890123", "-", "/", ".", "E", "SEPT", "é",
+]
+
+fn identifiers(edit rng: random.Rng) -> List<Text> {
+  List.filled_by(1 + rng.below(20), _ => {
+    List.filled_by(1 + rng.below(4), _ => pieces[rng.below(pieces.size)]).join("")
+  })
+}
+
+// Returns a chain with any of the four kinds of damage.
+fn any_trip(edit rng: random.Rng) -> Chain {
+  style = DateStyle.all[rng.below(DateStyle.all.size)]
+  spreadsheet: List<Step> = [
+    :rounding(Rounding.all[rng.below(Rounding.all.size)], 1 + rng.below(17)),
+    :lost_zeros,
+    :date_conversion(DateConversion { order: DateOrder.all[rng.below(2)], style, year }),
+  ]
+
+  cut = [Step.truncation(1 + rng.below(16))]
+  steps = if rng.below(2) == 0 { cut + spreadsheet } else { spreadsheet + cut }
+  Chain { steps: steps.filter(_ => rng.below(2) == 0) }
+}
+
+fn offers(outcome: Outcome, original: Str) -> Bool {
+  match outcome {
+    :recovered(candidate) => candidate.original == original
+    :ambiguous(candidates) => candidates.value.any(candidate => candidate.original == original)
+    :unmatched => false
+  }
+}
+
+test "after one trip, every record is offered its true identifier" (seed: u64) {
+  var rng = random.new(seed)
+  known = identifiers(edit rng)
+  trip = any_trip(edit rng)
+  rows = known.filter(_ => rng.below(3) > 0)
+
+  // The last two show the year and an exponent, in case the trip has cut them off all the others.
+  records = rows.map(id => trip.apply(id)) + ["{year}-07-07", "7.7E+77"]
+  outcomes = unmangle.recover(known, records, Kind.all).outcomes
+  for at, original in rows { expect offers(outcomes[at], original) }
+}
+
+test "no kind of damage is named that wasn't asked for" (seed: u64, kinds: List<Kind>) {
+  var rng = random.new(seed)
+  known = identifiers(edit rng)
+  trip = any_trip(edit rng)
+  report = unmangle.recover(known, known.map(id => trip.apply(id)), kinds)
+  named = report.accepted
+    + report.vulnerable.flat_map(hazard => hazard.candidates.map(candidate => candidate.chain))
+
+  expect named.all(chain => chain.steps.all(step => kinds.has(step.kind())))
+}
+
+test "the order of the rows and their repeats change nothing" (seed: u64) {
+  var rng = random.new(seed)
+  known = identifiers(edit rng)
+  trips = [any_trip(edit rng), any_trip(edit rng)]
+  records = known.map(id => trips[rng.below(2)].apply(id))
+  report = unmangle.recover(known, records, Kind.all)
+
+  again = unmangle.recover(known + known, records.reversed() + records[..1], Kind.all)
+  expect again.accepted == report.accepted
+  expect again.outcomes[..records.size].reversed() == report.outcomes
+}
