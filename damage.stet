@@ -65,11 +65,24 @@ Chain is Shown {
   }
 }
 
+pub spec fn after_steps(steps: [Step], original: Str) -> Str {
+  require original.size <= Size.max_items()
+  claim result.size <= Size.max_items()
+
+  last = steps.last() else return original
+  before = after_steps(steps[..steps.size - 1], original)
+  last.change(before) else before
+}
+
 // Returns what the chain makes of an identifier. As in a spreadsheet, a step passes over any text
 // that it doesn't apply to, so one chain can describe a whole column.
 pub fn Chain.apply(self, original: Str) -> Text {
+  claim result == after_steps(@steps, original)
+
   var text: Text = original
-  for step in @steps {
+  for at, step in @steps {
+    invariant text == after_steps(@steps[..at], original)
+
     if step.change(text) is some(damaged) { text = damaged }
   }
 
@@ -78,8 +91,13 @@ pub fn Chain.apply(self, original: Str) -> Text {
 
 // Returns the chain without the steps that pass over this identifier.
 pub fn Chain.trimmed_for(self, original: Str) -> Chain {
+  claim after_steps(result.steps, original) == after_steps(@steps, original)
+  claim every step in result.steps { @steps.has(step) }
+
   var text: Text = original, steps = List<Step>()
-  for step in @steps {
+  for at, step in @steps {
+    invariant text == after_steps(@steps[..at], original) and text == after_steps(steps, original)
+
     if step.change(text) is some(damaged) {
       text = damaged
       steps.push(step)

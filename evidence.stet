@@ -21,6 +21,8 @@ fn Support.min_score(self, texts_left: Size) -> Int {
 // Returns the chains to accept. The first is always the one with no steps, so that a record that
 // is a known identifier can't be taken for a different one.
 pub fn accept_chains(known: [Text], findings: Findings, support: Support) -> List<Chain> {
+  claim result.size >= 1 and result[0].steps.is_empty()
+
   var accepted: List<Family> = [Family { chains: [Chain {}] }]
   var left = copy findings.clues, min_score = 1
 

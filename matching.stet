@@ -1,6 +1,6 @@
 // Matches records to identifiers, once it's settled which chains to accept.
 
-import ./damage { Chain }
+import ./damage { Chain, after_steps }
 
 // A known identifier, and the steps that turn it into some text.
 pub data Candidate { original: Text, chain: Chain }
@@ -12,12 +12,81 @@ pub type Outcome = recovered(Candidate) | ambiguous(Frozen<List<Candidate>>) | u
 // The identifiers that fit one text, each with the steps that lead there.
 pub type Origins = Map<Text, Chain>
 
+// Whether one of the chains turns the original into the text.
+pub spec fn fits(original: Str, chains: [Chain], text: Str) -> Bool {
+  any chain in chains { after_steps(chain.steps, original) == text }
+}
+
+// Whether a known identifier fits the text, and the named chain reproduces the text from it.
+pub spec fn is_sound(
+  original: Text,
+  named: Chain,
+  known: [Text],
+  chains: [Chain],
+  text: Str,
+) -> Bool {
+  known.has(original)
+    and fits(original, chains, text)
+    and after_steps(named.steps, original) == text
+}
+
+// Whether the candidates are all the identifiers that fit the text, and each is there once.
+pub spec fn lists_all(candidates: [Candidate], known: [Text], chains: [Chain], text: Str) -> Bool {
+  (every each in candidates { is_sound(each.original, each.chain, known, chains, text) })
+    and (every id in known {
+      if fits(id, chains, text) {
+        any each in candidates { each.original == id }
+      }
+    })
+    and (every i in 0..candidates.size {
+      every j in 0..i { candidates[i].original != candidates[j].original }
+    })
+}
+
+pub spec fn is_right(outcome: Outcome, known: [Text], chains: [Chain], text: Str) -> Bool {
+  match outcome {
+    :recovered(only) => is_sound(only.original, only.chain, known, chains, text)
+      and every id in known {
+        if fits(id, chains, text) { id == only.original }
+      }
+    :ambiguous(several) => several.value.size >= 2 and lists_all(several.value, known, chains, text)
+    :unmatched => every id in known { not fits(id, chains, text) }
+  }
+}
+
+pub spec fn holds_only_sound(by_text: Map<Text, Origins>, known: [Text], chains: [Chain]) -> Bool {
+  every text, origins in by_text {
+    every original, named in origins { is_sound(original, named, known, chains, text) }
+  }
+}
+
+pub spec fn holds(by_text: Map<Text, Origins>, id: Text, chain: Chain) -> Bool {
+  by_text.get(after_steps(chain.steps, id)) is some(origins) and origins.has(id)
+}
+
 // Returns every text that the chains make of the identifiers. Where several chains take an
 // identifier to the same text, the first is named.
 pub fn origins_by_text(known: [Text], chains: [Chain]) -> Map<Text, Origins> {
+  claim holds_only_sound(result, known, chains)
+  claim every id in known {
+    every chain in chains { holds(result, id, chain) }
+  }
+
   var by_text = Map<Text, Origins>()
-  for original in known {
-    for chain in chains {
+  for at, original in known {
+    invariant holds_only_sound(by_text, known, chains)
+    invariant every id in known[..at] {
+      every chain in chains { holds(by_text, id, chain) }
+    }
+
+    for done, chain in chains {
+      invariant holds_only_sound(by_text, known, chains)
+      invariant every id in known[..at] {
+        every each in chains { holds(by_text, id, each) }
+      }
+
+      invariant every each in chains[..done] { holds(by_text, original, each) }
+
       edit origins = by_text.get_or_insert(chain.apply(original), Origins())
       if not origins.has(original) { origins[original] = chain.trimmed_for(original) }
     }
@@ -41,9 +110,16 @@ fn outcome_of(origins: Origins) -> Outcome {
 
 // Returns an outcome for each record, in order.
 pub fn match_records(known: [Text], records: [Text], chains: [Chain]) -> List<Outcome> {
+  claim result.size == records.size
+  claim every at in 0..records.size { is_right(result[at], known, chains, records[at]) }
+
   by_text = origins_by_text(known, chains)
   var decided = Map<Text, Outcome>(), outcomes = List<Outcome>()
-  for record in records {
+  for row, record in records {
+    invariant every text, outcome in decided { is_right(outcome, known, chains, text) }
+    invariant outcomes.size == row
+    invariant every at in 0..row { is_right(outcomes[at], known, chains, records[at]) }
+
     if not decided.has(record) {
       decided[record] = if by_text.get(record) is some(origins) {
         outcome_of(origins)

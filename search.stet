@@ -107,6 +107,8 @@ fn Tracker.follow(edit self, text: Str, stages: [Stage], edit reached: List<Size
     for step in stage.steps {
       damaged = step.change(text) else continue
       before = reached.size
+
+      // allow(deep-input): Each call has fewer stages, and there are at most four.
       @follow(damaged, stages[at + 1..], edit reached)
       if reached.size > before { @useful_steps.add(step) }
     }

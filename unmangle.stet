@@ -44,6 +44,29 @@ pub fn recover(
   kinds: [Kind],
   support: Support = Support {},
 ) -> Report {
+  claim result.outcomes.size == records.size
+  claim every row in 0..records.size {
+    matching.is_right(result.outcomes[row], known, result.accepted, records[row])
+  }
+
+  // A recovery can be checked by applying its chain.
+  claim every row in 0..records.size {
+    if result.outcomes[row] is :recovered(found) {
+      if found.chain.apply(found.original) returns text { text == records[row] }
+    }
+  }
+
+  // A record that is a known identifier is never lost, or turned into another one.
+  claim every row in 0..records.size {
+    if known.has(records[row]) {
+      match result.outcomes[row] {
+        :recovered(found) => found.original == records[row]
+        :ambiguous(several) => any each in several.value { each.original == records[row] }
+        :unmatched => false
+      }
+    }
+  }
+
   accepted = evidence.accept_chains(known, search.search(known, records, kinds), support)
   Report {
     outcomes: matching.match_records(known, records, accepted),
