@@ -96,6 +96,15 @@ pub fn origins_by_text(known: [Text], chains: [Chain]) -> Map<Text, Origins> {
 }
 
 pub fn candidates_of(origins: Origins) -> List<Candidate> {
+  claim every id, _ in origins {
+    any each in result { each.original == id }
+  }
+
+  claim every each in result { origins.get(each.original) == each.chain }
+  claim every i in 0..result.size {
+    every j in 0..i { result[i].original != result[j].original }
+  }
+
   origins.map((original, chain) => Candidate { original, chain })
 }
 

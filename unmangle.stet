@@ -67,6 +67,8 @@ pub fn recover(
     }
   }
 
+  claim warning.warns_of_all(result.vulnerable, known, result.accepted)
+
   accepted = evidence.accept_chains(known, search.search(known, records, kinds), support)
   Report {
     outcomes: matching.match_records(known, records, accepted),

@@ -1,6 +1,6 @@
 // Finds the identifiers that damage would change, whether or not they're in the column.
 
-import ./damage { Chain, Kind, Step }
+import ./damage { Chain, Kind, Step, after_steps }
 import ./dates { DateConversion }
 import ./matching { Candidate }
 
@@ -8,7 +8,7 @@ import ./matching { Candidate }
 // up as that text. That may include one that was that text all along.
 pub data Hazard { text: Text, candidates: List<Candidate> }
 
-// Returns whether a record with this text couldn't be recovered.
+// Returns whether several identifiers could end up as this text.
 pub fn Hazard.is_collision(self) -> Bool { @candidates.size > 1 }
 
 const excel_stored_digits = 15
@@ -38,12 +38,44 @@ pub fn usual_chains(kinds: [Kind]) -> List<Chain> {
   chains
 }
 
+pub spec fn warns_of(hazards: [Hazard], id: Text, text: Str) -> Bool {
+  any hazard in hazards {
+    hazard.text == text and any each in hazard.candidates { each.original == id }
+  }
+}
+
+// Whether there's a warning for every change that one of the chains makes to an identifier.
+pub spec fn warns_of_all(hazards: [Hazard], known: [Text], chains: [Chain]) -> Bool {
+  every id in known {
+    every chain in chains {
+      after_steps(chain.steps, id) == id or warns_of(hazards, id, after_steps(chain.steps, id))
+    }
+  }
+}
+
+// Whether the hazard lists just the identifiers that end up as its text, and one of them changes.
+pub spec fn is_real(hazard: Hazard, known: [Text], chains: [Chain]) -> Bool {
+  matching.lists_all(hazard.candidates, known, chains, hazard.text)
+    and any each in hazard.candidates { each.original != hazard.text }
+}
+
 // Returns a hazard for each text that one of the chains changes an identifier to.
 pub fn hazards(known: [Text], chains: [Chain]) -> List<Hazard> {
+  claim warns_of_all(result, known, chains)
+  claim every hazard in result { is_real(hazard, known, chains) }
+
+  by_text = matching.origins_by_text(known, chains)
   var found = List<Hazard>()
-  for text, origins in matching.origins_by_text(known, chains) {
+  for text, origins in by_text {
+    invariant every hazard in found { is_real(hazard, known, chains) }
+    invariant every done, ids in by_text {
+      _rest.has(done) or every id, _ in ids { id == done or warns_of(found, id, done) }
+    }
+
     if origins.any((original, _) => original != text) {
-      found.push(Hazard { text, candidates: matching.candidates_of(origins) })
+      hazard = Hazard { text, candidates: matching.candidates_of(origins) }
+      prove is_real(hazard, known, chains)
+      found.push(hazard)
     }
   }
 
