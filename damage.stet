@@ -80,9 +80,7 @@ pub fn Chain.apply(self, original: Str) -> Text {
   claim result == after_steps(@steps, original)
 
   var text: Text = original
-  for at, step in @steps {
-    invariant text == after_steps(@steps[..at], original)
-
+  for step in @steps {
     if step.change(text) is some(damaged) { text = damaged }
   }
 

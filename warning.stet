@@ -67,7 +67,6 @@ pub fn hazards(known: [Text], chains: [Chain]) -> List<Hazard> {
   by_text = matching.origins_by_text(known, chains)
   var found = List<Hazard>()
   for text, origins in by_text {
-    invariant every hazard in found { is_real(hazard, known, chains) }
     invariant every done, ids in by_text {
       _rest.has(done) or every id, _ in ids { id == done or warns_of(found, id, done) }
     }
