@@ -2,6 +2,7 @@
 
 ## Open questions
 - **What does "best explain" mean when chains tie?** Every chain that explains the most records is accepted, and a shorter one isn't preferred. So a very small column can come back ambiguous where a person would guess.
+- **How much of a column must the best chain explain?** One record is enough, since the known list may cover only part of the column. With the wrong list, a few records can be recovered by chance.
 - **May one column have been damaged in several ways?** Yes, as when files are merged. A further chain needs real support among the records that are left, so a single stray record stays unmatched.
 - **Which damage is "such damage" in the warning?** The accepted chains, and also what a spreadsheet does by default, among the kinds that the caller named.
 
@@ -10,6 +11,18 @@
 2. If two of my identifiers fit a record under the accepted chains, neither is chosen, and I'm shown all that fit.
 3. A record is only left unmatched if nothing fits it under the accepted chains.
 4. A record that already is one of my identifiers is never turned into another one.
-5. If my whole column went through one chain, no record is recovered as the wrong identifier.
+5. If my whole column went through one of the chains that are tried, no record is recovered as the wrong identifier.
 6. No digit is lost in recovery, however long the number, and no kind of damage is used that I didn't ask for.
 7. I'm warned of every identifier that the accepted chains would change.
+
+## Other rules
+- Text is compared exactly. Nothing is trimmed, and case matters.
+- An identifier that's listed twice counts once. Candidates are in the order of the known list.
+- An undamaged record is `recovered`, by a chain with no steps.
+- A recovery's chain has only the steps that changed that identifier.
+- `accepted` leaves out a tied chain that would change no outcome.
+- A number is ASCII digits, with an optional sign and an optional fraction after a point. A half is rounded away from zero. Rounding to the nearest binary float, as pandas and JavaScript do, isn't one of the steps.
+- The General format gives an exponent to a whole part of 12 digits or more, and shows an identifier such as 12E3 with three digits.
+- Month names are English, and may be cut short after three letters. A two-digit year is from 1930 to 2029, and serial numbers are those of Excel's 1900 system.
+- A serial number only shows a year if it has five digits, which covers 1927 to 2173.
+- A spreadsheet's defaults, for the warning, are lost zeros, zeros after the 15th digit, the General format with 6 digits, and dates written as 2-Sep (month first) or 02-Sep (day first). Truncation is only warned of at a width that was accepted.
