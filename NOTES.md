@@ -19,7 +19,7 @@
 - Text is compared exactly. Nothing is trimmed, and case matters.
 - An identifier that's listed twice counts once. Candidates are in the order of the known list.
 - An undamaged record is `recovered`, by a chain with no steps.
-- A recovery's chain has only the steps that changed that identifier.
+- A recovery's chain has only the steps that changed that identifier. If several counts of digits fit equally well, the highest is named.
 - `accepted` leaves out a tied chain that would change no outcome.
 - A number is ASCII digits, with an optional sign and an optional fraction after a point. A half is rounded away from zero. Rounding to the nearest binary float, as pandas and JavaScript do, isn't one of the steps.
 - The General format gives an exponent to a whole part of 12 digits or more, and shows an identifier such as 12E3 with three digits.

@@ -27,7 +27,8 @@ pub fn accept_chains(known: [Text], findings: Findings, support: Support) -> Lis
   var left = copy findings.clues, min_score = 1
 
   // Parts of a merged column may have made different trips, so what's left gets another round.
-  loop {
+  // Each round explains at least one clue, so there are no more rounds than clues.
+  for _ in findings.clues {
     hopeful = left.filter(clue => not clue.suspects.is_empty())
     best = best_chains(known, hopeful, findings.families, min_score)
     if best.is_empty() { break }
