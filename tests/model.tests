@@ -4,86 +4,37 @@
 
 import random
 import time
-import unmangle { Chain, DateConversion, DateOrder, DateStyle, Kind, Outcome, Rounding, Step }
-
-const longest_text = 10
-
-const pieces: List<Text> = [
-  "0", "0", "00", "1", "2", "5", "9", "12", "-", "-", ".", "E", "MAR", "é",
-]
-
-fn identifier(edit rng: random.Rng) -> Text {
-  var text = ""
-  for _ in 0..=rng.below(4) { text.add(pieces[rng.below(pieces.size)]) }
-  text.first_chars(6)
+import unmangle {
+  Chain, DateConversion, DateOrder, DateStyle, Kind, Outcome, Rounding, Step, Support,
 }
 
-// Returns the ways to take one step of this kind or none.
-fn choices(kind: Kind, kinds: [Kind], roundings: [Rounding], years: [Int]) -> List<List<Step>> {
-  var found: List<List<Step>> = [[]]
-  if not kinds.has(kind) { return found }
+// What a chain makes of each known identifier, in order. That's all that the rules ask of a chain,
+// so the model tries every chain, and only keeps one copy of each image.
+type Image = List<Text>
+
+fn steps_of(kind: Kind, roundings: [Rounding], years: [Int], widest: Int) -> List<Step> {
+  var steps = List<Step>()
   match kind {
-    :lost_zeros => found.push([:lost_zeros])
-    :truncation => for width in 1..=longest_text { found.push([:truncation(width)]) }
+    :lost_zeros => steps.push(:lost_zeros)
+    :truncation => for width in 1..=widest { steps.push(:truncation(width)) }
     :rounding => for rounding in roundings {
-      for precision in 1..=17 { found.push([:rounding(rounding, precision)]) }
+      for precision in 1..=17 { steps.push(:rounding(rounding, precision)) }
     }
     :date_conversion => for style in DateStyle.all {
       for order in DateOrder.all {
-        found.push([:date_conversion(DateConversion { order, style })])
-        for each in years {
-          found.push([:date_conversion(DateConversion { order, style, year: each })])
+        steps.push(:date_conversion(DateConversion { order, style }))
+        for year in years {
+          steps.push(:date_conversion(DateConversion { order, style, year }))
         }
       }
     }
   }
 
-  found
+  steps
 }
 
-fn all_chains(kinds: [Kind], roundings: [Rounding], years: [Int]) -> List<Chain> {
-  var chains = List<Chain>()
-  for rounding in choices(:rounding, kinds, roundings, years) {
-    for zeros in choices(:lost_zeros, kinds, roundings, years) {
-      for date in choices(:date_conversion, kinds, roundings, years) {
-        for cut in choices(:truncation, kinds, roundings, years) {
-          chains.push(Chain { steps: cut + rounding + zeros + date })
-          chains.push(Chain { steps: rounding + zeros + date + cut })
-        }
-      }
-    }
-  }
-
-  chains
-}
-
-fn fits(chain: Chain, known: [Text], text: Str) -> Bool { known.any(id => chain.apply(id) == text) }
-
-// Returns the identifiers that each record could be.
-fn model(known: [Text], records: [Text], chains: [Chain]) -> List<Set<Text>> {
-  var accepted: List<Chain> = [Chain {}], left = Set.of(records).keys(), is_first = true
-  loop {
-    scores = chains.map(chain => left.count(text => fits(chain, known, text)))
-    top = scores.max() else panic("there's always the empty chain")
-    if top == 0 or (not is_first and (top < 2 or top * 100 < left.size * 33)) { break }
-
-    for at, chain in chains {
-      if scores[at] == top { accepted.push(chain) }
-    }
-
-    left.retain(text => not accepted.any(chain => fits(chain, known, text)))
-    is_first = false
-  }
-
-  records.map(text => Set.of(known.filter(id => accepted.any(chain => chain.apply(id) == text))))
-}
-
-fn offered(outcome: Outcome) -> Set<Text> {
-  match outcome {
-    :recovered(candidate) => Set.of([candidate.original])
-    :ambiguous(candidates) => Set.of(candidates.value.map(candidate => candidate.original))
-    :unmatched => Set()
-  }
+fn shows_exponent(record: Str) -> Bool {
+  record.has('E') and Step.rounding(:general, 6).change(record.lower_ascii()) is not none
 }
 
 // A record shows a year if it's a five-digit serial number or a full date.
@@ -104,30 +55,164 @@ fn years_shown(records: [Text]) -> List<Int> {
   years
 }
 
-// Makes a column from up to three trips and a stray record or two, and compares the outcomes.
-fn compare_with_model(seed: u64, kinds: [Kind]) {
+const orders: List<List<Kind>> = [
+  [:truncation, :rounding, :lost_zeros, :date_conversion],
+  [:rounding, :lost_zeros, :date_conversion, :truncation],
+]
+
+// Returns the images of all the chains that are tried.
+fn all_images(known: [Text], records: [Text], kinds: [Kind]) -> List<Image> {
+  has_exponent = records.any(record => shows_exponent(record))
+  roundings: List<Rounding> = if has_exponent { Rounding.all } else { [:zeroed, :nearest] }
+  years = years_shown(records)
+
+  var all = Set<Image>()
+  for order in orders {
+    var images = Set.of([copy known])
+    for kind in order.filter(each => kinds.has(each)) {
+      for image in images.keys() {
+        widest = image.map(text => text.char_count()).max() else 0
+        for step in steps_of(kind, roundings, years, widest) {
+          images.add(image.map(text => step.change(text) else text))
+        }
+      }
+    }
+
+    all.add_all(images)
+  }
+
+  all.keys()
+}
+
+// Returns the images of all the chains that tie in some round.
+fn accepted_images(known: [Text], records: [Text], kinds: [Kind], support: Support) -> List<Image> {
+  images = all_images(known, records, kinds)
+  var accepted: List<Image> = [copy known], left = Set.of(records).keys(), is_first = true
+  loop {
+    scores = images.map(image => left.count(text => image.has(text)))
+    top = scores.max() else panic("there's always the empty chain")
+    is_supported = top >= support.min_texts and top * 100 >= left.size * support.min_percent
+    if top == 0 or not (is_first or is_supported) { return accepted }
+
+    for at, image in images {
+      if scores[at] == top { accepted.push(image) }
+    }
+
+    left.retain(text => not accepted.any(image => image.has(text)))
+    is_first = false
+  }
+}
+
+// Returns the identifiers that could be behind the text, each once, in the order of the known list.
+fn behind(text: Str, known: [Text], images: [Image]) -> List<Text> {
+  var found = List<Text>()
+  for at, id in known {
+    if images.any(image => image[at] == text) { found.push_unique(id) }
+  }
+
+  found
+}
+
+fn offered(outcome: Outcome) -> List<Text> {
+  match outcome {
+    :recovered(candidate) => [candidate.original]
+    :ambiguous(candidates) => candidates.value.map(candidate => candidate.original)
+    :unmatched => []
+  }
+}
+
+fn compare_with_model(known: [Text], records: [Text], kinds: [Kind], support: Support) {
+  report = unmangle.recover(known, records, kinds, support)
+  images = accepted_images(known, records, kinds, support)
+  expect report.outcomes.map(outcome => offered(outcome))
+    == records.map(record => behind(record, known, images))
+
+  for chain in report.accepted { expect images.has(known.map(id => chain.apply(id))) }
+}
+
+// The shapes of identifier that a column is drawn from.
+type Shape = short | long_number | date
+
+const pieces: List<Text> = [
+  "0", "0", "00", "1", "2", "5", "9", "12", "-", "-", ".", "E", "MAR", "é",
+]
+
+// With up to two more digits, these lie on both sides of the 12 that General gives an exponent, the
+// 15 that Excel keeps and the 17 that it could.
+const stems: List<Text> = [
+  "1234564999", "12345650000", "99999999999", "41111111111110", "411111111111109",
+  "99999999999999", "9007199254740990", "1234567890.1234",
+]
+
+const dates: List<Text> = [
+  "SEPT2", "SEP2", "9-2", "2-9", "2-Sep", "MARCH1", "3/1/21", "1931-04", "APR31", "44441",
+]
+
+fn pick(edit rng: random.Rng, choices: [Text]) -> Text { choices[rng.below(choices.size)] }
+
+fn identifier(edit rng: random.Rng, shapes: [Shape]) -> Text {
+  match shapes[rng.below(shapes.size)] {
+    :short => List.filled_by(1 + rng.below(4), _ => pick(edit rng, pieces)).join("").first_chars(6)
+    :long_number => pick(edit rng, ["", "", "0"])
+      + pick(edit rng, stems)
+      + pick(edit rng, ["", "0", "4", "5", "00", "49", "50", "99"])
+    :date => pick(edit rng, dates) + pick(edit rng, ["", "", "", "1", "-A"])
+  }
+}
+
+// Returns a chain of these kinds. Half of its roundings are Excel's own.
+fn trip(edit rng: random.Rng, kinds: [Kind]) -> Chain {
+  usual: List<Step> = [:rounding(:zeroed, 15), :rounding(:general, 6)]
+  var steps = List<Step>()
+  for kind in orders[rng.below(2)] {
+    if not kinds.has(kind) or rng.below(3) == 0 { continue }
+    choices = if kind == :rounding and rng.below(2) == 0 {
+      copy usual
+    } else {
+      steps_of(kind, Rounding.all, [2021], widest: if rng.below(2) == 0 { 6 } else { 18 })
+    }
+
+    steps.push(choices[rng.below(choices.size)])
+  }
+
+  Chain { steps }
+}
+
+// Makes a column from up to three trips and a stray record or two, and compares the outcomes. Half
+// of the columns get the default support.
+fn compare_on_column(seed: u64, shapes: [Shape], kinds: [Kind]) {
   var rng = random.new(seed)
-  possible = all_chains(kinds, Rounding.all, [2021])
-  known = List.filled_by(1 + rng.below(9), _ => identifier(edit rng))
-  trips = List.filled_by(1 + rng.below(3), _ => possible[rng.below(possible.size)])
+  known = List.filled_by(1 + rng.below(9), _ => identifier(edit rng, shapes))
+  trips = List.filled_by(1 + rng.below(3), _ => trip(edit rng, kinds))
   records = known.map(id => trips[rng.below(trips.size)].apply(id))
-    + List.filled_by(rng.below(3), _ => identifier(edit rng))
+    + List.filled_by(rng.below(3), _ => identifier(edit rng, shapes))
 
-  with_exponent = Chain { steps: [:rounding(:general, 6)] }
-  shows_exponent = records.any(record => {
-    record.has('E') and with_exponent.apply(record.lower_ascii()).has('E')
-  })
+  percents = [0, 25, 33, 34, 50, 51, 67, 100]
+  support = if rng.below(2) == 0 {
+    Support {}
+  } else {
+    Support { min_texts: 1 + rng.below(3), min_percent: percents[rng.below(percents.size)] }
+  }
 
-  roundings: List<Rounding> = if shows_exponent { Rounding.all } else { [:zeroed, :nearest] }
-  chains = all_chains(kinds, roundings, years_shown(records))
-  outcomes = unmangle.recover(known, records, kinds).outcomes
-  expect outcomes.map(outcome => offered(outcome)) == model(known, records, chains)
+  compare_with_model(known, records, kinds, support)
 }
 
 test "rounding, zeros and truncation are weighed as in the model" (seed: u64) {
-  compare_with_model(seed, [:rounding, :lost_zeros, :truncation])
+  compare_on_column(seed, [:short], [:rounding, :lost_zeros, :truncation])
 }
 
 test "dates, zeros and truncation are weighed as in the model" (seed: u64) {
-  compare_with_model(seed, [:date_conversion, :lost_zeros, :truncation])
+  compare_on_column(seed, [:short, :short, :date], [:date_conversion, :lost_zeros, :truncation])
+}
+
+test "long numbers are weighed as in the model" (seed: u64) {
+  compare_on_column(seed, [:long_number], [:rounding, :lost_zeros, :truncation])
+}
+
+test "all four kinds together are weighed as in the model" (seed: u64) {
+  compare_on_column(seed, Shape.all, Kind.all)
+}
+
+test "any choice of kinds is weighed as in the model" (seed: u64, kinds: List<Kind>) {
+  compare_on_column(seed, Shape.all, kinds)
 }
