@@ -166,7 +166,7 @@ pub fn starts_like_date(text: Str) -> Bool {
 
 // Returns the year of a record that's a full date, or a serial number from 1927 to 2173.
 fn year_shown(record: Str) -> Year? {
-  if record.parse_digits(10) is some(serial) and 10_000 <= serial <= 99_999 {
+  if record.size == 5 and record.parse_digits(10) is some(serial) and 10_000 <= serial <= 99_999 {
     return Date.from_day_number(Int(serial) - serial_of_day_zero).year
   }
 

@@ -150,10 +150,17 @@ fn in_general_format(text: Str, precision: Precision) -> Text? {
   in_scientific_format(text, general_precision_with_exponent)
 }
 
+// An exponent of any size counts, since a number of any length can be rounded.
+fn shows_exponent(record: Str) -> Bool {
+  (mantissa, suffix) = record.cut('E')
+  exponent = read_number(suffix else return false) else return false
+  exponent.fraction.is_empty() and read_number(mantissa) is not none
+}
+
 // Returns the roundings that could have written these records. The formats with an exponent have
 // to show in one of them, or any one-digit record would pass for the start of 1.2E+11.
 pub fn roundings_to_try(records: [Text]) -> List<Rounding> {
-  if records.any(record => record.has('E') and read_value(record) is not none) {
+  if records.any(record => shows_exponent(record)) {
     [:zeroed, :nearest, :general, :scientific]
   } else {
     [:zeroed, :nearest]

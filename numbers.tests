@@ -71,6 +71,12 @@ test "an identifier with an E in it is taken for a number" {
   expect round(each("E5", "5E", "1E2E3", "1E2.5"), :general, 6) is none
 }
 
+test "the formats with an exponent are only tried if a record shows one" {
+  expect roundings_to_try(["7", each("1E5", "-1.20E-02", "2.0E+401")]) == Rounding.all
+  expect roundings_to_try([each("7", "1e5", "E5", "1.2E+", "1E2.5", "1E2E3", "SEPT2")])
+    == [:zeroed, :nearest]
+}
+
 type FewDigits = Int where 1 <= it <= 10
 
 test "rounding the text agrees with arithmetic" (small: u32, precision: FewDigits) {

@@ -48,6 +48,12 @@ test "numbers that a float couldn't tell apart are kept apart" {
   expect recovered(known, ["9007199254740993"]) == ["09007199254740993"]
 }
 
+test "a number is recovered from an exponent of any size" {
+  long = "1" + "2".repeat(320)
+  expect recovered([long], ["1.22222E+320"]) == [long]
+  expect recovered(["9999E304"], ["1.00E+308"]) == ["9999E304"]
+}
+
 test "one trip can damage each identifier in its own way" {
   known: List<Text> = ["00123", "0123456789012", "SEPT2", "2310009E13", "TP53"]
   records: List<Text> = ["123", "1.23457E+11", "2-Sep", "2.31E+19", "TP53"]
@@ -62,6 +68,11 @@ test "the year of a date is worked out from the column" {
   records: List<Text> = ["44441", "44256", "TP53"]
   expect recovered(known, records) == ["SEPT2", "MARCH1|MARC1", "TP53"]
   expect damage_found(known, records) == ["read as a date (month first, serial, in 2021)"]
+}
+
+test "only a number of five digits shows a year" {
+  expect recovered(["SEPT2"], ["444", "44442"]) == ["SEPT2", "?"]
+  expect recovered(["SEPT2"], ["444", "044441"]) == ["?", "?"]
 }
 
 test "the order of day and month is worked out from the column" {

@@ -33,15 +33,23 @@ fn steps_of(kind: Kind, roundings: [Rounding], years: [Int], widest: Int) -> Lis
   steps
 }
 
+fn is_digits(text: Str) -> Bool {
+  text != "" and text.trim_start_chars(ascii_set("0123456789")) == ""
+}
+
+fn unsigned(text: Str) -> Str { text.strip_prefix("-") else text.trim_prefix("+") }
+
 fn shows_exponent(record: Str) -> Bool {
-  record.has('E') and Step.rounding(:general, 6).change(record.lower_ascii()) is not none
+  [mantissa, exponent] = record.split('E').list() else return false
+  parts = unsigned(mantissa).split('.').list()
+  parts.size <= 2 and parts.all(part => is_digits(part)) and is_digits(unsigned(exponent))
 }
 
 // A record shows a year if it's a five-digit serial number or a full date.
 fn years_shown(records: [Text]) -> List<Int> {
   var years = List<Int>()
   for record in records {
-    if record.to_int() is some(serial) and 10_000 <= serial <= 99_999 {
+    if record.size == 5 and record.to_int() is some(serial) and serial >= 10_000 {
       date = time.Date.of(1899, 12, 30)?.plus_days(serial) else panic("the year is in range")
       years.push_unique(date.year)
     }
@@ -146,6 +154,7 @@ const stems: List<Text> = [
 
 const dates: List<Text> = [
   "SEPT2", "SEP2", "9-2", "2-9", "2-Sep", "MARCH1", "3/1/21", "1931-04", "APR31", "44441",
+  "044441",
 ]
 
 fn pick(edit rng: random.Rng, choices: [Text]) -> Text { choices[rng.below(choices.size)] }
