@@ -74,6 +74,23 @@ pub spec fn after_steps(steps: [Step], original: Str) -> Str {
   last.change(before) else before
 }
 
+// Whether none of the steps passes over what the ones before it have made of the original.
+pub spec fn all_change(steps: [Step], original: Str) -> Bool {
+  every at, step in steps { step.change(after_steps(steps[..at], original)) is not none }
+}
+
+// The steps that change the original, when they all happen one after another.
+pub spec fn changing_steps(steps: [Step], original: Str) -> [Step] {
+  require original.size <= Size.max_items()
+  claim after_steps(result, original) == after_steps(steps, original)
+  claim all_change(result, original) and every step in result { steps.has(step) }
+
+  last = steps.last() else return []
+  front = steps[..steps.size - 1]
+  passes_over = last.change(after_steps(front, original)) is none
+  changing_steps(front, original) + if passes_over { [] } else { [last] }
+}
+
 // Returns what the chain makes of an identifier. As in a spreadsheet, a step passes over any text
 // that it doesn't apply to, so one chain can describe a whole column.
 pub fn Chain.apply(self, original: Str) -> Text {
@@ -89,12 +106,12 @@ pub fn Chain.apply(self, original: Str) -> Text {
 
 // Returns the chain without the steps that pass over this identifier.
 pub fn Chain.trimmed_for(self, original: Str) -> Chain {
-  claim after_steps(result.steps, original) == after_steps(@steps, original)
-  claim every step in result.steps { @steps.has(step) }
+  claim result.steps == changing_steps(@steps, original)
 
   var text: Text = original, steps = List<Step>()
   for at, step in @steps {
-    invariant text == after_steps(@steps[..at], original) and text == after_steps(steps, original)
+    invariant text == after_steps(@steps[..at], original)
+      and steps == changing_steps(@steps[..at], original)
 
     if step.change(text) is some(damaged) {
       text = damaged

@@ -1,6 +1,6 @@
 // Matches records to identifiers, once it's settled which chains to accept.
 
-import ./damage { Chain, after_steps }
+import ./damage { Chain, after_steps, changing_steps }
 
 // A known identifier, and the steps that turn it into some text.
 pub data Candidate { original: Text, chain: Chain }
@@ -17,6 +17,16 @@ pub spec fn fits(original: Str, chains: [Chain], text: Str) -> Bool {
   any chain in chains { after_steps(chain.steps, original) == text }
 }
 
+// Whether the named steps are those that changed the original, in the first chain that turns it
+// into the text.
+pub spec fn is_named_from(named: Chain, original: Str, chains: [Chain], text: Str) -> Bool {
+  any at, chain in chains {
+    after_steps(chain.steps, original) == text
+      and named.steps == changing_steps(chain.steps, original)
+      and every before in 0..at { after_steps(chains[before].steps, original) != text }
+  }
+}
+
 // Whether a known identifier fits the text, and the named chain reproduces the text from it.
 pub spec fn is_sound(
   original: Text,
@@ -28,6 +38,7 @@ pub spec fn is_sound(
   known.has(original)
     and fits(original, chains, text)
     and after_steps(named.steps, original) == text
+    and is_named_from(named, original, chains, text)
 }
 
 // Whether the candidates are all the identifiers that fit the text, and each is there once.
@@ -51,6 +62,15 @@ pub spec fn is_right(outcome: Outcome, known: [Text], chains: [Chain], text: Str
       }
     :ambiguous(several) => several.value.size >= 2 and lists_all(several.value, known, chains, text)
     :unmatched => every id in known { not fits(id, chains, text) }
+  }
+}
+
+// The identifiers that an outcome offers.
+pub spec fn offered(outcome: Outcome) -> [Candidate] {
+  match outcome {
+    :recovered(only) => [only]
+    :ambiguous(several) => several.value
+    :unmatched => []
   }
 }
 

@@ -67,6 +67,16 @@ pub fn recover(
     }
   }
 
+  // The steps that are named come from an accepted chain, and each changed the identifier. An
+  // undamaged record names none.
+  claim every row in 0..records.size {
+    every each in matching.offered(result.outcomes[row]) {
+      matching.is_named_from(each.chain, each.original, result.accepted, records[row])
+        and damage.all_change(each.chain.steps, each.original)
+        and (each.original == records[row]) == each.chain.steps.is_empty()
+    }
+  }
+
   claim warning.warns_of_all(result.vulnerable, known, result.accepted)
 
   accepted = evidence.accept_chains(known, search.search(known, records, kinds), support)
