@@ -65,6 +65,11 @@ Chain is Shown {
   }
 }
 
+// Whether the steps do only these kinds of damage.
+pub spec fn are_of(steps: [Step], kinds: [Kind]) -> Bool {
+  every step in steps { kinds.has(step.kind()) }
+}
+
 pub spec fn after_steps(steps: [Step], original: Str) -> Str {
   require original.size <= Size.max_items()
   claim result.size <= Size.max_items()

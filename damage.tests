@@ -7,6 +7,14 @@ test "a step that changes nothing says so" {
   expect Step.lost_zeros.change(each("123", "0A")) is none
 }
 
+test "each step is of the kind that a caller would ask for it by" {
+  expect Step.lost_zeros.kind() == :lost_zeros
+  expect Step.rounding(each(Rounding.all), 6).kind() == :rounding
+  expect Step.truncation(3).kind() == :truncation
+  expect Step.date_conversion(DateConversion { order: :day_first, style: :iso }).kind()
+    == :date_conversion
+}
+
 test "a chain's steps happen in order" {
   expect Chain { steps: [:lost_zeros, :truncation(3)] }.apply("0012345") == "123"
   expect Chain { steps: [:truncation(3), :lost_zeros] }.apply("0012345") == "1"

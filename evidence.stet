@@ -18,10 +18,15 @@ fn Support.min_score(self, texts_left: Size) -> Int {
   max(@min_texts, (texts_left * @min_percent).ceil_div(100))
 }
 
+pub spec fn is_among(chain: Chain, families: [Family]) -> Bool {
+  any family in families { family.chains.has(chain) }
+}
+
 // Returns the chains to accept. The first is always the one with no steps, so that a record that
 // is a known identifier can't be taken for a different one.
 pub fn accept_chains(known: [Text], findings: Findings, support: Support) -> List<Chain> {
   claim result.size >= 1 and result[0].steps.is_empty()
+  claim every chain in result { chain.steps.is_empty() or is_among(chain, findings.families) }
 
   var accepted: List<Family> = [Family { chains: [Chain {}] }]
   var left = copy findings.clues, min_score = 1
@@ -29,6 +34,10 @@ pub fn accept_chains(known: [Text], findings: Findings, support: Support) -> Lis
   // Parts of a merged column may have made different trips, so what's left gets another round.
   // Each round explains at least one clue, so there are no more rounds than clues.
   for _ in findings.clues {
+    invariant every family in accepted {
+      every chain in family.chains { chain.steps.is_empty() or is_among(chain, findings.families) }
+    }
+
     hopeful = left.filter(clue => not clue.suspects.is_empty())
     best = best_chains(known, hopeful, findings.families, min_score)
     if best.is_empty() { break }
@@ -62,6 +71,10 @@ type Runner = together(Size) | apart(List<Size>)
 // Returns all the chains that tie for the highest score. Preferring the shorter of two would be a
 // guess: it would rule out damage that nothing in the column speaks against.
 fn best_chains(known: [Text], clues: [Clue], families: [Family], min_score: Int) -> List<Family> {
+  claim every winner in result {
+    every chain in winner.chains { is_among(chain, families) }
+  }
+
   plain = clues.filter(clue => not clue.involves_dates)
   dated = clues.filter(clue => clue.involves_dates)
 
@@ -94,6 +107,8 @@ fn best_chains(known: [Text], clues: [Clue], families: [Family], min_score: Int)
 // Keeps each chain that's the first to take some identifier to some record. The others would
 // change no outcome.
 fn without_redundant(known: [Text], clues: [Clue], families: [Family]) -> List<Chain> {
+  claim every chain in result { is_among(chain, families) }
+
   var needed = Set<(Size, Size)>()
   for clue in clues {
     for suspect in clue.suspects {

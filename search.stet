@@ -3,7 +3,7 @@
 // A chain has at most one step of each kind. A spreadsheet's own steps come in a fixed order, and
 // the identifier may be truncated either before them or after them.
 
-import ./damage { Chain, Kind, Step, Width }
+import ./damage { Chain, Kind, Step, Width, are_of }
 import ./dates
 import ./numbers { Rounding }
 
@@ -39,6 +39,10 @@ type Stage { kind: Kind, steps: List<Step> }
 type Tracker { clue_at: Map<Text, Size>, useful_steps: Set<Step> = Set() }
 
 pub fn search(known: [Text], records: [Text], kinds: [Kind]) -> Findings {
+  claim every family in result.families {
+    every chain in family.chains { are_of(chain.steps, kinds) }
+  }
+
   texts = Set.of(records).keys()
   var clues = texts.map(text => Clue { text }), tracker = Tracker { clue_at: Map() }
   for at, text in texts { tracker.clue_at[text] = at }
@@ -47,15 +51,21 @@ pub fn search(known: [Text], records: [Text], kinds: [Kind]) -> Findings {
   stages = spreadsheet_order.filter(kind => kinds.has(kind)).map(kind => stage_for(kind, texts))
   var cut_last = copy stages
   if may_truncate { cut_last.push(stage_for(:truncation, texts)) }
+  prove every stage in stages { are_of(stage.steps, kinds) }
+  prove every stage in cut_last { are_of(stage.steps, kinds) }
 
   // Sorted identifiers share their first characters with their neighbors, and so they share what
   // comes of cutting them first. These are the clues that each width leads to, from a width of 1.
   var reached_by_cut = List<List<Size>>(), previous: Str = ""
   for suspect in List.filled_by(known.size, at => at).sorted_by(at => known[at][..]) {
+    invariant every step in tracker.useful_steps { kinds.has(step.kind()) }
+
     original = known[suspect]
     if may_truncate {
       reached_by_cut.truncate(original.common_prefix(previous).char_count())
       for width in reached_by_cut.size + 1..original.char_count() {
+        invariant every step in tracker.useful_steps { kinds.has(step.kind()) }
+
         reached_by_cut.push(tracker.follow_cut(original, width, stages))
       }
 
@@ -76,10 +86,14 @@ pub fn search(known: [Text], records: [Text], kinds: [Kind]) -> Findings {
   useful = tracker.useful_steps
   cuts = useful.filter_map(step => if step is :truncation(width) { width } else { none }).sorted()
   steps = stages.flat_map(stage => stage.steps.filter(step => useful.has(step)))
+  prove every width in cuts { useful.has(:truncation(width)) }
+  prove are_of(steps, kinds)
   Findings { clues, families: families_of(steps, cuts) }
 }
 
 fn stage_for(kind: Kind, texts: [Text]) -> Stage {
+  claim result.kind == kind and every step in result.steps { step.kind() == kind }
+
   steps: List<Step> = match kind {
     :lost_zeros => [:lost_zeros]
     :rounding => numbers.roundings_to_try(texts).flat_map(rounding => at_each_precision(rounding))
@@ -94,12 +108,17 @@ fn stage_for(kind: Kind, texts: [Text]) -> Stage {
 
 // The mildest comes first, so that it's the one that's named when several fit.
 fn at_each_precision(rounding: Rounding) -> List<Step> {
+  claim every step in result { step.kind() == :rounding }
+
   List.filled_by(numbers.max_precision, at => Step.rounding(rounding, numbers.max_precision - at))
 }
 
 // Adds the position of every clue that the stages can make of the text.
 fn Tracker.follow(edit self, text: Str, stages: [Stage], edit reached: List<Size>) {
   decreases stages.size
+  claim every step in @useful_steps {
+    (old @useful_steps).has(step) or any stage in stages { stage.steps.has(step) }
+  }
 
   if @clue_at.get(text) is some(at) { reached.push(at) }
   for at, stage in stages {
@@ -124,6 +143,14 @@ fn Tracker.follow_cut(edit self, original: Str, width: Width, stages: [Stage]) -
 
 // Returns every chain that can be made of a spreadsheet's steps and one of the cuts.
 fn families_of(steps: [Step], cuts: [Width]) -> List<Family> {
+  claim every family in result {
+    every chain in family.chains {
+      every step in chain.steps {
+        steps.has(step) or (step is :truncation(width) and cuts.has(width))
+      }
+    }
+  }
+
   var families = List<Family>()
   conversions = at_most_one(steps, :date_conversion)
   for rounding in at_most_one(steps, :rounding) {
@@ -143,6 +170,10 @@ fn families_of(steps: [Step], cuts: [Width]) -> List<Family> {
 
 // Returns the ways to take no step of this kind, or one.
 fn at_most_one(steps: [Step], kind: Kind) -> List<List<Step>> {
+  claim every choice in result {
+    every step in choice { steps.has(step) }
+  }
+
   var choices: List<List<Step>> = [[]]
   for step in steps {
     if step.kind() == kind { choices.push([step]) }

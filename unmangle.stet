@@ -77,6 +77,12 @@ pub fn recover(
     }
   }
 
+  // No kind of damage is used that wasn't asked for.
+  claim every chain in result.accepted { damage.are_of(chain.steps, kinds) }
+  claim every outcome in result.outcomes {
+    every each in matching.offered(outcome) { damage.are_of(each.chain.steps, kinds) }
+  }
+
   claim warning.warns_of_all(result.vulnerable, known, result.accepted)
 
   accepted = evidence.accept_chains(known, search.search(known, records, kinds), support)
