@@ -85,6 +85,13 @@ pub fn recover(
 
   claim warning.warns_of_all(result.vulnerable, known, result.accepted)
 
+  // The warning is of just what the accepted chains and a spreadsheet's defaults would do.
+  claim if warning.usual_chains(kinds) returns usual {
+    warning.is_exact(result.vulnerable, known, result.accepted + usual)
+  }
+
+  claim warning.names_only(result.vulnerable, kinds)
+
   accepted = evidence.accept_chains(known, search.search(known, records, kinds), support)
   Report {
     outcomes: matching.match_records(known, records, accepted),
@@ -96,5 +103,21 @@ pub fn recover(
 // Returns the identifiers that a spreadsheet's defaults would change. It needs no records, so it
 // can be called before a list is sent out.
 pub fn find_vulnerable(known: [Text], kinds: [Kind]) -> List<Hazard> {
+  claim if warning.usual_chains(kinds) returns usual { warning.is_exact(result, known, usual) }
+
+  claim warning.names_only(result, kinds)
+
+  // An identifier that's in no hazard comes through the defaults unchanged, and nothing else turns
+  // into it.
+  claim if warning.usual_chains(kinds) returns usual {
+    every id in known {
+      (any hazard in result {
+        any each in hazard.candidates { each.original == id }
+      })
+        or every other in known { matching.fits(other, usual, id) == (other == id) }
+          and every chain in usual { damage.after_steps(chain.steps, id) == id }
+    }
+  }
+
   warning.hazards(known, warning.usual_chains(kinds))
 }

@@ -1,8 +1,8 @@
 // Finds the identifiers that damage would change, whether or not they're in the column.
 
-import ./damage { Chain, Kind, Step, after_steps }
+import ./damage { Chain, Kind, Step, after_steps, are_of }
 import ./dates { DateConversion }
-import ./matching { Candidate }
+import ./matching { Candidate, fits }
 
 // A text that damage makes of at least one other identifier, with every identifier that would end
 // up as that text. That may include one that was that text all along.
@@ -17,6 +17,9 @@ const excel_shown_digits = 6
 // Returns what Excel does by default when a file is opened and saved, as far as it's of these
 // kinds. There's no usual width, so there's no truncation.
 pub fn usual_chains(kinds: [Kind]) -> List<Chain> {
+  claim result.size >= 1 and result[0].steps.is_empty()
+  claim every chain in result { are_of(chain.steps, kinds) }
+
   roundings: List<Step> = [
     :rounding(:zeroed, excel_stored_digits),
     :rounding(:general, excel_shown_digits),
@@ -59,10 +62,45 @@ pub spec fn is_real(hazard: Hazard, known: [Text], chains: [Chain]) -> Bool {
     and any each in hazard.candidates { each.original != hazard.text }
 }
 
+// Whether `is_collision` is true just when two different identifiers can end up as the text.
+pub spec fn tells_collision(hazard: Hazard, known: [Text], chains: [Chain]) -> Bool {
+  hazard.is_collision() == any a in known {
+    any b in known {
+      a != b and fits(a, chains, hazard.text) and fits(b, chains, hazard.text)
+    }
+  }
+}
+
+proof fn real_tells_collision(hazard: Hazard, known: [Text], chains: [Chain]) {
+  require is_real(hazard, known, chains)
+  claim tells_collision(hazard, known, chains)
+
+  if hazard.is_collision() {
+    prove hazard.candidates[1].original != hazard.candidates[0].original
+  }
+}
+
+// Whether the hazards cover every change that the chains make and nothing else, with one for each
+// text.
+pub spec fn is_exact(hazards: [Hazard], known: [Text], chains: [Chain]) -> Bool {
+  warns_of_all(hazards, known, chains)
+    and (every each in hazards {
+      is_real(each, known, chains) and tells_collision(each, known, chains)
+    })
+    and (every i in 0..hazards.size {
+      every j in 0..i { hazards[i].text != hazards[j].text }
+    })
+}
+
+pub spec fn names_only(hazards: [Hazard], kinds: [Kind]) -> Bool {
+  every hazard in hazards {
+    every each in hazard.candidates { are_of(each.chain.steps, kinds) }
+  }
+}
+
 // Returns a hazard for each text that one of the chains changes an identifier to.
 pub fn hazards(known: [Text], chains: [Chain]) -> List<Hazard> {
-  claim warns_of_all(result, known, chains)
-  claim every hazard in result { is_real(hazard, known, chains) }
+  claim is_exact(result, known, chains)
 
   by_text = matching.origins_by_text(known, chains)
   var found = List<Hazard>()
@@ -71,9 +109,12 @@ pub fn hazards(known: [Text], chains: [Chain]) -> List<Hazard> {
       _rest.has(done) or every id, _ in ids { id == done or warns_of(found, id, done) }
     }
 
+    invariant every hazard in found { by_text.has(hazard.text) and not _rest.has(hazard.text) }
+
     if origins.any((original, _) => original != text) {
       hazard = Hazard { text, candidates: matching.candidates_of(origins) }
       prove is_real(hazard, known, chains)
+      proof real_tells_collision(hazard, known, chains)
       found.push(hazard)
     }
   }

@@ -5,7 +5,7 @@
 import random
 import time
 import unmangle {
-  Chain, DateConversion, DateOrder, DateStyle, Kind, Outcome, Rounding, Step, Support,
+  Chain, DateConversion, DateOrder, DateStyle, Hazard, Kind, Outcome, Rounding, Step, Support,
 }
 
 // What a chain makes of each known identifier, in order. That's all that the rules ask of a chain,
@@ -129,6 +129,38 @@ fn offered(outcome: Outcome) -> List<Text> {
   }
 }
 
+// Returns the images of a spreadsheet's defaults, as NOTES.md lists them.
+fn default_images(known: [Text], kinds: [Kind]) -> List<Image> {
+  american = Step.date_conversion(DateConversion { order: :month_first, style: :day_month })
+  british = Step.date_conversion(DateConversion { order: :day_first, style: :padded_day_month })
+  defaults: List<List<Step>> = [
+    [],
+    [:rounding(:zeroed, 15), :lost_zeros, american],
+    [:rounding(:zeroed, 15), :lost_zeros, british],
+    [:rounding(:general, 6), :lost_zeros, american],
+    [:rounding(:general, 6), :lost_zeros, british],
+  ]
+
+  defaults.map(steps => {
+    chain = Chain { steps: steps.filter(step => kinds.has(step.kind())) }
+    known.map(id => chain.apply(id))
+  })
+}
+
+fn compare_warning(hazards: [Hazard], known: [Text], images: [Image]) {
+  var expected = Map<Text, List<Text>>()
+  for image in images {
+    for at, text in image {
+      if text != known[at] { expected[text] = behind(text, known, images) }
+    }
+  }
+
+  expect hazards.size == expected.size
+  for hazard in hazards {
+    expect expected.get(hazard.text) == hazard.candidates.map(candidate => candidate.original)
+  }
+}
+
 fn compare_with_model(known: [Text], records: [Text], kinds: [Kind], support: Support) {
   report = unmangle.recover(known, records, kinds, support)
   images = accepted_images(known, records, kinds, support)
@@ -136,6 +168,11 @@ fn compare_with_model(known: [Text], records: [Text], kinds: [Kind], support: Su
     == records.map(record => behind(record, known, images))
 
   for chain in report.accepted { expect images.has(known.map(id => chain.apply(id))) }
+
+  defaults = default_images(known, kinds)
+  reported = report.accepted.map(chain => known.map(id => chain.apply(id)))
+  compare_warning(report.vulnerable, known, reported + defaults)
+  compare_warning(unmangle.find_vulnerable(known, kinds), known, defaults)
 }
 
 // The shapes of identifier that a column is drawn from.
