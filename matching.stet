@@ -41,7 +41,18 @@ pub spec fn is_sound(
     and is_named_from(named, original, chains, text)
 }
 
-// Whether the candidates are all the identifiers that fit the text, and each is there once.
+// Where an identifier first comes in the known list.
+pub spec fn rank(id: Text, known: [Text]) -> Int { known.find(id) else known.size }
+
+pub spec fn are_in_order(candidates: [Candidate], known: [Text]) -> Bool {
+  every i in 0..candidates.size {
+    every j in 0..i {
+      rank(candidates[j].original, known) < rank(candidates[i].original, known)
+    }
+  }
+}
+
+// Whether the candidates are all the identifiers that fit the text, each once and in order.
 pub spec fn lists_all(candidates: [Candidate], known: [Text], chains: [Chain], text: Str) -> Bool {
   (every each in candidates { is_sound(each.original, each.chain, known, chains, text) })
     and (every id in known {
@@ -52,6 +63,7 @@ pub spec fn lists_all(candidates: [Candidate], known: [Text], chains: [Chain], t
     and (every i in 0..candidates.size {
       every j in 0..i { candidates[i].original != candidates[j].original }
     })
+    and are_in_order(candidates, known)
 }
 
 pub spec fn is_right(outcome: Outcome, known: [Text], chains: [Chain], text: Str) -> Bool {
@@ -80,6 +92,13 @@ pub spec fn holds_only_sound(by_text: Map<Text, Origins>, known: [Text], chains:
   }
 }
 
+pub spec fn is_ordered(origins: Origins, known: [Text]) -> Bool {
+  entries = origins.entry_list()
+  every i in 0..entries.size {
+    every j in 0..i { rank(entries[j].key, known) < rank(entries[i].key, known) }
+  }
+}
+
 pub spec fn holds(by_text: Map<Text, Origins>, id: Text, chain: Chain) -> Bool {
   by_text.get(after_steps(chain.steps, id)) is some(origins) and origins.has(id)
 }
@@ -88,6 +107,7 @@ pub spec fn holds(by_text: Map<Text, Origins>, id: Text, chain: Chain) -> Bool {
 // identifier to the same text, the first is named.
 pub fn origins_by_text(known: [Text], chains: [Chain]) -> Map<Text, Origins> {
   claim holds_only_sound(result, known, chains)
+  claim every _, origins in result { is_ordered(origins, known) }
   claim every id in known {
     every chain in chains { holds(result, id, chain) }
   }
@@ -95,12 +115,22 @@ pub fn origins_by_text(known: [Text], chains: [Chain]) -> Map<Text, Origins> {
   var by_text = Map<Text, Origins>()
   for at, original in known {
     invariant holds_only_sound(by_text, known, chains)
+    invariant every _, origins in by_text { is_ordered(origins, known) }
+    invariant every _, origins in by_text {
+      every id, _ in origins { rank(id, known) < at }
+    }
+
     invariant every id in known[..at] {
       every chain in chains { holds(by_text, id, chain) }
     }
 
     for done, chain in chains {
       invariant holds_only_sound(by_text, known, chains)
+      invariant every _, origins in by_text { is_ordered(origins, known) }
+      invariant every _, origins in by_text {
+        every id, _ in origins { rank(id, known) < at or id == original }
+      }
+
       invariant every id in known[..at] {
         every each in chains { holds(by_text, id, each) }
       }
@@ -108,7 +138,11 @@ pub fn origins_by_text(known: [Text], chains: [Chain]) -> Map<Text, Origins> {
       invariant every each in chains[..done] { holds(by_text, original, each) }
 
       edit origins = by_text.get_or_insert(chain.apply(original), Origins())
-      if not origins.has(original) { origins[original] = chain.trimmed_for(original) }
+      if not origins.has(original) {
+        prove rank(original, known) == at
+        origins[original] = chain.trimmed_for(original)
+        prove is_ordered(origins, known)
+      }
     }
   }
 
@@ -120,6 +154,8 @@ pub fn candidates_of(origins: Origins) -> List<Candidate> {
     any each in result { each.original == id }
   }
 
+  claim result.size == origins.size
+  claim every at, entry in origins.entry_list() { result[at].original == entry.key }
   claim every each in result { origins.get(each.original) == each.chain }
   claim every i in 0..result.size {
     every j in 0..i { result[i].original != result[j].original }
