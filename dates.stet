@@ -155,15 +155,6 @@ pub fn DateConversion.convert(self, text: Str) -> Text? {
 // Returns whether any conversion might change the text.
 pub fn looks_like_date(text: Str) -> Bool { read_parts(text) is some(parts) and parts.size >= 2 }
 
-// Returns whether any conversion might change the text, or what a truncation leaves of it.
-pub fn starts_like_date(text: Str) -> Bool {
-  for size in 1..=text.size {
-    if looks_like_date(text.first_bytes(size)) { return true }
-  }
-
-  false
-}
-
 // Returns the year of a record that's a full date, or a serial number from 1927 to 2173.
 fn year_shown(record: Str) -> Year? {
   if record.size == 5 and record.parse_digits(10) is some(serial) and 10_000 <= serial <= 99_999 {

@@ -35,8 +35,18 @@ pub data Findings { clues: List<Clue>, families: List<Family> }
 // The steps to try for one kind of damage.
 type Stage { kind: Kind, steps: List<Step> }
 
+// Where some steps can take a text: the positions of the clues that they reach, and whether a date
+// conversion changes anything on the way, even on a way that reaches none.
+type Trail { reached: List<Size> = [], meets_date: Bool = false }
+
 // The position of each distinct text among the clues, and the steps that have led to one so far.
 type Tracker { clue_at: Map<Text, Size>, useful_steps: Set<Step> = Set() }
+
+fn Tracker.new(texts: [Text]) -> Tracker {
+  var clue_at = Map<Text, Size>()
+  for at, text in texts { clue_at[text] = at }
+  Tracker { clue_at }
+}
 
 pub fn search(known: [Text], records: [Text], kinds: [Kind]) -> Findings {
   claim every family in result.families {
@@ -44,42 +54,31 @@ pub fn search(known: [Text], records: [Text], kinds: [Kind]) -> Findings {
   }
 
   texts = Set.of(records).keys()
-  var clues = texts.map(text => Clue { text }), tracker = Tracker { clue_at: Map() }
-  for at, text in texts { tracker.clue_at[text] = at }
+  var clues = texts.map(text => Clue { text }), tracker = Tracker.new(texts)
 
   may_truncate = kinds.has(:truncation)
   stages = spreadsheet_order.filter(kind => kinds.has(kind)).map(kind => stage_for(kind, texts))
   var cut_last = copy stages
   if may_truncate { cut_last.push(stage_for(:truncation, texts)) }
+
   prove every stage in stages { are_of(stage.steps, kinds) }
   prove every stage in cut_last { are_of(stage.steps, kinds) }
 
   // Sorted identifiers share their first characters with their neighbors, and so they share what
-  // comes of cutting them first. These are the clues that each width leads to, from a width of 1.
-  var reached_by_cut = List<List<Size>>(), previous: Str = ""
+  // comes of cutting them first.
+  var by_cut = List<Trail>(), previous: Str = ""
   for suspect in List.filled_by(known.size, at => at).sorted_by(at => known[at][..]) {
     invariant every step in tracker.useful_steps { kinds.has(step.kind()) }
 
     original = known[suspect]
     if may_truncate {
-      reached_by_cut.truncate(original.common_prefix(previous).char_count())
-      for width in reached_by_cut.size + 1..original.char_count() {
-        invariant every step in tracker.useful_steps { kinds.has(step.kind()) }
-
-        reached_by_cut.push(tracker.follow_cut(original, width, stages))
-      }
-
+      tracker.follow_cuts(original, previous, stages, edit by_cut)
       previous = original
     }
 
-    var reached = reached_by_cut.flat_map(each => each)
-    tracker.follow(original, cut_last, edit reached)
-    involves_dates = dates.starts_like_date(original)
-    for at in reached {
-      edit clue = clues[at]
-      if clue.suspects.last() != suspect { clue.suspects.push(suspect) }
-      if involves_dates { clue.involves_dates = true }
-    }
+    var trail = joined(by_cut)
+    tracker.follow(original, cut_last, edit trail)
+    add_suspect(edit clues, suspect, trail)
   }
 
   // The steps are put in a fixed order, so that the chains don't depend on the order of the rows.
@@ -113,32 +112,59 @@ fn at_each_precision(rounding: Rounding) -> List<Step> {
   List.filled_by(numbers.max_precision, at => Step.rounding(rounding, numbers.max_precision - at))
 }
 
-// Adds the position of every clue that the stages can make of the text.
-fn Tracker.follow(edit self, text: Str, stages: [Stage], edit reached: List<Size>) {
+// Adds everything that the stages can make of the text to the trail.
+fn Tracker.follow(edit self, text: Str, stages: [Stage], edit trail: Trail) {
   decreases stages.size
   claim every step in @useful_steps {
     (old @useful_steps).has(step) or any stage in stages { stage.steps.has(step) }
   }
 
-  if @clue_at.get(text) is some(at) { reached.push(at) }
+  if @clue_at.get(text) is some(at) { trail.reached.push(at) }
   for at, stage in stages {
     if stage.kind == :date_conversion and not dates.looks_like_date(text) { continue }
     for step in stage.steps {
       damaged = step.change(text) else continue
-      before = reached.size
+      if stage.kind == :date_conversion { trail.meets_date = true }
+      before = trail.reached.size
 
       // allow(deep-input): Each call has fewer stages, and there are at most four.
-      @follow(damaged, stages[at + 1..], edit reached)
-      if reached.size > before { @useful_steps.add(step) }
+      @follow(damaged, stages[at + 1..], edit trail)
+      if trail.reached.size > before { @useful_steps.add(step) }
     }
   }
 }
 
-fn Tracker.follow_cut(edit self, original: Str, width: Width, stages: [Stage]) -> List<Size> {
-  var reached = List<Size>()
-  @follow(original.first_chars(width), stages, edit reached)
-  if not reached.is_empty() { @useful_steps.add(:truncation(width)) }
-  reached
+// Turns the previous identifier's trails into the original's. There's one for each width that
+// would cut it, from a width of 1.
+fn Tracker.follow_cuts(
+  edit self,
+  original: Str,
+  previous: Str,
+  stages: [Stage],
+  edit by_cut: List<Trail>,
+) {
+  by_cut.truncate(original.common_prefix(previous).char_count())
+  for width in by_cut.size + 1..original.char_count() {
+    var trail = Trail {}
+    @follow(original.first_chars(width), stages, edit trail)
+    if not trail.reached.is_empty() { @useful_steps.add(:truncation(width)) }
+    by_cut.push(trail)
+  }
+}
+
+fn joined(trails: [Trail]) -> Trail {
+  Trail {
+    reached: trails.flat_map(trail => trail.reached),
+    meets_date: trails.any(trail => trail.meets_date),
+  }
+}
+
+fn add_suspect(edit clues: List<Clue>, suspect: Size, trail: Trail) {
+  for at in trail.reached {
+    edit clue = clues[at]
+    if clue.suspects.last() != suspect { clue.suspects.push(suspect) }
+    if trail.meets_date { clue.involves_dates = true }
+  }
 }
 
 // Returns every chain that can be made of a spreadsheet's steps and one of the cuts.

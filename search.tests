@@ -29,3 +29,8 @@ test "an identifier can be cut into a date" {
   findings = search(["SEPT2-AS1"], ["2-Sep"], Kind.all)
   expect findings.clues[0].suspects == [0] and findings.clues[0].involves_dates
 }
+
+test "a clue involves dates even if the conversion would lead away from it" {
+  findings = search(["SEPT2", "TP53"], ["SEPT2", "TP53"], Kind.all)
+  expect findings.clues.map(clue => clue.involves_dates) == [true, false]
+}
