@@ -96,6 +96,20 @@ pub spec fn changing_steps(steps: [Step], original: Str) -> [Step] {
   changing_steps(front, original) + if passes_over { [] } else { [last] }
 }
 
+// Steps that all change a text can be taken from the front.
+pub proof fn first_step_first(steps: [Step], text: Str) {
+  require text.size <= Size.max_items(), all_change(steps, text), steps.size > 0
+  claim steps[0].change(text) is some(damaged)
+    and all_change(steps[1..], damaged)
+    and after_steps(steps[1..], damaged) == after_steps(steps, text)
+
+  if steps[0].change(text) is some(damaged) {
+    prove every n in 1..=steps.size {
+      after_steps(steps[1..n], damaged) == after_steps(steps[..n], text)
+    }
+  }
+}
+
 // Returns what the chain makes of an identifier. As in a spreadsheet, a step passes over any text
 // that it doesn't apply to, so one chain can describe a whole column.
 pub fn Chain.apply(self, original: Str) -> Text {

@@ -138,6 +138,8 @@ fn DateConversion.write(self, date: Date) -> Text {
 
 // Returns the text as it's shown after the conversion, or none if it isn't taken for a date.
 pub fn DateConversion.convert(self, text: Str) -> Text? {
+  claim result is none or looks_like_date(text)
+
   match try read_date(text, @order) {
     :day_of_month(month, day) => match @style {
       :day_month => "{day}-{short_name(month)}"

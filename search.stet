@@ -3,12 +3,30 @@
 // A chain has at most one step of each kind. A spreadsheet's own steps come in a fixed order, and
 // the identifier may be truncated either before them or after them.
 
-import ./damage { Chain, Kind, Step, Width, are_of }
+part proofs/search
+
+import ./damage { Chain, Kind, Step, Width, after_steps, all_change, are_of }
 import ./dates
 import ./numbers { Rounding }
 
 // Rounding comes first, since it can leave zeros at the end of a fraction.
 const spreadsheet_order: List<Kind> = [:rounding, :lost_zeros, :date_conversion]
+
+// Where a kind of step comes in a chain that isn't cut first.
+spec fn place(kind: Kind) -> Int {
+  match kind {
+    :rounding => 0
+    :lost_zeros => 1
+    :date_conversion => 2
+    :truncation => 3
+  }
+}
+
+spec fn is_in_order(steps: [Step]) -> Bool {
+  every i in 0..steps.size {
+    every j in 0..i { place(steps[j].kind()) < place(steps[i].kind()) }
+  }
+}
 
 // One of the column's distinct texts.
 pub data Clue {
@@ -115,14 +133,49 @@ fn at_each_precision(rounding: Rounding) -> List<Step> {
 // Adds everything that the stages can make of the text to the trail.
 fn Tracker.follow(edit self, text: Str, stages: [Stage], edit trail: Trail) {
   decreases stages.size
-  claim every step in @useful_steps {
-    (old @useful_steps).has(step) or any stage in stages { stage.steps.has(step) }
-  }
+  proved require are_staged(stages)
+  claim @covers(text, stages, trail, old trail.reached.size)
+  claim @extends(old self) and trail.extends(old trail)
+  claim every step in @useful_steps { (old @useful_steps).has(step) or has_step(stages, step) }
 
   if @clue_at.get(text) is some(at) { trail.reached.push(at) }
   for at, stage in stages {
-    if stage.kind == :date_conversion and not dates.looks_like_date(text) { continue }
-    for step in stage.steps {
+    invariant @extends(old self) and trail.extends(old trail)
+    invariant every step in @useful_steps {
+      (old @useful_steps).has(step) or has_step(stages, step)
+    }
+
+    invariant every steps: List<Step> {
+      if is_path(steps, text, stages) and (steps.is_empty() or has_step(stages[..at], steps[0])) {
+        @has_followed(steps, after_steps(steps, text), trail, old trail.reached.size)
+      }
+    }
+
+    if stage.kind == :date_conversion and not dates.looks_like_date(text) {
+      prove every steps: List<Step> {
+        if is_path(steps, text, stages) and steps.size > 0 and stage.steps.has(steps[0]) { false }
+      } by {
+        path_goes_on(steps, text, stages, at)
+      }
+
+      continue
+    }
+
+    for done, step in stage.steps {
+      invariant @extends(old self) and trail.extends(old trail)
+      invariant every each in @useful_steps {
+        (old @useful_steps).has(each) or has_step(stages, each)
+      }
+
+      invariant every steps: List<Step> {
+        if is_path(steps, text, stages)
+            and (steps.is_empty()
+              or has_step(stages[..at], steps[0])
+              or stage.steps[..done].has(steps[0])) {
+          @has_followed(steps, after_steps(steps, text), trail, old trail.reached.size)
+        }
+      }
+
       damaged = step.change(text) else continue
       if stage.kind == :date_conversion { trail.meets_date = true }
       before = trail.reached.size
@@ -130,6 +183,13 @@ fn Tracker.follow(edit self, text: Str, stages: [Stage], edit trail: Trail) {
       // allow(deep-input): Each call has fewer stages, and there are at most four.
       @follow(damaged, stages[at + 1..], edit trail)
       if trail.reached.size > before { @useful_steps.add(step) }
+      prove every steps: List<Step> {
+        if is_path(steps, text, stages) and steps.size > 0 and steps[0] == step {
+          @has_followed(steps, after_steps(steps, text), trail, old trail.reached.size)
+        }
+      } by {
+        path_goes_on(steps, text, stages, at)
+      }
     }
   }
 }
@@ -143,6 +203,8 @@ fn Tracker.follow_cuts(
   stages: [Stage],
   edit by_cut: List<Trail>,
 ) {
+  proved require are_staged(stages)
+
   by_cut.truncate(original.common_prefix(previous).char_count())
   for width in by_cut.size + 1..original.char_count() {
     var trail = Trail {}
