@@ -170,18 +170,41 @@ fn year_shown(record: Str) -> Year? {
     .first()
 }
 
-// Returns the conversions that could have written these records. A year that was filled in has to
-// show in one of them.
+// Whether the conversion could have written these records. A year that was filled in has to show
+// in one of them.
+pub spec fn is_worth_trying(conversion: DateConversion, records: [Text]) -> Bool {
+  year = conversion.year else return true
+  conversion.style.shows_year and any record in records { year_shown(record) == year }
+}
+
 pub fn conversions_to_try(records: [Text]) -> List<DateConversion> {
-  years = Set.of(records.filter_map(record => year_shown(record))).keys().sorted()
-  var conversions = List<DateConversion>()
-  for style in DateStyle.all {
-    for order in DateOrder.all {
-      conversions.push(DateConversion { order, style })
-      if not style.shows_year { continue }
-      for year in years { conversions.push(DateConversion { order, style, year }) }
-    }
+  claim every each: DateConversion { result.has(each) == is_worth_trying(each, records) }
+
+  years = years_shown(records)
+  DateStyle.all.flat_map(style => DateOrder.all.flat_map(order => with_years(order, style, years)))
+}
+
+fn years_shown(records: [Text]) -> List<Year> {
+  claim every year: Year {
+    result.has(year) == any record in records { year_shown(record) == year }
   }
 
-  conversions
+  Set.of(records.filter_map(record => year_shown(record))).keys().sorted()
+}
+
+// Returns the conversion that fills in no year, and then one for each year if the style shows it.
+fn with_years(order: DateOrder, style: DateStyle, years: [Year]) -> List<DateConversion> {
+  claim every each: DateConversion {
+    result.has(each)
+      == (each.order == order
+        and each.style == style
+        and if each.year is some(year) { style.shows_year and years.has(year) })
+  }
+
+  plain = [DateConversion { order, style }]
+  if style.shows_year {
+    plain + years.map(year => DateConversion { order, style, year })
+  } else {
+    plain
+  }
 }

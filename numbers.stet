@@ -157,9 +157,15 @@ fn shows_exponent(record: Str) -> Bool {
   exponent.fraction.is_empty() and read_number(mantissa) is not none
 }
 
-// Returns the roundings that could have written these records. The formats with an exponent have
-// to show in one of them, or any one-digit record would pass for the start of 1.2E+11.
+// Whether the rounding could have written these records. The formats with an exponent have to show
+// in one of them, or any one-digit record would pass for the start of 1.2E+11.
+pub spec fn is_worth_trying(rounding: Rounding, records: [Text]) -> Bool {
+  rounding is :zeroed | :nearest or any record in records { shows_exponent(record) }
+}
+
 pub fn roundings_to_try(records: [Text]) -> List<Rounding> {
+  claim every rounding: Rounding { result.has(rounding) == is_worth_trying(rounding, records) }
+
   if records.any(record => shows_exponent(record)) {
     [:zeroed, :nearest, :general, :scientific]
   } else {

@@ -7,7 +7,7 @@ part proofs/search
 
 import ./damage { Chain, Kind, Step, Width, after_steps, all_change, are_of }
 import ./dates
-import ./numbers { Rounding }
+import ./numbers { Precision, Rounding }
 
 // Rounding comes first, since it can leave zeros at the end of a fraction.
 const spreadsheet_order: List<Kind> = [:rounding, :lost_zeros, :date_conversion]
@@ -25,6 +25,19 @@ spec fn place(kind: Kind) -> Int {
 spec fn is_in_order(steps: [Step]) -> Bool {
   every i in 0..steps.size {
     every j in 0..i { place(steps[j].kind()) < place(steps[i].kind()) }
+  }
+}
+
+// Whether the step is of one of the kinds, and could have written these records.
+pub spec fn may_try(step: Step, records: [Text], kinds: [Kind]) -> Bool {
+  kinds.has(step.kind()) and is_worth_trying(step, records)
+}
+
+spec fn is_worth_trying(step: Step, records: [Text]) -> Bool {
+  match step {
+    :rounding(rounding, _) => numbers.is_worth_trying(rounding, records)
+    :date_conversion(conversion) => dates.is_worth_trying(conversion, records)
+    :lost_zeros | :truncation(_) => true
   }
 }
 
@@ -109,7 +122,14 @@ pub fn search(known: [Text], records: [Text], kinds: [Kind]) -> Findings {
 }
 
 fn stage_for(kind: Kind, texts: [Text]) -> Stage {
-  claim result.kind == kind and every step in result.steps { step.kind() == kind }
+  claim result.kind == kind
+  claim every step in result.steps { step.kind() == kind and is_worth_trying(step, texts) }
+  claim every step: Step {
+    if step.kind() == kind and is_worth_trying(step, texts) {
+      result.steps.has(step)
+        or (step is :truncation(width) and every text in texts { text.char_count() != width })
+    }
+  }
 
   steps: List<Step> = match kind {
     :lost_zeros => [:lost_zeros]
@@ -125,7 +145,8 @@ fn stage_for(kind: Kind, texts: [Text]) -> Stage {
 
 // The mildest comes first, so that it's the one that's named when several fit.
 fn at_each_precision(rounding: Rounding) -> List<Step> {
-  claim every step in result { step.kind() == :rounding }
+  claim every step in result { step is :rounding(each, _) and each == rounding }
+  claim every precision: Precision { result.has(:rounding(rounding, precision)) }
 
   List.filled_by(numbers.max_precision, at => Step.rounding(rounding, numbers.max_precision - at))
 }
