@@ -5,32 +5,39 @@
 
 part proofs/search
 
-import ./damage { Chain, Kind, Step, Width, after_steps, all_change, are_of }
+import ./damage { Chain, Kind, Step, Width, after_steps, all_change, are_of, changing_steps }
 import ./dates
 import ./numbers { Precision, Rounding }
 
 // Rounding comes first, since it can leave zeros at the end of a fraction.
 const spreadsheet_order: List<Kind> = [:rounding, :lost_zeros, :date_conversion]
 
-// Where a kind of step comes in a chain that isn't cut first.
-spec fn place(kind: Kind) -> Int {
+// Where a kind of step comes in a chain.
+spec fn place(kind: Kind, is_cut_first: Bool) -> Int {
   match kind {
-    :rounding => 0
-    :lost_zeros => 1
-    :date_conversion => 2
-    :truncation => 3
+    :rounding => 1
+    :lost_zeros => 2
+    :date_conversion => 3
+    :truncation => if is_cut_first { 0 } else { 4 }
   }
 }
 
-spec fn is_in_order(steps: [Step]) -> Bool {
+spec fn is_in_order(steps: [Step], is_cut_first: Bool) -> Bool {
   every i in 0..steps.size {
-    every j in 0..i { place(steps[j].kind()) < place(steps[i].kind()) }
+    every j in 0..i {
+      place(steps[j].kind(), is_cut_first) < place(steps[i].kind(), is_cut_first)
+    }
   }
 }
 
-// Whether the step is of one of the kinds, and could have written these records.
-pub spec fn may_try(step: Step, records: [Text], kinds: [Kind]) -> Bool {
-  kinds.has(step.kind()) and is_worth_trying(step, records)
+spec fn is_short_chain(steps: [Step]) -> Bool {
+  is_in_order(steps, true) or is_in_order(steps, false)
+}
+
+// Whether these steps are one of the chains that are tried.
+pub spec fn is_tried(steps: [Step], records: [Text], kinds: [Kind]) -> Bool {
+  is_short_chain(steps)
+    and every step in steps { kinds.has(step.kind()) and is_worth_trying(step, records) }
 }
 
 spec fn is_worth_trying(step: Step, records: [Text]) -> Bool {
@@ -59,6 +66,25 @@ pub fn Family.chains_for(self, clue: Clue) -> [Chain] {
   if clue.involves_dates { @chains } else { @chains[..1] }
 }
 
+// Whether it's safe to try the family on just the clue's suspects, and with just `chains_for`.
+pub spec fn Family.is_indexed_by(self, clue: Clue, known: [Text]) -> Bool {
+  every chain in @chains {
+    every at, id in known {
+      if after_steps(chain.steps, id) == clue.text {
+        clue.suspects.has(at)
+          and (clue.involves_dates
+            or every other in @chains { after_steps(other.steps, id) == clue.text })
+      }
+    }
+  }
+}
+
+pub spec fn is_indexed(families: [Family], clues: [Clue], known: [Text]) -> Bool {
+  every family in families {
+    every clue in clues { family.is_indexed_by(clue, known) }
+  }
+}
+
 // A chain with a step that never leads to a record is left out, since it can't explain anything
 // that it wouldn't explain without that step.
 pub data Findings { clues: List<Clue>, families: List<Family> }
@@ -74,32 +100,88 @@ type Trail { reached: List<Size> = [], meets_date: Bool = false }
 type Tracker { clue_at: Map<Text, Size>, useful_steps: Set<Step> = Set() }
 
 fn Tracker.new(texts: [Text]) -> Tracker {
+  proved require are_distinct(texts)
+  claim result.locates(texts) and result.useful_steps.is_empty()
+
   var clue_at = Map<Text, Size>()
   for at, text in texts { clue_at[text] = at }
   Tracker { clue_at }
 }
 
 pub fn search(known: [Text], records: [Text], kinds: [Kind]) -> Findings {
+  claim result.clues.map(clue => clue.text) == Set.of(records).keys()
   claim every family in result.families {
-    every chain in family.chains { are_of(chain.steps, kinds) }
+    every chain in family.chains { is_tried(chain.steps, records, kinds) }
   }
 
+  claim is_indexed(result.families, result.clues, known)
+
   texts = Set.of(records).keys()
-  var clues = texts.map(text => Clue { text }), tracker = Tracker.new(texts)
+  stages = spreadsheet_stages(texts, kinds)
+  (clues, useful) = find_suspects(known, texts, stages, kinds)
+
+  // The steps are put in a fixed order, so that the chains don't depend on the order of the rows.
+  cuts = useful.filter_map(step => if step is :truncation(width) { width } else { none }).sorted()
+  steps = stages.flat_map(stage => stage.steps.filter(step => useful.has(step)))
+  prove every width in cuts { useful.has(:truncation(width)) }
+  prove every step in steps { has_step(stages, step) }
+  families = families_of(steps, cuts)
+  prove every family in families {
+    every chain in family.chains { is_tried(chain.steps, texts, kinds) }
+  }
+
+  prove every family in families {
+    every clue in clues { family.is_indexed_by(clue, known) }
+  } by {
+    indexes(family, clue, known, texts, kinds)
+  }
+
+  prove every step: Step {
+    is_worth_trying(step, texts) == is_worth_trying(step, records)
+  }
+
+  Findings { clues, families }
+}
+
+// Returns a clue for each text, and the steps that led to any of them.
+fn find_suspects(
+  known: [Text],
+  texts: [Text],
+  stages: [Stage],
+  kinds: [Kind],
+) -> (List<Clue>, Set<Step>) {
+  proved require are_distinct(texts), are_spreadsheet_stages(stages, texts, kinds)
+  claim result.0.size == texts.size and every at, clue in result.0 { clue.text == texts[at] }
+  claim every at, id in known {
+    every clue in result.0 { is_noted(clue, at, id, texts, kinds) }
+  }
+
+  claim every step in result.1 { kinds.has(step.kind()) }
 
   may_truncate = kinds.has(:truncation)
-  stages = spreadsheet_order.filter(kind => kinds.has(kind)).map(kind => stage_for(kind, texts))
   var cut_last = copy stages
   if may_truncate { cut_last.push(stage_for(:truncation, texts)) }
-
-  prove every stage in stages { are_of(stage.steps, kinds) }
+  prove are_staged(cut_last)
   prove every stage in cut_last { are_of(stage.steps, kinds) }
+  prove every step: Step {
+    if has_step(stages, step) { has_step(cut_last, step) }
+  }
+
+  prove are_complete(stages, cut_last, texts, kinds)
 
   // Sorted identifiers share their first characters with their neighbors, and so they share what
   // comes of cutting them first.
+  var clues = texts.map(text => Clue { text }), tracker = Tracker.new(texts)
   var by_cut = List<Trail>(), previous: Str = ""
-  for suspect in List.filled_by(known.size, at => at).sorted_by(at => known[at][..]) {
+  order = List.filled_by(known.size, at => at).sorted_by(at => known[at][..])
+  for done, suspect in order {
+    invariant tracker.locates(texts)
+    invariant clues.size == texts.size and every at, clue in clues { clue.text == texts[at] }
     invariant every step in tracker.useful_steps { kinds.has(step.kind()) }
+    invariant tracker.covers_cuts(previous, stages, by_cut)
+    invariant every each in order[..done] {
+      every clue in clues { is_noted(clue, each, known[each], texts, kinds) }
+    }
 
     original = known[suspect]
     if may_truncate {
@@ -108,17 +190,24 @@ pub fn search(known: [Text], records: [Text], kinds: [Kind]) -> Findings {
     }
 
     var trail = joined(by_cut)
+    spec after_cuts = tracker
     tracker.follow(original, cut_last, edit trail)
+    proof cuts_stay_covered(after_cuts, tracker, previous, stages, by_cut)
+    proof follows_all(tracker, original, stages, cut_last, by_cut, trail, texts, kinds)
     add_suspect(edit clues, suspect, trail)
+    prove every clue in clues { is_noted(clue, suspect, original, texts, kinds) }
   }
 
-  // The steps are put in a fixed order, so that the chains don't depend on the order of the rows.
-  useful = tracker.useful_steps
-  cuts = useful.filter_map(step => if step is :truncation(width) { width } else { none }).sorted()
-  steps = stages.flat_map(stage => stage.steps.filter(step => useful.has(step)))
-  prove every width in cuts { useful.has(:truncation(width)) }
-  prove are_of(steps, kinds)
-  Findings { clues, families: families_of(steps, cuts) }
+  prove every at in 0..known.size { order.has(at) }
+  (clues, take tracker.useful_steps)
+}
+
+fn spreadsheet_stages(texts: [Text], kinds: [Kind]) -> List<Stage> {
+  claim are_spreadsheet_stages(result, texts, kinds)
+
+  asked = spreadsheet_order.filter(kind => kinds.has(kind))
+  prove every kind: Kind { asked.has(kind) == (kinds.has(kind) and kind != :truncation) }
+  asked.map(kind => stage_for(kind, texts))
 }
 
 fn stage_for(kind: Kind, texts: [Text]) -> Stage {
@@ -224,18 +313,39 @@ fn Tracker.follow_cuts(
   stages: [Stage],
   edit by_cut: List<Trail>,
 ) {
-  proved require are_staged(stages)
+  proved require are_staged(stages), @covers_cuts(previous, stages, by_cut)
+  claim @covers_cuts(original, stages, by_cut) and by_cut.size >= original.char_count() - 1
+  claim @extends(old self)
+  claim every step in @useful_steps {
+    (old @useful_steps).has(step) or has_step(stages, step) or step is :truncation(_)
+  }
 
-  by_cut.truncate(original.common_prefix(previous).char_count())
+  common = original.common_prefix(previous)
+  by_cut.truncate(common.char_count())
+  prove every width in 1..=by_cut.size {
+    original.first_chars(width) == previous.first_chars(width)
+  } by {
+    same_cut(common, original, width)
+    same_cut(common, previous, width)
+  }
+
   for width in by_cut.size + 1..original.char_count() {
+    invariant by_cut.size == width - 1 and @covers_cuts(original, stages, by_cut)
+    invariant @extends(old self)
+
     var trail = Trail {}
+    spec before = self
     @follow(original.first_chars(width), stages, edit trail)
     if not trail.reached.is_empty() { @useful_steps.add(:truncation(width)) }
+    proof cuts_stay_covered(before, self, original, stages, by_cut)
+    prove @covers(original.first_chars(width), stages, trail, 0)
     by_cut.push(trail)
   }
 }
 
 fn joined(trails: [Trail]) -> Trail {
+  claim every trail in trails { result.includes(trail) }
+
   Trail {
     reached: trails.flat_map(trail => trail.reached),
     meets_date: trails.any(trail => trail.meets_date),
@@ -243,6 +353,14 @@ fn joined(trails: [Trail]) -> Trail {
 }
 
 fn add_suspect(edit clues: List<Clue>, suspect: Size, trail: Trail) {
+  claim clues.size == old clues.size
+  claim every at, clue in clues { clue.extends((old clues)[at]) }
+  claim every at in trail.reached {
+    clues.get(at) is some(clue)
+      and clue.suspects.has(suspect)
+      and (clue.involves_dates or not trail.meets_date)
+  }
+
   for at in trail.reached {
     edit clue = clues[at]
     if clue.suspects.last() != suspect { clue.suspects.push(suspect) }
@@ -252,35 +370,76 @@ fn add_suspect(edit clues: List<Clue>, suspect: Size, trail: Trail) {
 
 // Returns every chain that can be made of a spreadsheet's steps and one of the cuts.
 fn families_of(steps: [Step], cuts: [Width]) -> List<Family> {
-  claim every family in result {
-    every chain in family.chains {
-      every step in chain.steps {
-        steps.has(step) or (step is :truncation(width) and cuts.has(width))
-      }
-    }
-  }
+  claim every family in result { family.is_made_of(steps, cuts) }
 
   var families = List<Family>()
   conversions = at_most_one(steps, :date_conversion)
   for rounding in at_most_one(steps, :rounding) {
+    invariant every family in families { family.is_made_of(steps, cuts) }
+
     for zeros in at_most_one(steps, :lost_zeros) {
-      uncut = conversions.map(conversion => rounding + zeros + conversion)
-      families.push(Family { chains: uncut.map(each => Chain { steps: each }) })
-      for width in cuts {
-        cut = [Step.truncation(width)]
-        families.push(Family { chains: uncut.map(each => Chain { steps: each + cut }) })
-        families.push(Family { chains: uncut.map(each => Chain { steps: cut + each }) })
+      invariant every family in families { family.is_made_of(steps, cuts) }
+
+      prove every each in conversions { is_uncut(rounding + zeros + each, steps) }
+      more = with_each_cut(rounding + zeros, conversions, cuts)
+      prove every family in more {
+        every chain in family.chains {
+          every each in conversions {
+            if is_cut_from(chain.steps, rounding + zeros + each, cuts) {
+              is_chain_of(chain.steps, steps, cuts)
+            }
+          }
+        }
+      } by {
+        cut_is_chain(chain.steps, rounding + zeros + each, steps, cuts)
       }
+
+      families += more
     }
   }
 
   families
 }
 
+// Returns the family that isn't cut, and then for each width, the one that's cut last and the one
+// that's cut first.
+fn with_each_cut(front: [Step], conversions: [List<Step>], cuts: [Width]) -> List<Family> {
+  proved require every choice in conversions { are_of(choice, [:date_conversion]) }
+  claim every family in result { family.differs_only_in_dates() }
+  claim every family in result {
+    every chain in family.chains {
+      any each in conversions { is_cut_from(chain.steps, front + each, cuts) }
+    }
+  }
+
+  var families: List<Family> = [family_of(front, conversions, [])]
+  for width in cuts {
+    cut = [Step.truncation(width)]
+    families.push(family_of(front, conversions, cut))
+    families.push(family_of(cut + front, conversions, []))
+  }
+
+  families
+}
+
+// Returns the chains that have each choice of conversion between the same steps.
+fn family_of(before: [Step], conversions: [List<Step>], after: [Step]) -> Family {
+  proved require every choice in conversions { are_of(choice, [:date_conversion]) }
+  claim result.differs_only_in_dates()
+  claim result.chains.size == conversions.size
+  claim every at, chain in result.chains { chain.steps == before + conversions[at] + after }
+
+  prove every choice in conversions {
+    undated(before + choice + after) == undated(before) + undated(after)
+  }
+
+  Family { chains: conversions.map(choice => Chain { steps: copy before + choice + after }) }
+}
+
 // Returns the ways to take no step of this kind, or one.
 fn at_most_one(steps: [Step], kind: Kind) -> List<List<Step>> {
   claim every choice in result {
-    every step in choice { steps.has(step) }
+    choice.size <= 1 and every step in choice { steps.has(step) and step.kind() == kind }
   }
 
   var choices: List<List<Step>> = [[]]

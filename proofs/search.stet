@@ -8,7 +8,7 @@ spec fn are_staged(stages: [Stage]) -> Bool {
     every step in stage.steps { step.kind() == stage.kind }
   })
     and every i in 0..stages.size {
-      every j in 0..i { place(stages[j].kind) < place(stages[i].kind) }
+      every j in 0..i { place(stages[j].kind, false) < place(stages[i].kind, false) }
     }
 }
 
@@ -19,7 +19,9 @@ spec fn has_step(stages: [Stage], step: Step) -> Bool {
 // Whether the steps are a way through the stages, and each of them changes the text.
 spec fn is_path(steps: [Step], text: Str, stages: [Stage]) -> Bool {
   opaque
-  all_change(steps, text) and is_in_order(steps) and every step in steps { has_step(stages, step) }
+  all_change(steps, text)
+    and is_in_order(steps, false)
+    and every step in steps { has_step(stages, step) }
 }
 
 spec fn has_date(steps: [Step]) -> Bool {
@@ -48,10 +50,18 @@ spec fn Tracker.extends(self, before: Tracker) -> Bool {
     and every step in before.useful_steps { @useful_steps.has(step) }
 }
 
+spec fn Trail.includes(self, other: Trail) -> Bool {
+  (@meets_date or not other.meets_date) and every at in other.reached { @reached.has(at) }
+}
+
 spec fn Trail.extends(self, before: Trail) -> Bool {
-  (@meets_date or not before.meets_date)
-    and @reached.size >= before.reached.size
-    and every at in before.reached { @reached.has(at) }
+  @includes(before) and @reached.size >= before.reached.size
+}
+
+spec fn Clue.extends(self, before: Clue) -> Bool {
+  @text == before.text
+    and (@involves_dates or not before.involves_dates)
+    and every suspect in before.suspects { @suspects.has(suspect) }
 }
 
 // A path that isn't empty goes on from what its first step makes of the text.
@@ -63,4 +73,235 @@ proof fn path_goes_on(steps: [Step], text: Str, stages: [Stage], at: Int) {
     and after_steps(steps[1..], damaged) == after_steps(steps, text)
 
   damage.first_step_first(steps, text)
+}
+
+spec fn are_distinct(texts: [Text]) -> Bool {
+  every i in 0..texts.size {
+    every j in 0..i { texts[i] != texts[j] }
+  }
+}
+
+spec fn Tracker.locates(self, texts: [Text]) -> Bool {
+  (every at, text in texts { @clue_at.get(text) == at })
+    and every text, _ in @clue_at { texts.has(text) }
+}
+
+// Whether each trail is that of the identifier when it's cut to one more than its position.
+spec fn Tracker.covers_cuts(self, id: Str, stages: [Stage], by_cut: [Trail]) -> Bool {
+  every width: Width {
+    if by_cut.get(width - 1) is some(trail) {
+      @covers(id.first_chars(width), stages, trail, 0)
+        and (trail.reached.is_empty() or @useful_steps.has(:truncation(width)))
+    }
+  }
+}
+
+proof fn cuts_stay_covered(
+  before: Tracker,
+  after: Tracker,
+  id: Str,
+  stages: [Stage],
+  by_cut: [Trail],
+) {
+  require before.covers_cuts(id, stages, by_cut), after.extends(before)
+  claim after.covers_cuts(id, stages, by_cut)
+}
+
+// Cutting a text within its prefix is the same as cutting the prefix.
+proof fn same_cut(prefix: Str, text: Str, width: Int) {
+  require text.size <= Size.max_items(), text.starts_with(prefix), 0 <= width <= prefix.char_count()
+  claim text.first_chars(width) == prefix.first_chars(width)
+
+  a = text.first_chars(width)
+  b = prefix.first_chars(width)
+  prefix_count(prefix, text)
+  if a.size <= b.size { prefix_count(a, b) } else { prefix_count(b, a) }
+}
+
+proof fn prefix_count(prefix: Str, text: Str) {
+  require text.starts_with(prefix)
+  claim prefix == text or prefix.char_count() < text.char_count()
+
+  prove text == prefix + text.bytes[prefix.size..]
+}
+
+// Whether the stages have just the steps that are tried, apart from the cuts.
+spec fn are_spreadsheet_stages(stages: [Stage], texts: [Text], kinds: [Kind]) -> Bool {
+  are_staged(stages)
+    and (every stage in stages { stage.kind != :truncation and kinds.has(stage.kind) })
+    and every step: Step {
+      has_step(stages, step)
+        == (step is not :truncation(_) and kinds.has(step.kind()) and is_worth_trying(step, texts))
+    }
+}
+
+// Whether the stages have every step that's tried, but for cuts that can't leave a record.
+spec fn are_complete(stages: [Stage], cut_last: [Stage], texts: [Text], kinds: [Kind]) -> Bool {
+  every step: Step {
+    if kinds.has(step.kind()) and is_worth_trying(step, texts) {
+      if step is :truncation(width) {
+        has_step(cut_last, step) or every text in texts { text.char_count() != width }
+      } else {
+        has_step(stages, step) and has_step(cut_last, step)
+      }
+    }
+  }
+}
+
+// Whether the steps are a chain that's tried, and each of them changes the identifier.
+spec fn is_trip(steps: [Step], id: Str, texts: [Text], kinds: [Kind]) -> Bool {
+  opaque
+  is_tried(steps, texts, kinds) and all_change(steps, id)
+}
+
+spec fn can_reach(id: Str, text: Str, texts: [Text], kinds: [Kind]) -> Bool {
+  opaque
+  any steps: List<Step> {
+    is_trip(steps, id, texts, kinds) and after_steps(steps, id) == text
+  }
+}
+
+spec fn can_meet_date(id: Str, texts: [Text], kinds: [Kind]) -> Bool {
+  opaque
+  any steps: List<Step> { is_trip(steps, id, texts, kinds) and has_date(steps) }
+}
+
+spec fn is_noted(clue: Clue, suspect: Int, id: Str, texts: [Text], kinds: [Kind]) -> Bool {
+  if can_reach(id, clue.text, texts, kinds) {
+    any each in clue.suspects { each == suspect }
+      and (clue.involves_dates or not can_meet_date(id, texts, kinds))
+  }
+}
+
+// A trip is followed from one of the identifier's cuts, or else from the identifier itself.
+proof fn follows_all(
+  tracker: Tracker,
+  id: Str,
+  stages: [Stage],
+  cut_last: [Stage],
+  by_cut: [Trail],
+  trail: Trail,
+  texts: [Text],
+  kinds: [Kind],
+) {
+  require id.size <= Size.max_items()
+  require are_complete(stages, cut_last, texts, kinds), tracker.locates(texts)
+  require tracker.covers(id, cut_last, trail, 0), every each in by_cut { trail.includes(each) }
+  require not kinds.has(:truncation)
+    or (tracker.covers_cuts(id, stages, by_cut) and by_cut.size >= id.char_count() - 1)
+  claim every steps: List<Step> {
+    if is_trip(steps, id, texts, kinds) {
+      tracker.has_followed(steps, after_steps(steps, id), trail, 0)
+    }
+  } by {
+    if not is_in_order(steps, false) {
+      damage.first_step_first(steps, id)
+      prove steps[0] is :truncation(_)
+      if steps[0] is :truncation(width) {
+        cut = id.first_chars(width)
+        prefix_count(cut, id)
+        prove steps[0].change(id) == cut and width < id.char_count()
+        prove is_path(steps[1..], cut, stages)
+        prove tracker.has_followed(steps[1..], after_steps(steps, id), by_cut[width - 1], 0)
+      }
+    } else if steps.last() is some(:truncation(width))
+        and not has_step(cut_last, :truncation(width)) {
+      front = steps[..steps.size - 1]
+      prove is_path(front, id, cut_last)
+      prefix_count(after_steps(steps, id), after_steps(front, id))
+      prove after_steps(steps, id).char_count() == width
+    } else {
+      prove is_path(steps, id, cut_last)
+    }
+  }
+
+  claim trail.meets_date or not can_meet_date(id, texts, kinds)
+  claim every at, text in texts {
+    if can_reach(id, text, texts, kinds) { trail.reached.has(at) }
+  }
+}
+
+spec fn undated(steps: [Step]) -> [Step] { steps.filter(step => step.kind() != :date_conversion) }
+
+spec fn Family.differs_only_in_dates(self) -> Bool {
+  every chain in @chains { undated(chain.steps) == undated(@chains[0].steps) }
+}
+
+// Whether the chain is made of some of the steps, and one of the cuts at most.
+spec fn is_chain_of(chain: [Step], steps: [Step], cuts: [Width]) -> Bool {
+  is_short_chain(chain) and every step in chain {
+    if step is :truncation(width) { cuts.has(width) } else { steps.has(step) }
+  }
+}
+
+spec fn Family.is_made_of(self, steps: [Step], cuts: [Width]) -> Bool {
+  @differs_only_in_dates() and every chain in @chains { is_chain_of(chain.steps, steps, cuts) }
+}
+
+spec fn is_uncut(chain: [Step], steps: [Step]) -> Bool {
+  is_in_order(chain, false)
+    and every step in chain { step is not :truncation(_) and steps.has(step) }
+}
+
+// Whether the chain is the uncut one, perhaps with one of the cuts before it or after it.
+spec fn is_cut_from(chain: [Step], uncut: [Step], cuts: [Width]) -> Bool {
+  chain == uncut or any width in cuts {
+    chain == uncut + [Step.truncation(width)] or chain == [Step.truncation(width)] + uncut
+  }
+}
+
+proof fn cut_is_chain(chain: [Step], uncut: [Step], steps: [Step], cuts: [Width]) {
+  require is_uncut(uncut, steps), is_cut_from(chain, uncut, cuts)
+  claim is_chain_of(chain, steps, cuts)
+
+  prove every width in cuts {
+    is_in_order(uncut + [Step.truncation(width)], false)
+      and is_in_order([Step.truncation(width)] + uncut, true)
+  }
+}
+
+proof fn trimmed_is_trip(steps: [Step], id: Str, texts: [Text], kinds: [Kind]) {
+  require id.size <= Size.max_items(), is_tried(steps, texts, kinds)
+  claim is_trip(changing_steps(steps, id), id, texts, kinds)
+  claim changing_steps(steps, id).size <= 4
+
+  trimming_keeps_order(steps, id, true)
+  trimming_keeps_order(steps, id, false)
+}
+
+proof fn trimming_keeps_order(steps: [Step], id: Str, is_cut_first: Bool) {
+  require id.size <= Size.max_items()
+  claim if is_in_order(steps, is_cut_first) { is_in_order(changing_steps(steps, id), is_cut_first) }
+
+  if steps.size > 0 {
+    trimming_keeps_order(steps[..steps.size - 1], id, is_cut_first)
+  }
+}
+
+// Leaving out steps that pass over an identifier changes nothing.
+proof fn keeps_changing(steps: [Step], id: Str, keep: fn(Step) -> Bool) {
+  require id.size <= Size.max_items(), every step in changing_steps(steps, id) { keep(step) }
+  claim after_steps(steps.filter(keep), id) == after_steps(steps, id)
+
+  if steps.size > 0 { keeps_changing(steps[..steps.size - 1], id, keep) }
+}
+
+proof fn indexes(family: Family, clue: Clue, known: [Text], texts: [Text], kinds: [Kind]) {
+  require family.differs_only_in_dates()
+  require every chain in family.chains { is_tried(chain.steps, texts, kinds) }
+  require every at, id in known { is_noted(clue, at, id, texts, kinds) }
+  claim family.is_indexed_by(clue, known)
+
+  prove every chain in family.chains {
+    every id in known {
+      can_reach(id, after_steps(chain.steps, id), texts, kinds)
+        and (can_meet_date(id, texts, kinds)
+          or after_steps(chain.steps, id) == after_steps(undated(chain.steps), id))
+    }
+  } by {
+    trimmed_is_trip(chain.steps, id, texts, kinds)
+    if not has_date(changing_steps(chain.steps, id)) {
+      keeps_changing(chain.steps, id, step => step.kind() != :date_conversion)
+    }
+  }
 }
