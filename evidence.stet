@@ -5,7 +5,7 @@
 // a mistake that's repeated on a thousand rows only counts once.
 
 import ./damage { Chain }
-import ./search { Clue, Family, Findings }
+import ./search { Clue, Family, Findings, is_among }
 
 pub type TextCount = Int where it >= 1
 pub type Percent = Int where 0 <= it <= 100
@@ -16,10 +16,6 @@ pub data Support { min_texts: TextCount = 2, min_percent: Percent = 33 }
 
 fn Support.min_score(self, texts_left: Size) -> Int {
   max(@min_texts, (texts_left * @min_percent).ceil_div(100))
-}
-
-pub spec fn is_among(chain: Chain, families: [Family]) -> Bool {
-  any family in families { family.chains.has(chain) }
 }
 
 // Returns the chains to accept. The first is always the one with no steps, so that a record that

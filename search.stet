@@ -66,6 +66,10 @@ pub fn Family.chains_for(self, clue: Clue) -> [Chain] {
   if clue.involves_dates { @chains } else { @chains[..1] }
 }
 
+pub spec fn is_among(chain: Chain, families: [Family]) -> Bool {
+  any family in families { family.chains.has(chain) }
+}
+
 // Whether it's safe to try the family on just the clue's suspects, and with just `chains_for`.
 pub spec fn Family.is_indexed_by(self, clue: Clue, known: [Text]) -> Bool {
   every chain in @chains {
@@ -82,6 +86,26 @@ pub spec fn Family.is_indexed_by(self, clue: Clue, known: [Text]) -> Bool {
 pub spec fn is_indexed(families: [Family], clues: [Clue], known: [Text]) -> Bool {
   every family in families {
     every clue in clues { family.is_indexed_by(clue, known) }
+  }
+}
+
+// Whether the chain takes each identifier to any record that the steps do.
+pub spec fn stands_for(chain: Chain, steps: [Step], known: [Text], records: [Text]) -> Bool {
+  every id in known {
+    every record in records {
+      if after_steps(steps, id) == record { after_steps(chain.steps, id) == record }
+    }
+  }
+}
+
+pub spec fn has_stand_in(
+  steps: [Step],
+  families: [Family],
+  known: [Text],
+  records: [Text],
+) -> Bool {
+  any family in families {
+    any chain in family.chains { stands_for(chain, steps, known, records) }
   }
 }
 
@@ -115,32 +139,36 @@ pub fn search(known: [Text], records: [Text], kinds: [Kind]) -> Findings {
   }
 
   claim is_indexed(result.families, result.clues, known)
+  claim is_among(Chain {}, result.families)
+  claim every steps: List<Step> {
+    if is_tried(steps, records, kinds) { has_stand_in(steps, result.families, known, records) }
+  }
 
   texts = Set.of(records).keys()
   stages = spreadsheet_stages(texts, kinds)
   (clues, useful) = find_suspects(known, texts, stages, kinds)
 
   // The steps are put in a fixed order, so that the chains don't depend on the order of the rows.
-  cuts = useful.filter_map(step => if step is :truncation(width) { width } else { none }).sorted()
-  steps = stages.flat_map(stage => stage.steps.filter(step => useful.has(step)))
-  prove every width in cuts { useful.has(:truncation(width)) }
-  prove every step in steps { has_step(stages, step) }
+  steps = steps_among(stages, useful)
+  cuts = widths_among(useful)
   families = families_of(steps, cuts)
-  prove every family in families {
-    every chain in family.chains { is_tried(chain.steps, texts, kinds) }
-  }
-
-  prove every family in families {
-    every clue in clues { family.is_indexed_by(clue, known) }
-  } by {
-    indexes(family, clue, known, texts, kinds)
-  }
-
-  prove every step: Step {
-    is_worth_trying(step, texts) == is_worth_trying(step, records)
-  }
-
+  proof families_suffice(families, steps, cuts, useful, clues, known, texts, kinds)
+  proof repeats_change_nothing(families, known, texts, records, kinds)
   Findings { clues, families }
+}
+
+fn steps_among(stages: [Stage], useful: Set<Step>) -> List<Step> {
+  claim every step: Step {
+    result.has(step) == (has_step(stages, step) and useful.has(step))
+  }
+
+  stages.flat_map(stage => stage.steps).filter(step => useful.has(step))
+}
+
+fn widths_among(useful: Set<Step>) -> List<Width> {
+  claim every width: Width { result.has(width) == useful.has(:truncation(width)) }
+
+  useful.filter_map(step => if step is :truncation(width) { width } else { none }).sorted()
 }
 
 // Returns a clue for each text, and the steps that led to any of them.
@@ -156,6 +184,7 @@ fn find_suspects(
     every clue in result.0 { is_noted(clue, at, id, texts, kinds) }
   }
 
+  claim every id in known { has_every_useful_step(result.1, id, texts, kinds) }
   claim every step in result.1 { kinds.has(step.kind()) }
 
   may_truncate = kinds.has(:truncation)
@@ -179,6 +208,10 @@ fn find_suspects(
     invariant clues.size == texts.size and every at, clue in clues { clue.text == texts[at] }
     invariant every step in tracker.useful_steps { kinds.has(step.kind()) }
     invariant tracker.covers_cuts(previous, stages, by_cut)
+    invariant every each in order[..done] {
+      has_every_useful_step(tracker.useful_steps, known[each], texts, kinds)
+    }
+
     invariant every each in order[..done] {
       every clue in clues { is_noted(clue, each, known[each], texts, kinds) }
     }
@@ -371,17 +404,34 @@ fn add_suspect(edit clues: List<Clue>, suspect: Size, trail: Trail) {
 // Returns every chain that can be made of a spreadsheet's steps and one of the cuts.
 fn families_of(steps: [Step], cuts: [Width]) -> List<Family> {
   claim every family in result { family.is_made_of(steps, cuts) }
+  claim every chain: List<Step> {
+    if is_chain_of(chain, steps, cuts) { has_chain(result, chain) }
+  }
 
   var families = List<Family>()
   conversions = at_most_one(steps, :date_conversion)
-  for rounding in at_most_one(steps, :rounding) {
+  roundings = at_most_one(steps, :rounding)
+  zero_losses = at_most_one(steps, :lost_zeros)
+  for r, rounding in roundings {
+    invariant every a in roundings[..r] {
+      every b in zero_losses { has_every_cut(families, a + b, conversions, cuts) }
+    }
+
     invariant every family in families { family.is_made_of(steps, cuts) }
 
-    for zeros in at_most_one(steps, :lost_zeros) {
+    for z, zeros in zero_losses {
+      invariant every a in roundings[..r] {
+        every b in zero_losses { has_every_cut(families, a + b, conversions, cuts) }
+      }
+
+      invariant every b in zero_losses[..z] {
+        has_every_cut(families, rounding + b, conversions, cuts)
+      }
+
       invariant every family in families { family.is_made_of(steps, cuts) }
 
       prove every each in conversions { is_uncut(rounding + zeros + each, steps) }
-      more = with_each_cut(rounding + zeros, conversions, cuts)
+      more = with_each_cut(copy rounding + zeros, conversions, cuts)
       prove every family in more {
         every chain in family.chains {
           every each in conversions {
@@ -398,6 +448,21 @@ fn families_of(steps: [Step], cuts: [Width]) -> List<Family> {
     }
   }
 
+  prove every chain: List<Step> {
+    if is_chain_of(chain, steps, cuts) { has_chain(families, chain) }
+  } by {
+    splits_by_kind(chain, steps, cuts)
+    prove roundings.has(of_kind(chain, :rounding))
+      and zero_losses.has(of_kind(chain, :lost_zeros))
+      and conversions.has(of_kind(chain, :date_conversion))
+    prove has_every_cut(
+      families,
+      of_kind(chain, :rounding) + of_kind(chain, :lost_zeros),
+      conversions,
+      cuts,
+    )
+  }
+
   families
 }
 
@@ -405,6 +470,7 @@ fn families_of(steps: [Step], cuts: [Width]) -> List<Family> {
 // that's cut first.
 fn with_each_cut(front: [Step], conversions: [List<Step>], cuts: [Width]) -> List<Family> {
   proved require every choice in conversions { are_of(choice, [:date_conversion]) }
+  claim has_every_cut(result, front, conversions, cuts)
   claim every family in result { family.differs_only_in_dates() }
   claim every family in result {
     every chain in family.chains {
@@ -438,6 +504,7 @@ fn family_of(before: [Step], conversions: [List<Step>], after: [Step]) -> Family
 
 // Returns the ways to take no step of this kind, or one.
 fn at_most_one(steps: [Step], kind: Kind) -> List<List<Step>> {
+  claim result.has([]) and every step in steps { step.kind() != kind or result.has([step]) }
   claim every choice in result {
     choice.size <= 1 and every step in choice { steps.has(step) and step.kind() == kind }
   }

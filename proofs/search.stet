@@ -215,6 +215,7 @@ proof fn follows_all(
     }
   }
 
+  claim has_every_useful_step(tracker.useful_steps, id, texts, kinds)
   claim trail.meets_date or not can_meet_date(id, texts, kinds)
   claim every at, text in texts {
     if can_reach(id, text, texts, kinds) { trail.reached.has(at) }
@@ -303,5 +304,192 @@ proof fn indexes(family: Family, clue: Clue, known: [Text], texts: [Text], kinds
     if not has_date(changing_steps(chain.steps, id)) {
       keeps_changing(chain.steps, id, step => step.kind() != :date_conversion)
     }
+  }
+}
+
+// Whether the set has the steps of every trip that takes the identifier to one of the texts.
+spec fn has_every_useful_step(useful: Set<Step>, id: Str, texts: [Text], kinds: [Kind]) -> Bool {
+  every steps: List<Step> {
+    if is_trip(steps, id, texts, kinds) and any text in texts { after_steps(steps, id) == text } {
+      every step in steps { useful.has(step) }
+    }
+  }
+}
+
+proof fn filter_keeps_order(steps: [Step], keep: fn(Step) -> Bool, is_cut_first: Bool) {
+  claim if is_in_order(steps, is_cut_first) { is_in_order(steps.filter(keep), is_cut_first) }
+
+  if steps.size > 0 {
+    filter_keeps_order(steps[..steps.size - 1], keep, is_cut_first)
+  }
+}
+
+// A chain's useful steps take an identifier to any record that the whole chain does.
+proof fn useful_part_stands_in(
+  steps: [Step],
+  useful: Set<Step>,
+  known: [Text],
+  texts: [Text],
+  kinds: [Kind],
+) {
+  require is_tried(steps, texts, kinds)
+  require every id in known { has_every_useful_step(useful, id, texts, kinds) }
+
+  spec kept = steps.filter(step => useful.has(step))
+  claim is_short_chain(kept) and kept.size <= 4
+  claim every id in known {
+    if any text in texts { after_steps(steps, id) == text } {
+      after_steps(kept, id) == after_steps(steps, id)
+    }
+  } by {
+    trimmed_is_trip(steps, id, texts, kinds)
+    keeps_changing(steps, id, step => useful.has(step))
+  }
+
+  filter_keeps_order(steps, step => useful.has(step), true)
+  filter_keeps_order(steps, step => useful.has(step), false)
+}
+
+spec fn has_chain(families: [Family], steps: [Step]) -> Bool {
+  any family in families {
+    any chain in family.chains { chain.steps == steps }
+  }
+}
+
+// Whether the families go on from the front with each conversion, uncut and with each cut.
+spec fn has_every_cut(
+  families: [Family],
+  front: [Step],
+  conversions: [List<Step>],
+  cuts: [Width],
+) -> Bool {
+  every each in conversions {
+    has_chain(families, front + each) and every width in cuts {
+      has_chain(families, front + each + [Step.truncation(width)])
+        and has_chain(families, [Step.truncation(width)] + front + each)
+    }
+  }
+}
+
+spec fn of_kind(steps: [Step], kind: Kind) -> [Step] { steps.filter(step => step.kind() == kind) }
+
+proof fn sorts_by_kind(chain: [Step], is_cut_first: Bool) {
+  require is_in_order(chain, is_cut_first)
+
+  spec uncut =
+    of_kind(chain, :rounding) + of_kind(chain, :lost_zeros) + of_kind(chain, :date_conversion)
+  spec cut = of_kind(chain, :truncation)
+  claim every kind: Kind { of_kind(chain, kind).size <= 1 }
+  claim chain == if is_cut_first { cut + uncut } else { uncut + cut }
+
+  if chain.last() is some(last) {
+    front = chain[..chain.size - 1]
+    sorts_by_kind(front, is_cut_first)
+    prove every kind: Kind {
+      if place(kind, is_cut_first) >= place(last.kind(), is_cut_first) {
+        of_kind(front, kind).is_empty()
+      }
+    } by {
+      filter_none(front, step => step.kind() == kind)
+    }
+
+    prove every kind: Kind {
+      of_kind(chain, kind) == of_kind(front, kind) + if last.kind() == kind { [last] } else { [] }
+    }
+  }
+}
+
+spec fn is_choice(choice: [Step], steps: [Step], kind: Kind) -> Bool {
+  choice.is_empty() or (choice.size == 1 and steps.has(choice[0]) and choice[0].kind() == kind)
+}
+
+proof fn splits_by_kind(chain: [Step], steps: [Step], cuts: [Width]) {
+  require is_chain_of(chain, steps, cuts)
+
+  spec rounding = of_kind(chain, :rounding)
+  spec zeros = of_kind(chain, :lost_zeros)
+  spec conversion = of_kind(chain, :date_conversion)
+  claim is_choice(rounding, steps, :rounding)
+    and is_choice(zeros, steps, :lost_zeros)
+    and is_choice(conversion, steps, :date_conversion)
+  claim is_cut_from(chain, rounding + zeros + conversion, cuts)
+
+  sorts_by_kind(chain, is_in_order(chain, true))
+  cut = of_kind(chain, :truncation)
+  if cut.size == 1 {
+    prove cut[0] is :truncation(width) and cuts.has(width) and cut == [Step.truncation(width)]
+  }
+}
+
+// The chains of the useful steps are all tried, and stand in for every other chain that is.
+proof fn families_suffice(
+  families: [Family],
+  steps: [Step],
+  cuts: [Width],
+  useful: Set<Step>,
+  clues: [Clue],
+  known: [Text],
+  texts: [Text],
+  kinds: [Kind],
+) {
+  require every step in useful { kinds.has(step.kind()) }
+  require every step: Step {
+    steps.has(step)
+      == (useful.has(step) and step is not :truncation(_) and is_worth_trying(step, texts))
+  }
+
+  require every width: Width { cuts.has(width) == useful.has(:truncation(width)) }
+  require every family in families { family.is_made_of(steps, cuts) }
+  require every chain: List<Step> {
+    if is_chain_of(chain, steps, cuts) { has_chain(families, chain) }
+  }
+
+  require every id in known { has_every_useful_step(useful, id, texts, kinds) }
+  require every at, id in known {
+    every clue in clues { is_noted(clue, at, id, texts, kinds) }
+  }
+
+  claim every family in families {
+    every chain in family.chains { is_tried(chain.steps, texts, kinds) }
+  }
+
+  claim every family in families {
+    every clue in clues { family.is_indexed_by(clue, known) }
+  } by {
+    indexes(family, clue, known, texts, kinds)
+  }
+
+  claim is_among(Chain {}, families) by {
+    prove is_chain_of([], steps, cuts) and has_chain(families, [])
+  }
+
+  claim every tried: List<Step> {
+    if is_tried(tried, texts, kinds) { has_stand_in(tried, families, known, texts) }
+  } by {
+    kept = tried.filter(step => useful.has(step))
+    useful_part_stands_in(tried, useful, known, texts, kinds)
+    prove is_chain_of(kept, steps, cuts)
+    prove has_chain(families, kept)
+  }
+}
+
+proof fn repeats_change_nothing(
+  families: [Family],
+  known: [Text],
+  texts: [Text],
+  records: [Text],
+  kinds: [Kind],
+) {
+  require (every text in texts { records.has(text) }), every record in records { texts.has(record) }
+  claim every steps: List<Step> {
+    is_tried(steps, texts, kinds) == is_tried(steps, records, kinds)
+  }
+
+  claim every steps: List<Step> {
+    if has_stand_in(steps, families, known, texts) { has_stand_in(steps, families, known, records) }
+  }
+
+  prove every step: Step {
+    is_worth_trying(step, texts) == is_worth_trying(step, records)
   }
 }
