@@ -46,6 +46,8 @@ pub fn Step.kind(self) -> Kind {
 
 // Returns what this step turns the text into, or none if it leaves the text as it is.
 pub fn Step.change(self, text: Str) -> Text? {
+  claim never panics
+
   damaged: Text = match self {
     :lost_zeros => try numbers.lose_zeros(text)
     :rounding(rounding, precision) => try numbers.round(text, rounding, precision)

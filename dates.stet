@@ -41,8 +41,11 @@ fn read_month(word: Str) -> Month? {
   Month.of(at + 1)
 }
 
+// No part of a date has more than four digits.
+type PartValue = Int where 0 <= it <= 9999
+
 // One part of a date, with a number's count of digits.
-type Part = name(Month) | number(Int, Int)
+type Part = name(Month) | number(PartValue, Int)
 
 const digit_set = ascii_set_where(c => c is '0'..='9')
 const letter_set = ascii_set_where(c => c is 'a'..='z' | 'A'..='Z')
@@ -55,7 +58,7 @@ fn read_parts(text: Str) -> List<Part>? {
     at = text.bytes.skip(start, digit_set)
     if at - start > 4 { return none }
     if at > start {
-      parts.push(:number(try text[start..at].to_int(), at - start))
+      parts.push(:number(try PartValue.of(try text[start..at].to_int()), at - start))
     } else {
       at = text.bytes.skip(start, letter_set)
       parts.push(:name(try read_month(text[start..at])))

@@ -3,6 +3,11 @@
 
 // A number as it was written, such as -007.50. The fraction is empty if there's no point.
 type Number { sign: Str, whole: Str, fraction: Str }
+  claim are_digits(@whole) and are_digits(@fraction)
+
+spec fn are_digits(text: [u8]) -> Bool {
+  every b in text { '0' <= b <= '9' }
+}
 
 fn is_digits(text: Str) -> Bool { not text.is_empty() and text.bytes.all(b => b.is_digit()) }
 
@@ -63,6 +68,10 @@ pub fn round(text: Str, rounding: Rounding, precision: Precision) -> Text? {
 
 // Adds one to a run of digits, which only gets longer if they're all nines.
 fn incremented(digits: Str) -> Text {
+  proved require are_digits(digits)
+  claim are_digits(result) and digits.size <= result.size <= digits.size + 1
+  claim any b in result.bytes { b != '0' }
+
   front = digits.trim_end_chars("9")
   zeros = "0".repeat(digits.size - front.size)
   last = front.bytes.last() else return "1{zeros}"
@@ -87,6 +96,7 @@ fn round_in_place(number: Number, precision: Precision, may_round_up: Bool) -> T
 
 // A number's exact value: 0.0120 has the digits "12" and the exponent -2. Zero has the digits "0".
 type Value { is_negative: Bool, digits: Text, exponent: Int }
+  claim are_digits(@digits)
 
 fn Number.value(self) -> Value {
   written = @whole + @fraction
