@@ -4,8 +4,10 @@
 // as they are. So a record that kept its zeros counts against the chains that would lose them, and
 // a mistake that's repeated on a thousand rows only counts once.
 
-import ./damage { Chain }
-import ./search { Clue, Family, Findings, is_among }
+part proofs/evidence
+
+import ./damage { Chain, Step, after_steps }
+import ./search { Clue, Family, Findings, is_among, is_indexed }
 
 pub type TextCount = Int where it >= 1
 pub type Percent = Int where 0 <= it <= 100
@@ -18,9 +20,18 @@ fn Support.min_score(self, texts_left: Size) -> Int {
   max(@min_texts, (texts_left * @min_percent).ceil_div(100))
 }
 
+// Whether the steps turn some known identifier into the text.
+pub spec fn can_explain(steps: [Step], known: [Text], text: Str) -> Bool {
+  // Every real text is within that size, but one in a proof needn't be.
+  any id in known {
+    id.size <= Size.max_items() and after_steps(steps, id) == text
+  }
+}
+
 // Returns the chains to accept. The first is always the one with no steps, so that a record that
 // is a known identifier can't be taken for a different one.
 pub fn accept_chains(known: [Text], findings: Findings, support: Support) -> List<Chain> {
+  proved require is_indexed(findings.families, findings.clues, known)
   claim result.size >= 1 and result[0].steps.is_empty()
   claim every chain in result { chain.steps.is_empty() or is_among(chain, findings.families) }
 
@@ -30,6 +41,7 @@ pub fn accept_chains(known: [Text], findings: Findings, support: Support) -> Lis
   // Parts of a merged column may have made different trips, so what's left gets another round.
   // Each round explains at least one clue, so there are no more rounds than clues.
   for _ in findings.clues {
+    invariant every clue in left { findings.clues.has(clue) }
     invariant every family in accepted {
       every chain in family.chains { chain.steps.is_empty() or is_among(chain, findings.families) }
     }
@@ -50,12 +62,21 @@ pub fn accept_chains(known: [Text], findings: Findings, support: Support) -> Lis
 }
 
 fn explains(chain: Chain, known: [Text], clue: Clue) -> Bool {
+  claim if has_suspects(clue, chain, known) { result == can_explain(chain.steps, known, clue.text) }
+
   clue.suspects.any(suspect => chain.apply(known[suspect]) == clue.text)
 }
 
 // Moves a chain's position just past its next miss, or returns true if it has no more.
 fn run_lap(chain: Chain, known: [Text], clues: [Clue], edit position: Size) -> Bool {
+  proved require position <= clues.size, every clue in clues { has_suspects(clue, chain, known) }
+  claim position <= clues.size
+  claim result == (misses(chain, known, clues[old position..]) == 0)
+  claim result
+    or misses(chain, known, clues[position..]) == misses(chain, known, clues[old position..]) - 1
+
   hits = clues[position..].find_where(clue => not explains(chain, known, clue)) else return true
+  proof first_miss(chain, known, clues[position..], hits)
   position += hits + 1
   false
 }
@@ -64,37 +85,126 @@ fn run_lap(chain: Chain, known: [Text], clues: [Clue], edit position: Size) -> B
 // the others, and so each gets a position.
 type Runner = together(Size) | apart(List<Size>)
 
+// Takes each of the family's chains past its next miss, and returns those that have no more.
+fn Runner.advance(
+  edit self,
+  family: Family,
+  known: [Text],
+  plain: [Clue],
+  dated: [Clue],
+) -> List<Chain> {
+  proved require @is_on_track(family, plain, dated)
+  proved require is_indexed([family], plain, known), is_indexed([family], dated, known)
+  claim @is_on_track(family, plain, dated)
+  claim every chain in result {
+    any member, each in family.chains {
+      each == chain and (old self).misses_left(family, member, known, plain, dated) == 0
+    }
+  }
+
+  claim every member, chain in family.chains {
+    spec before = (old self).misses_left(family, member, known, plain, dated)
+    if before == 0 {
+      result.has(chain)
+    } else {
+      @misses_left(family, member, known, plain, dated) == before - 1
+    }
+  }
+
+  var finished = List<Chain>()
+  if edit self is :together(position) {
+    if not run_lap(family.chains[0], known, plain, edit position) { return finished }
+    self = :apart(List.filled(family.chains.size, 0))
+  }
+
+  if edit self is :apart(positions) {
+    spec start = positions
+    for member, chain in family.chains {
+      invariant positions.size == start.size and every each in positions { each <= dated.size }
+      invariant every at in member..start.size { positions[at] == start[at] }
+      invariant every each in finished {
+        any at in 0..member {
+          family.chains[at] == each and misses(each, known, dated[start[at]..]) == 0
+        }
+      }
+
+      invariant every at in 0..member {
+        spec before = misses(family.chains[at], known, dated[start[at]..])
+        if before == 0 {
+          finished.has(family.chains[at])
+        } else {
+          misses(family.chains[at], known, dated[positions[at]..]) == before - 1
+        }
+      }
+
+      if run_lap(chain, known, dated, edit positions[member]) { finished.push(chain) }
+    }
+  }
+
+  finished
+}
+
 // Returns all the chains that tie for the highest score. Preferring the shorter of two would be a
 // guess: it would rule out damage that nothing in the column speaks against.
 fn best_chains(known: [Text], clues: [Clue], families: [Family], min_score: Int) -> List<Family> {
-  claim every winner in result {
-    every chain in winner.chains { is_among(chain, families) }
+  proved require is_indexed(families, clues, known)
+  claim every winner in result { is_part_of(winner, families) }
+  claim every family in families {
+    every chain in family.chains {
+      is_among(chain, result) == leads(chain, families, known, clues, min_score)
+    }
   }
 
   plain = clues.filter(clue => not clue.involves_dates)
   dated = clues.filter(clue => clue.involves_dates)
+  prove every family in families {
+    every chain in family.chains {
+      misses(chain, known, clues)
+        == misses(family.chains[0], known, plain) + misses(chain, known, dated)
+    }
+  } by {
+    splits_misses(family, chain, known, clues)
+  }
 
   // The chains race through the clues, and a miss costs a lap. Those that finish first have the
   // fewest misses, and a poor chain never sees most of the column.
   var runners = List.filled(families.size, Runner.together(0)), winners = List<Family>()
-  for _ in min_score..=clues.size {
-    for at, family in families {
-      if edit runners[at] is :together(position) {
-        if not run_lap(family.chains[0], known, plain, edit position) { continue }
-        runners[at] = :apart(List.filled(family.chains.size, 0))
-      }
-
-      if edit runners[at] is :apart(positions) {
-        var finished = List<Chain>()
-        for member, chain in family.chains {
-          if run_lap(chain, known, dated, edit positions[member]) { finished.push(chain) }
-        }
-
-        if not finished.is_empty() { winners.push(Family { chains: finished }) }
-      }
+  for lap in 0..clues.size - min_score + 1 {
+    invariant winners.is_empty() and runners.size == families.size
+    invariant every at, family in families {
+      runners[at].has_run(lap, family, known, clues, plain, dated)
     }
 
-    if not winners.is_empty() { break }
+    for at, family in families {
+      invariant runners.size == families.size
+      invariant every i in at..families.size {
+        runners[i].has_run(lap, families[i], known, clues, plain, dated)
+      }
+
+      invariant not winners.is_empty() or every i in 0..at {
+        runners[i].has_run(lap + 1, families[i], known, clues, plain, dated)
+      }
+
+      invariant every winner in winners {
+        is_part_of(winner, families)
+          and every chain in winner.chains { misses(chain, known, clues) == lap }
+      }
+
+      invariant every each in families[..at] {
+        every chain in each.chains {
+          misses(chain, known, clues) > lap or is_among(chain, winners)
+        }
+      }
+
+      finished = runners[at].advance(family, known, plain, dated)
+      if not finished.is_empty() { winners.push(Family { chains: finished }) }
+    }
+
+    if not winners.is_empty() {
+      prove is_among(winners[0].chains[0], families)
+        and misses(winners[0].chains[0], known, clues) == lap
+      break
+    }
   }
 
   winners
