@@ -7,6 +7,7 @@
 part proofs/evidence
 
 import ./damage { Chain, Step, after_steps }
+import ./matching { fits }
 import ./search { Clue, Family, Findings, is_among, is_indexed }
 
 pub type TextCount = Int where it >= 1
@@ -32,6 +33,7 @@ pub spec fn can_explain(steps: [Step], known: [Text], text: Str) -> Bool {
 // is a known identifier can't be taken for a different one.
 pub fn accept_chains(known: [Text], findings: Findings, support: Support) -> List<Chain> {
   proved require is_indexed(findings.families, findings.clues, known)
+  proved require is_among(Chain {}, findings.families)
   claim result.size >= 1 and result[0].steps.is_empty()
   claim every chain in result { chain.steps.is_empty() or is_among(chain, findings.families) }
 
@@ -42,6 +44,7 @@ pub fn accept_chains(known: [Text], findings: Findings, support: Support) -> Lis
   // Each round explains at least one clue, so there are no more rounds than clues.
   for _ in findings.clues {
     invariant every clue in left { findings.clues.has(clue) }
+    invariant every family in accepted { is_part_of(family, findings.families) }
     invariant every family in accepted {
       every chain in family.chains { chain.steps.is_empty() or is_among(chain, findings.families) }
     }
@@ -213,21 +216,52 @@ fn best_chains(known: [Text], clues: [Clue], families: [Family], min_score: Int)
 // Keeps each chain that's the first to take some identifier to some record. The others would
 // change no outcome.
 fn without_redundant(known: [Text], clues: [Clue], families: [Family]) -> List<Chain> {
+  proved require is_indexed(families, clues, known)
   claim every chain in result { is_among(chain, families) }
-
-  var needed = Set<(Size, Size)>()
-  for clue in clues {
-    for suspect in clue.suspects {
-      original = known[suspect]
-      if original == clue.text { continue }
-      for at, family in families {
-        member = family.chains_for(clue).find_where(chain => chain.apply(original) == clue.text)
-          else continue
-        needed.add((at, member))
-        break
+  claim every clue in clues {
+    every id in known {
+      if id != clue.text and any family in families { fits(id, family.chains, clue.text) } {
+        fits(id, result, clue.text)
       }
     }
   }
 
+  var needed = Set<(Size, Size)>()
+  for done, clue in clues {
+    invariant every each in clues[..done] {
+      every id in known { keeps(needed, families, id, each.text) }
+    }
+
+    for tried, suspect in clue.suspects {
+      invariant every each in clues[..done] {
+        every id in known { keeps(needed, families, id, each.text) }
+      }
+
+      invariant every at, id in known {
+        if clue.suspects[..tried].has(at) { keeps(needed, families, id, clue.text) }
+      }
+
+      original = known[suspect]
+      if original == clue.text { continue }
+      if first_to_fit(families, original, clue) is some(position) { needed.add(position) }
+    }
+  }
+
   needed.keys().sorted().map(((at, member)) => families[at].chains[member])
+}
+
+// Returns the position of the first chain that takes the original to the clue: that of its family,
+// and its own in the family.
+fn first_to_fit(families: [Family], original: Str, clue: Clue) -> (Size, Size)? {
+  claim if result is some(position) { fits_at(families, position, original, clue.text) }
+  claim result is not none
+    or every family in families { not fits(original, family.chains_for(clue), clue.text) }
+
+  for at, family in families {
+    member =
+      family.chains_for(clue).find_where(chain => chain.apply(original) == clue.text) else continue
+    return (at, member)
+  }
+
+  none
 }

@@ -100,3 +100,17 @@ spec fn leads(
     every other in family.chains { misses(chain, known, clues) <= misses(other, known, clues) }
   }
 }
+
+spec fn fits_at(families: [Family], position: (Size, Size), id: Str, text: Str) -> Bool {
+  families.get(position.0) is some(family)
+    and family.chains.get(position.1) is some(chain)
+    and after_steps(chain.steps, id) == text
+}
+
+// Whether one of the needed chains takes the identifier to the text, if it takes a chain to do so
+// and any of the families' chains does.
+spec fn keeps(needed: Set<(Size, Size)>, families: [Family], id: Text, text: Text) -> Bool {
+  if id != text and any family in families { fits(id, family.chains, text) } {
+    any position in needed { fits_at(families, position, id, text) }
+  }
+}
