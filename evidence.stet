@@ -6,9 +6,10 @@
 
 part proofs/evidence
 
-import ./damage { Chain, Step, after_steps }
+import ./acceptance { Column, can_explain, score }
+import ./damage { Chain, Kind, Step, after_steps }
 import ./matching { fits }
-import ./search { Clue, Family, Findings, is_among, is_indexed }
+import ./search { Clue, Family, Findings, has_stand_in, is_among, is_indexed, texts_of }
 
 pub type TextCount = Int where it >= 1
 pub type Percent = Int where 0 <= it <= 100
@@ -18,54 +19,81 @@ pub type Percent = Int where 0 <= it <= 100
 pub data Support { min_texts: TextCount = 2, min_percent: Percent = 33 }
 
 fn Support.min_score(self, texts_left: Size) -> Int {
-  max(@min_texts, (texts_left * @min_percent).ceil_div(100))
-}
+  claim result == acceptance.further_min_score(self, texts_left)
 
-// Whether the steps turn some known identifier into the text.
-pub spec fn can_explain(steps: [Step], known: [Text], text: Str) -> Bool {
-  // Every real text is within that size, but one in a proof needn't be.
-  any id in known {
-    id.size <= Size.max_items() and after_steps(steps, id) == text
-  }
+  max(@min_texts, (texts_left * @min_percent).ceil_div(100))
 }
 
 // Returns the chains to accept. The first is always the one with no steps, so that a record that
 // is a known identifier can't be taken for a different one.
-pub fn accept_chains(known: [Text], findings: Findings, support: Support) -> List<Chain> {
-  proved require is_indexed(findings.families, findings.clues, known)
-  proved require is_among(Chain {}, findings.families)
+pub fn accept_chains(
+  known: [Text],
+  records: [Text],
+  kinds: [Kind],
+  support: Support,
+) -> List<Chain> {
+  spec column = Column { known, texts: Set.of(records).keys(), kinds, support }
   claim result.size >= 1 and result[0].steps.is_empty()
-  claim every chain in result { chain.steps.is_empty() or is_among(chain, findings.families) }
+  claim every chain in result { column.tries(chain.steps) and column.accepts(chain.steps) }
+  claim every id in known {
+    every record in records { fits(id, result, record) == column.allows(id, record) }
+  }
 
+  findings = search.search(known, records, kinds)
   var accepted: List<Family> = [Family { chains: [Chain {}] }]
   var left = copy findings.clues, min_score = 1
 
   // Parts of a merged column may have made different trips, so what's left gets another round.
   // Each round explains at least one clue, so there are no more rounds than clues.
-  for _ in findings.clues {
-    invariant every clue in left { findings.clues.has(clue) }
-    invariant every family in accepted { is_part_of(family, findings.families) }
-    invariant every family in accepted {
-      every chain in family.chains { chain.steps.is_empty() or is_among(chain, findings.families) }
-    }
+  for round in 0..findings.clues.size {
+    invariant is_under_way(column, findings, accepted, left, min_score)
+    invariant left.size <= findings.clues.size - round
 
     hopeful = left.filter(clue => not clue.suspects.is_empty())
     best = best_chains(known, hopeful, findings.families, min_score)
-    if best.is_empty() { break }
+    proof finds_the_best(column, findings, left, min_score, best)
+    if best.is_empty() {
+      proof nothing_more_wins(column, left, min_score)
+      break
+    }
 
+    spec winners = best
+    spec earlier = accepted
+    spec left_earlier = left
+    spec min_earlier = min_score
     accepted += best.sorted_by(family => family.chains[0].steps.size)
-    left.retain(clue => not accepted.any(family => {
-      family.chains_for(clue).any(chain => explains(chain, known, clue))
-    }))
-
+    prove every family in accepted { earlier.has(family) or winners.has(family) }
+    prove every family in earlier + winners { accepted.has(family) }
+    prove is_indexed(accepted, left, known)
+    left.retain(clue => not any_explains(accepted, known, clue))
     min_score = support.min_score(left.size)
+    proof next_round(column, findings, earlier, left_earlier, min_earlier, winners, accepted, left)
   }
 
-  [Chain {}] + without_redundant(known, findings.clues, accepted)
+  prove every steps: List<Step> { not column.wins(steps, texts_of(left), min_score) }
+  prove is_indexed(accepted, findings.clues, known)
+  chains = [Chain {}] + without_redundant(known, findings.clues, accepted)
+  prove every record in records { texts_of(findings.clues).has(record) }
+  prove every record in records {
+    any clue in findings.clues { clue.text == record }
+  }
+
+  prove every chain in chains { column.accepts(chain.steps) }
+  chains
+}
+
+fn any_explains(families: [Family], known: [Text], clue: Clue) -> Bool {
+  proved require every family in families { family.is_indexed_by(clue, known) }
+  claim never panics
+  claim result == is_explained(clue.text, families, known)
+
+  families.any(family => family.chains_for(clue).any(chain => explains(chain, known, clue)))
 }
 
 fn explains(chain: Chain, known: [Text], clue: Clue) -> Bool {
-  claim if has_suspects(clue, chain, known) { result == can_explain(chain.steps, known, clue.text) }
+  proved require has_suspects(clue, chain, known)
+  claim never panics
+  claim result == can_explain(chain.steps, known, clue.text)
 
   clue.suspects.any(suspect => chain.apply(known[suspect]) == clue.text)
 }

@@ -86,6 +86,10 @@ pub spec fn offered(outcome: Outcome) -> [Candidate] {
   }
 }
 
+pub spec fn offers(outcome: Outcome, id: Text) -> Bool {
+  any each in offered(outcome) { each.original == id }
+}
+
 pub spec fn holds_only_sound(by_text: Map<Text, Origins>, known: [Text], chains: [Chain]) -> Bool {
   every text, origins in by_text {
     every original, named in origins { is_sound(original, named, known, chains, text) }

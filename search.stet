@@ -57,6 +57,12 @@ pub data Clue {
   involves_dates: Bool = false,
 }
 
+pub spec fn Clue.is_within(self, known: [Text]) -> Bool {
+  every suspect in @suspects { suspect < known.size }
+}
+
+pub spec fn texts_of(clues: [Clue]) -> [Text] { clues.map(clue => clue.text) }
+
 // Chains that differ only in their date conversion. There can be hundreds, one for each year, but
 // they all agree on a clue that doesn't involve dates.
 pub data Family { chains: List<Chain> } where chains.size >= 1
@@ -72,7 +78,7 @@ pub spec fn is_among(chain: Chain, families: [Family]) -> Bool {
 
 // Whether it's safe to try the family on just the clue's suspects, and with just `chains_for`.
 pub spec fn Family.is_indexed_by(self, clue: Clue, known: [Text]) -> Bool {
-  every chain in @chains {
+  clue.is_within(known) and every chain in @chains {
     every at, id in known {
       if after_steps(chain.steps, id) == clue.text {
         clue.suspects.has(at)
@@ -113,6 +119,20 @@ pub spec fn has_stand_in(
 // that it wouldn't explain without that step.
 pub data Findings { clues: List<Clue>, families: List<Family> }
 
+// Whether weighing these families against these clues is as good as weighing every chain that's
+// tried against the texts.
+pub spec fn Findings.is_complete(self, known: [Text], texts: [Text], kinds: [Kind]) -> Bool {
+  texts_of(@clues) == texts
+    and is_indexed(@families, @clues, known)
+    and is_among(Chain {}, @families)
+    and (every family in @families {
+      every chain in family.chains { is_tried(chain.steps, texts, kinds) }
+    })
+    and every steps: List<Step> {
+      if is_tried(steps, texts, kinds) { has_stand_in(steps, @families, known, texts) }
+    }
+}
+
 // The steps to try for one kind of damage.
 type Stage { kind: Kind, steps: List<Step> }
 
@@ -133,16 +153,7 @@ fn Tracker.new(texts: [Text]) -> Tracker {
 }
 
 pub fn search(known: [Text], records: [Text], kinds: [Kind]) -> Findings {
-  claim result.clues.map(clue => clue.text) == Set.of(records).keys()
-  claim every family in result.families {
-    every chain in family.chains { is_tried(chain.steps, records, kinds) }
-  }
-
-  claim is_indexed(result.families, result.clues, known)
-  claim is_among(Chain {}, result.families)
-  claim every steps: List<Step> {
-    if is_tried(steps, records, kinds) { has_stand_in(steps, result.families, known, records) }
-  }
+  claim result.is_complete(known, Set.of(records).keys(), kinds)
 
   texts = Set.of(records).keys()
   stages = spreadsheet_stages(texts, kinds)
@@ -153,7 +164,6 @@ pub fn search(known: [Text], records: [Text], kinds: [Kind]) -> Findings {
   cuts = widths_among(useful)
   families = families_of(steps, cuts)
   proof families_suffice(families, steps, cuts, useful, clues, known, texts, kinds)
-  proof repeats_change_nothing(families, known, texts, records, kinds)
   Findings { clues, families }
 }
 
@@ -185,6 +195,7 @@ fn find_suspects(
   }
 
   claim every id in known { has_every_useful_step(result.1, id, texts, kinds) }
+  claim every clue in result.0 { clue.is_within(known) }
   claim every step in result.1 { kinds.has(step.kind()) }
 
   may_truncate = kinds.has(:truncation)
@@ -205,6 +216,7 @@ fn find_suspects(
   order = List.filled_by(known.size, at => at).sorted_by(at => known[at][..])
   for done, suspect in order {
     invariant tracker.locates(texts)
+    invariant every clue in clues { clue.is_within(known) }
     invariant clues.size == texts.size and every at, clue in clues { clue.text == texts[at] }
     invariant every step in tracker.useful_steps { kinds.has(step.kind()) }
     invariant tracker.covers_cuts(previous, stages, by_cut)
@@ -387,6 +399,10 @@ fn joined(trails: [Trail]) -> Trail {
 
 fn add_suspect(edit clues: List<Clue>, suspect: Size, trail: Trail) {
   claim clues.size == old clues.size
+  claim every at, clue in clues {
+    every each in clue.suspects { each == suspect or (old clues)[at].suspects.has(each) }
+  }
+
   claim every at, clue in clues { clue.extends((old clues)[at]) }
   claim every at in trail.reached {
     clues.get(at) is some(clue)

@@ -2,12 +2,12 @@
 
 pub module
 
+import ./acceptance
 import ./damage
 import ./dates
 import ./evidence
 import ./matching
 import ./numbers
-import ./search
 import ./warning
 
 pub type Kind = damage.Kind
@@ -44,9 +44,20 @@ pub fn recover(
   kinds: [Kind],
   support: Support = Support {},
 ) -> Report {
+  spec column = acceptance.Column { known, texts: Set.of(records).keys(), kinds, support }
+
   claim result.outcomes.size == records.size
   claim every row in 0..records.size {
     matching.is_right(result.outcomes[row], known, result.accepted, records[row])
+  }
+
+  // Only chains that the rules accept are used. And though some of those are left out as redundant,
+  // a record is offered every identifier that any of them turns into it.
+  claim every chain in result.accepted { column.accepts(chain.steps) }
+  claim every row in 0..records.size {
+    every id in known {
+      matching.offers(result.outcomes[row], id) == column.allows(id, records[row])
+    }
   }
 
   // A recovery can be checked by applying its chain.
@@ -92,7 +103,7 @@ pub fn recover(
 
   claim warning.names_only(result.vulnerable, kinds)
 
-  accepted = evidence.accept_chains(known, search.search(known, records, kinds), support)
+  accepted = evidence.accept_chains(known, records, kinds, support)
   Report {
     outcomes: matching.match_records(known, records, accepted),
     vulnerable: warning.hazards(known, accepted + warning.usual_chains(kinds)),

@@ -1,10 +1,10 @@
-// Why the race finds the best chains.
+// Why the race, the rounds and leaving out the redundant chains come to what acceptance.stet says.
 
 part of evidence
 
 // Whether the clue's suspects include every identifier that the chain turns into its text.
 spec fn has_suspects(clue: Clue, chain: Chain, known: [Text]) -> Bool {
-  every at, id in known {
+  clue.is_within(known) and every at, id in known {
     if after_steps(chain.steps, id) == clue.text { clue.suspects.has(at) }
   }
 }
@@ -112,5 +112,286 @@ spec fn fits_at(families: [Family], position: (Size, Size), id: Str, text: Str) 
 spec fn keeps(needed: Set<(Size, Size)>, families: [Family], id: Text, text: Text) -> Bool {
   if id != text and any family in families { fits(id, family.chains, text) } {
     any position in needed { fits_at(families, position, id, text) }
+  }
+}
+
+spec fn is_explained(text: Text, families: [Family], known: [Text]) -> Bool {
+  any family in families {
+    any chain in family.chains { can_explain(chain.steps, known, text) }
+  }
+}
+
+// No chain explains a clue that has no suspects, so those don't affect a score.
+proof fn scores_by_misses(chain: Chain, known: [Text], clues: [Clue]) {
+  require every clue in clues { has_suspects(clue, chain, known) }
+
+  spec hopeful = clues.filter(clue => not clue.suspects.is_empty())
+  claim score(chain.steps, known, texts_of(clues)) == hopeful.size - misses(chain, known, hopeful)
+
+  if clues.last() is some(last) {
+    front = clues[..clues.size - 1]
+    scores_by_misses(chain, known, front)
+    prove texts_of(clues) == texts_of(front) + [last.text]
+  }
+}
+
+proof fn stand_in_scores(chain: Chain, steps: [Step], known: [Text], texts: [Text], left: [Text]) {
+  require search.stands_for(chain, steps, known, texts), every text in left { texts.has(text) }
+  claim score(steps, known, left) <= score(chain.steps, known, left)
+
+  if left.size > 0 {
+    stand_in_scores(chain, steps, known, texts, left[..left.size - 1])
+  }
+}
+
+// Whether the families are the round's best chains, or can stand in for them.
+spec fn are_the_best(column: Column, left: [Text], min_score: Int, best: [Family]) -> Bool {
+  (every family in best {
+    every chain in family.chains { column.is_best(chain.steps, left, min_score) }
+  })
+    and every steps: List<Step> {
+      if column.is_best(steps, left, min_score) {
+        has_stand_in(steps, best, column.known, column.texts)
+      }
+    }
+}
+
+// The best of the families' chains are the best of all that are tried.
+proof fn finds_the_best(
+  column: Column,
+  findings: Findings,
+  left: [Clue],
+  min_score: Int,
+  best: [Family],
+) {
+  spec known = column.known
+  spec families = findings.families
+  spec hopeful = left.filter(clue => not clue.suspects.is_empty())
+
+  require findings.is_complete(known, column.texts, column.kinds)
+  require every clue in left { findings.clues.has(clue) }
+  require every winner in best { is_part_of(winner, families) }
+  require every family in families {
+    every chain in family.chains {
+      is_among(chain, best) == leads(chain, families, known, hopeful, min_score)
+    }
+  }
+
+  claim are_the_best(column, texts_of(left), min_score, best)
+
+  texts = texts_of(left)
+  has_texts(findings.clues, left)
+  prove every family in families {
+    every chain in family.chains {
+      column.is_best(chain.steps, texts, min_score)
+        == leads(chain, families, known, hopeful, min_score)
+    }
+  } by {
+    leader_is_best(column, findings, left, min_score, chain)
+  }
+
+  prove every steps: List<Step> {
+    every family in families {
+      every chain in family.chains {
+        if column.is_best(steps, texts, min_score)
+            and search.stands_for(chain, steps, known, column.texts) {
+          column.is_best(chain.steps, texts, min_score)
+        }
+      }
+    }
+  } by {
+    stand_in_scores(chain, steps, known, column.texts, texts)
+  }
+}
+
+proof fn has_texts(clues: [Clue], part: [Clue]) {
+  require every clue in part { clues.has(clue) }
+  claim every text in texts_of(part) { texts_of(clues).has(text) }
+}
+
+proof fn leader_is_best(
+  column: Column,
+  findings: Findings,
+  left: [Clue],
+  min_score: Int,
+  chain: Chain,
+) {
+  spec known = column.known
+  spec families = findings.families
+  spec hopeful = left.filter(clue => not clue.suspects.is_empty())
+
+  require findings.is_complete(known, column.texts, column.kinds), is_among(chain, families)
+  require every clue in left { findings.clues.has(clue) }
+
+  claim column.is_best(chain.steps, texts_of(left), min_score)
+    == leads(chain, families, known, hopeful, min_score)
+
+  texts = texts_of(left)
+  has_texts(findings.clues, left)
+  scores_by_misses(chain, known, left)
+  prove every family in families {
+    every other in family.chains {
+      column.tries(other.steps)
+        and score(other.steps, known, texts) == hopeful.size - misses(other, known, hopeful)
+    }
+  } by {
+    scores_by_misses(other, known, left)
+  }
+
+  if leads(chain, families, known, hopeful, min_score) {
+    prove every steps: List<Step> {
+      every family in families {
+        every other in family.chains {
+          if search.stands_for(other, steps, known, column.texts) {
+            score(steps, known, texts) <= score(chain.steps, known, texts)
+          }
+        }
+      }
+    } by {
+      stand_in_scores(other, steps, known, column.texts, texts)
+    }
+
+    prove every steps: List<Step> {
+      if column.tries(steps) {
+        score(steps, known, texts) <= score(chain.steps, known, texts)
+      }
+    } by {
+      prove has_stand_in(steps, families, known, column.texts)
+    }
+
+    prove column.tries(chain.steps)
+    prove column.is_best(chain.steps, texts, min_score)
+  }
+}
+
+// Whether the accepted families, and the rounds that are still to come, make up just what the rules
+// accept.
+spec fn is_under_way(
+  column: Column,
+  findings: Findings,
+  accepted: [Family],
+  left: [Clue],
+  min_score: Int,
+) -> Bool {
+  known = column.known
+  min_score >= 1
+    and (every clue in left { findings.clues.has(clue) })
+    and is_among(Chain {}, accepted)
+    and (every family in accepted { is_part_of(family, findings.families) })
+    and (every family in accepted {
+      every chain in family.chains { column.accepts(chain.steps) }
+    })
+    and (every clue in left {
+      is_explained(clue.text, accepted, known) == known.has(clue.text)
+    })
+    and (every steps: List<Step> {
+      if column.wins(steps, texts_of(left), min_score) { column.accepts(steps) }
+    })
+    and every steps: List<Step> {
+      if column.accepts(steps) {
+        column.wins(steps, texts_of(left), min_score)
+          or has_stand_in(steps, accepted, known, column.texts)
+      }
+    }
+}
+
+proof fn nothing_more_wins(column: Column, left: [Clue], min_score: Int) {
+  require are_the_best(column, texts_of(left), min_score, [])
+  claim every steps: List<Step> { not column.wins(steps, texts_of(left), min_score) }
+
+  texts = texts_of(left)
+  prove every steps: List<Step> { not column.is_best(steps, texts, min_score) }
+  prove every text in texts { not column.settles(text, texts, min_score) }
+  filter_all(texts, text => not column.settles(text, texts, min_score))
+}
+
+proof fn filters_texts(clues: [Clue], keep_clue: fn(Clue) -> Bool, keep_text: fn(Text) -> Bool) {
+  require every clue in clues { keep_clue(clue) == keep_text(clue.text) }
+  claim texts_of(clues.filter(keep_clue)) == texts_of(clues).filter(keep_text)
+
+  if clues.last() is some(last) {
+    front = clues[..clues.size - 1]
+    filters_texts(front, keep_clue, keep_text)
+    prove texts_of(clues) == texts_of(front) + [last.text]
+  }
+}
+
+proof fn best_settle(column: Column, left: [Text], min_score: Int, best: [Family], text: Text) {
+  require best.size > 0, are_the_best(column, left, min_score, best), column.texts.has(text)
+  claim column.settles(text, left, min_score)
+    == (column.known.has(text) or is_explained(text, best, column.known))
+
+  prove column.is_best(best[0].chains[0].steps, left, min_score)
+  prove every steps: List<Step> {
+    if column.is_best(steps, left, min_score) and can_explain(steps, column.known, text) {
+      is_explained(text, best, column.known)
+    }
+  }
+}
+
+proof fn next_round(
+  column: Column,
+  findings: Findings,
+  earlier: [Family],
+  left: [Clue],
+  min_score: Int,
+  best: [Family],
+  accepted: [Family],
+  rest: [Clue],
+) {
+  spec known = column.known
+
+  require findings.is_complete(known, column.texts, column.kinds)
+  require is_under_way(column, findings, earlier, left, min_score)
+  require best.size > 0, are_the_best(column, texts_of(left), min_score, best)
+  require every winner in best { is_part_of(winner, findings.families) }
+  require every family in accepted { earlier.has(family) or best.has(family) }
+  require every family in earlier + best { accepted.has(family) }
+  require rest == left.filter(clue => not is_explained(clue.text, accepted, known))
+
+  claim rest.size < left.size
+  claim is_under_way(
+    column,
+    findings,
+    accepted,
+    rest,
+    acceptance.further_min_score(column.support, rest.size),
+  )
+
+  texts = texts_of(left)
+  winner = best[0].chains[0]
+  has_texts(findings.clues, left)
+  prove every clue in left {
+    column.settles(clue.text, texts, min_score) == is_explained(clue.text, accepted, known)
+  } by {
+    best_settle(column, texts, min_score, best, clue.text)
+  }
+
+  prove column.is_best(winner.steps, texts, min_score)
+  filters_texts(
+    left,
+    clue => not is_explained(clue.text, accepted, known),
+    text => not column.settles(text, texts, min_score),
+  )
+  prove score(winner.steps, known, texts) >= 1
+  prove any text in texts { can_explain(winner.steps, known, text) }
+  prove any clue in left { can_explain(winner.steps, known, clue.text) }
+  prove any clue in left { is_explained(clue.text, accepted, known) }
+  prove rest.size < left.size
+  next_score = acceptance.further_min_score(column.support, rest.size)
+  prove every steps: List<Step> {
+    column.wins(steps, texts, min_score)
+      == (column.is_best(steps, texts, min_score) or column.wins(steps, texts_of(rest), next_score))
+  }
+
+  prove every clue in rest {
+    not is_explained(clue.text, accepted, known) and not known.has(clue.text)
+  }
+
+  prove every steps: List<Step> {
+    if has_stand_in(steps, earlier, known, column.texts)
+        or has_stand_in(steps, best, known, column.texts) {
+      has_stand_in(steps, accepted, known, column.texts)
+    }
   }
 }

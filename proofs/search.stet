@@ -288,7 +288,7 @@ proof fn keeps_changing(steps: [Step], id: Str, keep: fn(Step) -> Bool) {
 }
 
 proof fn indexes(family: Family, clue: Clue, known: [Text], texts: [Text], kinds: [Kind]) {
-  require family.differs_only_in_dates()
+  require family.differs_only_in_dates(), clue.is_within(known)
   require every chain in family.chains { is_tried(chain.steps, texts, kinds) }
   require every at, id in known { is_noted(clue, at, id, texts, kinds) }
   claim family.is_indexed_by(clue, known)
@@ -433,6 +433,7 @@ proof fn families_suffice(
   kinds: [Kind],
 ) {
   require every step in useful { kinds.has(step.kind()) }
+  require every clue in clues { clue.is_within(known) }
   require every step: Step {
     steps.has(step)
       == (useful.has(step) and step is not :truncation(_) and is_worth_trying(step, texts))
@@ -470,26 +471,5 @@ proof fn families_suffice(
     useful_part_stands_in(tried, useful, known, texts, kinds)
     prove is_chain_of(kept, steps, cuts)
     prove has_chain(families, kept)
-  }
-}
-
-proof fn repeats_change_nothing(
-  families: [Family],
-  known: [Text],
-  texts: [Text],
-  records: [Text],
-  kinds: [Kind],
-) {
-  require (every text in texts { records.has(text) }), every record in records { texts.has(record) }
-  claim every steps: List<Step> {
-    is_tried(steps, texts, kinds) == is_tried(steps, records, kinds)
-  }
-
-  claim every steps: List<Step> {
-    if has_stand_in(steps, families, known, texts) { has_stand_in(steps, families, known, records) }
-  }
-
-  prove every step: Step {
-    is_worth_trying(step, texts) == is_worth_trying(step, records)
   }
 }

@@ -1,0 +1,63 @@
+// README.md's rules for accepting chains, for claims to refer to. They weigh every chain that's
+// tried against every identifier, and know nothing of the code's shortcuts.
+
+import ./damage { Kind, Step, after_steps }
+import ./evidence { Support }
+import ./search
+
+// The arguments of one call, with each of the records' texts once.
+pub data Column { known: List<Text>, texts: List<Text>, kinds: List<Kind>, support: Support }
+
+// Whether the steps turn some known identifier into the text.
+pub spec fn can_explain(steps: [Step], known: [Text], text: Str) -> Bool {
+  // Every real text is within that size, but one in a proof needn't be.
+  any id in known {
+    id.size <= Size.max_items() and after_steps(steps, id) == text
+  }
+}
+
+pub spec fn score(steps: [Step], known: [Text], texts: [Text]) -> Int {
+  texts.count(text => can_explain(steps, known, text))
+}
+
+pub spec fn Column.tries(self, steps: [Step]) -> Bool { search.is_tried(steps, @texts, @kinds) }
+
+// Whether the chain explains enough of the texts that are left, and no other explains more.
+pub spec fn Column.is_best(self, steps: [Step], left: [Text], min_score: Int) -> Bool {
+  opaque
+  @tries(steps) and score(steps, @known, left) >= min_score and every other: List<Step> {
+    if @tries(other) { score(other, @known, left) <= score(steps, @known, left) }
+  }
+}
+
+// Whether the round has a best chain, and the text fits such a chain or is undamaged.
+pub spec fn Column.settles(self, text: Text, left: [Text], min_score: Int) -> Bool {
+  opaque
+  any steps: List<Step> {
+    @is_best(steps, left, min_score) and (can_explain(steps, @known, text) or @known.has(text))
+  }
+}
+
+// The lowest score that meets both parts of the support.
+pub spec fn further_min_score(support: Support, texts_left: Int) -> Int {
+  max(support.min_texts, (texts_left * support.min_percent + 99) / 100)
+}
+
+// Whether the chain is one of the best in this round, or in a later one.
+pub spec fn Column.wins(self, steps: [Step], left: [Text], min_score: Int) -> Bool {
+  decreases left.size
+
+  rest = left.filter(text => not @settles(text, left, min_score))
+  @is_best(steps, left, min_score)
+    or (rest.size < left.size and @wins(steps, rest, further_min_score(@support, rest.size)))
+}
+
+// Whether the rules accept the chain, before any is left out as redundant.
+pub spec fn Column.accepts(self, steps: [Step]) -> Bool {
+  steps.is_empty() or @wins(steps, @texts, 1)
+}
+
+// Whether a chain that the rules accept turns the identifier into the text.
+pub spec fn Column.allows(self, id: Str, text: Str) -> Bool {
+  any steps: List<Step> { @accepts(steps) and after_steps(steps, id) == text }
+}
