@@ -61,3 +61,31 @@ pub spec fn Column.accepts(self, steps: [Step]) -> Bool {
 pub spec fn Column.allows(self, id: Str, text: Str) -> Bool {
   any steps: List<Step> { @accepts(steps) and after_steps(steps, id) == text }
 }
+
+// Whether a chain that's tried could have made the whole column, and this text from this
+// identifier.
+pub spec fn Column.could_be_one_trip(self, id: Str, text: Str) -> Bool {
+  opaque
+  any steps: List<Step> {
+    @tries(steps)
+      and (every each in @texts { can_explain(steps, @known, each) })
+      and after_steps(steps, id) == text
+  }
+}
+
+// No chain can beat one that explains everything.
+pub proof fn one_trip_is_allowed(column: Column, id: Text, text: Text) {
+  about column.could_be_one_trip(id, text)
+  claim if column.could_be_one_trip(id, text) and column.texts.has(text) { column.allows(id, text) }
+
+  prove every steps: List<Step> {
+    if column.texts.has(text)
+        and column.tries(steps)
+        and every each in column.texts { can_explain(steps, column.known, each) } {
+      column.accepts(steps)
+    }
+  } by {
+    prove score(steps, column.known, column.texts) == column.texts.size
+    prove column.is_best(steps, column.texts, 1)
+  }
+}

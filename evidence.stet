@@ -39,6 +39,12 @@ pub fn accept_chains(
     every record in records { fits(id, result, record) == column.allows(id, record) }
   }
 
+  claim every id in known {
+    every record in records {
+      if column.could_be_one_trip(id, record) { fits(id, result, record) }
+    }
+  }
+
   findings = search.search(known, records, kinds)
   var accepted: List<Family> = [Family { chains: [Chain {}] }]
   var left = copy findings.clues, min_score = 1

@@ -90,6 +90,19 @@ pub spec fn offers(outcome: Outcome, id: Text) -> Bool {
   any each in offered(outcome) { each.original == id }
 }
 
+pub spec fn offers_what_fits(outcome: Outcome, known: [Text], chains: [Chain], text: Str) -> Bool {
+  (every each in offered(outcome) { is_sound(each.original, each.chain, known, chains, text) })
+    and every id in known { offers(outcome, id) == fits(id, chains, text) }
+}
+
+// The first chain that fits an undamaged record is the one with no steps.
+pub proof fn names_what_happened(candidate: Candidate, known: [Text], chains: [Chain], text: Str) {
+  require chains.size >= 1, chains[0].steps.is_empty()
+  require is_sound(candidate.original, candidate.chain, known, chains, text)
+  claim damage.all_change(candidate.chain.steps, candidate.original)
+  claim (candidate.original == text) == candidate.chain.steps.is_empty()
+}
+
 pub spec fn holds_only_sound(by_text: Map<Text, Origins>, known: [Text], chains: [Chain]) -> Bool {
   every text, origins in by_text {
     every original, named in origins { is_sound(original, named, known, chains, text) }

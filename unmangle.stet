@@ -60,6 +60,17 @@ pub fn recover(
     }
   }
 
+  // If the whole column made one trip, each record is offered its true identifier, and is never
+  // recovered as another.
+  claim every row in 0..records.size {
+    every id in known {
+      if column.could_be_one_trip(id, records[row]) {
+        matching.offers(result.outcomes[row], id)
+          and if result.outcomes[row] is :recovered(found) { found.original == id }
+      }
+    }
+  }
+
   // A recovery can be checked by applying its chain.
   claim every row in 0..records.size {
     if result.outcomes[row] is :recovered(found) {
@@ -86,6 +97,8 @@ pub fn recover(
         and damage.all_change(each.chain.steps, each.original)
         and (each.original == records[row]) == each.chain.steps.is_empty()
     }
+  } by {
+    matching.names_what_happened(each, known, result.accepted, records[row])
   }
 
   // No kind of damage is used that wasn't asked for.
@@ -104,11 +117,15 @@ pub fn recover(
   claim warning.names_only(result.vulnerable, kinds)
 
   accepted = evidence.accept_chains(known, records, kinds, support)
-  Report {
-    outcomes: matching.match_records(known, records, accepted),
-    vulnerable: warning.hazards(known, accepted + warning.usual_chains(kinds)),
-    accepted,
+  outcomes = matching.match_records(known, records, accepted)
+  prove every row in 0..records.size {
+    matching.offers_what_fits(outcomes[row], known, accepted, records[row])
   }
+
+  warned_of = accepted + warning.usual_chains(kinds)
+  vulnerable = warning.hazards(known, warned_of)
+  proof warning.names_only_their_kinds(vulnerable, known, warned_of, kinds)
+  Report { outcomes, accepted, vulnerable }
 }
 
 // Returns the identifiers that a spreadsheet's defaults would change. It needs no records, so it

@@ -98,6 +98,16 @@ pub spec fn names_only(hazards: [Hazard], kinds: [Kind]) -> Bool {
   }
 }
 
+pub proof fn names_only_their_kinds(
+  hazards: [Hazard],
+  known: [Text],
+  chains: [Chain],
+  kinds: [Kind],
+) {
+  require is_exact(hazards, known, chains), every chain in chains { are_of(chain.steps, kinds) }
+  claim names_only(hazards, kinds)
+}
+
 // Returns a hazard for each text that one of the chains changes an identifier to.
 pub fn hazards(known: [Text], chains: [Chain]) -> List<Hazard> {
   claim is_exact(result, known, chains)
