@@ -33,6 +33,8 @@ pub fn accept_chains(
   support: Support,
 ) -> List<Chain> {
   spec column = Column { known, texts: Set.of(records).keys(), kinds, support }
+  claim never panics except ["deep recursion"]
+  claim terminates
   claim result.size >= 1 and result[0].steps.is_empty()
   claim every chain in result { column.tries(chain.steps) and column.accepts(chain.steps) }
   claim every id in known {
@@ -71,7 +73,7 @@ pub fn accept_chains(
     prove every family in accepted { earlier.has(family) or winners.has(family) }
     prove every family in earlier + winners { accepted.has(family) }
     prove is_indexed(accepted, left, known)
-    left.retain(clue => not any_explains(accepted, known, clue))
+    drop_explained(edit left, accepted, known)
     min_score = support.min_score(left.size)
     proof next_round(column, findings, earlier, left_earlier, min_earlier, winners, accepted, left)
   }
@@ -86,6 +88,14 @@ pub fn accept_chains(
 
   prove every chain in chains { column.accepts(chain.steps) }
   chains
+}
+
+fn drop_explained(edit clues: List<Clue>, families: [Family], known: [Text]) {
+  proved require is_indexed(families, clues, known)
+  claim never panics
+  claim clues == (old clues).filter(clue => not is_explained(clue.text, families, known))
+
+  clues.retain(clue => not any_explains(families, known, clue))
 }
 
 fn any_explains(families: [Family], known: [Text], clue: Clue) -> Bool {
@@ -184,7 +194,8 @@ fn Runner.advance(
 // Returns all the chains that tie for the highest score. Preferring the shorter of two would be a
 // guess: it would rule out damage that nothing in the column speaks against.
 fn best_chains(known: [Text], clues: [Clue], families: [Family], min_score: Int) -> List<Family> {
-  proved require is_indexed(families, clues, known)
+  proved require is_indexed(families, clues, known), min_score >= 1
+  claim never panics
   claim every winner in result { is_part_of(winner, families) }
   claim every family in families {
     every chain in family.chains {
@@ -250,7 +261,8 @@ fn best_chains(known: [Text], clues: [Clue], families: [Family], min_score: Int)
 // Keeps each chain that's the first to take some identifier to some record. The others would
 // change no outcome.
 fn without_redundant(known: [Text], clues: [Clue], families: [Family]) -> List<Chain> {
-  proved require is_indexed(families, clues, known)
+  proved require is_indexed(families, clues, known), every clue in clues { clue.is_within(known) }
+  claim never panics
   claim every chain in result { is_among(chain, families) }
   claim every clue in clues {
     every id in known {
@@ -262,11 +274,13 @@ fn without_redundant(known: [Text], clues: [Clue], families: [Family]) -> List<C
 
   var needed = Set<(Size, Size)>()
   for done, clue in clues {
+    invariant every position in needed { chain_at(families, position) is not none }
     invariant every each in clues[..done] {
       every id in known { keeps(needed, families, id, each.text) }
     }
 
     for tried, suspect in clue.suspects {
+      invariant every position in needed { chain_at(families, position) is not none }
       invariant every each in clues[..done] {
         every id in known { keeps(needed, families, id, each.text) }
       }

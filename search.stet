@@ -153,6 +153,8 @@ fn Tracker.new(texts: [Text]) -> Tracker {
 }
 
 pub fn search(known: [Text], records: [Text], kinds: [Kind]) -> Findings {
+  claim never panics except ["deep recursion"]
+  claim terminates
   claim result.is_complete(known, Set.of(records).keys(), kinds)
 
   texts = Set.of(records).keys()
@@ -189,6 +191,7 @@ fn find_suspects(
   kinds: [Kind],
 ) -> (List<Clue>, Set<Step>) {
   proved require are_distinct(texts), are_spreadsheet_stages(stages, texts, kinds)
+  claim never panics except ["deep recursion"]
   claim result.0.size == texts.size and every at, clue in result.0 { clue.text == texts[at] }
   claim every at, id in known {
     every clue in result.0 { is_noted(clue, at, id, texts, kinds) }
@@ -248,6 +251,7 @@ fn find_suspects(
 }
 
 fn spreadsheet_stages(texts: [Text], kinds: [Kind]) -> List<Stage> {
+  claim never panics
   claim are_spreadsheet_stages(result, texts, kinds)
 
   asked = spreadsheet_order.filter(kind => kinds.has(kind))
@@ -288,14 +292,15 @@ fn at_each_precision(rounding: Rounding) -> List<Step> {
 // Adds everything that the stages can make of the text to the trail.
 fn Tracker.follow(edit self, text: Str, stages: [Stage], edit trail: Trail) {
   decreases stages.size
-  proved require are_staged(stages)
+  proved require are_staged(stages), @knows(trail)
+  claim never panics except ["deep recursion"]
   claim @covers(text, stages, trail, old trail.reached.size)
-  claim @extends(old self) and trail.extends(old trail)
+  claim @extends(old self) and trail.extends(old trail) and @knows(trail)
   claim every step in @useful_steps { (old @useful_steps).has(step) or has_step(stages, step) }
 
   if @clue_at.get(text) is some(at) { trail.reached.push(at) }
   for at, stage in stages {
-    invariant @extends(old self) and trail.extends(old trail)
+    invariant @extends(old self) and trail.extends(old trail) and @knows(trail)
     invariant every step in @useful_steps {
       (old @useful_steps).has(step) or has_step(stages, step)
     }
@@ -317,7 +322,7 @@ fn Tracker.follow(edit self, text: Str, stages: [Stage], edit trail: Trail) {
     }
 
     for done, step in stage.steps {
-      invariant @extends(old self) and trail.extends(old trail)
+      invariant @extends(old self) and trail.extends(old trail) and @knows(trail)
       invariant every each in @useful_steps {
         (old @useful_steps).has(each) or has_step(stages, each)
       }
@@ -390,6 +395,9 @@ fn Tracker.follow_cuts(
 
 fn joined(trails: [Trail]) -> Trail {
   claim every trail in trails { result.includes(trail) }
+  claim every at in result.reached {
+    any trail in trails { trail.reached.has(at) }
+  }
 
   Trail {
     reached: trails.flat_map(trail => trail.reached),
@@ -398,6 +406,8 @@ fn joined(trails: [Trail]) -> Trail {
 }
 
 fn add_suspect(edit clues: List<Clue>, suspect: Size, trail: Trail) {
+  proved require every at in trail.reached { at < clues.size }
+  claim never panics
   claim clues.size == old clues.size
   claim every at, clue in clues {
     every each in clue.suspects { each == suspect or (old clues)[at].suspects.has(each) }
@@ -419,6 +429,7 @@ fn add_suspect(edit clues: List<Clue>, suspect: Size, trail: Trail) {
 
 // Returns every chain that can be made of a spreadsheet's steps and one of the cuts.
 fn families_of(steps: [Step], cuts: [Width]) -> List<Family> {
+  claim never panics
   claim every family in result { family.is_made_of(steps, cuts) }
   claim every chain: List<Step> {
     if is_chain_of(chain, steps, cuts) { has_chain(result, chain) }
@@ -485,6 +496,7 @@ fn families_of(steps: [Step], cuts: [Width]) -> List<Family> {
 // Returns the family that isn't cut, and then for each width, the one that's cut last and the one
 // that's cut first.
 fn with_each_cut(front: [Step], conversions: [List<Step>], cuts: [Width]) -> List<Family> {
+  proved require conversions.size >= 1
   proved require every choice in conversions { are_of(choice, [:date_conversion]) }
   claim has_every_cut(result, front, conversions, cuts)
   claim every family in result { family.differs_only_in_dates() }
@@ -506,6 +518,7 @@ fn with_each_cut(front: [Step], conversions: [List<Step>], cuts: [Width]) -> Lis
 
 // Returns the chains that have each choice of conversion between the same steps.
 fn family_of(before: [Step], conversions: [List<Step>], after: [Step]) -> Family {
+  proved require conversions.size >= 1
   proved require every choice in conversions { are_of(choice, [:date_conversion]) }
   claim result.differs_only_in_dates()
   claim result.chains.size == conversions.size

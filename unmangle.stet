@@ -46,6 +46,10 @@ pub fn recover(
 ) -> Report {
   spec column = acceptance.Column { known, texts: Set.of(records).keys(), kinds, support }
 
+  // The only recursion is the search's, which is at most five calls deep.
+  claim never panics except ["deep recursion"]
+  claim terminates
+
   claim result.outcomes.size == records.size
   claim every row in 0..records.size {
     matching.is_right(result.outcomes[row], known, result.accepted, records[row])
@@ -131,6 +135,8 @@ pub fn recover(
 // Returns the identifiers that a spreadsheet's defaults would change. It needs no records, so it
 // can be called before a list is sent out.
 pub fn find_vulnerable(known: [Text], kinds: [Kind]) -> List<Hazard> {
+  claim never panics
+  claim terminates
   claim if warning.usual_chains(kinds) returns usual { warning.is_exact(result, known, usual) }
 
   claim warning.names_only(result, kinds)

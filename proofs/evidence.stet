@@ -101,10 +101,12 @@ spec fn leads(
   }
 }
 
+spec fn chain_at(families: [Family], position: (Size, Size)) -> Chain? {
+  (try families.get(position.0)).chains.get(position.1)
+}
+
 spec fn fits_at(families: [Family], position: (Size, Size), id: Str, text: Str) -> Bool {
-  families.get(position.0) is some(family)
-    and family.chains.get(position.1) is some(chain)
-    and after_steps(chain.steps, id) == text
+  chain_at(families, position) is some(chain) and after_steps(chain.steps, id) == text
 }
 
 // Whether one of the needed chains takes the identifier to the text, if it takes a chain to do so

@@ -50,6 +50,13 @@ spec fn Tracker.extends(self, before: Tracker) -> Bool {
     and every step in before.useful_steps { @useful_steps.has(step) }
 }
 
+// Whether each position in the trail is that of a clue.
+spec fn Tracker.knows(self, trail: Trail) -> Bool {
+  every at in trail.reached {
+    any _, each in @clue_at { each == at }
+  }
+}
+
 spec fn Trail.includes(self, other: Trail) -> Bool {
   (@meets_date or not other.meets_date) and every at in other.reached { @reached.has(at) }
 }
@@ -88,7 +95,7 @@ spec fn Tracker.locates(self, texts: [Text]) -> Bool {
 
 // Whether each trail is that of the identifier when it's cut to one more than its position.
 spec fn Tracker.covers_cuts(self, id: Str, stages: [Stage], by_cut: [Trail]) -> Bool {
-  every width: Width {
+  (every trail in by_cut { @knows(trail) }) and every width: Width {
     if by_cut.get(width - 1) is some(trail) {
       @covers(id.first_chars(width), stages, trail, 0)
         and (trail.reached.is_empty() or @useful_steps.has(:truncation(width)))
