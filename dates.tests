@@ -67,3 +67,79 @@ test "the years to try are those that the records show" {
   conversions = conversions_to_try(["44441", "2019-09-02", "31/12/2023", "123", "2-Sep"])
   expect Set.of(conversions.filter_map(conversion => conversion.year)) == Set.of([2019, 2021, 2023])
 }
+
+type AnyYear = Int where 1900 <= it <= 9999
+
+// The calendar is written out here, so that the tests don't share it with the code.
+const calendar: List<Text> = [
+  "January", "February", "March", "April", "May", "June",
+  "July", "August", "September", "October", "November", "December",
+]
+
+fn days_in(year: Int, month: Int) -> Int {
+  is_leap = year % 4 == 0 and (year % 100 != 0 or year % 400 == 0)
+  [31, if is_leap { 29 } else { 28 }, 31, 30, 31, 30, 31, 31, 30, 31, 30, 31][month - 1]
+}
+
+// Counts the days from the start of 1900, which Excel takes for a leap year.
+fn counted_serial(year: Int, month: Int, day: Int) -> Int {
+  var days = day
+  for each_year in 1900..=year {
+    for each_month in 1..=if each_year == year { month - 1 } else { 12 } {
+      days += if each_year == 1900 and each_month == 2 {
+        29
+      } else {
+        days_in(each_year, each_month)
+      }
+    }
+  }
+
+  days
+}
+
+test "every day of a year is read and written as it should be" (year: AnyYear) {
+  for month in 1..=12 {
+    name = calendar[month - 1]
+    day_zero = counted_serial(year, month, 0)
+    for day in 1..=31 {
+      dd = day.zero_pad(2)
+      mm = month.zero_pad(2)
+      for order in DateOrder.all {
+        is_american = order == :month_first
+        numeric = if is_american { "{month}-{day}" } else { "{day}-{month}" }
+        written: List<Text> = [
+          "{day}-{name[..3]}",
+          "{dd}-{name[..3]}",
+          "{name[..3]}-{dd}",
+          if is_american { "{month}/{day}/{year}" } else { "{dd}/{mm}/{year}" },
+          "{year}-{mm}-{dd}",
+          "{day_zero + day}",
+        ]
+
+        for at, style in DateStyle.all {
+          conversion = DateConversion { order, style, year }
+          full = ["{year}-{mm}-{dd}", "{numeric}-{year}", "{day} {name} {year}"]
+          if day > days_in(year, month) {
+            for text in full { expect conversion.convert(text) is none }
+            continue
+          }
+
+          for text in full { expect conversion.convert(text) == written[max(at, 3)] }
+          for text in [numeric, "{name.upper_ascii()}{day}", "{dd}{name[..3]}"] {
+            expect conversion.convert(text) == written[at]
+          }
+        }
+      }
+    }
+  }
+}
+
+test "a year that was filled in shows in the record" (year: AnyYear, order: DateOrder) {
+  for style in DateStyle.all.filter(each => each.shows_year) {
+    for text in ["JAN1", "DEC31"] {
+      record = DateConversion { order, style, year }.convert(text) else panic("it's a date")
+      is_shown = style != :serial or record.size == 5
+      expect year_shown(record) == if is_shown { year } else { none }
+    }
+  }
+}

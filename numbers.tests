@@ -1,3 +1,5 @@
+import random
+
 test "zeros are lost at either end of a number" {
   expect lose_zeros("00123") == "123"
   expect lose_zeros("1200") == "1200"
@@ -86,4 +88,72 @@ test "rounding the text agrees with arithmetic" (small: u32, precision: FewDigit
   expect (round("{value}", :zeroed, precision) else "{value}") == "{value / unit * unit}"
   expect (round("{value}", :nearest, precision) else "{value}") == "{nearest}"
   expect round("{value}", :scientific, precision)?.to_float() == F64(nearest)
+}
+
+// A number of up to 30 digits, which is `units` divided by ten for each of its `places`.
+data Sample { is_negative: Bool, units: i128, places: Int }
+
+fn power_of_ten(exponent: Int) -> i128 {
+  var power: i128 = 1
+  for _ in 0..exponent { power *= 10 }
+  power
+}
+
+// Most digits are those that decide a rounding or carry it along.
+fn sample(edit rng: random.Rng) -> Sample {
+  digits = [0, 0, 4, 5, 9, 9, 9, 1, 7]
+  var units = i128(1 + rng.below(9))
+  for _ in 0..rng.below(30) { units = units * 10 + digits[rng.below(digits.size)] }
+  Sample { is_negative: rng.below(3) == 0, units, places: rng.below(2) * rng.below(8) }
+}
+
+fn Sample.written(self) -> Text {
+  unit = power_of_ten(@places)
+  fraction = if @places == 0 { "" } else { "." + "{@units % unit}".pad_start(@places, '0') }
+  "{if @is_negative { "-" } else { "" }}{@units / unit}{fraction}"
+}
+
+fn Sample.excess_digits(self, precision: Int) -> Int { max("{@units}".size - precision, 0) }
+
+// Keeps so many significant digits, and drops the places that held the others.
+fn Sample.kept_to(self, precision: Int, may_round_up: Bool) -> Sample {
+  unit = power_of_ten(@excess_digits(precision))
+  units = (@units + if may_round_up { unit / 2 } else { 0 }) / unit * unit
+  gone = min(@excess_digits(precision), @places)
+  Sample { ..self, units: units / power_of_ten(gone), places: @places - gone }
+}
+
+fn Sample.without_end_zeros(self) -> Sample {
+  var short = self
+  while short.places > 0 and short.units % 10 == 0 {
+    short = Sample { ..short, units: short.units / 10, places: short.places - 1 }
+  }
+
+  short
+}
+
+fn Sample.with_exponent(self, precision: Int, keeps_zeros: Bool) -> Text {
+  rounded = @kept_to(precision, may_round_up: true)
+  size = "{rounded.units}".size
+  exponent = size - 1 - rounded.places
+  units =
+    rounded.units * power_of_ten(max(precision - size, 0)) / power_of_ten(max(size - precision, 0))
+
+  mantissa = Sample { ..self, units, places: precision - 1 }
+  shown = if keeps_zeros { mantissa } else { mantissa.without_end_zeros() }
+  "{shown.written()}E{if exponent < 0 { "-" } else { "+" }}{exponent.abs().zero_pad(2)}"
+}
+
+test "long numbers, signs and fractions agree with arithmetic" (seed: u64, precision: Precision) {
+  var rng = random.new(seed)
+  number = sample(edit rng)
+  text = number.written()
+  expect lose_zeros(text) == number.without_end_zeros().written()
+  expect (round(text, :zeroed, precision) else text) == number.kept_to(precision, false).written()
+  expect (round(text, :nearest, precision) else text) == number.kept_to(precision, true).written()
+  expect round(text, :scientific, precision) == number.with_exponent(precision, keeps_zeros: true)
+
+  is_long = number.units >= power_of_ten(11 + number.places)
+  expect (round(text, :general, precision) else text)
+    == if is_long { number.with_exponent(precision, keeps_zeros: false) } else { text }
 }
