@@ -31,6 +31,13 @@ test "a chain describes itself" {
   expect "{Chain {}}" == "undamaged"
   expect "{Chain { steps: [:lost_zeros, :truncation(4)] }}"
     == "zeros lost, then cut to 4 characters"
+
+  expect Rounding.all.map(rounding => "{Step.rounding(rounding, 3)}") == [
+    "zeroed after 3 digits",
+    "rounded to 3 digits",
+    "shown in General format with 3 digits",
+    "shown in scientific format with 3 digits",
+  ]
 }
 
 test "trimming a chain doesn't change what it does" (steps: List<Step>, text: Text) {

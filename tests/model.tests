@@ -161,6 +161,36 @@ fn compare_warning(hazards: [Hazard], known: [Text], images: [Image]) {
   }
 }
 
+// Returns the positions of the identifiers that the chain takes to a record, with those records.
+fn fits_of(chain: Chain, known: [Text], records: [Text]) -> Set<(Size, Text)> {
+  var found = Set<(Size, Text)>()
+  for at, id in known {
+    text = chain.apply(id)
+    if records.has(text) { found.add((at, text)) }
+  }
+
+  found
+}
+
+// Each accepted chain adds something to those before it, and wouldn't with more digits.
+fn expect_no_idle_damage(accepted: [Chain], known: [Text], records: [Text]) {
+  var covered = fits_of(Chain {}, known, records)
+  for chain in accepted[1..] {
+    fits = fits_of(chain, known, records)
+    expect not covered.has_all(fits)
+    covered.add_all(fits)
+
+    for at, step in chain.steps {
+      :rounding(rounding, precision) = step else continue
+      for higher in precision + 1..=17 {
+        var milder = copy chain
+        milder.steps[at] = :rounding(rounding, higher)
+        expect not fits_of(milder, known, records).has_all(fits)
+      }
+    }
+  }
+}
+
 fn compare_with_model(known: [Text], records: [Text], kinds: [Kind], support: Support) {
   report = unmangle.recover(known, records, kinds, support)
   images = accepted_images(known, records, kinds, support)
@@ -168,6 +198,7 @@ fn compare_with_model(known: [Text], records: [Text], kinds: [Kind], support: Su
     == records.map(record => behind(record, known, images))
 
   for chain in report.accepted { expect images.has(known.map(id => chain.apply(id))) }
+  expect_no_idle_damage(report.accepted, known, records)
 
   defaults = default_images(known, kinds)
   reported = report.accepted.map(chain => known.map(id => chain.apply(id)))
