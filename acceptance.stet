@@ -85,6 +85,7 @@ pub proof fn one_trip_is_allowed(column: Column, id: Text, text: Text) {
       column.accepts(steps)
     }
   } by {
+    // Its score is the highest that there can be, so it wins the first round.
     prove score(steps, column.known, column.texts) == column.texts.size
     prove column.is_best(steps, column.texts, 1)
   }

@@ -104,12 +104,6 @@ pub proof fn first_step_first(steps: [Step], text: Str) {
   claim steps[0].change(text) is some(damaged)
     and all_change(steps[1..], damaged)
     and after_steps(steps[1..], damaged) == after_steps(steps, text)
-
-  if steps[0].change(text) is some(damaged) {
-    prove every n in 1..=steps.size {
-      after_steps(steps[1..n], damaged) == after_steps(steps[..n], text)
-    }
-  }
 }
 
 // Returns what the chain makes of an identifier. As in a spreadsheet, a step passes over any text

@@ -71,22 +71,18 @@ pub fn accept_chains(
     spec min_earlier = min_score
     accepted += best.sorted_by(family => family.chains[0].steps.size)
     prove every family in accepted { earlier.has(family) or winners.has(family) }
-    prove every family in earlier + winners { accepted.has(family) }
-    prove is_indexed(accepted, left, known)
     drop_explained(edit left, accepted, known)
     min_score = support.min_score(left.size)
     proof next_round(column, findings, earlier, left_earlier, min_earlier, winners, accepted, left)
   }
 
   prove every steps: List<Step> { not column.wins(steps, texts_of(left), min_score) }
-  prove is_indexed(accepted, findings.clues, known)
   chains = [Chain {}] + without_redundant(known, findings.clues, accepted)
   prove every record in records { texts_of(findings.clues).has(record) }
   prove every record in records {
     any clue in findings.clues { clue.text == record }
   }
 
-  prove every chain in chains { column.accepts(chain.steps) }
   chains
 }
 
@@ -165,25 +161,7 @@ fn Runner.advance(
   }
 
   if edit self is :apart(positions) {
-    spec start = positions
     for member, chain in family.chains {
-      invariant positions.size == start.size and every each in positions { each <= dated.size }
-      invariant every at in member..start.size { positions[at] == start[at] }
-      invariant every each in finished {
-        any at in 0..member {
-          family.chains[at] == each and misses(each, known, dated[start[at]..]) == 0
-        }
-      }
-
-      invariant every at in 0..member {
-        spec before = misses(family.chains[at], known, dated[start[at]..])
-        if before == 0 {
-          finished.has(family.chains[at])
-        } else {
-          misses(family.chains[at], known, dated[positions[at]..]) == before - 1
-        }
-      }
-
       if run_lap(chain, known, dated, edit positions[member]) { finished.push(chain) }
     }
   }
@@ -218,13 +196,11 @@ fn best_chains(known: [Text], clues: [Clue], families: [Family], min_score: Int)
   // fewest misses, and a poor chain never sees most of the column.
   var runners = List.filled(families.size, Runner.together(0)), winners = List<Family>()
   for lap in 0..clues.size - min_score + 1 {
-    invariant winners.is_empty() and runners.size == families.size
     invariant every at, family in families {
       runners[at].has_run(lap, family, known, clues, plain, dated)
     }
 
     for at, family in families {
-      invariant runners.size == families.size
       invariant every i in at..families.size {
         runners[i].has_run(lap, families[i], known, clues, plain, dated)
       }

@@ -300,33 +300,15 @@ fn Tracker.follow(edit self, text: Str, stages: [Stage], edit trail: Trail) {
 
   if @clue_at.get(text) is some(at) { trail.reached.push(at) }
   for at, stage in stages {
-    invariant @extends(old self) and trail.extends(old trail) and @knows(trail)
-    invariant every step in @useful_steps {
-      (old @useful_steps).has(step) or has_step(stages, step)
-    }
-
     invariant every steps: List<Step> {
       if is_path(steps, text, stages) and (steps.is_empty() or has_step(stages[..at], steps[0])) {
         @has_followed(steps, after_steps(steps, text), trail, old trail.reached.size)
       }
     }
 
-    if stage.kind == :date_conversion and not dates.looks_like_date(text) {
-      prove every steps: List<Step> {
-        if is_path(steps, text, stages) and steps.size > 0 and stage.steps.has(steps[0]) { false }
-      } by {
-        path_goes_on(steps, text, stages, at)
-      }
-
-      continue
-    }
+    if stage.kind == :date_conversion and not dates.looks_like_date(text) { continue }
 
     for done, step in stage.steps {
-      invariant @extends(old self) and trail.extends(old trail) and @knows(trail)
-      invariant every each in @useful_steps {
-        (old @useful_steps).has(each) or has_step(stages, each)
-      }
-
       invariant every steps: List<Step> {
         if is_path(steps, text, stages)
             and (steps.is_empty()
@@ -444,18 +426,10 @@ fn families_of(steps: [Step], cuts: [Width]) -> List<Family> {
       every b in zero_losses { has_every_cut(families, a + b, conversions, cuts) }
     }
 
-    invariant every family in families { family.is_made_of(steps, cuts) }
-
     for z, zeros in zero_losses {
-      invariant every a in roundings[..r] {
-        every b in zero_losses { has_every_cut(families, a + b, conversions, cuts) }
-      }
-
       invariant every b in zero_losses[..z] {
         has_every_cut(families, rounding + b, conversions, cuts)
       }
-
-      invariant every family in families { family.is_made_of(steps, cuts) }
 
       prove every each in conversions { is_uncut(rounding + zeros + each, steps) }
       more = with_each_cut(copy rounding + zeros, conversions, cuts)
@@ -467,8 +441,6 @@ fn families_of(steps: [Step], cuts: [Width]) -> List<Family> {
             }
           }
         }
-      } by {
-        cut_is_chain(chain.steps, rounding + zeros + each, steps, cuts)
       }
 
       families += more

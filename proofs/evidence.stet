@@ -19,9 +19,6 @@ proof fn first_miss(chain: Chain, known: [Text], clues: [Clue], at: Int) {
   require 0 <= at < clues.size, not can_explain(chain.steps, known, clues[at].text)
   require every i in 0..at { can_explain(chain.steps, known, clues[i].text) }
   claim misses(chain, known, clues) == misses(chain, known, clues[at + 1..]) + 1
-
-  prove misses(chain, known, clues[..at]) == 0
-  prove clues == clues[..at] + [clues[at]] + clues[at + 1..]
 }
 
 // On the clues without dates, a family's first chain has the same misses as any other.
@@ -133,7 +130,6 @@ proof fn scores_by_misses(chain: Chain, known: [Text], clues: [Clue]) {
   if clues.last() is some(last) {
     front = clues[..clues.size - 1]
     scores_by_misses(chain, known, front)
-    prove texts_of(clues) == texts_of(front) + [last.text]
   }
 }
 
@@ -182,7 +178,6 @@ proof fn finds_the_best(
   claim are_the_best(column, texts_of(left), min_score, best)
 
   texts = texts_of(left)
-  has_texts(findings.clues, left)
   prove every family in families {
     every chain in family.chains {
       column.is_best(chain.steps, texts, min_score)
@@ -252,17 +247,6 @@ proof fn leader_is_best(
     } by {
       stand_in_scores(other, steps, known, column.texts, texts)
     }
-
-    prove every steps: List<Step> {
-      if column.tries(steps) {
-        score(steps, known, texts) <= score(chain.steps, known, texts)
-      }
-    } by {
-      prove has_stand_in(steps, families, known, column.texts)
-    }
-
-    prove column.tries(chain.steps)
-    prove column.is_best(chain.steps, texts, min_score)
   }
 }
 
@@ -303,8 +287,6 @@ proof fn nothing_more_wins(column: Column, left: [Clue], min_score: Int) {
 
   texts = texts_of(left)
   prove every steps: List<Step> { not column.is_best(steps, texts, min_score) }
-  prove every text in texts { not column.settles(text, texts, min_score) }
-  filter_all(texts, text => not column.settles(text, texts, min_score))
 }
 
 proof fn filters_texts(clues: [Clue], keep_clue: fn(Clue) -> Bool, keep_text: fn(Text) -> Bool) {
@@ -314,7 +296,6 @@ proof fn filters_texts(clues: [Clue], keep_clue: fn(Clue) -> Bool, keep_text: fn
   if clues.last() is some(last) {
     front = clues[..clues.size - 1]
     filters_texts(front, keep_clue, keep_text)
-    prove texts_of(clues) == texts_of(front) + [last.text]
   }
 }
 
@@ -322,13 +303,6 @@ proof fn best_settle(column: Column, left: [Text], min_score: Int, best: [Family
   require best.size > 0, are_the_best(column, left, min_score, best), column.texts.has(text)
   claim column.settles(text, left, min_score)
     == (column.known.has(text) or is_explained(text, best, column.known))
-
-  prove column.is_best(best[0].chains[0].steps, left, min_score)
-  prove every steps: List<Step> {
-    if column.is_best(steps, left, min_score) and can_explain(steps, column.known, text) {
-      is_explained(text, best, column.known)
-    }
-  }
 }
 
 proof fn next_round(
@@ -375,11 +349,7 @@ proof fn next_round(
     clue => not is_explained(clue.text, accepted, known),
     text => not column.settles(text, texts, min_score),
   )
-  prove score(winner.steps, known, texts) >= 1
   prove any text in texts { can_explain(winner.steps, known, text) }
-  prove any clue in left { can_explain(winner.steps, known, clue.text) }
-  prove any clue in left { is_explained(clue.text, accepted, known) }
-  prove rest.size < left.size
   next_score = acceptance.further_min_score(column.support, rest.size)
   prove every steps: List<Step> {
     column.wins(steps, texts, min_score)

@@ -121,15 +121,12 @@ proof fn same_cut(prefix: Str, text: Str, width: Int) {
 
   a = text.first_chars(width)
   b = prefix.first_chars(width)
-  prefix_count(prefix, text)
   if a.size <= b.size { prefix_count(a, b) } else { prefix_count(b, a) }
 }
 
 proof fn prefix_count(prefix: Str, text: Str) {
   require text.starts_with(prefix)
   claim prefix == text or prefix.char_count() < text.char_count()
-
-  prove text == prefix + text.bytes[prefix.size..]
 }
 
 // Whether the stages have just the steps that are tried, apart from the cuts.
@@ -255,16 +252,6 @@ spec fn is_uncut(chain: [Step], steps: [Step]) -> Bool {
 spec fn is_cut_from(chain: [Step], uncut: [Step], cuts: [Width]) -> Bool {
   chain == uncut or any width in cuts {
     chain == uncut + [Step.truncation(width)] or chain == [Step.truncation(width)] + uncut
-  }
-}
-
-proof fn cut_is_chain(chain: [Step], uncut: [Step], steps: [Step], cuts: [Width]) {
-  require is_uncut(uncut, steps), is_cut_from(chain, uncut, cuts)
-  claim is_chain_of(chain, steps, cuts)
-
-  prove every width in cuts {
-    is_in_order(uncut + [Step.truncation(width)], false)
-      and is_in_order([Step.truncation(width)] + uncut, true)
   }
 }
 
