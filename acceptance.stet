@@ -3,7 +3,44 @@
 
 import ./damage { Kind, Step, after_steps }
 import ./evidence { Support }
-import ./search
+import ./dates
+import ./numbers
+
+// Where a kind of step comes in a chain.
+pub spec fn place(kind: Kind, is_cut_first: Bool) -> Int {
+  match kind {
+    :rounding => 1
+    :lost_zeros => 2
+    :date_conversion => 3
+    :truncation => if is_cut_first { 0 } else { 4 }
+  }
+}
+
+pub spec fn is_in_order(steps: [Step], is_cut_first: Bool) -> Bool {
+  every i in 0..steps.size {
+    every j in 0..i {
+      place(steps[j].kind(), is_cut_first) < place(steps[i].kind(), is_cut_first)
+    }
+  }
+}
+
+pub spec fn is_short_chain(steps: [Step]) -> Bool {
+  is_in_order(steps, true) or is_in_order(steps, false)
+}
+
+// Whether these steps are one of the chains that are tried.
+pub spec fn is_tried(steps: [Step], records: [Text], kinds: [Kind]) -> Bool {
+  is_short_chain(steps)
+    and every step in steps { kinds.has(step.kind()) and is_worth_trying(step, records) }
+}
+
+pub spec fn is_worth_trying(step: Step, records: [Text]) -> Bool {
+  match step {
+    :rounding(rounding, _) => numbers.is_worth_trying(rounding, records)
+    :date_conversion(conversion) => dates.is_worth_trying(conversion, records)
+    :lost_zeros | :truncation(_) => true
+  }
+}
 
 // The arguments of one call, with each of the records' texts once.
 pub data Column { known: List<Text>, texts: List<Text>, kinds: List<Kind>, support: Support }
@@ -20,7 +57,7 @@ pub spec fn score(steps: [Step], known: [Text], texts: [Text]) -> Int {
   texts.count(text => can_explain(steps, known, text))
 }
 
-pub spec fn Column.tries(self, steps: [Step]) -> Bool { search.is_tried(steps, @texts, @kinds) }
+pub spec fn Column.tries(self, steps: [Step]) -> Bool { is_tried(steps, @texts, @kinds) }
 
 // Whether the chain explains enough of the texts that are left, and no other explains more.
 pub spec fn Column.is_best(self, steps: [Step], left: [Text], min_score: Int) -> Bool {

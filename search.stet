@@ -5,48 +5,13 @@
 
 part proofs/search
 
+import ./acceptance { is_in_order, is_short_chain, is_tried, is_worth_trying, place }
 import ./damage { Chain, Kind, Step, Width, after_steps, all_change, are_of, changing_steps }
 import ./dates
 import ./numbers { Precision, Rounding }
 
 // Rounding comes first, since it can leave zeros at the end of a fraction.
 const spreadsheet_order: List<Kind> = [:rounding, :lost_zeros, :date_conversion]
-
-// Where a kind of step comes in a chain.
-spec fn place(kind: Kind, is_cut_first: Bool) -> Int {
-  match kind {
-    :rounding => 1
-    :lost_zeros => 2
-    :date_conversion => 3
-    :truncation => if is_cut_first { 0 } else { 4 }
-  }
-}
-
-spec fn is_in_order(steps: [Step], is_cut_first: Bool) -> Bool {
-  every i in 0..steps.size {
-    every j in 0..i {
-      place(steps[j].kind(), is_cut_first) < place(steps[i].kind(), is_cut_first)
-    }
-  }
-}
-
-spec fn is_short_chain(steps: [Step]) -> Bool {
-  is_in_order(steps, true) or is_in_order(steps, false)
-}
-
-// Whether these steps are one of the chains that are tried.
-pub spec fn is_tried(steps: [Step], records: [Text], kinds: [Kind]) -> Bool {
-  is_short_chain(steps)
-    and every step in steps { kinds.has(step.kind()) and is_worth_trying(step, records) }
-}
-
-spec fn is_worth_trying(step: Step, records: [Text]) -> Bool {
-  match step {
-    :rounding(rounding, _) => numbers.is_worth_trying(rounding, records)
-    :date_conversion(conversion) => dates.is_worth_trying(conversion, records)
-    :lost_zeros | :truncation(_) => true
-  }
-}
 
 // One of the column's distinct texts.
 pub data Clue {
