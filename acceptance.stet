@@ -2,8 +2,8 @@
 // tried against every identifier, and know nothing of the code's shortcuts.
 
 import ./damage { Kind, Step, after_steps }
-import ./evidence { Support }
 import ./dates
+import ./evidence { Support }
 import ./numbers
 
 // Where a kind of step comes in a chain.

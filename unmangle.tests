@@ -88,6 +88,11 @@ test "truncation can come before or after the spreadsheet" {
   expect damage_found(known, ["1234", "9876", "5550"]) == ["zeros lost, then cut to 4 characters"]
 }
 
+test "the zeros that a rounding leaves can be lost" {
+  expect damage_found(["1.2049", "3.456"], ["1.2", "3.46"])
+    == ["rounded to 3 digits, then zeros lost"]
+}
+
 test "a stray record isn't explained by damage that the others didn't suffer" {
   known: List<Text> = ["AB-100", "AB-200", "XY-300"]
   records: List<Text> = ["AB-100", "AB-200", "XY", "XY", "XY", ""]
