@@ -53,17 +53,27 @@ A chain has at most one step of each kind: rounding, lost zeros and date convers
 
 This is inference, so a record can fit by chance if its true identifier isn't in your list, or if its damage was too rare to be accepted. If most records come back unmatched, distrust the rest.
 
-Time grows with the number of identifiers, and with their length. In test/large.stet, 100,000 identifiers and as many records take from 1 to 11 seconds with all four kinds.
+Time grows with the number of identifiers, and with their length. In test/large.stet, 100,000 identifiers and as many records take from 1 to 11 seconds with all four kinds, or from 3 to 30 on a slower machine.
 
 ## What's proved, and what's tested
-These are proved of every call of `recover` that returns:
-- A recovered identifier or a candidate is in your list, fits the record under an accepted chain, and comes with a chain that reproduces the record's text exactly.
-- A record is recovered only if exactly one identifier fits under the accepted chains. If several do, each is listed once, and it's unmatched only if none does.
+These are proved of every call of `recover`:
+- A record is offered exactly the identifiers that fit it under the rules in "How chains are accepted", with any `Support`. That counts every tied chain, including those that `accepted` leaves out, and `accepted` has no chain that the rules don't accept. acceptance.stet states those rules for the prover.
+- A record is recovered if exactly one identifier fits. If several do, each is listed once, in the order of your list, and it's unmatched only if none does.
+- If every record came from one of your identifiers by the same chain, and that chain is tried, each is offered its true identifier, and none is recovered as another.
 - A record that is in your list is never unmatched or recovered as a different identifier.
-- Every change that an accepted chain makes to one of your identifiers is in the warning.
+- A recovered identifier or a candidate is in your list, and comes with steps that reproduce the record's text exactly. They're the steps that changed it, in the first chain of `accepted` that fits.
+- No step in the report is of a kind that you didn't name.
 
-These are only tested:
-- That each step does what the table says, with exact digits at any length. The steps were written from Excel's known behavior, and haven't been compared with a running spreadsheet.
-- Which chains are accepted, by comparison with a slow model that tries them all, and that they're only of the kinds that you named.
-- That if the whole column went through one of the chains that are tried, every record is offered its true identifier, so none is recovered wrongly.
-- The warning about a spreadsheet's defaults, and that a call ends without a panic.
+These are proved of `recover` and `find_vulnerable`. The warning's chains are a spreadsheet's defaults, and for `recover` also those that are listed in `accepted`.
+- Every change that those chains make to one of your identifiers is in the warning, and every entry is for such a change.
+- A text has one entry, which lists just the identifiers that can end up as that text, in the order of your list. `is_collision()` is true exactly when there are two or more.
+- The warning names only the kinds that you asked for.
+- A call ends, and doesn't panic unless memory or the stack runs out. Nothing is proved about how long it takes.
+
+The proofs rely on what Stet's library says of itself. They also take the first three of these as given, and all of these are only tested:
+- That each step is of the kind, and does the damage, that the table says, with exact digits. Numbers of up to 30 digits are compared with arithmetic, longer ones have examples, and dates are compared with a calendar. The steps were written from Excel's known behavior, and haven't been compared with a running spreadsheet.
+- Whether a record shows an exponent or a year, which decides whether a chain with one is tried.
+- Which chains are a spreadsheet's defaults.
+- That `accepted` leaves out the chains that add nothing, names the highest count of digits that fits, and doesn't depend on the order of the rows.
+
+tests/model.tests also compares the outcomes and the warning with a slow model that tries every chain, on short codes, long numbers and dates.
