@@ -82,6 +82,12 @@ test "the order of day and month is worked out from the column" {
   expect recovered(known, ["4-Mar", "5-Jun"]) == ["4-3", "5-6"]
 }
 
+test "a code such as 1-2-3 is taken for a date" {
+  known: List<Text> = ["1-2-3", "1-2-03", "5-6-07"]
+  expect recovered(known, ["1/2/2003", "5/6/2007"]) == ["1-2-3|1-2-03", "5-6-07"]
+  expect listed(find_vulnerable(["1-2-3"], Kind.all)) == ["1-2-3 > 1/2/2003", "1-2-3 > 01/02/2003"]
+}
+
 test "truncation can come before or after the spreadsheet" {
   known: List<Text> = ["0012345", "0098765", "5550000"]
   expect damage_found(known, ["1234", "9876", "555000"]) == ["cut to 6 characters, then zeros lost"]
