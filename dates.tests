@@ -134,6 +134,21 @@ test "every day of a year is read and written as it should be" (year: AnyYear) {
   }
 }
 
+test "a full date is the same date however its parts are spelled" {
+  year = each(1930..=2029)
+  conversion = DateConversion { order: each(DateOrder.all), style: :iso }
+  for y in ["{year}", (year % 100).zero_pad(2), "{year % 100}"] {
+    for m in ["3", "03", "Mar", "MARCH"] {
+      for d in ["4", "04"] {
+        parts: List<Text> = if conversion.order == :month_first { [m, d, y] } else { [d, m, y] }
+        for mark in ["-", "/"] {
+          expect conversion.convert(parts.join(mark)) == "{year}-03-04"
+        }
+      }
+    }
+  }
+}
+
 test "a year that was filled in shows in the record" (year: AnyYear, order: DateOrder) {
   for style in DateStyle.all.filter(each => each.shows_year) {
     for text in ["JAN1", "DEC31"] {
