@@ -103,8 +103,10 @@ fn month_of_year(month: Part, year: Part) -> Reading? {
   :month_of_year(try Date.of(try read_year(year), try month_in(month), 1))
 }
 
+// Beside both a day and a month, one digit is enough for the year, as in 1-2-3.
 fn full_date(year: Part, month: Part, day: Part) -> Reading? {
-  :full(try Date.of(try read_year(year), try month_in(month), try read_day_or_month(day)))
+  padded = if year is :number(digit, 1) { Part.number(digit, 2) } else { year }
+  :full(try Date.of(try read_year(padded), try month_in(month), try read_day_or_month(day)))
 }
 
 fn read_date(text: Str, order: DateOrder) -> Reading? {
