@@ -34,3 +34,41 @@ test "short numbers and bar codes are quick when half of them went through Excel
   records = known.map(id => if rng.below(2) == 0 { excel.apply(id) } else { id })
   expect_quick(known, records, 1600us)
 }
+
+// What a list's identifiers look like, and the work that each row may take.
+table Shape  | per_row: Duration {
+  any_number | 1600us  // 42 or 01234567890123
+  bar_code   | 1600us  // 012345678905, among consecutive numbers
+}
+
+fn identifier(edit rng: random.Rng, shape: Shape, row: Int) -> Text {
+  match shape {
+    :any_number => digits(edit rng, 2 + rng.below(13))
+    :bar_code => if row % 2 == 0 { "{row}" } else { digits(edit rng, 12) }
+  }
+}
+
+// What has happened to the column.
+type History = undamaged | one_trip | merged | half_unknown | with_strays
+
+test "any shape of identifier is quick, whatever happened to the column" {
+  set_time_limit(120s)
+  shape = each(Shape.all)
+  history = each(History.all)
+
+  var rng = random.new(2)
+  ids = List.filled_by(rows, row => identifier(edit rng, shape, row))
+  damaged = ids.map(id => excel.apply(id))
+  records = match history {
+    :undamaged => ids
+    :one_trip | :half_unknown => damaged
+    :merged => List.filled_by(rows, row => if rng.below(2) == 0 { damaged[row] } else { ids[row] })
+    :with_strays => damaged + ["", "0", "1", "9", "n/a", "12345"]
+  }
+
+  expect_quick(
+    ids[..if history == :half_unknown { rows / 2 } else { rows }],
+    records,
+    shape.per_row,
+  )
+}
