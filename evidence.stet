@@ -181,15 +181,17 @@ fn best_chains(known: [Text], clues: [Clue], families: [Family], min_score: Int)
     }
   }
 
-  plain = clues.filter(clue => not clue.involves_dates)
-  dated = clues.filter(clue => clue.involves_dates)
+  // A miss has to try all of a clue's suspects, so the clues with the fewest come first.
+  course = clues.sorted_by(clue => clue.suspects.size)
+  plain = course.filter(clue => not clue.involves_dates)
+  dated = course.filter(clue => clue.involves_dates)
   prove every family in families {
     every chain in family.chains {
       misses(chain, known, clues)
         == misses(family.chains[0], known, plain) + misses(chain, known, dated)
     }
   } by {
-    splits_misses(family, chain, known, clues)
+    splits_misses(family, chain, known, course)
   }
 
   // The chains race through the clues, and a miss costs a lap. Those that finish first have the
