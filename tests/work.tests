@@ -35,6 +35,23 @@ test "short numbers and bar codes are quick when half of them went through Excel
   expect_quick(known, records, 1600us)
 }
 
+test "five-digit codes are quick beside part numbers that could be cut into dates" {
+  set_time_limit(120s)
+  var rng = random.new(1)
+  known = List.filled_by(rows, row => {
+    if row % 2 == 0 { digits(edit rng, 5) } else { "{1 + rng.below(99)}-{digits(edit rng, 5)}" }
+  })
+
+  expect_quick(known, known.map(id => excel.apply(id)), 200us)
+}
+
+test "five-digit codes and gene names are quick with two stray digits among the records" {
+  set_time_limit(120s)
+  var rng = random.new(1)
+  known = List.filled_by(rows, row => if row < 30 { "SEPT{row + 1}" } else { digits(edit rng, 5) })
+  expect_quick(known, known.map(id => excel.apply(id)) + ["1", "9"], 1600us)
+}
+
 // What a list's identifiers look like, and the work that each row may take.
 table Shape  | per_row: Duration {
   any_number | 1600us  // 42 or 01234567890123
