@@ -53,15 +53,22 @@ test "five-digit codes and gene names are quick with two stray digits among the 
 }
 
 // What a list's identifiers look like, and the work that each row may take.
-table Shape  | per_row: Duration {
-  any_number | 1600us  // 42 or 01234567890123
-  bar_code   | 1600us  // 012345678905, among consecutive numbers
+table Shape   | per_row: Duration {
+  any_number  | 1600us  // 42 or 01234567890123
+  bar_code    | 1600us  // 012345678905, among consecutive numbers
+  part_number | 1600us  // 7-12345, among five-digit codes
+  gene        | 1600us  // SEPT2, among five-digit codes
+  short_pair  | 3200us  // 3-4 or 12-345, among five-digit codes
 }
 
 fn identifier(edit rng: random.Rng, shape: Shape, row: Int) -> Text {
   match shape {
     :any_number => digits(edit rng, 2 + rng.below(13))
     :bar_code => if row % 2 == 0 { "{row}" } else { digits(edit rng, 12) }
+    :part_number if row % 2 == 0 => "{1 + rng.below(99)}-{digits(edit rng, 5)}"
+    :gene if row < 30 => "SEPT{row + 1}"
+    :short_pair if row % 2 == 0 => "{1 + rng.below(20)}-{1 + rng.below(999)}"
+    :part_number | :gene | :short_pair => digits(edit rng, 5)
   }
 }
 
