@@ -143,7 +143,7 @@ fn DateConversion.write(self, date: Date) -> Text {
 
 // Returns the text as it's shown after the conversion, or none if it isn't taken for a date.
 pub fn DateConversion.convert(self, text: Str) -> Text? {
-  claim result is none or looks_like_date(text)
+  claim result is none or is_date(text)
 
   match try read_date(text, @order) {
     :day_of_month(month, day) => match @style {
@@ -160,7 +160,17 @@ pub fn DateConversion.convert(self, text: Str) -> Text? {
 }
 
 // Returns whether any conversion might change the text.
-pub fn looks_like_date(text: Str) -> Bool { read_parts(text) is some(parts) and parts.size >= 2 }
+pub fn is_date(text: Str) -> Bool {
+  read_date(text, :month_first) is not none or read_date(text, :day_first) is not none
+}
+
+// Returns whether any conversion might fill in a year for the text.
+pub fn lacks_year(text: Str) -> Bool {
+  read_date(text, :month_first) is some(:day_of_month(_, _))
+    or read_date(text, :day_first) is some(:day_of_month(_, _))
+}
+
+pub fn DateConversion.without_year(self) -> DateConversion { DateConversion { ..self, year: none } }
 
 // Returns the year of a record that's a full date, or a serial number from 1927 to 2173.
 fn year_shown(record: Str) -> Year? {

@@ -8,8 +8,11 @@ part proofs/evidence
 
 import ./acceptance { Column, can_explain, score }
 import ./damage { Chain, Kind, Step, after_steps }
+import ./family { Family }
 import ./matching { fits }
-import ./search { Clue, Family, Findings, has_stand_in, is_among, is_indexed, texts_of }
+import ./search {
+  Clue, Findings, has_stand_in, has_suspects, is_among, is_indexed, is_indexed_by, texts_of,
+}
 
 pub type TextCount = Int where it >= 1
 pub type Percent = Int where 0 <= it <= 100
@@ -48,7 +51,7 @@ pub fn accept_chains(
   }
 
   findings = search.search(known, records, kinds)
-  var accepted: List<Family> = [Family { chains: [Chain {}] }]
+  var accepted: List<Family> = [Family.new([], [[]], [])]
   var left = copy findings.clues, min_score = 1
 
   // Parts of a merged column may have made different trips, so what's left gets another round.
@@ -95,74 +98,86 @@ fn drop_explained(edit clues: List<Clue>, families: [Family], known: [Text]) {
 }
 
 fn any_explains(families: [Family], known: [Text], clue: Clue) -> Bool {
-  proved require every family in families { family.is_indexed_by(clue, known) }
+  proved require every family in families { is_indexed_by(family, clue, known) }
   claim never panics
   claim result == is_explained(clue.text, families, known)
 
-  families.any(family => family.chains_for(clue).any(chain => explains(chain, known, clue)))
+  families.any(family => clue.suspects.any(suspect => {
+    id = known[suspect]
+    family.chains_for(id).any(chain => chain.apply(id) == clue.text)
+  }))
 }
 
-fn explains(chain: Chain, known: [Text], clue: Clue) -> Bool {
-  proved require has_suspects(clue, chain, known)
+// Returns true only if none of the family's chains explains the clue. Any date is given the benefit
+// of the doubt.
+fn all_miss(family: Family, known: [Text], clue: Clue) -> Bool {
+  proved require is_indexed_by(family, clue, known)
   claim never panics
-  claim result == can_explain(chain.steps, known, clue.text)
+  claim if result {
+    every chain in family.chains { not can_explain(chain.steps, known, clue.text) }
+  }
 
-  clue.suspects.any(suspect => chain.apply(known[suspect]) == clue.text)
+  clue.suspects.all(
+    suspect => family.common_text(known[suspect]) is some(text) and text != clue.text
+  )
 }
 
-// Moves a chain's position just past its next miss, or returns true if it has no more.
-fn run_lap(chain: Chain, known: [Text], clues: [Clue], edit position: Size) -> Bool {
-  proved require position <= clues.size, every clue in clues { has_suspects(clue, chain, known) }
-  claim position <= clues.size
-  claim result == (misses(chain, known, clues[old position..]) == 0)
-  claim result
-    or misses(chain, known, clues[position..]) == misses(chain, known, clues[old position..]) - 1
+// Returns whether the family's chains all explain the clue, by an identifier that isn't a date.
+fn all_explain(family: Family, known: [Text], clue: Clue) -> Bool {
+  proved require clue.is_within(known)
+  claim never panics
 
-  hits = clues[position..].find_where(clue => not explains(chain, known, clue)) else return true
-  proof first_miss(chain, known, clues[position..], hits)
-  position += hits + 1
-  false
+  clue.suspects.any(suspect => family.common_text(known[suspect]) == clue.text)
 }
 
-// A family runs as one through the clues that don't involve dates. Then its chains each run through
-// the others, and so each gets a position.
+// Returns how many of the clues each of the family's chains fails to explain.
+fn count_misses(family: Family, known: [Text], clues: [Clue]) -> List<Size> {
+  proved require is_indexed([family], clues, known), clues.all_distinct(clue => clue.text)
+  claim never panics
+  claim result.size == family.chains.size
+  claim every member, chain in family.chains { result[member] == misses(chain, known, clues) }
+
+  open = clues.filter(clue => not all_explain(family, known, clue))
+  suspects = Set.of(open.flat_map(clue => clue.suspects)).keys()
+  dated = suspects.map(suspect => known[suspect]).filter(id => family.common_text(id) is none)
+  family.scores(dated, open.map(clue => clue.text)).map(hits => open.size - hits)
+}
+
+// A family runs as one past the clues that all its chains miss, and has a position among them. If
+// it gets to the end, its chains each get a count of all their misses.
 type Runner = together(Size) | apart(List<Size>)
 
-// Takes each of the family's chains past its next miss, and returns those that have no more.
+// Runs a lap, and returns the family's chains whose number of misses is that lap's.
 fn Runner.advance(
   edit self,
+  lap: Size,
   family: Family,
   known: [Text],
-  plain: [Clue],
-  dated: [Clue],
+  clues: [Clue],
 ) -> List<Chain> {
-  proved require @is_on_track(family, plain, dated)
-  proved require is_indexed([family], plain, known), is_indexed([family], dated, known)
-  claim @is_on_track(family, plain, dated)
-  claim every chain in result {
-    any member, each in family.chains {
-      each == chain and (old self).misses_left(family, member, known, plain, dated) == 0
-    }
+  proved require @has_run(lap, family, known, clues)
+  proved require is_indexed([family], clues, known), clues.all_distinct(clue => clue.text)
+  claim never panics
+  claim every chain in result { family.chains.has(chain) }
+  claim every chain in family.chains {
+    misses(chain, known, clues) >= lap and result.has(chain) == (misses(chain, known, clues) == lap)
   }
 
-  claim every member, chain in family.chains {
-    spec before = (old self).misses_left(family, member, known, plain, dated)
-    if before == 0 {
-      result.has(chain)
-    } else {
-      @misses_left(family, member, known, plain, dated) == before - 1
-    }
-  }
+  claim not result.is_empty() or @has_run(lap + 1, family, known, clues)
 
   var finished = List<Chain>()
-  if edit self is :together(position) {
-    if not run_lap(family.chains[0], known, plain, edit position) { return finished }
-    self = :apart(List.filled(family.chains.size, 0))
+  if self is :together(position) {
+    if clues[position..].find_where(clue => all_miss(family, known, clue)) is some(passed) {
+      self = :together(position + passed + 1)
+      return finished
+    }
+
+    self = :apart(count_misses(family, known, clues))
   }
 
-  if edit self is :apart(positions) {
+  if self is :apart(counts) {
     for member, chain in family.chains {
-      if run_lap(chain, known, dated, edit positions[member]) { finished.push(chain) }
+      if counts[member] == lap { finished.push(chain) }
     }
   }
 
@@ -173,6 +188,7 @@ fn Runner.advance(
 // guess: it would rule out damage that nothing in the column speaks against.
 fn best_chains(known: [Text], clues: [Clue], families: [Family], min_score: Int) -> List<Family> {
   proved require is_indexed(families, clues, known), min_score >= 1
+  proved require clues.all_distinct(clue => clue.text)
   claim never panics
   claim every winner in result { is_part_of(winner, families) }
   claim every family in families {
@@ -183,33 +199,18 @@ fn best_chains(known: [Text], clues: [Clue], families: [Family], min_score: Int)
 
   // A miss has to try all of a clue's suspects, so the clues with the fewest come first.
   course = clues.sorted_by(clue => clue.suspects.size)
-  plain = course.filter(clue => not clue.involves_dates)
-  dated = course.filter(clue => clue.involves_dates)
-  prove every family in families {
-    every chain in family.chains {
-      misses(chain, known, clues)
-        == misses(family.chains[0], known, plain) + misses(chain, known, dated)
-    }
-  } by {
-    splits_misses(family, chain, known, course)
-  }
 
   // The chains race through the clues, and a miss costs a lap. Those that finish first have the
   // fewest misses, and a poor chain never sees most of the column.
   var runners = List.filled(families.size, Runner.together(0)), winners = List<Family>()
   for lap in 0..clues.size - min_score + 1 {
-    invariant every at, family in families {
-      runners[at].has_run(lap, family, known, clues, plain, dated)
-    }
+    invariant every at, family in families { runners[at].has_run(lap, family, known, course) }
 
     for at, family in families {
-      invariant every i in at..families.size {
-        runners[i].has_run(lap, families[i], known, clues, plain, dated)
-      }
+      invariant every i in at..families.size { runners[i].has_run(lap, families[i], known, course) }
 
-      invariant not winners.is_empty() or every i in 0..at {
-        runners[i].has_run(lap + 1, families[i], known, clues, plain, dated)
-      }
+      invariant not winners.is_empty()
+        or every i in 0..at { runners[i].has_run(lap + 1, families[i], known, course) }
 
       invariant every winner in winners {
         is_part_of(winner, families)
@@ -222,8 +223,8 @@ fn best_chains(known: [Text], clues: [Clue], families: [Family], min_score: Int)
         }
       }
 
-      finished = runners[at].advance(family, known, plain, dated)
-      if not finished.is_empty() { winners.push(Family { chains: finished }) }
+      finished = runners[at].advance(lap, family, known, course)
+      if not finished.is_empty() { winners.push(family.with_only(finished)) }
     }
 
     if not winners.is_empty() {
@@ -281,11 +282,11 @@ fn without_redundant(known: [Text], clues: [Clue], families: [Family]) -> List<C
 fn first_to_fit(families: [Family], original: Str, clue: Clue) -> (Size, Size)? {
   claim if result is some(position) { fits_at(families, position, original, clue.text) }
   claim result is not none
-    or every family in families { not fits(original, family.chains_for(clue), clue.text) }
+    or every family in families { not fits(original, family.chains_for(original), clue.text) }
 
   for at, family in families {
-    member =
-      family.chains_for(clue).find_where(chain => chain.apply(original) == clue.text) else continue
+    member = family.chains_for(original).find_where(chain => chain.apply(original) == clue.text)
+      else continue
     return (at, member)
   }
 

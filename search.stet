@@ -8,6 +8,7 @@ part proofs/search
 import ./acceptance { is_in_order, is_short_chain, is_tried, is_worth_trying, place }
 import ./damage { Chain, Kind, Step, Width, after_steps, all_change, are_of, changing_steps }
 import ./dates
+import ./family { Family, is_date_choice }
 import ./numbers { Precision, Rounding }
 
 // Rounding comes first, since it can leave zeros at the end of a fraction.
@@ -18,8 +19,6 @@ pub data Clue {
   text: Text,
   // The positions of the identifiers that could be behind it.
   suspects: List<Size> = [],
-  // Whether a date conversion could change any of those.
-  involves_dates: Bool = false,
 }
 
 pub spec fn Clue.is_within(self, known: [Text]) -> Bool {
@@ -28,35 +27,25 @@ pub spec fn Clue.is_within(self, known: [Text]) -> Bool {
 
 pub spec fn texts_of(clues: [Clue]) -> [Text] { clues.map(clue => clue.text) }
 
-// Chains that differ only in their date conversion. There can be hundreds, one for each year, but
-// they all agree on a clue that doesn't involve dates.
-pub data Family { chains: List<Chain> } where chains.size >= 1
-
-// Returns enough of the chains to stand for them all on this clue.
-pub fn Family.chains_for(self, clue: Clue) -> [Chain] {
-  if clue.involves_dates { @chains } else { @chains[..1] }
-}
-
 pub spec fn is_among(chain: Chain, families: [Family]) -> Bool {
   any family in families { family.chains.has(chain) }
 }
 
-// Whether it's safe to try the family on just the clue's suspects, and with just `chains_for`.
-pub spec fn Family.is_indexed_by(self, clue: Clue, known: [Text]) -> Bool {
-  clue.is_within(known) and every chain in @chains {
-    every at, id in known {
-      if after_steps(chain.steps, id) == clue.text {
-        clue.suspects.has(at)
-          and (clue.involves_dates
-            or every other in @chains { after_steps(other.steps, id) == clue.text })
-      }
-    }
+// Whether the clue's suspects include every identifier that the chain turns into its text.
+pub spec fn has_suspects(clue: Clue, chain: Chain, known: [Text]) -> Bool {
+  clue.is_within(known) and every at, id in known {
+    if after_steps(chain.steps, id) == clue.text { clue.suspects.has(at) }
   }
+}
+
+// Whether it's safe to try the family on just the clue's suspects.
+pub spec fn is_indexed_by(family: Family, clue: Clue, known: [Text]) -> Bool {
+  clue.is_within(known) and every chain in family.chains { has_suspects(clue, chain, known) }
 }
 
 pub spec fn is_indexed(families: [Family], clues: [Clue], known: [Text]) -> Bool {
   every family in families {
-    every clue in clues { family.is_indexed_by(clue, known) }
+    every clue in clues { is_indexed_by(family, clue, known) }
   }
 }
 
@@ -101,9 +90,8 @@ pub spec fn Findings.is_complete(self, known: [Text], texts: [Text], kinds: [Kin
 // The steps to try for one kind of damage.
 type Stage { kind: Kind, steps: List<Step> }
 
-// Where some steps can take a text: the positions of the clues that they reach, and whether a date
-// conversion changes anything on the way, even on a way that reaches none.
-type Trail { reached: List<Size> = [], meets_date: Bool = false }
+// Where some steps can take a text: the positions of the clues that they reach.
+type Trail { reached: List<Size> = [] }
 
 // The position of each distinct text among the clues, and the steps that have led to one so far.
 type Tracker { clue_at: Map<Text, Size>, useful_steps: Set<Step> = Set() }
@@ -271,7 +259,7 @@ fn Tracker.follow(edit self, text: Str, stages: [Stage], edit trail: Trail) {
       }
     }
 
-    if stage.kind == :date_conversion and not dates.looks_like_date(text) { continue }
+    if stage.kind == :date_conversion and not dates.is_date(text) { continue }
 
     for done, step in stage.steps {
       invariant every steps: List<Step> {
@@ -284,7 +272,6 @@ fn Tracker.follow(edit self, text: Str, stages: [Stage], edit trail: Trail) {
       }
 
       damaged = step.change(text) else continue
-      if stage.kind == :date_conversion { trail.meets_date = true }
       before = trail.reached.size
 
       // allow(deep-input): Each call has fewer stages, and there are at most four.
@@ -346,10 +333,7 @@ fn joined(trails: [Trail]) -> Trail {
     any trail in trails { trail.reached.has(at) }
   }
 
-  Trail {
-    reached: trails.flat_map(trail => trail.reached),
-    meets_date: trails.any(trail => trail.meets_date),
-  }
+  Trail { reached: trails.flat_map(trail => trail.reached) }
 }
 
 fn add_suspect(edit clues: List<Clue>, suspect: Size, trail: Trail) {
@@ -361,23 +345,18 @@ fn add_suspect(edit clues: List<Clue>, suspect: Size, trail: Trail) {
   }
 
   claim every at, clue in clues { clue.extends((old clues)[at]) }
-  claim every at in trail.reached {
-    clues.get(at) is some(clue)
-      and clue.suspects.has(suspect)
-      and (clue.involves_dates or not trail.meets_date)
-  }
+  claim every at in trail.reached { clues.get(at) is some(clue) and clue.suspects.has(suspect) }
 
   for at in trail.reached {
     edit clue = clues[at]
     if clue.suspects.last() != suspect { clue.suspects.push(suspect) }
-    if trail.meets_date { clue.involves_dates = true }
   }
 }
 
 // Returns every chain that can be made of a spreadsheet's steps and one of the cuts.
 fn families_of(steps: [Step], cuts: [Width]) -> List<Family> {
   claim never panics
-  claim every family in result { family.is_made_of(steps, cuts) }
+  claim every family in result { is_made_of(family, steps, cuts) }
   claim every chain: List<Step> {
     if is_chain_of(chain, steps, cuts) { has_chain(result, chain) }
   }
@@ -434,38 +413,22 @@ fn families_of(steps: [Step], cuts: [Width]) -> List<Family> {
 // that's cut first.
 fn with_each_cut(front: [Step], conversions: [List<Step>], cuts: [Width]) -> List<Family> {
   proved require conversions.size >= 1
-  proved require every choice in conversions { are_of(choice, [:date_conversion]) }
+  proved require every choice in conversions { is_date_choice(choice) }
   claim has_every_cut(result, front, conversions, cuts)
-  claim every family in result { family.differs_only_in_dates() }
   claim every family in result {
     every chain in family.chains {
       any each in conversions { is_cut_from(chain.steps, front + each, cuts) }
     }
   }
 
-  var families: List<Family> = [family_of(front, conversions, [])]
+  var families: List<Family> = [Family.new(front, conversions, [])]
   for width in cuts {
     cut = [Step.truncation(width)]
-    families.push(family_of(front, conversions, cut))
-    families.push(family_of(cut + front, conversions, []))
+    families.push(Family.new(front, conversions, cut))
+    families.push(Family.new(cut + front, conversions, []))
   }
 
   families
-}
-
-// Returns the chains that have each choice of conversion between the same steps.
-fn family_of(before: [Step], conversions: [List<Step>], after: [Step]) -> Family {
-  proved require conversions.size >= 1
-  proved require every choice in conversions { are_of(choice, [:date_conversion]) }
-  claim result.differs_only_in_dates()
-  claim result.chains.size == conversions.size
-  claim every at, chain in result.chains { chain.steps == before + conversions[at] + after }
-
-  prove every choice in conversions {
-    undated(before + choice + after) == undated(before) + undated(after)
-  }
-
-  Family { chains: conversions.map(choice => Chain { steps: copy before + choice + after }) }
 }
 
 // Returns the ways to take no step of this kind, or one.

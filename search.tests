@@ -8,7 +8,8 @@ test "each distinct text lists the identifiers that could be behind it" {
 test "only the kinds that were asked for are tried" {
   expect search(["00123", "12399"], ["123"], [:truncation]).clues[0].suspects == [1]
   expect search(["00123", "12399"], ["123"], [:lost_zeros]).clues[0].suspects == [0]
-  expect search(["00123", "12399"], ["123"], []).families == [Family { chains: [Chain {}] }]
+  expect search(["00123", "12399"], ["123"], []).families.map(family => family.chains)
+    == [[Chain {}]]
 }
 
 test "chains are made of the steps that led to a record" {
@@ -27,10 +28,5 @@ test "chains are made of the steps that led to a record" {
 
 test "an identifier can be cut into a date" {
   findings = search(["SEPT2-AS1"], ["2-Sep"], Kind.all)
-  expect findings.clues[0].suspects == [0] and findings.clues[0].involves_dates
-}
-
-test "a clue involves dates even if the conversion would lead away from it" {
-  findings = search(["SEPT2", "TP53"], ["SEPT2", "TP53"], Kind.all)
-  expect findings.clues.map(clue => clue.involves_dates) == [true, false]
+  expect findings.clues[0].suspects == [0]
 }

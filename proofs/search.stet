@@ -24,19 +24,14 @@ spec fn is_path(steps: [Step], text: Str, stages: [Stage]) -> Bool {
     and every step in steps { has_step(stages, step) }
 }
 
-spec fn has_date(steps: [Step]) -> Bool {
-  any step in steps { step.kind() == :date_conversion }
-}
-
 // Whether the trail and the tracker have recorded steps that end at this text, and the trail has
 // grown past `since` if that's a clue.
 spec fn Tracker.has_followed(self, steps: [Step], end: Str, trail: Trail, since: Int) -> Bool {
-  (trail.meets_date or not has_date(steps))
-    and if @clue_at.get(end) is some(at) {
-      trail.reached.has(at)
-        and trail.reached.size > since
-        and every step in steps { @useful_steps.has(step) }
-    }
+  if @clue_at.get(end) is some(at) {
+    trail.reached.has(at)
+      and trail.reached.size > since
+      and every step in steps { @useful_steps.has(step) }
+  }
 }
 
 spec fn Tracker.covers(self, text: Str, stages: [Stage], trail: Trail, since: Int) -> Bool {
@@ -58,7 +53,7 @@ spec fn Tracker.knows(self, trail: Trail) -> Bool {
 }
 
 spec fn Trail.includes(self, other: Trail) -> Bool {
-  (@meets_date or not other.meets_date) and every at in other.reached { @reached.has(at) }
+  every at in other.reached { @reached.has(at) }
 }
 
 spec fn Trail.extends(self, before: Trail) -> Bool {
@@ -66,9 +61,7 @@ spec fn Trail.extends(self, before: Trail) -> Bool {
 }
 
 spec fn Clue.extends(self, before: Clue) -> Bool {
-  @text == before.text
-    and (@involves_dates or not before.involves_dates)
-    and every suspect in before.suspects { @suspects.has(suspect) }
+  @text == before.text and every suspect in before.suspects { @suspects.has(suspect) }
 }
 
 // A path that isn't empty goes on from what its first step makes of the text.
@@ -165,15 +158,9 @@ spec fn can_reach(id: Str, text: Str, texts: [Text], kinds: [Kind]) -> Bool {
   }
 }
 
-spec fn can_meet_date(id: Str, texts: [Text], kinds: [Kind]) -> Bool {
-  opaque
-  any steps: List<Step> { is_trip(steps, id, texts, kinds) and has_date(steps) }
-}
-
 spec fn is_noted(clue: Clue, suspect: Int, id: Str, texts: [Text], kinds: [Kind]) -> Bool {
   if can_reach(id, clue.text, texts, kinds) {
     any each in clue.suspects { each == suspect }
-      and (clue.involves_dates or not can_meet_date(id, texts, kinds))
   }
 }
 
@@ -220,16 +207,9 @@ proof fn follows_all(
   }
 
   claim has_every_useful_step(tracker.useful_steps, id, texts, kinds)
-  claim trail.meets_date or not can_meet_date(id, texts, kinds)
   claim every at, text in texts {
     if can_reach(id, text, texts, kinds) { trail.reached.has(at) }
   }
-}
-
-spec fn undated(steps: [Step]) -> [Step] { steps.filter(step => step.kind() != :date_conversion) }
-
-spec fn Family.differs_only_in_dates(self) -> Bool {
-  every chain in @chains { undated(chain.steps) == undated(@chains[0].steps) }
 }
 
 // Whether the chain is made of some of the steps, and one of the cuts at most.
@@ -239,8 +219,8 @@ spec fn is_chain_of(chain: [Step], steps: [Step], cuts: [Width]) -> Bool {
   }
 }
 
-spec fn Family.is_made_of(self, steps: [Step], cuts: [Width]) -> Bool {
-  @differs_only_in_dates() and every chain in @chains { is_chain_of(chain.steps, steps, cuts) }
+spec fn is_made_of(family: Family, steps: [Step], cuts: [Width]) -> Bool {
+  every chain in family.chains { is_chain_of(chain.steps, steps, cuts) }
 }
 
 spec fn is_uncut(chain: [Step], steps: [Step]) -> Bool {
@@ -282,22 +262,15 @@ proof fn keeps_changing(steps: [Step], id: Str, keep: fn(Step) -> Bool) {
 }
 
 proof fn indexes(family: Family, clue: Clue, known: [Text], texts: [Text], kinds: [Kind]) {
-  require family.differs_only_in_dates(), clue.is_within(known)
+  require clue.is_within(known)
   require every chain in family.chains { is_tried(chain.steps, texts, kinds) }
   require every at, id in known { is_noted(clue, at, id, texts, kinds) }
-  claim family.is_indexed_by(clue, known)
+  claim is_indexed_by(family, clue, known)
 
   prove every chain in family.chains {
-    every id in known {
-      can_reach(id, after_steps(chain.steps, id), texts, kinds)
-        and (can_meet_date(id, texts, kinds)
-          or after_steps(chain.steps, id) == after_steps(undated(chain.steps), id))
-    }
+    every id in known { can_reach(id, after_steps(chain.steps, id), texts, kinds) }
   } by {
     trimmed_is_trip(chain.steps, id, texts, kinds)
-    if not has_date(changing_steps(chain.steps, id)) {
-      keeps_changing(chain.steps, id, step => step.kind() != :date_conversion)
-    }
   }
 }
 
@@ -434,7 +407,7 @@ proof fn families_suffice(
   }
 
   require every width: Width { cuts.has(width) == useful.has(:truncation(width)) }
-  require every family in families { family.is_made_of(steps, cuts) }
+  require every family in families { is_made_of(family, steps, cuts) }
   require every chain: List<Step> {
     if is_chain_of(chain, steps, cuts) { has_chain(families, chain) }
   }
@@ -449,7 +422,7 @@ proof fn families_suffice(
   }
 
   claim every family in families {
-    every clue in clues { family.is_indexed_by(clue, known) }
+    every clue in clues { is_indexed_by(family, clue, known) }
   } by {
     indexes(family, clue, known, texts, kinds)
   }

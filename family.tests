@@ -1,0 +1,23 @@
+// Cuts to five characters, and then writes any date as a serial number, in one of two years.
+fn serials() -> Family {
+  choices = [2020, 2021].map(year => {
+    step = Step.date_conversion(DateConversion { order: :month_first, style: :serial, year })
+    copy [step][..]
+  })
+
+  Family.new([:truncation(5)], [List<Step>()] + choices, [])
+}
+
+test "the chains only differ on an identifier that reaches them as a date" {
+  expect serials().common_text("TP53-AS1") == "TP53-"
+  expect serials().chains_for("TP53-AS1").size == 1
+  expect serials().common_text(each("SEPT2", "SEPT2-AS1", "APR31")) is none
+  expect serials().chains_for("SEPT2-AS1").size == 3
+}
+
+test "each chain is scored by the distinct texts that it makes" {
+  ids: List<Text> = ["SEPT2", "SEPT2-AS1", "SEP-2", "44441", "APR31", "TP53"]
+  expect serials().scores(ids, ["44441", "TP53"]) == [2, 2, 2]
+  expect serials().scores(ids, ["44076", "11414", "n/a"]) == [0, 2, 1]
+  expect serials().scores(ids, ["SEPT2", "APR31"]) == [2, 0, 0]
+}
