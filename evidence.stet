@@ -251,44 +251,61 @@ fn without_redundant(known: [Text], clues: [Clue], families: [Family]) -> List<C
     }
   }
 
+  // Going by identifier applies each chain to it just once, however many records it could be
+  // behind.
   var needed = Set<(Size, Size)>()
-  for done, clue in clues {
+  by_suspect = clues_by_suspect(clues, known.size)
+  for suspect, id in known {
     invariant every position in needed { chain_at(families, position) is not none }
-    invariant every each in clues[..done] {
-      every id in known { keeps(needed, families, id, each.text) }
+    invariant every at in 0..suspect {
+      every each in by_suspect[at] { keeps(needed.keys(), families, known[at], clues[each].text) }
     }
 
-    for tried, suspect in clue.suspects {
-      invariant every position in needed { chain_at(families, position) is not none }
-      invariant every each in clues[..done] {
-        every id in known { keeps(needed, families, id, each.text) }
-      }
-
-      invariant every at, id in known {
-        if clue.suspects[..tried].has(at) { keeps(needed, families, id, clue.text) }
-      }
-
-      original = known[suspect]
-      if original == clue.text { continue }
-      if first_to_fit(families, original, clue) is some(position) { needed.add(position) }
-    }
+    texts = Set.of(by_suspect[suspect].map(at => clues[at].text))
+    needed.extend(first_to_fit(families, id, texts))
   }
 
   needed.keys().sorted().map(((at, member)) => families[at].chains[member])
 }
 
-// Returns the position of the first chain that takes the original to the clue: that of its family,
-// and its own in the family.
-fn first_to_fit(families: [Family], original: Str, clue: Clue) -> (Size, Size)? {
-  claim if result is some(position) { fits_at(families, position, original, clue.text) }
-  claim result is not none
-    or every family in families { not fits(original, family.chains_for(original), clue.text) }
-
-  for at, family in families {
-    member = family.chains_for(original).find_where(chain => chain.apply(original) == clue.text)
-      else continue
-    return (at, member)
+// Returns the positions of the clues that each identifier could be behind.
+fn clues_by_suspect(clues: [Clue], id_count: Size) -> List<List<Size>> {
+  proved require every clue in clues {
+    every suspect in clue.suspects { suspect < id_count }
   }
 
-  none
+  claim never panics
+  claim result.size == id_count
+  claim every positions in result {
+    every at in positions { at < clues.size }
+  }
+
+  claim every at, clue in clues {
+    every suspect in clue.suspects { result[suspect].has(at) }
+  }
+
+  var by_suspect = List.filled(id_count, List<Size>())
+  for at, clue in clues {
+    for suspect in clue.suspects { by_suspect[suspect].push(at) }
+  }
+
+  by_suspect
+}
+
+// For each text that some chain changes the original to, returns the position of the first such
+// chain: that of its family, and its own in the family.
+fn first_to_fit(families: [Family], original: Text, take texts: Set<Text>) -> List<(Size, Size)> {
+  claim every position in result { chain_at(families, position) is not none }
+  claim every text in old texts { keeps(result, families, original, text) }
+
+  var positions = List<(Size, Size)>()
+  texts.swap_remove(original)
+  for at, family in families {
+    if texts.is_empty() { break }
+    for member, chain in family.chains_for(original) {
+      if texts.swap_remove(chain.apply(original)) { positions.push((at, member)) }
+    }
+  }
+
+  positions
 }

@@ -48,7 +48,7 @@ spec fn fits_at(families: [Family], position: (Size, Size), id: Str, text: Str) 
 
 // Whether one of the needed chains takes the identifier to the text, if it takes a chain to do so
 // and any of the families' chains does.
-spec fn keeps(needed: Set<(Size, Size)>, families: [Family], id: Text, text: Text) -> Bool {
+spec fn keeps(needed: [(Size, Size)], families: [Family], id: Text, text: Text) -> Bool {
   if id != text and any family in families { fits(id, family.chains, text) } {
     any position in needed { fits_at(families, position, id, text) }
   }
