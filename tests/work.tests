@@ -52,6 +52,17 @@ test "five-digit codes and gene names are quick with two stray digits among the 
   expect_quick(known, known.map(id => excel.apply(id)) + ["1", "9"], 1600us)
 }
 
+fn cas_number(edit rng: random.Rng) -> Text {
+  "{50 + rng.below(9950)}-{digits(edit rng, 2)}-{digits(edit rng, 1)}"
+}
+
+test "chemicals' CAS numbers are quick, though they show hundreds of years" {
+  set_time_limit(120s)
+  var rng = random.new(1)
+  known = List.filled_by(rows, _ => cas_number(edit rng))
+  expect_quick(known, known.map(id => excel.apply(id)), 100us)
+}
+
 // What a list's identifiers look like, and the work that each row may take.
 table Shape   | per_row: Duration {
   any_number  | 1600us  // 42 or 01234567890123
