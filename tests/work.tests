@@ -70,6 +70,9 @@ table Shape   | per_row: Duration {
   part_number | 1600us  // 7-12345, among five-digit codes
   gene        | 1600us  // SEPT2, among five-digit codes
   short_pair  | 3200us  // 3-4 or 12-345, among five-digit codes
+  cas_number  | 200us   // 7440-02-0
+  sort_code   | 200us   // 12-04-56
+  full_date   | 200us   // 1987-03-21
 }
 
 fn identifier(edit rng: random.Rng, shape: Shape, row: Int) -> Text {
@@ -80,6 +83,9 @@ fn identifier(edit rng: random.Rng, shape: Shape, row: Int) -> Text {
     :gene if row < 30 => "SEPT{row + 1}"
     :short_pair if row % 2 == 0 => "{1 + rng.below(20)}-{1 + rng.below(999)}"
     :part_number | :gene | :short_pair => digits(edit rng, 5)
+    :cas_number => cas_number(edit rng)
+    :sort_code => List.filled_by(3, _ => digits(edit rng, 2)).join("-")
+    :full_date => "{1900 + rng.below(130)}-{(1 + rng.below(12)).zero_pad(2)}-{10 + rng.below(19)}"
   }
 }
 
