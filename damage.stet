@@ -58,6 +58,10 @@ pub fn Step.change(self, text: Str) -> Text? {
   if damaged == text { none } else { damaged }
 }
 
+pub fn Step.has_year(self) -> Bool {
+  self is :date_conversion(conversion) and conversion.year is not none
+}
+
 // Steps that happen one after another. A chain with no steps does no damage.
 pub data Chain { steps: List<Step> = [] }
 

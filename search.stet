@@ -88,7 +88,18 @@ pub spec fn Findings.is_complete(self, known: [Text], texts: [Text], kinds: [Kin
 }
 
 // The steps to try for one kind of damage.
-type Stage { kind: Kind, steps: List<Step> }
+type Stage { kind: Kind, steps: List<Step>, without_years: List<Step> }
+  claim every step: Step {
+    @without_years.has(step) == (@steps.has(step) and not step.has_year())
+  }
+
+// Returns the steps that are worth following from this text. The records can show thousands of
+// years, but a date that has its own comes out the same whichever would be filled in.
+fn Stage.steps_for(self, text: Str) -> [Step] {
+  if @kind != :date_conversion { return @steps }
+  if not dates.is_date(text) { return @steps[..0] }
+  if dates.lacks_year(text) { @steps } else { @without_years }
+}
 
 // Where some steps can take a text: the positions of the clues that they reach.
 type Trail { reached: List<Size> = [] }
@@ -231,7 +242,7 @@ fn stage_for(kind: Kind, texts: [Text]) -> Stage {
       .map(width => Step.truncation(width))
   }
 
-  Stage { kind, steps }
+  Stage { kind, steps, without_years: steps.filter(step => not step.has_year()) }
 }
 
 // The mildest comes first, so that it's the one that's named when several fit.
@@ -259,14 +270,13 @@ fn Tracker.follow(edit self, text: Str, stages: [Stage], edit trail: Trail) {
       }
     }
 
-    if stage.kind == :date_conversion and not dates.is_date(text) { continue }
-
-    for done, step in stage.steps {
+    to_follow = stage.steps_for(text)
+    for done, step in to_follow {
       invariant every steps: List<Step> {
         if is_path(steps, text, stages)
             and (steps.is_empty()
               or has_step(stages[..at], steps[0])
-              or stage.steps[..done].has(steps[0])) {
+              or to_follow[..done].has(steps[0])) {
           @has_followed(steps, after_steps(steps, text), trail, old trail.reached.size)
         }
       }

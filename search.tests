@@ -30,3 +30,11 @@ test "an identifier can be cut into a date" {
   findings = search(["SEPT2-AS1"], ["2-Sep"], Kind.all)
   expect findings.clues[0].suspects == [0]
 }
+
+test "a year is only kept if it's filled in on the way to a record" {
+  families = search(["1987-03-21", "SEPT2"], ["3/21/1987", "9/2/2021"], [:date_conversion]).families
+  expect families[0].chains
+      .filter(chain => chain.steps.any(step => step.has_year()))
+      .map(chain => "{chain}")
+    == ["read as a date (month first, short, in 2021)"]
+}
