@@ -62,6 +62,24 @@ pub fn Step.has_year(self) -> Bool {
   self is :date_conversion(conversion) and conversion.year is not none
 }
 
+pub spec fn Step.without_year(self) -> Step {
+  claim result.kind() == @kind() and not result.has_year()
+
+  if self is :date_conversion(conversion) {
+    :date_conversion(conversion.without_year())
+  } else {
+    self
+  }
+}
+
+pub proof fn year_only_fills_in(step: Step, text: Str) {
+  require text.size <= Size.max_items()
+  claim step.without_year().change(text) == step.change(text)
+    or (dates.lacks_year(text) and step.without_year().change(text) is none)
+
+  if step is :date_conversion(conversion) { dates.year_only_fills_in(conversion, text) }
+}
+
 // Steps that happen one after another. A chain with no steps does no damage.
 pub data Chain { steps: List<Step> = [] }
 
@@ -108,6 +126,13 @@ pub proof fn first_step_first(steps: [Step], text: Str) {
   claim steps[0].change(text) is some(damaged)
     and all_change(steps[1..], damaged)
     and after_steps(steps[1..], damaged) == after_steps(steps, text)
+}
+
+pub proof fn one_after_another(first: [Step], then: [Step], text: Str) {
+  require text.size <= Size.max_items()
+  claim after_steps(first + then, text) == after_steps(then, after_steps(first, text))
+
+  if then.size > 0 { one_after_another(first, then[..then.size - 1], text) }
 }
 
 // Returns what the chain makes of an identifier. As in a spreadsheet, a step passes over any text

@@ -172,6 +172,14 @@ pub fn lacks_year(text: Str) -> Bool {
 
 pub fn DateConversion.without_year(self) -> DateConversion { DateConversion { ..self, year: none } }
 
+// A year to fill in only makes a difference to a text that lacks one, and that would otherwise be
+// passed over.
+pub proof fn year_only_fills_in(conversion: DateConversion, text: Str) {
+  require text.size <= Size.max_items()
+  claim conversion.without_year().convert(text) == conversion.convert(text)
+    or (lacks_year(text) and conversion.without_year().convert(text) is none)
+}
+
 // Returns the year of a record that's a full date, or a serial number from 1927 to 2173.
 fn year_shown(record: Str) -> Year? {
   if record.size == 5 and record.parse_digits(10) is some(serial) and 10_000 <= serial <= 99_999 {

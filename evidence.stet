@@ -51,6 +51,10 @@ pub fn accept_chains(
   }
 
   findings = search.search(known, records, kinds)
+  prove findings.clues.all_distinct(clue => clue.text) by {
+    has_no_repeats(findings.clues, records)
+  }
+
   var accepted: List<Family> = [Family.new([], [[]], [])]
   var left = copy findings.clues, min_score = 1
 
@@ -59,8 +63,10 @@ pub fn accept_chains(
   for round in 0..findings.clues.size {
     invariant is_under_way(column, findings, accepted, left, min_score)
     invariant left.size <= findings.clues.size - round
+    invariant left.all_distinct(clue => clue.text)
 
     hopeful = left.filter(clue => not clue.suspects.is_empty())
+    proof stay_distinct(left, clue => not clue.suspects.is_empty())
     best = best_chains(known, hopeful, findings.families, min_score)
     proof finds_the_best(column, findings, left, min_score, best)
     if best.is_empty() {
@@ -74,6 +80,7 @@ pub fn accept_chains(
     spec min_earlier = min_score
     accepted += best.sorted_by(family => family.chains[0].steps.size)
     prove every family in accepted { earlier.has(family) or winners.has(family) }
+    proof stay_distinct(left, clue => not is_explained(clue.text, accepted, known))
     drop_explained(edit left, accepted, known)
     min_score = support.min_score(left.size)
     proof next_round(column, findings, earlier, left_earlier, min_earlier, winners, accepted, left)
@@ -126,6 +133,7 @@ fn all_miss(family: Family, known: [Text], clue: Clue) -> Bool {
 fn all_explain(family: Family, known: [Text], clue: Clue) -> Bool {
   proved require clue.is_within(known)
   claim never panics
+  claim result == is_common(family, known, clue)
 
   clue.suspects.any(suspect => family.common_text(known[suspect]) == clue.text)
 }
@@ -138,9 +146,36 @@ fn count_misses(family: Family, known: [Text], clues: [Clue]) -> List<Size> {
   claim every member, chain in family.chains { result[member] == misses(chain, known, clues) }
 
   open = clues.filter(clue => not all_explain(family, known, clue))
-  suspects = Set.of(open.flat_map(clue => clue.suspects)).keys()
-  dated = suspects.map(suspect => known[suspect]).filter(id => family.common_text(id) is none)
-  family.scores(dated, open.map(clue => clue.text)).map(hits => open.size - hits)
+  texts = open.map(clue => clue.text)
+  prove open == clues.filter(clue => not is_common(family, known, clue))
+  proof stay_distinct(clues, clue => not is_common(family, known, clue))
+  dated = dated_suspects(family, known, open)
+  scores = family.scores(dated, texts)
+  prove every chain in family.chains {
+    misses(chain, known, clues) == open.size - score(chain.steps, dated, texts)
+  } by {
+    dates_decide(family, chain, known, clues, dated)
+    misses_are_open(chain, known, clues, dated, clue => not is_common(family, known, clue))
+  }
+
+  prove every hits in scores { hits <= open.size }
+  scores.map(hits => open.size - hits)
+}
+
+// Returns the identifiers behind the clues that reach the family's chains as dates.
+fn dated_suspects(family: Family, known: [Text], clues: [Clue]) -> List<Text> {
+  proved require every clue in clues { clue.is_within(known) }
+  claim never panics
+  claim every id in result { known.has(id) }
+  claim every clue in clues {
+    every suspect in clue.suspects {
+      result.has(known[suspect]) or family.common_text(known[suspect]) is not none
+    }
+  }
+
+  suspects = Set.of(clues.flat_map(clue => clue.suspects)).keys()
+  prove every suspect in suspects { suspect < known.size }
+  suspects.map(suspect => known[suspect]).filter(id => family.common_text(id) is none)
 }
 
 // A family runs as one past the clues that all its chains miss, and has a position among them. If
@@ -265,6 +300,10 @@ fn without_redundant(known: [Text], clues: [Clue], families: [Family]) -> List<C
     needed.extend(first_to_fit(families, id, texts))
   }
 
+  prove every clue in clues {
+    every id in known { keeps(needed.keys(), families, id, clue.text) }
+  }
+
   needed.keys().sorted().map(((at, member)) => families[at].chains[member])
 }
 
@@ -301,8 +340,34 @@ fn first_to_fit(families: [Family], original: Text, take texts: Set<Text>) -> Li
   var positions = List<(Size, Size)>()
   texts.swap_remove(original)
   for at, family in families {
+    invariant every position in positions { chain_at(families, position) is not none }
+    invariant every text in old texts {
+      texts.has(text)
+        or text == original
+        or any position in positions { fits_at(families, position, original, text) }
+    }
+
+    invariant every text in texts {
+      every each in families[..at] { not fits(original, each.chains, text) }
+    }
+
     if texts.is_empty() { break }
-    for member, chain in family.chains_for(original) {
+    chains = family.chains_for(original)
+    for member, chain in chains {
+      invariant every position in positions { chain_at(families, position) is not none }
+      invariant every text in old texts {
+        texts.has(text)
+          or text == original
+          or any position in positions { fits_at(families, position, original, text) }
+      }
+
+      invariant every text in texts {
+        every each in families[..at] { not fits(original, each.chains, text) }
+      }
+
+      invariant every text in texts { not fits(original, chains[..member], text) }
+
+      prove chain_at(families, (at, member)) == chain
       if texts.swap_remove(chain.apply(original)) { positions.push((at, member)) }
     }
   }

@@ -1,7 +1,9 @@
 // Chains that differ only in their date conversion. There can be over a thousand, with one for each
 // style and year, so this module avoids trying them one by one.
 
-import ./acceptance { score }
+part proofs/family
+
+import ./acceptance { can_explain, score }
 import ./damage { Chain, Step, after_steps }
 import ./dates { DateConversion }
 
@@ -63,6 +65,12 @@ pub fn Family.common_text(self, id: Str) -> Text? {
   }
 
   text = @front.apply(id)
+  prove every chain in @chains {
+    after_steps(chain.steps, id) == @finished(text, @conversion_in(chain))
+  } by {
+    goes_through(self, chain, id)
+  }
+
   if dates.is_date(text) { none } else { @back.apply(text) }
 }
 
@@ -84,13 +92,20 @@ pub fn Family.scores(self, ids: [Text], texts: [Text]) -> List<Size> {
 
   wanted = Set.of(texts)
   var from_others = Map<DateConversion?, Set<Text>>(), scores = List<Size>()
-  for chain in @chains {
+  for done, chain in @chains {
+    invariant scores.size == done
+    invariant every at in 0..done { scores[at] == score(@chains[at].steps, ids, texts) }
+    invariant every plain, reached in from_others { @reaches(reached, others, plain, wanted) }
+
     conversion = @conversion_in(chain)
     plain = conversion?.without_year()
     if not from_others.has(plain) { from_others[plain] = @reached(others, plain, wanted) }
 
     shared = from_others[plain]
     own = @reached(yearless, conversion, wanted)
+    proof reaches_what_fits(self, chain, ids, yearless, others, wanted, shared, own)
+    proof counts_both(texts, shared, own)
+    prove score(chain.steps, ids, texts) == texts.count(text => shared.has(text) or own.has(text))
     scores.push(shared.size + own.count(text => not shared.has(text)))
   }
 
@@ -104,10 +119,7 @@ fn Family.reached(
   conversion: DateConversion?,
   wanted: Set<Text>,
 ) -> Set<Text> {
-  claim every text: Text {
-    result.has(text)
-      == (wanted.has(text) and any each in midway { @finished(each, conversion) == text })
-  }
+  claim @reaches(result, midway, conversion, wanted)
 
   var reached = Set<Text>()
   for each in midway {
@@ -116,11 +128,4 @@ fn Family.reached(
   }
 
   reached
-}
-
-spec fn Family.finished(self, text: Str, conversion: DateConversion?) -> Str {
-  require text.size <= Size.max_items()
-
-  each = conversion else return after_steps(@back.steps, text)
-  after_steps(@back.steps, Step.date_conversion(each).change(text) else text)
 }

@@ -6,7 +6,7 @@
 part proofs/search
 
 import ./acceptance { is_in_order, is_short_chain, is_tried, is_worth_trying, place }
-import ./damage { Chain, Kind, Step, Width, after_steps, all_change, are_of, changing_steps }
+import ./damage { Chain, Kind, Step, Width, after_steps, all_change, are_of }
 import ./dates
 import ./family { Family, is_date_choice }
 import ./numbers { Precision, Rounding }
@@ -96,6 +96,12 @@ type Stage { kind: Kind, steps: List<Step>, without_years: List<Step> }
 // Returns the steps that are worth following from this text. The records can show thousands of
 // years, but a date that has its own comes out the same whichever would be filled in.
 fn Stage.steps_for(self, text: Str) -> [Step] {
+  proved require every step in @steps { step.kind() == @kind }
+  claim every step in result { @steps.has(step) }
+  claim every step in @steps {
+    if step.change(text) is not none and not wastes_year(step, text) { result.has(step) }
+  }
+
   if @kind != :date_conversion { return @steps }
   if not dates.is_date(text) { return @steps[..0] }
   if dates.lacks_year(text) { @steps } else { @without_years }

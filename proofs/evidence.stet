@@ -8,6 +8,64 @@ spec fn misses(chain: Chain, known: [Text], clues: [Clue]) -> Int {
   clues.count(clue => not can_explain(chain.steps, known, clue.text))
 }
 
+proof fn has_no_repeats(clues: [Clue], records: [Text]) {
+  require texts_of(clues) == Set.of(records).keys()
+  claim clues.all_distinct(clue => clue.text)
+}
+
+proof fn stay_distinct(clues: [Clue], keep: fn(Clue) -> Bool) {
+  require clues.all_distinct(clue => clue.text)
+  claim clues.filter(keep).all_distinct(clue => clue.text)
+  claim texts_of(clues.filter(keep)).all_distinct(text => text)
+
+  if clues.size > 0 { stay_distinct(clues[..clues.size - 1], keep) }
+}
+
+// Whether all the family's chains turn one of the clue's suspects into its text.
+spec fn is_common(family: Family, known: [Text], clue: Clue) -> Bool {
+  any suspect in clue.suspects {
+    known.get(suspect) is some(id) and family.common_text(id) == clue.text
+  }
+}
+
+// Any other clue can only be explained by an identifier that reaches the chains as a date.
+proof fn dates_decide(family: Family, chain: Chain, known: [Text], clues: [Clue], dated: [Text]) {
+  require family.chains.has(chain), every clue in clues { has_suspects(clue, chain, known) }
+  require every id in known { id.size <= Size.max_items() }, every id in dated { known.has(id) }
+  require every clue in clues {
+    is_common(family, known, clue) or every suspect in clue.suspects {
+      known.get(suspect) is some(id) and (dated.has(id) or family.common_text(id) is not none)
+    }
+  }
+
+  claim every clue in clues {
+    can_explain(chain.steps, known, clue.text)
+      == (is_common(family, known, clue) or can_explain(chain.steps, dated, clue.text))
+  }
+}
+
+// If the chain explains every clue that isn't open, and only some identifiers can explain one that
+// is, then those identifiers decide its misses.
+proof fn misses_are_open(
+  chain: Chain,
+  known: [Text],
+  clues: [Clue],
+  ids: [Text],
+  is_open: fn(Clue) -> Bool,
+) {
+  require every clue in clues {
+    can_explain(chain.steps, known, clue.text)
+      == (not is_open(clue) or can_explain(chain.steps, ids, clue.text))
+  }
+
+  spec open = clues.filter(is_open)
+  claim misses(chain, known, clues) == open.size - score(chain.steps, ids, texts_of(open))
+
+  if clues.size > 0 {
+    misses_are_open(chain, known, clues[..clues.size - 1], ids, is_open)
+  }
+}
+
 // Whether each of the family's chains has had a miss on each of the laps.
 spec fn Runner.has_run(self, laps: Int, family: Family, known: [Text], clues: [Clue]) -> Bool {
   match self {

@@ -16,10 +16,70 @@ spec fn has_step(stages: [Stage], step: Step) -> Bool {
   any stage in stages { stage.steps.has(step) }
 }
 
-// Whether the steps are a way through the stages, and each of them changes the text.
+spec fn wastes_year(step: Step, text: Str) -> Bool {
+  step.has_year() and not dates.lacks_year(text)
+}
+
+// Whether each of the steps changes the text, and only has a year if it might fill that in.
+spec fn is_lean(steps: [Step], text: Str) -> Bool {
+  all_change(steps, text)
+    and every at, step in steps { not wastes_year(step, after_steps(steps[..at], text)) }
+}
+
+// The steps that change the identifier, without a year that makes no difference to it.
+spec fn lean_steps(steps: [Step], id: Str) -> [Step] {
+  require id.size <= Size.max_items()
+  claim result.size <= steps.size
+
+  last = steps.last() else return []
+  front = steps[..steps.size - 1]
+  text = after_steps(front, id)
+  lean = if wastes_year(last, text) { last.without_year() } else { last }
+  lean_steps(front, id) + if last.change(text) is none { [] } else { [lean] }
+}
+
+proof fn lean_does_the_same(steps: [Step], id: Str) {
+  require id.size <= Size.max_items()
+  claim after_steps(lean_steps(steps, id), id) == after_steps(steps, id)
+  claim is_lean(lean_steps(steps, id), id)
+
+  if steps.last() is some(last) {
+    front = steps[..steps.size - 1]
+    lean_does_the_same(front, id)
+    damage.year_only_fills_in(last, after_steps(front, id))
+  }
+}
+
+proof fn lean_comes_from(steps: [Step], id: Str) {
+  require id.size <= Size.max_items()
+  claim every lean in lean_steps(steps, id) {
+    any step in steps { lean == step or lean == step.without_year() }
+  }
+
+  if steps.size > 0 { lean_comes_from(steps[..steps.size - 1], id) }
+}
+
+// Lean steps can be taken from the front.
+proof fn first_lean_step(steps: [Step], text: Str) {
+  require text.size <= Size.max_items(), is_lean(steps, text), steps.size > 0
+  claim not wastes_year(steps[0], text)
+  claim steps[0].change(text) is some(damaged)
+    and is_lean(steps[1..], damaged)
+    and after_steps(steps[1..], damaged) == after_steps(steps, text)
+
+  damage.first_step_first(steps, text)
+  prove every at in 1..steps.size {
+    after_steps(steps[..at], text)
+      == after_steps(steps[1..][..at - 1], after_steps(steps[..1], text))
+  } by {
+    damage.one_after_another(steps[..1], steps[1..][..at - 1], text)
+  }
+}
+
+// Whether the steps are a lean way through the stages.
 spec fn is_path(steps: [Step], text: Str, stages: [Stage]) -> Bool {
   opaque
-  all_change(steps, text)
+  is_lean(steps, text)
     and is_in_order(steps, false)
     and every step in steps { has_step(stages, step) }
 }
@@ -72,7 +132,7 @@ proof fn path_goes_on(steps: [Step], text: Str, stages: [Stage], at: Int) {
     and is_path(steps[1..], damaged, stages[at + 1..])
     and after_steps(steps[1..], damaged) == after_steps(steps, text)
 
-  damage.first_step_first(steps, text)
+  first_lean_step(steps, text)
 }
 
 spec fn are_distinct(texts: [Text]) -> Bool {
@@ -145,10 +205,10 @@ spec fn are_complete(stages: [Stage], cut_last: [Stage], texts: [Text], kinds: [
   }
 }
 
-// Whether the steps are a chain that's tried, and each of them changes the identifier.
+// Whether the steps are a chain that's tried, and is lean for the identifier.
 spec fn is_trip(steps: [Step], id: Str, texts: [Text], kinds: [Kind]) -> Bool {
   opaque
-  is_tried(steps, texts, kinds) and all_change(steps, id)
+  is_tried(steps, texts, kinds) and is_lean(steps, id)
 }
 
 spec fn can_reach(id: Str, text: Str, texts: [Text], kinds: [Kind]) -> Bool {
@@ -186,7 +246,7 @@ proof fn follows_all(
     }
   } by {
     if not is_in_order(steps, false) {
-      damage.first_step_first(steps, id)
+      first_lean_step(steps, id)
       prove steps[0] is :truncation(_)
       if steps[0] is :truncation(width) {
         cut = id.first_chars(width)
@@ -237,28 +297,45 @@ spec fn is_cut_from(chain: [Step], uncut: [Step], cuts: [Width]) -> Bool {
 
 proof fn trimmed_is_trip(steps: [Step], id: Str, texts: [Text], kinds: [Kind]) {
   require id.size <= Size.max_items(), is_tried(steps, texts, kinds)
-  claim is_trip(changing_steps(steps, id), id, texts, kinds)
-  claim changing_steps(steps, id).size <= 4
+  claim is_trip(lean_steps(steps, id), id, texts, kinds)
+  claim after_steps(lean_steps(steps, id), id) == after_steps(steps, id)
+  claim lean_steps(steps, id).size <= 4
 
+  prove steps.size <= 4
+
+  lean_does_the_same(steps, id)
+  lean_comes_from(steps, id)
   trimming_keeps_order(steps, id, true)
   trimming_keeps_order(steps, id, false)
 }
 
 proof fn trimming_keeps_order(steps: [Step], id: Str, is_cut_first: Bool) {
   require id.size <= Size.max_items()
-  claim if is_in_order(steps, is_cut_first) { is_in_order(changing_steps(steps, id), is_cut_first) }
+  claim if is_in_order(steps, is_cut_first) { is_in_order(lean_steps(steps, id), is_cut_first) }
 
   if steps.size > 0 {
     trimming_keeps_order(steps[..steps.size - 1], id, is_cut_first)
+    lean_comes_from(steps[..steps.size - 1], id)
   }
 }
 
-// Leaving out steps that pass over an identifier changes nothing.
-proof fn keeps_changing(steps: [Step], id: Str, keep: fn(Step) -> Bool) {
-  require id.size <= Size.max_items(), every step in changing_steps(steps, id) { keep(step) }
-  claim after_steps(steps.filter(keep), id) == after_steps(steps, id)
+// The steps that are useful as they are, or else without their year.
+spec fn useful_part(steps: [Step], useful: Set<Step>) -> [Step] {
+  last = steps.last() else return []
+  kept = if useful.has(last) { last } else { last.without_year() }
+  useful_part(steps[..steps.size - 1], useful) + if useful.has(kept) { [kept] } else { [] }
+}
 
-  if steps.size > 0 { keeps_changing(steps[..steps.size - 1], id, keep) }
+// Leaving out the steps and the years that do nothing to an identifier changes nothing.
+proof fn useful_does_the_same(steps: [Step], id: Str, useful: Set<Step>) {
+  require id.size <= Size.max_items(), every step in lean_steps(steps, id) { useful.has(step) }
+  claim after_steps(useful_part(steps, useful), id) == after_steps(steps, id)
+
+  if steps.last() is some(last) {
+    front = steps[..steps.size - 1]
+    useful_does_the_same(front, id, useful)
+    damage.year_only_fills_in(last, after_steps(front, id))
+  }
 }
 
 proof fn indexes(family: Family, clue: Clue, known: [Text], texts: [Text], kinds: [Kind]) {
@@ -283,11 +360,17 @@ spec fn has_every_useful_step(useful: Set<Step>, id: Str, texts: [Text], kinds: 
   }
 }
 
-proof fn filter_keeps_order(steps: [Step], keep: fn(Step) -> Bool, is_cut_first: Bool) {
-  claim if is_in_order(steps, is_cut_first) { is_in_order(steps.filter(keep), is_cut_first) }
+proof fn useful_keeps_order(steps: [Step], useful: Set<Step>, is_cut_first: Bool) {
+  claim every kept in useful_part(steps, useful) {
+    useful.has(kept) and any step in steps { kept == step or kept == step.without_year() }
+  }
+
+  claim if is_in_order(steps, is_cut_first) {
+    is_in_order(useful_part(steps, useful), is_cut_first)
+  }
 
   if steps.size > 0 {
-    filter_keeps_order(steps[..steps.size - 1], keep, is_cut_first)
+    useful_keeps_order(steps[..steps.size - 1], useful, is_cut_first)
   }
 }
 
@@ -302,19 +385,20 @@ proof fn useful_part_stands_in(
   require is_tried(steps, texts, kinds)
   require every id in known { has_every_useful_step(useful, id, texts, kinds) }
 
-  spec kept = steps.filter(step => useful.has(step))
+  spec kept = useful_part(steps, useful)
   claim is_short_chain(kept) and kept.size <= 4
+  claim every step in kept { useful.has(step) and is_worth_trying(step, texts) }
   claim every id in known {
     if any text in texts { after_steps(steps, id) == text } {
       after_steps(kept, id) == after_steps(steps, id)
     }
   } by {
     trimmed_is_trip(steps, id, texts, kinds)
-    keeps_changing(steps, id, step => useful.has(step))
+    useful_does_the_same(steps, id, useful)
   }
 
-  filter_keeps_order(steps, step => useful.has(step), true)
-  filter_keeps_order(steps, step => useful.has(step), false)
+  useful_keeps_order(steps, useful, true)
+  useful_keeps_order(steps, useful, false)
 }
 
 spec fn has_chain(families: [Family], steps: [Step]) -> Bool {
@@ -434,7 +518,7 @@ proof fn families_suffice(
   claim every tried: List<Step> {
     if is_tried(tried, texts, kinds) { has_stand_in(tried, families, known, texts) }
   } by {
-    kept = tried.filter(step => useful.has(step))
+    kept = useful_part(tried, useful)
     useful_part_stands_in(tried, useful, known, texts, kinds)
     prove is_chain_of(kept, steps, cuts)
     prove has_chain(families, kept)

@@ -1,0 +1,108 @@
+// Why a family's shortcuts give each of its chains' own answers.
+
+part of family
+
+spec fn Family.finished(self, text: Str, conversion: DateConversion?) -> Str {
+  require text.size <= Size.max_items()
+
+  each = conversion else return after_steps(@back.steps, text)
+  after_steps(@back.steps, Step.date_conversion(each).change(text) else text)
+}
+
+spec fn Family.reaches(
+  self,
+  reached: Set<Text>,
+  midway: [Text],
+  conversion: DateConversion?,
+  wanted: Set<Text>,
+) -> Bool {
+  every text: Text {
+    reached.has(text)
+      == (wanted.has(text) and any each in midway { @finished(each, conversion) == text })
+  }
+}
+
+proof fn goes_through(family: Family, chain: Chain, id: Str) {
+  require id.size <= Size.max_items(), family.chains.has(chain)
+
+  spec midway = after_steps(family.front.steps, id)
+  claim after_steps(chain.steps, id) == family.finished(midway, family.conversion_in(chain))
+
+  if family.conversion_in(chain) is some(conversion) {
+    damage.one_after_another(
+      family.front.steps + [Step.date_conversion(conversion)],
+      family.back.steps,
+      id,
+    )
+  } else {
+    damage.one_after_another(family.front.steps, family.back.steps, id)
+  }
+}
+
+proof fn reaches_what_fits(
+  family: Family,
+  chain: Chain,
+  ids: [Text],
+  yearless: [Text],
+  others: [Text],
+  wanted: Set<Text>,
+  shared: Set<Text>,
+  own: Set<Text>,
+) {
+  spec conversion = family.conversion_in(chain)
+
+  require family.chains.has(chain), every id in ids { id.size <= Size.max_items() }
+  require every id in ids {
+    any each in yearless + others { each == after_steps(family.front.steps, id) }
+  }
+
+  require every each in yearless + others {
+    any id in ids { each == after_steps(family.front.steps, id) }
+  }
+
+  require every each in others { not dates.lacks_year(each) }
+  require family.reaches(shared, others, conversion?.without_year(), wanted)
+  require family.reaches(own, yearless, conversion, wanted)
+
+  claim every text: Text {
+    (shared.has(text) or own.has(text))
+      == (wanted.has(text) and can_explain(chain.steps, ids, text))
+  }
+
+  prove every id in ids {
+    after_steps(chain.steps, id) == family.finished(after_steps(family.front.steps, id), conversion)
+  } by {
+    goes_through(family, chain, id)
+  }
+
+  prove every each in others {
+    family.finished(each, conversion?.without_year()) == family.finished(each, conversion)
+  } by {
+    if conversion is some(with_year) { dates.year_only_fills_in(with_year, each) }
+  }
+}
+
+// A list without repeats has as many of another's items as that has.
+proof fn counts_part(texts: [Text], part: [Text]) {
+  require texts.all_distinct(text => text), part.all_distinct(text => text)
+  require every text in part { texts.has(text) }
+  claim texts.count(text => part.has(text)) == part.size
+
+  found = texts.filter(text => part.has(text))
+  pigeonhole(found, text => text, part)
+  pigeonhole(part, text => text, found)
+}
+
+proof fn counts_both(texts: [Text], shared: Set<Text>, own: Set<Text>) {
+  require texts.all_distinct(text => text)
+  require every text in shared { texts.has(text) }, every text in own { texts.has(text) }
+  claim texts.count(text => shared.has(text) or own.has(text))
+    == shared.size + own.count(text => not shared.has(text))
+
+  more = own.keys().filter(text => not shared.has(text))
+  both = shared.keys() + more
+  counts_part(texts, both)
+  prove more.size == own.count(text => not shared.has(text))
+  prove every text in texts { both.has(text) == (shared.has(text) or own.has(text)) }
+  count_same(texts, text => both.has(text), text => shared.has(text) or own.has(text))
+}
