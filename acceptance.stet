@@ -122,8 +122,10 @@ pub proof fn one_trip_is_allowed(column: Column, id: Text, text: Text) {
       column.accepts(steps)
     }
   } by {
-    // Its score is the highest that there can be, so it wins the first round.
+    // Its score is the highest that there can be.
     prove score(steps, column.known, column.texts) == column.texts.size
+
+    // So it wins the first round.
     prove column.is_best(steps, column.texts, 1)
   }
 }

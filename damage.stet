@@ -120,14 +120,6 @@ pub spec fn changing_steps(steps: [Step], original: Str) -> [Step] {
   changing_steps(front, original) + if passes_over { [] } else { [last] }
 }
 
-// Steps that all change a text can be taken from the front.
-pub proof fn first_step_first(steps: [Step], text: Str) {
-  require text.size <= Size.max_items(), all_change(steps, text), steps.size > 0
-  claim steps[0].change(text) is some(damaged)
-    and all_change(steps[1..], damaged)
-    and after_steps(steps[1..], damaged) == after_steps(steps, text)
-}
-
 pub proof fn one_after_another(first: [Step], then: [Step], text: Str) {
   require text.size <= Size.max_items()
   claim after_steps(first + then, text) == after_steps(then, after_steps(first, text))

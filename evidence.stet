@@ -174,7 +174,6 @@ fn dated_suspects(family: Family, known: [Text], clues: [Clue]) -> List<Text> {
   }
 
   suspects = Set.of(clues.flat_map(clue => clue.suspects)).keys()
-  prove every suspect in suspects { suspect < known.size }
   suspects.map(suspect => known[suspect]).filter(id => family.common_text(id) is none)
 }
 
@@ -242,8 +241,6 @@ fn best_chains(known: [Text], clues: [Clue], families: [Family], min_score: Int)
     invariant every at, family in families { runners[at].has_run(lap, family, known, course) }
 
     for at, family in families {
-      invariant every i in at..families.size { runners[i].has_run(lap, families[i], known, course) }
-
       invariant not winners.is_empty()
         or every i in 0..at { runners[i].has_run(lap + 1, families[i], known, course) }
 

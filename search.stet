@@ -391,7 +391,6 @@ fn families_of(steps: [Step], cuts: [Width]) -> List<Family> {
         has_every_cut(families, rounding + b, conversions, cuts)
       }
 
-      prove every each in conversions { is_uncut(rounding + zeros + each, steps) }
       more = with_each_cut(copy rounding + zeros, conversions, cuts)
       prove every family in more {
         every chain in family.chains {

@@ -222,7 +222,6 @@ proof fn leader_is_best(
     == leads(chain, families, known, hopeful, min_score)
 
   texts = texts_of(left)
-  has_texts(findings.clues, left)
   scores_by_misses(chain, known, left)
   prove every family in families {
     every other in family.chains {

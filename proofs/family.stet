@@ -34,8 +34,6 @@ proof fn goes_through(family: Family, chain: Chain, id: Str) {
       family.back.steps,
       id,
     )
-  } else {
-    damage.one_after_another(family.front.steps, family.back.steps, id)
   }
 }
 
@@ -78,6 +76,7 @@ proof fn reaches_what_fits(
   prove every each in others {
     family.finished(each, conversion?.without_year()) == family.finished(each, conversion)
   } by {
+    // None of these lacks a year, so the one to fill in makes no difference.
     if conversion is some(with_year) { dates.year_only_fills_in(with_year, each) }
   }
 }

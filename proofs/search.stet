@@ -67,12 +67,9 @@ proof fn first_lean_step(steps: [Step], text: Str) {
     and is_lean(steps[1..], damaged)
     and after_steps(steps[1..], damaged) == after_steps(steps, text)
 
-  damage.first_step_first(steps, text)
   prove every at in 1..steps.size {
     after_steps(steps[..at], text)
       == after_steps(steps[1..][..at - 1], after_steps(steps[..1], text))
-  } by {
-    damage.one_after_another(steps[..1], steps[1..][..at - 1], text)
   }
 }
 
@@ -283,11 +280,6 @@ spec fn is_made_of(family: Family, steps: [Step], cuts: [Width]) -> Bool {
   every chain in family.chains { is_chain_of(chain.steps, steps, cuts) }
 }
 
-spec fn is_uncut(chain: [Step], steps: [Step]) -> Bool {
-  is_in_order(chain, false)
-    and every step in chain { step is not :truncation(_) and steps.has(step) }
-}
-
 // Whether the chain is the uncut one, perhaps with one of the cuts before it or after it.
 spec fn is_cut_from(chain: [Step], uncut: [Step], cuts: [Width]) -> Bool {
   chain == uncut or any width in cuts {
@@ -306,6 +298,8 @@ proof fn trimmed_is_trip(steps: [Step], id: Str, texts: [Text], kinds: [Kind]) {
   lean_does_the_same(steps, id)
   lean_comes_from(steps, id)
   trimming_keeps_order(steps, id, true)
+
+  // The cut may also come last.
   trimming_keeps_order(steps, id, false)
 }
 
