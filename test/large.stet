@@ -55,6 +55,16 @@ fn main() {
   parts = List.filled_by(rows, row => if row < 28 { "SEPT{row + 1}" } else { "{row % 13}-{row}" })
   check("part numbers and dates", parts, [[:date_conversion(serial)]])
 
+  written = Step.date_conversion(DateConversion { order: :month_first, style: :day_month })
+  chemicals = List.filled_by(rows, row => "{50 + row % 9950}-{digits(edit rng, 2)}-{row % 7}")
+  check("CAS numbers", chemicals, [[written]])
+
+  stock = List.filled_by(rows, row => {
+    if row % 2 == 0 { digits(edit rng, 5) } else { "{row % 99}-{digits(edit rng, 5)}" }
+  })
+
+  check("five-digit codes and part numbers", stock, [[:lost_zeros, written]])
+
   keys = List.filled_by(rows, _ => "key-{digits(edit rng, 32)}")
   check("36 characters, cut", keys, [[:truncation(20)]])
 }

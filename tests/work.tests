@@ -1,5 +1,5 @@
 // Checks that a large column takes work in proportion to its size. A test counts CPU time in steps,
-// so these limits mean the same on any machine. Each is about twice what's needed.
+// so these limits mean the same on any machine.
 
 import random
 import tasks
