@@ -5,6 +5,11 @@
 - **How much of a column must the best chain explain?** One record is enough, since the known list may cover only part of the column. With the wrong list, a few records can be recovered by chance.
 - **May one column have been damaged in several ways?** Yes, as when files are merged. A further chain needs real support among the records that are left, so a single stray record stays unmatched.
 - **Which damage is "such damage" in the warning?** The accepted chains, and also what a spreadsheet does by default, among the kinds that the caller named.
+- **Should the warning cover the tied chains that `accepted` leaves out?** It doesn't. The record 1230000 fits 1230004 whether 3 or 6 digits were kept, and only 6 is listed, so there's no warning for 765432. Covering every tie would warn of nearly everything whenever the column is short.
+- **Should a merged column's intact part vouch for the rest?** It does. If 123, 00123 and 00789 are all known, the records 123 and 00789 are both recovered as undamaged, though the first could be 00123 from another file. The alternative is to list both whenever a spreadsheet's defaults could make one identifier of another.
+- **Should two stray records be enough for a further chain?** They are, if little else is left. The strays 1 and 9 fit "cut to 1 character" with any other step, and all those ties are accepted. In a trial with nine strays among 100,000 stock codes, a third of the recoveries became ambiguous, and the call needed 2 GB. The alternative is to ask for a share of the whole column. A caller can raise `min_texts`.
+- **Should a year or an exponent be tried when no record shows it?** It isn't. So SEPT2 cut from 44441 to 4444 is unmatched, or is recovered as 4444 if that's known too. Nor is 1.23457E matched, or 1.23457e+11 with a small e.
+- **Which other dates does a spreadsheet read?** Excel is thought to fall back on year, month and day, so that 75-05-8 becomes 5/8/1975, and to show 1-Mar-21 as it is. Here the first isn't a date, so there's no warning for it, and the second becomes 3/1/2021. Both need a running spreadsheet to settle.
 
 ## Rules that must always hold
 1. A recovered identifier is one of mine, and the chain that comes with it turns it into my record's text exactly.
@@ -13,14 +18,14 @@
 4. A record that already is one of my identifiers is never turned into another one.
 5. If my whole column went through one of the chains that are tried, no record is recovered as the wrong identifier.
 6. No digit is lost in recovery, however long the number, and no kind of damage is used that I didn't ask for.
-7. I'm warned of every identifier that the accepted chains would change.
+7. I'm warned of every identifier that the chains listed in `accepted` would change.
 
 ## Other rules
 - Text is compared exactly. Nothing is trimmed, and case matters.
 - An identifier that's listed twice counts once. Candidates are in the order of the known list.
 - An undamaged record is `recovered`, by a chain with no steps.
 - A recovery's chain has only the steps that changed that identifier. If several counts of digits fit equally well, the highest is named.
-- `accepted` leaves out a tied chain that takes no identifier to a record beyond those before it. The warning goes by `accepted`, so it doesn't cover such a chain.
+- `accepted` leaves out a tied chain that takes no identifier to a record beyond those before it.
 - A number is ASCII digits, with an optional sign and an optional fraction after a point. A half is rounded away from zero. Rounding to the nearest binary float, as pandas and JavaScript do, isn't one of the steps.
 - The General format gives an exponent to a whole part of 12 digits or more, and shows an identifier such as 12E3 with three digits.
 - An identifier such as 1E400, whose exponent is beyond 307 either way, isn't taken for a number. A record shows an exponent if it's a number, a capital E and a whole number of any size.

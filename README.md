@@ -51,21 +51,21 @@ A chain has at most one step of each kind: rounding, lost zeros and date convers
 2. The chain that does no damage is always accepted, and so is every chain that ties for the top score. A short column is therefore often ambiguous, so pass all of it at once, and name only the kinds that could have happened.
 3. A merged column may have made several trips, so the records that are left get further rounds. There, the best chains have to explain at least 2 distinct records, and 33% of those left. A fourth argument, such as `Support { min_texts: 1, min_percent: 0 }`, changes that.
 
-This is inference, so a record can fit by chance if its true identifier isn't in your list, or if its damage was too rare to be accepted. If most records come back unmatched, distrust the rest.
+This is inference, so a record can fit by chance if its true identifier isn't in your list, or if its damage was too rare to be accepted. If most records come back unmatched, distrust the rest. In a merged column, damage also goes unseen if all it did was turn some of your identifiers into others, such as 00123 into 123. So check whether a recovered record is the text of a collision in the warning.
 
-Time grows with the number of identifiers, and with their length. In test/large.stet, 100,000 identifiers and as many records take from 1 to 11 seconds with all four kinds, or from 3 to 30 on a slower machine.
+Time grows with the number of identifiers, and with their length. In test/large.stet, 100,000 identifiers and as many records take from 1 to 15 seconds with all four kinds. A merged column takes longer, since more chains come close to the best: 100,000 numbers of 3 to 19 digits took 35 seconds. The slowest that we know of is a merged column of 33,000 such numbers and as many full dates, which took nearly 5 minutes. Naming fewer kinds helps.
 
 ## What's proved, and what's tested
 These are proved of every call of `recover`:
 - A record is offered exactly the identifiers that fit it under the rules in "How chains are accepted", with any `Support`. That counts every tied chain, including those that `accepted` leaves out, and `accepted` has no chain that the rules don't accept. acceptance.stet states those rules for the prover.
 - A record is recovered if exactly one identifier fits. If several do, each is listed once, in the order of your list, and it's unmatched only if none does.
-- If every record came from one of your identifiers by the same chain, and that chain is tried, each is offered its true identifier, and none is recovered as another.
+- If every record came from one of your identifiers by the same chain, and that chain is tried, each is offered its true identifier, and none is recovered as another. This doesn't cover a column with a stray record, which can tip the score toward a wrong chain.
 - A record that is in your list is never unmatched or recovered as a different identifier.
 - A recovered identifier or a candidate is in your list, and comes with steps that reproduce the record's text exactly. They're the steps that changed it, in the first chain of `accepted` that fits.
 - No step in the report is of a kind that you didn't name.
 
 These are proved of `recover` and `find_vulnerable`. The warning's chains are a spreadsheet's defaults, and for `recover` also those that are listed in `accepted`.
-- Every change that those chains make to one of your identifiers is in the warning, and every entry is for such a change.
+- Every change that those chains make to one of your identifiers is in the warning, and every entry is for such a change. An identifier that isn't in it can still be damaged in other ways, even by a tied chain that `accepted` leaves out.
 - A text has one entry, which lists just the identifiers that can end up as that text, in the order of your list. `is_collision()` is true exactly when there are two or more.
 - The warning names only the kinds that you asked for.
 - A call ends, and doesn't panic unless memory or the stack runs out. Nothing is proved about how long it takes.
@@ -76,4 +76,4 @@ The proofs rely on what Stet's library says of itself. They also take the first 
 - Which chains are a spreadsheet's defaults.
 - That `accepted` leaves out the chains that add nothing, names the highest count of digits that fits, and doesn't depend on the order of the rows.
 
-tests/model.tests also compares the outcomes and the warning with a slow model that tries every chain, on short codes, long numbers and dates.
+tests/model.tests also compares the outcomes and the warning with a slow model that tries every chain, on short codes, long numbers and dates. tests/work.tests limits the work for each row, on eight shapes of identifier in undamaged, damaged, merged and partly unknown columns.
