@@ -59,11 +59,30 @@ pub spec fn score(steps: [Step], known: [Text], texts: [Text]) -> Int {
 
 pub spec fn Column.tries(self, steps: [Step]) -> Bool { is_tried(steps, @texts, @kinds) }
 
-// Whether the chain explains enough of the texts that are left, and no other explains more.
+// Whether the chain has a truncation or a rounding step.
+pub spec fn is_lossy(steps: [Step]) -> Bool {
+  any step in steps { step is :truncation(_) | :rounding(_, _) }
+}
+
+// What a lossy chain has to score as well: one for every 50 of the column's texts, rounded up, as
+// far as the cap. That doesn't apply in the first round, the only one with all the texts left.
+pub spec fn Column.lossy_min_score(self, texts_left: Int) -> Int {
+  if texts_left == @texts.size { 0 } else { min((@texts.size + 49) / 50, @support.lossy_cap) }
+}
+
+// Whether the chain explains enough of the texts that are left to take part in the round.
+pub spec fn Column.supports(self, steps: [Step], left: [Text], min_score: Int) -> Bool {
+  score(steps, @known, left) >= min_score
+    and if is_lossy(steps) { score(steps, @known, left) >= @lossy_min_score(left.size) }
+}
+
+// Whether the chain has its support, and no other that has its own explains more.
 pub spec fn Column.is_best(self, steps: [Step], left: [Text], min_score: Int) -> Bool {
   opaque
-  @tries(steps) and score(steps, @known, left) >= min_score and every other: List<Step> {
-    if @tries(other) { score(other, @known, left) <= score(steps, @known, left) }
+  @tries(steps) and @supports(steps, left, min_score) and every other: List<Step> {
+    if @tries(other) and @supports(other, left, min_score) {
+      score(other, @known, left) <= score(steps, @known, left)
+    }
   }
 }
 
@@ -75,7 +94,7 @@ pub spec fn Column.settles(self, text: Text, left: [Text], min_score: Int) -> Bo
   }
 }
 
-// The lowest score that meets both parts of the support.
+// The lowest score that meets both `min_texts` and `min_percent`.
 pub spec fn further_min_score(support: Support, texts_left: Int) -> Int {
   max(support.min_texts, (texts_left * support.min_percent + 99) / 100)
 }
@@ -128,4 +147,15 @@ pub proof fn one_trip_is_allowed(column: Column, id: Text, text: Text) {
     // So it wins the first round.
     prove column.is_best(steps, column.texts, 1)
   }
+}
+
+// Whether the chain cuts or rounds, didn't win the first round, and fits too few of the texts which
+// that round left to be told from placeholders.
+pub spec fn Column.rests_on_strays(self, steps: [Step]) -> Bool {
+  opaque
+  fitted = score(steps, @known, @texts.filter(text => not @settles(text, @texts, 1)))
+  is_lossy(steps)
+    and not @is_best(steps, @texts, 1)
+    and fitted * 50 < @texts.size
+    and fitted < @support.lossy_cap
 }

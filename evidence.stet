@@ -15,11 +15,18 @@ import ./search {
 }
 
 pub type TextCount = Int where it >= 1
+pub type TextCap = Int where it >= 0
 pub type Percent = Int where 0 <= it <= 100
 
 // What a further chain has to explain of the distinct texts that the chains so far have left over.
-// Without the percentage, a few of any large set of stray records would fit some chain by chance.
-pub data Support { min_texts: TextCount = 2, min_percent: Percent = 33 }
+pub data Support {
+  min_texts: TextCount = 2,
+  // Without this, a few of any large set of stray records would fit some chain by chance.
+  min_percent: Percent = 33,
+  // A lossy chain, which cuts or rounds, fits almost any placeholder such as 0 or 9. So it also has
+  // to explain one text for every 50 in the whole column, or this many if that's fewer.
+  lossy_cap: TextCap = 20,
+}
 
 fn Support.min_score(self, texts_left: Size) -> Int {
   claim result == acceptance.further_min_score(self, texts_left)

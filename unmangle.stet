@@ -21,6 +21,7 @@ pub type DateOrder = dates.DateOrder
 pub type DateStyle = dates.DateStyle
 pub type Support = evidence.Support
 pub type TextCount = evidence.TextCount
+pub type TextCap = evidence.TextCap
 pub type Percent = evidence.Percent
 pub type Candidate = matching.Candidate
 pub type Outcome = matching.Outcome
@@ -63,6 +64,9 @@ pub fn recover(
       matching.offers(result.outcomes[row], id) == column.allows(id, records[row])
     }
   }
+
+  // A few stray records never bring in a cut or a rounding after the first round.
+  claim every chain in result.accepted { not column.rests_on_strays(chain.steps) }
 
   // If the whole column made one trip, each record is offered its true identifier, and is never
   // recovered as another.

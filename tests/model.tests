@@ -95,12 +95,24 @@ fn all_images(known: [Text], records: [Text], kinds: [Kind]) -> List<Image> {
 // Returns the images of all the chains that tie in some round.
 fn accepted_images(known: [Text], records: [Text], kinds: [Kind], support: Support) -> List<Image> {
   images = all_images(known, records, kinds)
-  var accepted: List<Image> = [copy known], left = Set.of(records).keys(), is_first = true
+  mild_kinds = kinds.filter(kind => kind is :lost_zeros | :date_conversion)
+  mild_images = Set.of(all_images(known, records, mild_kinds))
+  texts = Set.of(records).keys()
+
+  var accepted: List<Image> = [copy known], left = copy texts, is_first = true
   loop {
-    scores = images.map(image => left.count(text => image.has(text)))
+    // A chain that lacks its support scores nothing.
+    scores = images.map(image => {
+      score = left.count(text => image.has(text))
+      is_supported = score >= support.min_texts
+        and score * 100 >= left.size * support.min_percent
+        and (score * 50 >= texts.size or score >= support.lossy_cap or mild_images.has(image))
+
+      if is_first or is_supported { score } else { 0 }
+    })
+
     top = scores.max() else panic("there's always the empty chain")
-    is_supported = top >= support.min_texts and top * 100 >= left.size * support.min_percent
-    if top == 0 or not (is_first or is_supported) { return accepted }
+    if top == 0 { return accepted }
 
     for at, image in images {
       if scores[at] == top { accepted.push(image) }
@@ -255,8 +267,18 @@ fn trip(edit rng: random.Rng, kinds: [Kind]) -> Chain {
   Chain { steps }
 }
 
-// Makes a column from up to three trips and a stray record or two, and compares the outcomes. Half
-// of the columns get the default support.
+// Half of these are the default.
+fn any_support(edit rng: random.Rng) -> Support {
+  if rng.below(2) == 0 { return Support {} }
+  percents = [0, 25, 33, 34, 50, 51, 67, 100]
+  Support {
+    min_texts: 1 + rng.below(3),
+    min_percent: percents[rng.below(percents.size)],
+    lossy_cap: rng.below(5),
+  }
+}
+
+// Makes a column from up to three trips and a stray record or two, and compares the outcomes.
 fn compare_on_column(seed: u64, shapes: [Shape], kinds: [Kind]) {
   var rng = random.new(seed)
   known = List.filled_by(1 + rng.below(9), _ => identifier(edit rng, shapes))
@@ -264,14 +286,7 @@ fn compare_on_column(seed: u64, shapes: [Shape], kinds: [Kind]) {
   records = known.map(id => trips[rng.below(trips.size)].apply(id))
     + List.filled_by(rng.below(3), _ => identifier(edit rng, shapes))
 
-  percents = [0, 25, 33, 34, 50, 51, 67, 100]
-  support = if rng.below(2) == 0 {
-    Support {}
-  } else {
-    Support { min_texts: 1 + rng.below(3), min_percent: percents[rng.below(percents.size)] }
-  }
-
-  compare_with_model(known, records, kinds, support)
+  compare_with_model(known, records, kinds, any_support(edit rng))
 }
 
 test "rounding, zeros and truncation are weighed as in the model" (seed: u64) {
@@ -292,4 +307,23 @@ test "all four kinds together are weighed as in the model" (seed: u64) {
 
 test "any choice of kinds is weighed as in the model" (seed: u64, kinds: List<Kind>) {
   compare_on_column(seed, Shape.all, kinds)
+}
+
+// Identifiers of one letter, which no step changes, so they cost the model little.
+fn letters(count: Int) -> List<Text> {
+  List.filled_by(count, at => "{Char.of(u32(0x100 + at)) else panic("it's a letter")}")
+}
+
+test "what's left of a longer column is weighed as in the model" (seed: u64) {
+  var rng = random.new(seed)
+  kinds: List<Kind> = [:lost_zeros, :truncation, [Kind.rounding, :date_conversion][rng.below(2)]]
+  ids = List.filled_by(9, _ => identifier(edit rng, [:short, :short, :date]))
+  trips = List.filled_by(3, _ => trip(edit rng, kinds))
+
+  // Each identifier is also there intact, so that the damage is left for the later rounds.
+  records = ids + ids.map(id => trips[rng.below(trips.size)].apply(id))
+
+  // The count of distinct records is on one side or the other of a multiple of 50.
+  padding = letters(50 * (1 + rng.below(3)) + rng.below(2) - Set.of(records).size)
+  compare_with_model(ids + padding, records + padding, kinds, any_support(edit rng))
 }

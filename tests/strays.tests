@@ -25,6 +25,12 @@ test "two placeholders are unmatched, and put no other record in doubt" {
   expect accepted(postcodes(), records) == ["undamaged", "zeros lost"]
 }
 
+test "with a cap of 0, two records are enough for a cut" {
+  outcomes = recovered(postcodes(), multiples(1) + ["1", "9"], Support { lossy_cap: 0 })
+  expect (outcomes[..19] + outcomes[198..]).all(outcome => outcome.contains("|"))
+  expect outcomes[19..198] == multiples(5)[19..]
+}
+
 test "two records are enough for lost zeros, and bring in no cut that ties with it" {
   records = multiples(5) + ["999", "9999"]
   expect recovered(postcodes(), records) == multiples(5) + ["00999", "09999"]
