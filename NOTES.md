@@ -7,7 +7,7 @@
 - **Which damage is "such damage" in the warning?** The accepted chains, and also what a spreadsheet does by default, among the kinds that the caller named.
 - **Should the warning cover the tied chains that `accepted` leaves out?** It doesn't. The record 1230000 fits 1230004 whether 3 or 6 digits were kept, and only 6 is listed, so there's no warning for 765432. Covering every tie would warn of nearly everything whenever the column is short.
 - **Should a merged column's intact part vouch for the rest?** It does. If 123, 00123 and 00789 are all known, the records 123 and 00789 are both recovered as undamaged, though the first could be 00123 from another file. The alternative is to list both whenever a spreadsheet's defaults could make one identifier of another.
-- **Should two stray records be enough for a further chain?** They are, if little else is left. The strays 1 and 9 fit "cut to 1 character" with any other step, and all those ties are accepted. In a trial with nine strays among 100,000 stock codes, a third of the recoveries became ambiguous, and the call needed 2 GB. The alternative is to ask for a share of the whole column. A caller can raise `min_texts`.
+- **Should a cut or a rounding only count the records that need it?** It counts all that its chain explains, as the ticket's rule says. So if a merged column leaves enough records that lost their zeros, and all of them are short, "zeros lost, then cut to 4 characters" has its support from those. It's accepted, and any stray that it fits is matched.
 - **Should a year or an exponent be tried when no record shows it?** It isn't. So SEPT2 cut from 44441 to 4444 is unmatched, or is recovered as 4444 if that's known too. Nor is 1.23457E matched, or 1.23457e+11 with a small e.
 - **Which other dates does a spreadsheet read?** Excel is thought to fall back on year, month and day, so that 75-05-8 becomes 5/8/1975, and to show 1-Mar-21 as it is. Here the first isn't a date, so there's no warning for it, and the second becomes 3/1/2021. Both need a running spreadsheet to settle.
 
@@ -19,6 +19,8 @@
 5. If my whole column went through one of the chains that are tried, no record is recovered as the wrong identifier.
 6. No digit is lost in recovery, however long the number, and no kind of damage is used that I didn't ask for.
 7. I'm warned of every identifier that the chains listed in `accepted` would change.
+8. Records that are too few for the support in README.md never bring in a cut or a rounding after the first round.
+9. A record is offered exactly the identifiers that fit it under README.md's rules for accepting chains, with any `Support`.
 
 ## Other rules
 - Text is compared exactly. Nothing is trimmed, and case matters.

@@ -50,6 +50,10 @@ A chain has at most one step of each kind: rounding, lost zeros and date convers
 1. A chain's score is the number of distinct records that it explains, including those that it leaves alone. So `00456`, with its zeros intact, is evidence that `123` isn't `00123`.
 2. The chain that does no damage is always accepted, and so is every chain that ties for the top score. A short column is therefore often ambiguous, so pass all of it at once, and name only the kinds that could have happened.
 3. A merged column may have made several trips, so the records that are left get further rounds. There, the best chains have to explain at least 2 distinct records, and 33% of those left. A fourth argument, such as `Support { min_texts: 1, min_percent: 0 }`, changes that.
+4. In those rounds, a chain with a truncation or a rounding step needs more, since it can fit almost any placeholder, such as 0 or 9. Of the distinct records that are left, it also has to explain one for every 50 distinct records in the whole column, rounded up, but this never asks for more than 20. That's 4 in a column of 200, 5 in one of 201, and 20 in one of 5,000. `Support { lossy_cap: 5 }` changes the 20, and 0 turns this rule off.
+5. A chain that lacks its support is out of that round, which accepts every chain that ties for the top score among the others.
+
+The column can't tell a placeholder from rare damage, so rule 4 only counts. Records that really were cut or rounded are unmatched if they're too few, unless they fit in some other way. Placeholders still bring in a cut if there are enough of them, and two are enough in a column of up to 100 distinct records. A chain's count includes the records that only need its other steps, and the first round doesn't use the rule at all. So take out the placeholders that you know of.
 
 This is inference, so a record can fit by chance if its true identifier isn't in your list, or if its damage was too rare to be accepted. If most records come back unmatched, distrust the rest. In a merged column, damage also goes unseen if all it did was turn some of your identifiers into others, such as 00123 into 123. So check whether a recovered record is the text of a collision in the warning.
 

@@ -34,6 +34,12 @@ fn Support.min_score(self, texts_left: Size) -> Int {
   max(@min_texts, (texts_left * @min_percent).ceil_div(100))
 }
 
+const texts_per_lossy_text = 50
+
+fn Support.lossy_min_score(self, all_texts: Size) -> Int {
+  min(all_texts.ceil_div(texts_per_lossy_text), @lossy_cap)
+}
+
 // Returns the chains to accept. The first is always the one with no steps, so that a record that
 // is a known identifier can't be taken for a different one.
 pub fn accept_chains(
@@ -63,18 +69,19 @@ pub fn accept_chains(
   }
 
   var accepted: List<Family> = [Family.new([], [[]], [])]
-  var left = copy findings.clues, min_score = 1
+  var left = copy findings.clues, min_score = 1, lossy_min_score = 0
 
   // Parts of a merged column may have made different trips, so what's left gets another round.
   // Each round explains at least one clue, so there are no more rounds than clues.
   for round in 0..findings.clues.size {
     invariant is_under_way(column, findings, accepted, left, min_score)
+    invariant lossy_min_score == column.lossy_min_score(left.size)
     invariant left.size <= findings.clues.size - round
     invariant left.all_distinct(clue => clue.text)
 
     hopeful = left.filter(clue => not clue.suspects.is_empty())
     proof stay_distinct(left, clue => not clue.suspects.is_empty())
-    best = best_chains(known, hopeful, findings.families, min_score)
+    best = best_chains(known, hopeful, findings.families, min_score, lossy_min_score)
     proof finds_the_best(column, findings, left, min_score, best)
     if best.is_empty() {
       proof nothing_more_wins(column, left, min_score)
@@ -90,6 +97,7 @@ pub fn accept_chains(
     proof stay_distinct(left, clue => not is_explained(clue.text, accepted, known))
     drop_explained(edit left, accepted, known)
     min_score = support.min_score(left.size)
+    lossy_min_score = support.lossy_min_score(findings.clues.size)
     proof next_round(column, findings, earlier, left_earlier, min_earlier, winners, accepted, left)
   }
 
@@ -225,9 +233,16 @@ fn Runner.advance(
   finished
 }
 
-// Returns all the chains that tie for the highest score. Preferring the shorter of two would be a
-// guess: it would rule out damage that nothing in the column speaks against.
-fn best_chains(known: [Text], clues: [Clue], families: [Family], min_score: Int) -> List<Family> {
+// Returns all the chains that tie for the highest score, of those that have their support.
+// Preferring the shorter of two would be a guess: it would rule out damage that nothing in the
+// column speaks against.
+fn best_chains(
+  known: [Text],
+  clues: [Clue],
+  families: [Family],
+  min_score: Int,
+  lossy_min_score: Int,
+) -> List<Family> {
   proved require is_indexed(families, clues, known), min_score >= 1
   proved require clues.all_distinct(clue => clue.text)
   claim never panics
@@ -262,6 +277,7 @@ fn best_chains(known: [Text], clues: [Clue], families: [Family], min_score: Int)
         }
       }
 
+      if family.is_lossy() and clues.size - lap < lossy_min_score { continue }
       finished = runners[at].advance(lap, family, known, course)
       if not finished.is_empty() { winners.push(family.with_only(finished)) }
     }

@@ -46,6 +46,13 @@ pub fn Family.with_only(self, take chains: List<Chain>) -> Family {
   Family { front: @front, back: @back, chains }
 }
 
+// Returns whether the chains cut or round. A conversion does neither, so they're all alike in that.
+pub fn Family.is_lossy(self) -> Bool {
+  claim every chain in @chains { acceptance.is_lossy(chain.steps) == result }
+
+  @chains[0].steps.any(step => step.kind() is :truncation | :rounding)
+}
+
 fn Family.conversion_in(self, chain: Chain) -> DateConversion? {
   :date_conversion(conversion) = try chain.steps.get(@front.steps.size) else return none
   conversion
