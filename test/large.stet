@@ -11,11 +11,13 @@ fn digits(edit rng: random.Rng, count: Int) -> Text {
   text
 }
 
-// Damages the rows by each of the trips in turn, and adds some stray records at the end.
-fn check(column: Str, known: [Text], trips: [List<Step>]) {
+const unknown_words = List.filled_by(100, at => "stray {at}")
+
+// Damages the rows by each of the trips in turn, and adds the stray records at the end.
+fn check(column: Str, known: [Text], trips: [List<Step>], strays: [Text] = unknown_words) {
   chains = trips.map(steps => Chain { steps })
   records = List.filled_by(known.size, row => chains[row % chains.size].apply(known[row]))
-    + List.filled_by(100, at => "stray {at}")
+    + strays
 
   start = Clock.monotonic()
   report = unmangle.recover(known, records, Kind.all)
@@ -43,6 +45,7 @@ fn main() {
   codes = List.filled_by(rows, row => row.zero_pad(7))
   check("consecutive codes", codes, [[:lost_zeros]])
   check("consecutive codes, merged", codes, [[], [:lost_zeros]])
+  check("consecutive codes and placeholders", codes[10..], [[:lost_zeros]], ["0", "1", "9"])
   with_dates = codes + ["SEPT2", "3-4", "12-25"]
   check("consecutive codes and a few dates, merged", with_dates, [[], [:lost_zeros]])
 

@@ -52,6 +52,14 @@ test "five-digit codes and gene names are quick with two stray digits among the 
   expect_quick(known, known.map(id => excel.apply(id)) + ["1", "9"], 1600us)
 }
 
+test "placeholders add little work to a column of codes" {
+  set_time_limit(120s)
+  var rng = random.new(1)
+  known = List.filled_by(rows, _ => digits(edit rng, 5))
+  placeholders: List<Text> = each([], ["0", "9"], ["0", "1", "2", "3", "4", "5", "6", "7", "9"])
+  expect_quick(known, known.map(id => excel.apply(id)) + placeholders, 40us)
+}
+
 fn cas_number(edit rng: random.Rng) -> Text {
   "{50 + rng.below(9950)}-{digits(edit rng, 2)}-{digits(edit rng, 1)}"
 }
