@@ -88,6 +88,13 @@ test "a code such as 1-2-3 is taken for a date" {
   expect listed(find_vulnerable(["1-2-3"], Kind.all)) == ["1-2-3 > 1/2/2003", "1-2-3 > 01/02/2003"]
 }
 
+test "a chemical such as 75-05-8 is taken for a date with its year first" {
+  known: List<Text> = ["75-05-8", "5-8-75", "75-09-2", "64-17-5"]
+  outcomes = recover(known, ["5/8/1975", "9/2/1975", "64-17-5"], [:date_conversion]).outcomes
+  expect summary(outcomes) == ["75-05-8|5-8-75", "75-09-2", "64-17-5"]
+  expect outcomes[2] == :recovered(Candidate { original: "64-17-5", chain: Chain {} })
+}
+
 test "truncation can come before or after the spreadsheet" {
   known: List<Text> = ["0012345", "0098765", "5550000"]
   expect damage_found(known, ["1234", "9876", "555000"]) == ["cut to 6 characters, then zeros lost"]
@@ -162,6 +169,18 @@ test "vulnerable identifiers are found before any damage is done" {
   ]
 
   expect listed(find_vulnerable(known, [:lost_zeros, :truncation])) == ["00123 > 123"]
+}
+
+test "the warning reads the year first where the order makes no date" {
+  known: List<Text> = ["75-05-8", "13-05-8", "12-04-05", "64-17-5", "50-00-0"]
+  expect listed(find_vulnerable(known, Kind.all)) == [
+    "75-05-8 > 5/8/1975",
+    "75-05-8 > 08/05/1975",
+    "13-05-8 > 5/8/2013",
+    "13-05-8 > 13/05/2008",
+    "12-04-05 > 12/4/2005",
+    "12-04-05 > 12/04/2005",
+  ]
 }
 
 test "a warning says whether the damage could be undone" {
