@@ -149,6 +149,41 @@ test "a full date is the same date however its parts are spelled" {
   }
 }
 
+// Returns the day as 1975-05-08, if the calendar has it. The year is given by its last two digits.
+fn calendar_day(short_year: Int, month: Int, day: Int) -> Text? {
+  year = 1930 + (short_year + 70) % 100
+  if not (1 <= month <= 12 and 1 <= day <= days_in(year, month)) { return none }
+  "{year}-{month.zero_pad(2)}-{day.zero_pad(2)}"
+}
+
+test "three short parts are read in the chain's order, or else with a two-digit year first" {
+  order = each(DateOrder.all)
+  conversion = DateConversion { order, style: :iso }
+  for a in 0..=99 {
+    for b in 0..=32 {
+      for c in 0..=32 {
+        day_first = calendar_day(c, b, a)
+        in_order = if order == :day_first { day_first } else { calendar_day(c, a, b) }
+        either = in_order else calendar_day(a, b, c)
+        expect conversion.convert("{a.zero_pad(2)}-{b.zero_pad(2)}-{c}") == either
+        expect conversion.convert("{a}/{b}/{c.zero_pad(2)}")
+          == if a < 10 { in_order } else { either }
+
+        // A month's name in the middle has its day before it, whatever the order.
+        name = calendar.get(b - 1) else continue
+        expect conversion.convert("{a.zero_pad(2)} {name} {c}")
+          == (day_first else calendar_day(a, b, c))
+      }
+    }
+  }
+}
+
+test "a record shows the year that it has in either order" {
+  (record, years) =
+    each(("13/09/20", [2013, 2020][..]), ("09/13/20", [2020][..]), ("75-05-8", [1975][..]))
+  expect years_shown([record]) == years
+}
+
 test "a year that was filled in shows in the record" (year: AnyYear, order: DateOrder) {
   for style in DateStyle.all.filter(each => each.shows_year) {
     for text in ["JAN1", "DEC31"] {

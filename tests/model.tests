@@ -234,7 +234,7 @@ const stems: List<Text> = [
 
 const dates: List<Text> = [
   "SEPT2", "SEP2", "9-2", "2-9", "2-Sep", "MARCH1", "3/1/21", "1931-04", "APR31", "44441",
-  "044441",
+  "044441", "75-5-8", "5-8-75", "13-9-20",
 ]
 
 fn pick(edit rng: random.Rng, choices: [Text]) -> Text { choices[rng.below(choices.size)] }
