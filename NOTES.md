@@ -9,7 +9,7 @@
 - **Should a merged column's intact part vouch for the rest?** It does. If 123, 00123 and 00789 are all known, the records 123 and 00789 are both recovered as undamaged, though the first could be 00123 from another file. The alternative is to list both whenever a spreadsheet's defaults could make one identifier of another.
 - **Should a cut or a rounding only count the records that need it?** It counts all that its chain explains, as the ticket's rule says. So if a merged column leaves enough records that lost their zeros, and all of them are short, "zeros lost, then cut to 4 characters" has its support from those. It's accepted, and any stray that it fits is matched.
 - **Should a year or an exponent be tried when no record shows it?** It isn't. So SEPT2 cut from 44441 to 4444 is unmatched, or is recovered as 4444 if that's known too. Nor is 1.23457E matched, or 1.23457e+11 with a small e.
-- **Which other dates does a spreadsheet read?** Excel is thought to fall back on year, month and day, so that 75-05-8 becomes 5/8/1975, and to show 1-Mar-21 as it is. Here the first isn't a date, so there's no warning for it, and the second becomes 3/1/2021. Both need a running spreadsheet to settle.
+- **Does a spreadsheet show 1-Mar-21 as it is?** Excel is thought to. Here it becomes 3/1/2021.
 
 ## Rules that must always hold
 1. A recovered identifier is one of mine, and the chain that comes with it turns it into my record's text exactly.
@@ -32,5 +32,6 @@
 - The General format gives an exponent to a whole part of 12 digits or more, and shows an identifier such as 12E3 with three digits.
 - An identifier such as 1E400, whose exponent is beyond 307 either way, isn't taken for a number. A record shows an exponent if it's a number, a capital E and a whole number of any size.
 - Month names are English, and may be cut short after three letters. A two-digit year is from 1930 to 2029. A full date may have a one-digit year, so 1-2-3 is in 2003. Serial numbers are those of Excel's 1900 system.
+- A record that's a full date shows the year that it has in each order, so 13/09/20 shows both 2013 and 2020.
 - A serial number only shows a year if it has five digits, which covers 1927 to 2173.
 - A spreadsheet's defaults, for the warning, are lost zeros, zeros after the 15th digit, the General format with 6 digits, and dates written as 2-Sep (month first) or 02-Sep (day first). Truncation is only warned of at a width that was accepted.

@@ -42,9 +42,11 @@ demo/main.stet prints a whole report. Build it with `stet build demo/main.stet -
 | `:lost_zeros` | 00123 → 123, 008.450 → 8.45, +4420 → 4420 | |
 | `:rounding` | 123456789012 → 123456789000, 123457000000, 1.23457E+11 or 1.23E+11; 2310009E13 → 2.31E+19 | The format, and the count of digits, up to a spreadsheet's 17 |
 | `:truncation` | AB-1000 → AB-1 | The width, in characters |
-| `:date_conversion` | SEPT2 → 2-Sep, 02-Sep, Sep-02, 9/2/2021, 2021-09-02 or 44441; 3-4 → 4-Mar; 1931-04 → Apr-31 | The style, the order of day and month, and the year that was filled in |
+| `:date_conversion` | SEPT2 → 2-Sep, 02-Sep, Sep-02, 9/2/2021, 2021-09-02 or 44441; 3-4 → 4-Mar; 1931-04 → Apr-31; 75-05-8 → 5/8/1975 | The style, the order of day and month, and the year that was filled in |
 
 A chain has at most one step of each kind: rounding, lost zeros and date conversion in that order, with truncation before or after them. A step passes over any identifier that it doesn't apply to. A format with an exponent is only tried if some record shows an exponent, and a filled-in year only if some record shows that year.
+
+If a text of three parts makes no date in the chain's order, and its first part is two digits, it's read as year, month and day, with a year from 1930 to 2029. So 13-05-8 is in 2008 if the day is first, and in 2013 if the month is. Like the other steps, this hasn't been compared with a running spreadsheet.
 
 ## How chains are accepted
 1. A chain's score is the number of distinct records that it explains, including those that it leaves alone. So `00456`, with its zeros intact, is evidence that `123` isn't `00123`.

@@ -109,6 +109,12 @@ fn full_date(year: Part, month: Part, day: Part) -> Reading? {
   :full(try Date.of(try read_year(padded), try month_in(month), try read_day_or_month(day)))
 }
 
+// A month's name settles which part is the day, whatever the order.
+fn year_last(a: Part, b: Part, year: Part, order: DateOrder) -> Reading? {
+  is_day_first = b is :name(_) or (order == :day_first and a is :number(_, _))
+  if is_day_first { full_date(year, b, a) } else { full_date(year, a, b) }
+}
+
 fn read_date(text: Str, order: DateOrder) -> Reading? {
   match try read_parts(text) {
     [a, b] if a is :number(_, 4) => month_of_year(b, a)
@@ -116,8 +122,8 @@ fn read_date(text: Str, order: DateOrder) -> Reading? {
       day_of_month(b, a) else month_of_year(a, b)
     [a, b] => day_of_month(a, b) else month_of_year(a, b) else day_of_month(b, a)
     [a, b, c] if a is :number(_, 4) => full_date(a, b, c)
-    [a, b, c] if b is :name(_) or (order == :day_first and a is :number(_, _)) => full_date(c, b, a)
-    [a, b, c] => full_date(c, a, b)
+    [a, b, c] if a is :number(_, 2) => year_last(a, b, c, order) else full_date(a, b, c)
+    [a, b, c] => year_last(a, b, c, order)
     else => none
   }
 }
@@ -180,24 +186,27 @@ pub proof fn year_only_fills_in(conversion: DateConversion, text: Str) {
     or (lacks_year(text) and conversion.without_year().convert(text) is none)
 }
 
-// Returns the year of a record that's a full date, or a serial number from 1927 to 2173.
-fn year_shown(record: Str) -> Year? {
+// Returns the year of a record that's a full date, or a serial number from 1927 to 2173. The
+// order can matter, as 13/09/20 is in 2020 if the day is first, and otherwise in 2013.
+fn year_shown(record: Str, order: DateOrder) -> Year? {
   if record.size == 5 and record.parse_digits(10) is some(serial) and 10_000 <= serial <= 99_999 {
     return Date.from_day_number(Int(serial) - serial_of_day_zero).year
   }
 
-  DateOrder.all
-    .filter_map(order => {
-      if read_date(record, order) is some(:full(date)) { date.year } else { none }
-    })
-    .first()
+  if read_date(record, order) is some(:full(date)) { date.year } else { none }
+}
+
+spec fn any_shows(records: [Text], year: Year) -> Bool {
+  any order in DateOrder.all {
+    any record in records { year_shown(record, order) == year }
+  }
 }
 
 // Whether the conversion could have written these records. A year that was filled in has to show
 // in one of them.
 pub spec fn is_worth_trying(conversion: DateConversion, records: [Text]) -> Bool {
   year = conversion.year else return true
-  conversion.style.shows_year and any record in records { year_shown(record) == year }
+  conversion.style.shows_year and any_shows(records, year)
 }
 
 pub fn conversions_to_try(records: [Text]) -> List<DateConversion> {
@@ -208,11 +217,10 @@ pub fn conversions_to_try(records: [Text]) -> List<DateConversion> {
 }
 
 fn years_shown(records: [Text]) -> List<Year> {
-  claim every year: Year {
-    result.has(year) == any record in records { year_shown(record) == year }
-  }
+  claim every year: Year { result.has(year) == any_shows(records, year) }
 
-  Set.of(records.filter_map(record => year_shown(record))).keys().sorted()
+  years = DateOrder.all.flat_map(order => records.filter_map(record => year_shown(record, order)))
+  Set.of(years).keys().sorted()
 }
 
 // Returns the conversion that fills in no year, and then one for each year if the style shows it.

@@ -189,7 +189,7 @@ test "a year that was filled in shows in the record" (year: AnyYear, order: Date
     for text in ["JAN1", "DEC31"] {
       record = DateConversion { order, style, year }.convert(text) else panic("it's a date")
       is_shown = style != :serial or record.size == 5
-      expect year_shown(record) == if is_shown { year } else { none }
+      expect years_shown([record]) == if is_shown { [year] } else { [] }
     }
   }
 }

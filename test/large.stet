@@ -16,8 +16,7 @@ const unknown_words = List.filled_by(100, at => "stray {at}")
 // Damages the rows by each of the trips in turn, and adds the stray records at the end.
 fn check(column: Str, known: [Text], trips: [List<Step>], strays: [Text] = unknown_words) {
   chains = trips.map(steps => Chain { steps })
-  records = List.filled_by(known.size, row => chains[row % chains.size].apply(known[row]))
-    + strays
+  records = List.filled_by(known.size, row => chains[row % chains.size].apply(known[row])) + strays
 
   start = Clock.monotonic()
   report = unmangle.recover(known, records, Kind.all)
