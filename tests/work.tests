@@ -71,6 +71,17 @@ test "chemicals' CAS numbers are quick, though they show hundreds of years" {
   expect_quick(known, known.map(id => excel.apply(id)), 100us)
 }
 
+fn short_date(edit rng: random.Rng) -> Text {
+  "{digits(edit rng, 2)}-{(1 + rng.below(12)).zero_pad(2)}-{(1 + rng.below(28)).zero_pad(2)}"
+}
+
+test "dates with a short year first are quick, though they can be cut to dates without one" {
+  set_time_limit(120s)
+  var rng = random.new(1)
+  known = List.filled_by(rows, _ => short_date(edit rng))
+  expect_quick(known, known.map(id => excel.apply(id)), 200us)
+}
+
 // What a list's identifiers look like, and the work that each row may take.
 table Shape   | per_row: Duration {
   any_number  | 1600us  // 42 or 01234567890123
