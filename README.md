@@ -82,4 +82,4 @@ The proofs rely on what Stet's library says of itself. They also take the first 
 - Which chains are a spreadsheet's defaults.
 - That `accepted` leaves out the chains that add nothing, names the highest count of digits that fits, and doesn't depend on the order of the rows.
 
-tests/model.tests also compares the outcomes and the warning with a slow model that tries every chain, on short codes, long numbers and dates. tests/work.tests limits the work for each row, on eight shapes of identifier in undamaged, damaged, merged and partly unknown columns.
+tests/model.tests also compares the outcomes and the warning with a slow model that tries every chain, on short codes, long numbers and dates. tests/work.tests limits the work for each row, on ten shapes of identifier in undamaged, damaged, merged and partly unknown columns.

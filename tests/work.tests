@@ -92,6 +92,8 @@ table Shape   | per_row: Duration {
   cas_number  | 200us   // 7440-02-0
   sort_code   | 200us   // 12-04-56
   full_date   | 200us   // 1987-03-21
+  year_first  | 600us   // 87-03-21
+  year_last   | 600us   // 21-03-87
 }
 
 fn identifier(edit rng: random.Rng, shape: Shape, row: Int) -> Text {
@@ -105,6 +107,8 @@ fn identifier(edit rng: random.Rng, shape: Shape, row: Int) -> Text {
     :cas_number => cas_number(edit rng)
     :sort_code => List.filled_by(3, _ => digits(edit rng, 2)).join("-")
     :full_date => "{1900 + rng.below(130)}-{(1 + rng.below(12)).zero_pad(2)}-{10 + rng.below(19)}"
+    :year_first => short_date(edit rng)
+    :year_last => short_date(edit rng).split('-').list().reversed().join("-")
   }
 }
 
