@@ -124,10 +124,14 @@ fn any_explains(families: [Family], known: [Text], clue: Clue) -> Bool {
   claim never panics
   claim result == is_explained(clue.text, families, known)
 
-  families.any(family => clue.suspects.any(suspect => {
-    id = known[suspect]
-    family.chains_for(id).any(chain => chain.apply(id) == clue.text)
-  }))
+  // Tied chains mostly explain the same clues, so the first meets every suspect before the rest do.
+  families.any(family => {
+    clue.suspects.any(suspect => family.chains[0].apply(known[suspect]) == clue.text)
+      or clue.suspects.any(suspect => {
+        id = known[suspect]
+        family.chains_for(id)[1..].any(chain => chain.apply(id) == clue.text)
+      })
+  })
 }
 
 // Returns true only if none of the family's chains explains the clue. Any date is given the benefit

@@ -61,6 +61,9 @@ fn main() {
   chemicals = List.filled_by(rows, row => "{50 + row % 9950}-{digits(edit rng, 2)}-{row % 7}")
   check("CAS numbers", chemicals, [[written]])
 
+  days = List.filled_by(rows, row => "{digits(edit rng, 2)}-{1 + row % 12}-{1 + row / 12 % 28}")
+  check("dates with a short year first", days, [[written]])
+
   stock = List.filled_by(rows, row => {
     if row % 2 == 0 { digits(edit rng, 5) } else { "{row % 99}-{digits(edit rng, 5)}" }
   })
