@@ -159,3 +159,36 @@ pub spec fn Column.rests_on_strays(self, steps: [Step]) -> Bool {
     and fitted * 50 < @texts.size
     and fitted < @support.lossy_cap
 }
+
+pub proof fn strays_bring_in_nothing(column: Column, steps: [Step]) {
+  require column.accepts(steps)
+  claim not column.rests_on_strays(steps)
+
+  rest = column.texts.filter(text => not column.settles(text, column.texts, 1))
+  if rest.size < column.texts.size {
+    later_winner_has_support(column, steps, rest, further_min_score(column.support, rest.size))
+  }
+}
+
+// A chain explains no fewer of these texts than of those that are left when it wins.
+proof fn later_winner_has_support(column: Column, steps: [Step], left: [Text], min_score: Int) {
+  decreases left.size
+  require left.size < column.texts.size
+  claim if is_lossy(steps) and column.wins(steps, left, min_score) {
+    score(steps, column.known, left) >= column.lossy_min_score(left.size)
+  }
+
+  rest = left.filter(text => not column.settles(text, left, min_score))
+  if rest.size < left.size {
+    later_winner_has_support(column, steps, rest, further_min_score(column.support, rest.size))
+    fewer_score_less(steps, column.known, left, text => not column.settles(text, left, min_score))
+  }
+}
+
+proof fn fewer_score_less(steps: [Step], known: [Text], texts: [Text], keep: fn(Text) -> Bool) {
+  claim score(steps, known, texts.filter(keep)) <= score(steps, known, texts)
+
+  if texts.size > 0 {
+    fewer_score_less(steps, known, texts[..texts.size - 1], keep)
+  }
+}

@@ -70,6 +70,7 @@ pub fn accept_chains(
 
   var accepted: List<Family> = [Family.new([], [[]], [])]
   var left = copy findings.clues, min_score = 1, lossy_min_score = 0
+  proof first_round(column, findings, accepted)
 
   // Parts of a merged column may have made different trips, so what's left gets another round.
   // Each round explains at least one clue, so there are no more rounds than clues.
@@ -95,6 +96,7 @@ pub fn accept_chains(
     accepted += best.sorted_by(family => family.chains[0].steps.size)
     prove every family in accepted { earlier.has(family) or winners.has(family) }
     proof stay_distinct(left, clue => not is_explained(clue.text, accepted, known))
+    proof parts_are_found(column, findings, accepted, left)
     drop_explained(edit left, accepted, known)
     min_score = support.min_score(left.size)
     lossy_min_score = support.lossy_min_score(findings.clues.size)
@@ -102,6 +104,8 @@ pub fn accept_chains(
   }
 
   prove every steps: List<Step> { not column.wins(steps, texts_of(left), min_score) }
+  proof last_round(column, findings, accepted, left, min_score)
+  proof parts_are_found(column, findings, accepted, findings.clues)
   chains = [Chain {}] + without_redundant(known, findings.clues, accepted)
   prove every record in records { texts_of(findings.clues).has(record) }
   prove every record in records {
@@ -124,13 +128,22 @@ fn any_explains(families: [Family], known: [Text], clue: Clue) -> Bool {
   claim never panics
   claim result == is_explained(clue.text, families, known)
 
+  families.any(family => one_explains(family, known, clue))
+}
+
+// Returns whether one of the family's chains explains the clue.
+fn one_explains(family: Family, known: [Text], clue: Clue) -> Bool {
+  proved require is_indexed_by(family, clue, known)
+  claim never panics
+  claim result == any chain in family.chains { can_explain(chain.steps, known, clue.text) }
+
   // Tied chains mostly explain the same clues, so the first meets every suspect before the rest do.
-  families.any(family => {
-    clue.suspects.any(suspect => family.chains[0].apply(known[suspect]) == clue.text)
-      or clue.suspects.any(suspect => {
-        id = known[suspect]
-        family.chains_for(id)[1..].any(chain => chain.apply(id) == clue.text)
-      })
+  first = family.chains[0]
+  if clue.suspects.any(suspect => first.apply(known[suspect]) == clue.text) { return true }
+
+  clue.suspects.any(suspect => {
+    id = known[suspect]
+    family.chains_for(id)[1..].any(chain => chain.apply(id) == clue.text)
   })
 }
 
@@ -253,7 +266,7 @@ fn best_chains(
   claim every winner in result { is_part_of(winner, families) }
   claim every family in families {
     every chain in family.chains {
-      is_among(chain, result) == leads(chain, families, known, clues, min_score)
+      is_among(chain, result) == leads(chain, families, known, clues, min_score, lossy_min_score)
     }
   }
 
@@ -264,20 +277,26 @@ fn best_chains(
   // fewest misses, and a poor chain never sees most of the column.
   var runners = List.filled(families.size, Runner.together(0)), winners = List<Family>()
   for lap in 0..clues.size - min_score + 1 {
-    invariant every at, family in families { runners[at].has_run(lap, family, known, course) }
+    invariant every at, family in families {
+      runners[at].keeps_up(lap, family, known, course, lossy_min_score)
+    }
 
     for at, family in families {
-      invariant not winners.is_empty()
-        or every i in 0..at { runners[i].has_run(lap + 1, families[i], known, course) }
+      invariant not winners.is_empty() or every i in 0..at {
+        runners[i].keeps_up(lap + 1, families[i], known, course, lossy_min_score)
+      }
 
       invariant every winner in winners {
-        is_part_of(winner, families)
-          and every chain in winner.chains { misses(chain, known, clues) == lap }
+        is_part_of(winner, families) and every chain in winner.chains {
+          misses(chain, known, clues) == lap and stays_in(chain, clues.size - lap, lossy_min_score)
+        }
       }
 
       invariant every each in families[..at] {
         every chain in each.chains {
-          misses(chain, known, clues) > lap or is_among(chain, winners)
+          misses(chain, known, clues) > lap
+            or is_among(chain, winners)
+            or not stays_in(chain, clues.size - misses(chain, known, clues), lossy_min_score)
         }
       }
 

@@ -5,7 +5,7 @@
 
 part proofs/search
 
-import ./acceptance { is_in_order, is_short_chain, is_tried, is_worth_trying, place }
+import ./acceptance { is_in_order, is_lossy, is_short_chain, is_tried, is_worth_trying, place }
 import ./damage { Chain, Kind, Step, Width, after_steps, all_change, are_of }
 import ./dates
 import ./family { Family, is_date_choice }
@@ -49,9 +49,10 @@ pub spec fn is_indexed(families: [Family], clues: [Clue], known: [Text]) -> Bool
   }
 }
 
-// Whether the chain takes each identifier to any record that the steps do.
+// Whether the chain takes each identifier to any record that the steps do, and needs no more
+// support.
 pub spec fn stands_for(chain: Chain, steps: [Step], known: [Text], records: [Text]) -> Bool {
-  every id in known {
+  (is_lossy(steps) or not is_lossy(chain.steps)) and every id in known {
     every record in records {
       if after_steps(steps, id) == record { after_steps(chain.steps, id) == record }
     }

@@ -66,7 +66,9 @@ pub fn recover(
   }
 
   // A few stray records never bring in a cut or a rounding after the first round.
-  claim every chain in result.accepted { not column.rests_on_strays(chain.steps) }
+  claim every chain in result.accepted { not column.rests_on_strays(chain.steps) } by {
+    acceptance.strays_bring_in_nothing(column, chain.steps)
+  }
 
   // If the whole column made one trip, each record is offered its true identifier, and is never
   // recovered as another.

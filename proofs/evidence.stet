@@ -77,22 +77,49 @@ spec fn Runner.has_run(self, laps: Int, family: Family, known: [Text], clues: [C
   }
 }
 
+// Whether the family has run the laps, or else has dropped out for lack of support.
+spec fn Runner.keeps_up(
+  self,
+  laps: Int,
+  family: Family,
+  known: [Text],
+  clues: [Clue],
+  lossy_min_score: Int,
+) -> Bool {
+  @has_run(laps, family, known, clues) or every chain in family.chains {
+    not stays_in(chain, clues.size - laps, lossy_min_score)
+      and not stays_in(chain, clues.size - misses(chain, known, clues), lossy_min_score)
+  }
+}
+
 spec fn is_part_of(part: Family, families: [Family]) -> Bool {
   any family in families {
     every chain in part.chains { family.chains.has(chain) }
   }
 }
 
-// Whether the chain explains enough of the clues, and none of the families' chains explains more.
+// Whether a chain with this score is still in the round, as far as cuts and roundings go.
+spec fn stays_in(chain: Chain, hits: Int, lossy_min_score: Int) -> Bool {
+  not acceptance.is_lossy(chain.steps) or hits >= lossy_min_score
+}
+
+// Whether the chain explains enough of the clues, and none of the families' chains that stay in
+// explains more.
 spec fn leads(
   chain: Chain,
   families: [Family],
   known: [Text],
   clues: [Clue],
   min_score: Int,
+  lossy_min_score: Int,
 ) -> Bool {
-  clues.size - misses(chain, known, clues) >= min_score and every family in families {
-    every other in family.chains { misses(chain, known, clues) <= misses(other, known, clues) }
+  hits = clues.size - misses(chain, known, clues)
+  hits >= min_score and stays_in(chain, hits, lossy_min_score) and every family in families {
+    every other in family.chains {
+      if stays_in(other, clues.size - misses(other, known, clues), lossy_min_score) {
+        misses(chain, known, clues) <= misses(other, known, clues)
+      }
+    }
   }
 }
 
@@ -162,6 +189,7 @@ proof fn finds_the_best(
 ) {
   spec known = column.known
   spec families = findings.families
+  spec lossy_min_score = column.lossy_min_score(left.size)
   spec hopeful = left.filter(clue => not clue.suspects.is_empty())
 
   require findings.is_complete(known, column.texts, column.kinds)
@@ -169,17 +197,18 @@ proof fn finds_the_best(
   require every winner in best { is_part_of(winner, families) }
   require every family in families {
     every chain in family.chains {
-      is_among(chain, best) == leads(chain, families, known, hopeful, min_score)
+      is_among(chain, best) == leads(chain, families, known, hopeful, min_score, lossy_min_score)
     }
   }
 
   claim are_the_best(column, texts_of(left), min_score, best)
 
   texts = texts_of(left)
+  has_texts(findings.clues, left)
   prove every family in families {
     every chain in family.chains {
       column.is_best(chain.steps, texts, min_score)
-        == leads(chain, families, known, hopeful, min_score)
+        == leads(chain, families, known, hopeful, min_score, lossy_min_score)
     }
   } by {
     leader_is_best(column, findings, left, min_score, chain)
@@ -213,15 +242,17 @@ proof fn leader_is_best(
 ) {
   spec known = column.known
   spec families = findings.families
+  spec lossy_min_score = column.lossy_min_score(left.size)
   spec hopeful = left.filter(clue => not clue.suspects.is_empty())
 
   require findings.is_complete(known, column.texts, column.kinds), is_among(chain, families)
   require every clue in left { findings.clues.has(clue) }
 
   claim column.is_best(chain.steps, texts_of(left), min_score)
-    == leads(chain, families, known, hopeful, min_score)
+    == leads(chain, families, known, hopeful, min_score, lossy_min_score)
 
   texts = texts_of(left)
+  has_texts(findings.clues, left)
   scores_by_misses(chain, known, left)
   prove every family in families {
     every other in family.chains {
@@ -232,11 +263,12 @@ proof fn leader_is_best(
     scores_by_misses(other, known, left)
   }
 
-  if leads(chain, families, known, hopeful, min_score) {
+  if leads(chain, families, known, hopeful, min_score, lossy_min_score) {
     prove every steps: List<Step> {
       every family in families {
         every other in family.chains {
-          if search.stands_for(other, steps, known, column.texts) {
+          if search.stands_for(other, steps, known, column.texts)
+              and column.supports(steps, texts, min_score) {
             score(steps, known, texts) <= score(chain.steps, known, texts)
           }
         }
@@ -278,12 +310,55 @@ spec fn is_under_way(
     }
 }
 
+// What the search found of its own families and clues goes for any part of them.
+proof fn parts_are_found(column: Column, findings: Findings, parts: [Family], clues: [Clue]) {
+  require findings.is_complete(column.known, column.texts, column.kinds)
+  require every part in parts { is_part_of(part, findings.families) }
+  require every clue in clues { findings.clues.has(clue) }
+  claim is_indexed(parts, clues, column.known)
+  claim every part in parts {
+    every chain in part.chains { column.tries(chain.steps) }
+  }
+}
+
+proof fn first_round(column: Column, findings: Findings, accepted: [Family]) {
+  require findings.is_complete(column.known, column.texts, column.kinds)
+  require accepted.size == 1, accepted[0].chains == [Chain {}]
+  require every id in column.known { id.size <= Size.max_items() }
+  claim is_under_way(column, findings, accepted, findings.clues, 1)
+
+  prove every clue in findings.clues {
+    is_explained(clue.text, accepted, column.known) == column.known.has(clue.text)
+  } by {
+    prove can_explain([], column.known, clue.text) == column.known.has(clue.text)
+  }
+}
+
 proof fn nothing_more_wins(column: Column, left: [Clue], min_score: Int) {
   require are_the_best(column, texts_of(left), min_score, [])
   claim every steps: List<Step> { not column.wins(steps, texts_of(left), min_score) }
 
   texts = texts_of(left)
   prove every steps: List<Step> { not column.is_best(steps, texts, min_score) }
+}
+
+// Once no chain can win, the accepted families fit all that the rules allow.
+proof fn last_round(
+  column: Column,
+  findings: Findings,
+  accepted: [Family],
+  left: [Clue],
+  min_score: Int,
+) {
+  require is_under_way(column, findings, accepted, left, min_score)
+  require every steps: List<Step> { not column.wins(steps, texts_of(left), min_score) }
+  claim every id in column.known {
+    every text in column.texts {
+      if column.allows(id, text) {
+        any family in accepted { fits(id, family.chains, text) }
+      }
+    }
+  }
 }
 
 proof fn filters_texts(clues: [Clue], keep_clue: fn(Clue) -> Bool, keep_text: fn(Text) -> Bool) {

@@ -382,6 +382,7 @@ proof fn useful_part_stands_in(
   spec kept = useful_part(steps, useful)
   claim is_short_chain(kept) and kept.size <= 4
   claim every step in kept { useful.has(step) and is_worth_trying(step, texts) }
+  claim is_lossy(steps) or not is_lossy(kept)
   claim every id in known {
     if any text in texts { after_steps(steps, id) == text } {
       after_steps(kept, id) == after_steps(steps, id)
