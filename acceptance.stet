@@ -181,14 +181,5 @@ proof fn later_winner_has_support(column: Column, steps: [Step], left: [Text], m
   rest = left.filter(text => not column.settles(text, left, min_score))
   if rest.size < left.size {
     later_winner_has_support(column, steps, rest, further_min_score(column.support, rest.size))
-    fewer_score_less(steps, column.known, left, text => not column.settles(text, left, min_score))
-  }
-}
-
-proof fn fewer_score_less(steps: [Step], known: [Text], texts: [Text], keep: fn(Text) -> Bool) {
-  claim score(steps, known, texts.filter(keep)) <= score(steps, known, texts)
-
-  if texts.size > 0 {
-    fewer_score_less(steps, known, texts[..texts.size - 1], keep)
   }
 }

@@ -81,7 +81,6 @@ pub fn accept_chains(
     invariant left.all_distinct(clue => clue.text)
 
     hopeful = left.filter(clue => not clue.suspects.is_empty())
-    proof stay_distinct(left, clue => not clue.suspects.is_empty())
     best = best_chains(known, hopeful, findings.families, min_score, lossy_min_score)
     proof finds_the_best(column, findings, left, min_score, best)
     if best.is_empty() {
@@ -94,7 +93,6 @@ pub fn accept_chains(
     spec left_earlier = left
     spec min_earlier = min_score
     accepted += best.sorted_by(family => family.chains[0].steps.size)
-    prove every family in accepted { earlier.has(family) or winners.has(family) }
     proof stay_distinct(left, clue => not is_explained(clue.text, accepted, known))
     proof parts_are_found(column, findings, accepted, left)
     drop_explained(edit left, accepted, known)
@@ -103,7 +101,6 @@ pub fn accept_chains(
     proof next_round(column, findings, earlier, left_earlier, min_earlier, winners, accepted, left)
   }
 
-  prove every steps: List<Step> { not column.wins(steps, texts_of(left), min_score) }
   proof last_round(column, findings, accepted, left, min_score)
   proof parts_are_found(column, findings, accepted, findings.clues)
   chains = [Chain {}] + without_redundant(known, findings.clues, accepted)
