@@ -1,15 +1,7 @@
 # Notes
 
 ## Open questions
-- **What does "best explain" mean when chains tie?** Every chain that explains the most records is accepted, and a shorter one isn't preferred. So a very small column can come back ambiguous where a person would guess.
-- **How much of a column must the best chain explain?** One record is enough, since the known list may cover only part of the column. With the wrong list, a few records can be recovered by chance.
-- **May one column have been damaged in several ways?** Yes, as when files are merged. A further chain needs real support among the records that are left, so a single stray record stays unmatched.
-- **Which damage is "such damage" in the warning?** The accepted chains, and also what a spreadsheet does by default, among the kinds that the caller named.
-- **Should the warning cover the tied chains that `accepted` leaves out?** It doesn't. The record 1230000 fits 1230004 whether 3 or 6 digits were kept, and only 6 is listed, so there's no warning for 765432. Covering every tie would warn of nearly everything whenever the column is short.
-- **Should a merged column's intact part vouch for the rest?** It does. If 123, 00123 and 00789 are all known, the records 123 and 00789 are both recovered as undamaged, though the first could be 00123 from another file. The alternative is to list both whenever a spreadsheet's defaults could make one identifier of another.
-- **Should a cut or a rounding only count the records that need it?** It counts all that its chain explains, as the ticket's rule says. So if a merged column leaves enough records that lost their zeros, and all of them are short, "zeros lost, then cut to 4 characters" has its support from those. It's accepted, and any stray that it fits is matched.
-- **Should a year or an exponent be tried when no record shows it?** It isn't. So SEPT2 cut from 44441 to 4444 is unmatched, or is recovered as 4444 if that's known too. Nor is 1.23457E matched, or 1.23457e+11 with a small e.
-- **Does a spreadsheet show 1-Mar-21 as it is?** Excel is thought to. Here it becomes 3/1/2021.
+- **Should a cut or a rounding only count the records that need it?** It counts all that its chain explains, as README.md's rule 4 says, so a stray can ride on other damage. Take a column of 290 intact five-digit codes, ten such as 3093 that lost a zero, and the stray 9876. "Zeros lost, then cut to 4 characters" explains all 11 that are left, so it's accepted, and the stray is recovered as 98765. Counting only the records that the cut changes would stop that, but the rule would be less simple.
 
 ## Rules that must always hold
 1. A recovered identifier is one of mine, and the chain that comes with it turns it into my record's text exactly.

@@ -50,20 +50,30 @@ If a text of three parts makes no date in the chain's order, and its first part 
 
 ## How chains are accepted
 1. A chain's score is the number of distinct records that it explains, including those that it leaves alone. So `00456`, with its zeros intact, is evidence that `123` isn't `00123`.
-2. The chain that does no damage is always accepted, and so is every chain that ties for the top score. A short column is therefore often ambiguous, so pass all of it at once, and name only the kinds that could have happened.
+2. The chain that does no damage is always accepted, and so is every chain that ties for the top score, even if that's one record. A short column is therefore often ambiguous, so pass all of it at once, and name only the kinds that could have happened.
 3. A merged column may have made several trips, so the records that are left get further rounds. There, the best chains have to explain at least 2 distinct records, and 33% of those left. A fourth argument, such as `Support { min_texts: 1, min_percent: 0 }`, changes that.
 4. In those rounds, a chain with a truncation or a rounding step needs more, since it can fit almost any placeholder, such as 0 or 9. Of the distinct records that are left, it also has to explain one for every 50 distinct records in the whole column, rounded up, but this never asks for more than 20. That's 4 in a column of 200, 5 in one of 201, and 20 in one of 5,000. `Support { lossy_cap: 5 }` changes the 20, and 0 turns this rule off.
 5. A chain that lacks its support is out of that round, which accepts every chain that ties for the top score among the others.
 
-The column can't tell a placeholder from rare damage, so rule 4 only counts. Records that really were cut or rounded are unmatched if they're too few, unless they fit in some other way. Placeholders still bring in a cut if there are enough of them, and two are enough in a column of up to 100 distinct records. A chain's count includes the records that only need its other steps, and the first round doesn't use the rule at all. So take out the placeholders that you know of.
+## Limits
+The column can't tell a placeholder from rare damage, so rule 4 only counts. Records that really were cut or rounded are unmatched if they're too few, unless they fit in some other way. Placeholders still bring in a cut if there are enough of them, and two are enough in a column of up to 100 distinct records. A chain's count includes the records that only need its other steps, so ten codes that lost a zero can carry the stray 9876 in under "zeros lost, then cut to 4 characters". The first round doesn't use the rule at all. So take out the placeholders that you know of.
 
-This is inference, so a record can fit by chance if its true identifier isn't in your list, or if its damage was too rare to be accepted. If most records come back unmatched, distrust the rest. In a merged column, damage also goes unseen if all it did was turn some of your identifiers into others, such as 00123 into 123. So check whether a recovered record is the text of a collision in the warning.
+This is inference, so a record can fit by chance if its true identifier isn't in your list, or if its damage was too rare to be accepted. One record is enough for the first round, so even the wrong list can recover a few. If most records come back unmatched, distrust the rest.
 
-Time grows with the number of identifiers, and with their length. In test/large.stet, 100,000 identifiers and as many records take from 1 to 15 seconds with all four kinds. A merged column takes longer, since more chains come close to the best: 100,000 numbers of 3 to 19 digits took 35 seconds. The slowest that we know of is a merged column of 33,000 such numbers and as many full dates, which took nearly 5 minutes. Naming fewer kinds helps.
+A merged column's intact part vouches for the rest. Damage goes unseen if all it did was turn some of your identifiers into others, such as 00123 into 123. So check whether a recovered record is the text of a collision in the warning.
+
+The warning covers a spreadsheet's defaults and the chains listed in `accepted`, and not the tied chains that are left out. The record 1230000 fits 1230004 whether 3 or 6 digits were kept, and only 6 is listed, so there's no warning for 765432.
+
+A year or an exponent that no record shows isn't tried. So SEPT2, cut from 44441 to 4444, is unmatched, or is recovered as 4444 if that's known too. Nor is 1.23457E matched, or 1.23457e+11 with a small e.
+
+1-Mar-21 is rewritten like any other full date, as 3/1/2021 for one, though Excel is thought to show it as it is.
+
+Time grows with the number of identifiers, and with their length. In test/large.stet, 100,000 identifiers and as many records take from 1 to about 20 seconds with all four kinds. Placeholders add little to a column of codes, but took 100,000 dates such as 21-03-87 from 17 seconds to 40. A merged column takes longer, since more chains come close to the best: 100,000 numbers of 3 to 19 digits took 35 seconds. The slowest that we know of is a merged column of 33,000 such numbers and as many full dates, which took nearly 5 minutes. Naming fewer kinds helps.
 
 ## What's proved, and what's tested
 These are proved of every call of `recover`:
 - A record is offered exactly the identifiers that fit it under the rules in "How chains are accepted", with any `Support`. That counts every tied chain, including those that `accepted` leaves out, and `accepted` has no chain that the rules don't accept. acceptance.stet states those rules for the prover.
+- A chain in `accepted` that cuts or rounds either won the first round, or explains at least rule 4's count of the records which that round left.
 - A record is recovered if exactly one identifier fits. If several do, each is listed once, in the order of your list, and it's unmatched only if none does.
 - If every record came from one of your identifiers by the same chain, and that chain is tried, each is offered its true identifier, and none is recovered as another. This doesn't cover a column with a stray record, which can tip the score toward a wrong chain.
 - A record that is in your list is never unmatched or recovered as a different identifier.
@@ -82,4 +92,4 @@ The proofs rely on what Stet's library says of itself. They also take the first 
 - Which chains are a spreadsheet's defaults.
 - That `accepted` leaves out the chains that add nothing, names the highest count of digits that fits, and doesn't depend on the order of the rows.
 
-tests/model.tests also compares the outcomes and the warning with a slow model that tries every chain, on short codes, long numbers and dates. tests/work.tests limits the work for each row, on ten shapes of identifier in undamaged, damaged, merged and partly unknown columns.
+tests/model.tests also compares the outcomes and the warning with a slow model that tries every chain, on short codes, long numbers and dates, and on columns long enough for rule 4 to matter. tests/work.tests limits the work for each row, on ten shapes of identifier in undamaged, damaged, merged and partly unknown columns.
