@@ -1,7 +1,7 @@
 # Notes
 
 ## Open questions
-- **Should a cut or a rounding only count the records that need it?** It counts all that its chain explains, as README.md's rule 4 says, so a stray can ride on other damage. Take a column of 290 intact five-digit codes, ten such as 3093 that lost a zero, and the stray 9876. "Zeros lost, then cut to 4 characters" explains all 11 that are left, so it's accepted, and the stray is recovered as 98765. Counting only the records that the cut changes would stop that, but the rule would be less simple.
+None.
 
 ## Rules that must always hold
 1. A recovered identifier is one of mine, and the chain that comes with it turns it into my record's text exactly.
@@ -13,6 +13,8 @@
 7. I'm warned of every identifier that the chains listed in `accepted` would change.
 8. Records that are too few for the support in README.md never bring in a cut or a rounding after the first round.
 9. A record is offered exactly the identifiers that fit it under README.md's rules for accepting chains, with any `Support`.
+10. The float step is exact for a number of any length: every digit counts toward which float is nearest, and what it writes reads back as that float. It never changes the value of a whole number of up to 15 digits.
+11. If I don't name float conversion, it changes nothing in my report or my warning, and takes no time.
 
 ## Other rules
 - Text is compared exactly. Nothing is trimmed, and case matters.
@@ -20,10 +22,13 @@
 - An undamaged record is `recovered`, by a chain with no steps.
 - A recovery's chain has only the steps that changed that identifier. If several counts of digits fit equally well, the highest is named.
 - `accepted` leaves out a tied chain that takes no identifier to a record beyond those before it.
-- A number is ASCII digits, with an optional sign and an optional fraction after a point. A half is rounded away from zero. Rounding to the nearest binary float, as pandas and JavaScript do, isn't one of the steps.
+- A number is ASCII digits, with an optional sign and an optional fraction after a point. A rounding step takes a half away from zero, and the float step takes a tie to the even float.
 - The General format gives an exponent to a whole part of 12 digits or more, and shows an identifier such as 12E3 with three digits.
 - An identifier such as 1E400, whose exponent is beyond 307 either way, isn't taken for a number. A record shows an exponent if it's a number, a capital E and a whole number of any size.
+- The float step also passes over a number with no exponent whose first significant digit is above the place of 1E307 or below that of 1E-307. Zero is in range, unless its exponent isn't, as in 0E400.
+- The point style is tried if some record is a number whose fraction is just .0, or a number, a small e and a whole number of any size. 1.00 and 1.0E+03 are neither.
+- Of tied chains with equally many steps, those with no float step are listed first, and then the styles plain, whole, point and capital.
 - Month names are English, and may be cut short after three letters. A two-digit year is from 1930 to 2029. A full date may have a one-digit year, so 1-2-3 is in 2003. Serial numbers are those of Excel's 1900 system.
 - A record that's a full date shows the year that it has in each order, so 13/09/20 shows both 2013 and 2020.
 - A serial number only shows a year if it has five digits, which covers 1927 to 2173.
-- A spreadsheet's defaults, for the warning, are lost zeros, zeros after the 15th digit, the General format with 6 digits, and dates written as 2-Sep (month first) or 02-Sep (day first). Truncation is only warned of at a width that was accepted.
+- A spreadsheet's defaults, for the warning, are lost zeros, zeros after the 15th digit, the General format with 6 digits, and dates written as 2-Sep (month first) or 02-Sep (day first). If float conversion is named, the plain float step alone is one more chain, after those. Truncation is only warned of at a width that was accepted.
