@@ -1,5 +1,7 @@
-// What a spreadsheet does to text that it takes for a number. Everything here works on the digits
-// as text, so a number can be of any length.
+// What a spreadsheet does to text that it takes for a number. Everything in this file works on the
+// digits as text, so a number can be of any length.
+
+part floats
 
 // A number as it was written, such as -007.50. The fraction is empty if there's no point.
 type Number { sign: Str, whole: Str, fraction: Str }
@@ -136,7 +138,12 @@ fn Value.rounded(self, precision: Precision) -> Value {
 }
 
 // Writes the value as 1.20E+03, padded with zeros to at least so many digits.
-fn Value.with_exponent(self, min_digits: Precision) -> Text {
+fn Value.with_exponent(
+  self,
+  min_digits: Precision,
+  mark: Str = "E",
+  exponent_digits: u8 = 2,
+) -> Text {
   digits = @digits.pad_end(min_digits, '0')
   mantissa = Number {
     sign: if @is_negative { "-" } else { "" },
@@ -144,7 +151,8 @@ fn Value.with_exponent(self, min_digits: Precision) -> Text {
     fraction: digits[1..],
   }
 
-  "{mantissa.spelled()}E{if @exponent < 0 { "-" } else { "+" }}{@exponent.abs().zero_pad(2)}"
+  sign = if @exponent < 0 { "-" } else { "+" }
+  "{mantissa.spelled()}{mark}{sign}{@exponent.abs().zero_pad(exponent_digits)}"
 }
 
 fn in_scientific_format(text: Str, precision: Precision) -> Text? {
