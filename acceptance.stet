@@ -11,8 +11,9 @@ pub spec fn place(kind: Kind, is_cut_first: Bool) -> Int {
   match kind {
     :rounding => 1
     :lost_zeros => 2
-    :date_conversion => 3
-    :truncation => if is_cut_first { 0 } else { 4 }
+    :float_conversion => 3
+    :date_conversion => 4
+    :truncation => if is_cut_first { 0 } else { 5 }
   }
 }
 
@@ -38,6 +39,7 @@ pub spec fn is_worth_trying(step: Step, records: [Text]) -> Bool {
   match step {
     :rounding(rounding, _) => numbers.is_worth_trying(rounding, records)
     :date_conversion(conversion) => dates.is_worth_trying(conversion, records)
+    :float_conversion(style) => style.is_worth_trying(records)
     :lost_zeros | :truncation(_) => true
   }
 }

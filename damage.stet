@@ -1,10 +1,10 @@
 // The steps of damage, and chains of them.
 
 import ./dates { DateConversion }
-import ./numbers { Precision, Rounding }
+import ./numbers { FloatStyle, Precision, Rounding }
 
 // The kinds of damage that a caller can ask to have considered.
-pub type Kind = lost_zeros | rounding | truncation | date_conversion
+pub type Kind = lost_zeros | rounding | truncation | date_conversion | float_conversion
 
 // How many characters a field has room for.
 pub type Width = Int where it >= 1
@@ -14,6 +14,7 @@ pub type Step =
   | rounding(Rounding, Precision)
   | truncation(Width)
   | date_conversion(DateConversion)
+  | float_conversion(FloatStyle)
 
 Step is Shown {
   fn text(self) -> Text {
@@ -24,6 +25,7 @@ Step is Shown {
       }
       :truncation(width) => "cut to {width.with_noun("character", "characters")}"
       :date_conversion(conversion) => "{conversion}"
+      :float_conversion(style) => "read as a float ({style.name})"
     }
   }
 }
@@ -41,6 +43,7 @@ pub fn Step.kind(self) -> Kind {
     :rounding(_, _) => :rounding
     :truncation(_) => :truncation
     :date_conversion(_) => :date_conversion
+    :float_conversion(_) => :float_conversion
   }
 }
 
@@ -53,6 +56,7 @@ pub fn Step.change(self, text: Str) -> Text? {
     :rounding(rounding, precision) => try numbers.round(text, rounding, precision)
     :truncation(width) => text.first_chars(width)
     :date_conversion(conversion) => try conversion.convert(text)
+    :float_conversion(style) => try numbers.through_float(text, style)
   }
 
   if damaged == text { none } else { damaged }
@@ -87,6 +91,10 @@ Chain is Shown {
   fn text(self) -> Text {
     if @steps.is_empty() { "undamaged" } else { @steps.map(step => "{step}").join(", then ") }
   }
+}
+
+pub fn Chain.float_style(self) -> FloatStyle? {
+  @steps.filter_map(step => if step is :float_conversion(style) { style } else { none }).first()
 }
 
 // Whether the steps do only these kinds of damage.

@@ -5,6 +5,7 @@ test "truncation counts characters and not bytes" {
 test "a step that changes nothing says so" {
   expect Step.truncation(3).change(each("", "AB", "ÅÄÖ")) is none
   expect Step.lost_zeros.change(each("123", "0A")) is none
+  expect Step.float_conversion(:point).change(each("123.0", "1E400", "0A")) is none
 }
 
 test "each step is of the kind that a caller would ask for it by" {
@@ -13,6 +14,7 @@ test "each step is of the kind that a caller would ask for it by" {
   expect Step.truncation(3).kind() == :truncation
   expect Step.date_conversion(DateConversion { order: :day_first, style: :iso }).kind()
     == :date_conversion
+  expect Step.float_conversion(each(FloatStyle.all)).kind() == :float_conversion
 }
 
 test "a chain's steps happen in order" {
@@ -37,6 +39,13 @@ test "a chain describes itself" {
     "rounded to 3 digits",
     "shown in General format with 3 digits",
     "shown in scientific format with 3 digits",
+  ]
+
+  expect FloatStyle.all.map(style => "{Step.float_conversion(style)}") == [
+    "read as a float (plain)",
+    "read as a float (whole)",
+    "read as a float (point)",
+    "read as a float (capital)",
   ]
 }
 

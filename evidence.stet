@@ -92,7 +92,7 @@ pub fn accept_chains(
     spec earlier = accepted
     spec left_earlier = left
     spec min_earlier = min_score
-    accepted += best.sorted_by(family => family.chains[0].steps.size)
+    accepted += best.sorted_by(family => listing_rank(family.chains[0]))
     proof stay_distinct(left, clue => not is_explained(clue.text, accepted, known))
     proof parts_are_found(column, findings, accepted, left)
     drop_explained(edit left, accepted, known)
@@ -110,6 +110,12 @@ pub fn accept_chains(
   }
 
   chains
+}
+
+// Of the chains that tie, the shortest are listed first. Then it's those with no float step, and
+// then each style in turn.
+fn listing_rank(chain: Chain) -> (Int, Int) {
+  (chain.steps.size, if chain.float_style() is some(style) { 1 + Int(style) } else { 0 })
 }
 
 fn drop_explained(edit clues: List<Clue>, families: [Family], known: [Text]) {

@@ -48,3 +48,17 @@ fn Value.in_full(self) -> Text {
   digits = @digits.pad_end(point, '0')
   Number { sign, whole: digits[..point], fraction: digits[point..] }.spelled()
 }
+
+fn shows_point_style(record: Str) -> Bool {
+  (read_number(record) is some(number) and number.fraction == "0") or shows_exponent(record, 'e')
+}
+
+// Whether the style could have written these records. The two with marks of their own have to show
+// them in one of the records.
+pub fn FloatStyle.is_worth_trying(self, records: [Text]) -> Bool {
+  match self {
+    :plain | :whole => true
+    :point => records.any(record => shows_point_style(record))
+    :capital => records.any(record => shows_exponent(record))
+  }
+}

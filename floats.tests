@@ -73,3 +73,16 @@ test "text that isn't a number is passed over" {
   text = each("", "nan", "inf", "AB-12", "1.", ".5", " 1", "1_000", "0x10", "1E", "1E2.5", "٠١")
   expect written(text) == "same same same same"
 }
+
+fn styles_tried(record: Text) -> List<FloatStyle> {
+  FloatStyle.all.filter(style => style.is_worth_trying(["7", record]))
+}
+
+test "point and capital are only tried if a record shows them" {
+  expect styles_tried(each("123.0", "-007.0", "1e5", "1.2e-05", "2e+401"))
+    == [:plain, :whole, :point]
+  expect styles_tried(each("1E5", "1.0E+03", "2E+401")) == [:plain, :whole, :capital]
+  expect styles_tried(
+    each("", "1.00", "1.50", ".0", "A1.0", "1.2.0", "e5", "1.2e+", "1e2.5", "1e2e3")
+  ) == [:plain, :whole]
+}

@@ -169,8 +169,8 @@ fn in_general_format(text: Str, precision: Precision) -> Text? {
 }
 
 // An exponent of any size counts, since a number of any length can be rounded.
-fn shows_exponent(record: Str) -> Bool {
-  (mantissa, suffix) = record.cut('E')
+fn shows_exponent(record: Str, mark: Ascii = 'E') -> Bool {
+  (mantissa, suffix) = record.cut(mark)
   exponent = read_number(suffix else return false) else return false
   exponent.fraction.is_empty() and read_number(mantissa) is not none
 }

@@ -1,7 +1,7 @@
 // Tries every short chain on every identifier, to find which could be behind each record.
 //
-// A chain has at most one step of each kind. A spreadsheet's own steps come in a fixed order, and
-// the identifier may be truncated either before them or after them.
+// A chain has at most one step of each kind. The other steps come in a fixed order, and the
+// identifier may be truncated either before them or after them.
 
 part proofs/search
 
@@ -9,10 +9,10 @@ import ./acceptance { is_in_order, is_lossy, is_short_chain, is_tried, is_worth_
 import ./damage { Chain, Kind, Step, Width, after_steps, all_change, are_of }
 import ./dates
 import ./family { Family, is_date_choice }
-import ./numbers { Precision, Rounding }
+import ./numbers { FloatStyle, Precision, Rounding }
 
 // Rounding comes first, since it can leave zeros at the end of a fraction.
-const spreadsheet_order: List<Kind> = [:rounding, :lost_zeros, :date_conversion]
+const spreadsheet_order: List<Kind> = [:rounding, :lost_zeros, :float_conversion, :date_conversion]
 
 // One of the column's distinct texts.
 pub data Clue {
@@ -244,6 +244,9 @@ fn stage_for(kind: Kind, texts: [Text]) -> Stage {
     :lost_zeros => [:lost_zeros]
     :rounding => numbers.roundings_to_try(texts).flat_map(rounding => at_each_precision(rounding))
     :date_conversion => dates.conversions_to_try(texts).map(each => Step.date_conversion(each))
+    :float_conversion => FloatStyle.all
+      .filter(style => style.is_worth_trying(texts))
+      .map(style => Step.float_conversion(style))
     // As the last step, a truncation leaves text of exactly its width.
     :truncation => Set.of(texts.filter_map(text => Width.of(text.char_count())))
       .map(width => Step.truncation(width))
@@ -291,7 +294,7 @@ fn Tracker.follow(edit self, text: Str, stages: [Stage], edit trail: Trail) {
       damaged = step.change(text) else continue
       before = trail.reached.size
 
-      // allow(deep-input): Each call has fewer stages, and there are at most four.
+      // allow(deep-input): Each call has fewer stages, and there are at most five.
       @follow(damaged, stages[at + 1..], edit trail)
       if trail.reached.size > before { @useful_steps.add(step) }
       prove every steps: List<Step> {
@@ -380,49 +383,43 @@ fn families_of(steps: [Step], cuts: [Width]) -> List<Family> {
 
   var families = List<Family>()
   conversions = at_most_one(steps, :date_conversion)
-  roundings = at_most_one(steps, :rounding)
-  zero_losses = at_most_one(steps, :lost_zeros)
-  for r, rounding in roundings {
-    invariant every a in roundings[..r] {
-      every b in zero_losses { has_every_cut(families, a + b, conversions, cuts) }
-    }
+  fronts = fronts_of(steps)
+  for done, front in fronts {
+    invariant every each in fronts[..done] { has_every_cut(families, each, conversions, cuts) }
 
-    for z, zeros in zero_losses {
-      invariant every b in zero_losses[..z] {
-        has_every_cut(families, rounding + b, conversions, cuts)
-      }
-
-      more = with_each_cut(copy rounding + zeros, conversions, cuts)
-      prove every family in more {
-        every chain in family.chains {
-          every each in conversions {
-            if is_cut_from(chain.steps, rounding + zeros + each, cuts) {
-              is_chain_of(chain.steps, steps, cuts)
-            }
-          }
+    more = with_each_cut(front, conversions, cuts)
+    prove every family in more {
+      every chain in family.chains {
+        every each in conversions {
+          if is_cut_from(chain.steps, front + each, cuts) { is_chain_of(chain.steps, steps, cuts) }
         }
       }
-
-      families += more
     }
+
+    families += more
   }
 
   prove every chain: List<Step> {
     if is_chain_of(chain, steps, cuts) { has_chain(families, chain) }
   } by {
     splits_by_kind(chain, steps, cuts)
-    prove roundings.has(of_kind(chain, :rounding))
-      and zero_losses.has(of_kind(chain, :lost_zeros))
-      and conversions.has(of_kind(chain, :date_conversion))
-    prove has_every_cut(
-      families,
-      of_kind(chain, :rounding) + of_kind(chain, :lost_zeros),
-      conversions,
-      cuts,
-    )
+    prove fronts.has(front_of(chain)) and conversions.has(of_kind(chain, :date_conversion))
+    prove has_every_cut(families, front_of(chain), conversions, cuts)
   }
 
   families
+}
+
+// Returns the ways to choose the steps that come before a date conversion.
+fn fronts_of(steps: [Step]) -> List<List<Step>> {
+  roundings = at_most_one(steps, :rounding)
+  zero_losses = at_most_one(steps, :lost_zeros)
+  followed_by(followed_by(roundings, zero_losses), at_most_one(steps, :float_conversion))
+}
+
+// Returns each of the first choices with each of the second after it.
+fn followed_by(first: [List<Step>], second: [List<Step>]) -> List<List<Step>> {
+  first.flat_map(a => second.map(b => copy a + b))
 }
 
 // Returns the family that isn't cut, and then for each width, the one that's cut last and the one

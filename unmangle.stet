@@ -1,4 +1,4 @@
-// Matches identifiers that a spreadsheet has damaged back to a list of the true ones.
+// Matches identifiers that a spreadsheet or a script has damaged back to a list of the true ones.
 
 pub module
 
@@ -16,6 +16,7 @@ pub type Step = damage.Step
 pub type Width = damage.Width
 pub type Rounding = numbers.Rounding
 pub type Precision = numbers.Precision
+pub type FloatStyle = numbers.FloatStyle
 pub type DateConversion = dates.DateConversion
 pub type DateOrder = dates.DateOrder
 pub type DateStyle = dates.DateStyle
@@ -47,7 +48,7 @@ pub fn recover(
 ) -> Report {
   spec column = acceptance.Column { known, texts: Set.of(records).keys(), kinds, support }
 
-  // The only recursion is the search's, which is at most five calls deep.
+  // The only recursion is the search's, which is at most six calls deep.
   claim never panics except ["deep recursion"]
   claim terminates
 

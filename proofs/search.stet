@@ -419,6 +419,11 @@ spec fn has_every_cut(
 
 spec fn of_kind(steps: [Step], kind: Kind) -> [Step] { steps.filter(step => step.kind() == kind) }
 
+// The steps that come before a date conversion, apart from a cut.
+spec fn front_of(chain: [Step]) -> [Step] {
+  of_kind(chain, :rounding) + of_kind(chain, :lost_zeros) + of_kind(chain, :float_conversion)
+}
+
 proof fn sorts_by_kind(chain: [Step], is_cut_first: Bool) {
   require is_in_order(chain, is_cut_first)
 

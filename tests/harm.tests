@@ -1,7 +1,9 @@
 // What must never happen to a user, whichever way the chains are chosen.
 
 import random
-import unmangle { Chain, DateConversion, DateOrder, DateStyle, Kind, Outcome, Rounding, Step }
+import unmangle {
+  Chain, DateConversion, DateOrder, DateStyle, FloatStyle, Kind, Outcome, Rounding, Step,
+}
 
 const year = 2021
 
@@ -15,12 +17,13 @@ fn identifiers(edit rng: random.Rng) -> List<Text> {
   })
 }
 
-// Returns a chain with any of the four kinds of damage.
+// Returns a chain with any of the five kinds of damage.
 fn any_trip(edit rng: random.Rng) -> Chain {
   style = DateStyle.all[rng.below(DateStyle.all.size)]
   spreadsheet: List<Step> = [
     :rounding(Rounding.all[rng.below(Rounding.all.size)], 1 + rng.below(17)),
     :lost_zeros,
+    :float_conversion(FloatStyle.all[rng.below(FloatStyle.all.size)]),
     :date_conversion(DateConversion { order: DateOrder.all[rng.below(2)], style, year }),
   ]
 
@@ -43,8 +46,9 @@ test "after one trip, every record is offered its true identifier" (seed: u64) {
   trip = any_trip(edit rng)
   rows = known.filter(_ => rng.below(3) > 0)
 
-  // The last two show the year and an exponent, in case the trip has cut them off all the others.
-  records = rows.map(id => trip.apply(id)) + ["{year}-07-07", "7.7E+77"]
+  // The last three show the year, an exponent and a point, in case the trip has cut them off all
+  // the others.
+  records = rows.map(id => trip.apply(id)) + ["{year}-07-07", "7.7E+77", "777.0"]
   outcomes = unmangle.recover(known, records, Kind.all).outcomes
   for at, original in rows { expect offers(outcomes[at], original) }
 }

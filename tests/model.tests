@@ -5,14 +5,21 @@
 import random
 import time
 import unmangle {
-  Chain, DateConversion, DateOrder, DateStyle, Hazard, Kind, Outcome, Rounding, Step, Support,
+  Chain, DateConversion, DateOrder, DateStyle, FloatStyle, Hazard, Kind, Outcome, Rounding, Step,
+  Support,
 }
 
 // What a chain makes of each known identifier, in order. That's all that the rules ask of a chain,
 // so the model tries every chain, and only keeps one copy of each image.
 type Image = List<Text>
 
-fn steps_of(kind: Kind, roundings: [Rounding], years: [Int], widest: Int) -> List<Step> {
+fn steps_of(
+  kind: Kind,
+  roundings: [Rounding],
+  floats: [FloatStyle],
+  years: [Int],
+  widest: Int,
+) -> List<Step> {
   var steps = List<Step>()
   match kind {
     :lost_zeros => steps.push(:lost_zeros)
@@ -20,6 +27,7 @@ fn steps_of(kind: Kind, roundings: [Rounding], years: [Int], widest: Int) -> Lis
     :rounding => for rounding in roundings {
       for precision in 1..=17 { steps.push(:rounding(rounding, precision)) }
     }
+    :float_conversion => for style in floats { steps.push(:float_conversion(style)) }
     :date_conversion => for style in DateStyle.all {
       for order in DateOrder.all {
         steps.push(:date_conversion(DateConversion { order, style }))
@@ -39,10 +47,15 @@ fn is_digits(text: Str) -> Bool {
 
 fn unsigned(text: Str) -> Str { text.strip_prefix("-") else text.trim_prefix("+") }
 
-fn shows_exponent(record: Str) -> Bool {
-  [mantissa, exponent] = record.split('E').list() else return false
+fn shows_exponent(record: Str, mark: Ascii) -> Bool {
+  [mantissa, exponent] = record.split(mark).list() else return false
   parts = unsigned(mantissa).split('.').list()
   parts.size <= 2 and parts.all(part => is_digits(part)) and is_digits(unsigned(exponent))
+}
+
+fn shows_point(record: Str) -> Bool {
+  (record.strip_suffix(".0") is some(whole) and is_digits(unsigned(whole)))
+    or shows_exponent(record, 'e')
 }
 
 // A record shows a year if it's a five-digit serial number or a full date.
@@ -64,15 +77,18 @@ fn years_shown(records: [Text]) -> List<Int> {
 }
 
 const orders: List<List<Kind>> = [
-  [:truncation, :rounding, :lost_zeros, :date_conversion],
-  [:rounding, :lost_zeros, :date_conversion, :truncation],
+  [:truncation, :rounding, :lost_zeros, :float_conversion, :date_conversion],
+  [:rounding, :lost_zeros, :float_conversion, :date_conversion, :truncation],
 ]
 
 // Returns the images of all the chains that are tried.
 fn all_images(known: [Text], records: [Text], kinds: [Kind]) -> List<Image> {
-  has_exponent = records.any(record => shows_exponent(record))
+  has_exponent = records.any(record => shows_exponent(record, 'E'))
   roundings: List<Rounding> = if has_exponent { Rounding.all } else { [:zeroed, :nearest] }
   years = years_shown(records)
+  var floats: List<FloatStyle> = [:plain, :whole]
+  if records.any(record => shows_point(record)) { floats.push(:point) }
+  if has_exponent { floats.push(:capital) }
 
   var all = Set<Image>()
   for order in orders {
@@ -80,7 +96,7 @@ fn all_images(known: [Text], records: [Text], kinds: [Kind]) -> List<Image> {
     for kind in order.filter(each => kinds.has(each)) {
       for image in images.keys() {
         widest = image.map(text => text.char_count()).max() else 0
-        for step in steps_of(kind, roundings, years, widest) {
+        for step in steps_of(kind, roundings, floats, years, widest) {
           images.add(image.map(text => step.change(text) else text))
         }
       }
@@ -95,7 +111,7 @@ fn all_images(known: [Text], records: [Text], kinds: [Kind]) -> List<Image> {
 // Returns the images of all the chains that tie in some round.
 fn accepted_images(known: [Text], records: [Text], kinds: [Kind], support: Support) -> List<Image> {
   images = all_images(known, records, kinds)
-  mild_kinds = kinds.filter(kind => kind is :lost_zeros | :date_conversion)
+  mild_kinds = kinds.filter(kind => kind is :lost_zeros | :float_conversion | :date_conversion)
   mild_images = Set.of(all_images(known, records, mild_kinds))
   texts = Set.of(records).keys()
 
@@ -258,7 +274,13 @@ fn trip(edit rng: random.Rng, kinds: [Kind]) -> Chain {
     choices = if kind == :rounding and rng.below(2) == 0 {
       copy usual
     } else {
-      steps_of(kind, Rounding.all, [2021], widest: if rng.below(2) == 0 { 6 } else { 18 })
+      steps_of(
+        kind,
+        Rounding.all,
+        FloatStyle.all,
+        [2021],
+        widest: if rng.below(2) == 0 { 6 } else { 18 },
+      )
     }
 
     steps.push(choices[rng.below(choices.size)])
@@ -301,7 +323,15 @@ test "long numbers are weighed as in the model" (seed: u64) {
   compare_on_column(seed, [:long_number], [:rounding, :lost_zeros, :truncation])
 }
 
-test "all four kinds together are weighed as in the model" (seed: u64) {
+test "floats, zeros and truncation are weighed as in the model" (seed: u64) {
+  compare_on_column(seed, [:short, :long_number], [:float_conversion, :lost_zeros, :truncation])
+}
+
+test "a spreadsheet's four kinds together are weighed as in the model" (seed: u64) {
+  compare_on_column(seed, Shape.all, [:lost_zeros, :rounding, :truncation, :date_conversion])
+}
+
+test "all five kinds together are weighed as in the model" (seed: u64) {
   compare_on_column(seed, Shape.all, Kind.all)
 }
 
@@ -316,7 +346,11 @@ fn letters(count: Int) -> List<Text> {
 
 test "what's left of a longer column is weighed as in the model" (seed: u64) {
   var rng = random.new(seed)
-  kinds: List<Kind> = [:lost_zeros, :truncation, [Kind.rounding, :date_conversion][rng.below(2)]]
+  kinds: List<Kind> = [
+    :lost_zeros,
+    :truncation,
+    [Kind.rounding, :date_conversion, :float_conversion][rng.below(3)],
+  ]
   ids = List.filled_by(9, _ => identifier(edit rng, [:short, :short, :date]))
   trips = List.filled_by(3, _ => trip(edit rng, kinds))
 

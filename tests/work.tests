@@ -21,9 +21,11 @@ fn digits(edit rng: random.Rng, count: Int) -> Text {
   text
 }
 
+const spreadsheet_kinds: List<Kind> = [:lost_zeros, :rounding, :truncation, :date_conversion]
+
 fn expect_quick(known: [Text], records: [Text], per_row: Duration) {
   limits = tasks.Limits { cpu: :total(per_row * records.size) }
-  report = tasks.isolated(limits: limits, () => unmangle.recover(known, records, Kind.all))
+  report = tasks.isolated(limits: limits, () => unmangle.recover(known, records, spreadsheet_kinds))
   expect report.outcomes.size == records.size
 }
 
