@@ -33,7 +33,7 @@ pub data Report {
   outcomes: List<Outcome>,
   // The chains that best explain the column. The first is the one that does no damage.
   accepted: List<Chain>,
-  // The identifiers that the accepted chains, or a spreadsheet's defaults, would change.
+  // The identifiers that the accepted chains, or the defaults, would change.
   vulnerable: List<Hazard>,
 }
 
@@ -120,7 +120,7 @@ pub fn recover(
 
   claim warning.warns_of_all(result.vulnerable, known, result.accepted)
 
-  // The warning is of just what the accepted chains and a spreadsheet's defaults would do.
+  // The warning is of just what the accepted chains and the defaults would do.
   claim if warning.usual_chains(kinds) returns usual {
     warning.is_exact(result.vulnerable, known, result.accepted + usual)
   }
@@ -139,8 +139,8 @@ pub fn recover(
   Report { outcomes, accepted, vulnerable }
 }
 
-// Returns the identifiers that a spreadsheet's defaults would change. It needs no records, so it
-// can be called before a list is sent out.
+// Returns the identifiers that a spreadsheet's or a script's defaults would change. It needs no
+// records, so it can be called before a list is sent out.
 pub fn find_vulnerable(known: [Text], kinds: [Kind]) -> List<Hazard> {
   claim never panics
   claim terminates

@@ -166,6 +166,7 @@ test "vulnerable identifiers are found before any damage is done" {
     "4111111111111119 > 4111111111111110",
     "4111111111111119 > 4.11111E+15",
     "12E3 > 1.20E+04",
+    "12E3 > 12000",
   ]
 
   expect listed(find_vulnerable(known, [:lost_zeros, :truncation])) == ["00123 > 123"]
@@ -187,6 +188,20 @@ test "a warning says whether the damage could be undone" {
   hazards = find_vulnerable(["00123", "123", "0456"], [:lost_zeros])
   expect listed(hazards) == ["00123|123 > 123", "0456 > 456"]
   expect hazards.map(hazard => hazard.is_collision()) == [true, false]
+}
+
+test "the warning covers the plain float step" {
+  known: List<Text> = [
+    "9007199254740992", "9007199254740993", "9007199254740994", "00123", "12E3", "456", "SEPT2",
+  ]
+  hazards = find_vulnerable(known, [:float_conversion])
+  expect listed(hazards)
+    == ["9007199254740992|9007199254740993 > 9007199254740992", "00123 > 123", "12E3 > 12000"]
+  expect hazards.map(hazard => hazard.is_collision()) == [true, false, false]
+}
+
+test "the warning still names lost zeros where the float step does the same" {
+  expect find_vulnerable(["00123"], Kind.all)[0].candidates[0].chain.steps == [:lost_zeros]
 }
 
 test "a report warns of the damage that it saw, even for identifiers that aren't in the column" {

@@ -15,7 +15,8 @@ const excel_stored_digits = 15
 const excel_shown_digits = 6
 
 // Returns what Excel does by default when a file is opened and saved, as far as it's of these
-// kinds. There's no usual width, so there's no truncation.
+// kinds. There's no usual width, so there's no truncation. A script's default is a chain of its
+// own.
 pub fn usual_chains(kinds: [Kind]) -> List<Chain> {
   claim result.size >= 1 and result[0].steps.is_empty()
   claim every chain in result { are_of(chain.steps, kinds) }
@@ -38,6 +39,7 @@ pub fn usual_chains(kinds: [Kind]) -> List<Chain> {
     }
   }
 
+  if kinds.has(:float_conversion) { chains.push(Chain { steps: [:float_conversion(:plain)] }) }
   chains
 }
 

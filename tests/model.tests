@@ -157,7 +157,7 @@ fn offered(outcome: Outcome) -> List<Text> {
   }
 }
 
-// Returns the images of a spreadsheet's defaults, as NOTES.md lists them.
+// Returns the images of the warning's defaults, as NOTES.md lists them.
 fn default_images(known: [Text], kinds: [Kind]) -> List<Image> {
   american = Step.date_conversion(DateConversion { order: :month_first, style: :day_month })
   british = Step.date_conversion(DateConversion { order: :day_first, style: :padded_day_month })
@@ -167,6 +167,7 @@ fn default_images(known: [Text], kinds: [Kind]) -> List<Image> {
     [:rounding(:zeroed, 15), :lost_zeros, british],
     [:rounding(:general, 6), :lost_zeros, american],
     [:rounding(:general, 6), :lost_zeros, british],
+    [:float_conversion(:plain)],
   ]
 
   defaults.map(steps => {
