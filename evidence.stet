@@ -92,7 +92,7 @@ pub fn accept_chains(
     spec earlier = accepted
     spec left_earlier = left
     spec min_earlier = min_score
-    accepted += best.sorted_by(family => listing_rank(family.chains[0]))
+    accepted += in_listing_order(best)
     proof stay_distinct(left, clue => not is_explained(clue.text, accepted, known))
     proof parts_are_found(column, findings, accepted, left)
     drop_explained(edit left, accepted, known)
@@ -112,8 +112,18 @@ pub fn accept_chains(
   chains
 }
 
-// Of the chains that tie, the shortest are listed first. Then it's those with no float step, and
-// then each style in turn.
+// Puts a round's winners in the order that they're listed. A family goes by its first chain, and
+// the others may be a step longer. With a float step, those go separately, so that they don't get
+// ahead of a chain that's as long as they are and has none.
+fn in_listing_order(families: [Family]) -> List<Family> {
+  parts = families.flat_map(family => {
+    if family.chains[0].float_style() is none { [family] } else { family.split_after_first() }
+  })
+
+  parts.sorted_by(family => listing_rank(family.chains[0]))
+}
+
+// Shorter chains come first. Then it's those with no float step, and then each style in turn.
 fn listing_rank(chain: Chain) -> (Int, Int) {
   (chain.steps.size, if chain.float_style() is some(style) { 1 + Int(style) } else { 0 })
 }

@@ -46,6 +46,11 @@ pub fn Family.with_only(self, take chains: List<Chain>) -> Family {
   Family { front: @front, back: @back, chains }
 }
 
+// Returns the first chain as a family of its own, and then the others if there are any.
+pub fn Family.split_after_first(self) -> List<Family> {
+  if @chains.size == 1 { [self] } else { [@with_only(@chains[..1]), @with_only(@chains[1..])] }
+}
+
 // Returns whether the chains cut or round. A conversion does neither, so they're all alike in that.
 pub fn Family.is_lossy(self) -> Bool {
   claim every chain in @chains { acceptance.is_lossy(chain.steps) == result }

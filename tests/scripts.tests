@@ -90,3 +90,26 @@ test "a float step comes before a date conversion, and never after it" {
   expect accepted(["SEPT2", "00123"], ["44441", "123.0"])
     == ["undamaged", "read as a float (point), then read as a date (month first, serial, in 2021)"]
 }
+
+test "of tied chains as long as each other, no float comes first, and then each style in turn" {
+  known: List<Text> = ["1E-7", "2E21", "03", "4E21", "09007199254740993"]
+  records: List<Text> = ["9007199254740993", "4E+21", "3.0", "2000000000000000000000", "1e-7"]
+  expect accepted(known, records, [:float_conversion, :lost_zeros]) == [
+    "undamaged",
+    "zeros lost",
+    "read as a float (plain)",
+    "read as a float (whole)",
+    "read as a float (point)",
+    "read as a float (capital)",
+  ]
+}
+
+test "that order also holds of a float step with a date conversion after it" {
+  known: List<Text> = ["12E3", "012000-X", "2-Sep", "SEPTEMBER2"]
+  expect accepted(known, ["12000", "2-Sep"]) == [
+    "undamaged",
+    "read as a float (plain)",
+    "cut to 6 characters, then zeros lost",
+    "read as a float (plain), then read as a date (month first, day month)",
+  ]
+}
