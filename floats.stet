@@ -9,24 +9,44 @@ pub type FloatStyle =
   | point    // 123.0, 1e+16 and 1e-05, as in Python.
   | capital  // 123, 1E+15 and 1E-05.
 
+// A float tells apart all numbers of up to this many digits, so each is its own shortest form.
+const digits_always_kept = 15
+
 // Returns the text as it's written back, or none if the style passes over it.
 pub fn through_float(text: Str, style: FloatStyle) -> Text? {
-  if (try read_value(text)).exponent.abs() > max_exponent { return none }
+  // Most of the texts that a search tries are like this.
+  if text.size <= digits_always_kept and is_digits(text) and not text.starts_with("0") {
+    return if style == :point { "{text}.0" } else { text }
+  }
 
-  // This weighs every digit, and can read any number in that range.
-  float = try text.to_float()
-  value = try shortest_value(float)
+  var value = try read_value(text)
+  if value.exponent.abs() > max_exponent { return none }
+
+  // `to_float` weighs every digit, and can read any number in that range.
+  if style != :whole and value.digits.size > digits_always_kept {
+    value = try shortest_value(try text.to_float())
+  }
+
   match style {
     :plain if -6 <= value.exponent < 21 => value.in_full()
     :plain => value.with_exponent(1, "e", exponent_digits: 1)
-    :whole if float == 0.0 => "0"
-    :whole => if float == float.trunc() { float.to_fixed(0) } else { none }
+    :whole => exact_whole(try text.to_float())
     :point if -4 <= value.exponent < 16 => value.in_full()
       + if value.is_whole() { ".0" } else { "" }
     :point => value.with_exponent(1, "e")
     :capital if -4 <= value.exponent < 15 => value.in_full()
     :capital => value.with_exponent(1)
   }
+}
+
+// Returns all the digits of a float, or none if it isn't whole.
+fn exact_whole(float: F64) -> Text? {
+  if float != float.trunc() { return none }
+  if float.to_int() is some(small) { return "{small}" }
+
+  // `to_fixed` is slow, and most ids that are too long for an Int are only a little so. Dividing by
+  // a power of two is exact.
+  if (float / 2048.0).to_int() is some(part) { "{i128(part) * 2048}" } else { float.to_fixed(0) }
 }
 
 // Returns the value with the fewest digits that reads back as the float, or none if it isn't
@@ -45,8 +65,11 @@ fn Value.in_full(self) -> Text {
   if @exponent < 0 { return "{sign}0.{"0".repeat(-@exponent - 1)}{@digits}" }
 
   point = @exponent + 1
-  digits = @digits.pad_end(point, '0')
-  Number { sign, whole: digits[..point], fraction: digits[point..] }.spelled()
+  if @is_whole() {
+    "{sign}{@digits}{"0".repeat(point - @digits.size)}"
+  } else {
+    "{sign}{@digits[..point]}.{@digits[point..]}"
+  }
 }
 
 fn shows_point_style(record: Str) -> Bool {

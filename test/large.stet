@@ -53,6 +53,9 @@ fn main() {
   check("18 digits, General", long, [[:rounding(:general, 6), :lost_zeros]])
   check("18 digits, merged", long, [[], [:rounding(:zeroed, 15), :lost_zeros], [:truncation(12)]])
 
+  check("consecutive codes, with a point", codes, [[:float_conversion(:point)]])
+  check("18 digits, as floats", long, [[:float_conversion(:plain)]])
+
   serial = DateConversion { order: :month_first, style: :serial, year: 2021 }
   parts = List.filled_by(rows, row => if row < 28 { "SEPT{row + 1}" } else { "{row % 13}-{row}" })
   check("part numbers and dates", parts, [[:date_conversion(serial)]])

@@ -161,7 +161,7 @@ test "a whole number of up to 15 digits keeps its value" (seed: u64) {
   for size in 1..=15 {
     for number in [rng.below(10.pow(size)), 10.pow(size) - 1, -(10.pow(size - 1))] {
       for style in FloatStyle.all {
-        expect through_float(number.zero_pad(20), style)
+        expect through_float(number.zero_pad(rng.below(2) * 20), style)
           == if style == :point { "{number}.0" } else { "{number}" }
       }
     }

@@ -3,7 +3,7 @@
 
 import random
 import tasks
-import unmangle { Chain, DateConversion, Kind }
+import unmangle { Chain, DateConversion, FloatStyle, Kind }
 
 const rows = 5000
 
@@ -23,10 +23,25 @@ fn digits(edit rng: random.Rng, count: Int) -> Text {
 
 const spreadsheet_kinds: List<Kind> = [:lost_zeros, :rounding, :truncation, :date_conversion]
 
-fn expect_quick(known: [Text], records: [Text], per_row: Duration) {
+fn expect_within(known: [Text], records: [Text], kinds: [Kind], per_row: Duration) {
   limits = tasks.Limits { cpu: :total(per_row * records.size) }
-  report = tasks.isolated(limits: limits, () => unmangle.recover(known, records, spreadsheet_kinds))
+  report = tasks.isolated(limits: limits, () => unmangle.recover(known, records, kinds))
   expect report.outcomes.size == records.size
+}
+
+// The limit is for a spreadsheet's kinds. Naming floats too gives several times as many chains.
+fn expect_quick(known: [Text], records: [Text], per_row: Duration) {
+  expect_within(known, records, spreadsheet_kinds, per_row)
+  expect_within(known, records, Kind.all, per_row * 4)
+}
+
+// slow/long_ids.stet times 100,000 of them by the clock.
+test "ids of 19 digits are quick in any float style" {
+  set_time_limit(120s)
+  var rng = random.new(1)
+  chain = Chain { steps: [:float_conversion(each(FloatStyle.all))] }
+  known = List.filled_by(1000, _ => digits(edit rng, 19))
+  expect_within(known, known.map(id => chain.apply(id)), Kind.all, 2400us)
 }
 
 test "short numbers and bar codes are quick when half of them went through Excel" {
