@@ -81,7 +81,8 @@ pub fn accept_chains(
     invariant left.all_distinct(clue => clue.text)
 
     hopeful = left.filter(clue => not clue.suspects.is_empty())
-    best = best_chains(known, hopeful, findings.families, min_score, lossy_min_score)
+    tied = best_chains(known, hopeful, findings.families, min_score, lossy_min_score)
+    best = in_listing_order(tied)
     proof finds_the_best(column, findings, left, min_score, best)
     if best.is_empty() {
       proof nothing_more_wins(column, left, min_score)
@@ -92,7 +93,7 @@ pub fn accept_chains(
     spec earlier = accepted
     spec left_earlier = left
     spec min_earlier = min_score
-    accepted += in_listing_order(best)
+    accepted += best
     proof stay_distinct(left, clue => not is_explained(clue.text, accepted, known))
     proof parts_are_found(column, findings, accepted, left)
     drop_explained(edit left, accepted, known)
@@ -116,6 +117,12 @@ pub fn accept_chains(
 // the others may be a step longer. With a float step, those go separately, so that they don't get
 // ahead of a chain that's as long as they are and has none.
 fn in_listing_order(families: [Family]) -> List<Family> {
+  claim never panics
+  claim every part in result { is_part_of(part, families) }
+  claim every family in families {
+    every chain in family.chains { is_among(chain, result) }
+  }
+
   parts = families.flat_map(family => {
     if family.chains[0].float_style() is none { [family] } else { family.split_after_first() }
   })

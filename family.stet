@@ -48,6 +48,14 @@ pub fn Family.with_only(self, take chains: List<Chain>) -> Family {
 
 // Returns the first chain as a family of its own, and then the others if there are any.
 pub fn Family.split_after_first(self) -> List<Family> {
+  claim every part in result {
+    every chain in part.chains { @chains.has(chain) }
+  }
+
+  claim every chain in @chains {
+    any part in result { part.chains.has(chain) }
+  }
+
   if @chains.size == 1 { [self] } else { [@with_only(@chains[..1]), @with_only(@chains[1..])] }
 }
 

@@ -78,10 +78,19 @@ fn shows_point_style(record: Str) -> Bool {
 
 // Whether the style could have written these records. The two with marks of their own have to show
 // them in one of the records.
-pub fn FloatStyle.is_worth_trying(self, records: [Text]) -> Bool {
+pub spec fn FloatStyle.is_worth_trying(self, records: [Text]) -> Bool {
   match self {
     :plain | :whole => true
-    :point => records.any(record => shows_point_style(record))
-    :capital => records.any(record => shows_exponent(record))
+    :point => any record in records { shows_point_style(record) }
+    :capital => any record in records { shows_exponent(record) }
   }
+}
+
+pub fn styles_to_try(records: [Text]) -> List<FloatStyle> {
+  claim every style: FloatStyle { result.has(style) == style.is_worth_trying(records) }
+
+  var styles: List<FloatStyle> = [:plain, :whole]
+  if records.any(record => shows_point_style(record)) { styles.push(:point) }
+  if records.any(record => shows_exponent(record)) { styles.push(:capital) }
+  styles
 }

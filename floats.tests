@@ -74,9 +74,7 @@ test "text that isn't a number is passed over" {
   expect written(text) == "same same same same"
 }
 
-fn styles_tried(record: Text) -> List<FloatStyle> {
-  FloatStyle.all.filter(style => style.is_worth_trying(["7", record]))
-}
+fn styles_tried(record: Text) -> List<FloatStyle> { styles_to_try(["7", record]) }
 
 test "point and capital are only tried if a record shows them" {
   expect styles_tried(each("123.0", "-007.0", "1e5", "1.2e-05", "2e+401"))

@@ -9,7 +9,7 @@ import ./acceptance { is_in_order, is_lossy, is_short_chain, is_tried, is_worth_
 import ./damage { Chain, Kind, Step, Width, after_steps, all_change, are_of }
 import ./dates
 import ./family { Family, is_date_choice }
-import ./numbers { FloatStyle, Precision, Rounding }
+import ./numbers { Precision, Rounding }
 
 // Rounding comes first, since it can leave zeros at the end of a fraction.
 const spreadsheet_order: List<Kind> = [:rounding, :lost_zeros, :float_conversion, :date_conversion]
@@ -244,9 +244,7 @@ fn stage_for(kind: Kind, texts: [Text]) -> Stage {
     :lost_zeros => [:lost_zeros]
     :rounding => numbers.roundings_to_try(texts).flat_map(rounding => at_each_precision(rounding))
     :date_conversion => dates.conversions_to_try(texts).map(each => Step.date_conversion(each))
-    :float_conversion => FloatStyle.all
-      .filter(style => style.is_worth_trying(texts))
-      .map(style => Step.float_conversion(style))
+    :float_conversion => numbers.styles_to_try(texts).map(style => Step.float_conversion(style))
     // As the last step, a truncation leaves text of exactly its width.
     :truncation => Set.of(texts.filter_map(text => Width.of(text.char_count())))
       .map(width => Step.truncation(width))
@@ -412,13 +410,37 @@ fn families_of(steps: [Step], cuts: [Width]) -> List<Family> {
 
 // Returns the ways to choose the steps that come before a date conversion.
 fn fronts_of(steps: [Step]) -> List<List<Step>> {
+  claim every front in result { is_front(front, steps) }
+  claim every chain: List<Step> {
+    if has_choices(chain, steps) { result.has(front_of(chain)) }
+  }
+
   roundings = at_most_one(steps, :rounding)
   zero_losses = at_most_one(steps, :lost_zeros)
-  followed_by(followed_by(roundings, zero_losses), at_most_one(steps, :float_conversion))
+  floats = at_most_one(steps, :float_conversion)
+  prove every chain: List<Step> {
+    if has_choices(chain, steps) {
+      roundings.has(of_kind(chain, :rounding))
+        and zero_losses.has(of_kind(chain, :lost_zeros))
+        and floats.has(of_kind(chain, :float_conversion))
+    }
+  }
+
+  followed_by(followed_by(roundings, zero_losses), floats)
 }
 
 // Returns each of the first choices with each of the second after it.
 fn followed_by(first: [List<Step>], second: [List<Step>]) -> List<List<Step>> {
+  claim every a in first {
+    every b in second { result.has(a + b) }
+  }
+
+  claim every both in result {
+    any a in first {
+      any b in second { both == a + b }
+    }
+  }
+
   first.flat_map(a => second.map(b => copy a + b))
 }
 

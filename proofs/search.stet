@@ -291,9 +291,9 @@ proof fn trimmed_is_trip(steps: [Step], id: Str, texts: [Text], kinds: [Kind]) {
   require id.size <= Size.max_items(), is_tried(steps, texts, kinds)
   claim is_trip(lean_steps(steps, id), id, texts, kinds)
   claim after_steps(lean_steps(steps, id), id) == after_steps(steps, id)
-  claim lean_steps(steps, id).size <= 4
+  claim lean_steps(steps, id).size <= 5
 
-  prove steps.size <= 4
+  prove steps.size <= 5
 
   lean_does_the_same(steps, id)
   lean_comes_from(steps, id)
@@ -380,7 +380,7 @@ proof fn useful_part_stands_in(
   require every id in known { has_every_useful_step(useful, id, texts, kinds) }
 
   spec kept = useful_part(steps, useful)
-  claim is_short_chain(kept) and kept.size <= 4
+  claim is_short_chain(kept) and kept.size <= 5
   claim every step in kept { useful.has(step) and is_worth_trying(step, texts) }
   claim is_lossy(steps) or not is_lossy(kept)
   claim every id in known {
@@ -427,8 +427,7 @@ spec fn front_of(chain: [Step]) -> [Step] {
 proof fn sorts_by_kind(chain: [Step], is_cut_first: Bool) {
   require is_in_order(chain, is_cut_first)
 
-  spec uncut =
-    of_kind(chain, :rounding) + of_kind(chain, :lost_zeros) + of_kind(chain, :date_conversion)
+  spec uncut = front_of(chain) + of_kind(chain, :date_conversion)
   spec cut = of_kind(chain, :truncation)
   claim every kind: Kind { of_kind(chain, kind).size <= 1 }
   claim chain == if is_cut_first { cut + uncut } else { uncut + cut }
@@ -454,16 +453,26 @@ spec fn is_choice(choice: [Step], steps: [Step], kind: Kind) -> Bool {
   choice.is_empty() or (choice.size == 1 and steps.has(choice[0]) and choice[0].kind() == kind)
 }
 
+// Whether the chain has one of the steps, or none, for each kind that comes before a date.
+spec fn has_choices(chain: [Step], steps: [Step]) -> Bool {
+  is_choice(of_kind(chain, :rounding), steps, :rounding)
+    and is_choice(of_kind(chain, :lost_zeros), steps, :lost_zeros)
+    and is_choice(of_kind(chain, :float_conversion), steps, :float_conversion)
+}
+
+// Whether the front is some of the steps, in order, that can come between a cut and a date.
+spec fn is_front(front: [Step], steps: [Step]) -> Bool {
+  front.size <= 3 and is_in_order(front, false) and every step in front {
+    steps.has(step) and step.kind() is :rounding | :lost_zeros | :float_conversion
+  }
+}
+
 proof fn splits_by_kind(chain: [Step], steps: [Step], cuts: [Width]) {
   require is_chain_of(chain, steps, cuts)
 
-  spec rounding = of_kind(chain, :rounding)
-  spec zeros = of_kind(chain, :lost_zeros)
   spec conversion = of_kind(chain, :date_conversion)
-  claim is_choice(rounding, steps, :rounding)
-    and is_choice(zeros, steps, :lost_zeros)
-    and is_choice(conversion, steps, :date_conversion)
-  claim is_cut_from(chain, rounding + zeros + conversion, cuts)
+  claim has_choices(chain, steps) and is_choice(conversion, steps, :date_conversion)
+  claim is_cut_from(chain, front_of(chain) + conversion, cuts)
 
   sorts_by_kind(chain, is_in_order(chain, true))
   cut = of_kind(chain, :truncation)
