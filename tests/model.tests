@@ -220,6 +220,22 @@ fn expect_no_idle_damage(accepted: [Chain], known: [Text], records: [Text]) {
   }
 }
 
+fn style_position(chain: Chain) -> Int {
+  FloatStyle.all.find_where(style => chain.steps.has(:float_conversion(style))) else -1
+}
+
+// Of the first round's chains with equally many steps, none comes after one with a later style.
+fn expect_styles_in_order(accepted: [Chain], known: [Text], records: [Text]) {
+  tied = accepted.group_by(chain => {
+    Set.of(known.map(id => chain.apply(id)).filter(text => records.has(text))).size
+  })
+
+  winners = tied[tied.keys().max() else panic("there's always the empty chain")]
+  for _, chains in winners.group_by(chain => chain.steps.size) {
+    expect chains.map(chain => style_position(chain)).is_sorted()
+  }
+}
+
 fn compare_with_model(known: [Text], records: [Text], kinds: [Kind], support: Support) {
   report = unmangle.recover(known, records, kinds, support)
   images = accepted_images(known, records, kinds, support)
@@ -228,6 +244,7 @@ fn compare_with_model(known: [Text], records: [Text], kinds: [Kind], support: Su
 
   for chain in report.accepted { expect images.has(known.map(id => chain.apply(id))) }
   expect_no_idle_damage(report.accepted, known, records)
+  expect_styles_in_order(report.accepted, known, records)
 
   defaults = default_images(known, kinds)
   reported = report.accepted.map(chain => known.map(id => chain.apply(id)))
