@@ -137,8 +137,9 @@ fn Value.rounded(self, precision: Precision) -> Value {
   }
 }
 
-// Writes the value as 1.20E+03, padded with zeros to at least so many digits.
-fn Value.with_exponent(
+// Writes the value as 1.20E+03, padded with zeros to at least so many digits. It's inlined so that
+// the roundings pay nothing for the options.
+inline fn Value.with_exponent(
   self,
   min_digits: Precision,
   mark: Str = "E",
