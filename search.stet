@@ -135,8 +135,9 @@ pub fn search(known: [Text], records: [Text], kinds: [Kind]) -> Findings {
   // The steps are put in a fixed order, so that the chains don't depend on the order of the rows.
   steps = steps_among(stages, useful)
   cuts = widths_among(useful)
-  families = families_of(steps, cuts)
-  proof families_suffice(families, steps, cuts, useful, clues, known, texts, kinds)
+  lengths = lengths_of(texts)
+  families = families_of(steps, cuts, lengths)
+  proof families_suffice(families, steps, cuts, lengths, useful, clues, known, texts, kinds)
   Findings { clues, families }
 }
 
@@ -152,6 +153,16 @@ fn widths_among(useful: Set<Step>) -> List<Width> {
   claim every width: Width { result.has(width) == useful.has(:truncation(width)) }
 
   useful.filter_map(step => if step is :truncation(width) { width } else { none }).sorted()
+}
+
+// As the last step, a truncation leaves text of exactly its width, so only these widths can lead to
+// one of the texts.
+fn lengths_of(texts: [Text]) -> Set<Width> {
+  claim every width: Width {
+    result.has(width) or every text in texts { text.char_count() != width }
+  }
+
+  Set.of(texts.filter_map(text => Width.of(text.char_count())))
 }
 
 // Returns a clue for each text, and the steps that led to any of them.
@@ -245,9 +256,7 @@ fn stage_for(kind: Kind, texts: [Text]) -> Stage {
     :rounding => numbers.roundings_to_try(texts).flat_map(rounding => at_each_precision(rounding))
     :date_conversion => dates.conversions_to_try(texts).map(each => Step.date_conversion(each))
     :float_conversion => numbers.styles_to_try(texts).map(style => Step.float_conversion(style))
-    // As the last step, a truncation leaves text of exactly its width.
-    :truncation => Set.of(texts.filter_map(text => Width.of(text.char_count())))
-      .map(width => Step.truncation(width))
+    :truncation => lengths_of(texts).map(width => Step.truncation(width))
   }
 
   Stage { kind, steps, without_years: steps.filter(step => not step.has_year()) }
@@ -371,21 +380,24 @@ fn add_suspect(edit clues: List<Clue>, suspect: Size, trail: Trail) {
   }
 }
 
-// Returns every chain that can be made of a spreadsheet's steps and one of the cuts.
-fn families_of(steps: [Step], cuts: [Width]) -> List<Family> {
+// Returns every chain that can be made of the steps and one of the cuts, unless it ends by cutting
+// to a length that no text has.
+fn families_of(steps: [Step], cuts: [Width], lengths: Set<Width>) -> List<Family> {
   claim never panics
   claim every family in result { is_made_of(family, steps, cuts) }
   claim every chain: List<Step> {
-    if is_chain_of(chain, steps, cuts) { has_chain(result, chain) }
+    if is_chain_of(chain, steps, cuts) and ends_well(chain, lengths) { has_chain(result, chain) }
   }
 
   var families = List<Family>()
   conversions = at_most_one(steps, :date_conversion)
   fronts = fronts_of(steps)
   for done, front in fronts {
-    invariant every each in fronts[..done] { has_every_cut(families, each, conversions, cuts) }
+    invariant every each in fronts[..done] {
+      has_every_cut(families, each, conversions, cuts, lengths)
+    }
 
-    more = with_each_cut(front, conversions, cuts)
+    more = with_each_cut(front, conversions, cuts, lengths)
     prove every family in more {
       every chain in family.chains {
         every each in conversions {
@@ -398,11 +410,11 @@ fn families_of(steps: [Step], cuts: [Width]) -> List<Family> {
   }
 
   prove every chain: List<Step> {
-    if is_chain_of(chain, steps, cuts) { has_chain(families, chain) }
+    if is_chain_of(chain, steps, cuts) and ends_well(chain, lengths) { has_chain(families, chain) }
   } by {
     splits_by_kind(chain, steps, cuts)
     prove fronts.has(front_of(chain)) and conversions.has(of_kind(chain, :date_conversion))
-    prove has_every_cut(families, front_of(chain), conversions, cuts)
+    prove has_every_cut(families, front_of(chain), conversions, cuts, lengths)
   }
 
   families
@@ -444,12 +456,17 @@ fn followed_by(first: [List<Step>], second: [List<Step>]) -> List<List<Step>> {
   first.flat_map(a => second.map(b => copy a + b))
 }
 
-// Returns the family that isn't cut, and then for each width, the one that's cut last and the one
-// that's cut first.
-fn with_each_cut(front: [Step], conversions: [List<Step>], cuts: [Width]) -> List<Family> {
+// Returns the family that isn't cut, and then for each width, the one that's cut last, if that's
+// one of the lengths, and the one that's cut first.
+fn with_each_cut(
+  front: [Step],
+  conversions: [List<Step>],
+  cuts: [Width],
+  lengths: Set<Width>,
+) -> List<Family> {
   proved require conversions.size >= 1
   proved require every choice in conversions { is_date_choice(choice) }
-  claim has_every_cut(result, front, conversions, cuts)
+  claim has_every_cut(result, front, conversions, cuts, lengths)
   claim every family in result {
     every chain in family.chains {
       any each in conversions { is_cut_from(chain.steps, front + each, cuts) }
@@ -459,7 +476,7 @@ fn with_each_cut(front: [Step], conversions: [List<Step>], cuts: [Width]) -> Lis
   var families: List<Family> = [Family.new(front, conversions, [])]
   for width in cuts {
     cut = [Step.truncation(width)]
-    families.push(Family.new(front, conversions, cut))
+    if lengths.has(width) { families.push(Family.new(front, conversions, cut)) }
     families.push(Family.new(cut + front, conversions, []))
   }
 

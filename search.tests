@@ -14,6 +14,8 @@ test "only the kinds that were asked for are tried" {
 
 test "chains are made of the steps that led to a record" {
   families = search(["0012345"], ["12"], [:lost_zeros, :truncation]).families
+
+  // A cut to 4 characters can't be the way to "12" unless a step comes after it.
   expect Set.of(families.flat_map(family => family.chains.map(chain => "{chain}"))) == Set.of([
     "undamaged",
     "zeros lost",
@@ -21,7 +23,6 @@ test "chains are made of the steps that led to a record" {
     "cut to 4 characters",
     "zeros lost, then cut to 2 characters",
     "cut to 2 characters, then zeros lost",
-    "zeros lost, then cut to 4 characters",
     "cut to 4 characters, then zeros lost",
   ])
 }

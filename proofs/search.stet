@@ -408,10 +408,11 @@ spec fn has_every_cut(
   front: [Step],
   conversions: [List<Step>],
   cuts: [Width],
+  lengths: Set<Width>,
 ) -> Bool {
   every each in conversions {
     has_chain(families, front + each) and every width in cuts {
-      has_chain(families, front + each + [Step.truncation(width)])
+      (has_chain(families, front + each + [Step.truncation(width)]) or not lengths.has(width))
         and has_chain(families, [Step.truncation(width)] + front + each)
     }
   }
@@ -481,11 +482,36 @@ proof fn splits_by_kind(chain: [Step], steps: [Step], cuts: [Width]) {
   }
 }
 
+// Whether a cut at the end of the chain, if there is one, is to one of the lengths.
+spec fn ends_well(chain: [Step], lengths: Set<Width>) -> Bool {
+  if chain.last() is some(:truncation(width)) { lengths.has(width) }
+}
+
+// Any other cut at the end passes over an identifier that reaches one of the texts.
+proof fn last_cut_is_idle(chain: [Step], lengths: Set<Width>, known: [Text], texts: [Text]) {
+  require is_short_chain(chain), not ends_well(chain, lengths)
+  require every id in known { id.size <= Size.max_items() }
+  require every width: Width {
+    lengths.has(width) or every text in texts { text.char_count() != width }
+  }
+
+  spec uncut = chain[..chain.size - 1]
+  claim is_short_chain(uncut) and ends_well(uncut, lengths) and is_lossy(chain)
+  claim every id in known {
+    if any text in texts { after_steps(chain, id) == text } {
+      after_steps(uncut, id) == after_steps(chain, id)
+    }
+  } by {
+    prefix_count(after_steps(chain, id), after_steps(uncut, id))
+  }
+}
+
 // The chains of the useful steps are all tried, and stand in for every other chain that is.
 proof fn families_suffice(
   families: [Family],
   steps: [Step],
   cuts: [Width],
+  lengths: Set<Width>,
   useful: Set<Step>,
   clues: [Clue],
   known: [Text],
@@ -502,7 +528,11 @@ proof fn families_suffice(
   require every width: Width { cuts.has(width) == useful.has(:truncation(width)) }
   require every family in families { is_made_of(family, steps, cuts) }
   require every chain: List<Step> {
-    if is_chain_of(chain, steps, cuts) { has_chain(families, chain) }
+    if is_chain_of(chain, steps, cuts) and ends_well(chain, lengths) { has_chain(families, chain) }
+  }
+
+  require every width: Width {
+    lengths.has(width) or every text in texts { text.char_count() != width }
   }
 
   require every id in known { has_every_useful_step(useful, id, texts, kinds) }
@@ -530,6 +560,13 @@ proof fn families_suffice(
     kept = useful_part(tried, useful)
     useful_part_stands_in(tried, useful, known, texts, kinds)
     prove is_chain_of(kept, steps, cuts)
-    prove has_chain(families, kept)
+    if ends_well(kept, lengths) {
+      prove has_chain(families, kept)
+    } else {
+      uncut = kept[..kept.size - 1]
+      last_cut_is_idle(kept, lengths, known, texts)
+      prove is_chain_of(uncut, steps, cuts)
+      prove has_chain(families, uncut)
+    }
   }
 }

@@ -44,6 +44,13 @@ test "ids of 19 digits are quick in any float style" {
   expect_within(known, known.map(id => chain.apply(id)), Kind.all, 2400us)
 }
 
+test "round ids are quick, though hundreds of chains tie for them" {
+  set_time_limit(120s)
+  chain = Chain { steps: [:float_conversion(:capital)] }
+  known = List.filled_by(1000, row => (row * 10.pow(13)).zero_pad(19))
+  expect_within(known, known.map(id => chain.apply(id)), Kind.all, 3200us)
+}
+
 test "short numbers and bar codes are quick when half of them went through Excel" {
   set_time_limit(120s)
   var rng = random.new(1)
