@@ -501,8 +501,6 @@ proof fn last_cut_is_idle(chain: [Step], lengths: Set<Width>, known: [Text], tex
     if any text in texts { after_steps(chain, id) == text } {
       after_steps(uncut, id) == after_steps(chain, id)
     }
-  } by {
-    prefix_count(after_steps(chain, id), after_steps(uncut, id))
   }
 }
 
