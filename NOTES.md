@@ -25,9 +25,8 @@ None.
 - A number is ASCII digits, with an optional sign and an optional fraction after a point. A rounding step takes a half away from zero, and the float step takes a tie to the even float.
 - The General format gives an exponent to a whole part of 12 digits or more, and shows an identifier such as 12E3 with three digits.
 - An identifier such as 1E400, whose exponent is beyond 307 either way, isn't taken for a number. A record shows an exponent if it's a number, a capital E and a whole number of any size.
-- The float step also passes over a number with no exponent whose first significant digit is above the place of 1E307 or below that of 1E-307. Zero is in range, unless its exponent isn't, as in 0E400.
-- The point style is tried if some record is a number whose fraction is just .0, or a number, a small e and a whole number of any size. 1.00 and 1.0E+03 are neither.
-- Of tied chains with equally many steps, those with no float step are listed first, and then the styles plain, whole, point and capital.
+- The float step's range holds for a number with no exponent too. Zero is in range, unless its exponent isn't, as in 0E400.
+- An exponent of any size with a small e brings in the point style. The records 1.00 and 1.0E+03 don't.
 - Month names are English, and may be cut short after three letters. A two-digit year is from 1930 to 2029. A full date may have a one-digit year, so 1-2-3 is in 2003. Serial numbers are those of Excel's 1900 system.
 - A record that's a full date shows the year that it has in each order, so 13/09/20 shows both 2013 and 2020.
 - A serial number only shows a year if it has five digits, which covers 1927 to 2173.

@@ -1,5 +1,5 @@
 # unmangle
-A Stet package that matches identifiers that a spreadsheet has damaged back to a list of the true ones. It tries short chains of damage on the true identifiers, accepts the chains that best explain the whole column, and tells you what each record was. If two identifiers fit, it lists both and chooses neither.
+A Stet package that matches identifiers that a spreadsheet or a script has damaged back to a list of the true ones. It tries short chains of damage on the true identifiers, accepts the chains that best explain the whole column, and tells you what each record was. If two identifiers fit, it lists both and chooses neither.
 
 Add it to a project with `stet add PATH/TO/THIS/FOLDER local/unmangle`, and then:
 
@@ -31,8 +31,8 @@ demo/main.stet prints a whole report. Build it with `stet build demo/main.stet -
 
 | Call | What it returns |
 |-|-|
-| `recover(known, records, kinds)` | A report: `outcomes`, one for each record; the `accepted` chains; and the `vulnerable` identifiers, which those chains or a spreadsheet's defaults would change |
-| `find_vulnerable(known, kinds)` | The warning for a spreadsheet's defaults alone, before any damage is done |
+| `recover(known, records, kinds)` | A report: `outcomes`, one for each record; the `accepted` chains; and the `vulnerable` identifiers, which those chains or the defaults would change |
+| `find_vulnerable(known, kinds)` | The warning for the defaults alone, before any damage is done. They're what Excel does, and the plain float step, as far as you name their kinds |
 | `hazard.is_collision()` | Whether several identifiers could end up as the text of one entry in that warning |
 | `chain.apply(identifier)` | What a chain makes of an identifier, so that you can check a recovery |
 
@@ -43,17 +43,31 @@ demo/main.stet prints a whole report. Build it with `stet build demo/main.stet -
 | `:rounding` | 123456789012 → 123456789000, 123457000000, 1.23457E+11 or 1.23E+11; 2310009E13 → 2.31E+19 | The format, and the count of digits, up to a spreadsheet's 17 |
 | `:truncation` | AB-1000 → AB-1 | The width, in characters |
 | `:date_conversion` | SEPT2 → 2-Sep, 02-Sep, Sep-02, 9/2/2021, 2021-09-02 or 44441; 3-4 → 4-Mar; 1931-04 → Apr-31; 75-05-8 → 5/8/1975 | The style, the order of day and month, and the year that was filled in |
+| `:float_conversion` | 00123 → 123 or 123.0; 1234567890123456789 → 1234567890123456800 or 1.2345678901234568e+18 | The style |
 
-A chain has at most one step of each kind: rounding, lost zeros and date conversion in that order, with truncation before or after them. A step passes over any identifier that it doesn't apply to. A format with an exponent is only tried if some record shows an exponent, and a filled-in year only if some record shows that year.
+A chain has at most one step of each kind: rounding, lost zeros, float conversion and date conversion in that order, with truncation before or after them. A step passes over any identifier that it doesn't apply to. A rounding with an exponent is only tried if some record shows an exponent, and a filled-in year only if some record shows that year.
 
 If a text of three parts makes no date in the chain's order, and its first part is two digits, it's read as year, month and day, with a year from 1930 to 2029. So 13-05-8 is in 2008 if the day is first, and in 2013 if the month is. Like the other steps, this hasn't been compared with a running spreadsheet.
+
+Float conversion is what a script or a web service does. It reads a number, with or without an exponent, takes the nearest 64-bit float, with a tie going to the even one, and writes that in one of four styles. It's shown as "read as a float (point)", and so on. It passes over a number whose first significant digit is above the place of 1E307 or below that of 1E-307.
+
+| Style | 00123 | 1234567890123456789 | Has an exponent | Is tried |
+|-|-|-|-|-|
+| plain | 123 | 1234567890123456800 | From 1e+21 up, and below 0.000001, as 1e-7 | Always |
+| whole | 123 | 1234567890123456768 | Never | Always |
+| point | 123.0 | 1.2345678901234568e+18 | From 1e+16 up, and below 0.0001, as 1e-05 | If a record is a number whose fraction is just .0, or has an exponent with a small e |
+| capital | 123 | 1.2345678901234568E+18 | From 1E+15 up, and below 0.0001, as 1E-05 | If a record shows an exponent, with a capital E |
+
+The whole style writes the float's exact value, and passes over a float that isn't whole. The others write the fewest digits that read back as the float: of several the nearest, and in a tie the even one. A minus sign stays, except on zero, and a plus sign goes.
 
 ## How chains are accepted
 1. A chain's score is the number of distinct records that it explains, including those that it leaves alone. So `00456`, with its zeros intact, is evidence that `123` isn't `00123`.
 2. The chain that does no damage is always accepted, and so is every chain that ties for the top score, even if that's one record. A short column is therefore often ambiguous, so pass all of it at once, and name only the kinds that could have happened.
 3. A merged column may have made several trips, so the records that are left get further rounds. There, the best chains have to explain at least 2 distinct records, and 33% of those left. A fourth argument, such as `Support { min_texts: 1, min_percent: 0 }`, changes that.
-4. In those rounds, a chain with a truncation or a rounding step needs more, since it can fit almost any placeholder, such as 0 or 9. Of the distinct records that are left, it also has to explain one for every 50 distinct records in the whole column, rounded up, but this never asks for more than 20. That's 4 in a column of 200, 5 in one of 201, and 20 in one of 5,000. `Support { lossy_cap: 5 }` changes the 20, and 0 turns this rule off.
+4. In those rounds, a chain with a truncation or a rounding step needs more, since it can fit almost any placeholder, such as 0 or 9. Of the distinct records that are left, it also has to explain one for every 50 distinct records in the whole column, rounded up, but this never asks for more than 20. That's 4 in a column of 200, 5 in one of 201, and 20 in one of 5,000. `Support { lossy_cap: 5 }` changes the 20, and 0 turns this rule off. A float step isn't a rounding step.
 5. A chain that lacks its support is out of that round, which accepts every chain that ties for the top score among the others.
+
+Of tied chains with equally many steps, those with no float step are listed first, and then the styles in the table's order. So 123 is still 00123 by "zeros lost".
 
 ## Limits
 The column can't tell a placeholder from rare damage, so rule 4 only counts. Records that really were cut or rounded are unmatched if they're too few, unless they fit in some other way. Placeholders still bring in a cut if there are enough of them, and two are enough in a column of up to 100 distinct records. A chain's count includes the records that only need its other steps, so ten codes that lost a zero can carry the stray 9876 in under "zeros lost, then cut to 4 characters". The first round doesn't use the rule at all. So take out the placeholders that you know of.
@@ -62,13 +76,17 @@ This is inference, so a record can fit by chance if its true identifier isn't in
 
 A merged column's intact part vouches for the rest. Damage goes unseen if all it did was turn some of your identifiers into others, such as 00123 into 123. So check whether a recovered record is the text of a collision in the warning.
 
-The warning covers a spreadsheet's defaults and the chains listed in `accepted`, and not the tied chains that are left out. The record 1230000 fits 1230004 whether 3 or 6 digits were kept, and only 6 is listed, so there's no warning for 765432.
+The warning covers the defaults and the chains listed in `accepted`, and not the tied chains that are left out. The record 1230000 fits 1230004 whether 3 or 6 digits were kept, and only 6 is listed, so there's no warning for 765432.
 
-A year or an exponent that no record shows isn't tried. So SEPT2, cut from 44441 to 4444, is unmatched, or is recovered as 4444 if that's known too. Nor is 1.23457E matched, or 1.23457e+11 with a small e.
+A year or an exponent that no record shows isn't tried. So SEPT2, cut from 44441 to 4444, is unmatched, or is recovered as 4444 if that's known too. Nor is 1.23457E matched, or 1.23457e+11 with a small e, since no float style writes a number of that size so.
+
+A float step never comes after a date conversion, so the serial number 44441.0 isn't matched to SEPT2. A chain has only one float step, and no rounding after it, so a column that went through a script and then a spreadsheet only comes back where a chain that's tried happens to do the same. Other ways to write a float aren't matched, such as 123.00 or 1.2345678901234568E18, nor are 32-bit floats. Ids that share a float are ambiguous, and at 19 digits that's up to about 2,000 in a row. A float step needs no extra support, so two placeholders such as 0.0 and 1.0 are recovered as 00000 and 00001 if those are in your list.
 
 1-Mar-21 is rewritten like any other full date, as 3/1/2021 for one, though Excel is thought to show it as it is.
 
-Time grows with the number of identifiers, and with their length. In test/large.stet, 100,000 identifiers and as many records take from 1 to about 20 seconds with all four kinds. Placeholders add little to a column of codes, but took 100,000 dates such as 21-03-87 from 17 seconds to 40. A merged column takes longer, since more chains come close to the best: 100,000 numbers of 3 to 19 digits took 35 seconds. The slowest that we know of is a merged column of 33,000 such numbers and as many full dates, which took nearly 5 minutes. Naming fewer kinds helps.
+Time grows with the number of identifiers, and with their length. In test/large.stet, 100,000 identifiers and as many records take from 1 to about 20 seconds with the four kinds other than floats. Placeholders add little to a column of codes, but took 100,000 dates such as 21-03-87 from 17 seconds to 40. A merged column takes longer, since more chains come close to the best: 100,000 numbers of 3 to 19 digits took 35 seconds. The slowest that we know of is a merged column of 33,000 such numbers and as many full dates, which took nearly 5 minutes. Naming fewer kinds helps.
+
+Naming float conversion too, as `Kind.all` does, makes a column of numbers take two to four times as long. In slow/long_ids.stet, with all five kinds, 100,000 ids of 19 digits that went through one style take 7 to 10 seconds, or about 30 in the capital style. The slowest of those that we know of are round ids, all multiples of 100,000,000,000, which take about 50 seconds in that style.
 
 ## What's proved, and what's tested
 These are proved of every call of `recover`:
@@ -80,16 +98,17 @@ These are proved of every call of `recover`:
 - A recovered identifier or a candidate is in your list, and comes with steps that reproduce the record's text exactly. They're the steps that changed it, in the first chain of `accepted` that fits.
 - No step in the report is of a kind that you didn't name.
 
-These are proved of `recover` and `find_vulnerable`. The warning's chains are a spreadsheet's defaults, and for `recover` also those that are listed in `accepted`.
+These are proved of `recover` and `find_vulnerable`. The warning's chains are the defaults, and for `recover` also those that are listed in `accepted`.
 - Every change that those chains make to one of your identifiers is in the warning, and every entry is for such a change. An identifier that isn't in it can still be damaged in other ways, even by a tied chain that `accepted` leaves out.
 - A text has one entry, which lists just the identifiers that can end up as that text, in the order of your list. `is_collision()` is true exactly when there are two or more.
 - The warning names only the kinds that you asked for.
 - A call ends, and doesn't panic unless memory or the stack runs out. Nothing is proved about how long it takes.
 
-The proofs rely on what Stet's library says of itself. They also take the first three of these as given, and all of these are only tested:
+The proofs rely on what Stet's library says of itself. They also take the first four of these as given, and all of these are only tested:
 - That each step is of the kind, and does the damage, that the table says, with exact digits. Numbers of up to 30 digits are compared with arithmetic, longer ones have examples, and dates are compared with a calendar. The steps were written from Excel's known behavior, and haven't been compared with a running spreadsheet.
-- Whether a record shows an exponent or a year, which decides whether a chain with one is tried.
-- Which chains are a spreadsheet's defaults.
-- That `accepted` leaves out the chains that add nothing, names the highest count of digits that fits, and doesn't depend on the order of the rows.
+- That the float step is exact, that what it writes reads back as the same float, and that it keeps the value of a whole number of up to 15 digits. tests/exact_floats.tests compares it with arithmetic on whole numbers of any size, for ties, near ties and powers of two among others.
+- Whether a record shows an exponent, a fraction of .0 or a year, which decides whether a chain with one is tried.
+- Which chains are the defaults.
+- That `accepted` leaves out the chains that add nothing, names the highest count of digits that fits, lists tied float styles in order, and doesn't depend on the order of the rows.
 
-tests/model.tests also compares the outcomes and the warning with a slow model that tries every chain, on short codes, long numbers and dates, and on columns long enough for rule 4 to matter. tests/work.tests limits the work for each row, on ten shapes of identifier in undamaged, damaged, merged and partly unknown columns.
+tests/model.tests also compares the outcomes and the warning with a slow model that tries every chain, on short codes, long numbers and dates, and on columns long enough for rule 4 to matter. tests/work.tests limits the work for each row, on ten shapes of identifier in undamaged, damaged, merged and partly unknown columns, with float conversion and without.
