@@ -86,7 +86,7 @@ A float step never comes after a date conversion, so the serial number 44441.0 i
 
 Time grows with the number of identifiers, and with their length. In test/large.stet, 100,000 identifiers and as many records take from 1 to about 20 seconds with the four kinds other than floats. Placeholders add little to a column of codes, but took 100,000 dates such as 21-03-87 from 17 seconds to 40. A merged column takes longer, since more chains come close to the best: 100,000 numbers of 3 to 19 digits took 35 seconds. The slowest that we know of is a merged column of 33,000 such numbers and as many full dates, which took nearly 5 minutes. Naming fewer kinds helps.
 
-Naming float conversion too, as `Kind.all` does, makes a column of numbers take two to four times as long. In slow/long_ids.stet, with all five kinds, 100,000 ids of 19 digits that went through one style take 7 to 10 seconds, or about 30 in the capital style. The slowest of those that we know of are round ids, all multiples of 100,000,000,000, which take about 50 seconds in that style.
+Naming float conversion too, as `Kind.all` does, makes a column of numbers take two to four times as long. In slow/long_ids.stet, with all five kinds, 100,000 ids of 19 digits that went through one style take about 10 seconds, or about 30 in the capital style. The slowest of those that we know of are round ids, all multiples of 100,000,000,000, which take about 50 seconds in that style.
 
 ## What's proved, and what's tested
 These are proved of every call of `recover`:
