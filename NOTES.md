@@ -15,6 +15,9 @@ None.
 9. A record is offered exactly the identifiers that fit it under README.md's rules for accepting chains, with any `Support`.
 10. The float step is exact for a number of any length: every digit counts toward which float is nearest, and what it writes reads back as that float. It never changes the value of a whole number of up to 15 digits.
 11. If I don't name float conversion, it changes nothing in my report or my warning, and takes no time.
+12. A row is marked as a placeholder just when its whole text is one that I named. It's then no longer one of the records that these rules speak of, and is offered no identifier.
+13. The accepted chains, the warning and the outcome of every other row are just what they'd be if I had taken the placeholder rows out.
+14. If I name no placeholders, they change nothing in my report, and take no time.
 
 ## Other rules
 - Text is compared exactly. Nothing is trimmed, and case matters.
