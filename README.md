@@ -16,6 +16,7 @@ fn main() {
       :recovered(found) => "{records[row]} is {found.original}: {found.chain}"
       :ambiguous(candidates) => "{records[row]} has {candidates.value.size} candidates"
       :unmatched => "{records[row]} fits nothing"
+      :placeholder => "{records[row]} is a placeholder"
     })
   }
 }

@@ -7,7 +7,12 @@ pub data Candidate { original: Text, chain: Chain }
 
 // What a record turned out to be. One that wasn't damaged is `recovered` by a chain with no steps.
 // Candidates are in the order of the known list, and records with the same text share them.
-pub type Outcome = recovered(Candidate) | ambiguous(Frozen<List<Candidate>>) | unmatched
+pub type Outcome =
+  | recovered(Candidate)
+  | ambiguous(Frozen<List<Candidate>>)
+  | unmatched
+  // The row holds a text that the caller named as standing for a missing value.
+  | placeholder
 
 // The identifiers that fit one text, each with the steps that lead there.
 pub type Origins = Map<Text, Chain>
@@ -74,6 +79,7 @@ pub spec fn is_right(outcome: Outcome, known: [Text], chains: [Chain], text: Str
       }
     :ambiguous(several) => several.value.size >= 2 and lists_all(several.value, known, chains, text)
     :unmatched => every id in known { not fits(id, chains, text) }
+    :placeholder => false
   }
 }
 
@@ -82,7 +88,7 @@ pub spec fn offered(outcome: Outcome) -> [Candidate] {
   match outcome {
     :recovered(only) => [only]
     :ambiguous(several) => several.value
-    :unmatched => []
+    :unmatched | :placeholder => []
   }
 }
 
@@ -191,12 +197,18 @@ fn outcome_of(origins: Origins) -> Outcome {
 }
 
 // Returns an outcome for each record, in order.
-pub fn match_records(known: [Text], records: [Text], chains: [Chain]) -> List<Outcome> {
+pub fn match_records(
+  known: [Text],
+  records: [Text],
+  chains: [Chain],
+  placeholders: [Text] = [],
+) -> List<Outcome> {
   claim result.size == records.size
   claim every at in 0..records.size { is_right(result[at], known, chains, records[at]) }
 
   by_text = origins_by_text(known, chains)
-  var decided = Map<Text, Outcome>(), outcomes = List<Outcome>()
+  var decided = Map.of(placeholders, text => (text, Outcome.placeholder))
+  var outcomes = List<Outcome>()
   for row, record in records {
     invariant every text, outcome in decided { is_right(outcome, known, chains, text) }
     invariant outcomes.size == row

@@ -39,12 +39,14 @@ pub data Report {
 
 // Works out which chains of these kinds of damage best explain the records, and which of the known
 // identifiers each record could be under them. Pass the whole column at once, since its records
-// are the evidence for each other.
+// are the evidence for each other. A row whose whole text is one of the placeholders is no
+// evidence, and is only marked.
 pub fn recover(
   known: [Text],
   records: [Text],
   kinds: [Kind],
   support: Support = Support {},
+  placeholders: [Text] = [],
 ) -> Report {
   spec column = acceptance.Column { known, texts: Set.of(records).keys(), kinds, support }
 
@@ -95,7 +97,7 @@ pub fn recover(
       match result.outcomes[row] {
         :recovered(found) => found.original == records[row]
         :ambiguous(several) => any each in several.value { each.original == records[row] }
-        :unmatched => false
+        :unmatched | :placeholder => false
       }
     }
   }
@@ -127,8 +129,14 @@ pub fn recover(
 
   claim warning.names_only(result.vulnerable, kinds)
 
-  accepted = evidence.accept_chains(known, records, kinds, support)
-  outcomes = matching.match_records(known, records, accepted)
+  // Leaving rows out copies the others, which a call with no placeholders shouldn't pay for.
+  accepted = if placeholders.is_empty() {
+    evidence.accept_chains(known, records, kinds, support)
+  } else {
+    evidence.accept_chains(known, without_placeholders(records, placeholders), kinds, support)
+  }
+
+  outcomes = matching.match_records(known, records, accepted, placeholders)
   prove every row in 0..records.size {
     matching.offers_what_fits(outcomes[row], known, accepted, records[row])
   }
@@ -137,6 +145,11 @@ pub fn recover(
   vulnerable = warning.hazards(known, warned_of)
   proof warning.names_only_their_kinds(vulnerable, known, warned_of, kinds)
   Report { outcomes, accepted, vulnerable }
+}
+
+fn without_placeholders(records: [Text], placeholders: [Text]) -> List<Text> {
+  named = Set.of(placeholders)
+  records.filter(record => not named.has(record))
 }
 
 // Returns the identifiers that a spreadsheet's or a script's defaults would change. It needs no

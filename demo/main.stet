@@ -32,6 +32,7 @@ fn main() {
       :recovered(found) => "is {found.original} ({found.chain})"
       :ambiguous(candidates) => "could be {originals(candidates.value)}"
       :unmatched => "fits nothing"
+      :placeholder => "is a placeholder"
     }
 
     Console.print("  {records[row]} {verdict}")

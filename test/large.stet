@@ -28,6 +28,7 @@ fn check(column: Str, known: [Text], trips: [List<Step>], strays: [Text] = unkno
       :recovered(candidate) => known.get(row) == candidate.original
       :ambiguous(candidates) => candidates.value.any(each => known.get(row) == each.original)
       :unmatched => row >= known.size
+      :placeholder => false
     }
 
     if not is_right { fail WrongOutcome { column, row } }

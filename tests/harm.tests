@@ -36,7 +36,7 @@ fn offers(outcome: Outcome, original: Str) -> Bool {
   match outcome {
     :recovered(candidate) => candidate.original == original
     :ambiguous(candidates) => candidates.value.any(candidate => candidate.original == original)
-    :unmatched => false
+    :unmatched | :placeholder => false
   }
 }
 

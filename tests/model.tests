@@ -153,7 +153,7 @@ fn offered(outcome: Outcome) -> List<Text> {
   match outcome {
     :recovered(candidate) => [candidate.original]
     :ambiguous(candidates) => candidates.value.map(candidate => candidate.original)
-    :unmatched => []
+    :unmatched | :placeholder => []
   }
 }
 
