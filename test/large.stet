@@ -13,13 +13,21 @@ fn digits(edit rng: random.Rng, count: Int) -> Text {
 
 const unknown_words = List.filled_by(100, at => "stray {at}")
 
-// Damages the rows by each of the trips in turn, and adds the stray records at the end.
-fn check(column: Str, known: [Text], trips: [List<Step>], strays: [Text] = unknown_words) {
+// Damages the rows by each of the trips in turn, and adds the stray records at the end. They
+// may be named as placeholders.
+fn check(
+  column: Str,
+  known: [Text],
+  trips: [List<Step>],
+  strays: [Text] = unknown_words,
+  are_named: Bool = false,
+) {
   chains = trips.map(steps => Chain { steps })
   records = List.filled_by(known.size, row => chains[row % chains.size].apply(known[row])) + strays
 
+  placeholders = if are_named { strays } else { [] }
   start = Clock.monotonic()
-  report = unmangle.recover(known, records, Kind.all)
+  report = unmangle.recover(known, records, Kind.all, placeholders: placeholders)
   elapsed = Clock.monotonic() - start
 
   var recovered = 0
@@ -27,8 +35,8 @@ fn check(column: Str, known: [Text], trips: [List<Step>], strays: [Text] = unkno
     is_right = match outcome {
       :recovered(candidate) => known.get(row) == candidate.original
       :ambiguous(candidates) => candidates.value.any(each => known.get(row) == each.original)
-      :unmatched => row >= known.size
-      :placeholder => false
+      :unmatched => row >= known.size and not are_named
+      :placeholder => row >= known.size and are_named
     }
 
     if not is_right { fail WrongOutcome { column, row } }
@@ -46,6 +54,8 @@ fn main() {
   check("consecutive codes", codes, [[:lost_zeros]])
   check("consecutive codes, merged", codes, [[], [:lost_zeros]])
   check("consecutive codes and placeholders", codes[10..], [[:lost_zeros]], ["0", "1", "9"])
+  fillers = List.filled_by(rows, row => "{row}.0")
+  check("consecutive codes, half placeholders", codes, [[:lost_zeros]], fillers, are_named: true)
   with_dates = codes + ["SEPT2", "3-4", "12-25"]
   check("consecutive codes and a few dates, merged", with_dates, [[], [:lost_zeros]])
 

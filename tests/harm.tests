@@ -2,7 +2,7 @@
 
 import random
 import unmangle {
-  Chain, DateConversion, DateOrder, DateStyle, FloatStyle, Kind, Outcome, Rounding, Step,
+  Chain, DateConversion, DateOrder, DateStyle, FloatStyle, Kind, Outcome, Rounding, Step, Support,
 }
 
 const year = 2021
@@ -89,4 +89,36 @@ test "a few placeholders change nothing for the rest of a column" (seed: u64) {
   expect report.outcomes == clean.outcomes + placeholders.map(_ => Outcome.unmatched)
   expect report.accepted == clean.accepted
   expect report.vulnerable == clean.vulnerable
+}
+
+test "naming placeholders is as good as taking their rows out" (seed: u64, support: Support) {
+  var rng = random.new(seed)
+  known = identifiers(edit rng)
+  trips = [any_trip(edit rng), any_trip(edit rng)]
+  var rows = known.map(id => trips[rng.below(2)].apply(id)) + pieces + ["7.7E+77", "777.0", ""]
+  rng.shuffle(edit rows)
+  placeholders = (rows + known).filter(_ => rng.below(2) == 0)
+
+  report = unmangle.recover(known, rows, Kind.all, support, placeholders)
+  clean = unmangle.recover(known, rows.filter(row => not placeholders.has(row)), Kind.all, support)
+  expect report.accepted == clean.accepted
+  expect report.vulnerable == clean.vulnerable
+
+  var lined_up = copy clean.outcomes
+  for at, row in rows {
+    if placeholders.has(row) { lined_up.insert(at, :placeholder) }
+  }
+
+  expect report.outcomes == lined_up
+}
+
+test "a placeholder that's listed twice, or that no row holds, changes nothing" (seed: u64) {
+  var rng = random.new(seed)
+  known = identifiers(edit rng)
+  trip = any_trip(edit rng)
+  rows = known.map(id => trip.apply(id))
+  held = rows.filter(_ => rng.below(8) == 0)
+  absent = (known + pieces + ["7.7E+77", "777.0", ""]).filter(text => not rows.has(text))
+  expect unmangle.recover(known, rows, Kind.all, placeholders: absent + held + held)
+    == unmangle.recover(known, rows, Kind.all, placeholders: held)
 }

@@ -236,10 +236,19 @@ fn expect_styles_in_order(accepted: [Chain], known: [Text], records: [Text]) {
   }
 }
 
-fn compare_with_model(known: [Text], records: [Text], kinds: [Kind], support: Support) {
-  report = unmangle.recover(known, records, kinds, support)
+fn compare_with_model(
+  known: [Text],
+  rows: [Text],
+  kinds: [Kind],
+  support: Support,
+  placeholders: [Text] = [],
+) {
+  report = unmangle.recover(known, rows, kinds, support, placeholders)
+  records = rows.filter(row => not placeholders.has(row))
   images = accepted_images(known, records, kinds, support)
-  expect report.outcomes.map(outcome => offered(outcome))
+  expect report.outcomes.map(outcome => outcome is :placeholder)
+    == rows.map(row => placeholders.has(row))
+  expect report.outcomes.filter(outcome => outcome is not :placeholder).map(each => offered(each))
     == records.map(record => behind(record, known, images))
 
   for chain in report.accepted { expect images.has(known.map(id => chain.apply(id))) }
@@ -355,6 +364,22 @@ test "all five kinds together are weighed as in the model" (seed: u64) {
 
 test "any choice of kinds is weighed as in the model" (seed: u64, kinds: List<Kind>) {
   compare_on_column(seed, Shape.all, kinds)
+}
+
+// These fit a cut, or show a style, an exponent or a year.
+const fillers: List<Text> = ["", "0", "1", "9", "0.0", "1e+00", "9.99E+99", "1/1/2021", "44444"]
+
+test "a column with named placeholders is weighed as in the model" (seed: u64) {
+  var rng = random.new(seed)
+  kinds = Kind.all.filter(_ => rng.below(3) > 0)
+  known = List.filled_by(1 + rng.below(9), _ => identifier(edit rng, Shape.all))
+  trips = List.filled_by(1 + rng.below(3), _ => trip(edit rng, kinds))
+  var rows = known.map(id => trips[rng.below(trips.size)].apply(id))
+    + List.filled_by(rng.below(6), _ => pick(edit rng, fillers))
+
+  rng.shuffle(edit rows)
+  placeholders = List.filled_by(rng.below(9), _ => pick(edit rng, fillers + rows + known))
+  compare_with_model(known, rows, kinds, any_support(edit rng), placeholders)
 }
 
 // Identifiers of one letter, which no step changes, so they cost the model little.

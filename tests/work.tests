@@ -84,6 +84,21 @@ test "placeholders add little work to a column of codes" {
   expect_quick(known, known.map(id => excel.apply(id)) + placeholders, 40us)
 }
 
+test "named placeholders add little work, however many there are" {
+  set_time_limit(120s)
+  var rng = random.new(1)
+  known = List.filled_by(rows, _ => digits(edit rng, 5))
+  placeholders = List.filled_by(rows, row => "{row}.0")
+  records = known.map(id => excel.apply(id)) + placeholders
+
+  // This is the limit for the codes alone.
+  report = tasks.isolated(limits: tasks.Limits { cpu: :total(40us * rows) }, () => {
+    unmangle.recover(known, records, spreadsheet_kinds, placeholders: placeholders)
+  })
+
+  expect report.outcomes.count(outcome => outcome is :placeholder) == rows
+}
+
 fn cas_number(edit rng: random.Rng) -> Text {
   "{50 + rng.below(9950)}-{digits(edit rng, 2)}-{digits(edit rng, 1)}"
 }
