@@ -83,6 +83,21 @@ pub spec fn is_right(outcome: Outcome, known: [Text], chains: [Chain], text: Str
   }
 }
 
+// Whether a placeholder is marked, and any other text has the right outcome.
+pub spec fn is_right_or_marked(
+  outcome: Outcome,
+  known: [Text],
+  chains: [Chain],
+  text: Text,
+  placeholders: [Text],
+) -> Bool {
+  if placeholders.has(text) {
+    outcome is :placeholder
+  } else {
+    is_right(outcome, known, chains, text)
+  }
+}
+
 // The identifiers that an outcome offers.
 pub spec fn offered(outcome: Outcome) -> [Candidate] {
   match outcome {
@@ -204,15 +219,23 @@ pub fn match_records(
   placeholders: [Text] = [],
 ) -> List<Outcome> {
   claim result.size == records.size
-  claim every at in 0..records.size { is_right(result[at], known, chains, records[at]) }
+  claim every at in 0..records.size {
+    is_right_or_marked(result[at], known, chains, records[at], placeholders)
+  }
 
   by_text = origins_by_text(known, chains)
   var decided = Map.of(placeholders, text => (text, Outcome.placeholder))
   var outcomes = List<Outcome>()
   for row, record in records {
-    invariant every text, outcome in decided { is_right(outcome, known, chains, text) }
+    invariant every text in placeholders { decided.has(text) }
+    invariant every text, outcome in decided {
+      is_right_or_marked(outcome, known, chains, text, placeholders)
+    }
+
     invariant outcomes.size == row
-    invariant every at in 0..row { is_right(outcomes[at], known, chains, records[at]) }
+    invariant every at in 0..row {
+      is_right_or_marked(outcomes[at], known, chains, records[at], placeholders)
+    }
 
     if not decided.has(record) {
       decided[record] = if by_text.get(record) is some(origins) {

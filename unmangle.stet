@@ -48,7 +48,8 @@ pub fn recover(
   support: Support = Support {},
   placeholders: [Text] = [],
 ) -> Report {
-  spec column = acceptance.Column { known, texts: Set.of(records).keys(), kinds, support }
+  spec counted = records.filter(record => not placeholders.has(record))
+  spec column = acceptance.Column { known, texts: Set.of(counted).keys(), kinds, support }
 
   // The only recursion is the search's, which is at most six calls deep.
   claim never panics except ["deep recursion"]
@@ -56,14 +57,19 @@ pub fn recover(
 
   claim result.outcomes.size == records.size
   claim every row in 0..records.size {
-    matching.is_right(result.outcomes[row], known, result.accepted, records[row])
+    (result.outcomes[row] is :placeholder) == placeholders.has(records[row])
+  }
+
+  claim every row in 0..records.size {
+    placeholders.has(records[row])
+      or matching.is_right(result.outcomes[row], known, result.accepted, records[row])
   }
 
   // Only chains that the rules accept are used. And though some of those are left out as redundant,
   // a record is offered every identifier that any of them turns into it.
   claim every chain in result.accepted { column.accepts(chain.steps) }
   claim every row in 0..records.size {
-    every id in known {
+    placeholders.has(records[row]) or every id in known {
       matching.offers(result.outcomes[row], id) == column.allows(id, records[row])
     }
   }
@@ -76,7 +82,7 @@ pub fn recover(
   // If the whole column made one trip, each record is offered its true identifier, and is never
   // recovered as another.
   claim every row in 0..records.size {
-    every id in known {
+    placeholders.has(records[row]) or every id in known {
       if column.could_be_one_trip(id, records[row]) {
         matching.offers(result.outcomes[row], id)
           and if result.outcomes[row] is :recovered(found) { found.original == id }
@@ -97,7 +103,8 @@ pub fn recover(
       match result.outcomes[row] {
         :recovered(found) => found.original == records[row]
         :ambiguous(several) => any each in several.value { each.original == records[row] }
-        :unmatched | :placeholder => false
+        :unmatched => false
+        :placeholder => placeholders.has(records[row])
       }
     }
   }
@@ -138,7 +145,8 @@ pub fn recover(
 
   outcomes = matching.match_records(known, records, accepted, placeholders)
   prove every row in 0..records.size {
-    matching.offers_what_fits(outcomes[row], known, accepted, records[row])
+    placeholders.has(records[row])
+      or matching.offers_what_fits(outcomes[row], known, accepted, records[row])
   }
 
   warned_of = accepted + warning.usual_chains(kinds)
@@ -148,6 +156,8 @@ pub fn recover(
 }
 
 fn without_placeholders(records: [Text], placeholders: [Text]) -> List<Text> {
+  claim result == records.filter(record => not placeholders.has(record))
+
   named = Set.of(placeholders)
   records.filter(record => not named.has(record))
 }
