@@ -83,6 +83,38 @@ pub spec fn is_right(outcome: Outcome, known: [Text], chains: [Chain], text: Str
   }
 }
 
+pub proof fn only_one_is_right(a: Outcome, b: Outcome, known: [Text], chains: [Chain], text: Str) {
+  require is_right(a, known, chains, text), is_right(b, known, chains, text)
+  claim a == b
+
+  if a is :ambiguous(these) and b is :ambiguous(those) {
+    lists_start_alike(these.value, those.value, these.value.size, known, chains, text)
+    lists_start_alike(those.value, these.value, those.value.size, known, chains, text)
+  }
+}
+
+// Each list has the other's next candidate, and is in order, so neither can have it later.
+proof fn lists_start_alike(
+  a: [Candidate],
+  b: [Candidate],
+  count: Int,
+  known: [Text],
+  chains: [Chain],
+  text: Str,
+) {
+  decreases count
+  require lists_all(a, known, chains, text), lists_all(b, known, chains, text), 0 <= count <= a.size
+  claim count <= b.size and every at in 0..count { a[at] == b[at] }
+
+  if count > 0 {
+    last = count - 1
+    lists_start_alike(a, b, last, known, chains, text)
+    prove any at in last..b.size { b[at].original == a[last].original }
+    prove any at in last..a.size { a[at].original == b[last].original }
+    prove a[last].original == b[last].original
+  }
+}
+
 // Whether a placeholder is marked, and any other text has the right outcome.
 pub spec fn is_right_or_marked(
   outcome: Outcome,

@@ -185,3 +185,32 @@ pub fn find_vulnerable(known: [Text], kinds: [Kind]) -> List<Hazard> {
 
   warning.hazards(known, warning.usual_chains(kinds))
 }
+
+// Naming placeholders gives the report that taking their rows out would.
+pub proof fn placeholders_are_as_if_taken_out(
+  known: [Text],
+  records: [Text],
+  kinds: [Kind],
+  support: Support,
+  placeholders: [Text],
+) {
+  spec others = records.filter(record => not placeholders.has(record))
+  spec named = recover(known, records, kinds, support, placeholders)
+  spec taken_out = recover(known, others, kinds, support)
+
+  claim named.accepted == taken_out.accepted
+  claim named.vulnerable == taken_out.vulnerable
+  claim every row in 0..records.size {
+    every at in 0..others.size {
+      if others[at] == records[row] { named.outcomes[row] == taken_out.outcomes[at] }
+    }
+  } by {
+    matching.only_one_is_right(
+      named.outcomes[row],
+      taken_out.outcomes[at],
+      known,
+      named.accepted,
+      records[row],
+    )
+  }
+}
