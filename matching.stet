@@ -89,7 +89,6 @@ pub proof fn only_one_is_right(a: Outcome, b: Outcome, known: [Text], chains: [C
 
   if a is :ambiguous(these) and b is :ambiguous(those) {
     lists_start_alike(these.value, those.value, these.value.size, known, chains, text)
-    lists_start_alike(those.value, these.value, those.value.size, known, chains, text)
   }
 }
 
@@ -106,13 +105,7 @@ proof fn lists_start_alike(
   require lists_all(a, known, chains, text), lists_all(b, known, chains, text), 0 <= count <= a.size
   claim count <= b.size and every at in 0..count { a[at] == b[at] }
 
-  if count > 0 {
-    last = count - 1
-    lists_start_alike(a, b, last, known, chains, text)
-    prove any at in last..b.size { b[at].original == a[last].original }
-    prove any at in last..a.size { a[at].original == b[last].original }
-    prove a[last].original == b[last].original
-  }
+  if count > 0 { lists_start_alike(a, b, count - 1, known, chains, text) }
 }
 
 // Whether a placeholder is marked, and any other text has the right outcome.
