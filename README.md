@@ -33,9 +33,30 @@ demo/main.stet prints a whole report. Build it with `stet build demo/main.stet -
 | Call | What it returns |
 |-|-|
 | `recover(known, records, kinds)` | A report: `outcomes`, one for each record; the `accepted` chains; and the `vulnerable` identifiers, which those chains or the defaults would change |
+| `recover(known, records, kinds, placeholders: ["0", "n/a"])` | The same, with the rows that hold those texts marked, and left out of the evidence |
 | `find_vulnerable(known, kinds)` | The warning for the defaults alone, before any damage is done. They're what Excel does, and the plain float step, as far as you name their kinds |
 | `hazard.is_collision()` | Whether several identifiers could end up as the text of one entry in that warning |
 | `chain.apply(identifier)` | What a chain makes of an identifier, so that you can check a recovery |
+
+## Placeholders
+If you know how missing values were filled in, name those texts:
+
+```stet
+known: List<Text> = ["00123", "00456", "90210", "10001"]
+records: List<Text> = ["123", "0", "456", "9", "777"]
+report = unmangle.recover(known, records, Kind.all, placeholders: ["0", "9"])
+```
+The loop above then prints this. Without the placeholders, 0 and 9 would bring in a cut to one character, and 9 would come back as 90210.
+```text
+123 is 00123: zeros lost
+0 is a placeholder
+456 is 00456: zeros lost
+9 is a placeholder
+777 fits nothing
+```
+A row holds a placeholder if its whole text is exactly one in the list, which may include the empty text. Its outcome is `:placeholder`, so a `match` on an outcome needs an arm for that, even if you name none. Listing a text twice, or one that no row holds, changes nothing. If you give a `Support` too, it comes first.
+
+The accepted chains, the warning and every other row's outcome are just what they'd be if you had taken those rows out. So such a row adds to no score or count, and shows no exponent, style or year. In the rest of this page, the records and the column don't include it.
 
 ## The damage
 | Kind | Examples | Worked out from the column |
@@ -71,7 +92,9 @@ The whole style writes the float's exact value, and passes over a float that isn
 Of tied chains with equally many steps, those with no float step are listed first, and then the styles in the table's order. So 123 is still 00123 by "zeros lost".
 
 ## Limits
-The column can't tell a placeholder from rare damage, so rule 4 only counts. Records that really were cut or rounded are unmatched if they're too few, unless they fit in some other way. Placeholders still bring in a cut if there are enough of them, and two are enough in a column of up to 100 distinct records. A chain's count includes the records that only need its other steps, so ten codes that lost a zero can carry the stray 9876 in under "zeros lost, then cut to 4 characters". The first round doesn't use the rule at all. So take out the placeholders that you know of.
+The column can't tell a placeholder from rare damage, so rule 4 only counts. Records that really were cut or rounded are unmatched if they're too few, unless they fit in some other way. Placeholders still bring in a cut if there are enough of them, and two are enough in a column of up to 100 distinct records. A chain's count includes the records that only need its other steps, so ten codes that lost a zero can carry the stray 9876 in under "zeros lost, then cut to 4 characters". The first round doesn't use the rule at all. So name the placeholders that you know of, as in [Placeholders](#placeholders).
+
+A row that holds a named placeholder is marked even if it's one of your identifiers, or could have come from one. If you name 0, and 00000 lost its zeros, that row is marked too. To see whether that could happen, look for the placeholder in your list and among the warning's texts.
 
 This is inference, so a record can fit by chance if its true identifier isn't in your list, or if its damage was too rare to be accepted. One record is enough for the first round, so even the wrong list can recover a few. If most records come back unmatched, distrust the rest.
 
@@ -81,16 +104,17 @@ The warning covers the defaults and the chains listed in `accepted`, and not the
 
 A year or an exponent that no record shows isn't tried. So SEPT2, cut from 44441 to 4444, is unmatched, or is recovered as 4444 if that's known too. Nor is 1.23457E matched, or 1.23457e+11 with a small e, since no float style writes a number of that size so.
 
-A float step never comes after a date conversion, so the serial number 44441.0 isn't matched to SEPT2. A chain has only one float step, and no rounding after it, so a column that went through a script and then a spreadsheet only comes back where a chain that's tried happens to do the same. Other ways to write a float aren't matched, such as 123.00 or 1.2345678901234568E18, nor are 32-bit floats. Ids that share a float are ambiguous, and at 19 digits that's up to about 2,000 in a row. A float step needs no extra support, so two placeholders such as 0.0 and 1.0 are recovered as 00000 and 00001 if those are in your list.
+A float step never comes after a date conversion, so the serial number 44441.0 isn't matched to SEPT2. A chain has only one float step, and no rounding after it, so a column that went through a script and then a spreadsheet only comes back where a chain that's tried happens to do the same. Other ways to write a float aren't matched, such as 123.00 or 1.2345678901234568E18, nor are 32-bit floats. Ids that share a float are ambiguous, and at 19 digits that's up to about 2,000 in a row. A float step needs no extra support, so two placeholders such as 0.0 and 1.0 are recovered as 00000 and 00001 if those are in your list, unless you [name them](#placeholders).
 
 1-Mar-21 is rewritten like any other full date, as 3/1/2021 for one, though Excel is thought to show it as it is.
 
-Time grows with the number of identifiers, and with their length. In test/large.stet, 100,000 identifiers and as many records take from 1 to about 20 seconds with the four kinds other than floats. Placeholders add little to a column of codes, but took 100,000 dates such as 21-03-87 from 17 seconds to 40. A merged column takes longer, since more chains come close to the best: 100,000 numbers of 3 to 19 digits took 35 seconds. The slowest that we know of is a merged column of 33,000 such numbers and as many full dates, which took nearly 5 minutes. Naming fewer kinds helps.
+Time grows with the number of identifiers, and with their length. In test/large.stet, 100,000 identifiers and as many records take from 1 to about 20 seconds with the four kinds other than floats. Placeholders that you don't name add little to a column of codes, but took 100,000 dates such as 21-03-87 from 17 seconds to 40. A merged column takes longer, since more chains come close to the best: 100,000 numbers of 3 to 19 digits took 35 seconds. The slowest that we know of is a merged column of 33,000 such numbers and as many full dates, which took nearly 5 minutes. Naming fewer kinds helps.
 
 Naming float conversion too, as `Kind.all` does, makes a column of numbers take two to four times as long. In slow/long_ids.stet, with all five kinds, 100,000 ids of 19 digits that went through one style take about 10 seconds, or about 30 in the capital style. The slowest of those that we know of are round ids, all multiples of 100,000,000,000, which take about 50 seconds in that style.
 
 ## What's proved, and what's tested
 These are proved of every call of `recover`:
+- There's one outcome for each row, and it's `:placeholder` exactly when the row's text is one that you named. The accepted chains, the warning and every other row's outcome are those of the same call with no placeholders and those rows taken out.
 - A record is offered exactly the identifiers that fit it under the rules in "How chains are accepted", with any `Support`. That counts every tied chain, including those that `accepted` leaves out, and `accepted` has no chain that the rules don't accept. acceptance.stet states those rules for the prover.
 - A chain in `accepted` that cuts or rounds either won the first round, or explains at least rule 4's count of the records which that round left.
 - A record is recovered if exactly one identifier fits. If several do, each is listed once, in the order of your list, and it's unmatched only if none does.
@@ -112,4 +136,4 @@ The proofs rely on what Stet's library says of itself. They also take the first 
 - Which chains are the defaults.
 - That `accepted` leaves out the chains that add nothing, names the highest count of digits that fits, lists tied float styles in order, and doesn't depend on the order of the rows.
 
-tests/model.tests also compares the outcomes and the warning with a slow model that tries every chain, on short codes, long numbers and dates, and on columns long enough for rule 4 to matter. tests/work.tests limits the work for each row, on ten shapes of identifier in undamaged, damaged, merged and partly unknown columns, with float conversion and without.
+tests/model.tests also compares the outcomes and the warning with a slow model that tries every chain, on short codes, long numbers and dates, with named placeholders, and on columns long enough for rule 4 to matter. tests/work.tests limits the work for each row, on ten shapes of identifier in undamaged, damaged, merged and partly unknown columns, with float conversion and without.
