@@ -1,0 +1,33 @@
+# Reviews
+
+## 2027-01-08, at 7b77e10
+Two bugs, both of time. No answer was seen that breaks a rule in SPEC.md, README.md or NOTES.md, and no panic.
+
+### What was tried
+All of it went through a caller made with `stet build`.
+- 12,000 odd numbers (carries, ties, powers of two, 900 digits, exponents near 307) through lost zeros, three roundings, the four float styles and `find_vulnerable`, against Python's decimals and floats. All agreed.
+- 1,200 columns built from a known answer by one trip, each again with its rows reversed and placeholders named. The order and the placeholders changed nothing, and no record was recovered wrongly. In 20, a record wasn't offered its identifier, always by gap 4 below.
+- Empty lists, empty and non-ASCII text, gene names, a huge `Support`, and the gaps that README.md names.
+- Times for 13 shapes of identifier, in columns that were damaged, merged, half unknown, short, or from the wrong list.
+
+### Bugs
+The times are from a machine with 4 cores, and varied by up to 1.8 times with its load. The outcomes were right.
+
+**1. A column of mixed lengths takes minutes if half of it went through Excel.**
+- Input: 20,000 known ids, each of 3 to 19 random digits. Every other record is intact, and the rest went through Excel's default, `[:rounding(:general, 6), :lost_zeros]`. The kinds are `Kind.all`.
+- Right: seconds. The same ids take 2 s if all are intact, 9 s if all went through Excel, and 6 s if half were zeroed after 15 digits instead. README.md gives 35 s for a merged column of 100,000 such numbers, and two to four times that with floats.
+- Seen: 91 s on an idle machine. With 5,000 ids it took 29 s, and with 100,000 it took 354 s (92 s without float conversion). If the rows take turns among intact, Excel and the point style, 5,000 take 45 s, and 20,000 were stopped at 200 s.
+
+**2. Very long numbers take minutes with `Kind.all`, though no float is in the column.**
+- Input: 5,000 known ids of 77 random digits, the size of a 256-bit token id. Every record went through Excel's default, as above.
+- Right: about half a minute at most. It takes 8 s without float conversion, which README.md says makes it two to four times as long.
+- Seen: 130 s. Even 1,000 such ids with no damage at all take 13 s, against 0.7 s. With 39 digits, as a UUID has as a number, 5,000 take 30 s.
+
+### Gaps, for the owner to decide
+Each follows the written rules, but could hurt a user. All five kinds are named unless it says otherwise.
+1. **A stray that nobody named is recovered as a real identifier, with no sign of doubt.** With 00123, 00456 and 98765 known, the records 123, 456 and 9876 give 98765 for the last. That also happens among 300 intact codes and ten that lost a zero. With 00123, 00456 and 90210 known, the unrelated records 777, 888 and 9 give 90210. With 00000 and 00001 known, 0.0 and 1.0 come back as those, among intact codes.
+2. **In a merged column, a damaged record that is another identifier is called undamaged.** With 00123, 123, 00789 and 00555 known, the records 123, 00789 and 00555 are all undamaged, and the warning has the collision. For a cut, README.md's advice to check the warning doesn't help: with AB-10, AB-1, CD-20 and EF-30 known, the records AB-1, CD-20 and EF-30 are all undamaged, and the warning is empty. So is 4444, cut from SEPT2's 44441, if 4444 is known too, and no entry has that text.
+3. **A named placeholder hides a real record.** With 00000 and 00123 known, the records 0 and 123, and the placeholder 0, the first row is marked, though the accepted "zeros lost" makes 0 of 00000. The warning does list 0.
+4. **Excel and then a script can leave a record unmatched, though the whole column made that one trip.** With 123456789012, 7654321 and 1234567 known, the General format and the plain float step give 123457000000, 7654321 and 1234567. No exponent is left to show, so that chain isn't tried, and the first record is unmatched. Adding the stray 9.9E+99 recovers it.
+5. **A little real rounding in a large column is unmatched.** Of 1,000 ids of 12 digits, ten in Excel's default format are all unmatched, by rule 4.
+6. **The warning misses some identifiers at risk.** With 1230004 and 765432 known and the record 1230000, there's none for 765432, which a tied chain changes. Without float conversion, `find_vulnerable` also lists none of 0.000000000123, 1.1234567890123 and 1234567890.12, though Excel's General format is thought to change each.
