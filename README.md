@@ -113,23 +113,23 @@ Time grows with the number of identifiers, and with their length. In test/large.
 Naming float conversion too, as `Kind.all` does, makes a column of numbers take two to four times as long. In slow/long_ids.stet, with all five kinds, 100,000 ids of 19 digits that went through one style take about 10 seconds, or about 30 in the capital style. The slowest of those that we know of are round ids, all multiples of 100,000,000,000, which take about 50 seconds in that style.
 
 ## What's proved, and what's tested
-These are proved of every call of `recover`:
+These are proved of every call of `recover`. A record is *offered* the identifier that it's recovered as, or else its candidates.
 - There's one outcome for each row, and it's `:placeholder` exactly when the row's text is one that you named. The accepted chains, the warning and every other row's outcome are those of the same call with no placeholders and those rows taken out.
 - A record is offered exactly the identifiers that fit it under the rules in "How chains are accepted", with any `Support`. That counts every tied chain, including those that `accepted` leaves out, and `accepted` has no chain that the rules don't accept. acceptance.stet states those rules for the prover.
-- A chain in `accepted` that cuts or rounds either won the first round, or explains at least rule 4's count of the records which that round left.
+- If a chain in `accepted` cuts or rounds, and didn't win the first round, it explains as many of the remaining records as rule 4 asks.
 - A record is recovered if exactly one identifier fits. If several do, each is listed once, in the order of your list, and it's unmatched only if none does.
-- If every record came from one of your identifiers by the same chain, and that chain is tried, each is offered its true identifier, and none is recovered as another. This doesn't cover a column with a stray record, which can tip the score toward a wrong chain.
-- A record that is in your list is never unmatched or recovered as a different identifier.
+- If every record came from one of your identifiers by the same chain, and that chain is tried, each is offered its true identifier, and none is recovered as another. This doesn't cover a column with a stray record, which can tip the score toward a wrong chain. Nor does it cover a chain whose later step removed every sign of an exponent, a float style or a year, since that chain isn't tried. An example is Excel's 1.23457E+11, which a script then wrote as 123457000000.
+- A record that is in your list is never unmatched or recovered as a different identifier. It may still have been damaged into that text, as [Limits](#limits) says of a merged column.
 - A recovered identifier or a candidate is in your list, and comes with steps that reproduce the record's text exactly. They're the steps that changed it, in the first chain of `accepted` that fits.
 - No step in the report is of a kind that you didn't name.
 
 These are proved of `recover` and `find_vulnerable`. The warning's chains are the defaults, and for `recover` also those that are listed in `accepted`.
 - Every change that those chains make to one of your identifiers is in the warning, and every entry is for such a change. An identifier that isn't in it can still be damaged in other ways, even by a tied chain that `accepted` leaves out.
-- A text has one entry, which lists just the identifiers that can end up as that text, in the order of your list. `is_collision()` is true exactly when there are two or more.
+- A text has one entry, which lists just the identifiers that end up as that text under those chains, in the order of your list. `is_collision()` is true exactly when there are two or more.
 - The warning names only the kinds that you asked for.
 - A call ends, and doesn't panic unless memory or the stack runs out. Nothing is proved about how long it takes.
 
-The proofs rely on what Stet's library says of itself. They also take the first four of these as given, and all of these are only tested:
+The following are only tested. The proofs assume that the first four are right, and that Stet's library does what it says.
 - That each step is of the kind, and does the damage, that the table says, with exact digits. Numbers of up to 30 digits are compared with arithmetic, longer ones have examples, and dates are compared with a calendar. The steps were written from Excel's known behavior, and haven't been compared with a running spreadsheet.
 - That the float step is exact, that what it writes reads back as the same float, and that it keeps the value of a whole number of up to 15 digits. tests/exact_floats.tests compares it with arithmetic on whole numbers of any size, for ties, near ties and powers of two among others.
 - Whether a record shows an exponent, a fraction of .0 or a year, which decides whether a chain with one is tried.
