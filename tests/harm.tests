@@ -4,6 +4,7 @@ import random
 import unmangle {
   Chain, DateConversion, DateOrder, DateStyle, FloatStyle, Kind, Outcome, Rounding, Step, Support,
 }
+import ./columns { offers }
 
 const year = 2021
 
@@ -30,14 +31,6 @@ fn any_trip(edit rng: random.Rng) -> Chain {
   cut = [Step.truncation(1 + rng.below(16))]
   steps = if rng.below(2) == 0 { cut + spreadsheet } else { spreadsheet + cut }
   Chain { steps: steps.filter(_ => rng.below(2) == 0) }
-}
-
-fn offers(outcome: Outcome, original: Str) -> Bool {
-  match outcome {
-    :recovered(candidate) => candidate.original == original
-    :ambiguous(candidates) => candidates.value.any(candidate => candidate.original == original)
-    :unmatched | :placeholder => false
-  }
 }
 
 test "after one trip, every record is offered its true identifier" (seed: u64) {

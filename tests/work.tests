@@ -3,23 +3,10 @@
 
 import random
 import tasks
-import unmangle { Chain, DateConversion, FloatStyle, Kind }
+import unmangle { Chain, FloatStyle, Kind }
+import ./columns { digits, excel }
 
 const rows = 5000
-
-const excel = Chain {
-  steps: [
-    :rounding(:general, 6),
-    :lost_zeros,
-    :date_conversion(DateConversion { order: :month_first, style: :day_month }),
-  ],
-}
-
-fn digits(edit rng: random.Rng, count: Int) -> Text {
-  var text = ""
-  for _ in 0..count { text.add_int(rng.below(10)) }
-  text
-}
 
 const spreadsheet_kinds: List<Kind> = [:lost_zeros, :rounding, :truncation, :date_conversion]
 

@@ -1,0 +1,25 @@
+// Checks that a column takes memory in proportion to its size.
+
+import random
+import tasks
+import unmangle { Kind, Report }
+import ./columns { excel, numbers, offers, part_numbers }
+
+fn recover_within(megabytes: Int, known: [Text], records: [Text]) -> Report {
+  limits = tasks.Limits { memory: megabytes * 1_000_000 }
+  tasks.isolated(limits: limits, () => unmangle.recover(known, records, Kind.all))
+}
+
+test "numbers take little memory beside identifiers that look like dates" {
+  set_time_limit(120s)
+  var rng = random.new(1)
+  known = if each(true, false) {
+    numbers(edit rng, 5000, 1, 13) + part_numbers(edit rng, 5000) + ["3-4"]
+  } else {
+    numbers(edit rng, 20_000, 3, 19) + ["SEPT2"]
+  }
+
+  // A limit is loose by up to three times, so this one keeps the call under 250 MB.
+  report = recover_within(80, known, known.map(id => excel.apply(id)))
+  for row, id in known { expect offers(report.outcomes[row], id) }
+}
