@@ -3,7 +3,7 @@
 import random
 import tasks
 import unmangle { Kind, Report }
-import ./columns { excel, numbers, offers, part_numbers }
+import ./columns { DateLike, History, excel, numbers, offers, part_numbers }
 
 fn recover_within(megabytes: Int, known: [Text], records: [Text]) -> Report {
   limits = tasks.Limits { memory: megabytes * 1_000_000 }
@@ -22,4 +22,12 @@ test "numbers take little memory beside identifiers that look like dates" {
   // A limit is loose by up to three times, so this one keeps the call under 250 MB.
   report = recover_within(80, known, known.map(id => excel.apply(id)))
   for row, id in known { expect offers(report.outcomes[row], id) }
+}
+
+test "any mix of numbers and dates takes memory by its rows, whatever happened to it" {
+  set_time_limit(120s)
+  var rng = random.new(2)
+  ids = numbers(edit rng, 300, 1, 13) + each(DateLike.all).ids(edit rng)
+  (known, records) = each(History.all).column(edit rng, ids)
+  expect recover_within(20, known, records).outcomes.size == records.size
 }

@@ -4,7 +4,7 @@
 import random
 import tasks
 import unmangle { Chain, FloatStyle, Kind }
-import ./columns { digits, excel }
+import ./columns { History, digits, excel }
 
 const rows = 5000
 
@@ -138,9 +138,6 @@ fn identifier(edit rng: random.Rng, shape: Shape, row: Int) -> Text {
   }
 }
 
-// What has happened to the column.
-type History = undamaged | one_trip | merged | half_unknown | with_strays
-
 test "any shape of identifier is quick, whatever happened to the column" {
   set_time_limit(120s)
   shape = each(Shape.all)
@@ -148,17 +145,6 @@ test "any shape of identifier is quick, whatever happened to the column" {
 
   var rng = random.new(2)
   ids = List.filled_by(rows, row => identifier(edit rng, shape, row))
-  damaged = ids.map(id => excel.apply(id))
-  records = match history {
-    :undamaged => ids
-    :one_trip | :half_unknown => damaged
-    :merged => List.filled_by(rows, row => if rng.below(2) == 0 { damaged[row] } else { ids[row] })
-    :with_strays => damaged + ["", "0", "1", "9", "n/a", "12345"]
-  }
-
-  expect_quick(
-    ids[..if history == :half_unknown { rows / 2 } else { rows }],
-    records,
-    shape.per_row,
-  )
+  (known, records) = history.column(edit rng, ids)
+  expect_quick(known, records, shape.per_row)
 }
