@@ -8,7 +8,7 @@ part proofs/evidence
 
 import ./acceptance { Column, can_explain, score }
 import ./damage { Chain, Kind, Step, after_steps }
-import ./family { Family }
+import ./family { ChoicePool, Family }
 import ./matching { fits }
 import ./search {
   Clue, Findings, has_stand_in, has_suspects, is_among, is_indexed, is_indexed_by, texts_of,
@@ -68,7 +68,7 @@ pub fn accept_chains(
     has_no_repeats(findings.clues, records)
   }
 
-  var accepted: List<Family> = [Family.new([], [[]], [])]
+  var accepted: List<Family> = [Family.new([], Frozen.of([[]]), [])]
   var left = copy findings.clues, min_score = 1, lossy_min_score = 0
   proof first_round(column, findings, accepted)
 
@@ -123,11 +123,16 @@ fn in_listing_order(families: [Family]) -> List<Family> {
     every chain in family.chains { is_among(chain, result) }
   }
 
-  parts = families.flat_map(family => {
-    if family.chains[0].float_style() is none { [family] } else { family.split_after_first() }
-  })
+  var parts = List<Family>(), pool = ChoicePool()
+  for family in families {
+    if family.chain(0).float_style() is none {
+      parts.push(family)
+    } else {
+      parts += family.split_after_first(edit pool)
+    }
+  }
 
-  parts.sorted_by(family => listing_rank(family.chains[0]))
+  parts.sorted_by(family => listing_rank(family.chain(0)))
 }
 
 // Shorter chains come first. Then it's those with no float step, and then each style in turn.
@@ -158,13 +163,10 @@ fn one_explains(family: Family, known: [Text], clue: Clue) -> Bool {
   claim result == any chain in family.chains { can_explain(chain.steps, known, clue.text) }
 
   // Tied chains mostly explain the same clues, so the first meets every suspect before the rest do.
-  first = family.chains[0]
+  first = family.chain(0)
   if clue.suspects.any(suspect => first.apply(known[suspect]) == clue.text) { return true }
 
-  clue.suspects.any(suspect => {
-    id = known[suspect]
-    family.chains_for(id)[1..].any(chain => chain.apply(id) == clue.text)
-  })
+  clue.suspects.any(suspect => family.images(known[suspect]).any(image => image.1 == clue.text))
 }
 
 // Returns true only if none of the family's chains explains the clue. Any date is given the benefit
@@ -230,44 +232,39 @@ fn dated_suspects(family: Family, known: [Text], clues: [Clue]) -> List<Text> {
 }
 
 // A family runs as one past the clues that all its chains miss, and has a position among them. If
-// it gets to the end, its chains each get a count of all their misses.
-type Runner = together(Size) | apart(List<Size>)
+// it gets to the end, its chains' misses are counted, and it waits for the lap of the lowest count.
+type Runner = together(Size) | waiting(Size)
 
-// Runs a lap, and returns the family's chains whose number of misses is that lap's.
+// Runs a lap, and returns the positions of the family's chains whose number of misses is that
+// lap's.
 fn Runner.advance(
   edit self,
   lap: Size,
   family: Family,
   known: [Text],
   clues: [Clue],
-) -> List<Chain> {
+) -> List<Size> {
   proved require @has_run(lap, family, known, clues)
   proved require is_indexed([family], clues, known), clues.all_distinct(clue => clue.text)
   claim never panics
-  claim every chain in result { family.chains.has(chain) }
-  claim every chain in family.chains {
-    misses(chain, known, clues) >= lap and result.has(chain) == (misses(chain, known, clues) == lap)
+  claim every member in result { member < family.chains.size }
+  claim every member, chain in family.chains {
+    misses(chain, known, clues) >= lap
+      and result.has(member) == (misses(chain, known, clues) == lap)
   }
 
   claim not result.is_empty() or @has_run(lap + 1, family, known, clues)
 
-  var finished = List<Chain>()
-  if self is :together(position) {
-    if clues[position..].find_where(clue => all_miss(family, known, clue)) is some(passed) {
-      self = :together(position + passed + 1)
-      return finished
-    }
-
-    self = :apart(count_misses(family, known, clues))
+  if self is :waiting(due) and lap < due { return [] }
+  if self is :together(position)
+      and clues[position..].find_where(clue => all_miss(family, known, clue)) is some(passed) {
+    self = :together(position + passed + 1)
+    return []
   }
 
-  if self is :apart(counts) {
-    for member, chain in family.chains {
-      if counts[member] == lap { finished.push(chain) }
-    }
-  }
-
-  finished
+  counts = count_misses(family, known, clues)
+  self = :waiting(counts.min() else panic("a family has a chain"))
+  List.filled_by(counts.size, member => Size(member)).filter(member => counts[member] == lap)
 }
 
 // Returns all the chains that tie for the highest score, of those that have their support.
@@ -296,6 +293,7 @@ fn best_chains(
   // The chains race through the clues, and a miss costs a lap. Those that finish first have the
   // fewest misses, and a poor chain never sees most of the column.
   var runners = List.filled(families.size, Runner.together(0)), winners = List<Family>()
+  var pool = ChoicePool()
   for lap in 0..clues.size - min_score + 1 {
     invariant every at, family in families {
       runners[at].keeps_up(lap, family, known, course, lossy_min_score)
@@ -322,7 +320,7 @@ fn best_chains(
 
       if family.is_lossy() and clues.size - lap < lossy_min_score { continue }
       finished = runners[at].advance(lap, family, known, course)
-      if not finished.is_empty() { winners.push(family.with_only(finished)) }
+      if not finished.is_empty() { winners.push(family.with_only(finished, edit pool)) }
     }
 
     if not winners.is_empty() {
@@ -367,7 +365,7 @@ fn without_redundant(known: [Text], clues: [Clue], families: [Family]) -> List<C
     every id in known { keeps(needed.keys(), families, id, clue.text) }
   }
 
-  needed.keys().sorted().map(((at, member)) => families[at].chains[member])
+  needed.keys().sorted().map(((at, member)) => families[at].chain(member))
 }
 
 // Returns the positions of the clues that each identifier could be behind.
@@ -415,8 +413,8 @@ fn first_to_fit(families: [Family], original: Text, take texts: Set<Text>) -> Li
     }
 
     if texts.is_empty() { break }
-    chains = family.chains_for(original)
-    for member, chain in chains {
+    images = family.images(original)
+    for done, (member, image) in images {
       invariant every position in positions { chain_at(families, position) is not none }
       invariant every text in old texts {
         texts.has(text)
@@ -428,10 +426,10 @@ fn first_to_fit(families: [Family], original: Text, take texts: Set<Text>) -> Li
         every each in families[..at] { not fits(original, each.chains, text) }
       }
 
-      invariant every text in texts { not fits(original, chains[..member], text) }
+      invariant every each in images[..done] { not texts.has(each.1) }
 
-      prove chain_at(families, (at, member)) == chain
-      if texts.swap_remove(chain.apply(original)) { positions.push((at, member)) }
+      prove fits_at(families, (at, member), original, image)
+      if texts.swap_remove(image) { positions.push((at, member)) }
     }
   }
 

@@ -1,5 +1,5 @@
 // Chains that differ only in their date conversion. There can be over a thousand, with one for each
-// style and year, so this module avoids trying them one by one.
+// style and year, so this module avoids storing or trying them one by one.
 
 part proofs/family
 
@@ -7,47 +7,78 @@ import ./acceptance { can_explain, score }
 import ./damage { Chain, Step, after_steps }
 import ./dates { DateConversion }
 
-// Each chain has the steps of the front, then perhaps a conversion, and then those of the back.
-pub type Family { front: Chain, back: Chain, pub readonly chains: List<Chain> }
-  where chains.size >= 1
-  claim every chain in @chains { is_between(chain.steps, @front.steps, @back.steps) }
+// The steps at which a family's chains differ: one date conversion, or none.
+pub type Choice = List<Step>
 
-spec fn is_between(steps: [Step], front: [Step], back: [Step]) -> Bool {
-  if steps.get(front.size) is some(:date_conversion(conversion)) {
-    steps == front + [Step.date_conversion(conversion)] + back
-  } else {
-    steps == front + back
-  }
-}
-
-// Whether the steps are one date conversion, or none.
 pub spec fn is_date_choice(steps: [Step]) -> Bool {
   steps.is_empty() or (steps.size == 1 and steps[0] is :date_conversion(_))
 }
 
-// Returns the chains that have each choice of conversion between the same steps.
-pub fn Family.new(front: [Step], choices: [List<Step>], back: [Step]) -> Family {
-  proved require choices.size >= 1, every choice in choices { is_date_choice(choice) }
-  proved require every step in back { step is not :date_conversion(_) }
-  claim result.chains.size == choices.size
-  claim every at, chain in result.chains { chain.steps == front + choices[at] + back }
+fn conversion_in(choice: [Step]) -> DateConversion? {
+  if choice is [:date_conversion(conversion)] { conversion } else { none }
+}
+
+// Each chain has the steps of the front, then one of the choices, and then those of the back. There
+// can be thousands of families with thousands of choices, so they share their lists of those.
+pub type Family {
+  pub readonly front: Chain,
+  pub readonly choices: Frozen<List<Choice>>,
+  pub readonly back: Chain,
+  pub readonly chains: ProofOnly<List<Chain>>,
+} where choices.value.size >= 1
+  claim every choice in @choices.value { is_date_choice(choice) }
+  claim @chains.size == @choices.value.size
+  claim every at, chain in @chains {
+    chain.steps == @front.steps + @choices.value[at] + @back.steps
+  }
+
+pub fn Family.new(front: [Step], choices: Frozen<List<Choice>>, back: [Step]) -> Family {
+  proved require choices.value.size >= 1, every choice in choices.value { is_date_choice(choice) }
+  claim result.chains.size == choices.value.size
+  claim every at, chain in result.chains { chain.steps == front + choices.value[at] + back }
 
   Family {
     front: Chain { steps: front },
+    choices,
     back: Chain { steps: back },
-    chains: choices.map(choice => Chain { steps: copy front + choice + back }),
+    chains: proof_only(choices.value.map(choice => Chain { steps: front + choice + back })),
   }
 }
 
-pub fn Family.with_only(self, take chains: List<Chain>) -> Family {
-  proved require chains.size >= 1, every chain in chains { @chains.has(chain) }
-  claim result.chains == chains
+pub fn Family.chain(self, member: Size) -> Chain {
+  proved require member < @chains.size
+  claim result == @chains[member]
 
-  Family { front: @front, back: @back, chains }
+  Chain { steps: @front.steps + @choices.value[member] + @back.steps }
+}
+
+// Keeps one copy of each list of choices.
+pub type ChoicePool { lists: Map<List<Choice>, Frozen<List<Choice>>> }
+  claim every choices, kept in @lists { kept.value == choices }
+
+pub fn ChoicePool.new() -> ChoicePool { ChoicePool { lists: Map() } }
+
+fn ChoicePool.share(edit self, choices: List<Choice>) -> Frozen<List<Choice>> {
+  claim result.value == choices
+
+  if not @lists.has(choices) { @lists[choices] = Frozen.of(choices) }
+  @lists[choices]
+}
+
+// Returns the family of just the chains at these positions.
+pub fn Family.with_only(self, members: [Size], edit pool: ChoicePool) -> Family {
+  proved require members.size >= 1, every member in members { member < @chains.size }
+  claim every member in members { result.chains.has(@chains[member]) }
+  claim every chain in result.chains {
+    any member in members { chain == @chains[member] }
+  }
+
+  choices = members.map(member => @choices.value[member])
+  Family.new(@front.steps, pool.share(choices), @back.steps)
 }
 
 // Returns the first chain as a family of its own, and then the others if there are any.
-pub fn Family.split_after_first(self) -> List<Family> {
+pub fn Family.split_after_first(self, edit pool: ChoicePool) -> List<Family> {
   claim every part in result {
     every chain in part.chains { @chains.has(chain) }
   }
@@ -56,19 +87,17 @@ pub fn Family.split_after_first(self) -> List<Family> {
     any part in result { part.chains.has(chain) }
   }
 
-  if @chains.size == 1 { [self] } else { [@with_only(@chains[..1]), @with_only(@chains[1..])] }
+  if @choices.value.size == 1 { return [self] }
+  others = List.filled_by(@choices.value.size - 1, at => Size(at + 1))
+  [@with_only([0], edit pool), @with_only(others, edit pool)]
 }
 
 // Returns whether the chains cut or round. A conversion does neither, so they're all alike in that.
 pub fn Family.is_lossy(self) -> Bool {
   claim every chain in @chains { acceptance.is_lossy(chain.steps) == result }
 
-  @chains[0].steps.any(step => step.kind() is :truncation | :rounding)
-}
-
-fn Family.conversion_in(self, chain: Chain) -> DateConversion? {
-  :date_conversion(conversion) = try chain.steps.get(@front.steps.size) else return none
-  conversion
+  @back.steps.any(step => step.kind() is :truncation | :rounding)
+    or @front.steps.any(step => step.kind() is :truncation | :rounding)
 }
 
 // Takes a text that has been through the front the rest of the way.
@@ -85,18 +114,41 @@ pub fn Family.common_text(self, id: Str) -> Text? {
   }
 
   text = @front.apply(id)
-  prove every chain in @chains {
-    after_steps(chain.steps, id) == @finished(text, @conversion_in(chain))
+  prove every member, chain in @chains {
+    after_steps(chain.steps, id) == @finished(text, conversion_in(@choices.value[member]))
   } by {
-    goes_through(self, chain, id)
+    goes_through(self, member, id)
   }
 
   if dates.is_date(text) { none } else { @back.apply(text) }
 }
 
-// Returns enough of the chains to stand for them all on this identifier.
-pub fn Family.chains_for(self, id: Str) -> [Chain] {
-  if @common_text(id) is none { @chains } else { @chains[..1] }
+// Returns every text that the chains make of the identifier, with the position of a chain that
+// does. Those are in order, and include the first for each text.
+pub fn Family.images(self, id: Str) -> List<(Size, Text)> {
+  claim every image in result {
+    @chains.get(image.0) is some(chain) and after_steps(chain.steps, id) == image.1
+  }
+
+  claim every chain in @chains {
+    any image in result { after_steps(chain.steps, id) == image.1 }
+  }
+
+  if @common_text(id) is some(text) { return [(0, text)] }
+
+  // A date that has its own year comes out the same from a run of chains that only differ in
+  // theirs.
+  date = @front.apply(id)
+  lacks_year = dates.lacks_year(date)
+  var images = List<(Size, Text)>(), previous: DateConversion? = none
+  for member, choice in @choices.value {
+    each = conversion_in(choice)
+    conversion = if lacks_year { each } else { each?.without_year() }
+    if member == 0 or conversion != previous { images.push((member, @finish(date, conversion))) }
+    previous = conversion
+  }
+
+  images
 }
 
 // Returns how many of the texts each chain can make of the identifiers.
@@ -112,18 +164,19 @@ pub fn Family.scores(self, ids: [Text], texts: [Text]) -> List<Size> {
 
   wanted = Set.of(texts)
   var from_others = Map<DateConversion?, Set<Text>>(), scores = List<Size>()
-  for done, chain in @chains {
+  for done, choice in @choices.value {
     invariant scores.size == done
     invariant every at in 0..done { scores[at] == score(@chains[at].steps, ids, texts) }
     invariant every plain, reached in from_others { @reaches(reached, others, plain, wanted) }
 
-    conversion = @conversion_in(chain)
+    spec chain = @chains[done]
+    conversion = conversion_in(choice)
     plain = conversion?.without_year()
     if not from_others.has(plain) { from_others[plain] = @reached(others, plain, wanted) }
 
     shared = from_others[plain]
     own = @reached(yearless, conversion, wanted)
-    proof reaches_what_fits(self, chain, ids, yearless, others, wanted, shared, own)
+    proof reaches_what_fits(self, done, ids, yearless, others, wanted, shared, own)
     proof counts_both(texts, shared, own)
     prove score(chain.steps, ids, texts) == texts.count(text => shared.has(text) or own.has(text))
     scores.push(shared.size + own.count(text => not shared.has(text)))

@@ -5,14 +5,18 @@ fn serials() -> Family {
     copy [step][..]
   })
 
-  Family.new([:truncation(5)], [List<Step>()] + choices, [])
+  Family.new([:truncation(5)], Frozen.of([List<Step>()] + choices), [])
 }
 
 test "the chains only differ on an identifier that reaches them as a date" {
   expect serials().common_text("TP53-AS1") == "TP53-"
-  expect serials().chains_for("TP53-AS1").size == 1
+  expect serials().images("TP53-AS1") == [(0, "TP53-")]
   expect serials().common_text(each("SEPT2", "SEPT2-AS1", "APR31")) is none
-  expect serials().chains_for("SEPT2-AS1").size == 3
+  expect serials().images("SEPT2-AS1") == [(0, "SEPT2"), (1, "44076"), (2, "44441")]
+}
+
+test "a date with its own year is converted once for all the years" {
+  expect serials().images("APR31") == [(0, "APR31"), (1, "11414")]
 }
 
 test "each chain is scored by the distinct texts that it makes" {

@@ -8,7 +8,7 @@ part proofs/search
 import ./acceptance { is_in_order, is_lossy, is_short_chain, is_tried, is_worth_trying, place }
 import ./damage { Chain, Kind, Step, Width, after_steps, all_change, are_of }
 import ./dates
-import ./family { Family, is_date_choice }
+import ./family { Choice, Family, is_date_choice }
 import ./numbers { Precision, Rounding }
 
 // Rounding comes first, since it can leave zeros at the end of a fraction.
@@ -390,17 +390,17 @@ fn families_of(steps: [Step], cuts: [Width], lengths: Set<Width>) -> List<Family
   }
 
   var families = List<Family>()
-  conversions = at_most_one(steps, :date_conversion)
+  conversions = Frozen.of(at_most_one(steps, :date_conversion))
   fronts = fronts_of(steps)
   for done, front in fronts {
     invariant every each in fronts[..done] {
-      has_every_cut(families, each, conversions, cuts, lengths)
+      has_every_cut(families, each, conversions.value, cuts, lengths)
     }
 
     more = with_each_cut(front, conversions, cuts, lengths)
     prove every family in more {
       every chain in family.chains {
-        every each in conversions {
+        every each in conversions.value {
           if is_cut_from(chain.steps, front + each, cuts) { is_chain_of(chain.steps, steps, cuts) }
         }
       }
@@ -460,16 +460,16 @@ fn followed_by(first: [List<Step>], second: [List<Step>]) -> List<List<Step>> {
 // one of the lengths, and the one that's cut first.
 fn with_each_cut(
   front: [Step],
-  conversions: [List<Step>],
+  conversions: Frozen<List<Choice>>,
   cuts: [Width],
   lengths: Set<Width>,
 ) -> List<Family> {
-  proved require conversions.size >= 1
-  proved require every choice in conversions { is_date_choice(choice) }
-  claim has_every_cut(result, front, conversions, cuts, lengths)
+  proved require conversions.value.size >= 1
+  proved require every choice in conversions.value { is_date_choice(choice) }
+  claim has_every_cut(result, front, conversions.value, cuts, lengths)
   claim every family in result {
     every chain in family.chains {
-      any each in conversions { is_cut_from(chain.steps, front + each, cuts) }
+      any each in conversions.value { is_cut_from(chain.steps, front + each, cuts) }
     }
   }
 

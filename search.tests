@@ -1,3 +1,7 @@
+fn chains_of(family: Family) -> List<Chain> {
+  List.filled_by(family.choices.value.size, member => family.chain(member))
+}
+
 test "each distinct text lists the identifiers that could be behind it" {
   findings =
     search(["00123", "12399", "123", "777"], ["123", "8", "123"], [:lost_zeros, :truncation])
@@ -8,7 +12,7 @@ test "each distinct text lists the identifiers that could be behind it" {
 test "only the kinds that were asked for are tried" {
   expect search(["00123", "12399"], ["123"], [:truncation]).clues[0].suspects == [1]
   expect search(["00123", "12399"], ["123"], [:lost_zeros]).clues[0].suspects == [0]
-  expect search(["00123", "12399"], ["123"], []).families.map(family => family.chains)
+  expect search(["00123", "12399"], ["123"], []).families.map(family => chains_of(family))
     == [[Chain {}]]
 }
 
@@ -16,7 +20,7 @@ test "chains are made of the steps that led to a record" {
   families = search(["0012345"], ["12"], [:lost_zeros, :truncation]).families
 
   // A cut to 4 characters can't be the way to "12" unless a step comes after it.
-  expect Set.of(families.flat_map(family => family.chains.map(chain => "{chain}"))) == Set.of([
+  expect Set.of(families.flat_map(family => chains_of(family).map(chain => "{chain}"))) == Set.of([
     "undamaged",
     "zeros lost",
     "cut to 2 characters",
@@ -34,7 +38,7 @@ test "an identifier can be cut into a date" {
 
 test "a year is only kept if it's filled in on the way to a record" {
   families = search(["1987-03-21", "SEPT2"], ["3/21/1987", "9/2/2021"], [:date_conversion]).families
-  expect families[0].chains
+  expect chains_of(families[0])
       .filter(chain => chain.steps.any(step => step.has_year()))
       .map(chain => "{chain}")
     == ["read as a date (month first, short, in 2021)"]

@@ -71,9 +71,8 @@ spec fn Runner.has_run(self, laps: Int, family: Family, known: [Text], clues: [C
   match self {
     :together(position) => position <= clues.size
       and every chain in family.chains { misses(chain, known, clues[..position]) >= laps }
-    :apart(counts) => counts.size == family.chains.size and every member, chain in family.chains {
-      counts[member] == misses(chain, known, clues) and counts[member] >= laps
-    }
+    :waiting(due) => due >= laps
+      and every chain in family.chains { misses(chain, known, clues) >= due }
   }
 }
 

@@ -22,13 +22,14 @@ spec fn Family.reaches(
   }
 }
 
-proof fn goes_through(family: Family, chain: Chain, id: Str) {
-  require id.size <= Size.max_items(), family.chains.has(chain)
+proof fn goes_through(family: Family, member: Int, id: Str) {
+  require id.size <= Size.max_items(), 0 <= member < family.chains.size
 
   spec midway = after_steps(family.front.steps, id)
-  claim after_steps(chain.steps, id) == family.finished(midway, family.conversion_in(chain))
+  spec chosen = conversion_in(family.choices.value[member])
+  claim after_steps(family.chains[member].steps, id) == family.finished(midway, chosen)
 
-  if family.conversion_in(chain) is some(conversion) {
+  if chosen is some(conversion) {
     damage.one_after_another(
       family.front.steps + [Step.date_conversion(conversion)],
       family.back.steps,
@@ -39,7 +40,7 @@ proof fn goes_through(family: Family, chain: Chain, id: Str) {
 
 proof fn reaches_what_fits(
   family: Family,
-  chain: Chain,
+  member: Int,
   ids: [Text],
   yearless: [Text],
   others: [Text],
@@ -47,9 +48,12 @@ proof fn reaches_what_fits(
   shared: Set<Text>,
   own: Set<Text>,
 ) {
-  spec conversion = family.conversion_in(chain)
+  require 0 <= member < family.chains.size
 
-  require family.chains.has(chain), every id in ids { id.size <= Size.max_items() }
+  spec chain = family.chains[member]
+  spec conversion = conversion_in(family.choices.value[member])
+
+  require every id in ids { id.size <= Size.max_items() }
   require every id in ids {
     any each in yearless + others { each == after_steps(family.front.steps, id) }
   }
@@ -70,7 +74,7 @@ proof fn reaches_what_fits(
   prove every id in ids {
     after_steps(chain.steps, id) == family.finished(after_steps(family.front.steps, id), conversion)
   } by {
-    goes_through(family, chain, id)
+    goes_through(family, member, id)
   }
 
   prove every each in others {
