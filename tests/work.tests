@@ -3,17 +3,20 @@
 
 import random
 import tasks
-import unmangle { Chain, FloatStyle, Kind }
-import ./columns { History, digits, excel }
+import unmangle { Chain, FloatStyle, Kind, Report }
+import ./columns { History, digits, excel, numbers, offers, short_pairs }
 
 const rows = 5000
 
 const spreadsheet_kinds: List<Kind> = [:lost_zeros, :rounding, :truncation, :date_conversion]
 
-fn expect_within(known: [Text], records: [Text], kinds: [Kind], per_row: Duration) {
+fn recover_within(known: [Text], records: [Text], kinds: [Kind], per_row: Duration) -> Report {
   limits = tasks.Limits { cpu: :total(per_row * records.size) }
-  report = tasks.isolated(limits: limits, () => unmangle.recover(known, records, kinds))
-  expect report.outcomes.size == records.size
+  tasks.isolated(limits: limits, () => unmangle.recover(known, records, kinds))
+}
+
+fn expect_within(known: [Text], records: [Text], kinds: [Kind], per_row: Duration) {
+  expect recover_within(known, records, kinds, per_row).outcomes.size == records.size
 }
 
 // The limit is for a spreadsheet's kinds. Naming floats too gives several times as many chains.
@@ -147,4 +150,17 @@ test "any shape of identifier is quick, whatever happened to the column" {
   ids = List.filled_by(rows, row => identifier(edit rng, shape, row))
   (known, records) = history.column(edit rng, ids)
   expect_quick(known, records, shape.per_row)
+}
+
+test "a list that's slightly out of date is quick, though its missing codes could be dates" {
+  set_time_limit(120s)
+  var rng = random.new(1), codes = List.filled_by(100_000, code => code.zero_pad(5))
+  rng.shuffle(edit codes)
+  bar_codes = numbers(edit rng, 5000, 13, 13)
+  known = codes[250..5000] + bar_codes[250..] + short_pairs()
+  records = (known + codes[..250] + bar_codes[..250]).map(id => excel.apply(id))
+
+  report = recover_within(known, records, Kind.all, 3ms)
+  expect report.accepted == [Chain {}, excel]
+  for row, id in known { expect offers(report.outcomes[row], id) }
 }
