@@ -4,7 +4,7 @@
 import random
 import tasks
 import unmangle { Chain, FloatStyle, Kind, Report }
-import ./columns { History, digits, excel, numbers, offers, short_pairs }
+import ./columns { DateLike, History, digits, excel, numbers, offers, short_pairs }
 
 const rows = 5000
 
@@ -163,4 +163,13 @@ test "a list that's slightly out of date is quick, though its missing codes coul
   report = recover_within(known, records, Kind.all, 3ms)
   expect report.accepted == [Chain {}, excel]
   for row, id in known { expect offers(report.outcomes[row], id) }
+}
+
+test "any mix of numbers and dates is quick with some ids missing from the list" {
+  set_time_limit(120s)
+  var rng = random.new(2)
+  ids = numbers(edit rng, 300, 13, 13) + each(DateLike.all).ids(edit rng)
+  percent = each(5, 30)
+  known = ids.filter(id => id == "3-4" or rng.below(100) >= percent)
+  expect_within(known, ids.map(id => excel.apply(id)), Kind.all, 6ms)
 }
