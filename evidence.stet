@@ -8,7 +8,7 @@ part proofs/evidence
 
 import ./acceptance { Column, can_explain, score }
 import ./damage { Chain, Kind, Step, after_steps }
-import ./family { ChoicePool, Family }
+import ./family { ChoicePool, DateCache, Family }
 import ./matching { fits }
 import ./search {
   Clue, Findings, has_stand_in, has_suspects, is_among, is_indexed, is_indexed_by, texts_of,
@@ -193,9 +193,11 @@ fn all_explain(family: Family, known: [Text], clue: Clue) -> Bool {
 }
 
 // Returns how many of the clues each of the family's chains fails to explain.
-fn count_misses(family: Family, known: [Text], clues: [Clue]) -> List<Size> {
+fn count_misses(family: Family, known: [Text], clues: [Clue], edit cache: DateCache) -> List<Size> {
+  proved require every clue in clues { cache.texts.has(clue.text) }
   proved require is_indexed([family], clues, known), clues.all_distinct(clue => clue.text)
   claim never panics
+  claim identical(cache.texts, old cache.texts)
   claim result.size == family.chains.size
   claim every member, chain in family.chains { result[member] == misses(chain, known, clues) }
 
@@ -203,8 +205,12 @@ fn count_misses(family: Family, known: [Text], clues: [Clue]) -> List<Size> {
   texts = open.map(clue => clue.text)
   prove open == clues.filter(clue => not is_common(family, known, clue))
   proof stay_distinct(clues, clue => not is_common(family, known, clue))
-  dated = dated_suspects(family, known, open)
-  scores = family.scores(dated, texts)
+
+  // If any date matters, they all go in, so that the cache sees the same ones from family to
+  // family.
+  var dated = dated_suspects(family, known, open)
+  if not dated.is_empty() { dated = dated_suspects(family, known, clues) }
+  scores = family.scores(dated, texts, edit cache)
   prove every chain in family.chains {
     misses(chain, known, clues) == open.size - score(chain.steps, dated, texts)
   } by {
@@ -243,10 +249,13 @@ fn Runner.advance(
   family: Family,
   known: [Text],
   clues: [Clue],
+  edit cache: DateCache,
 ) -> List<Size> {
   proved require @has_run(lap, family, known, clues)
+  proved require every clue in clues { cache.texts.has(clue.text) }
   proved require is_indexed([family], clues, known), clues.all_distinct(clue => clue.text)
   claim never panics
+  claim identical(cache.texts, old cache.texts)
   claim every member in result { member < family.chains.size }
   claim every member, chain in family.chains {
     misses(chain, known, clues) >= lap
@@ -262,7 +271,7 @@ fn Runner.advance(
     return []
   }
 
-  counts = count_misses(family, known, clues)
+  counts = count_misses(family, known, clues, edit cache)
   self = :waiting(counts.min() else panic("a family has a chain"))
   List.filled_by(counts.size, member => Size(member)).filter(member => counts[member] == lap)
 }
@@ -293,7 +302,7 @@ fn best_chains(
   // The chains race through the clues, and a miss costs a lap. Those that finish first have the
   // fewest misses, and a poor chain never sees most of the column.
   var runners = List.filled(families.size, Runner.together(0)), winners = List<Family>()
-  var pool = ChoicePool()
+  var pool = ChoicePool(), cache = DateCache(clues.map(clue => clue.text))
   for lap in 0..clues.size - min_score + 1 {
     invariant every at, family in families {
       runners[at].keeps_up(lap, family, known, course, lossy_min_score)
@@ -319,7 +328,7 @@ fn best_chains(
       }
 
       if family.is_lossy() and clues.size - lap < lossy_min_score { continue }
-      finished = runners[at].advance(lap, family, known, course)
+      finished = runners[at].advance(lap, family, known, course, edit cache)
       if not finished.is_empty() { winners.push(family.with_only(finished, edit pool)) }
     }
 

@@ -100,11 +100,11 @@ pub fn Family.is_lossy(self) -> Bool {
     or @front.steps.any(step => step.kind() is :truncation | :rounding)
 }
 
-// Takes a text that has been through the front the rest of the way.
-fn Family.finish(self, text: Str, conversion: DateConversion?) -> Text {
-  claim result == @finished(text, conversion)
+// Takes a text that has been through a family's front the rest of the way.
+fn finish(text: Str, conversion: DateConversion?, back: Chain) -> Text {
+  claim result == finished(text, conversion, back)
 
-  if conversion?.convert(text) is some(date) { @back.apply(date) } else { @back.apply(text) }
+  if conversion?.convert(text) is some(date) { back.apply(date) } else { back.apply(text) }
 }
 
 // Returns what all the chains make of the identifier, or none if it reaches them as a date.
@@ -115,7 +115,7 @@ pub fn Family.common_text(self, id: Str) -> Text? {
 
   text = @front.apply(id)
   prove every member, chain in @chains {
-    after_steps(chain.steps, id) == @finished(text, conversion_in(@choices.value[member]))
+    after_steps(chain.steps, id) == finished(text, conversion_in(@choices.value[member]), @back)
   } by {
     goes_through(self, member, id)
   }
@@ -144,7 +144,10 @@ pub fn Family.images(self, id: Str) -> List<(Size, Text)> {
   for member, choice in @choices.value {
     each = conversion_in(choice)
     conversion = if lacks_year { each } else { each?.without_year() }
-    if member == 0 or conversion != previous { images.push((member, @finish(date, conversion))) }
+    if member == 0 or conversion != previous {
+      images.push((member, finish(date, conversion, @back)))
+    }
+
     previous = conversion
   }
 
@@ -152,30 +155,35 @@ pub fn Family.images(self, id: Str) -> List<(Size, Text)> {
 }
 
 // Returns how many of the texts each chain can make of the identifiers.
-pub fn Family.scores(self, ids: [Text], texts: [Text]) -> List<Size> {
-  proved require texts.all_distinct(text => text)
+pub fn Family.scores(self, ids: [Text], texts: [Text], edit cache: DateCache) -> List<Size> {
+  proved require texts.all_distinct(text => text), every text in texts { cache.texts.has(text) }
+  claim identical(cache.texts, old cache.texts)
   claim result.size == @chains.size
   claim every at, chain in @chains { result[at] == score(chain.steps, ids, texts) }
 
   // Only the dates that lack a year have to be tried with every year, and there are few of those.
   midway = Set.of(ids.map(id => @front.apply(id))).keys()
-  yearless = midway.filter(text => dates.lacks_year(text))
-  others = midway.filter(text => not dates.lacks_year(text))
+  yearless = Batch { midway: midway.filter(text => dates.lacks_year(text)), back: @back }
+  others = Batch { midway: midway.filter(text => not dates.lacks_year(text)), back: @back }
+  yearless_at = cache.add(yearless)
+  others_at = cache.add(others)
 
   wanted = Set.of(texts)
   var from_others = Map<DateConversion?, Set<Text>>(), scores = List<Size>()
   for done, choice in @choices.value {
+    invariant identical(cache.texts, old cache.texts)
+    invariant cache.batches.get(yearless_at) == yearless and cache.batches.get(others_at) == others
     invariant scores.size == done
     invariant every at in 0..done { scores[at] == score(@chains[at].steps, ids, texts) }
-    invariant every plain, reached in from_others { @reaches(reached, others, plain, wanted) }
+    invariant every plain, reached in from_others { others.reaches(reached, plain, wanted) }
 
     spec chain = @chains[done]
     conversion = conversion_in(choice)
     plain = conversion?.without_year()
-    if not from_others.has(plain) { from_others[plain] = @reached(others, plain, wanted) }
+    if not from_others.has(plain) { from_others[plain] = cache.reached(others_at, plain, wanted) }
 
     shared = from_others[plain]
-    own = @reached(yearless, conversion, wanted)
+    own = cache.reached(yearless_at, conversion, wanted)
     proof reaches_what_fits(self, done, ids, yearless, others, wanted, shared, own)
     proof counts_both(texts, shared, own)
     prove score(chain.steps, ids, texts) == texts.count(text => shared.has(text) or own.has(text))
@@ -185,20 +193,64 @@ pub fn Family.scores(self, ids: [Text], texts: [Text]) -> List<Size> {
   scores
 }
 
-// Returns the wanted texts that come of finishing these.
-fn Family.reached(
-  self,
-  midway: [Text],
-  conversion: DateConversion?,
-  wanted: Set<Text>,
-) -> Set<Text> {
-  claim @reaches(result, midway, conversion, wanted)
+// Some texts that have been through a family's front, and the steps that follow their conversion.
+data Batch { midway: List<Text>, back: Chain }
+
+// Returns the wanted texts that come of finishing the batch.
+fn Batch.reached(self, conversion: DateConversion?, wanted: Set<Text>) -> Set<Text> {
+  claim @reaches(result, conversion, wanted)
 
   var reached = Set<Text>()
-  for each in midway {
-    text = @finish(each, conversion)
+  for each in @midway {
+    text = finish(each, conversion, @back)
     if wanted.has(text) { reached.add(text) }
   }
 
   reached
+}
+
+// Remembers which of a round's texts each conversion makes of each batch. Thousands of families
+// only differ in what they do to numbers, and so they bring the same few batches of dates.
+pub type DateCache {
+  pub readonly texts: Set<Text>,
+  batches: List<Batch> = [],
+  found: Map<(Size, DateConversion?), List<Text>> = Map(),
+}
+  claim every (at, conversion), reached in @found {
+    @batches.get(at) is some(batch) and batch.reaches(Set.of(reached), conversion, @texts)
+  }
+
+pub fn DateCache.new(texts: [Text]) -> DateCache {
+  claim every text in texts { result.texts.has(text) }
+
+  DateCache { texts: Set.of(texts) }
+}
+
+// Returns the batch's position, and adds it if it's new.
+fn DateCache.add(edit self, batch: Batch) -> Size {
+  claim identical(@texts, old @texts) and (old @batches).is_prefix_of(@batches)
+  claim @batches.get(result) == batch
+
+  if @batches.find(batch) is some(at) { return at }
+  @batches.push(batch)
+  @batches.size - 1
+}
+
+// Returns the wanted texts that come of finishing the batch at this position.
+fn DateCache.reached(
+  edit self,
+  at: Size,
+  conversion: DateConversion?,
+  wanted: Set<Text>,
+) -> Set<Text> {
+  proved require at < @batches.size, every text in wanted { @texts.has(text) }
+  claim identical(@texts, old @texts) and @batches == old @batches
+  claim @batches[at].reaches(result, conversion, wanted)
+
+  key = (at, conversion)
+  if not @found.has(key) {
+    @found[key] = @batches[at].reached(conversion, @texts).keys()
+  }
+
+  Set.of(@found[key].filter(text => wanted.has(text)))
 }

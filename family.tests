@@ -19,9 +19,20 @@ test "a date with its own year is converted once for all the years" {
   expect serials().images("APR31") == [(0, "APR31"), (1, "11414")]
 }
 
+const texts: List<Text> = ["44441", "44076", "11414", "TP53", "SEPT2", "APR31", "n/a", "444"]
+
 test "each chain is scored by the distinct texts that it makes" {
   ids: List<Text> = ["SEPT2", "SEPT2-AS1", "SEP-2", "44441", "APR31", "TP53"]
-  expect serials().scores(ids, ["44441", "TP53"]) == [2, 2, 2]
-  expect serials().scores(ids, ["44076", "11414", "n/a"]) == [0, 2, 1]
-  expect serials().scores(ids, ["SEPT2", "APR31"]) == [2, 0, 0]
+  var cache = DateCache(texts)
+  expect serials().scores(ids, ["44441", "TP53"], edit cache) == [2, 2, 2]
+  expect serials().scores(ids, ["44076", "11414", "n/a"], edit cache) == [0, 2, 1]
+  expect serials().scores(ids, ["SEPT2", "APR31"], edit cache) == [2, 0, 0]
+}
+
+test "the cache tells apart other dates, and the same dates with another back" {
+  var cache = DateCache(texts)
+  cut_last = Family.new([], serials().choices, [:truncation(3)])
+  expect serials().scores(["SEPT2"], texts, edit cache) == [1, 1, 1]
+  expect serials().scores(["SEPT3"], texts, edit cache) == [0, 0, 0]
+  expect cut_last.scores(["SEPT2"], texts, edit cache) == [0, 0, 1]
 }

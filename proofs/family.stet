@@ -2,23 +2,22 @@
 
 part of family
 
-spec fn Family.finished(self, text: Str, conversion: DateConversion?) -> Str {
+spec fn finished(text: Str, conversion: DateConversion?, back: Chain) -> Str {
   require text.size <= Size.max_items()
 
-  each = conversion else return after_steps(@back.steps, text)
-  after_steps(@back.steps, Step.date_conversion(each).change(text) else text)
+  each = conversion else return after_steps(back.steps, text)
+  after_steps(back.steps, Step.date_conversion(each).change(text) else text)
 }
 
-spec fn Family.reaches(
+spec fn Batch.reaches(
   self,
   reached: Set<Text>,
-  midway: [Text],
   conversion: DateConversion?,
   wanted: Set<Text>,
 ) -> Bool {
   every text: Text {
     reached.has(text)
-      == (wanted.has(text) and any each in midway { @finished(each, conversion) == text })
+      == (wanted.has(text) and any each in @midway { finished(each, conversion, @back) == text })
   }
 }
 
@@ -27,7 +26,7 @@ proof fn goes_through(family: Family, member: Int, id: Str) {
 
   spec midway = after_steps(family.front.steps, id)
   spec chosen = conversion_in(family.choices.value[member])
-  claim after_steps(family.chains[member].steps, id) == family.finished(midway, chosen)
+  claim after_steps(family.chains[member].steps, id) == finished(midway, chosen, family.back)
 
   if chosen is some(conversion) {
     damage.one_after_another(
@@ -42,8 +41,8 @@ proof fn reaches_what_fits(
   family: Family,
   member: Int,
   ids: [Text],
-  yearless: [Text],
-  others: [Text],
+  yearless: Batch,
+  others: Batch,
   wanted: Set<Text>,
   shared: Set<Text>,
   own: Set<Text>,
@@ -55,16 +54,17 @@ proof fn reaches_what_fits(
 
   require every id in ids { id.size <= Size.max_items() }
   require every id in ids {
-    any each in yearless + others { each == after_steps(family.front.steps, id) }
+    any each in yearless.midway + others.midway { each == after_steps(family.front.steps, id) }
   }
 
-  require every each in yearless + others {
+  require every each in yearless.midway + others.midway {
     any id in ids { each == after_steps(family.front.steps, id) }
   }
 
-  require every each in others { not dates.lacks_year(each) }
-  require family.reaches(shared, others, conversion?.without_year(), wanted)
-  require family.reaches(own, yearless, conversion, wanted)
+  require every each in others.midway { not dates.lacks_year(each) }
+  require yearless.back == family.back, others.back == family.back
+  require others.reaches(shared, conversion?.without_year(), wanted)
+  require yearless.reaches(own, conversion, wanted)
 
   claim every text: Text {
     (shared.has(text) or own.has(text))
@@ -72,13 +72,15 @@ proof fn reaches_what_fits(
   }
 
   prove every id in ids {
-    after_steps(chain.steps, id) == family.finished(after_steps(family.front.steps, id), conversion)
+    after_steps(chain.steps, id)
+      == finished(after_steps(family.front.steps, id), conversion, family.back)
   } by {
     goes_through(family, member, id)
   }
 
-  prove every each in others {
-    family.finished(each, conversion?.without_year()) == family.finished(each, conversion)
+  prove every each in others.midway {
+    finished(each, conversion?.without_year(), family.back)
+      == finished(each, conversion, family.back)
   } by {
     // None of these lacks a year, so the one to fill in makes no difference.
     if conversion is some(with_year) { dates.year_only_fills_in(with_year, each) }
