@@ -173,3 +173,12 @@ test "any mix of numbers and dates is quick with some ids missing from the list"
   known = ids.filter(id => id == "3-4" or rng.below(100) >= percent)
   expect_within(known, ids.map(id => excel.apply(id)), Kind.all, 6ms)
 }
+
+test "numbers of many lengths are quick when every other row went through Excel" {
+  set_time_limit(120s)
+  var rng = random.new(1)
+  known = numbers(edit rng, 2000, 3, 19)
+  records = List.filled_by(2000, at => if at % 2 == 0 { known[at] } else { excel.apply(known[at]) })
+  report = recover_within(known, records, Kind.all, 2500us)
+  for row, id in known { expect offers(report.outcomes[row], id) }
+}
