@@ -182,3 +182,21 @@ test "numbers of many lengths are quick when every other row went through Excel"
   report = recover_within(known, records, Kind.all, 2500us)
   for row, id in known { expect offers(report.outcomes[row], id) }
 }
+
+test "numbers of many lengths are quick in any merged column" {
+  set_time_limit(120s)
+  zeroed = Chain { steps: [:rounding(:zeroed, 15), :lost_zeros] }
+  point = Chain { steps: [:float_conversion(:point)] }
+  cut = Chain { steps: [:truncation(12)] }
+  merges: List<(List<Chain>, Duration)> = [
+    ([excel, zeroed], 2ms),
+    ([excel, cut], 2500us),
+    ([excel, point], 4ms),
+    ([excel, Chain {}, point], 8ms),
+  ]
+
+  (trips, per_row) = each(merges)
+  var rng = random.new(2)
+  known = numbers(edit rng, 2000, 3, 19)
+  expect_within(known, known.map(id => trips[rng.below(trips.size)].apply(id)), Kind.all, per_row)
+}
