@@ -6,9 +6,11 @@
 
 part proofs/evidence
 
+import bitset { BitSet }
 import ./acceptance { Column, can_explain, score }
 import ./damage { Chain, Kind, Step, after_steps }
 import ./family { ChoicePool, DateCache, Family }
+import ./hurdles { Hurdle, Routes, hurdles_of }
 import ./matching { fits }
 import ./search {
   Clue, Findings, has_stand_in, has_suspects, is_among, is_indexed, is_indexed_by, texts_of,
@@ -81,7 +83,8 @@ pub fn accept_chains(
     invariant left.all_distinct(clue => clue.text)
 
     hopeful = left.filter(clue => not clue.suspects.is_empty())
-    tied = best_chains(known, hopeful, findings.families, min_score, lossy_min_score)
+    tied =
+      best_chains(known, hopeful, findings.families, findings.routes, min_score, lossy_min_score)
     best = in_listing_order(tied)
     proof finds_the_best(column, findings, left, min_score, best)
     if best.is_empty() {
@@ -237,9 +240,55 @@ fn dated_suspects(family: Family, known: [Text], clues: [Clue]) -> List<Text> {
   suspects.map(suspect => known[suspect]).filter(id => family.common_text(id) is none)
 }
 
-// A family runs as one past the clues that all its chains miss, and has a position among them. If
-// it gets to the end, its chains' misses are counted, and it waits for the lap of the lowest count.
-type Runner = together(Size) | waiting(Size)
+// A family runs as one past the clues that all its chains miss. If it gets to the end, its chains'
+// misses are counted.
+type Runner {
+  // Each of its chains is known to have this many misses, so it sits out the laps before that one.
+  laps: Size = 0,
+  position: Size = 0,
+  // The positions of the clues that were counted as misses at the start.
+  barred: Frozen<BitSet> = Frozen.of(BitSet()),
+}
+
+// Returns a runner for any family that has the hurdle.
+fn Runner.past(hurdle: Hurdle, known: [Text], clues: [Clue], routes: Routes) -> Runner {
+  proved require every clue in clues { clue.is_within(known) }
+
+  var barred = BitSet()
+  for clue in clues {
+    if hurdle.bars(clue, known, routes) { barred.add(clue.position) }
+  }
+
+  Runner { laps: clues.count(clue => barred.has(clue.position)), barred: Frozen.of(barred) }
+}
+
+// Starts each family again from its highest hurdle, if that shows more misses than it has found.
+fn apply_hurdles(
+  edit runners: List<Runner>,
+  families: [Family],
+  known: [Text],
+  clues: [Clue],
+  routes: Routes,
+) {
+  proved require runners.size == families.size
+
+  var starts = Map<Hurdle, Runner>()
+  for at, family in families {
+    for hurdle in hurdles_of(family) {
+      if not starts.has(hurdle) { starts[hurdle] = Runner.past(hurdle, known, clues, routes) }
+      if starts[hurdle].laps > runners[at].laps { runners[at] = starts[hurdle] }
+    }
+  }
+}
+
+// Returns the lap by which a race has cost as much as trying its hurdles would. Most end sooner.
+fn lap_for_hurdles(families: [Family], clue_count: Size) -> Int {
+  claim never panics
+
+  hurdles = Set.of(families.flat_map(family => hurdles_of(family)))
+  families_per_hurdle = families.size / max(hurdles.size, 1)
+  clue_count / max(families_per_hurdle, 1)
+}
 
 // Runs a lap, and returns the positions of the family's chains whose number of misses is that
 // lap's.
@@ -264,15 +313,20 @@ fn Runner.advance(
 
   claim not result.is_empty() or @has_run(lap + 1, family, known, clues)
 
-  if self is :waiting(due) and lap < due { return [] }
-  if self is :together(position)
-      and clues[position..].find_where(clue => all_miss(family, known, clue)) is some(passed) {
-    self = :together(position + passed + 1)
+  if lap < @laps { return [] }
+  next_miss = clues[@position..].find_where(clue => {
+    not @barred.has(clue.position) and all_miss(family, known, clue)
+  })
+
+  if next_miss is some(passed) {
+    @position += passed + 1
+    @laps += 1
     return []
   }
 
   counts = count_misses(family, known, clues, edit cache)
-  self = :waiting(counts.min() else panic("a family has a chain"))
+  @position = clues.size
+  @laps = counts.min() else panic("a family has a chain")
   List.filled_by(counts.size, member => Size(member)).filter(member => counts[member] == lap)
 }
 
@@ -283,6 +337,7 @@ fn best_chains(
   known: [Text],
   clues: [Clue],
   families: [Family],
+  routes: Routes,
   min_score: Int,
   lossy_min_score: Int,
 ) -> List<Family> {
@@ -301,13 +356,15 @@ fn best_chains(
 
   // The chains race through the clues, and a miss costs a lap. Those that finish first have the
   // fewest misses, and a poor chain never sees most of the column.
-  var runners = List.filled(families.size, Runner.together(0)), winners = List<Family>()
+  var runners = List.filled(families.size, Runner {}), winners = List<Family>()
   var pool = ChoicePool(), cache = DateCache(clues.map(clue => clue.text))
+  hurdle_lap = lap_for_hurdles(families, clues.size)
   for lap in 0..clues.size - min_score + 1 {
     invariant every at, family in families {
       runners[at].keeps_up(lap, family, known, course, lossy_min_score)
     }
 
+    if lap == hurdle_lap { apply_hurdles(edit runners, families, known, course, routes) }
     for at, family in families {
       invariant not winners.is_empty() or every i in 0..at {
         runners[i].keeps_up(lap + 1, families[i], known, course, lossy_min_score)
@@ -327,7 +384,7 @@ fn best_chains(
         }
       }
 
-      if family.is_lossy() and clues.size - lap < lossy_min_score { continue }
+      if clues.size - lap < lossy_min_score and family.is_lossy() { continue }
       finished = runners[at].advance(lap, family, known, course, edit cache)
       if not finished.is_empty() { winners.push(family.with_only(finished, edit pool)) }
     }

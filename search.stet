@@ -9,6 +9,7 @@ import ./acceptance { is_in_order, is_lossy, is_short_chain, is_tried, is_worth_
 import ./damage { Chain, Kind, Step, Width, after_steps, all_change, are_of }
 import ./dates
 import ./family { Choice, Family, is_date_choice }
+import ./hurdles { Routes }
 import ./numbers { Precision, Rounding }
 
 // Rounding comes first, since it can leave zeros at the end of a fraction.
@@ -17,6 +18,8 @@ const spreadsheet_order: List<Kind> = [:rounding, :lost_zeros, :float_conversion
 // One of the column's distinct texts.
 pub data Clue {
   text: Text,
+  // Where it is among those texts.
+  position: Size,
   // The positions of the identifiers that could be behind it.
   suspects: List<Size> = [],
 }
@@ -72,7 +75,7 @@ pub spec fn has_stand_in(
 
 // A chain with a step that never leads to a record is left out, since it can't explain anything
 // that it wouldn't explain without that step.
-pub data Findings { clues: List<Clue>, families: List<Family> }
+pub data Findings { clues: List<Clue>, families: List<Family>, routes: Routes }
 
 // Whether weighing these families against these clues is as good as weighing every chain that's
 // tried against the texts.
@@ -112,7 +115,11 @@ fn Stage.steps_for(self, text: Str) -> [Step] {
 type Trail { reached: List<Size> = [] }
 
 // The position of each distinct text among the clues, and the steps that have led to one so far.
-type Tracker { clue_at: Map<Text, Size>, useful_steps: Set<Step> = Set() }
+type Tracker {
+  clue_at: Map<Text, Size>,
+  useful_steps: Set<Step> = Set(),
+  routes: Routes = Routes(),
+}
 
 fn Tracker.new(texts: [Text]) -> Tracker {
   proved require are_distinct(texts)
@@ -123,6 +130,13 @@ fn Tracker.new(texts: [Text]) -> Tracker {
   Tracker { clue_at }
 }
 
+// Notes that the step led to the clues at these positions, if there are any.
+inline fn Tracker.note(edit self, step: Step, reached: [Size]) {
+  if reached.is_empty() { return }
+  @useful_steps.add(step)
+  @routes.add(step, reached)
+}
+
 pub fn search(known: [Text], records: [Text], kinds: [Kind]) -> Findings {
   claim never panics except ["deep recursion"]
   claim terminates
@@ -130,7 +144,7 @@ pub fn search(known: [Text], records: [Text], kinds: [Kind]) -> Findings {
 
   texts = Set.of(records).keys()
   stages = spreadsheet_stages(texts, kinds)
-  (clues, useful) = find_suspects(known, texts, stages, kinds)
+  (clues, useful, routes) = find_suspects(known, texts, stages, kinds)
 
   // The steps are put in a fixed order, so that the chains don't depend on the order of the rows.
   steps = steps_among(stages, useful)
@@ -138,7 +152,7 @@ pub fn search(known: [Text], records: [Text], kinds: [Kind]) -> Findings {
   lengths = lengths_of(texts)
   families = families_of(steps, cuts, lengths)
   proof families_suffice(families, steps, cuts, lengths, useful, clues, known, texts, kinds)
-  Findings { clues, families }
+  Findings { clues, families, routes }
 }
 
 fn steps_among(stages: [Stage], useful: Set<Step>) -> List<Step> {
@@ -171,7 +185,7 @@ fn find_suspects(
   texts: [Text],
   stages: [Stage],
   kinds: [Kind],
-) -> (List<Clue>, Set<Step>) {
+) -> (List<Clue>, Set<Step>, Routes) {
   proved require are_distinct(texts), are_spreadsheet_stages(stages, texts, kinds)
   claim never panics except ["deep recursion"]
   claim result.0.size == texts.size and every at, clue in result.0 { clue.text == texts[at] }
@@ -196,7 +210,8 @@ fn find_suspects(
 
   // Sorted identifiers share their first characters with their neighbors, and so they share what
   // comes of cutting them first.
-  var clues = texts.map(text => Clue { text }), tracker = Tracker.new(texts)
+  var clues = List.filled_by(texts.size, position => Clue { text: texts[position], position })
+  var tracker = Tracker.new(texts)
   var by_cut = List<Trail>(), previous: Str = ""
   order = List.filled_by(known.size, at => at).sorted_by(at => known[at][..])
   for done, suspect in order {
@@ -229,7 +244,7 @@ fn find_suspects(
   }
 
   prove every at in 0..known.size { order.has(at) }
-  (clues, take tracker.useful_steps)
+  (clues, take tracker.useful_steps, take tracker.routes)
 }
 
 fn spreadsheet_stages(texts: [Text], kinds: [Kind]) -> List<Stage> {
@@ -303,7 +318,7 @@ fn Tracker.follow(edit self, text: Str, stages: [Stage], edit trail: Trail) {
 
       // allow(deep-input): Each call has fewer stages, and there are at most five.
       @follow(damaged, stages[at + 1..], edit trail)
-      if trail.reached.size > before { @useful_steps.add(step) }
+      @note(step, trail.reached[before..])
       prove every steps: List<Step> {
         if is_path(steps, text, stages) and steps.size > 0 and steps[0] == step {
           @has_followed(steps, after_steps(steps, text), trail, old trail.reached.size)
@@ -347,7 +362,7 @@ fn Tracker.follow_cuts(
     var trail = Trail {}
     spec before = self
     @follow(original.first_chars(width), stages, edit trail)
-    if not trail.reached.is_empty() { @useful_steps.add(:truncation(width)) }
+    @note(:truncation(width), trail.reached)
     proof cuts_stay_covered(before, self, original, stages, by_cut)
     prove @covers(original.first_chars(width), stages, trail, 0)
     by_cut.push(trail)

@@ -68,12 +68,19 @@ proof fn misses_are_open(
 
 // Whether each of the family's chains has had a miss on each of the laps.
 spec fn Runner.has_run(self, laps: Int, family: Family, known: [Text], clues: [Clue]) -> Bool {
-  match self {
-    :together(position) => position <= clues.size
-      and every chain in family.chains { misses(chain, known, clues[..position]) >= laps }
-    :waiting(due) => due >= laps
-      and every chain in family.chains { misses(chain, known, clues) >= due }
-  }
+  @laps >= laps and every chain in family.chains { @is_true_of(chain, known, clues) }
+}
+
+// Whether the chain misses every barred clue, and has a miss for each lap among those and the clues
+// that have been passed.
+spec fn Runner.is_true_of(self, chain: Chain, known: [Text], clues: [Clue]) -> Bool {
+  @position <= clues.size
+    and (every clue in clues {
+      if @barred.has(clue.position) { not can_explain(chain.steps, known, clue.text) }
+    })
+    and @laps
+      <= misses(chain, known, clues[..@position])
+        + clues[@position..].count(clue => @barred.has(clue.position))
 }
 
 // Whether the family has run the laps, or else has dropped out for lack of support.

@@ -1,0 +1,112 @@
+// Finds the clues that one cut or rounding rules out, whatever else is in the chain. Hundreds of
+// families share each such step, so this spares each of them from finding those misses for itself.
+
+import bitset { BitSet }
+import ./acceptance { can_explain }
+import ./damage { Step, Width, after_steps }
+import ./family { Family }
+import ./numbers { Precision, Rounding }
+import ./search { Clue }
+
+// The positions of the clues that each cut or rounding leads to, by changing a text on the way.
+pub type Routes { by_step: Map<Step, BitSet> = Map(), by_any_cut: BitSet = BitSet() }
+
+pub fn Routes.new() -> Routes { Routes {} }
+
+fn Routes.has(self, step: Step, position: Size) -> Bool {
+  @by_step.get(step) is some(positions) and positions.has(position)
+}
+
+pub spec fn Routes.notes(self, step: Step, position: Size) -> Bool {
+  match step {
+    :rounding(_, _) => @has(step, position)
+    :truncation(_) => @has(step, position) and @by_any_cut.has(position)
+    else => true
+  }
+}
+
+pub spec fn Routes.includes(self, other: Routes) -> Bool {
+  every step: Step {
+    every position: Size {
+      if other.notes(step, position) { @notes(step, position) }
+    }
+  }
+}
+
+pub fn Routes.add(edit self, step: Step, positions: [Size]) {
+  claim @includes(old self) and every position in positions { @notes(step, position) }
+
+  if step.kind() is :rounding | :truncation {
+    add_each(edit @by_step.get_or_insert(step, BitSet()), positions)
+  }
+
+  if step is :truncation(_) { add_each(edit @by_any_cut, positions) }
+}
+
+fn add_each(edit set: BitSet, positions: [Size]) {
+  claim every at: Size { set.has(at) == ((old set).has(at) or positions.has(at)) }
+
+  for position in positions { set.add(position) }
+}
+
+// Whether each of the steps is noted for the clue, if it changes what's left of the identifier.
+pub spec fn Routes.notes_all(self, steps: [Step], id: Str, position: Size) -> Bool {
+  every at, step in steps {
+    step.change(after_steps(steps[..at], id)) is none or @notes(step, position)
+  }
+}
+
+// Whether the routes are complete for all the ways that the steps explain the clue.
+pub spec fn Routes.covers(self, steps: [Step], known: [Text], clue: Clue) -> Bool {
+  every id in known {
+    if after_steps(steps, id) == clue.text { @notes_all(steps, id, clue.position) }
+  }
+}
+
+pub type Hurdle = first_cut(Width) | rounding(Rounding, Precision) | last_cut(Width)
+
+pub spec fn Hurdle.is_in(self, steps: [Step]) -> Bool {
+  match self {
+    :first_cut(width) => steps.first() == Step.truncation(width)
+    :rounding(rounding, precision) => {
+      at = if steps.first() is some(:truncation(_)) { 1 } else { 0 }
+      steps.get(at) == Step.rounding(rounding, precision)
+    }
+    :last_cut(width) => steps.last() == Step.truncation(width)
+  }
+}
+
+pub fn hurdles_of(family: Family) -> List<Hurdle> {
+  claim every hurdle in result {
+    every chain in family.chains { hurdle.is_in(chain.steps) }
+  }
+
+  var hurdles = List<Hurdle>()
+  front = family.front.steps
+  if front.first() is some(:truncation(width)) { hurdles.push(:first_cut(width)) }
+  if front.get(hurdles.size) is some(:rounding(rounding, precision)) {
+    hurdles.push(:rounding(rounding, precision))
+  }
+
+  if family.back.steps.last() is some(:truncation(width)) { hurdles.push(:last_cut(width)) }
+  hurdles
+}
+
+// Returns true only if no chain with this hurdle explains the clue. A step that doesn't lead to the
+// clue would have to pass over one of its suspects.
+pub fn Hurdle.bars(self, clue: Clue, known: [Text], routes: Routes) -> Bool {
+  proved require clue.is_within(known)
+  claim never panics
+
+  step: Step = match self {
+    :last_cut(width) => return clue.text.char_count() > width
+    :first_cut(width) => :truncation(width)
+
+    // The rounding might pass over what a cut has left of a suspect.
+    :rounding(_, _) if routes.by_any_cut.has(clue.position) => return false
+    :rounding(rounding, precision) => :rounding(rounding, precision)
+  }
+
+  not routes.has(step, clue.position)
+    and clue.suspects.all(suspect => step.change(known[suspect]) is not none)
+}
