@@ -200,3 +200,12 @@ test "numbers of many lengths are quick in any merged column" {
   known = numbers(edit rng, 2000, 3, 19)
   expect_within(known, known.map(id => trips[rng.below(trips.size)].apply(id)), Kind.all, per_row)
 }
+
+test "ids of 77 digits are quick through Excel" {
+  set_time_limit(120s)
+  var rng = random.new(1)
+  known = numbers(edit rng, 40, 77, 77)
+  report = recover_within(known, known.map(id => excel.apply(id)), Kind.all, 40ms)
+  expect report.accepted == [Chain {}, Chain { steps: [:rounding(:general, 6)] }]
+  for row, id in known { expect offers(report.outcomes[row], id) }
+}
