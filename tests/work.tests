@@ -209,3 +209,12 @@ test "ids of 77 digits are quick through Excel" {
   expect report.accepted == [Chain {}, Chain { steps: [:rounding(:general, 6)] }]
   for row, id in known { expect offers(report.outcomes[row], id) }
 }
+
+// A number is cut at every width, and each of those is read and written in full.
+test "numbers of any length in a float's range take work by the square of their length" {
+  set_time_limit(120s)
+  var rng = random.new(2)
+  length = each(25, 39, 100, 200, 308)
+  known = numbers(edit rng, 5, length, length)
+  expect_within(known, known.map(id => excel.apply(id)), Kind.all, 8us * length * length)
+}
