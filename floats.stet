@@ -44,9 +44,42 @@ fn exact_whole(float: F64) -> Text? {
   if float != float.trunc() { return none }
   if float.to_int() is some(small) { return "{small}" }
 
-  // `to_fixed` is slow, and most ids that are too long for an Int are only a little so. Dividing by
-  // a power of two is exact.
-  if (float / 2048.0).to_int() is some(part) { "{i128(part) * 2048}" } else { float.to_fixed(0) }
+  // The float is a mantissa of 53 bits, times a power of two.
+  bits = float.bits()
+  mantissa = bits % (1 << 52) + (1 << 52)
+  power = Int((bits >> 52) & 0x7ff) - 1075
+  digits = doubled(mantissa, power)
+  if float < 0.0 { "-{digits}" } else { digits }
+}
+
+const group_digits = 9
+const group_base: u64 = 1_000_000_000
+
+// A group that's doubled this often carries less than a group.
+const doublings_at_once = 29
+
+// Returns the digits of a number of two groups, once it's doubled so many times. `to_fixed` would
+// be far slower, and a search writes thousands of these for each long identifier.
+fn doubled(number: u64, times: Int) -> Text {
+  require group_base <= number < group_base * group_base
+
+  // The lowest group comes first.
+  var groups: List<u32> = [u32(number % group_base), u32(number / group_base)]
+  for done in 0..times by doublings_at_once {
+    shift = min(doublings_at_once, times - done)
+    var carry: u32 = 0
+    for edit group in groups {
+      sum = (u64(group) << shift) + carry
+      group = u32(sum % group_base)
+      carry = u32(sum / group_base)
+    }
+
+    if carry > 0 { groups.push(carry) }
+  }
+
+  var digits = ""
+  for group in reverse groups { digits.add_padded(group, if digits.is_empty() { 0 } else { group_digits }) }
+  digits
 }
 
 // Returns the value with the fewest digits that reads back as the float, or none if it isn't
