@@ -98,3 +98,8 @@ test "placeholders can come after a support" {
   report = unmangle.recover(known, records, Kind.all, Support { min_texts: 1 }, ["0"])
   expect summary(report.outcomes) == known + ["_"]
 }
+
+test "a marked row that's an identifier can be told from a missing value" {
+  report = recover(["DE", "NA"], ["DE", "NA", "n/a"], ["NA", "n/a"])
+  expect report.outcomes[1] != report.outcomes[2]
+}
