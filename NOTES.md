@@ -15,7 +15,7 @@ None.
 9. A record is offered exactly the identifiers that fit it under README.md's rules for accepting chains, with any `Support`.
 10. The float step is exact for a number of any length: every digit counts toward which float is nearest, and what it writes reads back as that float. It never changes the value of a whole number of up to 15 digits.
 11. If I don't name float conversion, it changes nothing in my report or my warning, and takes no time.
-12. A row is marked as a placeholder just when its whole text is one that I named. It's then no longer one of the records that these rules speak of, and is offered no identifier.
+12. A row is marked as a placeholder just when its whole text is one that I named. It's never recovered, and is no evidence. Rules 2, 4 and 9 hold for it too, so it lists exactly the identifiers that fit it, each with steps that reproduce its text.
 13. The accepted chains, the warning and the outcome of every other row are just what they'd be if I had taken the placeholder rows out.
 14. If I name no placeholders, they change nothing in my report, and take no time.
 
@@ -24,7 +24,8 @@ None.
 - An identifier that's listed twice counts once. Candidates are in the order of the known list.
 - An undamaged record is `recovered`, by a chain with no steps.
 - A recovery's chain has only the steps that changed that identifier. If several counts of digits fit equally well, the highest is named.
-- `accepted` leaves out a tied chain that takes no identifier to a record beyond those before it.
+- `accepted` leaves out a tied chain that takes no identifier to a record beyond those before it. A marked row doesn't count for that.
+- A marked row's candidate has the steps of a chain in `accepted` if one fits, and else those of a tied chain that's left out.
 - A number is ASCII digits, with an optional sign and an optional fraction after a point. A rounding step takes a half away from zero, and the float step takes a tie to the even float.
 - The General format gives an exponent to a whole part of 12 digits or more, and shows an identifier such as 12E3 with three digits.
 - An identifier such as 1E400, whose exponent is beyond 307 either way, isn't taken for a number. A record shows an exponent if it's a number, a capital E and a whole number of any size.

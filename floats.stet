@@ -78,7 +78,10 @@ fn doubled(number: u64, times: Int) -> Text {
   }
 
   var digits = ""
-  for group in reverse groups { digits.add_padded(group, if digits.is_empty() { 0 } else { group_digits }) }
+  for group in reverse groups {
+    digits.add_padded(group, if digits.is_empty() { 0 } else { group_digits })
+  }
+
   digits
 }
 

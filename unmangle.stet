@@ -66,10 +66,10 @@ pub fn recover(
   }
 
   // Only chains that the rules accept are used. And though some of those are left out as redundant,
-  // a record is offered every identifier that any of them turns into it.
+  // a row, marked or not, is offered every identifier that any of them turns into it.
   claim every chain in result.accepted { column.accepts(chain.steps) }
   claim every row in 0..records.size {
-    placeholders.has(records[row]) or every id in known {
+    every id in known {
       matching.offers(result.outcomes[row], id) == column.allows(id, records[row])
     }
   }
@@ -100,12 +100,8 @@ pub fn recover(
   // A record that is a known identifier is never lost, or turned into another one.
   claim every row in 0..records.size {
     if known.has(records[row]) {
-      match result.outcomes[row] {
-        :recovered(found) => found.original == records[row]
-        :ambiguous(several) => any each in several.value { each.original == records[row] }
-        :unmatched => false
-        :placeholder => placeholders.has(records[row])
-      }
+      matching.offers(result.outcomes[row], records[row])
+        and if result.outcomes[row] is :recovered(found) { found.original == records[row] }
     }
   }
 
