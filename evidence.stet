@@ -13,7 +13,8 @@ import ./family { ChoicePool, DateCache, Family }
 import ./hurdles { Hurdle, Routes, hurdles_of }
 import ./matching { fits }
 import ./search {
-  Clue, Findings, has_stand_in, has_suspects, is_among, is_indexed, is_indexed_by, texts_of,
+  Clue, Findings, has_stand_in, has_suspects, is_among, is_indexed, is_indexed_by, is_routed,
+  texts_of,
 }
 
 pub type TextCount = Int where it >= 1
@@ -42,33 +43,27 @@ fn Support.lossy_min_score(self, all_texts: Size) -> Int {
   min(all_texts.ceil_div(texts_per_lossy_text), @lossy_cap)
 }
 
-// Returns the chains to accept. The first is always the one with no steps, so that a record that
-// is a known identifier can't be taken for a different one.
+// Returns enough of the chains to accept to show all that fits the wanted clues. The first is
+// always the one with no steps, so that a record that is a known identifier can't be taken for
+// another.
 pub fn accept_chains(
   known: [Text],
-  records: [Text],
-  kinds: [Kind],
+  findings: Findings,
+  wanted: [Clue],
   support: Support,
+  column: ProofOnly<Column>,
 ) -> List<Chain> {
-  spec column = Column { known, texts: Set.of(records).keys(), kinds, support }
-  claim never panics except ["deep recursion"]
+  proved require column.known == known, column.support == support
+  proved require findings.is_complete(known, column.texts, column.kinds)
+  proved require column.texts.all_distinct(text => text)
+  proved require is_indexed(findings.families, wanted, known)
+  proved require every text in texts_of(wanted) { findings.targets.has(text) }
+  claim never panics
   claim terminates
   claim result.size >= 1 and result[0].steps.is_empty()
-  claim every chain in result { column.tries(chain.steps) and column.accepts(chain.steps) }
-  claim every id in known {
-    every record in records { fits(id, result, record) == column.allows(id, record) }
-  }
+  claim show_all(result, column, texts_of(wanted))
 
-  claim every id in known {
-    every record in records {
-      if column.could_be_one_trip(id, record) { fits(id, result, record) }
-    }
-  }
-
-  findings = search.search(known, records, kinds)
-  prove findings.clues.all_distinct(clue => clue.text) by {
-    has_no_repeats(findings.clues, records)
-  }
+  prove findings.clues.all_distinct(clue => clue.text) by { has_no_repeats(findings.clues) }
 
   var accepted: List<Family> = [Family.new([], Frozen.of([[]]), [])]
   var left = copy findings.clues, min_score = 1, lossy_min_score = 0
@@ -88,7 +83,7 @@ pub fn accept_chains(
     best = in_listing_order(tied)
     proof finds_the_best(column, findings, left, min_score, best)
     if best.is_empty() {
-      proof nothing_more_wins(column, left, min_score)
+      proof nothing_more_wins(column, findings.targets, left, min_score)
       break
     }
 
@@ -106,14 +101,50 @@ pub fn accept_chains(
   }
 
   proof last_round(column, findings, accepted, left, min_score)
-  proof parts_are_found(column, findings, accepted, findings.clues)
-  chains = [Chain {}] + without_redundant(known, findings.clues, accepted)
-  prove every record in records { texts_of(findings.clues).has(record) }
-  prove every record in records {
-    any clue in findings.clues { clue.text == record }
+  proof parts_are_found(column, findings, accepted, wanted)
+  kept = without_redundant(known, wanted, accepted)
+  proof kept_show_all(column, findings, accepted, wanted, kept)
+  [Chain {}] + kept
+}
+
+// Whether the rules accept the chains, and no other that they accept fits anything more to the
+// texts.
+pub spec fn show_all(chains: [Chain], column: Column, texts: [Text]) -> Bool {
+  (every chain in chains { column.tries(chain.steps) and column.accepts(chain.steps) })
+    and every id in column.known {
+      every text in texts { fits(id, chains, text) == column.allows(id, text) }
+    }
+}
+
+// Returns the listed chains, and then any others that are accepted and lead to a marked text.
+pub fn chains_for_marked(
+  known: [Text],
+  take findings: Findings,
+  listed: [Chain],
+  marked: [Text],
+  kinds: [Kind],
+  support: Support,
+  column: ProofOnly<Column>,
+) -> List<Chain> {
+  proved require column.known == known, column.kinds == kinds, column.support == support
+  proved require texts_of(findings.clues) == column.texts
+  proved require column.texts.all_distinct(text => text), marked.all_distinct(text => text)
+  proved require search.are_traced(
+    findings.clues, findings.useful, findings.routes, known, column.texts, kinds,
+  )
+  proved require every chain in listed { column.tries(chain.steps) and column.accepts(chain.steps) }
+  claim never panics except ["deep recursion"]
+  claim terminates
+  claim listed.is_prefix_of(result) and show_all(result, column, marked)
+
+  if marked.is_empty() { return listed }
+  clues = findings.widen(known, marked, kinds)
+  if clues.all(clue => clue.suspects.is_empty()) {
+    proof nothing_fits(column, findings, clues, listed)
+    return listed
   }
 
-  chains
+  listed + accept_chains(known, findings, clues, support, column)
 }
 
 // Puts a round's winners in the order that they're listed. A family goes by its first chain, and
@@ -127,7 +158,12 @@ fn in_listing_order(families: [Family]) -> List<Family> {
   }
 
   var parts = List<Family>(), pool = ChoicePool()
-  for family in families {
+  for done, family in families {
+    invariant every part in parts { is_part_of(part, families) }
+    invariant every each in families[..done] {
+      every chain in each.chains { is_among(chain, parts) }
+    }
+
     if family.chain(0).float_style() is none {
       parts.push(family)
     } else {
@@ -253,9 +289,19 @@ type Runner {
 // Returns a runner for any family that has the hurdle.
 fn Runner.past(hurdle: Hurdle, known: [Text], clues: [Clue], routes: Routes) -> Runner {
   proved require every clue in clues { clue.is_within(known) }
+  claim never panics
+  claim result.starts_past(hurdle, known, clues, routes)
 
   var barred = BitSet()
   for clue in clues {
+    invariant every at: Int {
+      if barred.has(at) {
+        any each in clues {
+          each.position == at and hurdle.rules_out(each, known, routes)
+        }
+      }
+    }
+
     if hurdle.bars(clue, known, routes) { barred.add(clue.position) }
   }
 
@@ -271,12 +317,35 @@ fn apply_hurdles(
   routes: Routes,
 ) {
   proved require runners.size == families.size
+  proved require is_indexed(families, clues, known), is_routed(families, clues, routes, known)
+  claim never panics
+  claim runners.size == families.size
+  claim every at, family in families {
+    runners[at].improves_on((old runners)[at], family, known, clues)
+  }
 
   var starts = Map<Hurdle, Runner>()
   for at, family in families {
+    invariant runners.size == families.size
+    invariant every hurdle, start in starts { start.starts_past(hurdle, known, clues, routes) }
+    invariant every i, each in families {
+      runners[i].improves_on((old runners)[i], each, known, clues)
+    }
+
     for hurdle in hurdles_of(family) {
+      invariant runners.size == families.size
+      invariant every each, start in starts { start.starts_past(each, known, clues, routes) }
+      invariant every i, each in families {
+        runners[i].improves_on((old runners)[i], each, known, clues)
+      }
+
       if not starts.has(hurdle) { starts[hurdle] = Runner.past(hurdle, known, clues, routes) }
-      if starts[hurdle].laps > runners[at].laps { runners[at] = starts[hurdle] }
+      start = starts[hurdle]
+      prove every chain in family.chains { start.is_true_of(chain, known, clues) } by {
+        start_is_true(start, hurdle, chain, known, clues, routes)
+      }
+
+      if start.laps > runners[at].laps { runners[at] = start }
     }
   }
 }
@@ -313,14 +382,24 @@ fn Runner.advance(
 
   claim not result.is_empty() or @has_run(lap + 1, family, known, clues)
 
+  prove every chain in family.chains { @laps <= misses(chain, known, clues) } by {
+    laps_are_missed(self, chain, known, clues)
+  }
+
+  prove @laps <= misses(family.chains[0], known, clues)
   if lap < @laps { return [] }
   next_miss = clues[@position..].find_where(clue => {
     not @barred.has(clue.position) and all_miss(family, known, clue)
   })
 
   if next_miss is some(passed) {
+    spec before = self
     @position += passed + 1
     @laps += 1
+    prove every chain in family.chains { @is_true_of(chain, known, clues) } by {
+      miss_adds_a_lap(before, self, chain, known, clues)
+    }
+
     return []
   }
 
@@ -342,6 +421,7 @@ fn best_chains(
   lossy_min_score: Int,
 ) -> List<Family> {
   proved require is_indexed(families, clues, known), min_score >= 1
+  proved require is_routed(families, clues, routes, known)
   proved require clues.all_distinct(clue => clue.text)
   claim never panics
   claim every winner in result { is_part_of(winner, families) }
@@ -360,12 +440,19 @@ fn best_chains(
   var pool = ChoicePool(), cache = DateCache(clues.map(clue => clue.text))
   hurdle_lap = lap_for_hurdles(families, clues.size)
   for lap in 0..clues.size - min_score + 1 {
+    invariant runners.size == families.size and every clue in course { cache.texts.has(clue.text) }
     invariant every at, family in families {
       runners[at].keeps_up(lap, family, known, course, lossy_min_score)
     }
 
     if lap == hurdle_lap { apply_hurdles(edit runners, families, known, course, routes) }
     for at, family in families {
+      invariant runners.size == families.size
+        and every clue in course { cache.texts.has(clue.text) }
+      invariant every i in at..families.size {
+        runners[i].keeps_up(lap, families[i], known, course, lossy_min_score)
+      }
+
       invariant not winners.is_empty() or every i in 0..at {
         runners[i].keeps_up(lap + 1, families[i], known, course, lossy_min_score)
       }

@@ -18,6 +18,9 @@ fn conversion_in(choice: [Step]) -> DateConversion? {
   if choice is [:date_conversion(conversion)] { conversion } else { none }
 }
 
+// A chain has at most one step of each kind besides its conversion.
+const max_fixed_steps = 4
+
 // Each chain has the steps of the front, then one of the choices, and then those of the back. There
 // can be thousands of families with thousands of choices, so they share their lists of those.
 pub type Family {
@@ -27,6 +30,7 @@ pub type Family {
   pub readonly chains: ProofOnly<List<Chain>>,
 } where choices.value.size >= 1
   claim every choice in @choices.value { is_date_choice(choice) }
+  claim @front.steps.size + @back.steps.size <= max_fixed_steps
   claim @chains.size == @choices.value.size
   claim every at, chain in @chains {
     chain.steps == @front.steps + @choices.value[at] + @back.steps
@@ -34,6 +38,7 @@ pub type Family {
 
 pub fn Family.new(front: [Step], choices: Frozen<List<Choice>>, back: [Step]) -> Family {
   proved require choices.value.size >= 1, every choice in choices.value { is_date_choice(choice) }
+  proved require front.size + back.size <= max_fixed_steps
   claim result.chains.size == choices.value.size
   claim every at, chain in result.chains { chain.steps == front + choices.value[at] + back }
 
@@ -142,8 +147,22 @@ pub fn Family.images(self, id: Str) -> List<(Size, Text)> {
   lacks_year = dates.lacks_year(date)
   var images = List<(Size, Text)>(), previous: DateConversion? = none
   for member, choice in @choices.value {
+    invariant every image in images {
+      @chains.get(image.0) is some(chain) and after_steps(chain.steps, id) == image.1
+    }
+
+    invariant member == 0 or any image in images { image.1 == finished(date, previous, @back) }
+    invariant every at in 0..member {
+      any image in images { after_steps(@chains[at].steps, id) == image.1 }
+    }
+
     each = conversion_in(choice)
     conversion = if lacks_year { each } else { each?.without_year() }
+    prove after_steps(@chains[member].steps, id) == finished(date, conversion, @back) by {
+      goes_through(self, member, id)
+      if each is some(with_year) { dates.year_only_fills_in(with_year, date) }
+    }
+
     if member == 0 or conversion != previous {
       images.push((member, finish(date, conversion, @back)))
     }

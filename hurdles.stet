@@ -3,21 +3,22 @@
 
 import bitset { BitSet }
 import ./acceptance { can_explain }
-import ./damage { Step, Width, after_steps }
+import ./damage { Chain, Step, Width, after_steps }
 import ./family { Family }
 import ./numbers { Precision, Rounding }
-import ./search { Clue }
+import ./search { Clue, has_suspects }
 
 // The positions of the clues that each cut or rounding leads to, by changing a text on the way.
 pub type Routes { by_step: Map<Step, BitSet> = Map(), by_any_cut: BitSet = BitSet() }
 
 pub fn Routes.new() -> Routes { Routes {} }
 
-fn Routes.has(self, step: Step, position: Size) -> Bool {
+fn Routes.has(self, step: Step, position: Int) -> Bool {
   @by_step.get(step) is some(positions) and positions.has(position)
 }
 
-pub spec fn Routes.notes(self, step: Step, position: Size) -> Bool {
+pub spec fn Routes.notes(self, step: Step, position: Int) -> Bool {
+  opaque
   match step {
     :rounding(_, _) => @has(step, position)
     :truncation(_) => @has(step, position) and @by_any_cut.has(position)
@@ -27,7 +28,7 @@ pub spec fn Routes.notes(self, step: Step, position: Size) -> Bool {
 
 pub spec fn Routes.includes(self, other: Routes) -> Bool {
   every step: Step {
-    every position: Size {
+    every position: Int {
       if other.notes(step, position) { @notes(step, position) }
     }
   }
@@ -44,13 +45,14 @@ pub fn Routes.add(edit self, step: Step, positions: [Size]) {
 }
 
 fn add_each(edit set: BitSet, positions: [Size]) {
-  claim every at: Size { set.has(at) == ((old set).has(at) or positions.has(at)) }
+  claim every at: Int { not (old set).has(at) or set.has(at) }
+  claim every at in positions { set.has(at) }
 
   for position in positions { set.add(position) }
 }
 
 // Whether each of the steps is noted for the clue, if it changes what's left of the identifier.
-pub spec fn Routes.notes_all(self, steps: [Step], id: Str, position: Size) -> Bool {
+pub spec fn Routes.notes_all(self, steps: [Step], id: Str, position: Int) -> Bool {
   every at, step in steps {
     step.change(after_steps(steps[..at], id)) is none or @notes(step, position)
   }
@@ -58,6 +60,7 @@ pub spec fn Routes.notes_all(self, steps: [Step], id: Str, position: Size) -> Bo
 
 // Whether the routes are complete for all the ways that the steps explain the clue.
 pub spec fn Routes.covers(self, steps: [Step], known: [Text], clue: Clue) -> Bool {
+  opaque
   every id in known {
     if after_steps(steps, id) == clue.text { @notes_all(steps, id, clue.position) }
   }
@@ -92,11 +95,23 @@ pub fn hurdles_of(family: Family) -> List<Hurdle> {
   hurdles
 }
 
+pub spec fn Hurdle.rules_out(self, clue: Clue, known: [Text], routes: Routes) -> Bool {
+  opaque
+  every chain: Chain {
+    if @is_in(chain.steps)
+        and has_suspects(clue, chain, known)
+        and routes.covers(chain.steps, known, clue) {
+      not can_explain(chain.steps, known, clue.text)
+    }
+  }
+}
+
 // Returns true only if no chain with this hurdle explains the clue. A step that doesn't lead to the
 // clue would have to pass over one of its suspects.
 pub fn Hurdle.bars(self, clue: Clue, known: [Text], routes: Routes) -> Bool {
   proved require clue.is_within(known)
   claim never panics
+  claim if result { @rules_out(clue, known, routes) }
 
   step: Step = match self {
     :last_cut(width) => return clue.text.char_count() > width

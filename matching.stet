@@ -11,8 +11,9 @@ pub type Outcome =
   | recovered(Candidate)
   | ambiguous(Frozen<List<Candidate>>)
   | unmatched
-  // The row holds a text that the caller named as standing for a missing value.
-  | placeholder
+  // The row holds a text that the caller named as standing for a missing value. It might be a real
+  // record all the same, so this has every identifier that fits it, which may be none.
+  | placeholder(Frozen<List<Candidate>>)
 
 // The identifiers that fit one text, each with the steps that lead there.
 pub type Origins = Map<Text, Chain>
@@ -79,7 +80,7 @@ pub spec fn is_right(outcome: Outcome, known: [Text], chains: [Chain], text: Str
       }
     :ambiguous(several) => several.value.size >= 2 and lists_all(several.value, known, chains, text)
     :unmatched => every id in known { not fits(id, chains, text) }
-    :placeholder => false
+    :placeholder(_) => false
   }
 }
 
@@ -108,27 +109,31 @@ proof fn lists_start_alike(
   if count > 0 { lists_start_alike(a, b, count - 1, known, chains, text) }
 }
 
-// Whether a placeholder is marked, and any other text has the right outcome.
+// Whether a marked text has its own outcome, and any other text has the right one.
 pub spec fn is_right_or_marked(
   outcome: Outcome,
   known: [Text],
   chains: [Chain],
   text: Text,
-  placeholders: [Text],
+  marked: Map<Text, Outcome>,
 ) -> Bool {
-  if placeholders.has(text) {
-    outcome is :placeholder
+  if marked.get(text) is some(own) {
+    outcome == own
   } else {
     is_right(outcome, known, chains, text)
   }
+}
+
+pub spec fn is_marked(outcome: Outcome, known: [Text], chains: [Chain], text: Str) -> Bool {
+  outcome is :placeholder(listed) and lists_all(listed.value, known, chains, text)
 }
 
 // The identifiers that an outcome offers.
 pub spec fn offered(outcome: Outcome) -> [Candidate] {
   match outcome {
     :recovered(only) => [only]
-    :ambiguous(several) => several.value
-    :unmatched | :placeholder => []
+    :ambiguous(several) | :placeholder(several) => several.value
+    :unmatched => []
   }
 }
 
@@ -162,17 +167,23 @@ pub spec fn is_ordered(origins: Origins, known: [Text]) -> Bool {
   }
 }
 
-pub spec fn holds(by_text: Map<Text, Origins>, id: Text, chain: Chain) -> Bool {
-  by_text.get(after_steps(chain.steps, id)) is some(origins) and origins.has(id)
+pub spec fn holds(by_text: Map<Text, Origins>, id: Text, chain: Chain, only: Set<Text>?) -> Bool {
+  text = after_steps(chain.steps, id)
+  (only is some(wanted) and not wanted.has(text))
+    or (by_text.get(text) is some(origins) and origins.has(id))
 }
 
-// Returns every text that the chains make of the identifiers. Where several chains take an
-// identifier to the same text, the first is named.
-pub fn origins_by_text(known: [Text], chains: [Chain]) -> Map<Text, Origins> {
+// Returns every text that the chains make of the identifiers, or only some of them. Where several
+// chains take an identifier to the same text, the first is named.
+pub fn origins_by_text(
+  known: [Text],
+  chains: [Chain],
+  only: Set<Text>? = none,
+) -> Map<Text, Origins> {
   claim holds_only_sound(result, known, chains)
   claim every _, origins in result { is_ordered(origins, known) }
   claim every id in known {
-    every chain in chains { holds(result, id, chain) }
+    every chain in chains { holds(result, id, chain, only) }
   }
 
   var by_text = Map<Text, Origins>()
@@ -184,7 +195,7 @@ pub fn origins_by_text(known: [Text], chains: [Chain]) -> Map<Text, Origins> {
     }
 
     invariant every id in known[..at] {
-      every chain in chains { holds(by_text, id, chain) }
+      every chain in chains { holds(by_text, id, chain, only) }
     }
 
     for done, chain in chains {
@@ -195,12 +206,15 @@ pub fn origins_by_text(known: [Text], chains: [Chain]) -> Map<Text, Origins> {
       }
 
       invariant every id in known[..at] {
-        every each in chains { holds(by_text, id, each) }
+        every each in chains { holds(by_text, id, each, only) }
       }
 
-      invariant every each in chains[..done] { holds(by_text, original, each) }
+      invariant every each in chains[..done] { holds(by_text, original, each, only) }
 
-      edit origins = by_text.get_or_insert(chain.apply(original), Origins())
+      text = chain.apply(original)
+      if only is some(wanted) and not wanted.has(text) { continue }
+
+      edit origins = by_text.get_or_insert(text, Origins())
       if not origins.has(original) {
         prove rank(original, known) == at
         origins[original] = chain.trimmed_for(original)
@@ -236,30 +250,51 @@ fn outcome_of(origins: Origins) -> Outcome {
   }
 }
 
-// Returns an outcome for each record, in order.
+// Returns the outcome for each of the marked texts.
+pub fn mark(known: [Text], texts: [Text], chains: [Chain]) -> Map<Text, Outcome> {
+  claim every text: Text { result.has(text) == texts.has(text) }
+  claim every text, outcome in result { is_marked(outcome, known, chains, text) }
+
+  var marked = Map<Text, Outcome>()
+  if texts.is_empty() { return marked }
+
+  by_text = origins_by_text(known, chains, only: Set.of(texts))
+  for done, text in texts {
+    invariant every each: Text { marked.has(each) == texts[..done].has(each) }
+    invariant every each, outcome in marked { is_marked(outcome, known, chains, each) }
+
+    candidates = if by_text.get(text) is some(origins) { candidates_of(origins) } else { [] }
+    prove lists_all(candidates, known, chains, text)
+    marked[text] = :placeholder(Frozen.of(candidates))
+  }
+
+  marked
+}
+
+// Returns an outcome for each record, in order. A marked one has the outcome that's given for it.
 pub fn match_records(
   known: [Text],
   records: [Text],
   chains: [Chain],
-  placeholders: [Text] = [],
+  marked: Map<Text, Outcome> = Map(),
 ) -> List<Outcome> {
   claim result.size == records.size
   claim every at in 0..records.size {
-    is_right_or_marked(result[at], known, chains, records[at], placeholders)
+    is_right_or_marked(result[at], known, chains, records[at], marked)
   }
 
   by_text = origins_by_text(known, chains)
-  var decided = Map.of(placeholders, text => (text, Outcome.placeholder))
+  var decided = copy marked
   var outcomes = List<Outcome>()
   for row, record in records {
-    invariant every text in placeholders { decided.has(text) }
+    invariant every text, _ in marked { decided.has(text) }
     invariant every text, outcome in decided {
-      is_right_or_marked(outcome, known, chains, text, placeholders)
+      is_right_or_marked(outcome, known, chains, text, marked)
     }
 
     invariant outcomes.size == row
     invariant every at in 0..row {
-      is_right_or_marked(outcomes[at], known, chains, records[at], placeholders)
+      is_right_or_marked(outcomes[at], known, chains, records[at], marked)
     }
 
     if not decided.has(record) {

@@ -75,19 +75,60 @@ pub spec fn has_stand_in(
 
 // A chain with a step that never leads to a record is left out, since it can't explain anything
 // that it wouldn't explain without that step.
-pub data Findings { clues: List<Clue>, families: List<Family>, routes: Routes }
+pub data Findings {
+  clues: List<Clue>,
+  families: List<Family>,
+  useful: Set<Step>,
+  routes: Routes,
+  // The clues' texts, and those of any marked rows that the families have been widened for.
+  targets: ProofOnly<List<Text>>,
+}
+
+// Whether the useful steps, the suspects and the routes are complete for every chain that's tried.
+pub spec fn are_traced(
+  clues: [Clue],
+  useful: Set<Step>,
+  routes: Routes,
+  known: [Text],
+  texts: [Text],
+  kinds: [Kind],
+) -> Bool {
+  (every step in useful { kinds.has(step.kind()) })
+    and (every clue in clues { clue.is_within(known) })
+    and (every at, clue in clues { clue.position == at })
+    and (every id in known {
+      has_every_useful_step(useful, id, texts_of(clues), texts, kinds)
+    })
+    and (every id in known { has_every_route(routes, id, texts_of(clues), texts, kinds) })
+    and every at, id in known {
+      every clue in clues { is_noted(clue, at, id, texts, kinds) }
+    }
+}
+
+pub spec fn is_routed(families: [Family], clues: [Clue], routes: Routes, known: [Text]) -> Bool {
+  (every a in clues {
+    every b in clues { a.position != b.position or a == b }
+  })
+    and every family in families {
+      every chain in family.chains {
+        every clue in clues { routes.covers(chain.steps, known, clue) }
+      }
+    }
+}
 
 // Whether weighing these families against these clues is as good as weighing every chain that's
 // tried against the texts.
 pub spec fn Findings.is_complete(self, known: [Text], texts: [Text], kinds: [Kind]) -> Bool {
   texts_of(@clues) == texts
+    and (every text in texts { @targets.has(text) })
     and is_indexed(@families, @clues, known)
+    and is_routed(@families, @clues, @routes, known)
     and is_among(Chain {}, @families)
     and (every family in @families {
       every chain in family.chains { is_tried(chain.steps, texts, kinds) }
     })
     and every steps: List<Step> {
-      if is_tried(steps, texts, kinds) { has_stand_in(steps, @families, known, texts) }
+      if is_tried(steps, texts, kinds) { has_stand_in(steps, @families, known, @targets) }
     }
 }
 
@@ -132,6 +173,12 @@ fn Tracker.new(texts: [Text]) -> Tracker {
 
 // Notes that the step led to the clues at these positions, if there are any.
 inline fn Tracker.note(edit self, step: Step, reached: [Size]) {
+  claim @extends(old self) and every at in reached { @routes.notes(step, at) }
+  claim every each: Step {
+    @useful_steps.has(each)
+      == ((old @useful_steps).has(each) or (each == step and reached.size > 0))
+  }
+
   if reached.is_empty() { return }
   @useful_steps.add(step)
   @routes.add(step, reached)
@@ -141,18 +188,85 @@ pub fn search(known: [Text], records: [Text], kinds: [Kind]) -> Findings {
   claim never panics except ["deep recursion"]
   claim terminates
   claim result.is_complete(known, Set.of(records).keys(), kinds)
+  claim are_traced(result.clues, result.useful, result.routes, known, Set.of(records).keys(), kinds)
 
   texts = Set.of(records).keys()
   stages = spreadsheet_stages(texts, kinds)
-  (clues, useful, routes) = find_suspects(known, texts, stages, kinds)
+  (clues, useful, routes) = find_suspects(known, texts, stages, kinds, proof_only(texts))
+  families =
+    families_for(useful, texts, stages, proof_only(known), proof_only(texts), proof_only(kinds))
+  proof traces_serve(families, clues, useful, routes, known, texts, kinds)
+  Findings { clues, families, useful, routes, targets: proof_only(texts) }
+}
+
+// Returns a clue for each marked text, and adds the families that were left out because one of
+// their steps only leads to such a text. Which chains are tried still depends on the other texts
+// alone.
+pub fn Findings.widen(edit self, known: [Text], marked: [Text], kinds: [Kind]) -> List<Clue> {
+  spec counted = texts_of(old @clues)
+  proved require marked.all_distinct(text => text)
+  proved require are_traced(@clues, @useful, @routes, known, texts_of(@clues), kinds)
+  claim never panics except ["deep recursion"]
+  claim terminates
+  claim @is_complete(known, counted, kinds) and every text in marked { @targets.has(text) }
+  claim texts_of(result) == marked and is_indexed(@families, result, known)
+
+  texts = @clues.map(clue => clue.text)
+  stages = spreadsheet_stages(texts, kinds)
+  (clues, useful, _routes) = find_suspects(known, marked, stages, kinds, proof_only(texts))
+
+  targets = copy texts + marked
+  all_useful = @useful.union(useful)
+  prove every id in known { has_every_useful_step(all_useful, id, targets, texts, kinds) } by {
+    useful_for_both(all_useful, @useful, useful, id, texts, marked, kinds)
+  }
+
+  families = families_for(
+    all_useful,
+    targets,
+    stages,
+    proof_only(known),
+    proof_only(texts),
+    proof_only(kinds),
+  )
+  proof traces_serve(families, @clues, @useful, @routes, known, texts, kinds)
+  proof traces_serve(families, clues, useful, _routes, known, texts, kinds)
+  @families = families
+  @targets = proof_only(targets)
+  clues
+}
+
+fn families_for(
+  useful: Set<Step>,
+  targets: [Text],
+  stages: [Stage],
+  known: ProofOnly<List<Text>>,
+  texts: ProofOnly<List<Text>>,
+  kinds: ProofOnly<List<Kind>>,
+) -> List<Family> {
+  proved require are_spreadsheet_stages(stages, texts, kinds)
+  proved require every step in useful { kinds.has(step.kind()) }
+  proved require every id in known {
+    id.size <= Size.max_items() and has_every_useful_step(useful, id, targets, texts, kinds)
+  }
+
+  claim never panics
+  claim is_among(Chain {}, result)
+  claim every family in result {
+    every chain in family.chains { is_tried(chain.steps, texts, kinds) }
+  }
+
+  claim every tried: List<Step> {
+    if is_tried(tried, texts, kinds) { has_stand_in(tried, result, known, targets) }
+  }
 
   // The steps are put in a fixed order, so that the chains don't depend on the order of the rows.
   steps = steps_among(stages, useful)
   cuts = widths_among(useful)
-  lengths = lengths_of(texts)
+  lengths = lengths_of(targets)
   families = families_of(steps, cuts, lengths)
-  proof families_suffice(families, steps, cuts, lengths, useful, clues, known, texts, kinds)
-  Findings { clues, families, routes }
+  proof families_suffice(families, steps, cuts, lengths, useful, known, targets, texts, kinds)
+  families
 }
 
 fn steps_among(stages: [Stage], useful: Set<Step>) -> List<Step> {
@@ -179,49 +293,49 @@ fn lengths_of(texts: [Text]) -> Set<Width> {
   Set.of(texts.filter_map(text => Width.of(text.char_count())))
 }
 
-// Returns a clue for each text, and the steps that led to any of them.
+// Returns a clue for each target, the steps that led to any of them, and where they led.
 fn find_suspects(
   known: [Text],
-  texts: [Text],
+  targets: [Text],
   stages: [Stage],
   kinds: [Kind],
+  texts: ProofOnly<List<Text>>,
 ) -> (List<Clue>, Set<Step>, Routes) {
-  proved require are_distinct(texts), are_spreadsheet_stages(stages, texts, kinds)
+  proved require are_distinct(targets), are_spreadsheet_stages(stages, texts, kinds)
   claim never panics except ["deep recursion"]
-  claim result.0.size == texts.size and every at, clue in result.0 { clue.text == texts[at] }
-  claim every at, id in known {
-    every clue in result.0 { is_noted(clue, at, id, texts, kinds) }
-  }
-
-  claim every id in known { has_every_useful_step(result.1, id, texts, kinds) }
-  claim every clue in result.0 { clue.is_within(known) }
-  claim every step in result.1 { kinds.has(step.kind()) }
+  claim texts_of(result.0) == targets
+  claim are_traced(result.0, result.1, result.2, known, texts, kinds)
 
   may_truncate = kinds.has(:truncation)
   var cut_last = copy stages
-  if may_truncate { cut_last.push(stage_for(:truncation, texts)) }
+  if may_truncate { cut_last.push(stage_for(:truncation, targets)) }
   prove are_staged(cut_last)
   prove every stage in cut_last { are_of(stage.steps, kinds) }
   prove every step: Step {
     if has_step(stages, step) { has_step(cut_last, step) }
   }
 
-  prove are_complete(stages, cut_last, texts, kinds)
+  prove are_complete(stages, cut_last, targets, texts, kinds)
 
   // Sorted identifiers share their first characters with their neighbors, and so they share what
   // comes of cutting them first.
-  var clues = List.filled_by(texts.size, position => Clue { text: texts[position], position })
-  var tracker = Tracker.new(texts)
+  var clues = List.filled_by(targets.size, position => Clue { text: targets[position], position })
+  var tracker = Tracker.new(targets)
   var by_cut = List<Trail>(), previous: Str = ""
   order = List.filled_by(known.size, at => at).sorted_by(at => known[at][..])
   for done, suspect in order {
-    invariant tracker.locates(texts)
+    invariant tracker.locates(targets)
     invariant every clue in clues { clue.is_within(known) }
-    invariant clues.size == texts.size and every at, clue in clues { clue.text == texts[at] }
+    invariant clues.size == targets.size
+      and every at, clue in clues { clue.text == targets[at] and clue.position == at }
     invariant every step in tracker.useful_steps { kinds.has(step.kind()) }
     invariant tracker.covers_cuts(previous, stages, by_cut)
     invariant every each in order[..done] {
-      has_every_useful_step(tracker.useful_steps, known[each], texts, kinds)
+      has_every_useful_step(tracker.useful_steps, known[each], targets, texts, kinds)
+    }
+
+    invariant every each in order[..done] {
+      has_every_route(tracker.routes, known[each], targets, texts, kinds)
     }
 
     invariant every each in order[..done] {
@@ -238,12 +352,13 @@ fn find_suspects(
     spec after_cuts = tracker
     tracker.follow(original, cut_last, edit trail)
     proof cuts_stay_covered(after_cuts, tracker, previous, stages, by_cut)
-    proof follows_all(tracker, original, stages, cut_last, by_cut, trail, texts, kinds)
+    proof follows_all(tracker, original, stages, cut_last, by_cut, trail, targets, texts, kinds)
     add_suspect(edit clues, suspect, trail)
     prove every clue in clues { is_noted(clue, suspect, original, texts, kinds) }
   }
 
   prove every at in 0..known.size { order.has(at) }
+  prove texts_of(clues) == targets
   (clues, take tracker.useful_steps, take tracker.routes)
 }
 
@@ -479,7 +594,7 @@ fn with_each_cut(
   cuts: [Width],
   lengths: Set<Width>,
 ) -> List<Family> {
-  proved require conversions.value.size >= 1
+  proved require front.size <= 3, conversions.value.size >= 1
   proved require every choice in conversions.value { is_date_choice(choice) }
   claim has_every_cut(result, front, conversions.value, cuts, lengths)
   claim every family in result {

@@ -8,6 +8,7 @@ import ./dates
 import ./evidence
 import ./matching
 import ./numbers
+import ./search
 import ./warning
 
 pub type Kind = damage.Kind
@@ -40,7 +41,7 @@ pub data Report {
 // Works out which chains of these kinds of damage best explain the records, and which of the known
 // identifiers each record could be under them. Pass the whole column at once, since its records
 // are the evidence for each other. A row whose whole text is one of the placeholders is no
-// evidence, and is only marked.
+// evidence, and is never recovered. It's marked, and lists the identifiers that fit it.
 pub fn recover(
   known: [Text],
   records: [Text],
@@ -57,12 +58,27 @@ pub fn recover(
 
   claim result.outcomes.size == records.size
   claim every row in 0..records.size {
-    (result.outcomes[row] is :placeholder) == placeholders.has(records[row])
+    (result.outcomes[row] is :placeholder(_)) == placeholders.has(records[row])
   }
 
   claim every row in 0..records.size {
     placeholders.has(records[row])
       or matching.is_right(result.outcomes[row], known, result.accepted, records[row])
+  }
+
+  // A marked row lists identifiers from the list, each once and in order, with steps that make its
+  // text. They're the steps that changed it, in a chain that the rules accept.
+  claim every row in 0..records.size {
+    if result.outcomes[row] is :placeholder(listed) {
+      matching.are_in_order(listed.value, known) and every each in listed.value {
+        known.has(each.original)
+          and damage.after_steps(each.chain.steps, each.original) == records[row]
+          and any chain: Chain {
+            column.accepts(chain.steps)
+              and each.chain.steps == damage.changing_steps(chain.steps, each.original)
+          }
+      }
+    }
   }
 
   // Only chains that the rules accept are used. And though some of those are left out as redundant,
@@ -109,12 +125,11 @@ pub fn recover(
   // undamaged record names none.
   claim every row in 0..records.size {
     every each in matching.offered(result.outcomes[row]) {
-      matching.is_named_from(each.chain, each.original, result.accepted, records[row])
+      (placeholders.has(records[row])
+          or matching.is_named_from(each.chain, each.original, result.accepted, records[row]))
         and damage.all_change(each.chain.steps, each.original)
         and (each.original == records[row]) == each.chain.steps.is_empty()
     }
-  } by {
-    matching.names_what_happened(each, known, result.accepted, records[row])
   }
 
   // No kind of damage is used that wasn't asked for.
@@ -133,16 +148,37 @@ pub fn recover(
   claim warning.names_only(result.vulnerable, kinds)
 
   // Leaving rows out copies the others, which a call with no placeholders shouldn't pay for.
-  accepted = if placeholders.is_empty() {
-    evidence.accept_chains(known, records, kinds, support)
+  findings = if placeholders.is_empty() {
+    search.search(known, records, kinds)
   } else {
-    evidence.accept_chains(known, without_placeholders(records, placeholders), kinds, support)
+    search.search(known, without_placeholders(records, placeholders), kinds)
   }
 
-  outcomes = matching.match_records(known, records, accepted, placeholders)
+  accepted = evidence.accept_chains(known, findings, findings.clues, support, proof_only(column))
+  held = placeholders_held(records, placeholders)
+  wider =
+    evidence.chains_for_marked(known, findings, accepted, held, kinds, support, proof_only(column))
+  outcomes = matching.match_records(known, records, accepted, matching.mark(known, held, wider))
   prove every row in 0..records.size {
-    placeholders.has(records[row])
-      or matching.offers_what_fits(outcomes[row], known, accepted, records[row])
+    if placeholders.has(records[row]) {
+      held.has(records[row])
+        and matching.is_marked(outcomes[row], known, wider, records[row])
+        and matching.offers_what_fits(outcomes[row], known, wider, records[row])
+    } else {
+      column.texts.has(records[row])
+        and matching.is_right(outcomes[row], known, accepted, records[row])
+        and matching.offers_what_fits(outcomes[row], known, accepted, records[row])
+    }
+  }
+
+  prove every row in 0..records.size {
+    every each in matching.offered(outcomes[row]) {
+      damage.all_change(each.chain.steps, each.original)
+        and (each.original == records[row]) == each.chain.steps.is_empty()
+    }
+  } by {
+    chains = if placeholders.has(records[row]) { wider } else { accepted }
+    matching.names_what_happened(each, known, chains, records[row])
   }
 
   warned_of = accepted + warning.usual_chains(kinds)
@@ -156,6 +192,18 @@ fn without_placeholders(records: [Text], placeholders: [Text]) -> List<Text> {
 
   named = Set.of(placeholders)
   records.filter(record => not named.has(record))
+}
+
+// Returns each placeholder that some row holds, once.
+fn placeholders_held(records: [Text], placeholders: [Text]) -> List<Text> {
+  claim result.all_distinct(text => text)
+  claim every text: Text {
+    result.has(text) == (records.has(text) and placeholders.has(text))
+  }
+
+  if placeholders.is_empty() { return [] }
+  named = Set.of(placeholders)
+  Set.of(records.filter(record => named.has(record))).keys()
 }
 
 // Returns the identifiers that a spreadsheet's or a script's defaults would change. It needs no

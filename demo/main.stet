@@ -32,7 +32,7 @@ fn main() {
       :recovered(found) => "is {found.original} ({found.chain})"
       :ambiguous(candidates) => "could be {originals(candidates.value)}"
       :unmatched => "fits nothing"
-      :placeholder => "is a placeholder"
+      :placeholder(listed) => "is a placeholder, and fits {listed.value.size} identifiers"
     }
 
     Console.print("  {records[row]} {verdict}")

@@ -8,8 +8,8 @@ spec fn misses(chain: Chain, known: [Text], clues: [Clue]) -> Int {
   clues.count(clue => not can_explain(chain.steps, known, clue.text))
 }
 
-proof fn has_no_repeats(clues: [Clue], records: [Text]) {
-  require texts_of(clues) == Set.of(records).keys()
+proof fn has_no_repeats(clues: [Clue]) {
+  require texts_of(clues).all_distinct(text => text)
   claim clues.all_distinct(clue => clue.text)
 }
 
@@ -81,6 +81,90 @@ spec fn Runner.is_true_of(self, chain: Chain, known: [Text], clues: [Clue]) -> B
     and @laps
       <= misses(chain, known, clues[..@position])
         + clues[@position..].count(clue => @barred.has(clue.position))
+}
+
+proof fn laps_are_missed(runner: Runner, chain: Chain, known: [Text], clues: [Clue]) {
+  require runner.is_true_of(chain, known, clues)
+  claim runner.laps <= misses(chain, known, clues)
+
+  ahead = clues[runner.position..]
+  prove ahead.count(clue => runner.barred.has(clue.position)) <= misses(chain, known, ahead)
+}
+
+proof fn miss_adds_a_lap(
+  before: Runner,
+  after: Runner,
+  chain: Chain,
+  known: [Text],
+  clues: [Clue],
+) {
+  require before.is_true_of(chain, known, clues), before.position < after.position <= clues.size
+  require identical(after.barred, before.barred), after.laps == before.laps + 1
+
+  spec at = after.position - 1
+
+  require not before.barred.has(clues[at].position),
+    not can_explain(chain.steps, known, clues[at].text)
+
+  claim after.is_true_of(chain, known, clues)
+
+  passed = clues[before.position..at]
+  prove passed.count(clue => before.barred.has(clue.position)) <= misses(chain, known, passed)
+  prove misses(chain, known, clues[..at])
+    == misses(chain, known, clues[..before.position]) + misses(chain, known, passed)
+  prove misses(chain, known, clues[..at + 1]) == misses(chain, known, clues[..at]) + 1
+  prove clues[before.position..].count(clue => before.barred.has(clue.position))
+    == passed.count(clue => before.barred.has(clue.position))
+      + clues[at..].count(clue => before.barred.has(clue.position))
+  prove clues[at..].count(clue => before.barred.has(clue.position))
+    == clues[at + 1..].count(clue => after.barred.has(clue.position))
+}
+
+// Whether the runner has counted just some clues that the hurdle bars.
+spec fn Runner.starts_past(
+  self,
+  hurdle: Hurdle,
+  known: [Text],
+  clues: [Clue],
+  routes: Routes,
+) -> Bool {
+  @position == 0 and @laps == clues.count(clue => @barred.has(clue.position)) and every at: Int {
+    if @barred.has(at) {
+      any clue in clues {
+        clue.position == at and hurdle.rules_out(clue, known, routes)
+      }
+    }
+  }
+}
+
+proof fn start_is_true(
+  start: Runner,
+  hurdle: Hurdle,
+  chain: Chain,
+  known: [Text],
+  clues: [Clue],
+  routes: Routes,
+) {
+  require start.starts_past(hurdle, known, clues, routes), hurdle.is_in(chain.steps)
+  require every clue in clues {
+    has_suspects(clue, chain, known) and routes.covers(chain.steps, known, clue)
+  }
+
+  require every a in clues {
+    every b in clues { a.position != b.position or a == b }
+  }
+
+  claim start.is_true_of(chain, known, clues)
+}
+
+spec fn Runner.improves_on(
+  self,
+  before: Runner,
+  family: Family,
+  known: [Text],
+  clues: [Clue],
+) -> Bool {
+  identical(self, before) or @has_run(before.laps, family, known, clues)
 }
 
 // Whether the family has run the laps, or else has dropped out for lack of support.
@@ -174,14 +258,18 @@ proof fn stand_in_scores(chain: Chain, steps: [Step], known: [Text], texts: [Tex
 }
 
 // Whether the families are the round's best chains, or can stand in for them.
-spec fn are_the_best(column: Column, left: [Text], min_score: Int, best: [Family]) -> Bool {
+spec fn are_the_best(
+  column: Column,
+  targets: [Text],
+  left: [Text],
+  min_score: Int,
+  best: [Family],
+) -> Bool {
   (every family in best {
     every chain in family.chains { column.is_best(chain.steps, left, min_score) }
   })
     and every steps: List<Step> {
-      if column.is_best(steps, left, min_score) {
-        has_stand_in(steps, best, column.known, column.texts)
-      }
+      if column.is_best(steps, left, min_score) { has_stand_in(steps, best, column.known, targets) }
     }
 }
 
@@ -207,7 +295,7 @@ proof fn finds_the_best(
     }
   }
 
-  claim are_the_best(column, texts_of(left), min_score, best)
+  claim are_the_best(column, findings.targets, texts_of(left), min_score, best)
 
   texts = texts_of(left)
   has_texts(findings.clues, left)
@@ -224,13 +312,13 @@ proof fn finds_the_best(
     every family in families {
       every chain in family.chains {
         if column.is_best(steps, texts, min_score)
-            and search.stands_for(chain, steps, known, column.texts) {
+            and search.stands_for(chain, steps, known, findings.targets) {
           column.is_best(chain.steps, texts, min_score)
         }
       }
     }
   } by {
-    stand_in_scores(chain, steps, known, column.texts, texts)
+    stand_in_scores(chain, steps, known, findings.targets, texts)
   }
 }
 
@@ -273,14 +361,14 @@ proof fn leader_is_best(
     prove every steps: List<Step> {
       every family in families {
         every other in family.chains {
-          if search.stands_for(other, steps, known, column.texts)
+          if search.stands_for(other, steps, known, findings.targets)
               and column.supports(steps, texts, min_score) {
             score(steps, known, texts) <= score(chain.steps, known, texts)
           }
         }
       }
     } by {
-      stand_in_scores(other, steps, known, column.texts, texts)
+      stand_in_scores(other, steps, known, findings.targets, texts)
     }
   }
 }
@@ -311,16 +399,16 @@ spec fn is_under_way(
     and every steps: List<Step> {
       if column.accepts(steps) {
         column.wins(steps, texts_of(left), min_score)
-          or has_stand_in(steps, accepted, known, column.texts)
+          or has_stand_in(steps, accepted, known, findings.targets)
       }
     }
 }
 
-// What the search found of its own families and clues goes for any part of them.
+// What the search found of its own families goes for any part of them.
 proof fn parts_are_found(column: Column, findings: Findings, parts: [Family], clues: [Clue]) {
   require findings.is_complete(column.known, column.texts, column.kinds)
   require every part in parts { is_part_of(part, findings.families) }
-  require every clue in clues { findings.clues.has(clue) }
+  require is_indexed(findings.families, clues, column.known)
   claim is_indexed(parts, clues, column.known)
   claim every part in parts {
     every chain in part.chains { column.tries(chain.steps) }
@@ -340,8 +428,8 @@ proof fn first_round(column: Column, findings: Findings, accepted: [Family]) {
   }
 }
 
-proof fn nothing_more_wins(column: Column, left: [Clue], min_score: Int) {
-  require are_the_best(column, texts_of(left), min_score, [])
+proof fn nothing_more_wins(column: Column, targets: [Text], left: [Clue], min_score: Int) {
+  require are_the_best(column, targets, texts_of(left), min_score, [])
   claim every steps: List<Step> { not column.wins(steps, texts_of(left), min_score) }
 
   texts = texts_of(left)
@@ -359,7 +447,7 @@ proof fn last_round(
   require is_under_way(column, findings, accepted, left, min_score)
   require every steps: List<Step> { not column.wins(steps, texts_of(left), min_score) }
   claim every id in column.known {
-    every text in column.texts {
+    every text in findings.targets {
       if column.allows(id, text) {
         any family in accepted { fits(id, family.chains, text) }
       }
@@ -377,8 +465,15 @@ proof fn filters_texts(clues: [Clue], keep_clue: fn(Clue) -> Bool, keep_text: fn
   }
 }
 
-proof fn best_settle(column: Column, left: [Text], min_score: Int, best: [Family], text: Text) {
-  require best.size > 0, are_the_best(column, left, min_score, best), column.texts.has(text)
+proof fn best_settle(
+  column: Column,
+  targets: [Text],
+  left: [Text],
+  min_score: Int,
+  best: [Family],
+  text: Text,
+) {
+  require best.size > 0, are_the_best(column, targets, left, min_score, best), targets.has(text)
   claim column.settles(text, left, min_score)
     == (column.known.has(text) or is_explained(text, best, column.known))
 }
@@ -397,7 +492,7 @@ proof fn next_round(
 
   require findings.is_complete(known, column.texts, column.kinds)
   require is_under_way(column, findings, earlier, left, min_score)
-  require best.size > 0, are_the_best(column, texts_of(left), min_score, best)
+  require best.size > 0, are_the_best(column, findings.targets, texts_of(left), min_score, best)
   require every winner in best { is_part_of(winner, findings.families) }
   require every family in accepted { earlier.has(family) or best.has(family) }
   require every family in earlier + best { accepted.has(family) }
@@ -418,7 +513,7 @@ proof fn next_round(
   prove every clue in left {
     column.settles(clue.text, texts, min_score) == is_explained(clue.text, accepted, known)
   } by {
-    best_settle(column, texts, min_score, best, clue.text)
+    best_settle(column, findings.targets, texts, min_score, best, clue.text)
   }
 
   prove column.is_best(winner.steps, texts, min_score)
@@ -439,9 +534,80 @@ proof fn next_round(
   }
 
   prove every steps: List<Step> {
-    if has_stand_in(steps, earlier, known, column.texts)
-        or has_stand_in(steps, best, known, column.texts) {
-      has_stand_in(steps, accepted, known, column.texts)
+    if has_stand_in(steps, earlier, known, findings.targets)
+        or has_stand_in(steps, best, known, findings.targets) {
+      has_stand_in(steps, accepted, known, findings.targets)
     }
+  }
+}
+
+proof fn kept_show_all(
+  column: Column,
+  findings: Findings,
+  accepted: [Family],
+  wanted: [Clue],
+  kept: [Chain],
+) {
+  require every chain in kept { is_among(chain, accepted) }
+  require every id in column.known { id.size <= Size.max_items() }
+  require every text in texts_of(wanted) { findings.targets.has(text) }
+  require every family in accepted {
+    every chain in family.chains { column.tries(chain.steps) and column.accepts(chain.steps) }
+  }
+
+  require every id in column.known {
+    every text in findings.targets {
+      if column.allows(id, text) {
+        any family in accepted { fits(id, family.chains, text) }
+      }
+    }
+  }
+
+  require every clue in wanted {
+    every id in column.known {
+      if id != clue.text and any family in accepted { fits(id, family.chains, clue.text) } {
+        fits(id, kept, clue.text)
+      }
+    }
+  }
+
+  claim show_all([Chain {}] + kept, column, texts_of(wanted))
+
+  prove every text in texts_of(wanted) {
+    any clue in wanted { clue.text == text }
+  }
+}
+
+proof fn winner_is_tried(column: Column, steps: [Step], left: [Text], min_score: Int) {
+  decreases left.size
+  claim if column.wins(steps, left, min_score) { column.tries(steps) }
+
+  rest = left.filter(text => not column.settles(text, left, min_score))
+  if rest.size < left.size {
+    winner_is_tried(column, steps, rest, acceptance.further_min_score(column.support, rest.size))
+  }
+}
+
+// No accepted chain leads to a clue that has no suspects.
+proof fn nothing_fits(column: Column, findings: Findings, clues: [Clue], listed: [Chain]) {
+  require findings.is_complete(column.known, column.texts, column.kinds)
+  require is_indexed(findings.families, clues, column.known)
+  require every clue in clues { clue.suspects.is_empty() }
+  require every text in texts_of(clues) { findings.targets.has(text) }
+  require every chain in listed { column.tries(chain.steps) and column.accepts(chain.steps) }
+  claim show_all(listed, column, texts_of(clues))
+
+  prove every steps: List<Step> {
+    if column.accepts(steps) { column.tries(steps) }
+  } by {
+    winner_is_tried(column, steps, column.texts, 1)
+  }
+
+  prove every text in texts_of(clues) {
+    any clue in clues { clue.text == text }
+  }
+
+  prove every id in column.known {
+    every text in texts_of(clues) { not column.allows(id, text) }
   }
 }

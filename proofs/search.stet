@@ -81,13 +81,12 @@ spec fn is_path(steps: [Step], text: Str, stages: [Stage]) -> Bool {
     and every step in steps { has_step(stages, step) }
 }
 
-// Whether the trail and the tracker have recorded steps that end at this text, and the trail has
-// grown past `since` if that's a clue.
+// Whether the trail and the tracker have recorded steps that end at this text, if that's a clue. In
+// the trail, it has to be at `since` or after.
 spec fn Tracker.has_followed(self, steps: [Step], end: Str, trail: Trail, since: Int) -> Bool {
   if @clue_at.get(end) is some(at) {
-    trail.reached.has(at)
-      and trail.reached.size > since
-      and every step in steps { @useful_steps.has(step) }
+    (any i, each in trail.reached { i >= since and each == at })
+      and every step in steps { @useful_steps.has(step) and @routes.notes(step, at) }
   }
 }
 
@@ -99,6 +98,7 @@ spec fn Tracker.covers(self, text: Str, stages: [Stage], trail: Trail, since: In
 
 spec fn Tracker.extends(self, before: Tracker) -> Bool {
   identical(@clue_at, before.clue_at)
+    and @routes.includes(before.routes)
     and every step in before.useful_steps { @useful_steps.has(step) }
 }
 
@@ -114,7 +114,7 @@ spec fn Trail.includes(self, other: Trail) -> Bool {
 }
 
 spec fn Trail.extends(self, before: Trail) -> Bool {
-  @includes(before) and @reached.size >= before.reached.size
+  @reached.size >= before.reached.size and every i, each in before.reached { @reached[i] == each }
 }
 
 spec fn Clue.extends(self, before: Clue) -> Bool {
@@ -190,11 +190,17 @@ spec fn are_spreadsheet_stages(stages: [Stage], texts: [Text], kinds: [Kind]) ->
 }
 
 // Whether the stages have every step that's tried, but for cuts that can't leave a record.
-spec fn are_complete(stages: [Stage], cut_last: [Stage], texts: [Text], kinds: [Kind]) -> Bool {
+spec fn are_complete(
+  stages: [Stage],
+  cut_last: [Stage],
+  targets: [Text],
+  texts: [Text],
+  kinds: [Kind],
+) -> Bool {
   every step: Step {
     if kinds.has(step.kind()) and is_worth_trying(step, texts) {
       if step is :truncation(width) {
-        has_step(cut_last, step) or every text in texts { text.char_count() != width }
+        has_step(cut_last, step) or every text in targets { text.char_count() != width }
       } else {
         has_step(stages, step) and has_step(cut_last, step)
       }
@@ -229,11 +235,12 @@ proof fn follows_all(
   cut_last: [Stage],
   by_cut: [Trail],
   trail: Trail,
+  targets: [Text],
   texts: [Text],
   kinds: [Kind],
 ) {
   require id.size <= Size.max_items()
-  require are_complete(stages, cut_last, texts, kinds), tracker.locates(texts)
+  require are_complete(stages, cut_last, targets, texts, kinds), tracker.locates(targets)
   require tracker.covers(id, cut_last, trail, 0), every each in by_cut { trail.includes(each) }
   require not kinds.has(:truncation)
     or (tracker.covers_cuts(id, stages, by_cut) and by_cut.size >= id.char_count() - 1)
@@ -263,8 +270,9 @@ proof fn follows_all(
     }
   }
 
-  claim has_every_useful_step(tracker.useful_steps, id, texts, kinds)
-  claim every at, text in texts {
+  claim has_every_useful_step(tracker.useful_steps, id, targets, texts, kinds)
+  claim has_every_route(tracker.routes, id, targets, texts, kinds)
+  claim every at, text in targets {
     if can_reach(id, text, texts, kinds) { trail.reached.has(at) }
   }
 }
@@ -345,12 +353,120 @@ proof fn indexes(family: Family, clue: Clue, known: [Text], texts: [Text], kinds
   }
 }
 
-// Whether the set has the steps of every trip that takes the identifier to one of the texts.
-spec fn has_every_useful_step(useful: Set<Step>, id: Str, texts: [Text], kinds: [Kind]) -> Bool {
+// Whether the set has the steps of every trip that takes the identifier to one of the targets.
+spec fn has_every_useful_step(
+  useful: Set<Step>,
+  id: Str,
+  targets: [Text],
+  texts: [Text],
+  kinds: [Kind],
+) -> Bool {
   every steps: List<Step> {
-    if is_trip(steps, id, texts, kinds) and any text in texts { after_steps(steps, id) == text } {
+    if is_trip(steps, id, texts, kinds) and any text in targets { after_steps(steps, id) == text } {
       every step in steps { useful.has(step) }
     }
+  }
+}
+
+proof fn useful_for_both(
+  both: Set<Step>,
+  for_texts: Set<Step>,
+  for_marked: Set<Step>,
+  id: Str,
+  texts: [Text],
+  marked: [Text],
+  kinds: [Kind],
+) {
+  require every step: Step {
+    both.has(step) == (for_texts.has(step) or for_marked.has(step))
+  }
+
+  require has_every_useful_step(for_texts, id, texts, texts, kinds)
+  require has_every_useful_step(for_marked, id, marked, texts, kinds)
+  claim has_every_useful_step(both, id, texts + marked, texts, kinds)
+}
+
+spec fn has_every_route(
+  routes: Routes,
+  id: Str,
+  targets: [Text],
+  texts: [Text],
+  kinds: [Kind],
+) -> Bool {
+  every steps: List<Step> {
+    every at, text in targets {
+      if is_trip(steps, id, texts, kinds) and after_steps(steps, id) == text {
+        every step in steps { routes.notes(step, at) }
+      }
+    }
+  }
+}
+
+// A cut or a rounding that changes the text is one of the lean steps.
+proof fn lean_routes_suffice(routes: Routes, steps: [Step], id: Str, position: Int) {
+  require id.size <= Size.max_items()
+  require every step in lean_steps(steps, id) { routes.notes(step, position) }
+  claim routes.notes_all(steps, id, position)
+
+  if steps.size > 0 {
+    lean_routes_suffice(routes, steps[..steps.size - 1], id, position)
+  }
+}
+
+proof fn routes_cover(
+  routes: Routes,
+  steps: [Step],
+  clue: Clue,
+  known: [Text],
+  targets: [Text],
+  texts: [Text],
+  kinds: [Kind],
+) {
+  require is_tried(steps, texts, kinds), targets.get(clue.position) == clue.text
+  require every id in known {
+    id.size <= Size.max_items() and has_every_route(routes, id, targets, texts, kinds)
+  }
+
+  claim routes.covers(steps, known, clue)
+
+  prove every id in known {
+    if after_steps(steps, id) == clue.text { routes.notes_all(steps, id, clue.position) }
+  } by {
+    trimmed_is_trip(steps, id, texts, kinds)
+    lean_routes_suffice(routes, steps, id, clue.position)
+  }
+}
+
+// What was traced for every chain that's tried goes for any families of them.
+proof fn traces_serve(
+  families: [Family],
+  clues: [Clue],
+  useful: Set<Step>,
+  routes: Routes,
+  known: [Text],
+  texts: [Text],
+  kinds: [Kind],
+) {
+  require are_traced(clues, useful, routes, known, texts, kinds)
+  require every id in known { id.size <= Size.max_items() }
+  require every family in families {
+    every chain in family.chains { is_tried(chain.steps, texts, kinds) }
+  }
+
+  claim is_indexed(families, clues, known) and is_routed(families, clues, routes, known)
+
+  prove every family in families {
+    every clue in clues { is_indexed_by(family, clue, known) }
+  } by {
+    indexes(family, clue, known, texts, kinds)
+  }
+
+  prove every family in families {
+    every chain in family.chains {
+      every clue in clues { routes.covers(chain.steps, known, clue) }
+    }
+  } by {
+    routes_cover(routes, chain.steps, clue, known, texts_of(clues), texts, kinds)
   }
 }
 
@@ -373,18 +489,19 @@ proof fn useful_part_stands_in(
   steps: [Step],
   useful: Set<Step>,
   known: [Text],
+  targets: [Text],
   texts: [Text],
   kinds: [Kind],
 ) {
   require is_tried(steps, texts, kinds)
-  require every id in known { has_every_useful_step(useful, id, texts, kinds) }
+  require every id in known { has_every_useful_step(useful, id, targets, texts, kinds) }
 
   spec kept = useful_part(steps, useful)
   claim is_short_chain(kept) and kept.size <= 5
   claim every step in kept { useful.has(step) and is_worth_trying(step, texts) }
   claim is_lossy(steps) or not is_lossy(kept)
   claim every id in known {
-    if any text in texts { after_steps(steps, id) == text } {
+    if any text in targets { after_steps(steps, id) == text } {
       after_steps(kept, id) == after_steps(steps, id)
     }
   } by {
@@ -511,13 +628,12 @@ proof fn families_suffice(
   cuts: [Width],
   lengths: Set<Width>,
   useful: Set<Step>,
-  clues: [Clue],
   known: [Text],
+  targets: [Text],
   texts: [Text],
   kinds: [Kind],
 ) {
   require every step in useful { kinds.has(step.kind()) }
-  require every clue in clues { clue.is_within(known) }
   require every step: Step {
     steps.has(step)
       == (useful.has(step) and step is not :truncation(_) and is_worth_trying(step, texts))
@@ -530,22 +646,13 @@ proof fn families_suffice(
   }
 
   require every width: Width {
-    lengths.has(width) or every text in texts { text.char_count() != width }
+    lengths.has(width) or every text in targets { text.char_count() != width }
   }
 
-  require every id in known { has_every_useful_step(useful, id, texts, kinds) }
-  require every at, id in known {
-    every clue in clues { is_noted(clue, at, id, texts, kinds) }
-  }
+  require every id in known { has_every_useful_step(useful, id, targets, texts, kinds) }
 
   claim every family in families {
     every chain in family.chains { is_tried(chain.steps, texts, kinds) }
-  }
-
-  claim every family in families {
-    every clue in clues { is_indexed_by(family, clue, known) }
-  } by {
-    indexes(family, clue, known, texts, kinds)
   }
 
   claim is_among(Chain {}, families) by {
@@ -553,16 +660,16 @@ proof fn families_suffice(
   }
 
   claim every tried: List<Step> {
-    if is_tried(tried, texts, kinds) { has_stand_in(tried, families, known, texts) }
+    if is_tried(tried, texts, kinds) { has_stand_in(tried, families, known, targets) }
   } by {
     kept = useful_part(tried, useful)
-    useful_part_stands_in(tried, useful, known, texts, kinds)
+    useful_part_stands_in(tried, useful, known, targets, texts, kinds)
     prove is_chain_of(kept, steps, cuts)
     if ends_well(kept, lengths) {
       prove has_chain(families, kept)
     } else {
       uncut = kept[..kept.size - 1]
-      last_cut_is_idle(kept, lengths, known, texts)
+      last_cut_is_idle(kept, lengths, known, targets)
       prove is_chain_of(uncut, steps, cuts)
       prove has_chain(families, uncut)
     }

@@ -36,7 +36,7 @@ fn check(
       :recovered(candidate) => known.get(row) == candidate.original
       :ambiguous(candidates) => candidates.value.any(each => known.get(row) == each.original)
       :unmatched => row >= known.size and not are_named
-      :placeholder => row >= known.size and are_named
+      :placeholder(_) => row >= known.size and are_named
     }
 
     if not is_right { fail WrongOutcome { column, row } }

@@ -60,7 +60,7 @@ pub fn History.column(self, edit rng: random.Rng, ids: [Text]) -> (List<Text>, L
 pub fn offers(outcome: Outcome, original: Str) -> Bool {
   match outcome {
     :recovered(candidate) => candidate.original == original
-    :ambiguous(candidates) => candidates.value.any(candidate => candidate.original == original)
-    :unmatched | :placeholder => false
+    :ambiguous(all) | :placeholder(all) => all.value.any(each => each.original == original)
+    :unmatched => false
   }
 }

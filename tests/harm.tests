@@ -97,12 +97,11 @@ test "naming placeholders is as good as taking their rows out" (seed: u64, suppo
   expect report.accepted == clean.accepted
   expect report.vulnerable == clean.vulnerable
 
-  var lined_up = copy clean.outcomes
+  expect report.outcomes.filter(outcome => outcome is not :placeholder(_)) == clean.outcomes
   for at, row in rows {
-    if placeholders.has(row) { lined_up.insert(at, :placeholder) }
+    expect (report.outcomes[at] is :placeholder(_)) == placeholders.has(row)
+    if known.has(row) { expect offers(report.outcomes[at], row) }
   }
-
-  expect report.outcomes == lined_up
 }
 
 test "a placeholder that's listed twice, or that no row holds, changes nothing" (seed: u64) {

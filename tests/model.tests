@@ -152,8 +152,8 @@ fn behind(text: Str, known: [Text], images: [Image]) -> List<Text> {
 fn offered(outcome: Outcome) -> List<Text> {
   match outcome {
     :recovered(candidate) => [candidate.original]
-    :ambiguous(candidates) => candidates.value.map(candidate => candidate.original)
-    :unmatched | :placeholder => []
+    :ambiguous(all) | :placeholder(all) => all.value.map(candidate => candidate.original)
+    :unmatched => []
   }
 }
 
@@ -246,10 +246,9 @@ fn compare_with_model(
   report = unmangle.recover(known, rows, kinds, support, placeholders)
   records = rows.filter(row => not placeholders.has(row))
   images = accepted_images(known, records, kinds, support)
-  expect report.outcomes.map(outcome => outcome is :placeholder)
+  expect report.outcomes.map(outcome => outcome is :placeholder(_))
     == rows.map(row => placeholders.has(row))
-  expect report.outcomes.filter(outcome => outcome is not :placeholder).map(each => offered(each))
-    == records.map(record => behind(record, known, images))
+  expect report.outcomes.map(each => offered(each)) == rows.map(row => behind(row, known, images))
 
   for chain in report.accepted { expect images.has(known.map(id => chain.apply(id))) }
   expect_no_idle_damage(report.accepted, known, records)

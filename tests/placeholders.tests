@@ -84,12 +84,13 @@ test "placeholders aren't counted in the column that sets a cut's support" {
 test "a placeholder is marked even if it's an identifier, or some fit it" {
   known: List<Text> = ["00123", "99999", "00000", "09", "009"]
   report = recover(known, ["123", "99999", "0", "9"], ["99999", "0", "9"])
-  expect summary(report.outcomes) == ["00123", "_", "_", "_"]
+  expect summary(report.outcomes) == ["00123", "_99999", "_00000", "_09|009"]
   expect warned_of(report) == ["123", "0", "9"]
 }
 
 test "an identifier that's also a placeholder can still be behind another row" {
-  expect explained(recover(["00099"], ["99", "00099"], ["00099"])) == ["00099: zeros lost", "_"]
+  expect explained(recover(["00099"], ["99", "00099"], ["00099"]))
+    == ["00099: zeros lost", "_00099"]
 }
 
 test "placeholders can come after a support" {
@@ -102,4 +103,50 @@ test "placeholders can come after a support" {
 test "a marked row that's an identifier can be told from a missing value" {
   report = recover(["DE", "NA"], ["DE", "NA", "n/a"], ["NA", "n/a"])
   expect report.outcomes[1] != report.outcomes[2]
+}
+
+// Describes what each marked row lists.
+fn listed(report: Report) -> List<List<Text>> {
+  report.outcomes.filter_map(outcome => {
+    :placeholder(candidates) = outcome else return none
+    candidates.value.map(each => "{each.original}: {each.chain}")
+  })
+}
+
+test "a marked row shows itself if it's an identifier" {
+  report = recover(["DE", "NA", "FR"], ["DE", "NA", "FR"], ["NA"])
+  expect explained(report) == ["DE: undamaged", "_NA", "FR: undamaged"]
+  expect listed(report) == [["NA: undamaged"]]
+}
+
+test "a marked row shows all that fit it, and none is chosen" {
+  report = recover(["00000", "09", "009", "00123"], ["0", "9", "123", "n/a"], ["0", "9", "n/a"])
+  expect explained(report) == ["_00000", "_09|009", "00123: zeros lost", "_"]
+  expect listed(report) == [["00000: zeros lost"], ["09: zeros lost", "009: zeros lost"], []]
+  expect accepted(report) == ["undamaged", "zeros lost"]
+}
+
+test "a marked row counts the tied chains that the report doesn't list" {
+  report = unmangle.recover(
+    ["1230004", "765432"],
+    ["1230000", "765000"],
+    [:rounding],
+    placeholders: ["765000"],
+  )
+  expect explained(report) == ["1230004: zeroed after 6 digits", "_765432"]
+  expect listed(report) == [["765432: zeroed after 3 digits"]]
+  expect accepted(report) == ["undamaged", "zeroed after 6 digits"]
+  expect warned_of(report) == ["1230000"]
+}
+
+test "that includes a tied chain with a step that changes no other row" {
+  report = recover(["AB", "WXYZ-1"], ["AB", "WXYZ", "W"], ["WXYZ", "W"])
+  expect listed(report) == [["WXYZ-1: cut to 4 characters"], []]
+  expect accepted(report) == ["undamaged"]
+}
+
+test "a marked row shows nothing by a chain that only it would bring in" {
+  known: List<Text> = ["00123", "00456", "90210", "10001"]
+  expect listed(recover(known, ["123", "0", "456", "9", "777"], ["0", "9"])) == [[], []]
+  expect listed(recover(["00000", "00123"], ["0.0", "123"], ["0.0"])) == [[]]
 }

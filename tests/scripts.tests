@@ -8,7 +8,7 @@ fn explained(known: [Text], records: [Text], kinds: [Kind] = Kind.all) -> List<T
     :recovered(found) => "{found.original}: {found.chain}"
     :ambiguous(candidates) => candidates.value.map(candidate => candidate.original).join("|")
     :unmatched => "?"
-    :placeholder => "_"
+    :placeholder(..) => "_"
   })
 }
 

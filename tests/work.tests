@@ -86,7 +86,7 @@ test "named placeholders add little work, however many there are" {
     unmangle.recover(known, records, spreadsheet_kinds, placeholders: placeholders)
   })
 
-  expect report.outcomes.count(outcome => outcome is :placeholder) == rows
+  expect report.outcomes.count(outcome => outcome is :placeholder(..)) == rows
 }
 
 fn cas_number(edit rng: random.Rng) -> Text {
