@@ -2,6 +2,7 @@
 // so these limits mean the same on any machine.
 
 import random
+import sim
 import tasks
 import unmangle { Chain, FloatStyle, Kind, Report }
 import ./columns { DateLike, History, digits, excel, numbers, offers, short_pairs }
@@ -150,6 +151,41 @@ test "any shape of identifier is quick, whatever happened to the column" {
   ids = List.filled_by(rows, row => identifier(edit rng, shape, row))
   (known, records) = history.column(edit rng, ids)
   expect_quick(known, records, shape.per_row)
+}
+
+// Returns a limit that's enough for the column, and at most a fifth more than it needs.
+fn work_for(known: [Text], records: [Text]) -> Duration {
+  sim.allow_panics(100)
+  var per_row = 5us
+  loop {
+    _ = recover_within(
+      known, records, Kind.all, per_row,
+    ) catch tasks.StopReport { reason: :cpu, .. } {
+      per_row += per_row / 5
+      continue
+    }
+
+    return per_row * records.size
+  }
+}
+
+// A cut can make these of nearly any identifier, and other steps can join it on the way.
+test "short placeholders add at most half to the work for any shape of identifier" {
+  set_time_limit(120s)
+  var rng = random.new(3)
+  shape = each(Shape.all)
+  ids = List.filled_by(1000, row => identifier(edit rng, shape, row))
+  records = ids.map(id => excel.apply(id))
+  known = ids + numbers(edit rng, each(0, 5), 19, 19)
+  placeholders: List<Text> = ["0", "1", "9", "99"]
+
+  counted = records.filter(record => not placeholders.has(record))
+  limits = tasks.Limits { cpu: :total(work_for(known, counted) * 3 / 2) }
+  report = tasks.isolated(limits: limits, () => {
+    unmangle.recover(known, counted + placeholders, Kind.all, placeholders: placeholders)
+  })
+
+  expect report.outcomes.count(outcome => outcome is :placeholder(_)) == placeholders.size
 }
 
 test "a list that's slightly out of date is quick, though its missing codes could be dates" {
