@@ -4,10 +4,10 @@
 // as they are. So a record that kept its zeros counts against the chains that would lose them, and
 // a mistake that's repeated on a thousand rows only counts once.
 
-part proofs/evidence
+part marked, proofs/evidence, proofs/marked
 
 import bitset { BitSet }
-import ./acceptance { Column, can_explain, score }
+import ./acceptance { Column, can_explain, is_lossy, score }
 import ./damage { Chain, Kind, Step, after_steps }
 import ./family { ChoicePool, DateCache, Family }
 import ./hurdles { Hurdle, Routes, hurdles_of }
@@ -43,54 +43,95 @@ fn Support.lossy_min_score(self, all_texts: Size) -> Int {
   min(all_texts.ceil_div(texts_per_lossy_text), @lossy_cap)
 }
 
-// Returns enough of the chains to accept to show all that fits the wanted clues. The first is
-// always the one with no steps, so that a record that is a known identifier can't be taken for
-// another.
+// What a chain had to explain to be among a round's best.
+pub type Round {
+  // The clues that were left for it.
+  positions: List<Size>,
+  texts: ProofOnly<List<Text>>,
+  score: Int,
+  lossy_min_score: Int,
+}
+
+spec fn Round.is_won_by(self, steps: [Step], column: Column) -> Bool {
+  hits = score(steps, column.known, @texts)
+  column.tries(steps) and hits >= @score and (not is_lossy(steps) or hits >= @lossy_min_score)
+}
+
+// Whether the round is over some of the clues, and any chain that wins it is accepted, in a tie.
+spec fn Round.is_true_of(self, column: Column, clues: [Clue]) -> Bool {
+  @score >= 1
+    and @texts.size == @positions.size
+    and @texts.all_distinct(text => text)
+    and (every i, at in @positions { clues.get(at) is some(clue) and clue.text == @texts[i] })
+    and every steps: List<Step> {
+      if @is_won_by(steps, column) {
+        column.accepts(steps) and score(steps, column.known, @texts) == @score
+      }
+    }
+}
+
+// Whether the chains that the rules accept are just those that win one of the rounds.
+pub spec fn decide(rounds: [Round], column: Column, clues: [Clue]) -> Bool {
+  (every round in rounds { round.is_true_of(column, clues) }) and every steps: List<Step> {
+    if column.accepts(steps) {
+      steps.is_empty() or any round in rounds { round.is_won_by(steps, column) }
+    }
+  }
+}
+
+// Returns enough of the accepted chains to show all that fits the clues, and the rounds that they
+// won. The first is always the one with no steps, so that a record that is a known identifier can't
+// be taken for another.
 pub fn accept_chains(
   known: [Text],
   findings: Findings,
-  wanted: [Clue],
   support: Support,
-  column: ProofOnly<Column>,
-) -> List<Chain> {
-  proved require column.known == known, column.support == support
+) -> (List<Chain>, List<Round>) {
+  spec column = Column { known, texts: findings.scope.texts, kinds: findings.scope.kinds, support }
   proved require findings.is_complete(known, column.texts, column.kinds)
   proved require column.texts.all_distinct(text => text)
-  proved require is_indexed(findings.families, wanted, known)
-  proved require every text in texts_of(wanted) { findings.targets.has(text) }
   claim never panics
   claim terminates
-  claim result.size >= 1 and result[0].steps.is_empty()
-  claim show_all(result, column, texts_of(wanted))
+  claim result.0.size >= 1 and result.0[0].steps.is_empty()
+  claim show_all(result.0, column, column.texts) and decide(result.1, column, findings.clues)
 
   prove findings.clues.all_distinct(clue => clue.text) by { has_no_repeats(findings.clues) }
 
-  var accepted: List<Family> = [Family.new([], Frozen.of([[]]), [])]
+  var accepted: List<Family> = [Family.new([], Frozen.of([[]]), [])], rounds = List<Round>()
   var left = copy findings.clues, min_score = 1, lossy_min_score = 0
   proof first_round(column, findings, accepted)
 
   // Parts of a merged column may have made different trips, so what's left gets another round.
   // Each round explains at least one clue, so there are no more rounds than clues.
-  for round in 0..findings.clues.size {
+  for done in 0..findings.clues.size {
     invariant is_under_way(column, findings, accepted, left, min_score)
+    invariant are_the_rounds(rounds, column, findings, left, min_score)
     invariant lossy_min_score == column.lossy_min_score(left.size)
-    invariant left.size <= findings.clues.size - round
+    invariant left.size <= findings.clues.size - done
     invariant left.all_distinct(clue => clue.text)
 
     hopeful = left.filter(clue => not clue.suspects.is_empty())
-    tied =
+    (tied, top_score) =
       best_chains(known, hopeful, findings.families, findings.routes, min_score, lossy_min_score)
     best = in_listing_order(tied)
     proof finds_the_best(column, findings, left, min_score, best)
     if best.is_empty() {
-      proof nothing_more_wins(column, findings.targets, left, min_score)
+      proof nothing_more_wins(column, left, min_score)
       break
+    }
+
+    round = Round {
+      positions: left.map(clue => clue.position),
+      texts: proof_only(texts_of(left)),
+      score: top_score,
+      lossy_min_score,
     }
 
     spec winners = best
     spec earlier = accepted
     spec left_earlier = left
     spec min_earlier = min_score
+    proof parts_are_found(column, findings, best, left)
     accepted += best
     proof stay_distinct(left, clue => not is_explained(clue.text, accepted, known))
     proof parts_are_found(column, findings, accepted, left)
@@ -98,13 +139,17 @@ pub fn accept_chains(
     min_score = support.min_score(left.size)
     lossy_min_score = support.lossy_min_score(findings.clues.size)
     proof next_round(column, findings, earlier, left_earlier, min_earlier, winners, accepted, left)
+    proof one_more_round(
+      column, findings, rounds, left_earlier, min_earlier, winners, round, left, min_score,
+    )
+    rounds.push(round)
   }
 
   proof last_round(column, findings, accepted, left, min_score)
-  proof parts_are_found(column, findings, accepted, wanted)
-  kept = without_redundant(known, wanted, accepted)
-  proof kept_show_all(column, findings, accepted, wanted, kept)
-  [Chain {}] + kept
+  proof parts_are_found(column, findings, accepted, findings.clues)
+  kept = without_redundant(known, findings.clues, accepted)
+  proof kept_show_all(column, accepted, findings.clues, kept)
+  ([Chain {}] + kept, rounds)
 }
 
 // Whether the rules accept the chains, and no other that they accept fits anything more to the
@@ -114,37 +159,6 @@ pub spec fn show_all(chains: [Chain], column: Column, texts: [Text]) -> Bool {
     and every id in column.known {
       every text in texts { fits(id, chains, text) == column.allows(id, text) }
     }
-}
-
-// Returns the listed chains, and then any others that are accepted and lead to a marked text.
-pub fn chains_for_marked(
-  known: [Text],
-  take findings: Findings,
-  listed: [Chain],
-  marked: [Text],
-  kinds: [Kind],
-  support: Support,
-  column: ProofOnly<Column>,
-) -> List<Chain> {
-  proved require column.known == known, column.kinds == kinds, column.support == support
-  proved require texts_of(findings.clues) == column.texts
-  proved require column.texts.all_distinct(text => text), marked.all_distinct(text => text)
-  proved require search.are_traced(
-    findings.clues, findings.useful, findings.routes, known, column.texts, kinds,
-  )
-  proved require every chain in listed { column.tries(chain.steps) and column.accepts(chain.steps) }
-  claim never panics except ["deep recursion"]
-  claim terminates
-  claim listed.is_prefix_of(result) and show_all(result, column, marked)
-
-  if marked.is_empty() { return listed }
-  clues = findings.widen(known, marked, kinds)
-  if clues.all(clue => clue.suspects.is_empty()) {
-    proof nothing_fits(column, findings, clues, listed)
-    return listed
-  }
-
-  listed + accept_chains(known, findings, clues, support, column)
 }
 
 // Puts a round's winners in the order that they're listed. A family goes by its first chain, and
@@ -409,9 +423,9 @@ fn Runner.advance(
   List.filled_by(counts.size, member => Size(member)).filter(member => counts[member] == lap)
 }
 
-// Returns all the chains that tie for the highest score, of those that have their support.
-// Preferring the shorter of two would be a guess: it would rule out damage that nothing in the
-// column speaks against.
+// Returns all the chains that tie for the highest score, of those that have their support, and that
+// score. Preferring the shorter of two would be a guess: it would rule out damage that nothing in
+// the column speaks against.
 fn best_chains(
   known: [Text],
   clues: [Clue],
@@ -419,15 +433,19 @@ fn best_chains(
   routes: Routes,
   min_score: Int,
   lossy_min_score: Int,
-) -> List<Family> {
+) -> (List<Family>, Int) {
   proved require is_indexed(families, clues, known), min_score >= 1
   proved require is_routed(families, clues, routes, known)
   proved require clues.all_distinct(clue => clue.text)
   claim never panics
-  claim every winner in result { is_part_of(winner, families) }
+  claim every winner in result.0 { is_part_of(winner, families) }
+  claim every winner in result.0 {
+    every chain in winner.chains { clues.size - misses(chain, known, clues) == result.1 }
+  }
+
   claim every family in families {
     every chain in family.chains {
-      is_among(chain, result) == leads(chain, families, known, clues, min_score, lossy_min_score)
+      is_among(chain, result.0) == leads(chain, families, known, clues, min_score, lossy_min_score)
     }
   }
 
@@ -479,11 +497,11 @@ fn best_chains(
     if not winners.is_empty() {
       prove is_among(winners[0].chains[0], families)
         and misses(winners[0].chains[0], known, clues) == lap
-      break
+      return (winners, clues.size - lap)
     }
   }
 
-  winners
+  ([], 0)
 }
 
 // Keeps each chain that's the first to take some identifier to some record. The others would

@@ -6,7 +6,7 @@
 part proofs/search
 
 import ./acceptance { is_in_order, is_lossy, is_short_chain, is_tried, is_worth_trying, place }
-import ./damage { Chain, Kind, Step, Width, after_steps, all_change, are_of }
+import ./damage { Chain, Kind, Step, Width, after_steps, all_change }
 import ./dates
 import ./family { Choice, Family, is_date_choice }
 import ./hurdles { Routes }
@@ -14,6 +14,22 @@ import ./numbers { Precision, Rounding }
 
 // Rounding comes first, since it can leave zeros at the end of a fraction.
 const spreadsheet_order: List<Kind> = [:rounding, :lost_zeros, :float_conversion, :date_conversion]
+
+// The chains that a search follows: those that are tried for these texts and kinds, unless they
+// have a cut or a rounding that's been ruled out.
+pub data Scope { texts: List<Text>, kinds: List<Kind>, ruled_out: Set<Step> = Set() }
+
+fn Scope.skips(self, step: Step) -> Bool {
+  step.kind() is :truncation | :rounding and @ruled_out.has(step)
+}
+
+pub spec fn Scope.has(self, step: Step) -> Bool {
+  @kinds.has(step.kind()) and is_worth_trying(step, @texts) and not @skips(step)
+}
+
+pub spec fn Scope.tries(self, steps: [Step]) -> Bool {
+  is_short_chain(steps) and every step in steps { @has(step) }
+}
 
 // One of the column's distinct texts.
 pub data Clue {
@@ -76,33 +92,39 @@ pub spec fn has_stand_in(
 // A chain with a step that never leads to a record is left out, since it can't explain anything
 // that it wouldn't explain without that step.
 pub data Findings {
+  scope: Scope,
   clues: List<Clue>,
   families: List<Family>,
   useful: Set<Step>,
   routes: Routes,
-  // The clues' texts, and those of any marked rows that the families have been widened for.
-  targets: ProofOnly<List<Text>>,
 }
 
-// Whether the useful steps, the suspects and the routes are complete for every chain that's tried.
+// Whether the useful steps, the suspects and the routes are complete for every chain in the scope.
 pub spec fn are_traced(
   clues: [Clue],
   useful: Set<Step>,
   routes: Routes,
   known: [Text],
-  texts: [Text],
-  kinds: [Kind],
+  scope: Scope,
 ) -> Bool {
-  (every step in useful { kinds.has(step.kind()) })
+  (every step in useful { scope.has(step) })
     and (every clue in clues { clue.is_within(known) })
     and (every at, clue in clues { clue.position == at })
-    and (every id in known {
-      has_every_useful_step(useful, id, texts_of(clues), texts, kinds)
-    })
-    and (every id in known { has_every_route(routes, id, texts_of(clues), texts, kinds) })
-    and every at, id in known {
-      every clue in clues { is_noted(clue, at, id, texts, kinds) }
+    and (every id in known { has_every_useful_step(useful, id, texts_of(clues), scope) })
+    and every chain: Chain {
+      if scope.tries(chain.steps) {
+        every clue in clues {
+          has_suspects(clue, chain, known) and routes.covers(chain.steps, known, clue)
+        }
+      }
     }
+}
+
+// Whether the clues were traced for every chain that's tried.
+pub spec fn Findings.is_traced(self, known: [Text]) -> Bool {
+  texts_of(@clues) == @scope.texts
+    and @scope.ruled_out.is_empty()
+    and are_traced(@clues, @useful, @routes, known, @scope)
 }
 
 pub spec fn is_routed(families: [Family], clues: [Clue], routes: Routes, known: [Text]) -> Bool {
@@ -120,7 +142,7 @@ pub spec fn is_routed(families: [Family], clues: [Clue], routes: Routes, known: 
 // tried against the texts.
 pub spec fn Findings.is_complete(self, known: [Text], texts: [Text], kinds: [Kind]) -> Bool {
   texts_of(@clues) == texts
-    and (every text in texts { @targets.has(text) })
+    and (every at, clue in @clues { clue.position == at })
     and is_indexed(@families, @clues, known)
     and is_routed(@families, @clues, @routes, known)
     and is_among(Chain {}, @families)
@@ -128,7 +150,7 @@ pub spec fn Findings.is_complete(self, known: [Text], texts: [Text], kinds: [Kin
       every chain in family.chains { is_tried(chain.steps, texts, kinds) }
     })
     and every steps: List<Step> {
-      if is_tried(steps, texts, kinds) { has_stand_in(steps, @families, known, @targets) }
+      if is_tried(steps, texts, kinds) { has_stand_in(steps, @families, known, texts) }
     }
 }
 
@@ -187,85 +209,69 @@ inline fn Tracker.note(edit self, step: Step, reached: [Size]) {
 pub fn search(known: [Text], records: [Text], kinds: [Kind]) -> Findings {
   claim never panics except ["deep recursion"]
   claim terminates
-  claim result.is_complete(known, Set.of(records).keys(), kinds)
-  claim are_traced(result.clues, result.useful, result.routes, known, Set.of(records).keys(), kinds)
+  claim result.scope.texts == Set.of(records).keys() and result.scope.kinds == kinds
+  claim result.is_complete(known, result.scope.texts, kinds) and result.is_traced(known)
 
-  texts = Set.of(records).keys()
-  stages = spreadsheet_stages(texts, kinds)
-  (clues, useful, routes) = find_suspects(known, texts, stages, kinds, proof_only(texts))
-  families =
-    families_for(useful, texts, stages, proof_only(known), proof_only(texts), proof_only(kinds))
-  proof traces_serve(families, clues, useful, routes, known, texts, kinds)
-  Findings { clues, families, useful, routes, targets: proof_only(texts) }
+  scope = Scope { texts: Set.of(records).keys(), kinds }
+  (clues, useful, routes) = find_suspects(known, scope.texts, scope)
+  families = families_for(useful, scope.texts, scope)
+  proof families_suffice(families, useful, known, scope.texts, scope)
+  proof traces_serve(families, clues, useful, routes, known, scope)
+  Findings { scope, clues, families, useful, routes }
 }
 
-// Returns a clue for each marked text, and adds the families that were left out because one of
-// their steps only leads to such a text. Which chains are tried still depends on the other texts
-// alone.
-pub fn Findings.widen(edit self, known: [Text], marked: [Text], kinds: [Kind]) -> List<Clue> {
-  spec counted = texts_of(old @clues)
-  proved require marked.all_distinct(text => text)
-  proved require are_traced(@clues, @useful, @routes, known, texts_of(@clues), kinds)
+// Returns a clue for each marked text, and the families that could lead to those or to the other
+// texts. Which chains are tried still depends on the other texts alone.
+pub fn Findings.widened(
+  self,
+  known: [Text],
+  marked: [Text],
+  ruled_out: Set<Step>,
+) -> (List<Clue>, List<Family>) {
+  proved require marked.all_distinct(text => text), @is_traced(known)
   claim never panics except ["deep recursion"]
   claim terminates
-  claim @is_complete(known, counted, kinds) and every text in marked { @targets.has(text) }
-  claim texts_of(result) == marked and is_indexed(@families, result, known)
-
-  texts = @clues.map(clue => clue.text)
-  stages = spreadsheet_stages(texts, kinds)
-  (clues, useful, _routes) = find_suspects(known, marked, stages, kinds, proof_only(texts))
-
-  targets = copy texts + marked
-  all_useful = @useful.union(useful)
-  prove every id in known { has_every_useful_step(all_useful, id, targets, texts, kinds) } by {
-    useful_for_both(all_useful, @useful, useful, id, texts, marked, kinds)
+  claim texts_of(result.0) == marked and is_indexed(result.1, result.0, known)
+  claim is_indexed(result.1, @clues, known) and is_routed(result.1, @clues, @routes, known)
+  claim every family in result.1 {
+    every chain in family.chains { is_tried(chain.steps, @scope.texts, @scope.kinds) }
   }
 
-  families = families_for(
-    all_useful,
-    targets,
-    stages,
-    proof_only(known),
-    proof_only(texts),
-    proof_only(kinds),
-  )
-  proof traces_serve(families, @clues, @useful, @routes, known, texts, kinds)
-  proof traces_serve(families, clues, useful, _routes, known, texts, kinds)
-  @families = families
-  @targets = proof_only(targets)
-  clues
+  claim every steps: List<Step> {
+    if is_tried(steps, @scope.texts, @scope.kinds)
+        and every step in steps { not ruled_out.has(step) } {
+      has_stand_in(steps, result.1, known, @scope.texts + marked)
+    }
+  }
+
+  scope = Scope { ..@scope, ruled_out }
+  (clues, for_marked, _routes) = find_suspects(known, marked, scope)
+
+  targets = copy scope.texts + marked
+  var useful = @useful.union(for_marked)
+  useful.retain(step => not scope.skips(step))
+  prove every id in known { has_every_useful_step(useful, id, targets, scope) } by {
+    useful_for_both(useful, @useful, for_marked, id, marked, @scope, scope)
+  }
+
+  families = families_for(useful, targets, scope)
+  proof families_suffice(families, useful, known, targets, scope)
+  proof traces_serve(families, clues, for_marked, _routes, known, scope)
+  proof traces_serve(families, @clues, @useful, @routes, known, @scope)
+  (clues, families)
 }
 
-fn families_for(
-  useful: Set<Step>,
-  targets: [Text],
-  stages: [Stage],
-  known: ProofOnly<List<Text>>,
-  texts: ProofOnly<List<Text>>,
-  kinds: ProofOnly<List<Kind>>,
-) -> List<Family> {
-  proved require are_spreadsheet_stages(stages, texts, kinds)
-  proved require every step in useful { kinds.has(step.kind()) }
-  proved require every id in known {
-    id.size <= Size.max_items() and has_every_useful_step(useful, id, targets, texts, kinds)
-  }
-
+fn families_for(useful: Set<Step>, targets: [Text], scope: Scope) -> List<Family> {
+  proved require every step in useful { scope.has(step) }
   claim never panics
-  claim is_among(Chain {}, result)
-  claim every family in result {
-    every chain in family.chains { is_tried(chain.steps, texts, kinds) }
-  }
-
-  claim every tried: List<Step> {
-    if is_tried(tried, texts, kinds) { has_stand_in(tried, result, known, targets) }
-  }
+  claim are_all_chains(result, useful, targets)
 
   // The steps are put in a fixed order, so that the chains don't depend on the order of the rows.
-  steps = steps_among(stages, useful)
+  steps = steps_among(spreadsheet_stages(scope), useful)
   cuts = widths_among(useful)
   lengths = lengths_of(targets)
   families = families_of(steps, cuts, lengths)
-  proof families_suffice(families, steps, cuts, lengths, useful, known, targets, texts, kinds)
+  proof makes_all_chains(families, steps, cuts, lengths, useful, targets)
   families
 }
 
@@ -294,28 +300,26 @@ fn lengths_of(texts: [Text]) -> Set<Width> {
 }
 
 // Returns a clue for each target, the steps that led to any of them, and where they led.
-fn find_suspects(
-  known: [Text],
-  targets: [Text],
-  stages: [Stage],
-  kinds: [Kind],
-  texts: ProofOnly<List<Text>>,
-) -> (List<Clue>, Set<Step>, Routes) {
-  proved require are_distinct(targets), are_spreadsheet_stages(stages, texts, kinds)
+fn find_suspects(known: [Text], targets: [Text], scope: Scope) -> (List<Clue>, Set<Step>, Routes) {
+  proved require are_distinct(targets)
   claim never panics except ["deep recursion"]
   claim texts_of(result.0) == targets
-  claim are_traced(result.0, result.1, result.2, known, texts, kinds)
+  claim are_traced(result.0, result.1, result.2, known, scope)
 
-  may_truncate = kinds.has(:truncation)
+  stages = spreadsheet_stages(scope)
+  may_truncate = scope.kinds.has(:truncation)
   var cut_last = copy stages
-  if may_truncate { cut_last.push(stage_for(:truncation, targets)) }
+  if may_truncate { cut_last.push(stage_for(:truncation, targets, scope)) }
   prove are_staged(cut_last)
-  prove every stage in cut_last { are_of(stage.steps, kinds) }
+  prove every step: Step {
+    if has_step(cut_last, step) { scope.has(step) }
+  }
+
   prove every step: Step {
     if has_step(stages, step) { has_step(cut_last, step) }
   }
 
-  prove are_complete(stages, cut_last, targets, texts, kinds)
+  prove are_complete(stages, cut_last, targets, scope)
 
   // Sorted identifiers share their first characters with their neighbors, and so they share what
   // comes of cutting them first.
@@ -328,68 +332,83 @@ fn find_suspects(
     invariant every clue in clues { clue.is_within(known) }
     invariant clues.size == targets.size
       and every at, clue in clues { clue.text == targets[at] and clue.position == at }
-    invariant every step in tracker.useful_steps { kinds.has(step.kind()) }
-    invariant tracker.covers_cuts(previous, stages, by_cut)
+    invariant every step in tracker.useful_steps { scope.has(step) }
+    invariant tracker.covers_cuts(previous, stages, scope, by_cut)
     invariant every each in order[..done] {
-      has_every_useful_step(tracker.useful_steps, known[each], targets, texts, kinds)
+      has_every_useful_step(tracker.useful_steps, known[each], targets, scope)
     }
 
     invariant every each in order[..done] {
-      has_every_route(tracker.routes, known[each], targets, texts, kinds)
+      has_every_route(tracker.routes, known[each], targets, scope)
     }
 
     invariant every each in order[..done] {
-      every clue in clues { is_noted(clue, each, known[each], texts, kinds) }
+      every clue in clues { is_noted(clue, each, known[each], scope) }
     }
 
     original = known[suspect]
     if may_truncate {
-      tracker.follow_cuts(original, previous, stages, edit by_cut)
+      tracker.follow_cuts(original, previous, stages, scope, edit by_cut)
       previous = original
     }
 
     var trail = joined(by_cut)
     spec after_cuts = tracker
     tracker.follow(original, cut_last, edit trail)
-    proof cuts_stay_covered(after_cuts, tracker, previous, stages, by_cut)
-    proof follows_all(tracker, original, stages, cut_last, by_cut, trail, targets, texts, kinds)
+    proof cuts_stay_covered(after_cuts, tracker, previous, stages, scope, by_cut)
+    proof follows_all(tracker, original, stages, cut_last, by_cut, trail, targets, scope)
     add_suspect(edit clues, suspect, trail)
-    prove every clue in clues { is_noted(clue, suspect, original, texts, kinds) }
+    prove every clue in clues { is_noted(clue, suspect, original, scope) }
   }
 
   prove every at in 0..known.size { order.has(at) }
   prove texts_of(clues) == targets
+  proof trips_suffice(clues, tracker.routes, known, scope)
   (clues, take tracker.useful_steps, take tracker.routes)
 }
 
-fn spreadsheet_stages(texts: [Text], kinds: [Kind]) -> List<Stage> {
+fn spreadsheet_stages(scope: Scope) -> List<Stage> {
   claim never panics
-  claim are_spreadsheet_stages(result, texts, kinds)
+  claim are_spreadsheet_stages(result, scope)
 
-  asked = spreadsheet_order.filter(kind => kinds.has(kind))
-  prove every kind: Kind { asked.has(kind) == (kinds.has(kind) and kind != :truncation) }
-  asked.map(kind => stage_for(kind, texts))
+  asked = spreadsheet_order.filter(kind => scope.kinds.has(kind))
+  prove every kind: Kind {
+    asked.has(kind) == (scope.kinds.has(kind) and kind != :truncation)
+  }
+
+  asked.map(kind => stage_for(kind, scope.texts, scope))
 }
 
-fn stage_for(kind: Kind, texts: [Text]) -> Stage {
+fn stage_for(kind: Kind, targets: [Text], scope: Scope) -> Stage {
+  proved require scope.kinds.has(kind)
   claim result.kind == kind
-  claim every step in result.steps { step.kind() == kind and is_worth_trying(step, texts) }
+  claim every step in result.steps { step.kind() == kind and scope.has(step) }
   claim every step: Step {
-    if step.kind() == kind and is_worth_trying(step, texts) {
+    if step.kind() == kind and scope.has(step) {
       result.steps.has(step)
-        or (step is :truncation(width) and every text in texts { text.char_count() != width })
+        or (step is :truncation(width) and every text in targets { text.char_count() != width })
     }
   }
 
-  steps: List<Step> = match kind {
+  texts = scope.texts
+  tried: List<Step> = match kind {
     :lost_zeros => [:lost_zeros]
-    :rounding => numbers.roundings_to_try(texts).flat_map(rounding => at_each_precision(rounding))
+    :rounding => roundings_for(texts)
     :date_conversion => dates.conversions_to_try(texts).map(each => Step.date_conversion(each))
     :float_conversion => numbers.styles_to_try(texts).map(style => Step.float_conversion(style))
-    :truncation => lengths_of(texts).map(width => Step.truncation(width))
+    :truncation => lengths_of(targets).map(width => Step.truncation(width))
   }
 
+  steps = tried.filter(step => not scope.skips(step))
   Stage { kind, steps, without_years: steps.filter(step => not step.has_year()) }
+}
+
+pub fn roundings_for(texts: [Text]) -> List<Step> {
+  claim every step: Step {
+    result.has(step) == (step is :rounding(_, _) and is_worth_trying(step, texts))
+  }
+
+  numbers.roundings_to_try(texts).flat_map(rounding => at_each_precision(rounding))
 }
 
 // The mildest comes first, so that it's the one that's named when several fit.
@@ -446,19 +465,22 @@ fn Tracker.follow(edit self, text: Str, stages: [Stage], edit trail: Trail) {
 }
 
 // Turns the previous identifier's trails into the original's. There's one for each width that
-// would cut it, from a width of 1.
+// would cut it, from a width of 1, and it's empty if that cut has been ruled out.
 fn Tracker.follow_cuts(
   edit self,
   original: Str,
   previous: Str,
   stages: [Stage],
+  scope: Scope,
   edit by_cut: List<Trail>,
 ) {
-  proved require are_staged(stages), @covers_cuts(previous, stages, by_cut)
-  claim @covers_cuts(original, stages, by_cut) and by_cut.size >= original.char_count() - 1
+  proved require are_staged(stages), @covers_cuts(previous, stages, scope, by_cut)
+  claim @covers_cuts(original, stages, scope, by_cut) and by_cut.size >= original.char_count() - 1
   claim @extends(old self)
   claim every step in @useful_steps {
-    (old @useful_steps).has(step) or has_step(stages, step) or step is :truncation(_)
+    (old @useful_steps).has(step)
+      or has_step(stages, step)
+      or (step is :truncation(_) and not scope.skips(step))
   }
 
   common = original.common_prefix(previous)
@@ -471,14 +493,19 @@ fn Tracker.follow_cuts(
   }
 
   for width in by_cut.size + 1..original.char_count() {
-    invariant by_cut.size == width - 1 and @covers_cuts(original, stages, by_cut)
+    invariant by_cut.size == width - 1 and @covers_cuts(original, stages, scope, by_cut)
     invariant @extends(old self)
+
+    if scope.skips(:truncation(width)) {
+      by_cut.push(Trail {})
+      continue
+    }
 
     var trail = Trail {}
     spec before = self
     @follow(original.first_chars(width), stages, edit trail)
     @note(:truncation(width), trail.reached)
-    proof cuts_stay_covered(before, self, original, stages, by_cut)
+    proof cuts_stay_covered(before, self, original, stages, scope, by_cut)
     prove @covers(original.first_chars(width), stages, trail, 0)
     by_cut.push(trail)
   }

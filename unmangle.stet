@@ -154,10 +154,9 @@ pub fn recover(
     search.search(known, without_placeholders(records, placeholders), kinds)
   }
 
-  accepted = evidence.accept_chains(known, findings, findings.clues, support, proof_only(column))
+  (accepted, rounds) = evidence.accept_chains(known, findings, support)
   held = placeholders_held(records, placeholders)
-  wider =
-    evidence.chains_for_marked(known, findings, accepted, held, kinds, support, proof_only(column))
+  wider = accepted + evidence.chains_for_marked(known, findings, rounds, held, proof_only(support))
   outcomes = matching.match_records(known, records, accepted, matching.mark(known, held, wider))
   prove every row in 0..records.size {
     if placeholders.has(records[row]) {
@@ -165,7 +164,7 @@ pub fn recover(
         and matching.is_marked(outcomes[row], known, wider, records[row])
         and matching.offers_what_fits(outcomes[row], known, wider, records[row])
     } else {
-      column.texts.has(records[row])
+      findings.scope.texts.has(records[row])
         and matching.is_right(outcomes[row], known, accepted, records[row])
         and matching.offers_what_fits(outcomes[row], known, accepted, records[row])
     }

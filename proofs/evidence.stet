@@ -190,7 +190,7 @@ spec fn is_part_of(part: Family, families: [Family]) -> Bool {
 
 // Whether a chain with this score is still in the round, as far as cuts and roundings go.
 spec fn stays_in(chain: Chain, hits: Int, lossy_min_score: Int) -> Bool {
-  not acceptance.is_lossy(chain.steps) or hits >= lossy_min_score
+  not is_lossy(chain.steps) or hits >= lossy_min_score
 }
 
 // Whether the chain explains enough of the clues, and none of the families' chains that stay in
@@ -258,18 +258,14 @@ proof fn stand_in_scores(chain: Chain, steps: [Step], known: [Text], texts: [Tex
 }
 
 // Whether the families are the round's best chains, or can stand in for them.
-spec fn are_the_best(
-  column: Column,
-  targets: [Text],
-  left: [Text],
-  min_score: Int,
-  best: [Family],
-) -> Bool {
+spec fn are_the_best(column: Column, left: [Text], min_score: Int, best: [Family]) -> Bool {
   (every family in best {
     every chain in family.chains { column.is_best(chain.steps, left, min_score) }
   })
     and every steps: List<Step> {
-      if column.is_best(steps, left, min_score) { has_stand_in(steps, best, column.known, targets) }
+      if column.is_best(steps, left, min_score) {
+        has_stand_in(steps, best, column.known, column.texts)
+      }
     }
 }
 
@@ -295,7 +291,7 @@ proof fn finds_the_best(
     }
   }
 
-  claim are_the_best(column, findings.targets, texts_of(left), min_score, best)
+  claim are_the_best(column, texts_of(left), min_score, best)
 
   texts = texts_of(left)
   has_texts(findings.clues, left)
@@ -312,13 +308,13 @@ proof fn finds_the_best(
     every family in families {
       every chain in family.chains {
         if column.is_best(steps, texts, min_score)
-            and search.stands_for(chain, steps, known, findings.targets) {
+            and search.stands_for(chain, steps, known, column.texts) {
           column.is_best(chain.steps, texts, min_score)
         }
       }
     }
   } by {
-    stand_in_scores(chain, steps, known, findings.targets, texts)
+    stand_in_scores(chain, steps, known, column.texts, texts)
   }
 }
 
@@ -361,14 +357,14 @@ proof fn leader_is_best(
     prove every steps: List<Step> {
       every family in families {
         every other in family.chains {
-          if search.stands_for(other, steps, known, findings.targets)
+          if search.stands_for(other, steps, known, column.texts)
               and column.supports(steps, texts, min_score) {
             score(steps, known, texts) <= score(chain.steps, known, texts)
           }
         }
       }
     } by {
-      stand_in_scores(other, steps, known, findings.targets, texts)
+      stand_in_scores(other, steps, known, column.texts, texts)
     }
   }
 }
@@ -399,7 +395,7 @@ spec fn is_under_way(
     and every steps: List<Step> {
       if column.accepts(steps) {
         column.wins(steps, texts_of(left), min_score)
-          or has_stand_in(steps, accepted, known, findings.targets)
+          or has_stand_in(steps, accepted, known, column.texts)
       }
     }
 }
@@ -428,8 +424,8 @@ proof fn first_round(column: Column, findings: Findings, accepted: [Family]) {
   }
 }
 
-proof fn nothing_more_wins(column: Column, targets: [Text], left: [Clue], min_score: Int) {
-  require are_the_best(column, targets, texts_of(left), min_score, [])
+proof fn nothing_more_wins(column: Column, left: [Clue], min_score: Int) {
+  require are_the_best(column, texts_of(left), min_score, [])
   claim every steps: List<Step> { not column.wins(steps, texts_of(left), min_score) }
 
   texts = texts_of(left)
@@ -447,7 +443,7 @@ proof fn last_round(
   require is_under_way(column, findings, accepted, left, min_score)
   require every steps: List<Step> { not column.wins(steps, texts_of(left), min_score) }
   claim every id in column.known {
-    every text in findings.targets {
+    every text in column.texts {
       if column.allows(id, text) {
         any family in accepted { fits(id, family.chains, text) }
       }
@@ -465,15 +461,8 @@ proof fn filters_texts(clues: [Clue], keep_clue: fn(Clue) -> Bool, keep_text: fn
   }
 }
 
-proof fn best_settle(
-  column: Column,
-  targets: [Text],
-  left: [Text],
-  min_score: Int,
-  best: [Family],
-  text: Text,
-) {
-  require best.size > 0, are_the_best(column, targets, left, min_score, best), targets.has(text)
+proof fn best_settle(column: Column, left: [Text], min_score: Int, best: [Family], text: Text) {
+  require best.size > 0, are_the_best(column, left, min_score, best), column.texts.has(text)
   claim column.settles(text, left, min_score)
     == (column.known.has(text) or is_explained(text, best, column.known))
 }
@@ -489,31 +478,30 @@ proof fn next_round(
   rest: [Clue],
 ) {
   spec known = column.known
+  spec texts = texts_of(left)
+  spec next_score = acceptance.further_min_score(column.support, rest.size)
 
   require findings.is_complete(known, column.texts, column.kinds)
   require is_under_way(column, findings, earlier, left, min_score)
-  require best.size > 0, are_the_best(column, findings.targets, texts_of(left), min_score, best)
+  require best.size > 0, are_the_best(column, texts_of(left), min_score, best)
   require every winner in best { is_part_of(winner, findings.families) }
   require every family in accepted { earlier.has(family) or best.has(family) }
   require every family in earlier + best { accepted.has(family) }
   require rest == left.filter(clue => not is_explained(clue.text, accepted, known))
 
   claim rest.size < left.size
-  claim is_under_way(
-    column,
-    findings,
-    accepted,
-    rest,
-    acceptance.further_min_score(column.support, rest.size),
-  )
+  claim is_under_way(column, findings, accepted, rest, next_score)
+  claim every steps: List<Step> {
+    column.wins(steps, texts, min_score)
+      == (column.is_best(steps, texts, min_score) or column.wins(steps, texts_of(rest), next_score))
+  }
 
-  texts = texts_of(left)
   winner = best[0].chains[0]
   has_texts(findings.clues, left)
   prove every clue in left {
     column.settles(clue.text, texts, min_score) == is_explained(clue.text, accepted, known)
   } by {
-    best_settle(column, findings.targets, texts, min_score, best, clue.text)
+    best_settle(column, texts, min_score, best, clue.text)
   }
 
   prove column.is_best(winner.steps, texts, min_score)
@@ -523,7 +511,6 @@ proof fn next_round(
     text => not column.settles(text, texts, min_score),
   )
   prove any text in texts { can_explain(winner.steps, known, text) }
-  next_score = acceptance.further_min_score(column.support, rest.size)
   prove every steps: List<Step> {
     column.wins(steps, texts, min_score)
       == (column.is_best(steps, texts, min_score) or column.wins(steps, texts_of(rest), next_score))
@@ -534,36 +521,29 @@ proof fn next_round(
   }
 
   prove every steps: List<Step> {
-    if has_stand_in(steps, earlier, known, findings.targets)
-        or has_stand_in(steps, best, known, findings.targets) {
-      has_stand_in(steps, accepted, known, findings.targets)
+    if has_stand_in(steps, earlier, known, column.texts)
+        or has_stand_in(steps, best, known, column.texts) {
+      has_stand_in(steps, accepted, known, column.texts)
     }
   }
 }
 
-proof fn kept_show_all(
-  column: Column,
-  findings: Findings,
-  accepted: [Family],
-  wanted: [Clue],
-  kept: [Chain],
-) {
+proof fn kept_show_all(column: Column, accepted: [Family], clues: [Clue], kept: [Chain]) {
   require every chain in kept { is_among(chain, accepted) }
   require every id in column.known { id.size <= Size.max_items() }
-  require every text in texts_of(wanted) { findings.targets.has(text) }
   require every family in accepted {
     every chain in family.chains { column.tries(chain.steps) and column.accepts(chain.steps) }
   }
 
   require every id in column.known {
-    every text in findings.targets {
+    every text in texts_of(clues) {
       if column.allows(id, text) {
         any family in accepted { fits(id, family.chains, text) }
       }
     }
   }
 
-  require every clue in wanted {
+  require every clue in clues {
     every id in column.known {
       if id != clue.text and any family in accepted { fits(id, family.chains, clue.text) } {
         fits(id, kept, clue.text)
@@ -571,43 +551,95 @@ proof fn kept_show_all(
     }
   }
 
-  claim show_all([Chain {}] + kept, column, texts_of(wanted))
-
-  prove every text in texts_of(wanted) {
-    any clue in wanted { clue.text == text }
-  }
-}
-
-proof fn winner_is_tried(column: Column, steps: [Step], left: [Text], min_score: Int) {
-  decreases left.size
-  claim if column.wins(steps, left, min_score) { column.tries(steps) }
-
-  rest = left.filter(text => not column.settles(text, left, min_score))
-  if rest.size < left.size {
-    winner_is_tried(column, steps, rest, acceptance.further_min_score(column.support, rest.size))
-  }
-}
-
-// No accepted chain leads to a clue that has no suspects.
-proof fn nothing_fits(column: Column, findings: Findings, clues: [Clue], listed: [Chain]) {
-  require findings.is_complete(column.known, column.texts, column.kinds)
-  require is_indexed(findings.families, clues, column.known)
-  require every clue in clues { clue.suspects.is_empty() }
-  require every text in texts_of(clues) { findings.targets.has(text) }
-  require every chain in listed { column.tries(chain.steps) and column.accepts(chain.steps) }
-  claim show_all(listed, column, texts_of(clues))
-
-  prove every steps: List<Step> {
-    if column.accepts(steps) { column.tries(steps) }
-  } by {
-    winner_is_tried(column, steps, column.texts, 1)
-  }
+  claim show_all([Chain {}] + kept, column, texts_of(clues))
 
   prove every text in texts_of(clues) {
     any clue in clues { clue.text == text }
   }
+}
 
-  prove every id in column.known {
-    every text in texts_of(clues) { not column.allows(id, text) }
+// Whether each round is as it says, and has any chain that the rules accept and that's still to
+// win.
+spec fn are_the_rounds(
+  rounds: [Round],
+  column: Column,
+  findings: Findings,
+  left: [Clue],
+  min_score: Int,
+) -> Bool {
+  opaque
+  (every round in rounds { round.is_true_of(column, findings.clues) }) and every steps: List<Step> {
+    if column.accepts(steps) and not column.wins(steps, texts_of(left), min_score) {
+      steps.is_empty() or any round in rounds { round.is_won_by(steps, column) }
+    }
   }
+}
+
+// The round's best chains are those that score as much as one of its winners.
+proof fn notes_the_round(
+  column: Column,
+  findings: Findings,
+  left: [Clue],
+  min_score: Int,
+  winner: Chain,
+  round: Round,
+) {
+  spec texts = texts_of(left)
+
+  require min_score >= 1, column.is_best(winner.steps, texts, min_score)
+  require round.texts == texts, round.positions == left.map(clue => clue.position)
+  require round.score == score(winner.steps, column.known, texts)
+  require round.lossy_min_score == column.lossy_min_score(left.size)
+  require texts.all_distinct(text => text)
+  require every clue in left { findings.clues.get(clue.position) == clue }
+  require every steps: List<Step> {
+    if column.wins(steps, texts, min_score) { column.accepts(steps) }
+  }
+
+  claim round.is_true_of(column, findings.clues)
+  claim every steps: List<Step> {
+    column.is_best(steps, texts, min_score) == round.is_won_by(steps, column)
+  }
+
+  prove every steps: List<Step> {
+    column.is_best(steps, texts, min_score) == round.is_won_by(steps, column)
+  }
+}
+
+proof fn one_more_round(
+  column: Column,
+  findings: Findings,
+  earlier: [Round],
+  left: [Clue],
+  min_score: Int,
+  best: [Family],
+  round: Round,
+  rest: [Clue],
+  next_score: Int,
+) {
+  spec known = column.known
+  spec texts = texts_of(left)
+  spec hopeful = left.filter(clue => not clue.suspects.is_empty())
+
+  require are_the_rounds(earlier, column, findings, left, min_score)
+  require min_score >= 1, best.size > 0, are_the_best(column, texts, min_score, best)
+  require is_indexed(best, left, known)
+  require round.texts == texts, round.positions == left.map(clue => clue.position)
+  require round.score == hopeful.size - misses(best[0].chains[0], known, hopeful)
+  require round.lossy_min_score == column.lossy_min_score(left.size)
+  require left.all_distinct(clue => clue.text)
+  require every clue in left { findings.clues.get(clue.position) == clue }
+  require every steps: List<Step> {
+    if column.wins(steps, texts, min_score) { column.accepts(steps) }
+  }
+
+  require every steps: List<Step> {
+    column.wins(steps, texts, min_score)
+      == (column.is_best(steps, texts, min_score) or column.wins(steps, texts_of(rest), next_score))
+  }
+
+  claim are_the_rounds(earlier + [round], column, findings, rest, next_score)
+
+  scores_by_misses(best[0].chains[0], known, left)
+  notes_the_round(column, findings, left, min_score, best[0].chains[0], round)
 }

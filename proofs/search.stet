@@ -118,7 +118,9 @@ spec fn Trail.extends(self, before: Trail) -> Bool {
 }
 
 spec fn Clue.extends(self, before: Clue) -> Bool {
-  @text == before.text and every suspect in before.suspects { @suspects.has(suspect) }
+  @text == before.text
+    and @position == before.position
+    and every suspect in before.suspects { @suspects.has(suspect) }
 }
 
 // A path that isn't empty goes on from what its first step makes of the text.
@@ -144,11 +146,12 @@ spec fn Tracker.locates(self, texts: [Text]) -> Bool {
 }
 
 // Whether each trail is that of the identifier when it's cut to one more than its position.
-spec fn Tracker.covers_cuts(self, id: Str, stages: [Stage], by_cut: [Trail]) -> Bool {
+spec fn Tracker.covers_cuts(self, id: Str, stages: [Stage], scope: Scope, by_cut: [Trail]) -> Bool {
   (every trail in by_cut { @knows(trail) }) and every width: Width {
-    if by_cut.get(width - 1) is some(trail) {
-      @covers(id.first_chars(width), stages, trail, 0)
-        and (trail.reached.is_empty() or @useful_steps.has(:truncation(width)))
+    if by_cut.get(width - 1) is some(trail) and not scope.skips(:truncation(width)) {
+      @covers(id.first_chars(width), stages, trail, 0) and every at in trail.reached {
+        @useful_steps.has(:truncation(width)) and @routes.notes(:truncation(width), at)
+      }
     }
   }
 }
@@ -158,10 +161,11 @@ proof fn cuts_stay_covered(
   after: Tracker,
   id: Str,
   stages: [Stage],
+  scope: Scope,
   by_cut: [Trail],
 ) {
-  require before.covers_cuts(id, stages, by_cut), after.extends(before)
-  claim after.covers_cuts(id, stages, by_cut)
+  require before.covers_cuts(id, stages, scope, by_cut), after.extends(before)
+  claim after.covers_cuts(id, stages, scope, by_cut)
 }
 
 // Cutting a text within its prefix is the same as cutting the prefix.
@@ -179,26 +183,19 @@ proof fn prefix_count(prefix: Str, text: Str) {
   claim prefix == text or prefix.char_count() < text.char_count()
 }
 
-// Whether the stages have just the steps that are tried, apart from the cuts.
-spec fn are_spreadsheet_stages(stages: [Stage], texts: [Text], kinds: [Kind]) -> Bool {
+// Whether the stages have just the steps in the scope, apart from the cuts.
+spec fn are_spreadsheet_stages(stages: [Stage], scope: Scope) -> Bool {
   are_staged(stages)
-    and (every stage in stages { stage.kind != :truncation and kinds.has(stage.kind) })
+    and (every stage in stages { stage.kind != :truncation })
     and every step: Step {
-      has_step(stages, step)
-        == (step is not :truncation(_) and kinds.has(step.kind()) and is_worth_trying(step, texts))
+      has_step(stages, step) == (step is not :truncation(_) and scope.has(step))
     }
 }
 
-// Whether the stages have every step that's tried, but for cuts that can't leave a record.
-spec fn are_complete(
-  stages: [Stage],
-  cut_last: [Stage],
-  targets: [Text],
-  texts: [Text],
-  kinds: [Kind],
-) -> Bool {
+// Whether the stages have every step in the scope, but for cuts that can't leave a target.
+spec fn are_complete(stages: [Stage], cut_last: [Stage], targets: [Text], scope: Scope) -> Bool {
   every step: Step {
-    if kinds.has(step.kind()) and is_worth_trying(step, texts) {
+    if scope.has(step) {
       if step is :truncation(width) {
         has_step(cut_last, step) or every text in targets { text.char_count() != width }
       } else {
@@ -208,21 +205,19 @@ spec fn are_complete(
   }
 }
 
-// Whether the steps are a chain that's tried, and is lean for the identifier.
-spec fn is_trip(steps: [Step], id: Str, texts: [Text], kinds: [Kind]) -> Bool {
+// Whether the steps are a chain in the scope, and are lean for the identifier.
+spec fn is_trip(steps: [Step], id: Str, scope: Scope) -> Bool {
   opaque
-  is_tried(steps, texts, kinds) and is_lean(steps, id)
+  scope.tries(steps) and is_lean(steps, id)
 }
 
-spec fn can_reach(id: Str, text: Str, texts: [Text], kinds: [Kind]) -> Bool {
+spec fn can_reach(id: Str, text: Str, scope: Scope) -> Bool {
   opaque
-  any steps: List<Step> {
-    is_trip(steps, id, texts, kinds) and after_steps(steps, id) == text
-  }
+  any steps: List<Step> { is_trip(steps, id, scope) and after_steps(steps, id) == text }
 }
 
-spec fn is_noted(clue: Clue, suspect: Int, id: Str, texts: [Text], kinds: [Kind]) -> Bool {
-  if can_reach(id, clue.text, texts, kinds) {
+spec fn is_noted(clue: Clue, suspect: Int, id: Str, scope: Scope) -> Bool {
+  if can_reach(id, clue.text, scope) {
     any each in clue.suspects { each == suspect }
   }
 }
@@ -236,16 +231,15 @@ proof fn follows_all(
   by_cut: [Trail],
   trail: Trail,
   targets: [Text],
-  texts: [Text],
-  kinds: [Kind],
+  scope: Scope,
 ) {
   require id.size <= Size.max_items()
-  require are_complete(stages, cut_last, targets, texts, kinds), tracker.locates(targets)
+  require are_complete(stages, cut_last, targets, scope), tracker.locates(targets)
   require tracker.covers(id, cut_last, trail, 0), every each in by_cut { trail.includes(each) }
-  require not kinds.has(:truncation)
-    or (tracker.covers_cuts(id, stages, by_cut) and by_cut.size >= id.char_count() - 1)
+  require not scope.kinds.has(:truncation)
+    or (tracker.covers_cuts(id, stages, scope, by_cut) and by_cut.size >= id.char_count() - 1)
   claim every steps: List<Step> {
-    if is_trip(steps, id, texts, kinds) {
+    if is_trip(steps, id, scope) {
       tracker.has_followed(steps, after_steps(steps, id), trail, 0)
     }
   } by {
@@ -270,10 +264,10 @@ proof fn follows_all(
     }
   }
 
-  claim has_every_useful_step(tracker.useful_steps, id, targets, texts, kinds)
-  claim has_every_route(tracker.routes, id, targets, texts, kinds)
+  claim has_every_useful_step(tracker.useful_steps, id, targets, scope)
+  claim has_every_route(tracker.routes, id, targets, scope)
   claim every at, text in targets {
-    if can_reach(id, text, texts, kinds) { trail.reached.has(at) }
+    if can_reach(id, text, scope) { trail.reached.has(at) }
   }
 }
 
@@ -295,9 +289,9 @@ spec fn is_cut_from(chain: [Step], uncut: [Step], cuts: [Width]) -> Bool {
   }
 }
 
-proof fn trimmed_is_trip(steps: [Step], id: Str, texts: [Text], kinds: [Kind]) {
-  require id.size <= Size.max_items(), is_tried(steps, texts, kinds)
-  claim is_trip(lean_steps(steps, id), id, texts, kinds)
+proof fn trimmed_is_trip(steps: [Step], id: Str, scope: Scope) {
+  require id.size <= Size.max_items(), scope.tries(steps)
+  claim is_trip(lean_steps(steps, id), id, scope)
   claim after_steps(lean_steps(steps, id), id) == after_steps(steps, id)
   claim lean_steps(steps, id).size <= 5
 
@@ -340,29 +334,10 @@ proof fn useful_does_the_same(steps: [Step], id: Str, useful: Set<Step>) {
   }
 }
 
-proof fn indexes(family: Family, clue: Clue, known: [Text], texts: [Text], kinds: [Kind]) {
-  require clue.is_within(known)
-  require every chain in family.chains { is_tried(chain.steps, texts, kinds) }
-  require every at, id in known { is_noted(clue, at, id, texts, kinds) }
-  claim is_indexed_by(family, clue, known)
-
-  prove every chain in family.chains {
-    every id in known { can_reach(id, after_steps(chain.steps, id), texts, kinds) }
-  } by {
-    trimmed_is_trip(chain.steps, id, texts, kinds)
-  }
-}
-
 // Whether the set has the steps of every trip that takes the identifier to one of the targets.
-spec fn has_every_useful_step(
-  useful: Set<Step>,
-  id: Str,
-  targets: [Text],
-  texts: [Text],
-  kinds: [Kind],
-) -> Bool {
+spec fn has_every_useful_step(useful: Set<Step>, id: Str, targets: [Text], scope: Scope) -> Bool {
   every steps: List<Step> {
-    if is_trip(steps, id, texts, kinds) and any text in targets { after_steps(steps, id) == text } {
+    if is_trip(steps, id, scope) and any text in targets { after_steps(steps, id) == text } {
       every step in steps { useful.has(step) }
     }
   }
@@ -373,29 +348,33 @@ proof fn useful_for_both(
   for_texts: Set<Step>,
   for_marked: Set<Step>,
   id: Str,
-  texts: [Text],
   marked: [Text],
-  kinds: [Kind],
+  whole: Scope,
+  scope: Scope,
 ) {
   require every step: Step {
-    both.has(step) == (for_texts.has(step) or for_marked.has(step))
+    both.has(step) == ((for_texts.has(step) or for_marked.has(step)) and not scope.skips(step))
   }
 
-  require has_every_useful_step(for_texts, id, texts, texts, kinds)
-  require has_every_useful_step(for_marked, id, marked, texts, kinds)
-  claim has_every_useful_step(both, id, texts + marked, texts, kinds)
+  require every step: Step {
+    if scope.has(step) { whole.has(step) }
+  }
+
+  require has_every_useful_step(for_texts, id, scope.texts, whole)
+  require has_every_useful_step(for_marked, id, marked, scope)
+  claim has_every_useful_step(both, id, scope.texts + marked, scope)
+
+  prove every steps: List<Step> {
+    if is_trip(steps, id, scope) {
+      is_trip(steps, id, whole) and every step in steps { not scope.skips(step) }
+    }
+  }
 }
 
-spec fn has_every_route(
-  routes: Routes,
-  id: Str,
-  targets: [Text],
-  texts: [Text],
-  kinds: [Kind],
-) -> Bool {
+spec fn has_every_route(routes: Routes, id: Str, targets: [Text], scope: Scope) -> Bool {
   every steps: List<Step> {
     every at, text in targets {
-      if is_trip(steps, id, texts, kinds) and after_steps(steps, id) == text {
+      if is_trip(steps, id, scope) and after_steps(steps, id) == text {
         every step in steps { routes.notes(step, at) }
       }
     }
@@ -419,55 +398,74 @@ proof fn routes_cover(
   clue: Clue,
   known: [Text],
   targets: [Text],
-  texts: [Text],
-  kinds: [Kind],
+  scope: Scope,
 ) {
-  require is_tried(steps, texts, kinds), targets.get(clue.position) == clue.text
+  require scope.tries(steps), targets.get(clue.position) == clue.text
   require every id in known {
-    id.size <= Size.max_items() and has_every_route(routes, id, targets, texts, kinds)
+    id.size <= Size.max_items() and has_every_route(routes, id, targets, scope)
   }
 
-  claim routes.covers(steps, known, clue)
+  claim routes.covers(steps, known, clue) by { unfold routes.covers(steps, known, clue) }
 
   prove every id in known {
     if after_steps(steps, id) == clue.text { routes.notes_all(steps, id, clue.position) }
   } by {
-    trimmed_is_trip(steps, id, texts, kinds)
+    trimmed_is_trip(steps, id, scope)
     lean_routes_suffice(routes, steps, id, clue.position)
   }
 }
 
-// What was traced for every chain that's tried goes for any families of them.
+proof fn indexes(chain: Chain, clue: Clue, known: [Text], scope: Scope) {
+  require clue.is_within(known), scope.tries(chain.steps)
+  require every at, id in known {
+    id.size <= Size.max_items() and is_noted(clue, at, id, scope)
+  }
+
+  claim has_suspects(clue, chain, known)
+
+  prove every id in known { can_reach(id, after_steps(chain.steps, id), scope) } by {
+    trimmed_is_trip(chain.steps, id, scope)
+  }
+}
+
+// What was noted for each identifier's trips goes for every chain in the scope.
+proof fn trips_suffice(clues: [Clue], routes: Routes, known: [Text], scope: Scope) {
+  require every at, clue in clues { clue.position == at and clue.is_within(known) }
+  require every id in known {
+    id.size <= Size.max_items() and has_every_route(routes, id, texts_of(clues), scope)
+  }
+
+  require every clue in clues {
+    every at, id in known { is_noted(clue, at, id, scope) }
+  }
+
+  claim every chain: Chain {
+    every clue in clues {
+      if scope.tries(chain.steps) {
+        has_suspects(clue, chain, known) and routes.covers(chain.steps, known, clue)
+      }
+    }
+  } by {
+    indexes(chain, clue, known, scope)
+    routes_cover(routes, chain.steps, clue, known, texts_of(clues), scope)
+  }
+}
+
+// What was traced for every chain in the scope goes for any families of them.
 proof fn traces_serve(
   families: [Family],
   clues: [Clue],
   useful: Set<Step>,
   routes: Routes,
   known: [Text],
-  texts: [Text],
-  kinds: [Kind],
+  scope: Scope,
 ) {
-  require are_traced(clues, useful, routes, known, texts, kinds)
-  require every id in known { id.size <= Size.max_items() }
+  require are_traced(clues, useful, routes, known, scope)
   require every family in families {
-    every chain in family.chains { is_tried(chain.steps, texts, kinds) }
+    every chain in family.chains { scope.tries(chain.steps) }
   }
 
   claim is_indexed(families, clues, known) and is_routed(families, clues, routes, known)
-
-  prove every family in families {
-    every clue in clues { is_indexed_by(family, clue, known) }
-  } by {
-    indexes(family, clue, known, texts, kinds)
-  }
-
-  prove every family in families {
-    every chain in family.chains {
-      every clue in clues { routes.covers(chain.steps, known, clue) }
-    }
-  } by {
-    routes_cover(routes, chain.steps, clue, known, texts_of(clues), texts, kinds)
-  }
 }
 
 proof fn useful_keeps_order(steps: [Step], useful: Set<Step>, is_cut_first: Bool) {
@@ -490,22 +488,21 @@ proof fn useful_part_stands_in(
   useful: Set<Step>,
   known: [Text],
   targets: [Text],
-  texts: [Text],
-  kinds: [Kind],
+  scope: Scope,
 ) {
-  require is_tried(steps, texts, kinds)
-  require every id in known { has_every_useful_step(useful, id, targets, texts, kinds) }
+  require scope.tries(steps)
+  require every id in known { has_every_useful_step(useful, id, targets, scope) }
 
   spec kept = useful_part(steps, useful)
   claim is_short_chain(kept) and kept.size <= 5
-  claim every step in kept { useful.has(step) and is_worth_trying(step, texts) }
+  claim every step in kept { useful.has(step) }
   claim is_lossy(steps) or not is_lossy(kept)
   claim every id in known {
     if any text in targets { after_steps(steps, id) == text } {
       after_steps(kept, id) == after_steps(steps, id)
     }
   } by {
-    trimmed_is_trip(steps, id, texts, kinds)
+    trimmed_is_trip(steps, id, scope)
     useful_does_the_same(steps, id, useful)
   }
 
@@ -604,16 +601,20 @@ spec fn ends_well(chain: [Step], lengths: Set<Width>) -> Bool {
   if chain.last() is some(:truncation(width)) { lengths.has(width) }
 }
 
-// Any other cut at the end passes over an identifier that reaches one of the texts.
-proof fn last_cut_is_idle(chain: [Step], lengths: Set<Width>, known: [Text], texts: [Text]) {
-  require is_short_chain(chain), not ends_well(chain, lengths)
-  require every id in known { id.size <= Size.max_items() }
-  require every width: Width {
-    lengths.has(width) or every text in texts { text.char_count() != width }
+// Whether a cut at the end of the chain, if there is one, is to the length of one of the texts.
+spec fn ends_at_a_length(chain: [Step], texts: [Text]) -> Bool {
+  if chain.last() is some(:truncation(width)) {
+    any text in texts { text.char_count() == width }
   }
+}
+
+// Any other cut at the end passes over an identifier that reaches one of the texts.
+proof fn last_cut_is_idle(chain: [Step], known: [Text], texts: [Text]) {
+  require is_short_chain(chain), not ends_at_a_length(chain, texts)
+  require every id in known { id.size <= Size.max_items() }
 
   spec uncut = chain[..chain.size - 1]
-  claim is_short_chain(uncut) and ends_well(uncut, lengths) and is_lossy(chain)
+  claim is_short_chain(uncut) and ends_at_a_length(uncut, texts) and is_lossy(chain)
   claim every id in known {
     if any text in texts { after_steps(chain, id) == text } {
       after_steps(uncut, id) == after_steps(chain, id)
@@ -621,22 +622,32 @@ proof fn last_cut_is_idle(chain: [Step], lengths: Set<Width>, known: [Text], tex
   }
 }
 
-// The chains of the useful steps are all tried, and stand in for every other chain that is.
-proof fn families_suffice(
+spec fn is_useful_chain(chain: [Step], useful: Set<Step>) -> Bool {
+  is_short_chain(chain) and every step in chain { useful.has(step) }
+}
+
+// Whether the families have only chains of useful steps, and all that could end at a target.
+spec fn are_all_chains(families: [Family], useful: Set<Step>, targets: [Text]) -> Bool {
+  (every family in families {
+    every chain in family.chains { is_useful_chain(chain.steps, useful) }
+  })
+    and every chain: List<Step> {
+      if is_useful_chain(chain, useful) and ends_at_a_length(chain, targets) {
+        has_chain(families, chain)
+      }
+    }
+}
+
+proof fn makes_all_chains(
   families: [Family],
   steps: [Step],
   cuts: [Width],
   lengths: Set<Width>,
   useful: Set<Step>,
-  known: [Text],
   targets: [Text],
-  texts: [Text],
-  kinds: [Kind],
 ) {
-  require every step in useful { kinds.has(step.kind()) }
   require every step: Step {
-    steps.has(step)
-      == (useful.has(step) and step is not :truncation(_) and is_worth_trying(step, texts))
+    steps.has(step) == (useful.has(step) and step is not :truncation(_))
   }
 
   require every width: Width { cuts.has(width) == useful.has(:truncation(width)) }
@@ -649,28 +660,46 @@ proof fn families_suffice(
     lengths.has(width) or every text in targets { text.char_count() != width }
   }
 
-  require every id in known { has_every_useful_step(useful, id, targets, texts, kinds) }
+  claim are_all_chains(families, useful, targets)
+
+  prove every chain: List<Step> {
+    is_useful_chain(chain, useful) == is_chain_of(chain, steps, cuts)
+  }
+}
+
+// The chains of the useful steps are all in the scope, and stand in for every other chain that is.
+proof fn families_suffice(
+  families: [Family],
+  useful: Set<Step>,
+  known: [Text],
+  targets: [Text],
+  scope: Scope,
+) {
+  require are_all_chains(families, useful, targets), every step in useful { scope.has(step) }
+  require every id in known {
+    id.size <= Size.max_items() and has_every_useful_step(useful, id, targets, scope)
+  }
 
   claim every family in families {
-    every chain in family.chains { is_tried(chain.steps, texts, kinds) }
+    every chain in family.chains { scope.tries(chain.steps) }
   }
 
   claim is_among(Chain {}, families) by {
-    prove is_chain_of([], steps, cuts) and has_chain(families, [])
+    prove is_useful_chain([], useful) and has_chain(families, [])
   }
 
   claim every tried: List<Step> {
-    if is_tried(tried, texts, kinds) { has_stand_in(tried, families, known, targets) }
+    if scope.tries(tried) { has_stand_in(tried, families, known, targets) }
   } by {
     kept = useful_part(tried, useful)
-    useful_part_stands_in(tried, useful, known, targets, texts, kinds)
-    prove is_chain_of(kept, steps, cuts)
-    if ends_well(kept, lengths) {
+    useful_part_stands_in(tried, useful, known, targets, scope)
+    prove is_useful_chain(kept, useful)
+    if ends_at_a_length(kept, targets) {
       prove has_chain(families, kept)
     } else {
       uncut = kept[..kept.size - 1]
-      last_cut_is_idle(kept, lengths, known, targets)
-      prove is_chain_of(uncut, steps, cuts)
+      last_cut_is_idle(kept, known, targets)
+      prove is_useful_chain(uncut, useful)
       prove has_chain(families, uncut)
     }
   }

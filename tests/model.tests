@@ -381,6 +381,18 @@ test "a column with named placeholders is weighed as in the model" (seed: u64) {
   compare_with_model(known, rows, kinds, any_support(edit rng), placeholders)
 }
 
+test "marked rows that other trips made are offered what the model offers" (seed: u64) {
+  var rng = random.new(seed)
+  kinds = Kind.all.filter(_ => rng.below(3) > 0)
+  known = List.filled_by(2 + rng.below(8), _ => identifier(edit rng, Shape.all))
+  trips = List.filled_by(1 + rng.below(3), _ => trip(edit rng, kinds))
+
+  // With only some of the identifiers in the column, many chains tie that it doesn't need.
+  rows = known.filter(_ => rng.below(2) == 0).map(id => trips[rng.below(trips.size)].apply(id))
+  placeholders = known.map(id => trip(edit rng, kinds).apply(id)).filter(text => not rows.has(text))
+  compare_with_model(known, rows + placeholders, kinds, any_support(edit rng), placeholders)
+}
+
 // Identifiers of one letter, which no step changes, so they cost the model little.
 fn letters(count: Int) -> List<Text> {
   List.filled_by(count, at => "{Char.of(u32(0x100 + at)) else panic("it's a letter")}")

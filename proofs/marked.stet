@@ -1,0 +1,3 @@
+// Why the marked rows are shown all that fits them.
+
+part of evidence
