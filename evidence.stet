@@ -7,7 +7,7 @@
 part marked, proofs/evidence, proofs/marked
 
 import bitset { BitSet }
-import ./acceptance { Column, can_explain, is_lossy, score }
+import ./acceptance { Column, can_explain, is_lossy, is_tried, score }
 import ./damage { Chain, Kind, Step, after_steps }
 import ./family { ChoicePool, DateCache, Family }
 import ./hurdles { Hurdle, Routes, hurdles_of }
@@ -57,17 +57,21 @@ spec fn Round.is_won_by(self, steps: [Step], column: Column) -> Bool {
   column.tries(steps) and hits >= @score and (not is_lossy(steps) or hits >= @lossy_min_score)
 }
 
-// Whether the round is over some of the clues, and any chain that wins it is accepted, in a tie.
-spec fn Round.is_true_of(self, column: Column, clues: [Clue]) -> Bool {
+// Whether the round has some of these clues, and takes a score of at least one to win.
+spec fn Round.is_over(self, clues: [Clue]) -> Bool {
   @score >= 1
     and @texts.size == @positions.size
     and @texts.all_distinct(text => text)
-    and (every i, at in @positions { clues.get(at) is some(clue) and clue.text == @texts[i] })
-    and every steps: List<Step> {
-      if @is_won_by(steps, column) {
-        column.accepts(steps) and score(steps, column.known, @texts) == @score
-      }
+    and every i, at in @positions { clues.get(at) is some(clue) and clue.text == @texts[i] }
+}
+
+// Whether any chain that wins the round is accepted, and only ties with the others.
+spec fn Round.is_true_of(self, column: Column, clues: [Clue]) -> Bool {
+  @is_over(clues) and every steps: List<Step> {
+    if @is_won_by(steps, column) {
+      column.accepts(steps) and score(steps, column.known, @texts) == @score
     }
+  }
 }
 
 // Whether the chains that the rules accept are just those that win one of the rounds.
@@ -489,7 +493,11 @@ fn best_chains(
         }
       }
 
-      if clues.size - lap < lossy_min_score and family.is_lossy() { continue }
+      if clues.size - lap < lossy_min_score and family.is_lossy() {
+        proof drops_out(runners[at], lap, family, known, course, lossy_min_score)
+        continue
+      }
+
       finished = runners[at].advance(lap, family, known, course, edit cache)
       if not finished.is_empty() { winners.push(family.with_only(finished, edit pool)) }
     }

@@ -94,6 +94,7 @@ pub fn Family.split_after_first(self, edit pool: ChoicePool) -> List<Family> {
 
   if @choices.value.size == 1 { return [self] }
   others = List.filled_by(@choices.value.size - 1, at => Size(at + 1))
+  prove every at in 1..@chains.size { others[at - 1] == at and others.has(at) }
   [@with_only([0], edit pool), @with_only(others, edit pool)]
 }
 
@@ -236,7 +237,7 @@ pub type DateCache {
   found: Map<(Size, DateConversion?), List<Text>> = Map(),
 }
   claim every (at, conversion), reached in @found {
-    @batches.get(at) is some(batch) and batch.reaches(Set.of(reached), conversion, @texts)
+    @batches.get(at) is some(batch) and batch.lists(reached, conversion, @texts)
   }
 
 pub fn DateCache.new(texts: [Text]) -> DateCache {
@@ -271,5 +272,6 @@ fn DateCache.reached(
     @found[key] = @batches[at].reached(conversion, @texts).keys()
   }
 
+  prove @batches[at].lists(@found[key], conversion, @texts)
   Set.of(@found[key].filter(text => wanted.has(text)))
 }

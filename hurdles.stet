@@ -53,6 +53,7 @@ fn add_each(edit set: BitSet, positions: [Size]) {
 
 // Whether each of the steps is noted for the clue, if it changes what's left of the identifier.
 pub spec fn Routes.notes_all(self, steps: [Step], id: Str, position: Int) -> Bool {
+  opaque
   every at, step in steps {
     step.change(after_steps(steps[..at], id)) is none or @notes(step, position)
   }

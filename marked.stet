@@ -18,52 +18,108 @@ pub fn chains_for_marked(
   claim terminates
   claim show_all([Chain {}] + result, column, marked)
 
-  if marked.is_empty() or rounds.is_empty() { return [] }
-  (clues, families) = findings.widened(known, marked, losing_steps(known, findings, rounds))
-
-  var tied = List<Family>()
-  if clues.any(clue => not clue.suspects.is_empty()) {
-    tied = winners_among(families, known, findings, rounds)
+  if marked.is_empty() { return [] }
+  losing = losing_steps(known, findings, rounds)
+  (clues, families) = findings.widened(known, marked, losing)
+  proof winners_have_stand_ins(column, findings, rounds, losing, families, marked)
+  if clues.all(clue => clue.suspects.is_empty()) {
+    proof nothing_fits(column, rounds, families, clues)
+    return []
   }
 
-  without_redundant(known, clues, tied)
+  var winners = List<Family>()
+  for done, round in rounds {
+    invariant are_winners(winners, families, column, rounds[..done])
+
+    tied = round.winners_among(families, known, findings, support)
+    proof more_winners(winners, tied, families, column, findings.clues, rounds[..done], round)
+    winners += tied
+  }
+
+  proof winners_fit_all(column, rounds, families, winners, clues)
+  kept = without_redundant(known, clues, winners)
+  proof kept_show_all(column, winners, clues, kept)
+  kept
 }
 
 // Returns the round's clues, without those that no chain explains.
-fn Round.hopeful_among(self, clues: [Clue]) -> List<Clue> {
-  @positions.map(at => clues[at]).filter(clue => not clue.suspects.is_empty())
+fn Round.hopeful_clues(self, known: [Text], findings: Findings) -> List<Clue> {
+  proved require @is_over(findings.clues), findings.is_traced(known)
+  claim never panics
+  claim @is_scored_by(result, known, findings)
+
+  left = @positions.map(at => findings.clues[at])
+  proof hopeful_decide(self, left, known, findings)
+  left.filter(clue => not clue.suspects.is_empty())
 }
 
-// Returns the families' chains that win one of the rounds, in the order that they'd be listed.
-fn winners_among(
+// Returns the families' chains that win the round, in the order that they'd be listed.
+fn Round.winners_among(
+  self,
   families: [Family],
   known: [Text],
   findings: Findings,
-  rounds: [Round],
+  support: ProofOnly<Support>,
 ) -> List<Family> {
-  var winners = List<Family>()
-  for round in rounds {
-    clues = round.hopeful_among(findings.clues)
-    (tied, _) =
-      best_chains(known, clues, families, findings.routes, round.score, round.lossy_min_score)
-    winners += in_listing_order(tied)
+  spec column = Column { known, texts: findings.scope.texts, kinds: findings.scope.kinds, support }
+  proved require @is_true_of(column, findings.clues), findings.is_traced(known)
+  proved require is_indexed(families, findings.clues, known)
+  proved require is_routed(families, findings.clues, findings.routes, known)
+  proved require every family in families {
+    every chain in family.chains { column.tries(chain.steps) }
   }
 
-  winners
+  claim never panics
+  claim every winner in result { is_part_of(winner, families) }
+  claim every family in families {
+    every chain in family.chains { is_among(chain, result) == @is_won_by(chain.steps, column) }
+  }
+
+  clues = @hopeful_clues(known, findings)
+  (tied, _) = best_chains(known, clues, families, findings.routes, @score, @lossy_min_score)
+  proof leaders_win(self, column, findings, families, clues)
+  in_listing_order(tied)
 }
 
 // Returns some cuts and roundings that no winner of any round has. A cut can make a short text of
 // nearly any identifier, so without this, every step that could come before it would be weighed.
 fn losing_steps(known: [Text], findings: Findings, rounds: [Round]) -> Set<Step> {
+  proved require findings.is_traced(known), every round in rounds { round.is_over(findings.clues) }
+  claim never panics
+  claim every step in result {
+    every round in rounds { round.is_lost_with(step, known, findings) }
+  }
+
   var losing = steps_to_doubt(findings.scope.texts, findings.scope.kinds)
-  for round in rounds {
-    clues = round.hopeful_among(findings.clues)
-    losing.retain(
-      step => misses_over(clues.size - round.score, step, known, clues, findings.routes)
-    )
+  for done, round in rounds {
+    invariant every step in losing {
+      every each in rounds[..done] { each.is_lost_with(step, known, findings) }
+    }
+
+    losing = round.losers_among(losing, known, findings)
   }
 
   Set.of(losing)
+}
+
+// Returns those of the steps that plainly keep a chain from winning the round.
+fn Round.losers_among(self, steps: [Step], known: [Text], findings: Findings) -> List<Step> {
+  proved require @is_over(findings.clues), findings.is_traced(known)
+  claim never panics
+  claim every step in result { steps.has(step) and @is_lost_with(step, known, findings) }
+
+  clues = @hopeful_clues(known, findings)
+  var losers = List<Step>()
+  for step in steps {
+    invariant every each in losers { steps.has(each) and @is_lost_with(each, known, findings) }
+
+    if misses_over(clues.size - @score, step, known, clues, findings.routes) {
+      proof barred_step_loses(self, step, known, findings, clues)
+      losers.push(step)
+    }
+  }
+
+  losers
 }
 
 // Each of these may take a pass over the texts, so the cuts stop at their median length.
@@ -82,6 +138,18 @@ fn steps_to_doubt(texts: [Text], kinds: [Kind]) -> List<Step> {
 
 // Returns true only if every chain that's tried and has this step misses more clues than the limit.
 fn misses_over(limit: Int, step: Step, known: [Text], clues: [Clue], routes: Routes) -> Bool {
+  proved require every clue in clues { clue.is_within(known) }
+  claim never panics
+  claim if result { costs_over(limit, step, known, clues, routes) }
+
+  prove every chain: Chain {
+    if acceptance.is_short_chain(chain.steps) and chain.steps.has(step) {
+      is_a_hurdle(step, chain.steps)
+    }
+  } by {
+    step_is_a_hurdle(step, chain.steps)
+  }
+
   match step {
     :rounding(rounding, precision) => {
       bars_over(limit, :rounding(rounding, precision), known, clues, routes)
@@ -93,8 +161,23 @@ fn misses_over(limit: Int, step: Step, known: [Text], clues: [Clue], routes: Rou
 }
 
 fn bars_over(limit: Int, hurdle: Hurdle, known: [Text], clues: [Clue], routes: Routes) -> Bool {
+  proved require every clue in clues { clue.is_within(known) }
+  claim never panics
+  claim every chain: Chain {
+    if result and hurdle.is_in(chain.steps) and is_traced(chain, known, clues, routes) {
+      misses(chain, known, clues) > limit
+    }
+  }
+
   var barred = 0
-  for clue in clues {
+  for done, clue in clues {
+    invariant 0 <= barred <= done
+    invariant every chain: Chain {
+      if hurdle.is_in(chain.steps) and is_traced(chain, known, clues, routes) {
+        barred <= misses(chain, known, clues[..done])
+      }
+    }
+
     if hurdle.bars(clue, known, routes) { barred += 1 }
     if barred > limit { return true }
   }

@@ -210,6 +210,7 @@ pub fn search(known: [Text], records: [Text], kinds: [Kind]) -> Findings {
   claim never panics except ["deep recursion"]
   claim terminates
   claim result.scope.texts == Set.of(records).keys() and result.scope.kinds == kinds
+  claim every record in records { result.scope.texts.has(record) }
   claim result.is_complete(known, result.scope.texts, kinds) and result.is_traced(known)
 
   scope = Scope { texts: Set.of(records).keys(), kinds }
@@ -396,11 +397,29 @@ fn stage_for(kind: Kind, targets: [Text], scope: Scope) -> Stage {
     :rounding => roundings_for(texts)
     :date_conversion => dates.conversions_to_try(texts).map(each => Step.date_conversion(each))
     :float_conversion => numbers.styles_to_try(texts).map(style => Step.float_conversion(style))
-    :truncation => lengths_of(targets).map(width => Step.truncation(width))
+    :truncation => last_cuts_for(targets)
+  }
+
+  prove every step: Step {
+    if step.kind() == kind and is_worth_trying(step, texts) {
+      tried.has(step)
+        or (step is :truncation(width) and every text in targets { text.char_count() != width })
+    }
+  } by {
+    cases kind
   }
 
   steps = tried.filter(step => not scope.skips(step))
   Stage { kind, steps, without_years: steps.filter(step => not step.has_year()) }
+}
+
+fn last_cuts_for(targets: [Text]) -> List<Step> {
+  claim every step in result { step is :truncation(_) }
+  claim every width: Width {
+    result.has(:truncation(width)) or every text in targets { text.char_count() != width }
+  }
+
+  lengths_of(targets).map(width => Step.truncation(width))
 }
 
 pub fn roundings_for(texts: [Text]) -> List<Step> {

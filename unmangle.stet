@@ -154,6 +154,7 @@ pub fn recover(
     search.search(known, without_placeholders(records, placeholders), kinds)
   }
 
+  prove every record in records { placeholders.has(record) or findings.scope.texts.has(record) }
   (accepted, rounds) = evidence.accept_chains(known, findings, support)
   held = placeholders_held(records, placeholders)
   wider = accepted + evidence.chains_for_marked(known, findings, rounds, held, proof_only(support))

@@ -182,6 +182,29 @@ spec fn Runner.keeps_up(
   }
 }
 
+// A lossy family that's run too many laps to have its support is out for good.
+proof fn drops_out(
+  runner: Runner,
+  lap: Int,
+  family: Family,
+  known: [Text],
+  clues: [Clue],
+  lossy_min_score: Int,
+) {
+  require runner.keeps_up(lap, family, known, clues, lossy_min_score)
+  require clues.size - lap < lossy_min_score, every chain in family.chains { is_lossy(chain.steps) }
+  claim runner.keeps_up(lap + 1, family, known, clues, lossy_min_score)
+  claim every chain in family.chains {
+    not stays_in(chain, clues.size - misses(chain, known, clues), lossy_min_score)
+  }
+
+  prove every chain in family.chains {
+    not stays_in(chain, clues.size - misses(chain, known, clues), lossy_min_score)
+  } by {
+    if runner.has_run(lap, family, known, clues) { laps_are_missed(runner, chain, known, clues) }
+  }
+}
+
 spec fn is_part_of(part: Family, families: [Family]) -> Bool {
   any family in families {
     every chain in part.chains { family.chains.has(chain) }
@@ -537,7 +560,7 @@ proof fn kept_show_all(column: Column, accepted: [Family], clues: [Clue], kept: 
 
   require every id in column.known {
     every text in texts_of(clues) {
-      if column.allows(id, text) {
+      if id != text and column.allows(id, text) {
         any family in accepted { fits(id, family.chains, text) }
       }
     }

@@ -21,6 +21,13 @@ spec fn Batch.reaches(
   }
 }
 
+spec fn Batch.lists(self, reached: [Text], conversion: DateConversion?, wanted: Set<Text>) -> Bool {
+  every text: Text {
+    reached.has(text)
+      == (wanted.has(text) and any each in @midway { finished(each, conversion, @back) == text })
+  }
+}
+
 proof fn goes_through(family: Family, member: Int, id: Str) {
   require id.size <= Size.max_items(), 0 <= member < family.chains.size
 

@@ -405,7 +405,7 @@ proof fn routes_cover(
     id.size <= Size.max_items() and has_every_route(routes, id, targets, scope)
   }
 
-  claim routes.covers(steps, known, clue) by { unfold routes.covers(steps, known, clue) }
+  claim routes.covers(steps, known, clue)
 
   prove every id in known {
     if after_steps(steps, id) == clue.text { routes.notes_all(steps, id, clue.position) }
