@@ -4,7 +4,7 @@
 import random
 import sim
 import tasks
-import unmangle { Chain, FloatStyle, Kind, Report }
+import unmangle { Chain, DateConversion, FloatStyle, Kind, Report }
 import ./columns { DateLike, History, digits, excel, numbers, offers, short_pairs }
 
 const rows = 5000
@@ -235,6 +235,19 @@ test "numbers of many lengths are quick in any merged column" {
   var rng = random.new(2)
   known = numbers(edit rng, 2000, 3, 19)
   expect_within(known, known.map(id => trips[rng.below(trips.size)].apply(id)), Kind.all, per_row)
+}
+
+// The last round only has short numbers or dates, which most cuts and roundings pass over.
+test "a merged column is quick, though thousands of chains tie for its last round" {
+  set_time_limit(120s)
+  var rng = random.new(1)
+  serial = DateConversion { order: :month_first, style: :serial, year: 2021 }
+  trip = Chain { steps: [:rounding(:general, 6), :lost_zeros, :date_conversion(serial)] }
+  known = numbers(edit rng, 3000, 3, 19) + short_pairs()
+  records =
+    List.filled_by(known.size, at => if at % 2 == 0 { known[at] } else { trip.apply(known[at]) })
+  report = recover_within(known, records, Kind.all, 4ms)
+  for row, id in known { expect offers(report.outcomes[row], id) }
 }
 
 test "ids of 77 digits are quick through Excel" {
