@@ -94,7 +94,7 @@ pub fn accept_chains(
   spec column = Column { known, texts: findings.scope.texts, kinds: findings.scope.kinds, support }
   proved require findings.is_complete(known, column.texts, column.kinds)
   proved require column.texts.all_distinct(text => text)
-  claim never panics
+  claim never panics except ["deep recursion"]
   claim terminates
   claim result.0.size >= 1 and result.0[0].steps.is_empty()
   claim show_all(result.0, column, column.texts) and decide(result.1, column, findings.clues)
@@ -151,9 +151,27 @@ pub fn accept_chains(
 
   proof last_round(column, findings, accepted, left, min_score)
   proof parts_are_found(column, findings, accepted, findings.clues)
-  kept = without_redundant(known, findings.clues, accepted)
-  proof kept_show_all(column, accepted, findings.clues, kept)
+  clues = if is_worth_narrowing(findings.clues, accepted.size, known.size) {
+    findings.clues_for(accepted, known)
+  } else {
+    findings.clues
+  }
+
+  kept = without_redundant(known, clues, accepted)
+  proof kept_show_all(column, accepted, clues, kept)
   ([Chain {}] + kept, rounds)
+}
+
+// Searching from an identifier takes about as long as trying this many families on it.
+const families_per_search = 500
+
+// Returns whether a search that clears some suspects costs less than trying every family on them.
+// Thousands of families can tie for a round of short numbers.
+fn is_worth_narrowing(clues: [Clue], family_count: Size, id_count: Size) -> Bool {
+  claim never panics
+
+  searches = family_count / families_per_search
+  searches > 0 and clues.flat_map(clue => clue.suspects).size > id_count / searches
 }
 
 // Whether the rules accept the chains, and no other that they accept fits anything more to the

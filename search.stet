@@ -262,6 +262,44 @@ pub fn Findings.widened(
   (clues, families)
 }
 
+// Returns the clues again, without the suspects that need a cut or a rounding which none of the
+// families has.
+pub fn Findings.clues_for(self, families: [Family], known: [Text]) -> List<Clue> {
+  proved require @scope.texts.all_distinct(text => text)
+  proved require every family in families {
+    every chain in family.chains { is_tried(chain.steps, @scope.texts, @scope.kinds) }
+  }
+
+  claim never panics except ["deep recursion"]
+  claim terminates
+  claim texts_of(result) == @scope.texts and is_indexed(families, result, known)
+  claim every clue in result { clue.is_within(known) }
+
+  used = fixed_steps_of(families)
+  unused = (roundings_for(@scope.texts) + @useful.keys()).filter(step => not used.has(step))
+  scope = Scope { ..@scope, ruled_out: Set.of(unused) }
+  (clues, _useful, _routes) = find_suspects(known, scope.texts, scope)
+  prove every family in families {
+    every chain in family.chains { scope.tries(chain.steps) }
+  } by {
+    prove every step in chain.steps { not scope.skips(step) }
+  }
+
+  proof traces_serve(families, clues, _useful, _routes, known, scope)
+  clues
+}
+
+// Returns the families' steps, apart from their date conversions.
+fn fixed_steps_of(families: [Family]) -> Set<Step> {
+  claim every family in families {
+    every chain in family.chains {
+      every step in chain.steps { step is :date_conversion(_) or result.has(step) }
+    }
+  }
+
+  Set.of(families.flat_map(family => family.front.steps + family.back.steps))
+}
+
 fn families_for(useful: Set<Step>, targets: [Text], scope: Scope) -> List<Family> {
   proved require every step in useful { scope.has(step) }
   claim never panics

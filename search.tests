@@ -43,3 +43,12 @@ test "a year is only kept if it's filled in on the way to a record" {
       .map(chain => "{chain}")
     == ["read as a date (month first, short, in 2021)"]
 }
+
+test "a narrower search only keeps the suspects that the families' cuts could lead from" {
+  known: List<Text> = ["00123", "12399", "123", "0012345"]
+  findings = search(known, ["123"], [:lost_zeros, :truncation])
+  expect findings.clues[0].suspects.sorted() == [0, 1, 2, 3]
+
+  cut_first = Family.new([:truncation(5), :lost_zeros], Frozen.of([[]]), [])
+  expect findings.clues_for([cut_first], known)[0].suspects.sorted() == [0, 2, 3]
+}
