@@ -250,6 +250,18 @@ fn compare_with_model(
     == rows.map(row => placeholders.has(row))
   expect report.outcomes.map(each => offered(each)) == rows.map(row => behind(row, known, images))
 
+  // A marked row's steps come from the first listed chain that fits, if there is one.
+  for row, outcome in report.outcomes {
+    :placeholder(listed) = outcome else continue
+    for each in listed.value {
+      expect each.chain.apply(each.original) == rows[row]
+      if report.accepted.first_where(chain => chain.apply(each.original) == rows[row])
+          is some(first) {
+        expect each.chain == first.trimmed_for(each.original)
+      }
+    }
+  }
+
   for chain in report.accepted { expect images.has(known.map(id => chain.apply(id))) }
   expect_no_idle_damage(report.accepted, known, records)
   expect_styles_in_order(report.accepted, known, records)
