@@ -16,7 +16,7 @@ fn main() {
       :recovered(found) => "{records[row]} is {found.original}: {found.chain}"
       :ambiguous(candidates) => "{records[row]} has {candidates.value.size} candidates"
       :unmatched => "{records[row]} fits nothing"
-      :placeholder => "{records[row]} is a placeholder"
+      :placeholder(listed) => "{records[row]} is a placeholder with {listed.value.size} candidates"
     })
   }
 }
@@ -33,7 +33,7 @@ demo/main.stet prints a whole report. Build it with `stet build demo/main.stet -
 | Call | What it returns |
 |-|-|
 | `recover(known, records, kinds)` | A report: `outcomes`, one for each record; the `accepted` chains; and the `vulnerable` identifiers, which those chains or the defaults would change |
-| `recover(known, records, kinds, placeholders: ["0", "n/a"])` | The same, with the rows that hold those texts marked, and left out of the evidence |
+| `recover(known, records, kinds, placeholders: ["0", "n/a"])` | The same, with the rows that hold those texts marked, and left out of the evidence. Each still lists the identifiers that fit it |
 | `find_vulnerable(known, kinds)` | The warning for the defaults alone, before any damage is done. They're what Excel does, and the plain float step, as far as you name their kinds |
 | `hazard.is_collision()` | Whether several identifiers could end up as the text of one entry in that warning |
 | `chain.apply(identifier)` | What a chain makes of an identifier, so that you can check a recovery |
@@ -49,14 +49,16 @@ report = unmangle.recover(known, records, Kind.all, placeholders: ["0", "9"])
 The loop above then prints this. Without the placeholders, 0 and 9 would bring in a cut to one character, and 9 would come back as 90210.
 ```text
 123 is 00123: zeros lost
-0 is a placeholder
+0 is a placeholder with 0 candidates
 456 is 00456: zeros lost
-9 is a placeholder
+9 is a placeholder with 0 candidates
 777 fits nothing
 ```
-A row holds a placeholder if its whole text is exactly one in the list, which may include the empty text. Its outcome is `:placeholder`, so a `match` on an outcome needs an arm for that, even if you name none. Listing a text twice, or one that no row holds, changes nothing. If you give a `Support` too, it comes first.
+A row holds a placeholder if its whole text is exactly one in the list, which may include the empty text. Its outcome is `:placeholder(listed)`, so a `match` on an outcome needs an arm for that, even if you name none. Listing a text twice, or one that no row holds, changes nothing. If you give a `Support` too, it comes first.
 
-The accepted chains, the warning and every other row's outcome are just what they'd be if you had taken those rows out. So such a row adds to no score or count, and shows no exponent, style or year. In the rest of this page, the records and the column don't include it.
+A marked row might be a real record all the same. So `listed.value` has every identifier that fits it under the accepted chains, counting the tied ones that `accepted` leaves out. Each comes once, in the order of your list, with steps that reproduce the row's text. None is chosen, even if only one fits, and the list is empty if none does. If 00000 were known too, the row 0 would list it, by "zeros lost".
+
+The accepted chains, the warning and every other row's outcome are just what they'd be if you had taken those rows out. So a marked row adds to no score or count, and shows no exponent, style or year. In the rest of this page, the records and the column don't include it.
 
 ## The damage
 | Kind | Examples | Worked out from the column |
@@ -94,7 +96,7 @@ Of tied chains with equally many steps, those with no float step are listed firs
 ## Limits
 The column can't tell a placeholder from rare damage, so rule 4 only counts. Records that really were cut or rounded are unmatched if they're too few, unless they fit in some other way. Placeholders still bring in a cut if there are enough of them, and two are enough in a column of up to 100 distinct records. A chain's count includes the records that only need its other steps, so ten codes that lost a zero can carry the stray 9876 in under "zeros lost, then cut to 4 characters". The first round doesn't use the rule at all. So name the placeholders that you know of, as in [Placeholders](#placeholders).
 
-A row that holds a named placeholder is marked even if it's one of your identifiers, or could have come from one. If you name 0, and 00000 lost its zeros, that row is marked too. To see whether that could happen, look for the placeholder in your list and among the warning's texts.
+A row that holds a named placeholder is marked even if it's one of your identifiers, or could have come from one. If you name 0, and 00000 lost its zeros, that row is marked too, and lists 00000. Nothing in the column can say whether it's that or a missing value.
 
 This is inference, so a record can fit by chance if its true identifier isn't in your list, or if its damage was too rare to be accepted. One record is enough for the first round, so even the wrong list can recover a few. If most records come back unmatched, distrust the rest.
 
@@ -108,26 +110,50 @@ A float step never comes after a date conversion, so the serial number 44441.0 i
 
 1-Mar-21 is rewritten like any other full date, as 3/1/2021 for one, though Excel is thought to show it as it is.
 
-Time grows with the number of identifiers, and with their length. In test/large.stet, 100,000 identifiers and as many records take from 1 to about 20 seconds with the four kinds other than floats. Placeholders that you don't name add little to a column of codes, but took 100,000 dates such as 21-03-87 from 17 seconds to 40. A merged column takes longer, since more chains come close to the best: 100,000 numbers of 3 to 19 digits took 35 seconds. The slowest that we know of is a merged column of 33,000 such numbers and as many full dates, which took nearly 5 minutes. Naming fewer kinds helps.
+### Time and memory
+Both grow with the number of identifiers, and time also with their length. These were measured on one machine, with all five kinds named. The memory is the whole program's peak. "Excel" is the General format with 6 digits, then lost zeros, then dates read month first and written as 2-Sep.
 
-Naming float conversion too, as `Kind.all` does, makes a column of numbers take two to four times as long. In slow/long_ids.stet, with all five kinds, 100,000 ids of 19 digits that went through one style take about 10 seconds, or about 30 in the capital style. The slowest of those that we know of are round ids, all multiples of 100,000,000,000, which take about 50 seconds in that style.
+| Identifiers | What happened to the column | Seconds | MB |
+|-|-|-|-|
+| 5,000 numbers of 1 to 13 digits, 5,000 part numbers such as 7-21-4830, and 3-4 | Excel | 0.7 | 21 |
+| 20,000 numbers of 3 to 19 digits | Nothing | 0.6 | 18 |
+| 20,000 such numbers, and SEPT2 | Excel | 2.6 | 21 |
+| 20,000 such numbers | Excel, on every other row | 4 to 7 | 53 |
+| 100,000 such numbers | Excel, on every other row | 20 | 119 |
+| 5,000 five-digit codes, 5,000 bar codes, and the 336 codes from 1-1 to 12-28 | Excel, and 500 are missing from the list | 2.5 | 14 |
+| 5,000 ids of 77 digits | Excel | 15 | 14 |
+| 1,000 ids of 308 digits | Excel | 30 | 14 |
+| 100,000 of each shape in test/large.stet | Various trips | 0.4 to 23 | 236 |
+| 100,000 ids of 19 digits, in slow/long_ids.stet | One float style | 5 to 44 | 239 |
+
+These are the worst that we know of.
+
+| Identifiers | What happened to the column | Seconds | MB |
+|-|-|-|-|
+| 100,000 dates such as 21-03-87 | Excel | 4 | 379 |
+| 5,000 numbers of 1 to 13 digits, 5,000 part numbers, and the 336 codes | Excel, on every other row | 107 | 292 |
+| 20,000 numbers of 3 to 19 digits, and the 336 codes | It holds 20,000 other numbers, through Excel | 247 | 30 |
+| 33,000 numbers of 3 to 19 digits, and as many full dates | Excel, on every other row | 353 | 133 |
+
+A merged column or the wrong list is slow because many chains come close to the best. If thousands are accepted, as in the second row, the warning itself is large. Naming fewer kinds helps, above all leaving out float conversion for a column of numbers. Rows that hold named placeholders get a search of their own, which usually adds less than half to the time. It can double it if few records fit any chain.
 
 ## What's proved, and what's tested
-These are proved of every call of `recover`. A record is *offered* the identifier that it's recovered as, or else its candidates.
-- There's one outcome for each row, and it's `:placeholder` exactly when the row's text is one that you named. The accepted chains, the warning and every other row's outcome are those of the same call with no placeholders and those rows taken out.
-- A record is offered exactly the identifiers that fit it under the rules in "How chains are accepted", with any `Support`. That counts every tied chain, including those that `accepted` leaves out, and `accepted` has no chain that the rules don't accept. acceptance.stet states those rules for the prover.
+These are proved of every call of `recover`. A record is *offered* the identifier that it's recovered as, or else its candidates, and a marked row is offered those that it lists.
+- There's one outcome for each row, and it's `:placeholder`, and so never recovered, exactly when the row's text is one that you named. The accepted chains, the warning and every other row's outcome are those of the same call with no placeholders and those rows taken out.
+- Every row, marked or not, is offered exactly the identifiers that fit it under the rules in "How chains are accepted", with any `Support`. That counts every tied chain, including those that `accepted` leaves out, and `accepted` has no chain that the rules don't accept. acceptance.stet states those rules for the prover.
 - If a chain in `accepted` cuts or rounds, and didn't win the first round, it explains as many of the remaining records as rule 4 asks.
 - A record is recovered if exactly one identifier fits. If several do, each is listed once, in the order of your list, and it's unmatched only if none does.
 - If every record came from one of your identifiers by the same chain, and that chain is tried, each is offered its true identifier, and none is recovered as another. This doesn't cover a column with a stray record, which can tip the score toward a wrong chain. Nor does it cover a chain whose later step removed every sign of an exponent, a float style or a year, since that chain isn't tried. An example is Excel's 1.23457E+11, which a script then wrote as 123457000000.
 - A record that is in your list is never unmatched or recovered as a different identifier. It may still have been damaged into that text, as [Limits](#limits) says of a merged column.
 - A recovered identifier or a candidate is in your list, and comes with steps that reproduce the record's text exactly. They're the steps that changed it, in the first chain of `accepted` that fits.
+- A marked row lists each identifier once, in the order of your list, with steps that reproduce its text exactly. They're the steps that changed it, in some chain that the rules accept.
 - No step in the report is of a kind that you didn't name.
 
 These are proved of `recover` and `find_vulnerable`. The warning's chains are the defaults, and for `recover` also those that are listed in `accepted`.
 - Every change that those chains make to one of your identifiers is in the warning, and every entry is for such a change. An identifier that isn't in it can still be damaged in other ways, even by a tied chain that `accepted` leaves out.
 - A text has one entry, which lists just the identifiers that end up as that text under those chains, in the order of your list. `is_collision()` is true exactly when there are two or more.
 - The warning names only the kinds that you asked for.
-- A call ends, and doesn't panic unless memory or the stack runs out. Nothing is proved about how long it takes.
+- A call ends, and doesn't panic unless memory or the stack runs out. Nothing is proved about how long it takes, or how much memory.
 
 The following are only tested. The proofs assume that the first four are right, and that Stet's library does what it says.
 - That each step is of the kind, and does the damage, that the table says, with exact digits. Numbers of up to 30 digits are compared with arithmetic, longer ones have examples, and dates are compared with a calendar. The steps were written from Excel's known behavior, and haven't been compared with a running spreadsheet.
@@ -135,5 +161,6 @@ The following are only tested. The proofs assume that the first four are right, 
 - Whether a record shows an exponent, a fraction of .0 or a year, which decides whether a chain with one is tried.
 - Which chains are the defaults.
 - That `accepted` leaves out the chains that add nothing, names the highest count of digits that fits, lists tied float styles in order, and doesn't depend on the order of the rows.
+- That a marked row's steps come from a chain in `accepted` if one fits.
 
-tests/model.tests also compares the outcomes and the warning with a slow model that tries every chain, on short codes, long numbers and dates, with named placeholders, and on columns long enough for rule 4 to matter. tests/work.tests limits the work for each row, on ten shapes of identifier in undamaged, damaged, merged and partly unknown columns, with float conversion and without.
+tests/model.tests also compares the outcomes and the warning with a slow model that tries every chain, on short codes, long numbers and dates, with named placeholders, and on columns long enough for rule 4 to matter. tests/work.tests limits the work for each row, on ten shapes of identifier in undamaged, damaged, merged and partly unknown columns, with float conversion and without, and the work that placeholders add. tests/memory.tests limits the memory for numbers beside identifiers that look like dates.
