@@ -194,11 +194,8 @@ fn in_listing_order(families: [Family]) -> List<Family> {
   }
 
   var parts = List<Family>(), pool = ChoicePool()
-  for done, family in families {
+  for family in families {
     invariant every part in parts { is_part_of(part, families) }
-    invariant every each in families[..done] {
-      every chain in each.chains { is_among(chain, parts) }
-    }
 
     if family.chain(0).float_style() is none {
       parts.push(family)
@@ -330,14 +327,6 @@ fn Runner.past(hurdle: Hurdle, known: [Text], clues: [Clue], routes: Routes) -> 
 
   var barred = BitSet()
   for clue in clues {
-    invariant every at: Int {
-      if barred.has(at) {
-        any each in clues {
-          each.position == at and hurdle.rules_out(each, known, routes)
-        }
-      }
-    }
-
     if hurdle.bars(clue, known, routes) { barred.add(clue.position) }
   }
 
@@ -362,19 +351,9 @@ fn apply_hurdles(
 
   var starts = Map<Hurdle, Runner>()
   for at, family in families {
-    invariant runners.size == families.size
     invariant every hurdle, start in starts { start.starts_past(hurdle, known, clues, routes) }
-    invariant every i, each in families {
-      runners[i].improves_on((old runners)[i], each, known, clues)
-    }
 
     for hurdle in hurdles_of(family) {
-      invariant runners.size == families.size
-      invariant every each, start in starts { start.starts_past(each, known, clues, routes) }
-      invariant every i, each in families {
-        runners[i].improves_on((old runners)[i], each, known, clues)
-      }
-
       if not starts.has(hurdle) { starts[hurdle] = Runner.past(hurdle, known, clues, routes) }
       start = starts[hurdle]
       prove every chain in family.chains { start.is_true_of(chain, known, clues) } by {
@@ -418,11 +397,8 @@ fn Runner.advance(
 
   claim not result.is_empty() or @has_run(lap + 1, family, known, clues)
 
-  prove every chain in family.chains { @laps <= misses(chain, known, clues) } by {
-    laps_are_missed(self, chain, known, clues)
-  }
+  prove every chain in family.chains { @laps <= misses(chain, known, clues) }
 
-  prove @laps <= misses(family.chains[0], known, clues)
   if lap < @laps { return [] }
   next_miss = clues[@position..].find_where(clue => {
     not @barred.has(clue.position) and all_miss(family, known, clue)
@@ -612,13 +588,6 @@ fn first_to_fit(families: [Family], original: Text, take texts: Set<Text>) -> Li
     if texts.is_empty() { break }
     images = family.images(original)
     for done, (member, image) in images {
-      invariant every position in positions { chain_at(families, position) is not none }
-      invariant every text in old texts {
-        texts.has(text)
-          or text == original
-          or any position in positions { fits_at(families, position, original, text) }
-      }
-
       invariant every text in texts {
         every each in families[..at] { not fits(original, each.chains, text) }
       }

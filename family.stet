@@ -120,12 +120,6 @@ pub fn Family.common_text(self, id: Str) -> Text? {
   }
 
   text = @front.apply(id)
-  prove every member, chain in @chains {
-    after_steps(chain.steps, id) == finished(text, conversion_in(@choices.value[member]), @back)
-  } by {
-    goes_through(self, member, id)
-  }
-
   if dates.is_date(text) { none } else { @back.apply(text) }
 }
 
@@ -148,14 +142,7 @@ pub fn Family.images(self, id: Str) -> List<(Size, Text)> {
   lacks_year = dates.lacks_year(date)
   var images = List<(Size, Text)>(), previous: DateConversion? = none
   for member, choice in @choices.value {
-    invariant every image in images {
-      @chains.get(image.0) is some(chain) and after_steps(chain.steps, id) == image.1
-    }
-
     invariant member == 0 or any image in images { image.1 == finished(date, previous, @back) }
-    invariant every at in 0..member {
-      any image in images { after_steps(@chains[at].steps, id) == image.1 }
-    }
 
     each = conversion_in(choice)
     conversion = if lacks_year { each } else { each?.without_year() }
@@ -191,13 +178,10 @@ pub fn Family.scores(self, ids: [Text], texts: [Text], edit cache: DateCache) ->
   wanted = Set.of(texts)
   var from_others = Map<DateConversion?, Set<Text>>(), scores = List<Size>()
   for done, choice in @choices.value {
-    invariant identical(cache.texts, old cache.texts)
     invariant cache.batches.get(yearless_at) == yearless and cache.batches.get(others_at) == others
-    invariant scores.size == done
     invariant every at in 0..done { scores[at] == score(@chains[at].steps, ids, texts) }
     invariant every plain, reached in from_others { others.reaches(reached, plain, wanted) }
 
-    spec chain = @chains[done]
     conversion = conversion_in(choice)
     plain = conversion?.without_year()
     if not from_others.has(plain) { from_others[plain] = cache.reached(others_at, plain, wanted) }
@@ -206,7 +190,6 @@ pub fn Family.scores(self, ids: [Text], texts: [Text], edit cache: DateCache) ->
     own = cache.reached(yearless_at, conversion, wanted)
     proof reaches_what_fits(self, done, ids, yearless, others, wanted, shared, own)
     proof counts_both(texts, shared, own)
-    prove score(chain.steps, ids, texts) == texts.count(text => shared.has(text) or own.has(text))
     scores.push(shared.size + own.count(text => not shared.has(text)))
   }
 

@@ -29,6 +29,7 @@ pub fn chains_for_marked(
 
   var winners = List<Family>()
   for done, round in rounds {
+    // Every chain that wins one of the rounds so far is among them.
     invariant are_winners(winners, families, column, rounds[..done])
 
     tied = round.winners_among(families, known, findings, support)
@@ -75,9 +76,9 @@ fn Round.winners_among(
     every chain in family.chains { is_among(chain, result) == @is_won_by(chain.steps, column) }
   }
 
+  // No chain that has its support can beat the round's score, so those that reach it are the best.
   clues = @hopeful_clues(known, findings)
   (tied, _) = best_chains(known, clues, families, findings.routes, @score, @lossy_min_score)
-  proof leaders_win(self, column, findings, families, clues)
   in_listing_order(tied)
 }
 
@@ -91,13 +92,7 @@ fn losing_steps(known: [Text], findings: Findings, rounds: [Round]) -> Set<Step>
   }
 
   var losing = steps_to_doubt(findings.scope.texts, findings.scope.kinds)
-  for done, round in rounds {
-    invariant every step in losing {
-      every each in rounds[..done] { each.is_lost_with(step, known, findings) }
-    }
-
-    losing = round.losers_among(losing, known, findings)
-  }
+  for round in rounds { losing = round.losers_among(losing, known, findings) }
 
   Set.of(losing)
 }
@@ -111,8 +106,6 @@ fn Round.losers_among(self, steps: [Step], known: [Text], findings: Findings) ->
   clues = @hopeful_clues(known, findings)
   var losers = List<Step>()
   for step in steps {
-    invariant every each in losers { steps.has(each) and @is_lost_with(each, known, findings) }
-
     if misses_over(clues.size - @score, step, known, clues, findings.routes) {
       proof barred_step_loses(self, step, known, findings, clues)
       losers.push(step)
@@ -142,14 +135,6 @@ fn misses_over(limit: Int, step: Step, known: [Text], clues: [Clue], routes: Rou
   claim never panics
   claim if result { costs_over(limit, step, known, clues, routes) }
 
-  prove every chain: Chain {
-    if acceptance.is_short_chain(chain.steps) and chain.steps.has(step) {
-      is_a_hurdle(step, chain.steps)
-    }
-  } by {
-    step_is_a_hurdle(step, chain.steps)
-  }
-
   match step {
     :rounding(rounding, precision) => {
       bars_over(limit, :rounding(rounding, precision), known, clues, routes)
@@ -171,7 +156,6 @@ fn bars_over(limit: Int, hurdle: Hurdle, known: [Text], clues: [Clue], routes: R
 
   var barred = 0
   for done, clue in clues {
-    invariant 0 <= barred <= done
     invariant every chain: Chain {
       if hurdle.is_in(chain.steps) and is_traced(chain, known, clues, routes) {
         barred <= misses(chain, known, clues[..done])

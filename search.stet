@@ -278,14 +278,13 @@ pub fn Findings.clues_for(self, families: [Family], known: [Text]) -> List<Clue>
   used = fixed_steps_of(families)
   unused = (roundings_for(@scope.texts) + @useful.keys()).filter(step => not used.has(step))
   scope = Scope { ..@scope, ruled_out: Set.of(unused) }
-  (clues, _useful, _routes) = find_suspects(known, scope.texts, scope)
+  (clues, _, _) = find_suspects(known, scope.texts, scope)
   prove every family in families {
     every chain in family.chains { scope.tries(chain.steps) }
   } by {
     prove every step in chain.steps { not scope.skips(step) }
   }
 
-  proof traces_serve(families, clues, _useful, _routes, known, scope)
   clues
 }
 
@@ -443,8 +442,6 @@ fn stage_for(kind: Kind, targets: [Text], scope: Scope) -> Stage {
       tried.has(step)
         or (step is :truncation(width) and every text in targets { text.char_count() != width })
     }
-  } by {
-    cases kind
   }
 
   steps = tried.filter(step => not scope.skips(step))
@@ -628,7 +625,6 @@ fn families_of(steps: [Step], cuts: [Width], lengths: Set<Width>) -> List<Family
   } by {
     splits_by_kind(chain, steps, cuts)
     prove fronts.has(front_of(chain)) and conversions.has(of_kind(chain, :date_conversion))
-    prove has_every_cut(families, front_of(chain), conversions, cuts, lengths)
   }
 
   families

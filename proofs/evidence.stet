@@ -83,14 +83,6 @@ spec fn Runner.is_true_of(self, chain: Chain, known: [Text], clues: [Clue]) -> B
         + clues[@position..].count(clue => @barred.has(clue.position))
 }
 
-proof fn laps_are_missed(runner: Runner, chain: Chain, known: [Text], clues: [Clue]) {
-  require runner.is_true_of(chain, known, clues)
-  claim runner.laps <= misses(chain, known, clues)
-
-  ahead = clues[runner.position..]
-  prove ahead.count(clue => runner.barred.has(clue.position)) <= misses(chain, known, ahead)
-}
-
 proof fn miss_adds_a_lap(
   before: Runner,
   after: Runner,
@@ -196,12 +188,6 @@ proof fn drops_out(
   claim runner.keeps_up(lap + 1, family, known, clues, lossy_min_score)
   claim every chain in family.chains {
     not stays_in(chain, clues.size - misses(chain, known, clues), lossy_min_score)
-  }
-
-  prove every chain in family.chains {
-    not stays_in(chain, clues.size - misses(chain, known, clues), lossy_min_score)
-  } by {
-    if runner.has_run(lap, family, known, clues) { laps_are_missed(runner, chain, known, clues) }
   }
 }
 
@@ -575,10 +561,6 @@ proof fn kept_show_all(column: Column, accepted: [Family], clues: [Clue], kept: 
   }
 
   claim show_all([Chain {}] + kept, column, texts_of(clues))
-
-  prove every text in texts_of(clues) {
-    any clue in clues { clue.text == text }
-  }
 }
 
 // Whether each round is as it says, and has any chain that the rules accept and that's still to
@@ -621,10 +603,6 @@ proof fn notes_the_round(
 
   claim round.is_true_of(column, findings.clues)
   claim every steps: List<Step> {
-    column.is_best(steps, texts, min_score) == round.is_won_by(steps, column)
-  }
-
-  prove every steps: List<Step> {
     column.is_best(steps, texts, min_score) == round.is_won_by(steps, column)
   }
 }

@@ -22,48 +22,12 @@ proof fn hopeful_decide(round: Round, left: [Clue], known: [Text], findings: Fin
   claim round.is_scored_by(hopeful, known, findings)
 
   prove texts_of(left) == round.texts
-  prove every clue in left { findings.clues.has(clue) }
-  has_no_repeats(left)
-  stay_distinct(left, clue => not clue.suspects.is_empty())
   prove every chain: Chain {
     if is_tried(chain.steps, findings.scope.texts, findings.scope.kinds) {
       score(chain.steps, known, round.texts) == hopeful.size - misses(chain, known, hopeful)
     }
   } by {
-    prove findings.scope.tries(chain.steps)
     scores_by_misses(chain, known, left)
-  }
-}
-
-// No chain that stays in can beat the round's score, so those that reach it lead.
-proof fn leaders_win(
-  round: Round,
-  column: Column,
-  findings: Findings,
-  families: [Family],
-  clues: [Clue],
-) {
-  require column.texts == findings.scope.texts, column.kinds == findings.scope.kinds
-  require round.is_true_of(column, findings.clues),
-    round.is_scored_by(clues, column.known, findings)
-  require every family in families {
-    every chain in family.chains { column.tries(chain.steps) }
-  }
-
-  claim every family in families {
-    every chain in family.chains {
-      round.is_won_by(chain.steps, column)
-        == leads(chain, families, column.known, clues, round.score, round.lossy_min_score)
-    }
-  }
-
-  prove every family in families {
-    every chain in family.chains {
-      hits = clues.size - misses(chain, column.known, clues)
-      round.is_won_by(chain.steps, column)
-          == (hits >= round.score and stays_in(chain, hits, round.lossy_min_score))
-        and if round.is_won_by(chain.steps, column) { hits == round.score }
-    }
   }
 }
 
@@ -83,21 +47,6 @@ spec fn costs_over(limit: Int, step: Step, known: [Text], clues: [Clue], routes:
       misses(chain, known, clues) > limit
     }
   }
-}
-
-// Whether the step is where a hurdle has to be, if it's a cut or a rounding.
-spec fn is_a_hurdle(step: Step, steps: [Step]) -> Bool {
-  match step {
-    :rounding(rounding, precision) => Hurdle.rounding(rounding, precision).is_in(steps)
-    :truncation(width) =>
-      Hurdle.first_cut(width).is_in(steps) or Hurdle.last_cut(width).is_in(steps)
-    :lost_zeros | :float_conversion(_) | :date_conversion(_) => true
-  }
-}
-
-proof fn step_is_a_hurdle(step: Step, steps: [Step]) {
-  require acceptance.is_short_chain(steps), steps.has(step)
-  claim is_a_hurdle(step, steps)
 }
 
 // Whether every chain that's tried and has the step falls short of the round's score.
@@ -129,7 +78,6 @@ proof fn barred_step_loses(
     chain = Chain { steps }
     prove findings.scope.tries(chain.steps)
     prove is_traced(chain, known, clues, findings.routes)
-    prove misses(chain, known, clues) > clues.size - round.score
   }
 }
 
@@ -165,10 +113,6 @@ proof fn stand_in_wins(
   require search.stands_for(chain, steps, column.known, column.texts + marked)
   claim round.is_won_by(chain.steps, column)
   claim search.stands_for(chain, steps, column.known, marked)
-
-  prove every i, at in round.positions { column.texts[at] == round.texts[i] }
-
-  stand_in_scores(chain, steps, column.known, column.texts + marked, round.texts)
 }
 
 // A round's winner has no losing step, so the search has kept a stand-in for it.
@@ -198,6 +142,7 @@ proof fn winners_have_stand_ins(
 
   claim have_stand_ins(column, rounds, families, marked)
 
+  // A winner has a stand-in.
   prove every steps: List<Step> {
     every round in rounds {
       if round.is_won_by(steps, column) {
@@ -208,6 +153,7 @@ proof fn winners_have_stand_ins(
     prove every step in steps { not round.is_lost_with(step, column.known, findings) }
   }
 
+  // And that scores at least as much, so it wins too.
   prove every steps: List<Step> {
     every round in rounds {
       every family in families {
@@ -315,20 +261,4 @@ proof fn nothing_fits(column: Column, rounds: [Round], families: [Family], clues
       }
     }
   }
-
-  prove every steps: List<Step> {
-    every clue in clues {
-      every id in column.known {
-        if column.accepts(steps) and after_steps(steps, id) == clue.text { id == clue.text }
-      }
-    }
-  } by {
-    prove texts_of(clues).has(clue.text)
-  }
-
-  prove every text in texts_of(clues) {
-    any clue in clues { clue.text == text }
-  }
-
-  kept_show_all(column, [], clues, [])
 }

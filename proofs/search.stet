@@ -661,10 +661,6 @@ proof fn makes_all_chains(
   }
 
   claim are_all_chains(families, useful, targets)
-
-  prove every chain: List<Step> {
-    is_useful_chain(chain, useful) == is_chain_of(chain, steps, cuts)
-  }
 }
 
 // The chains of the useful steps are all in the scope, and stand in for every other chain that is.
@@ -684,23 +680,13 @@ proof fn families_suffice(
     every chain in family.chains { scope.tries(chain.steps) }
   }
 
-  claim is_among(Chain {}, families) by {
-    prove is_useful_chain([], useful) and has_chain(families, [])
-  }
+  claim is_among(Chain {}, families)
 
   claim every tried: List<Step> {
     if scope.tries(tried) { has_stand_in(tried, families, known, targets) }
   } by {
     kept = useful_part(tried, useful)
     useful_part_stands_in(tried, useful, known, targets, scope)
-    prove is_useful_chain(kept, useful)
-    if ends_at_a_length(kept, targets) {
-      prove has_chain(families, kept)
-    } else {
-      uncut = kept[..kept.size - 1]
-      last_cut_is_idle(kept, known, targets)
-      prove is_useful_chain(uncut, useful)
-      prove has_chain(families, uncut)
-    }
+    if not ends_at_a_length(kept, targets) { last_cut_is_idle(kept, known, targets) }
   }
 }
