@@ -145,8 +145,8 @@ These are proved of every call of `recover`. A record is *offered* the identifie
 - A record is recovered if exactly one identifier fits. If several do, each is listed once, in the order of your list, and it's unmatched only if none does.
 - If every record came from one of your identifiers by the same chain, and that chain is tried, each is offered its true identifier, and none is recovered as another. This doesn't cover a column with a stray record, which can tip the score toward a wrong chain. Nor does it cover a chain whose later step removed every sign of an exponent, a float style or a year, since that chain isn't tried. An example is Excel's 1.23457E+11, which a script then wrote as 123457000000.
 - A record that is in your list is never unmatched or recovered as a different identifier. It may still have been damaged into that text, as [Limits](#limits) says of a merged column.
-- A recovered identifier or a candidate is in your list, and comes with steps that reproduce the record's text exactly. They're the steps that changed it, in the first chain of `accepted` that fits.
-- A marked row lists each identifier once, in the order of your list, with steps that reproduce its text exactly. They're the steps that changed it, in some chain that the rules accept.
+- A recovered identifier, or an ambiguous record's candidate, is in your list, and comes with steps that reproduce the record's text exactly. They're the steps that changed it, in the first chain of `accepted` that fits.
+- A marked row lists only identifiers from your list, each once and in its order, with steps that reproduce its text exactly. They're the steps that changed it, in some chain that the rules accept.
 - No step in the report is of a kind that you didn't name.
 
 These are proved of `recover` and `find_vulnerable`. The warning's chains are the defaults, and for `recover` also those that are listed in `accepted`.
