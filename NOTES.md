@@ -4,20 +4,15 @@
 None.
 
 ## Rules that must always hold
-1. A recovered identifier is one of mine, and the chain that comes with it turns it into my record's text exactly.
-2. If two of my identifiers fit a record under the accepted chains, neither is chosen, and I'm shown all that fit.
-3. A record is only left unmatched if nothing fits it under the accepted chains.
-4. A record that already is one of my identifiers is never turned into another one.
-5. If my whole column went through one of the chains that are tried, no record is recovered as the wrong identifier.
-6. No digit is lost in recovery, however long the number, and no kind of damage is used that I didn't ask for.
-7. I'm warned of every identifier that the chains listed in `accepted` would change.
-8. Records that are too few for the support in README.md never bring in a cut or a rounding after the first round.
-9. A record is offered exactly the identifiers that fit it under README.md's rules for accepting chains, with any `Support`.
-10. The float step is exact for a number of any length: every digit counts toward which float is nearest, and what it writes reads back as that float. It never changes the value of a whole number of up to 15 digits.
-11. If I don't name float conversion, it changes nothing in my report or my warning, and takes no time.
-12. A row is marked as a placeholder just when its whole text is one that I named. It's never recovered, and is no evidence. Rules 2, 4 and 9 hold for it too, so it lists exactly the identifiers that fit it, each with steps that reproduce its text.
-13. The accepted chains, the warning and the outcome of every other row are just what they'd be if I had taken the placeholder rows out.
-14. If I name no placeholders, they change nothing in my report, and take no time.
+1. A record is offered exactly the identifiers that fit it under README.md's rules for accepting chains, with any `Support`. So it's only unmatched if none fits. If several fit, none is chosen, and I'm shown them all.
+2. Every identifier that I'm offered is one of mine, and the chain that comes with it turns it into my record's text exactly.
+3. A record that already is one of my identifiers is never turned into another one.
+4. If my whole column went through one of the chains that are tried, no record is recovered as the wrong identifier.
+5. No kind of damage is used that I didn't ask for.
+6. Records that are too few for the support in README.md never bring in a cut or a rounding after the first round.
+7. No digit is lost in recovery, however long the number. In the float step, every digit counts toward which float is nearest, and what it writes reads back as that float. That step never changes the value of a whole number of up to 15 digits.
+8. I'm warned of every identifier that the chains listed in `accepted` would change.
+9. A row is marked as a placeholder just when its whole text is one that I named. It's never recovered, but rules 1 to 3 hold for the identifiers that it lists. It's no evidence: the accepted chains, the warning and every other row's outcome are just what they'd be if I had taken it out.
 
 ## Other rules
 - Text is compared exactly. Nothing is trimmed, and case matters.
