@@ -1,4 +1,4 @@
-import ./helpers { summary }
+import ./tests/reports { summary }
 
 const zeros: List<Chain> = [Chain { steps: [:lost_zeros] }]
 

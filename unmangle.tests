@@ -1,12 +1,4 @@
-import ./helpers { summary }
-
-fn recovered(known: [Text], records: [Text]) -> List<Text> {
-  summary(recover(known, records, Kind.all).outcomes)
-}
-
-fn damage_found(known: [Text], records: [Text]) -> List<Text> {
-  recover(known, records, Kind.all).accepted[1..].map(chain => "{chain}")
-}
+import ./tests/reports { accepted, recovered, summary, warnings }
 
 test "00123 is recovered from 123, with its chain" {
   report = recover(["00123", "00456"], ["123"], [:lost_zeros])
@@ -40,7 +32,7 @@ test "long numbers that lost their last digits" {
   known: List<Text> = ["4111111111111119", "4222222222222226", "4222222222222227"]
   records: List<Text> = ["4111111111111110", "4222222222222220"]
   expect recovered(known, records) == ["4111111111111119", "4222222222222226|4222222222222227"]
-  expect damage_found(known, records) == ["zeroed after 15 digits"]
+  expect accepted(recover(known, records, Kind.all)) == ["undamaged", "zeroed after 15 digits"]
 }
 
 test "numbers that a float couldn't tell apart are kept apart" {
@@ -58,7 +50,8 @@ test "one trip can damage each identifier in its own way" {
   known: List<Text> = ["00123", "0123456789012", "SEPT2", "2310009E13", "TP53"]
   records: List<Text> = ["123", "1.23457E+11", "2-Sep", "2.31E+19", "TP53"]
   expect recovered(known, records) == known
-  expect damage_found(known, records) == [
+  expect accepted(recover(known, records, Kind.all)) == [
+    "undamaged",
     "shown in General format with 6 digits, then zeros lost, then read as a date (month first, day month)",
   ]
 }
@@ -67,7 +60,8 @@ test "the year of a date is worked out from the column" {
   known: List<Text> = ["SEPT2", "MARCH1", "MARC1", "TP53"]
   records: List<Text> = ["44441", "44256", "TP53"]
   expect recovered(known, records) == ["SEPT2", "MARCH1|MARC1", "TP53"]
-  expect damage_found(known, records) == ["read as a date (month first, serial, in 2021)"]
+  expect accepted(recover(known, records, Kind.all))
+    == ["undamaged", "read as a date (month first, serial, in 2021)"]
 }
 
 test "only a number of five digits shows a year" {
@@ -85,7 +79,8 @@ test "the order of day and month is worked out from the column" {
 test "a code such as 1-2-3 is taken for a date" {
   known: List<Text> = ["1-2-3", "1-2-03", "5-6-07"]
   expect recovered(known, ["1/2/2003", "5/6/2007"]) == ["1-2-3|1-2-03", "5-6-07"]
-  expect listed(find_vulnerable(["1-2-3"], Kind.all)) == ["1-2-3 > 1/2/2003", "1-2-3 > 01/02/2003"]
+  expect warnings(find_vulnerable(["1-2-3"], Kind.all))
+    == ["1-2-3 > 1/2/2003", "1-2-3 > 01/02/2003"]
 }
 
 test "a chemical such as 75-05-8 is taken for a date with its year first" {
@@ -97,13 +92,15 @@ test "a chemical such as 75-05-8 is taken for a date with its year first" {
 
 test "truncation can come before or after the spreadsheet" {
   known: List<Text> = ["0012345", "0098765", "5550000"]
-  expect damage_found(known, ["1234", "9876", "555000"]) == ["cut to 6 characters, then zeros lost"]
-  expect damage_found(known, ["1234", "9876", "5550"]) == ["zeros lost, then cut to 4 characters"]
+  expect accepted(recover(known, ["1234", "9876", "555000"], Kind.all))
+    == ["undamaged", "cut to 6 characters, then zeros lost"]
+  expect accepted(recover(known, ["1234", "9876", "5550"], Kind.all))
+    == ["undamaged", "zeros lost, then cut to 4 characters"]
 }
 
 test "the zeros that a rounding leaves can be lost" {
-  expect damage_found(["1.2049", "3.456"], ["1.2", "3.46"])
-    == ["rounded to 3 digits, then zeros lost"]
+  expect accepted(recover(["1.2049", "3.456"], ["1.2", "3.46"], Kind.all))
+    == ["undamaged", "rounded to 3 digits, then zeros lost"]
 }
 
 test "a stray record isn't explained by damage that the others didn't suffer" {
@@ -136,8 +133,7 @@ test "parts of a merged column can have different damage" {
 test "damage that only one record shows is accepted on request" {
   records: List<Text> = ["00123", "00456", "789"]
   expect recovered(merged_known, records) == ["00123", "00456", "?"]
-  expect summary(recover(merged_known, records, Kind.all, Support { min_texts: 1 }).outcomes)
-    == ["00123", "00456", "00789"]
+  expect recovered(merged_known, records, Support { min_texts: 1 }) == ["00123", "00456", "00789"]
 }
 
 test "a further chain has to explain a fair share of what's left" {
@@ -153,13 +149,9 @@ test "a further chain puts earlier recoveries in doubt" {
   expect recovered(known, records)[0] == "00123|12399"
 }
 
-fn listed(hazards: [Hazard]) -> List<Text> {
-  hazards.map(hazard => "{hazard.candidates.map(each => each.original).join("|")} > {hazard.text}")
-}
-
 test "vulnerable identifiers are found before any damage is done" {
   known: List<Text> = ["TP53", "00123", "SEPT2", "4111111111111119", "456", "12E3"]
-  expect listed(find_vulnerable(known, Kind.all)) == [
+  expect warnings(find_vulnerable(known, Kind.all)) == [
     "00123 > 123",
     "SEPT2 > 2-Sep",
     "SEPT2 > 02-Sep",
@@ -169,12 +161,12 @@ test "vulnerable identifiers are found before any damage is done" {
     "12E3 > 12000",
   ]
 
-  expect listed(find_vulnerable(known, [:lost_zeros, :truncation])) == ["00123 > 123"]
+  expect warnings(find_vulnerable(known, [:lost_zeros, :truncation])) == ["00123 > 123"]
 }
 
 test "the warning reads the year first where the order makes no date" {
   known: List<Text> = ["75-05-8", "13-05-8", "12-04-05", "64-17-5", "50-00-0"]
-  expect listed(find_vulnerable(known, Kind.all)) == [
+  expect warnings(find_vulnerable(known, Kind.all)) == [
     "75-05-8 > 5/8/1975",
     "75-05-8 > 08/05/1975",
     "13-05-8 > 5/8/2013",
@@ -186,7 +178,7 @@ test "the warning reads the year first where the order makes no date" {
 
 test "a warning says whether the damage could be undone" {
   hazards = find_vulnerable(["00123", "123", "0456"], [:lost_zeros])
-  expect listed(hazards) == ["00123|123 > 123", "0456 > 456"]
+  expect warnings(hazards) == ["00123|123 > 123", "0456 > 456"]
   expect hazards.map(hazard => hazard.is_collision()) == [true, false]
 }
 
@@ -195,7 +187,7 @@ test "the warning covers the plain float step" {
     "9007199254740992", "9007199254740993", "9007199254740994", "00123", "12E3", "456", "SEPT2",
   ]
   hazards = find_vulnerable(known, [:float_conversion])
-  expect listed(hazards)
+  expect warnings(hazards)
     == ["9007199254740992|9007199254740993 > 9007199254740992", "00123 > 123", "12E3 > 12000"]
   expect hazards.map(hazard => hazard.is_collision()) == [true, false, false]
 }
@@ -206,5 +198,5 @@ test "the warning still names lost zeros where the float step does the same" {
 
 test "a report warns of the damage that it saw, even for identifiers that aren't in the column" {
   report = recover(["AB-100", "CD-100", "CD-101", "X", "007"], ["AB-1"], Kind.all)
-  expect listed(report.vulnerable) == ["AB-100 > AB-1", "CD-100|CD-101 > CD-1", "007 > 7"]
+  expect warnings(report.vulnerable) == ["AB-100 > AB-1", "CD-100|CD-101 > CD-1", "007 > 7"]
 }

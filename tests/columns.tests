@@ -1,7 +1,7 @@
 // What the tests of time and memory make their columns from.
 
 import random
-import unmangle { Chain, DateConversion, Outcome }
+import unmangle { Chain, DateConversion }
 
 pub const excel = Chain {
   steps: [
@@ -55,12 +55,4 @@ pub fn History.column(self, edit rng: random.Rng, ids: [Text]) -> (List<Text>, L
   }
 
   (ids[..if self == :half_unknown { ids.size / 2 } else { ids.size }], records)
-}
-
-pub fn offers(outcome: Outcome, original: Str) -> Bool {
-  match outcome {
-    :recovered(candidate) => candidate.original == original
-    :ambiguous(all) | :placeholder(all) => all.value.any(each => each.original == original)
-    :unmatched => false
-  }
 }

@@ -4,7 +4,7 @@ import random
 import unmangle {
   Chain, DateConversion, DateOrder, DateStyle, FloatStyle, Kind, Outcome, Rounding, Step, Support,
 }
-import ./columns { offers }
+import ./reports { offers }
 
 const year = 2021
 

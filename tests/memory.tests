@@ -3,7 +3,8 @@
 import random
 import tasks
 import unmangle { Kind, Report }
-import ./columns { DateLike, History, excel, numbers, offers, part_numbers }
+import ./columns { DateLike, History, excel, numbers, part_numbers }
+import ./reports { offers }
 
 fn recover_within(megabytes: Int, known: [Text], records: [Text]) -> Report {
   limits = tasks.Limits { memory: megabytes * 1_000_000 }

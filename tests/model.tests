@@ -5,9 +5,9 @@
 import random
 import time
 import unmangle {
-  Chain, DateConversion, DateOrder, DateStyle, FloatStyle, Hazard, Kind, Outcome, Rounding, Step,
-  Support,
+  Chain, DateConversion, DateOrder, DateStyle, FloatStyle, Hazard, Kind, Rounding, Step, Support,
 }
+import ./reports { offered, originals }
 
 // What a chain makes of each known identifier, in order. That's all that the rules ask of a chain,
 // so the model tries every chain, and only keeps one copy of each image.
@@ -149,14 +149,6 @@ fn behind(text: Str, known: [Text], images: [Image]) -> List<Text> {
   found
 }
 
-fn offered(outcome: Outcome) -> List<Text> {
-  match outcome {
-    :recovered(candidate) => [candidate.original]
-    :ambiguous(all) | :placeholder(all) => all.value.map(candidate => candidate.original)
-    :unmatched => []
-  }
-}
-
 // Returns the images of the warning's defaults, as NOTES.md lists them.
 fn default_images(known: [Text], kinds: [Kind]) -> List<Image> {
   american = Step.date_conversion(DateConversion { order: :month_first, style: :day_month })
@@ -186,7 +178,7 @@ fn compare_warning(hazards: [Hazard], known: [Text], images: [Image]) {
 
   expect hazards.size == expected.size
   for hazard in hazards {
-    expect expected.get(hazard.text) == hazard.candidates.map(candidate => candidate.original)
+    expect expected.get(hazard.text) == originals(hazard.candidates)
   }
 }
 
@@ -248,7 +240,8 @@ fn compare_with_model(
   images = accepted_images(known, records, kinds, support)
   expect report.outcomes.map(outcome => outcome is :placeholder(_))
     == rows.map(row => placeholders.has(row))
-  expect report.outcomes.map(each => offered(each)) == rows.map(row => behind(row, known, images))
+  expect report.outcomes.map(each => originals(offered(each)))
+    == rows.map(row => behind(row, known, images))
 
   // A marked row's steps come from the first listed chain that fits, if there is one.
   for row, outcome in report.outcomes {

@@ -1,21 +1,11 @@
 // Columns whose placeholders the caller has named.
 
 import unmangle { Kind, Report, Support }
-import ../helpers { summary }
+import ./reports { accepted, explained, offered, originals, summary, with_chain }
 
 fn recover(known: [Text], records: [Text], placeholders: [Text] = []) -> Report {
   unmangle.recover(known, records, Kind.all, placeholders: placeholders)
 }
-
-// Describes each outcome as `summary` does, but with a recovery's chain, as in "00123: zeros lost".
-fn explained(report: Report) -> List<Text> {
-  report.outcomes.map(outcome => match outcome {
-    :recovered(found) => "{found.original}: {found.chain}"
-    else => summary([outcome])[0]
-  })
-}
-
-fn accepted(report: Report) -> List<Text> { report.accepted.map(chain => "{chain}") }
 
 fn warned_of(report: Report) -> List<Text> { report.vulnerable.map(hazard => hazard.text) }
 
@@ -65,7 +55,7 @@ test "a column may hold nothing but placeholders" {
   expect explained(report) == ["_", "_"]
   expect accepted(report) == ["undamaged"]
   expect warned_of(report) == ["123"]
-  expect report.vulnerable[0].candidates.map(each => each.original) == ["00123"]
+  expect originals(report.vulnerable[0].candidates) == ["00123"]
 }
 
 test "a placeholder shows no style or year" {
@@ -106,23 +96,21 @@ test "a marked row that's an identifier can be told from a missing value" {
 }
 
 // Describes what each marked row lists.
-fn listed(report: Report) -> List<List<Text>> {
-  report.outcomes.filter_map(outcome => {
-    :placeholder(candidates) = outcome else return none
-    candidates.value.map(each => "{each.original}: {each.chain}")
-  })
+fn marked_rows(report: Report) -> List<List<Text>> {
+  marked = report.outcomes.filter(outcome => outcome is :placeholder(_))
+  marked.map(outcome => offered(outcome).map(candidate => with_chain(candidate)))
 }
 
 test "a marked row shows itself if it's an identifier" {
   report = recover(["DE", "NA", "FR"], ["DE", "NA", "FR"], ["NA"])
   expect explained(report) == ["DE: undamaged", "_NA", "FR: undamaged"]
-  expect listed(report) == [["NA: undamaged"]]
+  expect marked_rows(report) == [["NA: undamaged"]]
 }
 
 test "a marked row shows all that fit it, and none is chosen" {
   report = recover(["00000", "09", "009", "00123"], ["0", "9", "123", "n/a"], ["0", "9", "n/a"])
   expect explained(report) == ["_00000", "_09|009", "00123: zeros lost", "_"]
-  expect listed(report) == [["00000: zeros lost"], ["09: zeros lost", "009: zeros lost"], []]
+  expect marked_rows(report) == [["00000: zeros lost"], ["09: zeros lost", "009: zeros lost"], []]
   expect accepted(report) == ["undamaged", "zeros lost"]
 }
 
@@ -134,19 +122,19 @@ test "a marked row counts the tied chains that the report doesn't list" {
     placeholders: ["765000"],
   )
   expect explained(report) == ["1230004: zeroed after 6 digits", "_765432"]
-  expect listed(report) == [["765432: zeroed after 3 digits"]]
+  expect marked_rows(report) == [["765432: zeroed after 3 digits"]]
   expect accepted(report) == ["undamaged", "zeroed after 6 digits"]
   expect warned_of(report) == ["1230000"]
 }
 
 test "that includes a tied chain with a step that changes no other row" {
   report = recover(["AB", "WXYZ-1"], ["AB", "WXYZ", "W"], ["WXYZ", "W"])
-  expect listed(report) == [["WXYZ-1: cut to 4 characters"], []]
+  expect marked_rows(report) == [["WXYZ-1: cut to 4 characters"], []]
   expect accepted(report) == ["undamaged"]
 }
 
 test "a marked row shows nothing by a chain that only it would bring in" {
   known: List<Text> = ["00123", "00456", "90210", "10001"]
-  expect listed(recover(known, ["123", "0", "456", "9", "777"], ["0", "9"])) == [[], []]
-  expect listed(recover(["00000", "00123"], ["0.0", "123"], ["0.0"])) == [[]]
+  expect marked_rows(recover(known, ["123", "0", "456", "9", "777"], ["0", "9"])) == [[], []]
+  expect marked_rows(recover(["00000", "00123"], ["0.0", "123"], ["0.0"])) == [[]]
 }

@@ -1,15 +1,7 @@
 // Columns with a few records that could be placeholders or rare damage.
 
-import unmangle { Kind, Support }
-import ../helpers { summary }
-
-fn recovered(known: [Text], records: [Text], support: Support = Support {}) -> List<Text> {
-  summary(unmangle.recover(known, records, Kind.all, support).outcomes)
-}
-
-fn accepted(known: [Text], records: [Text]) -> List<Text> {
-  unmangle.recover(known, records, Kind.all).accepted.map(chain => "{chain}")
-}
+import unmangle { Kind, Support, recover }
+import ./reports { accepted, recovered }
 
 // Every code from 00010 to 19999.
 fn postcodes() -> List<Text> { List.filled_by(19_990, at => (at + 10).zero_pad(5)) }
@@ -22,7 +14,7 @@ fn multiples(width: Size) -> List<Text> {
 test "two placeholders are unmatched, and put no other record in doubt" {
   records = multiples(1) + ["1", "9"]
   expect recovered(postcodes(), records) == multiples(5) + ["?", "?"]
-  expect accepted(postcodes(), records) == ["undamaged", "zeros lost"]
+  expect accepted(recover(postcodes(), records, Kind.all)) == ["undamaged", "zeros lost"]
 }
 
 test "with a cap of 0, two records are enough for a cut" {
@@ -34,7 +26,7 @@ test "with a cap of 0, two records are enough for a cut" {
 test "two records are enough for lost zeros, and bring in no cut that ties with it" {
   records = multiples(5) + ["999", "9999"]
   expect recovered(postcodes(), records) == multiples(5) + ["00999", "09999"]
-  expect accepted(postcodes(), records) == ["undamaged", "zeros lost"]
+  expect accepted(recover(postcodes(), records, Kind.all)) == ["undamaged", "zeros lost"]
 }
 
 test "a cut needs one record in 50, and never more than 20" {
@@ -45,7 +37,8 @@ test "a cut needs one record in 50, and never more than 20" {
 
   enough = known[..size - needed] + cut[size - needed..]
   expect recovered(known, enough) == known
-  expect accepted(known, enough) == ["undamaged", "cut to {digits + 1} characters"]
+  expect accepted(recover(known, enough, Kind.all))
+    == ["undamaged", "cut to {digits + 1} characters"]
 
   intact = known[..size - needed + 1]
   expect recovered(known, intact + cut[intact.size..]) == intact + List.filled(needed - 1, "?")

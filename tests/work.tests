@@ -5,7 +5,8 @@ import random
 import sim
 import tasks
 import unmangle { Chain, DateConversion, FloatStyle, Kind, Report }
-import ./columns { DateLike, History, digits, excel, numbers, offers, short_pairs }
+import ./columns { DateLike, History, digits, excel, numbers, short_pairs }
+import ./reports { offers }
 
 const rows = 5000
 
