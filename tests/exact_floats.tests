@@ -82,7 +82,7 @@ fn Digits.with_exponent(self, mark: Str, width: Int) -> Text {
   "{mantissa}{mark}{if place < 0 { "-" } else { "+" }}{"{place.abs()}".pad_start(width, '0')}"
 }
 
-// The ticket's table of styles.
+// Returns what the float step should write, by README.md's table of float styles.
 fn expected(number: Digits, style: FloatStyle) -> Text? {
   if number.first_place().abs() > 307 { return none }
   float = nearest_float(number.exact())

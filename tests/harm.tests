@@ -69,17 +69,17 @@ test "the order of the rows and their repeats change nothing" (seed: u64) {
   expect again.outcomes[..records.size].reversed() == report.outcomes
 }
 
-test "a few placeholders change nothing for the rest of a column" (seed: u64) {
+test "a few stray records change nothing for the rest of a column" (seed: u64) {
   var rng = random.new(seed)
   width = 5 + rng.below(4)
   known = List.filled_by(300, at => (1000 + 300 * at + rng.below(300)).zero_pad(width))
   trip = Chain { steps: if rng.below(2) == 0 { [:lost_zeros] } else { [] } }
   records = known.map(id => trip.apply(id))
-  placeholders = List.filled_by(1 + rng.below(6), _ => "{rng.below(10)}".repeat(1 + rng.below(3)))
+  strays = List.filled_by(1 + rng.below(6), _ => "{rng.below(10)}".repeat(1 + rng.below(3)))
 
   clean = unmangle.recover(known, records, Kind.all)
-  report = unmangle.recover(known, records + placeholders, Kind.all)
-  expect report.outcomes == clean.outcomes + placeholders.map(_ => Outcome.unmatched)
+  report = unmangle.recover(known, records + strays, Kind.all)
+  expect report.outcomes == clean.outcomes + strays.map(_ => Outcome.unmatched)
   expect report.accepted == clean.accepted
   expect report.vulnerable == clean.vulnerable
 }

@@ -1,4 +1,5 @@
-// Columns with a few records that could be placeholders or rare damage.
+// Columns with a few strays: records that nobody named as placeholders, and that could be missing
+// values or rare damage.
 
 import unmangle { Kind, Support, recover }
 import ./reports { accepted, recovered }
@@ -11,7 +12,7 @@ fn multiples(width: Size) -> List<Text> {
   List.filled_by(198, at => (101 * (at + 1)).zero_pad(width))
 }
 
-test "two placeholders are unmatched, and put no other record in doubt" {
+test "two stray digits are unmatched, and put no other record in doubt" {
   records = multiples(1) + ["1", "9"]
   expect recovered(postcodes(), records) == multiples(5) + ["?", "?"]
   expect accepted(recover(postcodes(), records, Kind.all)) == ["undamaged", "zeros lost"]

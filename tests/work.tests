@@ -5,7 +5,7 @@ import random
 import sim
 import tasks
 import unmangle { Chain, DateConversion, FloatStyle, Kind, Report }
-import ./columns { DateLike, History, digits, excel, numbers, short_pairs }
+import ./columns { DateLike, History, digits, excel, in_turn, numbers, short_pairs }
 import ./reports { offers }
 
 const rows = 5000
@@ -68,12 +68,12 @@ test "five-digit codes and gene names are quick with two stray digits among the 
   expect_quick(known, known.map(id => excel.apply(id)) + ["1", "9"], 1600us)
 }
 
-test "placeholders add little work to a column of codes" {
+test "stray digits add little work to a column of codes" {
   set_time_limit(120s)
   var rng = random.new(1)
   known = List.filled_by(rows, _ => digits(edit rng, 5))
-  placeholders: List<Text> = each([], ["0", "9"], ["0", "1", "2", "3", "4", "5", "6", "7", "9"])
-  expect_quick(known, known.map(id => excel.apply(id)) + placeholders, 40us)
+  strays: List<Text> = each([], ["0", "9"], ["0", "1", "2", "3", "4", "5", "6", "7", "9"])
+  expect_quick(known, known.map(id => excel.apply(id)) + strays, 40us)
 }
 
 test "named placeholders add little work, however many there are" {
@@ -215,7 +215,7 @@ test "numbers of many lengths are quick when every other row went through Excel"
   set_time_limit(120s)
   var rng = random.new(1)
   known = numbers(edit rng, 2000, 3, 19)
-  records = List.filled_by(2000, at => if at % 2 == 0 { known[at] } else { excel.apply(known[at]) })
+  records = in_turn(known, [Chain {}, excel])
   report = recover_within(known, records, Kind.all, 2500us)
   for row, id in known { expect offers(report.outcomes[row], id) }
 }
@@ -245,8 +245,7 @@ test "a merged column is quick, though thousands of chains tie for its last roun
   serial = DateConversion { order: :month_first, style: :serial, year: 2021 }
   trip = Chain { steps: [:rounding(:general, 6), :lost_zeros, :date_conversion(serial)] }
   known = numbers(edit rng, 3000, 3, 19) + short_pairs()
-  records =
-    List.filled_by(known.size, at => if at % 2 == 0 { known[at] } else { trip.apply(known[at]) })
+  records = in_turn(known, [Chain {}, trip])
   report = recover_within(known, records, Kind.all, 4ms)
   for row, id in known { expect offers(report.outcomes[row], id) }
 }

@@ -1,7 +1,7 @@
-// What the tests of time and memory make their columns from.
+// What the scripts, and the tests of time and memory, make their columns from.
 
 import random
-import unmangle { Chain, DateConversion }
+import ../unmangle { Chain, DateConversion }
 
 pub const excel = Chain {
   steps: [
@@ -39,6 +39,11 @@ pub fn DateLike.ids(self, edit rng: random.Rng) -> List<Text> {
     :parts => part_numbers(edit rng, 300) + ["3-4"]
     :full_dates => List.filled_by(300, at => "{1900 + at}-{1 + at % 12}-{1 + at % 28}") + ["3-4"]
   }
+}
+
+// Damages the identifiers by each of the trips in turn.
+pub fn in_turn(ids: [Text], trips: [Chain]) -> List<Text> {
+  List.filled_by(ids.size, row => trips[row % trips.size].apply(ids[row]))
 }
 
 // What has happened to the column.
