@@ -138,3 +138,12 @@ test "a marked row shows nothing by a chain that only it would bring in" {
   expect marked_rows(recover(known, ["123", "0", "456", "9", "777"], ["0", "9"])) == [[], []]
   expect marked_rows(recover(["00000", "00123"], ["0.0", "123"], ["0.0"])) == [[]]
 }
+
+test "a marked row can fit by a cut that's wider than any identifier or other row" {
+  kinds: List<Kind> = [:date_conversion, :truncation]
+  report = unmangle.recover(["4-3", "12E3"], ["12E3", "Mar-0"], kinds, placeholders: ["Mar-0"])
+  expect explained(report) == ["12E3: undamaged", "_4-3"]
+  expect marked_rows(report)
+    == [["4-3: read as a date (day first, month day), then cut to 5 characters"]]
+  expect accepted(report) == ["undamaged"]
+}
