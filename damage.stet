@@ -47,6 +47,9 @@ pub fn Step.kind(self) -> Kind {
   }
 }
 
+// Returns whether it's a cut or a rounding, either of which can fit almost any short record.
+internal fn Step.is_lossy(self) -> Bool { @kind() is :truncation | :rounding }
+
 // Returns what this step turns the text into, or none if it leaves the text as it is.
 pub fn Step.change(self, text: Str) -> Text? {
   claim never panics

@@ -75,7 +75,7 @@ spec fn Round.is_true_of(self, column: Column, clues: [Clue]) -> Bool {
 }
 
 // Whether the chains that the rules accept are just those that win one of the rounds.
-pub spec fn decide(rounds: [Round], column: Column, clues: [Clue]) -> Bool {
+pub spec fn are_all_rounds_of(rounds: [Round], column: Column, clues: [Clue]) -> Bool {
   (every round in rounds { round.is_true_of(column, clues) }) and every steps: List<Step> {
     if column.accepts(steps) {
       steps.is_empty() or any round in rounds { round.is_won_by(steps, column) }
@@ -97,7 +97,8 @@ pub fn accept_chains(
   claim never panics except ["deep recursion"]
   claim terminates
   claim result.0.size >= 1 and result.0[0].steps.is_empty()
-  claim show_all(result.0, column, column.texts) and decide(result.1, column, findings.clues)
+  claim are_enough_for(result.0, column, column.texts)
+    and are_all_rounds_of(result.1, column, findings.clues)
 
   prove findings.clues.all_distinct(clue => clue.text) by { has_no_repeats(findings.clues) }
 
@@ -109,7 +110,7 @@ pub fn accept_chains(
   // Each round explains at least one clue, so there are no more rounds than clues.
   for done in 0..findings.clues.size {
     invariant is_under_way(column, findings, accepted, left, min_score)
-    invariant are_the_rounds(rounds, column, findings, left, min_score)
+    invariant are_rounds_so_far(rounds, column, findings, left, min_score)
     invariant lossy_min_score == column.lossy_min_score(left.size)
     invariant left.size <= findings.clues.size - done
     invariant left.all_distinct(clue => clue.text)
@@ -152,13 +153,13 @@ pub fn accept_chains(
   proof last_round(column, findings, accepted, left, min_score)
   proof parts_are_found(column, findings, accepted, findings.clues)
   clues = if is_worth_narrowing(findings.clues, accepted.size, known.size) {
-    findings.clues_for(accepted, known)
+    findings.search_narrowed_to(accepted, known)
   } else {
     findings.clues
   }
 
   kept = without_redundant(known, clues, accepted)
-  proof kept_show_all(column, accepted, clues, kept)
+  proof kept_are_enough(column, accepted, clues, kept)
   ([Chain {}] + kept, rounds)
 }
 
@@ -176,7 +177,7 @@ fn is_worth_narrowing(clues: [Clue], family_count: Size, id_count: Size) -> Bool
 
 // Whether the rules accept the chains, and no other that they accept fits anything more to the
 // texts.
-pub spec fn show_all(chains: [Chain], column: Column, texts: [Text]) -> Bool {
+pub spec fn are_enough_for(chains: [Chain], column: Column, texts: [Text]) -> Bool {
   (every chain in chains { column.tries(chain.steps) and column.accepts(chain.steps) })
     and every id in column.known {
       every text in texts { fits(id, chains, text) == column.allows(id, text) }

@@ -102,8 +102,7 @@ pub fn Family.split_after_first(self, edit pool: ChoicePool) -> List<Family> {
 pub fn Family.is_lossy(self) -> Bool {
   claim every chain in @chains { acceptance.is_lossy(chain.steps) == result }
 
-  @back.steps.any(step => step.kind() is :truncation | :rounding)
-    or @front.steps.any(step => step.kind() is :truncation | :rounding)
+  @back.steps.any(step => step.is_lossy()) or @front.steps.any(step => step.is_lossy())
 }
 
 // Takes a text that has been through a family's front the rest of the way.

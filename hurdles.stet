@@ -37,7 +37,7 @@ pub spec fn Routes.includes(self, other: Routes) -> Bool {
 pub fn Routes.add(edit self, step: Step, positions: [Size]) {
   claim @includes(old self) and every position in positions { @notes(step, position) }
 
-  if step.kind() is :rounding | :truncation {
+  if step.is_lossy() {
     add_each(edit @by_step.get_or_insert(step, BitSet()), positions)
   }
 

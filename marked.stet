@@ -12,15 +12,15 @@ pub fn chains_for_marked(
   support: ProofOnly<Support>,
 ) -> List<Chain> {
   spec column = Column { known, texts: findings.scope.texts, kinds: findings.scope.kinds, support }
-  proved require findings.is_traced(known), decide(rounds, column, findings.clues)
+  proved require findings.is_traced(known), are_all_rounds_of(rounds, column, findings.clues)
   proved require marked.all_distinct(text => text)
   claim never panics except ["deep recursion"]
   claim terminates
-  claim show_all([Chain {}] + result, column, marked)
+  claim are_enough_for([Chain {}] + result, column, marked)
 
   if marked.is_empty() { return [] }
   losing = losing_steps(known, findings, rounds)
-  (clues, families) = findings.widened(known, marked, losing)
+  (clues, families) = findings.search_with_marked(known, marked, losing)
   proof winners_have_stand_ins(column, findings, rounds, losing, families, marked)
   if clues.all(clue => clue.suspects.is_empty()) {
     proof nothing_fits(column, rounds, families, clues)
@@ -39,7 +39,7 @@ pub fn chains_for_marked(
 
   proof winners_fit_all(column, rounds, families, winners, clues)
   kept = without_redundant(known, clues, winners)
-  proof kept_show_all(column, winners, clues, kept)
+  proof kept_are_enough(column, winners, clues, kept)
   kept
 }
 
@@ -149,7 +149,9 @@ fn bars_over(limit: Int, hurdle: Hurdle, known: [Text], clues: [Clue], routes: R
   proved require every clue in clues { clue.is_within(known) }
   claim never panics
   claim every chain: Chain {
-    if result and hurdle.is_in(chain.steps) and is_traced(chain, known, clues, routes) {
+    if result
+        and hurdle.is_in(chain.steps)
+        and has_suspects_and_routes(chain, known, clues, routes) {
       misses(chain, known, clues) > limit
     }
   }
@@ -157,7 +159,7 @@ fn bars_over(limit: Int, hurdle: Hurdle, known: [Text], clues: [Clue], routes: R
   var barred = 0
   for done, clue in clues {
     invariant every chain: Chain {
-      if hurdle.is_in(chain.steps) and is_traced(chain, known, clues, routes) {
+      if hurdle.is_in(chain.steps) and has_suspects_and_routes(chain, known, clues, routes) {
         barred <= misses(chain, known, clues[..done])
       }
     }

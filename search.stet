@@ -12,16 +12,15 @@ import ./family { Choice, Family, is_date_choice }
 import ./hurdles { Routes }
 import ./numbers { Precision, Rounding }
 
-// Rounding comes first, since it can leave zeros at the end of a fraction.
-const spreadsheet_order: List<Kind> = [:rounding, :lost_zeros, :float_conversion, :date_conversion]
+// The order of the steps other than a cut. Rounding comes first, since it can leave zeros at the
+// end of a fraction.
+const uncut_order: List<Kind> = [:rounding, :lost_zeros, :float_conversion, :date_conversion]
 
 // The chains that a search follows: those that are tried for these texts and kinds, unless they
 // have a cut or a rounding that's been ruled out.
 pub data Scope { texts: List<Text>, kinds: List<Kind>, ruled_out: Set<Step> = Set() }
 
-fn Scope.skips(self, step: Step) -> Bool {
-  step.kind() is :truncation | :rounding and @ruled_out.has(step)
-}
+fn Scope.skips(self, step: Step) -> Bool { step.is_lossy() and @ruled_out.has(step) }
 
 pub spec fn Scope.has(self, step: Step) -> Bool {
   @kinds.has(step.kind()) and is_worth_trying(step, @texts) and not @skips(step)
@@ -221,9 +220,10 @@ pub fn search(known: [Text], records: [Text], kinds: [Kind]) -> Findings {
   Findings { scope, clues, families, useful, routes }
 }
 
-// Returns a clue for each marked text, and the families that could lead to those or to the other
-// texts. Which chains are tried still depends on the other texts alone.
-pub fn Findings.widened(
+// Searches from every identifier again, for the marked texts. Returns a clue for each, and the
+// families that could lead to those or to the other texts. Which chains are tried still depends on
+// the other texts alone.
+pub fn Findings.search_with_marked(
   self,
   known: [Text],
   marked: [Text],
@@ -262,9 +262,9 @@ pub fn Findings.widened(
   (clues, families)
 }
 
-// Returns the clues again, without the suspects that need a cut or a rounding which none of the
-// families has.
-pub fn Findings.clues_for(self, families: [Family], known: [Text]) -> List<Clue> {
+// Searches from every identifier again, with only the cuts and roundings that these families have.
+// Returns the clues, without the suspects that need any other.
+pub fn Findings.search_narrowed_to(self, families: [Family], known: [Text]) -> List<Clue> {
   proved require @scope.texts.all_distinct(text => text)
   proved require every family in families {
     every chain in family.chains { is_tried(chain.steps, @scope.texts, @scope.kinds) }
@@ -305,7 +305,7 @@ fn families_for(useful: Set<Step>, targets: [Text], scope: Scope) -> List<Family
   claim are_all_chains(result, useful, targets)
 
   // The steps are put in a fixed order, so that the chains don't depend on the order of the rows.
-  steps = steps_among(spreadsheet_stages(scope), useful)
+  steps = steps_among(uncut_stages(scope), useful)
   cuts = widths_among(useful)
   lengths = lengths_of(targets)
   families = families_of(steps, cuts, lengths)
@@ -344,7 +344,7 @@ fn find_suspects(known: [Text], targets: [Text], scope: Scope) -> (List<Clue>, S
   claim texts_of(result.0) == targets
   claim are_traced(result.0, result.1, result.2, known, scope)
 
-  stages = spreadsheet_stages(scope)
+  stages = uncut_stages(scope)
   may_truncate = scope.kinds.has(:truncation)
   var cut_last = copy stages
   if may_truncate { cut_last.push(stage_for(:truncation, targets, scope)) }
@@ -405,11 +405,12 @@ fn find_suspects(known: [Text], targets: [Text], scope: Scope) -> (List<Clue>, S
   (clues, take tracker.useful_steps, take tracker.routes)
 }
 
-fn spreadsheet_stages(scope: Scope) -> List<Stage> {
+// Returns a stage for each of the scope's kinds but truncation, in order.
+fn uncut_stages(scope: Scope) -> List<Stage> {
   claim never panics
-  claim are_spreadsheet_stages(result, scope)
+  claim are_uncut_stages(result, scope)
 
-  asked = spreadsheet_order.filter(kind => scope.kinds.has(kind))
+  asked = uncut_order.filter(kind => scope.kinds.has(kind))
   prove every kind: Kind {
     asked.has(kind) == (scope.kinds.has(kind) and kind != :truncation)
   }

@@ -50,5 +50,5 @@ test "a narrower search only keeps the suspects that the families' cuts could le
   expect findings.clues[0].suspects.sorted() == [0, 1, 2, 3]
 
   cut_first = Family.new([:truncation(5), :lost_zeros], Frozen.of([[]]), [])
-  expect findings.clues_for([cut_first], known)[0].suspects.sorted() == [0, 2, 3]
+  expect findings.search_narrowed_to([cut_first], known)[0].suspects.sorted() == [0, 2, 3]
 }

@@ -537,7 +537,7 @@ proof fn next_round(
   }
 }
 
-proof fn kept_show_all(column: Column, accepted: [Family], clues: [Clue], kept: [Chain]) {
+proof fn kept_are_enough(column: Column, accepted: [Family], clues: [Clue], kept: [Chain]) {
   require every chain in kept { is_among(chain, accepted) }
   require every id in column.known { id.size <= Size.max_items() }
   require every family in accepted {
@@ -560,12 +560,12 @@ proof fn kept_show_all(column: Column, accepted: [Family], clues: [Clue], kept: 
     }
   }
 
-  claim show_all([Chain {}] + kept, column, texts_of(clues))
+  claim are_enough_for([Chain {}] + kept, column, texts_of(clues))
 }
 
 // Whether each round is as it says, and has any chain that the rules accept and that's still to
 // win.
-spec fn are_the_rounds(
+spec fn are_rounds_so_far(
   rounds: [Round],
   column: Column,
   findings: Findings,
@@ -622,7 +622,7 @@ proof fn one_more_round(
   spec texts = texts_of(left)
   spec hopeful = left.filter(clue => not clue.suspects.is_empty())
 
-  require are_the_rounds(earlier, column, findings, left, min_score)
+  require are_rounds_so_far(earlier, column, findings, left, min_score)
   require min_score >= 1, best.size > 0, are_the_best(column, texts, min_score, best)
   require is_indexed(best, left, known)
   require round.texts == texts, round.positions == left.map(clue => clue.position)
@@ -639,7 +639,7 @@ proof fn one_more_round(
       == (column.is_best(steps, texts, min_score) or column.wins(steps, texts_of(rest), next_score))
   }
 
-  claim are_the_rounds(earlier + [round], column, findings, rest, next_score)
+  claim are_rounds_so_far(earlier + [round], column, findings, rest, next_score)
 
   scores_by_misses(best[0].chains[0], known, left)
   notes_the_round(column, findings, left, min_score, best[0].chains[0], round)

@@ -31,7 +31,12 @@ proof fn hopeful_decide(round: Round, left: [Clue], known: [Text], findings: Fin
   }
 }
 
-spec fn is_traced(chain: Chain, known: [Text], clues: [Clue], routes: Routes) -> Bool {
+spec fn has_suspects_and_routes(
+  chain: Chain,
+  known: [Text],
+  clues: [Clue],
+  routes: Routes,
+) -> Bool {
   every clue in clues {
     has_suspects(clue, chain, known) and routes.covers(chain.steps, known, clue)
   }
@@ -43,7 +48,7 @@ spec fn costs_over(limit: Int, step: Step, known: [Text], clues: [Clue], routes:
   every chain: Chain {
     if acceptance.is_short_chain(chain.steps)
         and chain.steps.has(step)
-        and is_traced(chain, known, clues, routes) {
+        and has_suspects_and_routes(chain, known, clues, routes) {
       misses(chain, known, clues) > limit
     }
   }
@@ -77,7 +82,7 @@ proof fn barred_step_loses(
   } by {
     chain = Chain { steps }
     prove findings.scope.tries(chain.steps)
-    prove is_traced(chain, known, clues, findings.routes)
+    prove has_suspects_and_routes(chain, known, clues, findings.routes)
   }
 }
 
@@ -125,7 +130,8 @@ proof fn winners_have_stand_ins(
   marked: [Text],
 ) {
   require column.texts == findings.scope.texts, column.kinds == findings.scope.kinds
-  require texts_of(findings.clues) == column.texts, decide(rounds, column, findings.clues)
+  require texts_of(findings.clues) == column.texts,
+    are_all_rounds_of(rounds, column, findings.clues)
   require every step in losing {
     every round in rounds { round.is_lost_with(step, column.known, findings) }
   }
@@ -252,7 +258,7 @@ proof fn nothing_fits(column: Column, rounds: [Round], families: [Family], clues
   require is_indexed(families, clues, column.known),
     every clue in clues { clue.suspects.is_empty() }
   require every id in column.known { id.size <= Size.max_items() }
-  claim show_all([Chain {}], column, texts_of(clues))
+  claim are_enough_for([Chain {}], column, texts_of(clues))
 
   prove every family in families {
     every chain in family.chains {

@@ -184,7 +184,7 @@ proof fn prefix_count(prefix: Str, text: Str) {
 }
 
 // Whether the stages have just the steps in the scope, apart from the cuts.
-spec fn are_spreadsheet_stages(stages: [Stage], scope: Scope) -> Bool {
+spec fn are_uncut_stages(stages: [Stage], scope: Scope) -> Bool {
   are_staged(stages)
     and (every stage in stages { stage.kind != :truncation })
     and every step: Step {
