@@ -13,8 +13,8 @@ import ./family { ChoicePool, DateCache, Family }
 import ./hurdles { Hurdle, Routes, hurdles_of }
 import ./matching { fits }
 import ./search {
-  Clue, Findings, has_stand_in, has_suspects, is_among, is_indexed, is_indexed_by, is_routed,
-  texts_of,
+  Clue, Findings, MarkedFindings, has_stand_in, has_suspects, is_among, is_indexed, is_indexed_by,
+  is_routed, texts_of,
 }
 
 pub type TextCount = Int where it >= 1
@@ -83,42 +83,47 @@ pub spec fn are_all_rounds_of(rounds: [Round], column: Column, clues: [Clue]) ->
   }
 }
 
-// Returns enough of the accepted chains to show all that fits the clues, and the rounds that they
-// won. The first is always the one with no steps, so that a record that is a known identifier can't
-// be taken for another.
-pub fn accept_chains(
-  known: [Text],
-  findings: Findings,
-  support: Support,
-) -> (List<Chain>, List<Round>) {
+pub data Verdict {
+  // Enough of the accepted chains to show all that fits the clues. The first is always the one with
+  // no steps, so that a record that is a known identifier can't be taken for another.
+  chains: List<Chain>,
+  // The rounds that the accepted chains won, including those that aren't listed.
+  rounds: List<Round>,
+}
+
+// Holds rounds until no chain has the support for another.
+pub fn accept_chains(known: [Text], findings: Findings, support: Support) -> Verdict {
   spec column = Column { known, texts: findings.scope.texts, kinds: findings.scope.kinds, support }
-  proved require findings.is_complete(known, column.texts, column.kinds)
+  proved require findings.is_complete(known)
   proved require column.texts.all_distinct(text => text)
   claim never panics except ["deep recursion"]
   claim terminates
-  claim result.0.size >= 1 and result.0[0].steps.is_empty()
-  claim are_enough_for(result.0, column, column.texts)
-    and are_all_rounds_of(result.1, column, findings.clues)
+  claim result.chains.size >= 1 and result.chains[0].steps.is_empty()
+  claim are_enough_for(result.chains, column, column.texts)
+    and are_all_rounds_of(result.rounds, column, findings.traces.clues)
 
-  prove findings.clues.all_distinct(clue => clue.text) by { has_no_repeats(findings.clues) }
+  prove findings.traces.clues.all_distinct(clue => clue.text) by {
+    has_no_repeats(findings.traces.clues)
+  }
 
   var accepted: List<Family> = [Family.new([], Frozen.of([[]]), [])], rounds = List<Round>()
-  var left = copy findings.clues, min_score = 1, lossy_min_score = 0
+  var left = copy findings.traces.clues, min_score = 1, lossy_min_score = 0
   proof first_round(column, findings, accepted)
 
   // Parts of a merged column may have made different trips, so what's left gets another round.
   // Each round explains at least one clue, so there are no more rounds than clues.
-  for done in 0..findings.clues.size {
+  for done in 0..findings.traces.clues.size {
     invariant is_under_way(column, findings, accepted, left, min_score)
     invariant are_rounds_so_far(rounds, column, findings, left, min_score)
     invariant lossy_min_score == column.lossy_min_score(left.size)
-    invariant left.size <= findings.clues.size - done
+    invariant left.size <= findings.traces.clues.size - done
     invariant left.all_distinct(clue => clue.text)
 
     hopeful = left.filter(clue => not clue.suspects.is_empty())
-    (tied, top_score) =
-      best_chains(known, hopeful, findings.families, findings.routes, min_score, lossy_min_score)
-    best = in_listing_order(tied)
+    tied = best_chains(
+      known, hopeful, findings.families, findings.traces.routes, min_score, lossy_min_score,
+    )
+    best = in_listing_order(tied.families)
     proof finds_the_best(column, findings, left, min_score, best)
     if best.is_empty() {
       proof nothing_more_wins(column, left, min_score)
@@ -128,7 +133,7 @@ pub fn accept_chains(
     round = Round {
       positions: left.map(clue => clue.position),
       texts: proof_only(texts_of(left)),
-      score: top_score,
+      score: tied.score,
       lossy_min_score,
     }
 
@@ -142,7 +147,7 @@ pub fn accept_chains(
     proof parts_are_found(column, findings, accepted, left)
     drop_explained(edit left, accepted, known)
     min_score = support.min_score(left.size)
-    lossy_min_score = support.lossy_min_score(findings.clues.size)
+    lossy_min_score = support.lossy_min_score(findings.traces.clues.size)
     proof next_round(column, findings, earlier, left_earlier, min_earlier, winners, accepted, left)
     proof one_more_round(
       column, findings, rounds, left_earlier, min_earlier, winners, round, left, min_score,
@@ -151,16 +156,16 @@ pub fn accept_chains(
   }
 
   proof last_round(column, findings, accepted, left, min_score)
-  proof parts_are_found(column, findings, accepted, findings.clues)
-  clues = if is_worth_narrowing(findings.clues, accepted.size, known.size) {
+  proof parts_are_found(column, findings, accepted, findings.traces.clues)
+  clues = if is_worth_narrowing(findings.traces.clues, accepted.size, known.size) {
     findings.search_narrowed_to(accepted, known)
   } else {
-    findings.clues
+    findings.traces.clues
   }
 
   kept = without_redundant(known, clues, accepted)
   proof kept_are_enough(column, accepted, clues, kept)
-  ([Chain {}] + kept, rounds)
+  Verdict { chains: [Chain {}] + kept, rounds }
 }
 
 // Searching from an identifier takes about as long as trying this many families on it.
@@ -422,9 +427,12 @@ fn Runner.advance(
   List.filled_by(counts.size, member => Size(member)).filter(member => counts[member] == lap)
 }
 
-// Returns all the chains that tie for the highest score, of those that have their support, and that
-// score. Preferring the shorter of two would be a guess: it would rule out damage that nothing in
-// the column speaks against.
+// The chains that tie for a round's highest score. There are none if no chain has its support.
+data Winners { families: List<Family>, score: Int }
+
+// Returns all the chains that tie for the highest score, of those that have their support.
+// Preferring the shorter of two would be a guess: it would rule out damage that nothing in the
+// column speaks against.
 fn best_chains(
   known: [Text],
   clues: [Clue],
@@ -432,19 +440,20 @@ fn best_chains(
   routes: Routes,
   min_score: Int,
   lossy_min_score: Int,
-) -> (List<Family>, Int) {
+) -> Winners {
   proved require is_indexed(families, clues, known), min_score >= 1
   proved require is_routed(families, clues, routes, known)
   proved require clues.all_distinct(clue => clue.text)
   claim never panics
-  claim every winner in result.0 { is_part_of(winner, families) }
-  claim every winner in result.0 {
-    every chain in winner.chains { clues.size - misses(chain, known, clues) == result.1 }
+  claim every winner in result.families { is_part_of(winner, families) }
+  claim every winner in result.families {
+    every chain in winner.chains { clues.size - misses(chain, known, clues) == result.score }
   }
 
   claim every family in families {
     every chain in family.chains {
-      is_among(chain, result.0) == leads(chain, families, known, clues, min_score, lossy_min_score)
+      is_among(chain, result.families)
+        == leads(chain, families, known, clues, min_score, lossy_min_score)
     }
   }
 
@@ -500,11 +509,11 @@ fn best_chains(
     if not winners.is_empty() {
       prove is_among(winners[0].chains[0], families)
         and misses(winners[0].chains[0], known, clues) == lap
-      return (winners, clues.size - lap)
+      return Winners { families: winners, score: clues.size - lap }
     }
   }
 
-  ([], 0)
+  Winners { families: [], score: 0 }
 }
 
 // Keeps each chain that's the first to take some identifier to some record. The others would

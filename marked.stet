@@ -12,7 +12,7 @@ pub fn chains_for_marked(
   support: ProofOnly<Support>,
 ) -> List<Chain> {
   spec column = Column { known, texts: findings.scope.texts, kinds: findings.scope.kinds, support }
-  proved require findings.is_traced(known), are_all_rounds_of(rounds, column, findings.clues)
+  proved require findings.is_traced(known), are_all_rounds_of(rounds, column, findings.traces.clues)
   proved require marked.all_distinct(text => text)
   claim never panics except ["deep recursion"]
   claim terminates
@@ -20,7 +20,7 @@ pub fn chains_for_marked(
 
   if marked.is_empty() { return [] }
   losing = losing_steps(known, findings, rounds)
-  (clues, families) = findings.search_with_marked(known, marked, losing)
+  MarkedFindings { clues, families } = findings.search_with_marked(known, marked, losing)
   proof winners_have_stand_ins(column, findings, rounds, losing, families, marked)
   if clues.all(clue => clue.suspects.is_empty()) {
     proof nothing_fits(column, rounds, families, clues)
@@ -33,7 +33,15 @@ pub fn chains_for_marked(
     invariant are_winners(winners, families, column, rounds[..done])
 
     tied = round.winners_among(families, known, findings, support)
-    proof more_winners(winners, tied, families, column, findings.clues, rounds[..done], round)
+    proof more_winners(
+      winners,
+      tied,
+      families,
+      column,
+      findings.traces.clues,
+      rounds[..done],
+      round,
+    )
     winners += tied
   }
 
@@ -45,11 +53,11 @@ pub fn chains_for_marked(
 
 // Returns the round's clues, without those that no chain explains.
 fn Round.hopeful_clues(self, known: [Text], findings: Findings) -> List<Clue> {
-  proved require @is_over(findings.clues), findings.is_traced(known)
+  proved require @is_over(findings.traces.clues), findings.is_traced(known)
   claim never panics
   claim @is_scored_by(result, known, findings)
 
-  left = @positions.map(at => findings.clues[at])
+  left = @positions.map(at => findings.traces.clues[at])
   proof hopeful_decide(self, left, known, findings)
   left.filter(clue => not clue.suspects.is_empty())
 }
@@ -63,9 +71,9 @@ fn Round.winners_among(
   support: ProofOnly<Support>,
 ) -> List<Family> {
   spec column = Column { known, texts: findings.scope.texts, kinds: findings.scope.kinds, support }
-  proved require @is_true_of(column, findings.clues), findings.is_traced(known)
-  proved require is_indexed(families, findings.clues, known)
-  proved require is_routed(families, findings.clues, findings.routes, known)
+  proved require @is_true_of(column, findings.traces.clues), findings.is_traced(known)
+  proved require is_indexed(families, findings.traces.clues, known)
+  proved require is_routed(families, findings.traces.clues, findings.traces.routes, known)
   proved require every family in families {
     every chain in family.chains { column.tries(chain.steps) }
   }
@@ -78,14 +86,15 @@ fn Round.winners_among(
 
   // No chain that has its support can beat the round's score, so those that reach it are the best.
   clues = @hopeful_clues(known, findings)
-  (tied, _) = best_chains(known, clues, families, findings.routes, @score, @lossy_min_score)
-  in_listing_order(tied)
+  tied = best_chains(known, clues, families, findings.traces.routes, @score, @lossy_min_score)
+  in_listing_order(tied.families)
 }
 
 // Returns some cuts and roundings that no winner of any round has. A cut can make a short text of
 // nearly any identifier, so without this, every step that could come before it would be weighed.
 fn losing_steps(known: [Text], findings: Findings, rounds: [Round]) -> Set<Step> {
-  proved require findings.is_traced(known), every round in rounds { round.is_over(findings.clues) }
+  proved require findings.is_traced(known),
+    every round in rounds { round.is_over(findings.traces.clues) }
   claim never panics
   claim every step in result {
     every round in rounds { round.is_lost_with(step, known, findings) }
@@ -99,14 +108,14 @@ fn losing_steps(known: [Text], findings: Findings, rounds: [Round]) -> Set<Step>
 
 // Returns those of the steps that plainly keep a chain from winning the round.
 fn Round.losers_among(self, steps: [Step], known: [Text], findings: Findings) -> List<Step> {
-  proved require @is_over(findings.clues), findings.is_traced(known)
+  proved require @is_over(findings.traces.clues), findings.is_traced(known)
   claim never panics
   claim every step in result { steps.has(step) and @is_lost_with(step, known, findings) }
 
   clues = @hopeful_clues(known, findings)
   var losers = List<Step>()
   for step in steps {
-    if misses_over(clues.size - @score, step, known, clues, findings.routes) {
+    if misses_over(clues.size - @score, step, known, clues, findings.traces.routes) {
       proof barred_step_loses(self, step, known, findings, clues)
       losers.push(step)
     }

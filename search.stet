@@ -88,42 +88,38 @@ pub spec fn has_stand_in(
   }
 }
 
-// A chain with a step that never leads to a record is left out, since it can't explain anything
-// that it wouldn't explain without that step.
-pub data Findings {
-  scope: Scope,
+// What comes of following every chain in a scope from every identifier.
+pub data Traces {
   clues: List<Clue>,
-  families: List<Family>,
+  // The steps that led to some clue.
   useful: Set<Step>,
   routes: Routes,
 }
 
 // Whether the useful steps, the suspects and the routes are complete for every chain in the scope.
-pub spec fn are_traced(
-  clues: [Clue],
-  useful: Set<Step>,
-  routes: Routes,
-  known: [Text],
-  scope: Scope,
-) -> Bool {
-  (every step in useful { scope.has(step) })
-    and (every clue in clues { clue.is_within(known) })
-    and (every at, clue in clues { clue.position == at })
-    and (every id in known { has_every_useful_step(useful, id, texts_of(clues), scope) })
+pub spec fn Traces.are_complete(self, known: [Text], scope: Scope) -> Bool {
+  (every step in @useful { scope.has(step) })
+    and (every clue in @clues { clue.is_within(known) })
+    and (every at, clue in @clues { clue.position == at })
+    and (every id in known { has_every_useful_step(@useful, id, texts_of(@clues), scope) })
     and every chain: Chain {
       if scope.tries(chain.steps) {
-        every clue in clues {
-          has_suspects(clue, chain, known) and routes.covers(chain.steps, known, clue)
+        every clue in @clues {
+          has_suspects(clue, chain, known) and @routes.covers(chain.steps, known, clue)
         }
       }
     }
 }
 
+// A chain with a step that never leads to a record is left out, since it can't explain anything
+// that it wouldn't explain without that step.
+pub data Findings { scope: Scope, traces: Traces, families: List<Family> }
+
 // Whether the clues were traced for every chain that's tried.
 pub spec fn Findings.is_traced(self, known: [Text]) -> Bool {
-  texts_of(@clues) == @scope.texts
+  texts_of(@traces.clues) == @scope.texts
     and @scope.ruled_out.is_empty()
-    and are_traced(@clues, @useful, @routes, known, @scope)
+    and @traces.are_complete(known, @scope)
 }
 
 pub spec fn is_routed(families: [Family], clues: [Clue], routes: Routes, known: [Text]) -> Bool {
@@ -138,18 +134,20 @@ pub spec fn is_routed(families: [Family], clues: [Clue], routes: Routes, known: 
 }
 
 // Whether weighing these families against these clues is as good as weighing every chain that's
-// tried against the texts.
-pub spec fn Findings.is_complete(self, known: [Text], texts: [Text], kinds: [Kind]) -> Bool {
-  texts_of(@clues) == texts
-    and (every at, clue in @clues { clue.position == at })
-    and is_indexed(@families, @clues, known)
-    and is_routed(@families, @clues, @routes, known)
+// tried against the scope's texts.
+pub spec fn Findings.is_complete(self, known: [Text]) -> Bool {
+  texts_of(@traces.clues) == @scope.texts
+    and (every at, clue in @traces.clues { clue.position == at })
+    and is_indexed(@families, @traces.clues, known)
+    and is_routed(@families, @traces.clues, @traces.routes, known)
     and is_among(Chain {}, @families)
     and (every family in @families {
-      every chain in family.chains { is_tried(chain.steps, texts, kinds) }
+      every chain in family.chains { is_tried(chain.steps, @scope.texts, @scope.kinds) }
     })
     and every steps: List<Step> {
-      if is_tried(steps, texts, kinds) { has_stand_in(steps, @families, known, texts) }
+      if is_tried(steps, @scope.texts, @scope.kinds) {
+        has_stand_in(steps, @families, known, @scope.texts)
+      }
     }
 }
 
@@ -210,56 +208,59 @@ pub fn search(known: [Text], records: [Text], kinds: [Kind]) -> Findings {
   claim terminates
   claim result.scope.texts == Set.of(records).keys() and result.scope.kinds == kinds
   claim every record in records { result.scope.texts.has(record) }
-  claim result.is_complete(known, result.scope.texts, kinds) and result.is_traced(known)
+  claim result.is_complete(known) and result.is_traced(known)
 
   scope = Scope { texts: Set.of(records).keys(), kinds }
-  (clues, useful, routes) = find_suspects(known, scope.texts, scope)
-  families = families_for(useful, scope.texts, scope)
-  proof families_suffice(families, useful, known, scope.texts, scope)
-  proof traces_serve(families, clues, useful, routes, known, scope)
-  Findings { scope, clues, families, useful, routes }
+  traces = find_suspects(known, scope.texts, scope)
+  families = families_for(traces.useful, scope.texts, scope)
+  proof families_suffice(families, traces.useful, known, scope.texts, scope)
+  proof traces_serve(families, traces, known, scope)
+  Findings { scope, traces, families }
 }
 
-// Searches from every identifier again, for the marked texts. Returns a clue for each, and the
-// families that could lead to those or to the other texts. Which chains are tried still depends on
-// the other texts alone.
+// A clue for each marked text, and the families that could lead to those or to the other texts.
+pub data MarkedFindings { clues: List<Clue>, families: List<Family> }
+
+// Searches from every identifier again, for the marked texts. Which chains are tried still depends
+// on the other texts alone.
 pub fn Findings.search_with_marked(
   self,
   known: [Text],
   marked: [Text],
   ruled_out: Set<Step>,
-) -> (List<Clue>, List<Family>) {
+) -> MarkedFindings {
   proved require marked.all_distinct(text => text), @is_traced(known)
   claim never panics except ["deep recursion"]
   claim terminates
-  claim texts_of(result.0) == marked and is_indexed(result.1, result.0, known)
-  claim is_indexed(result.1, @clues, known) and is_routed(result.1, @clues, @routes, known)
-  claim every family in result.1 {
+  claim texts_of(result.clues) == marked and is_indexed(result.families, result.clues, known)
+  claim is_indexed(result.families, @traces.clues, known)
+    and is_routed(result.families, @traces.clues, @traces.routes, known)
+  claim every family in result.families {
     every chain in family.chains { is_tried(chain.steps, @scope.texts, @scope.kinds) }
   }
 
   claim every steps: List<Step> {
     if is_tried(steps, @scope.texts, @scope.kinds)
         and every step in steps { not ruled_out.has(step) } {
-      has_stand_in(steps, result.1, known, @scope.texts + marked)
+      has_stand_in(steps, result.families, known, @scope.texts + marked)
     }
   }
 
   scope = Scope { ..@scope, ruled_out }
-  (clues, for_marked, _routes) = find_suspects(known, marked, scope)
+  for_marked = find_suspects(known, marked, scope)
 
   targets = copy scope.texts + marked
-  var useful = @useful.union(for_marked)
+  var useful = @traces.useful.union(for_marked.useful)
   useful.retain(step => not scope.skips(step))
   prove every id in known { has_every_useful_step(useful, id, targets, scope) } by {
-    useful_for_both(useful, @useful, for_marked, id, marked, @scope, scope)
+    useful_for_both(useful, @traces.useful, for_marked.useful, id, marked, @scope, scope)
   }
 
   families = families_for(useful, targets, scope)
   proof families_suffice(families, useful, known, targets, scope)
-  proof traces_serve(families, clues, for_marked, _routes, known, scope)
-  proof traces_serve(families, @clues, @useful, @routes, known, @scope)
-  (clues, families)
+  proof traces_serve(families, for_marked, known, scope)
+  proof traces_serve(families, @traces, known, @scope)
+  MarkedFindings { clues: take for_marked.clues, families }
 }
 
 // Searches from every identifier again, with only the cuts and roundings that these families have.
@@ -276,16 +277,16 @@ pub fn Findings.search_narrowed_to(self, families: [Family], known: [Text]) -> L
   claim every clue in result { clue.is_within(known) }
 
   used = fixed_steps_of(families)
-  unused = (roundings_for(@scope.texts) + @useful.keys()).filter(step => not used.has(step))
+  unused = (roundings_for(@scope.texts) + @traces.useful.keys()).filter(step => not used.has(step))
   scope = Scope { ..@scope, ruled_out: Set.of(unused) }
-  (clues, _, _) = find_suspects(known, scope.texts, scope)
+  narrowed = find_suspects(known, scope.texts, scope)
   prove every family in families {
     every chain in family.chains { scope.tries(chain.steps) }
   } by {
     prove every step in chain.steps { not scope.skips(step) }
   }
 
-  clues
+  take narrowed.clues
 }
 
 // Returns the families' steps, apart from their date conversions.
@@ -338,11 +339,11 @@ fn lengths_of(texts: [Text]) -> Set<Width> {
 }
 
 // Returns a clue for each target, the steps that led to any of them, and where they led.
-fn find_suspects(known: [Text], targets: [Text], scope: Scope) -> (List<Clue>, Set<Step>, Routes) {
+fn find_suspects(known: [Text], targets: [Text], scope: Scope) -> Traces {
   proved require are_distinct(targets)
   claim never panics except ["deep recursion"]
-  claim texts_of(result.0) == targets
-  claim are_traced(result.0, result.1, result.2, known, scope)
+  claim texts_of(result.clues) == targets
+  claim result.are_complete(known, scope)
 
   stages = uncut_stages(scope)
   may_truncate = scope.kinds.has(:truncation)
@@ -357,7 +358,7 @@ fn find_suspects(known: [Text], targets: [Text], scope: Scope) -> (List<Clue>, S
     if has_step(stages, step) { has_step(cut_last, step) }
   }
 
-  prove are_complete(stages, cut_last, targets, scope)
+  prove have_every_step(stages, cut_last, targets, scope)
 
   // Sorted identifiers share their first characters with their neighbors, and so they share what
   // comes of cutting them first.
@@ -402,7 +403,7 @@ fn find_suspects(known: [Text], targets: [Text], scope: Scope) -> (List<Clue>, S
   prove every at in 0..known.size { order.has(at) }
   prove texts_of(clues) == targets
   proof trips_suffice(clues, tracker.routes, known, scope)
-  (clues, take tracker.useful_steps, take tracker.routes)
+  Traces { clues, useful: take tracker.useful_steps, routes: take tracker.routes }
 }
 
 // Returns a stage for each of the scope's kinds but truncation, in order.

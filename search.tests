@@ -5,13 +5,13 @@ fn chains_of(family: Family) -> List<Chain> {
 test "each distinct text lists the identifiers that could be behind it" {
   findings =
     search(["00123", "12399", "123", "777"], ["123", "8", "123"], [:lost_zeros, :truncation])
-  expect findings.clues.map(clue => clue.text) == ["123", "8"]
-  expect findings.clues.map(clue => clue.suspects.sorted()) == [[0, 1, 2], []]
+  expect findings.traces.clues.map(clue => clue.text) == ["123", "8"]
+  expect findings.traces.clues.map(clue => clue.suspects.sorted()) == [[0, 1, 2], []]
 }
 
 test "only the kinds that were asked for are tried" {
-  expect search(["00123", "12399"], ["123"], [:truncation]).clues[0].suspects == [1]
-  expect search(["00123", "12399"], ["123"], [:lost_zeros]).clues[0].suspects == [0]
+  expect search(["00123", "12399"], ["123"], [:truncation]).traces.clues[0].suspects == [1]
+  expect search(["00123", "12399"], ["123"], [:lost_zeros]).traces.clues[0].suspects == [0]
   expect search(["00123", "12399"], ["123"], []).families.map(family => chains_of(family))
     == [[Chain {}]]
 }
@@ -33,7 +33,7 @@ test "chains are made of the steps that led to a record" {
 
 test "an identifier can be cut into a date" {
   findings = search(["SEPT2-AS1"], ["2-Sep"], Kind.all)
-  expect findings.clues[0].suspects == [0]
+  expect findings.traces.clues[0].suspects == [0]
 }
 
 test "a year is only kept if it's filled in on the way to a record" {
@@ -47,7 +47,7 @@ test "a year is only kept if it's filled in on the way to a record" {
 test "a narrower search only keeps the suspects that the families' cuts could lead from" {
   known: List<Text> = ["00123", "12399", "123", "0012345"]
   findings = search(known, ["123"], [:lost_zeros, :truncation])
-  expect findings.clues[0].suspects.sorted() == [0, 1, 2, 3]
+  expect findings.traces.clues[0].suspects.sorted() == [0, 1, 2, 3]
 
   cut_first = Family.new([:truncation(5), :lost_zeros], Frozen.of([[]]), [])
   expect findings.search_narrowed_to([cut_first], known)[0].suspects.sorted() == [0, 2, 3]

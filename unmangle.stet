@@ -155,7 +155,7 @@ pub fn recover(
   }
 
   prove every record in records { placeholders.has(record) or findings.scope.texts.has(record) }
-  (accepted, rounds) = evidence.accept_chains(known, findings, support)
+  evidence.Verdict { chains: accepted, rounds } = evidence.accept_chains(known, findings, support)
   held = placeholders_held(records, placeholders)
   wider = accepted + evidence.chains_for_marked(known, findings, rounds, held, proof_only(support))
   outcomes = matching.match_records(known, records, accepted, matching.mark(known, held, wider))

@@ -266,6 +266,13 @@ proof fn stand_in_scores(chain: Chain, steps: [Step], known: [Text], texts: [Tex
   }
 }
 
+// Whether the findings are complete, and are for this column.
+spec fn is_search_of(findings: Findings, column: Column) -> Bool {
+  findings.scope.texts == column.texts
+    and findings.scope.kinds == column.kinds
+    and findings.is_complete(column.known)
+}
+
 // Whether the families are the round's best chains, or can stand in for them.
 spec fn are_the_best(column: Column, left: [Text], min_score: Int, best: [Family]) -> Bool {
   (every family in best {
@@ -291,8 +298,8 @@ proof fn finds_the_best(
   spec lossy_min_score = column.lossy_min_score(left.size)
   spec hopeful = left.filter(clue => not clue.suspects.is_empty())
 
-  require findings.is_complete(known, column.texts, column.kinds)
-  require every clue in left { findings.clues.has(clue) }
+  require is_search_of(findings, column)
+  require every clue in left { findings.traces.clues.has(clue) }
   require every winner in best { is_part_of(winner, families) }
   require every family in families {
     every chain in family.chains {
@@ -303,7 +310,7 @@ proof fn finds_the_best(
   claim are_the_best(column, texts_of(left), min_score, best)
 
   texts = texts_of(left)
-  has_texts(findings.clues, left)
+  has_texts(findings.traces.clues, left)
   prove every family in families {
     every chain in family.chains {
       column.is_best(chain.steps, texts, min_score)
@@ -344,14 +351,14 @@ proof fn leader_is_best(
   spec lossy_min_score = column.lossy_min_score(left.size)
   spec hopeful = left.filter(clue => not clue.suspects.is_empty())
 
-  require findings.is_complete(known, column.texts, column.kinds), is_among(chain, families)
-  require every clue in left { findings.clues.has(clue) }
+  require is_search_of(findings, column), is_among(chain, families)
+  require every clue in left { findings.traces.clues.has(clue) }
 
   claim column.is_best(chain.steps, texts_of(left), min_score)
     == leads(chain, families, known, hopeful, min_score, lossy_min_score)
 
   texts = texts_of(left)
-  has_texts(findings.clues, left)
+  has_texts(findings.traces.clues, left)
   scores_by_misses(chain, known, left)
   prove every family in families {
     every other in family.chains {
@@ -389,7 +396,7 @@ spec fn is_under_way(
 ) -> Bool {
   known = column.known
   min_score >= 1
-    and (every clue in left { findings.clues.has(clue) })
+    and (every clue in left { findings.traces.clues.has(clue) })
     and is_among(Chain {}, accepted)
     and (every family in accepted { is_part_of(family, findings.families) })
     and (every family in accepted {
@@ -411,7 +418,7 @@ spec fn is_under_way(
 
 // What the search found of its own families goes for any part of them.
 proof fn parts_are_found(column: Column, findings: Findings, parts: [Family], clues: [Clue]) {
-  require findings.is_complete(column.known, column.texts, column.kinds)
+  require is_search_of(findings, column)
   require every part in parts { is_part_of(part, findings.families) }
   require is_indexed(findings.families, clues, column.known)
   claim is_indexed(parts, clues, column.known)
@@ -421,12 +428,12 @@ proof fn parts_are_found(column: Column, findings: Findings, parts: [Family], cl
 }
 
 proof fn first_round(column: Column, findings: Findings, accepted: [Family]) {
-  require findings.is_complete(column.known, column.texts, column.kinds)
+  require is_search_of(findings, column)
   require accepted.size == 1, accepted[0].chains == [Chain {}]
   require every id in column.known { id.size <= Size.max_items() }
-  claim is_under_way(column, findings, accepted, findings.clues, 1)
+  claim is_under_way(column, findings, accepted, findings.traces.clues, 1)
 
-  prove every clue in findings.clues {
+  prove every clue in findings.traces.clues {
     is_explained(clue.text, accepted, column.known) == column.known.has(clue.text)
   } by {
     prove can_explain([], column.known, clue.text) == column.known.has(clue.text)
@@ -490,7 +497,7 @@ proof fn next_round(
   spec texts = texts_of(left)
   spec next_score = acceptance.further_min_score(column.support, rest.size)
 
-  require findings.is_complete(known, column.texts, column.kinds)
+  require is_search_of(findings, column)
   require is_under_way(column, findings, earlier, left, min_score)
   require best.size > 0, are_the_best(column, texts_of(left), min_score, best)
   require every winner in best { is_part_of(winner, findings.families) }
@@ -506,7 +513,7 @@ proof fn next_round(
   }
 
   winner = best[0].chains[0]
-  has_texts(findings.clues, left)
+  has_texts(findings.traces.clues, left)
   prove every clue in left {
     column.settles(clue.text, texts, min_score) == is_explained(clue.text, accepted, known)
   } by {
@@ -573,11 +580,12 @@ spec fn are_rounds_so_far(
   min_score: Int,
 ) -> Bool {
   opaque
-  (every round in rounds { round.is_true_of(column, findings.clues) }) and every steps: List<Step> {
-    if column.accepts(steps) and not column.wins(steps, texts_of(left), min_score) {
-      steps.is_empty() or any round in rounds { round.is_won_by(steps, column) }
+  (every round in rounds { round.is_true_of(column, findings.traces.clues) })
+    and every steps: List<Step> {
+      if column.accepts(steps) and not column.wins(steps, texts_of(left), min_score) {
+        steps.is_empty() or any round in rounds { round.is_won_by(steps, column) }
+      }
     }
-  }
 }
 
 // The round's best chains are those that score as much as one of its winners.
@@ -596,12 +604,12 @@ proof fn notes_the_round(
   require round.score == score(winner.steps, column.known, texts)
   require round.lossy_min_score == column.lossy_min_score(left.size)
   require texts.all_distinct(text => text)
-  require every clue in left { findings.clues.get(clue.position) == clue }
+  require every clue in left { findings.traces.clues.get(clue.position) == clue }
   require every steps: List<Step> {
     if column.wins(steps, texts, min_score) { column.accepts(steps) }
   }
 
-  claim round.is_true_of(column, findings.clues)
+  claim round.is_true_of(column, findings.traces.clues)
   claim every steps: List<Step> {
     column.is_best(steps, texts, min_score) == round.is_won_by(steps, column)
   }
@@ -629,7 +637,7 @@ proof fn one_more_round(
   require round.score == hopeful.size - misses(best[0].chains[0], known, hopeful)
   require round.lossy_min_score == column.lossy_min_score(left.size)
   require left.all_distinct(clue => clue.text)
-  require every clue in left { findings.clues.get(clue.position) == clue }
+  require every clue in left { findings.traces.clues.get(clue.position) == clue }
   require every steps: List<Step> {
     if column.wins(steps, texts, min_score) { column.accepts(steps) }
   }

@@ -4,7 +4,7 @@ part of evidence
 
 // Whether a chain's misses among these clues give its score in the round.
 spec fn Round.is_scored_by(self, hopeful: [Clue], known: [Text], findings: Findings) -> Bool {
-  (every clue in hopeful { findings.clues.has(clue) })
+  (every clue in hopeful { findings.traces.clues.has(clue) })
     and hopeful.all_distinct(clue => clue.text)
     and every chain: Chain {
       if is_tried(chain.steps, findings.scope.texts, findings.scope.kinds) {
@@ -14,9 +14,9 @@ spec fn Round.is_scored_by(self, hopeful: [Clue], known: [Text], findings: Findi
 }
 
 proof fn hopeful_decide(round: Round, left: [Clue], known: [Text], findings: Findings) {
-  require round.is_over(findings.clues), findings.is_traced(known)
+  require round.is_over(findings.traces.clues), findings.is_traced(known)
   require left.size == round.positions.size
-  require every i, at in round.positions { findings.clues.get(at) == left[i] }
+  require every i, at in round.positions { findings.traces.clues.get(at) == left[i] }
 
   spec hopeful = left.filter(clue => not clue.suspects.is_empty())
   claim round.is_scored_by(hopeful, known, findings)
@@ -72,7 +72,7 @@ proof fn barred_step_loses(
   clues: [Clue],
 ) {
   require findings.is_traced(known), round.is_scored_by(clues, known, findings)
-  require costs_over(clues.size - round.score, step, known, clues, findings.routes)
+  require costs_over(clues.size - round.score, step, known, clues, findings.traces.routes)
   claim round.is_lost_with(step, known, findings)
 
   prove every steps: List<Step> {
@@ -82,7 +82,7 @@ proof fn barred_step_loses(
   } by {
     chain = Chain { steps }
     prove findings.scope.tries(chain.steps)
-    prove has_suspects_and_routes(chain, known, clues, findings.routes)
+    prove has_suspects_and_routes(chain, known, clues, findings.traces.routes)
   }
 }
 
@@ -130,8 +130,8 @@ proof fn winners_have_stand_ins(
   marked: [Text],
 ) {
   require column.texts == findings.scope.texts, column.kinds == findings.scope.kinds
-  require texts_of(findings.clues) == column.texts,
-    are_all_rounds_of(rounds, column, findings.clues)
+  require texts_of(findings.traces.clues) == column.texts,
+    are_all_rounds_of(rounds, column, findings.traces.clues)
   require every step in losing {
     every round in rounds { round.is_lost_with(step, column.known, findings) }
   }
@@ -173,7 +173,7 @@ proof fn winners_have_stand_ins(
       }
     }
   } by {
-    stand_in_wins(column, findings.clues, round, steps, chain, marked)
+    stand_in_wins(column, findings.traces.clues, round, steps, chain, marked)
   }
 }
 

@@ -193,7 +193,7 @@ spec fn are_uncut_stages(stages: [Stage], scope: Scope) -> Bool {
 }
 
 // Whether the stages have every step in the scope, but for cuts that can't leave a target.
-spec fn are_complete(stages: [Stage], cut_last: [Stage], targets: [Text], scope: Scope) -> Bool {
+spec fn have_every_step(stages: [Stage], cut_last: [Stage], targets: [Text], scope: Scope) -> Bool {
   every step: Step {
     if scope.has(step) {
       if step is :truncation(width) {
@@ -234,7 +234,7 @@ proof fn follows_all(
   scope: Scope,
 ) {
   require id.size <= Size.max_items()
-  require are_complete(stages, cut_last, targets, scope), tracker.locates(targets)
+  require have_every_step(stages, cut_last, targets, scope), tracker.locates(targets)
   require tracker.covers(id, cut_last, trail, 0), every each in by_cut { trail.includes(each) }
   require not scope.kinds.has(:truncation)
     or (tracker.covers_cuts(id, stages, scope, by_cut) and by_cut.size >= id.char_count() - 1)
@@ -452,20 +452,14 @@ proof fn trips_suffice(clues: [Clue], routes: Routes, known: [Text], scope: Scop
 }
 
 // What was traced for every chain in the scope goes for any families of them.
-proof fn traces_serve(
-  families: [Family],
-  clues: [Clue],
-  useful: Set<Step>,
-  routes: Routes,
-  known: [Text],
-  scope: Scope,
-) {
-  require are_traced(clues, useful, routes, known, scope)
+proof fn traces_serve(families: [Family], traces: Traces, known: [Text], scope: Scope) {
+  require traces.are_complete(known, scope)
   require every family in families {
     every chain in family.chains { scope.tries(chain.steps) }
   }
 
-  claim is_indexed(families, clues, known) and is_routed(families, clues, routes, known)
+  claim is_indexed(families, traces.clues, known)
+    and is_routed(families, traces.clues, traces.routes, known)
 }
 
 proof fn useful_keeps_order(steps: [Step], useful: Set<Step>, is_cut_first: Bool) {
