@@ -9,12 +9,11 @@ part marked, proofs/evidence, proofs/marked
 import bitset { BitSet }
 import ./acceptance { Column, can_explain, is_lossy, is_tried, score }
 import ./damage { Chain, Kind, Step, after_steps }
-import ./family { ChoicePool, DateCache, Family }
+import ./family { ChoicePool, DateCache, Family, has_stand_in, is_among, is_part_of, stands_for }
 import ./hurdles { Hurdle, Routes, hurdles_of }
 import ./matching { fits }
 import ./search {
-  Clue, Findings, MarkedFindings, has_stand_in, has_suspects, is_among, is_indexed, is_indexed_by,
-  is_routed, texts_of,
+  Clue, Findings, MarkedFindings, has_suspects, is_indexed, is_indexed_by, is_routed, texts_of,
 }
 
 pub type TextCount = Int where it >= 1

@@ -3,7 +3,7 @@
 
 part proofs/family
 
-import ./acceptance { can_explain, score }
+import ./acceptance { can_explain, is_lossy, score }
 import ./damage { Chain, Step, after_steps }
 import ./dates { DateConversion }
 
@@ -35,6 +35,37 @@ pub type Family {
   claim every at, chain in @chains {
     chain.steps == @front.steps + @choices.value[at] + @back.steps
   }
+
+pub spec fn is_among(chain: Chain, families: [Family]) -> Bool {
+  any family in families { family.chains.has(chain) }
+}
+
+pub spec fn is_part_of(part: Family, families: [Family]) -> Bool {
+  any family in families {
+    every chain in part.chains { family.chains.has(chain) }
+  }
+}
+
+// Whether the chain takes each identifier to any record that the steps do, and needs no more
+// support.
+pub spec fn stands_for(chain: Chain, steps: [Step], known: [Text], records: [Text]) -> Bool {
+  (is_lossy(steps) or not is_lossy(chain.steps)) and every id in known {
+    every record in records {
+      if after_steps(steps, id) == record { after_steps(chain.steps, id) == record }
+    }
+  }
+}
+
+pub spec fn has_stand_in(
+  steps: [Step],
+  families: [Family],
+  known: [Text],
+  records: [Text],
+) -> Bool {
+  any family in families {
+    any chain in family.chains { stands_for(chain, steps, known, records) }
+  }
+}
 
 pub fn Family.new(front: [Step], choices: Frozen<List<Choice>>, back: [Step]) -> Family {
   proved require choices.value.size >= 1, every choice in choices.value { is_date_choice(choice) }
@@ -100,7 +131,7 @@ pub fn Family.split_after_first(self, edit pool: ChoicePool) -> List<Family> {
 
 // Returns whether the chains cut or round. A conversion does neither, so they're all alike in that.
 pub fn Family.is_lossy(self) -> Bool {
-  claim every chain in @chains { acceptance.is_lossy(chain.steps) == result }
+  claim every chain in @chains { is_lossy(chain.steps) == result }
 
   @back.steps.any(step => step.is_lossy()) or @front.steps.any(step => step.is_lossy())
 }

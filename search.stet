@@ -6,9 +6,10 @@
 part proofs/search
 
 import ./acceptance { is_in_order, is_lossy, is_short_chain, is_tried, is_worth_trying, place }
+import ./assembly
 import ./damage { Chain, Kind, Step, Width, after_steps, all_change }
 import ./dates
-import ./family { Choice, Family, is_date_choice }
+import ./family { Family, has_stand_in, is_among }
 import ./hurdles { Routes }
 import ./numbers { Precision, Rounding }
 
@@ -45,10 +46,6 @@ pub spec fn Clue.is_within(self, known: [Text]) -> Bool {
 
 pub spec fn texts_of(clues: [Clue]) -> [Text] { clues.map(clue => clue.text) }
 
-pub spec fn is_among(chain: Chain, families: [Family]) -> Bool {
-  any family in families { family.chains.has(chain) }
-}
-
 // Whether the clue's suspects include every identifier that the chain turns into its text.
 pub spec fn has_suspects(clue: Clue, chain: Chain, known: [Text]) -> Bool {
   clue.is_within(known) and every at, id in known {
@@ -64,27 +61,6 @@ pub spec fn is_indexed_by(family: Family, clue: Clue, known: [Text]) -> Bool {
 pub spec fn is_indexed(families: [Family], clues: [Clue], known: [Text]) -> Bool {
   every family in families {
     every clue in clues { is_indexed_by(family, clue, known) }
-  }
-}
-
-// Whether the chain takes each identifier to any record that the steps do, and needs no more
-// support.
-pub spec fn stands_for(chain: Chain, steps: [Step], known: [Text], records: [Text]) -> Bool {
-  (is_lossy(steps) or not is_lossy(chain.steps)) and every id in known {
-    every record in records {
-      if after_steps(steps, id) == record { after_steps(chain.steps, id) == record }
-    }
-  }
-}
-
-pub spec fn has_stand_in(
-  steps: [Step],
-  families: [Family],
-  known: [Text],
-  records: [Text],
-) -> Bool {
-  any family in families {
-    any chain in family.chains { stands_for(chain, steps, known, records) }
   }
 }
 
@@ -212,8 +188,8 @@ pub fn search(known: [Text], records: [Text], kinds: [Kind]) -> Findings {
 
   scope = Scope { texts: Set.of(records).keys(), kinds }
   traces = find_suspects(known, scope.texts, scope)
-  families = families_for(traces.useful, scope.texts, scope)
-  proof families_suffice(families, traces.useful, known, scope.texts, scope)
+  families = assembly.families_for(traces.useful, scope.texts, scope)
+  proof assembly.families_suffice(families, traces.useful, known, scope.texts, scope)
   proof traces_serve(families, traces, known, scope)
   Findings { scope, traces, families }
 }
@@ -256,8 +232,8 @@ pub fn Findings.search_with_marked(
     useful_for_both(useful, @traces.useful, for_marked.useful, id, marked, @scope, scope)
   }
 
-  families = families_for(useful, targets, scope)
-  proof families_suffice(families, useful, known, targets, scope)
+  families = assembly.families_for(useful, targets, scope)
+  proof assembly.families_suffice(families, useful, known, targets, scope)
   proof traces_serve(families, for_marked, known, scope)
   proof traces_serve(families, @traces, known, @scope)
   MarkedFindings { clues: take for_marked.clues, families }
@@ -300,37 +276,19 @@ fn fixed_steps_of(families: [Family]) -> Set<Step> {
   Set.of(families.flat_map(family => family.front.steps + family.back.steps))
 }
 
-fn families_for(useful: Set<Step>, targets: [Text], scope: Scope) -> List<Family> {
-  proved require every step in useful { scope.has(step) }
-  claim never panics
-  claim are_all_chains(result, useful, targets)
-
-  // The steps are put in a fixed order, so that the chains don't depend on the order of the rows.
-  steps = steps_among(uncut_stages(scope), useful)
-  cuts = widths_among(useful)
-  lengths = lengths_of(targets)
-  families = families_of(steps, cuts, lengths)
-  proof makes_all_chains(families, steps, cuts, lengths, useful, targets)
-  families
-}
-
-fn steps_among(stages: [Stage], useful: Set<Step>) -> List<Step> {
+// Returns the useful steps other than cuts. They're in a fixed order, so that the chains which are
+// made of them don't depend on the order of the rows.
+pub fn uncut_steps_among(useful: Set<Step>, scope: Scope) -> List<Step> {
   claim every step: Step {
-    result.has(step) == (has_step(stages, step) and useful.has(step))
+    result.has(step) == (step is not :truncation(_) and scope.has(step) and useful.has(step))
   }
 
-  stages.flat_map(stage => stage.steps).filter(step => useful.has(step))
-}
-
-fn widths_among(useful: Set<Step>) -> List<Width> {
-  claim every width: Width { result.has(width) == useful.has(:truncation(width)) }
-
-  useful.filter_map(step => if step is :truncation(width) { width } else { none }).sorted()
+  uncut_stages(scope).flat_map(stage => stage.steps).filter(step => useful.has(step))
 }
 
 // As the last step, a truncation leaves text of exactly its width, so only these widths can lead to
 // one of the texts.
-fn lengths_of(texts: [Text]) -> Set<Width> {
+pub fn lengths_of(texts: [Text]) -> Set<Width> {
   claim every width: Width {
     result.has(width) or every text in texts { text.char_count() != width }
   }
@@ -591,121 +549,4 @@ fn add_suspect(edit clues: List<Clue>, suspect: Size, trail: Trail) {
     edit clue = clues[at]
     if clue.suspects.last() != suspect { clue.suspects.push(suspect) }
   }
-}
-
-// Returns every chain that can be made of the steps and one of the cuts, unless it ends by cutting
-// to a length that no text has.
-fn families_of(steps: [Step], cuts: [Width], lengths: Set<Width>) -> List<Family> {
-  claim never panics
-  claim every family in result { is_made_of(family, steps, cuts) }
-  claim every chain: List<Step> {
-    if is_chain_of(chain, steps, cuts) and ends_well(chain, lengths) { has_chain(result, chain) }
-  }
-
-  var families = List<Family>()
-  conversions = Frozen.of(at_most_one(steps, :date_conversion))
-  fronts = fronts_of(steps)
-  for done, front in fronts {
-    invariant every each in fronts[..done] {
-      has_every_cut(families, each, conversions.value, cuts, lengths)
-    }
-
-    more = with_each_cut(front, conversions, cuts, lengths)
-    prove every family in more {
-      every chain in family.chains {
-        every each in conversions.value {
-          if is_cut_from(chain.steps, front + each, cuts) { is_chain_of(chain.steps, steps, cuts) }
-        }
-      }
-    }
-
-    families += more
-  }
-
-  prove every chain: List<Step> {
-    if is_chain_of(chain, steps, cuts) and ends_well(chain, lengths) { has_chain(families, chain) }
-  } by {
-    splits_by_kind(chain, steps, cuts)
-    prove fronts.has(front_of(chain)) and conversions.has(of_kind(chain, :date_conversion))
-  }
-
-  families
-}
-
-// Returns the ways to choose the steps that come before a date conversion.
-fn fronts_of(steps: [Step]) -> List<List<Step>> {
-  claim every front in result { is_front(front, steps) }
-  claim every chain: List<Step> {
-    if has_choices(chain, steps) { result.has(front_of(chain)) }
-  }
-
-  roundings = at_most_one(steps, :rounding)
-  zero_losses = at_most_one(steps, :lost_zeros)
-  floats = at_most_one(steps, :float_conversion)
-  prove every chain: List<Step> {
-    if has_choices(chain, steps) {
-      roundings.has(of_kind(chain, :rounding))
-        and zero_losses.has(of_kind(chain, :lost_zeros))
-        and floats.has(of_kind(chain, :float_conversion))
-    }
-  }
-
-  followed_by(followed_by(roundings, zero_losses), floats)
-}
-
-// Returns each of the first choices with each of the second after it.
-fn followed_by(first: [List<Step>], second: [List<Step>]) -> List<List<Step>> {
-  claim every a in first {
-    every b in second { result.has(a + b) }
-  }
-
-  claim every both in result {
-    any a in first {
-      any b in second { both == a + b }
-    }
-  }
-
-  first.flat_map(a => second.map(b => copy a + b))
-}
-
-// Returns the family that isn't cut, and then for each width, the one that's cut last, if that's
-// one of the lengths, and the one that's cut first.
-fn with_each_cut(
-  front: [Step],
-  conversions: Frozen<List<Choice>>,
-  cuts: [Width],
-  lengths: Set<Width>,
-) -> List<Family> {
-  proved require front.size <= 3, conversions.value.size >= 1
-  proved require every choice in conversions.value { is_date_choice(choice) }
-  claim has_every_cut(result, front, conversions.value, cuts, lengths)
-  claim every family in result {
-    every chain in family.chains {
-      any each in conversions.value { is_cut_from(chain.steps, front + each, cuts) }
-    }
-  }
-
-  var families: List<Family> = [Family.new(front, conversions, [])]
-  for width in cuts {
-    cut = [Step.truncation(width)]
-    if lengths.has(width) { families.push(Family.new(front, conversions, cut)) }
-    families.push(Family.new(cut + front, conversions, []))
-  }
-
-  families
-}
-
-// Returns the ways to take no step of this kind, or one.
-fn at_most_one(steps: [Step], kind: Kind) -> List<List<Step>> {
-  claim result.has([]) and every step in steps { step.kind() != kind or result.has([step]) }
-  claim every choice in result {
-    choice.size <= 1 and every step in choice { steps.has(step) and step.kind() == kind }
-  }
-
-  var choices: List<List<Step>> = [[]]
-  for step in steps {
-    if step.kind() == kind { choices.push([step]) }
-  }
-
-  choices
 }

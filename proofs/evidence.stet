@@ -191,12 +191,6 @@ proof fn drops_out(
   }
 }
 
-spec fn is_part_of(part: Family, families: [Family]) -> Bool {
-  any family in families {
-    every chain in part.chains { family.chains.has(chain) }
-  }
-}
-
 // Whether a chain with this score is still in the round, as far as cuts and roundings go.
 spec fn stays_in(chain: Chain, hits: Int, lossy_min_score: Int) -> Bool {
   not is_lossy(chain.steps) or hits >= lossy_min_score
@@ -258,7 +252,7 @@ proof fn scores_by_misses(chain: Chain, known: [Text], clues: [Clue]) {
 }
 
 proof fn stand_in_scores(chain: Chain, steps: [Step], known: [Text], texts: [Text], left: [Text]) {
-  require search.stands_for(chain, steps, known, texts), every text in left { texts.has(text) }
+  require stands_for(chain, steps, known, texts), every text in left { texts.has(text) }
   claim score(steps, known, left) <= score(chain.steps, known, left)
 
   if left.size > 0 {
@@ -324,7 +318,7 @@ proof fn finds_the_best(
     every family in families {
       every chain in family.chains {
         if column.is_best(steps, texts, min_score)
-            and search.stands_for(chain, steps, known, column.texts) {
+            and stands_for(chain, steps, known, column.texts) {
           column.is_best(chain.steps, texts, min_score)
         }
       }
@@ -373,7 +367,7 @@ proof fn leader_is_best(
     prove every steps: List<Step> {
       every family in families {
         every other in family.chains {
-          if search.stands_for(other, steps, known, column.texts)
+          if stands_for(other, steps, known, column.texts)
               and column.supports(steps, texts, min_score) {
             score(steps, known, texts) <= score(chain.steps, known, texts)
           }

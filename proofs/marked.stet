@@ -97,7 +97,7 @@ spec fn have_stand_ins(
     if column.accepts(steps) and not steps.is_empty() {
       any family in families {
         any chain in family.chains {
-          search.stands_for(chain, steps, column.known, marked)
+          stands_for(chain, steps, column.known, marked)
             and any round in rounds { round.is_won_by(chain.steps, column) }
         }
       }
@@ -115,9 +115,9 @@ proof fn stand_in_wins(
 ) {
   require round.is_over(clues), texts_of(clues) == column.texts
   require round.is_won_by(steps, column), column.tries(chain.steps)
-  require search.stands_for(chain, steps, column.known, column.texts + marked)
+  require stands_for(chain, steps, column.known, column.texts + marked)
   claim round.is_won_by(chain.steps, column)
-  claim search.stands_for(chain, steps, column.known, marked)
+  claim stands_for(chain, steps, column.known, marked)
 }
 
 // A round's winner has no losing step, so the search has kept a stand-in for it.
@@ -165,9 +165,8 @@ proof fn winners_have_stand_ins(
       every family in families {
         every chain in family.chains {
           if round.is_won_by(steps, column)
-              and search.stands_for(chain, steps, column.known, column.texts + marked) {
-            round.is_won_by(chain.steps, column)
-              and search.stands_for(chain, steps, column.known, marked)
+              and stands_for(chain, steps, column.known, column.texts + marked) {
+            round.is_won_by(chain.steps, column) and stands_for(chain, steps, column.known, marked)
           }
         }
       }
