@@ -5,7 +5,7 @@ part proofs/assembly
 import ./acceptance { is_in_order, is_lossy, is_short_chain, place }
 import ./damage { Chain, Kind, Step, Width, after_steps }
 import ./family { Choice, Family, has_stand_in, is_among, is_date_choice }
-import ./search {
+import ./tracing {
   Scope, has_every_useful_step, lengths_of, uncut_steps_among, useful_part, useful_part_stands_in,
 }
 

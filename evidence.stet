@@ -8,13 +8,13 @@ part marked, proofs/evidence, proofs/marked
 
 import bitset { BitSet }
 import ./acceptance { Column, can_explain, is_lossy, is_tried, score }
+import ./clue { Clue, has_suspects, is_indexed, is_indexed_by, misses, stay_distinct, texts_of }
 import ./damage { Chain, Kind, Step, after_steps }
 import ./family { ChoicePool, DateCache, Family, has_stand_in, is_among, is_part_of, stands_for }
-import ./hurdles { Hurdle, Routes, hurdles_of }
+import ./hurdles { Hurdle, Routes, hurdles_of, is_routed }
 import ./matching { fits }
-import ./search {
-  Clue, Findings, MarkedFindings, has_suspects, is_indexed, is_indexed_by, is_routed, texts_of,
-}
+import ./search { Findings, MarkedFindings }
+import ./tracing
 
 pub type TextCount = Int where it >= 1
 pub type TextCap = Int where it >= 0

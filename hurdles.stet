@@ -3,10 +3,10 @@
 
 import bitset { BitSet }
 import ./acceptance { can_explain }
+import ./clue { Clue, has_suspects }
 import ./damage { Chain, Step, Width, after_steps }
 import ./family { Family }
 import ./numbers { Precision, Rounding }
-import ./search { Clue, has_suspects }
 
 // The positions of the clues that each cut or rounding leads to, by changing a text on the way.
 pub type Routes { by_step: Map<Step, BitSet> = Map(), by_any_cut: BitSet = BitSet() }
@@ -65,6 +65,18 @@ pub spec fn Routes.covers(self, steps: [Step], known: [Text], clue: Clue) -> Boo
   every id in known {
     if after_steps(steps, id) == clue.text { @notes_all(steps, id, clue.position) }
   }
+}
+
+// Whether the routes tell the clues apart, and are complete for all the families' chains.
+pub spec fn is_routed(families: [Family], clues: [Clue], routes: Routes, known: [Text]) -> Bool {
+  (every a in clues {
+    every b in clues { a.position != b.position or a == b }
+  })
+    and every family in families {
+      every chain in family.chains {
+        every clue in clues { routes.covers(chain.steps, known, clue) }
+      }
+    }
 }
 
 pub type Hurdle = first_cut(Width) | rounding(Rounding, Precision) | last_cut(Width)

@@ -129,7 +129,7 @@ fn steps_to_doubt(texts: [Text], kinds: [Kind]) -> List<Step> {
   claim never panics
 
   var steps = List<Step>()
-  if kinds.has(:rounding) { steps += search.roundings_for(texts) }
+  if kinds.has(:rounding) { steps += tracing.roundings_for(texts) }
   if kinds.has(:truncation) and not texts.is_empty() {
     median = texts.map(text => text.size).sorted()[texts.size / 2]
     for width in 1..=median { steps.push(:truncation(width)) }

@@ -2,23 +2,9 @@
 
 part of evidence
 
-spec fn misses(chain: Chain, known: [Text], clues: [Clue]) -> Int {
-  claim 0 <= result <= clues.size
-
-  clues.count(clue => not can_explain(chain.steps, known, clue.text))
-}
-
 proof fn has_no_repeats(clues: [Clue]) {
   require texts_of(clues).all_distinct(text => text)
   claim clues.all_distinct(clue => clue.text)
-}
-
-proof fn stay_distinct(clues: [Clue], keep: fn(Clue) -> Bool) {
-  require clues.all_distinct(clue => clue.text)
-  claim clues.filter(keep).all_distinct(clue => clue.text)
-  claim texts_of(clues.filter(keep)).all_distinct(text => text)
-
-  if clues.size > 0 { stay_distinct(clues[..clues.size - 1], keep) }
 }
 
 // Whether all the family's chains turn one of the clue's suspects into its text.

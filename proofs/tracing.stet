@@ -1,6 +1,6 @@
-// Why the search misses nothing.
+// Why tracing misses nothing.
 
-part of search
+part of tracing
 
 // Whether the stages are in order, and each has only steps of its own kind.
 spec fn are_staged(stages: [Stage]) -> Bool {
@@ -115,12 +115,6 @@ spec fn Trail.includes(self, other: Trail) -> Bool {
 
 spec fn Trail.extends(self, before: Trail) -> Bool {
   @reached.size >= before.reached.size and every i, each in before.reached { @reached[i] == each }
-}
-
-spec fn Clue.extends(self, before: Clue) -> Bool {
-  @text == before.text
-    and @position == before.position
-    and every suspect in before.suspects { @suspects.has(suspect) }
 }
 
 // A path that isn't empty goes on from what its first step makes of the text.
@@ -330,7 +324,7 @@ pub spec fn has_every_useful_step(
   }
 }
 
-proof fn useful_for_both(
+pub proof fn useful_for_both(
   both: Set<Step>,
   for_texts: Set<Step>,
   for_marked: Set<Step>,
@@ -439,7 +433,7 @@ proof fn trips_suffice(clues: [Clue], routes: Routes, known: [Text], scope: Scop
 }
 
 // What was traced for every chain in the scope goes for any families of them.
-proof fn traces_serve(families: [Family], traces: Traces, known: [Text], scope: Scope) {
+pub proof fn traces_serve(families: [Family], traces: Traces, known: [Text], scope: Scope) {
   require traces.are_complete(known, scope)
   require every family in families {
     every chain in family.chains { scope.tries(chain.steps) }
