@@ -1,4 +1,4 @@
-// Decides which chains the column as a whole supports.
+// Holds the rounds that decide which chains the column as a whole supports.
 //
 // A chain's score is the number of distinct texts that it explains, including those that it leaves
 // as they are. So a record that kept its zeros counts against the chains that would lose them, and
@@ -9,10 +9,12 @@ part marked, proofs/evidence, proofs/marked
 import ./acceptance { Column, can_explain, is_lossy, is_tried, score }
 import ./clue { Clue, has_suspects, is_indexed, is_indexed_by, misses, stay_distinct, texts_of }
 import ./damage { Chain, Kind, Step, after_steps }
-import ./family { ChoicePool, Family, has_stand_in, is_among, is_part_of, stands_for }
+import ./family { Family, has_stand_in, is_among, is_part_of, stands_for }
 import ./hurdles { Hurdle, Routes, is_routed }
+import ./listing { in_listing_order }
 import ./matching { fits }
 import ./race { best_chains, leads }
+import ./redundancy { without_redundant }
 import ./search { Findings, MarkedFindings }
 import ./tracing
 
@@ -188,35 +190,6 @@ pub spec fn are_enough_for(chains: [Chain], column: Column, texts: [Text]) -> Bo
     }
 }
 
-// Puts a round's winners in the order that they're listed. A family goes by its first chain, and
-// the others may be a step longer. With a float step, those go separately, so that they don't get
-// ahead of a chain that's as long as they are and has none.
-fn in_listing_order(families: [Family]) -> List<Family> {
-  claim never panics
-  claim every part in result { is_part_of(part, families) }
-  claim every family in families {
-    every chain in family.chains { is_among(chain, result) }
-  }
-
-  var parts = List<Family>(), pool = ChoicePool()
-  for family in families {
-    invariant every part in parts { is_part_of(part, families) }
-
-    if family.chain(0).float_style() is none {
-      parts.push(family)
-    } else {
-      parts += family.split_after_first(edit pool)
-    }
-  }
-
-  parts.sorted_by(family => listing_rank(family.chain(0)))
-}
-
-// Shorter chains come first. Then it's those with no float step, and then each style in turn.
-fn listing_rank(chain: Chain) -> (Int, Int) {
-  (chain.steps.size, if chain.float_style() is some(style) { 1 + Int(style) } else { 0 })
-}
-
 fn drop_explained(edit clues: List<Clue>, families: [Family], known: [Text]) {
   proved require is_indexed(families, clues, known)
   claim never panics
@@ -244,100 +217,4 @@ fn one_explains(family: Family, known: [Text], clue: Clue) -> Bool {
   if clue.suspects.any(suspect => first.apply(known[suspect]) == clue.text) { return true }
 
   clue.suspects.any(suspect => family.images(known[suspect]).any(image => image.1 == clue.text))
-}
-
-// Keeps each chain that's the first to take some identifier to some record. The others would
-// change no outcome.
-fn without_redundant(known: [Text], clues: [Clue], families: [Family]) -> List<Chain> {
-  proved require is_indexed(families, clues, known), every clue in clues { clue.is_within(known) }
-  claim never panics
-  claim every chain in result { is_among(chain, families) }
-  claim every clue in clues {
-    every id in known {
-      if id != clue.text and any family in families { fits(id, family.chains, clue.text) } {
-        fits(id, result, clue.text)
-      }
-    }
-  }
-
-  // Going by identifier applies each chain to it just once, however many records it could be
-  // behind.
-  var needed = Set<(Size, Size)>()
-  by_suspect = clues_by_suspect(clues, known.size)
-  for suspect, id in known {
-    invariant every position in needed { chain_at(families, position) is not none }
-    invariant every at in 0..suspect {
-      every each in by_suspect[at] { keeps(needed.keys(), families, known[at], clues[each].text) }
-    }
-
-    texts = Set.of(by_suspect[suspect].map(at => clues[at].text))
-    needed.extend(first_to_fit(families, id, texts))
-  }
-
-  prove every clue in clues {
-    every id in known { keeps(needed.keys(), families, id, clue.text) }
-  }
-
-  needed.keys().sorted().map(((at, member)) => families[at].chain(member))
-}
-
-// Returns the positions of the clues that each identifier could be behind.
-fn clues_by_suspect(clues: [Clue], id_count: Size) -> List<List<Size>> {
-  proved require every clue in clues {
-    every suspect in clue.suspects { suspect < id_count }
-  }
-
-  claim never panics
-  claim result.size == id_count
-  claim every positions in result {
-    every at in positions { at < clues.size }
-  }
-
-  claim every at, clue in clues {
-    every suspect in clue.suspects { result[suspect].has(at) }
-  }
-
-  var by_suspect = List.filled(id_count, List<Size>())
-  for at, clue in clues {
-    for suspect in clue.suspects { by_suspect[suspect].push(at) }
-  }
-
-  by_suspect
-}
-
-// For each text that some chain changes the original to, returns the position of the first such
-// chain: that of its family, and its own in the family.
-fn first_to_fit(families: [Family], original: Text, take texts: Set<Text>) -> List<(Size, Size)> {
-  claim every position in result { chain_at(families, position) is not none }
-  claim every text in old texts { keeps(result, families, original, text) }
-
-  var positions = List<(Size, Size)>()
-  texts.swap_remove(original)
-  for at, family in families {
-    invariant every position in positions { chain_at(families, position) is not none }
-    invariant every text in old texts {
-      texts.has(text)
-        or text == original
-        or any position in positions { fits_at(families, position, original, text) }
-    }
-
-    invariant every text in texts {
-      every each in families[..at] { not fits(original, each.chains, text) }
-    }
-
-    if texts.is_empty() { break }
-    images = family.images(original)
-    for done, (member, image) in images {
-      invariant every text in texts {
-        every each in families[..at] { not fits(original, each.chains, text) }
-      }
-
-      invariant every each in images[..done] { not texts.has(each.1) }
-
-      prove fits_at(families, (at, member), original, image)
-      if texts.swap_remove(image) { positions.push((at, member)) }
-    }
-  }
-
-  positions
 }

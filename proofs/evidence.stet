@@ -7,22 +7,6 @@ proof fn has_no_repeats(clues: [Clue]) {
   claim clues.all_distinct(clue => clue.text)
 }
 
-spec fn chain_at(families: [Family], position: (Size, Size)) -> Chain? {
-  (try families.get(position.0)).chains.get(position.1)
-}
-
-spec fn fits_at(families: [Family], position: (Size, Size), id: Str, text: Str) -> Bool {
-  chain_at(families, position) is some(chain) and after_steps(chain.steps, id) == text
-}
-
-// Whether one of the needed chains takes the identifier to the text, if it takes a chain to do so
-// and any of the families' chains does.
-spec fn keeps(needed: [(Size, Size)], families: [Family], id: Text, text: Text) -> Bool {
-  if id != text and any family in families { fits(id, family.chains, text) } {
-    any position in needed { fits_at(families, position, id, text) }
-  }
-}
-
 spec fn is_explained(text: Text, families: [Family], known: [Text]) -> Bool {
   any family in families {
     any chain in family.chains { can_explain(chain.steps, known, text) }
