@@ -10,7 +10,7 @@ import ./acceptance { Column, can_explain, is_lossy, is_tried, score }
 import ./clue { Clue, has_suspects, is_indexed, is_indexed_by, misses, stay_distinct, texts_of }
 import ./damage { Chain, Kind, Step, after_steps }
 import ./family { Family, has_stand_in, is_among, is_part_of, stands_for }
-import ./hurdles { Hurdle, Routes, is_routed }
+import ./hurdles { costs_over, has_suspects_and_routes, is_routed, misses_over }
 import ./listing { in_listing_order }
 import ./matching { fits }
 import ./race { best_chains, leads }

@@ -3,7 +3,7 @@
 
 import bitset { BitSet }
 import ./acceptance { can_explain }
-import ./clue { Clue, has_suspects }
+import ./clue { Clue, has_suspects, misses }
 import ./damage { Chain, Step, Width, after_steps }
 import ./family { Family }
 import ./numbers { Precision, Rounding }
@@ -121,7 +121,7 @@ pub spec fn Hurdle.rules_out(self, clue: Clue, known: [Text], routes: Routes) ->
 
 // Returns true only if no chain with this hurdle explains the clue. A step that doesn't lead to the
 // clue would have to pass over one of its suspects.
-pub fn Hurdle.bars(self, clue: Clue, known: [Text], routes: Routes) -> Bool {
+fn Hurdle.bars(self, clue: Clue, known: [Text], routes: Routes) -> Bool {
   proved require clue.is_within(known)
   claim never panics
   claim if result { @rules_out(clue, known, routes) }
@@ -137,4 +137,102 @@ pub fn Hurdle.bars(self, clue: Clue, known: [Text], routes: Routes) -> Bool {
 
   not routes.has(step, clue.position)
     and clue.suspects.all(suspect => step.change(known[suspect]) is not none)
+}
+
+// Whether the suspects and the routes are complete for this chain.
+pub spec fn has_suspects_and_routes(
+  chain: Chain,
+  known: [Text],
+  clues: [Clue],
+  routes: Routes,
+) -> Bool {
+  every clue in clues {
+    has_suspects(clue, chain, known) and routes.covers(chain.steps, known, clue)
+  }
+}
+
+// Some clues that every chain with a certain hurdle misses.
+pub data Barred { positions: BitSet, count: Size }
+
+// Returns the clues that the hurdle bars, but stops as soon as there are more than the limit.
+pub fn Hurdle.barred_among(
+  self,
+  clues: [Clue],
+  known: [Text],
+  routes: Routes,
+  limit: Int,
+) -> Barred {
+  proved require every clue in clues { clue.is_within(known) }
+  claim never panics
+  claim result.count <= clues.count(clue => result.positions.has(clue.position))
+  claim every at: Int {
+    if result.positions.has(at) {
+      any clue in clues { clue.position == at and @rules_out(clue, known, routes) }
+    }
+  }
+
+  claim every chain: Chain {
+    if @is_in(chain.steps) and has_suspects_and_routes(chain, known, clues, routes) {
+      result.count <= misses(chain, known, clues)
+    }
+  }
+
+  var positions = BitSet(), count: Size = 0
+  for done, clue in clues {
+    invariant count <= clues[..done].count(each => positions.has(each.position))
+    invariant every at: Int {
+      if positions.has(at) {
+        any each in clues { each.position == at and @rules_out(each, known, routes) }
+      }
+    }
+
+    invariant every chain: Chain {
+      if @is_in(chain.steps) and has_suspects_and_routes(chain, known, clues, routes) {
+        count <= misses(chain, known, clues[..done])
+      }
+    }
+
+    if count > limit { break }
+    if @bars(clue, known, routes) {
+      positions.add(clue.position)
+      count += 1
+    }
+  }
+
+  Barred { positions, count }
+}
+
+// Whether every chain that has the step, and was traced, misses more clues than the limit.
+pub spec fn costs_over(
+  limit: Int,
+  step: Step,
+  known: [Text],
+  clues: [Clue],
+  routes: Routes,
+) -> Bool {
+  opaque
+  every chain: Chain {
+    if acceptance.is_short_chain(chain.steps)
+        and chain.steps.has(step)
+        and has_suspects_and_routes(chain, known, clues, routes) {
+      misses(chain, known, clues) > limit
+    }
+  }
+}
+
+// Returns true only if every chain that's tried and has this step misses more clues than the limit.
+pub fn misses_over(limit: Int, step: Step, known: [Text], clues: [Clue], routes: Routes) -> Bool {
+  proved require every clue in clues { clue.is_within(known) }
+  claim never panics
+  claim if result { costs_over(limit, step, known, clues, routes) }
+
+  match step {
+    :rounding(rounding, precision) => {
+      Hurdle.rounding(rounding, precision).barred_among(clues, known, routes, limit).count > limit
+    }
+    :truncation(width) => Hurdle.last_cut(width).barred_among(clues, known, routes, limit).count
+        > limit
+      and Hurdle.first_cut(width).barred_among(clues, known, routes, limit).count > limit
+    :lost_zeros | :float_conversion(_) | :date_conversion(_) => false
+  }
 }

@@ -137,45 +137,3 @@ fn steps_to_doubt(texts: [Text], kinds: [Kind]) -> List<Step> {
 
   steps
 }
-
-// Returns true only if every chain that's tried and has this step misses more clues than the limit.
-fn misses_over(limit: Int, step: Step, known: [Text], clues: [Clue], routes: Routes) -> Bool {
-  proved require every clue in clues { clue.is_within(known) }
-  claim never panics
-  claim if result { costs_over(limit, step, known, clues, routes) }
-
-  match step {
-    :rounding(rounding, precision) => {
-      bars_over(limit, :rounding(rounding, precision), known, clues, routes)
-    }
-    :truncation(width) => bars_over(limit, :last_cut(width), known, clues, routes)
-      and bars_over(limit, :first_cut(width), known, clues, routes)
-    :lost_zeros | :float_conversion(_) | :date_conversion(_) => false
-  }
-}
-
-fn bars_over(limit: Int, hurdle: Hurdle, known: [Text], clues: [Clue], routes: Routes) -> Bool {
-  proved require every clue in clues { clue.is_within(known) }
-  claim never panics
-  claim every chain: Chain {
-    if result
-        and hurdle.is_in(chain.steps)
-        and has_suspects_and_routes(chain, known, clues, routes) {
-      misses(chain, known, clues) > limit
-    }
-  }
-
-  var barred = 0
-  for done, clue in clues {
-    invariant every chain: Chain {
-      if hurdle.is_in(chain.steps) and has_suspects_and_routes(chain, known, clues, routes) {
-        barred <= misses(chain, known, clues[..done])
-      }
-    }
-
-    if hurdle.bars(clue, known, routes) { barred += 1 }
-    if barred > limit { return true }
-  }
-
-  false
-}

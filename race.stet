@@ -186,12 +186,8 @@ fn Runner.past(hurdle: Hurdle, known: [Text], clues: [Clue], routes: Routes) -> 
   claim never panics
   claim result.starts_past(hurdle, known, clues, routes)
 
-  var barred = BitSet()
-  for clue in clues {
-    if hurdle.bars(clue, known, routes) { barred.add(clue.position) }
-  }
-
-  Runner { laps: clues.count(clue => barred.has(clue.position)), barred: Frozen.of(barred) }
+  barred = hurdle.barred_among(clues, known, routes, limit: clues.size)
+  Runner { laps: barred.count, barred: Frozen.of(take barred.positions) }
 }
 
 // Starts each family again from its highest hurdle, if that shows more misses than it has found.

@@ -31,29 +31,6 @@ proof fn hopeful_decide(round: Round, left: [Clue], known: [Text], findings: Fin
   }
 }
 
-spec fn has_suspects_and_routes(
-  chain: Chain,
-  known: [Text],
-  clues: [Clue],
-  routes: Routes,
-) -> Bool {
-  every clue in clues {
-    has_suspects(clue, chain, known) and routes.covers(chain.steps, known, clue)
-  }
-}
-
-// Whether every chain that has the step, and was traced, misses more clues than the limit.
-spec fn costs_over(limit: Int, step: Step, known: [Text], clues: [Clue], routes: Routes) -> Bool {
-  opaque
-  every chain: Chain {
-    if acceptance.is_short_chain(chain.steps)
-        and chain.steps.has(step)
-        and has_suspects_and_routes(chain, known, clues, routes) {
-      misses(chain, known, clues) > limit
-    }
-  }
-}
-
 // Whether every chain that's tried and has the step falls short of the round's score.
 spec fn Round.is_lost_with(self, step: Step, known: [Text], findings: Findings) -> Bool {
   opaque

@@ -101,7 +101,7 @@ spec fn Runner.starts_past(
   clues: [Clue],
   routes: Routes,
 ) -> Bool {
-  @position == 0 and @laps == clues.count(clue => @barred.has(clue.position)) and every at: Int {
+  @position == 0 and @laps <= clues.count(clue => @barred.has(clue.position)) and every at: Int {
     if @barred.has(at) {
       any clue in clues {
         clue.position == at and hurdle.rules_out(clue, known, routes)
