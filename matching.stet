@@ -72,6 +72,7 @@ pub spec fn lists_all(candidates: [Candidate], known: [Text], chains: [Chain], t
     and are_in_order(candidates, known)
 }
 
+// Whether the outcome offers just what fits the text. It doesn't say which rows should be marked.
 pub spec fn is_right(outcome: Outcome, known: [Text], chains: [Chain], text: Str) -> Bool {
   match outcome {
     :recovered(only) => is_sound(only.original, only.chain, known, chains, text)
@@ -80,12 +81,26 @@ pub spec fn is_right(outcome: Outcome, known: [Text], chains: [Chain], text: Str
       }
     :ambiguous(several) => several.value.size >= 2 and lists_all(several.value, known, chains, text)
     :unmatched => every id in known { not fits(id, chains, text) }
-    :placeholder(_) => false
+    :placeholder(listed) => lists_all(listed.value, known, chains, text)
   }
+}
+
+// Chains that come last, and fit nothing new to the text, make no difference to its outcome.
+pub proof fn right_without_idle_chains(
+  outcome: Outcome,
+  known: [Text],
+  first: [Chain],
+  all: [Chain],
+  text: Str,
+) {
+  require is_right(outcome, known, all, text), first.is_prefix_of(all)
+  require every id in known { fits(id, all, text) == fits(id, first, text) }
+  claim is_right(outcome, known, first, text)
 }
 
 pub proof fn only_one_is_right(a: Outcome, b: Outcome, known: [Text], chains: [Chain], text: Str) {
   require is_right(a, known, chains, text), is_right(b, known, chains, text)
+  require a is not :placeholder(_), b is not :placeholder(_)
   claim a == b
 
   if a is :ambiguous(these) and b is :ambiguous(those) {
@@ -107,25 +122,6 @@ proof fn lists_start_alike(
   claim count <= b.size and every at in 0..count { a[at] == b[at] }
 
   if count > 0 { lists_start_alike(a, b, count - 1, known, chains, text) }
-}
-
-// Whether a marked text has its own outcome, and any other text has the right one.
-pub spec fn is_right_or_marked(
-  outcome: Outcome,
-  known: [Text],
-  chains: [Chain],
-  text: Text,
-  marked: Map<Text, Outcome>,
-) -> Bool {
-  if marked.get(text) is some(own) {
-    outcome == own
-  } else {
-    is_right(outcome, known, chains, text)
-  }
-}
-
-pub spec fn is_marked(outcome: Outcome, known: [Text], chains: [Chain], text: Str) -> Bool {
-  outcome is :placeholder(listed) and lists_all(listed.value, known, chains, text)
 }
 
 // The identifiers that an outcome offers.
@@ -167,23 +163,27 @@ pub spec fn is_ordered(origins: Origins, known: [Text]) -> Bool {
   }
 }
 
-pub spec fn holds(by_text: Map<Text, Origins>, id: Text, chain: Chain, only: Set<Text>?) -> Bool {
+pub spec fn holds(
+  by_text: Map<Text, Origins>,
+  id: Text,
+  chain: Chain,
+  is_wanted: pure fn(Str) -> Bool,
+) -> Bool {
   text = after_steps(chain.steps, id)
-  (only is some(wanted) and not wanted.has(text))
-    or (by_text.get(text) is some(origins) and origins.has(id))
+  if is_wanted(text) { by_text.get(text) is some(origins) and origins.has(id) }
 }
 
-// Returns every text that the chains make of the identifiers, or only some of them. Where several
+// Returns the origins of every wanted text that the chains make of the identifiers. Where several
 // chains take an identifier to the same text, the first is named.
 pub fn origins_by_text(
   known: [Text],
   chains: [Chain],
-  only: Set<Text>? = none,
+  is_wanted: pure fn(Str) -> Bool,
 ) -> Map<Text, Origins> {
   claim holds_only_sound(result, known, chains)
   claim every _, origins in result { is_ordered(origins, known) }
   claim every id in known {
-    every chain in chains { holds(result, id, chain, only) }
+    every chain in chains { holds(result, id, chain, is_wanted) }
   }
 
   var by_text = Map<Text, Origins>()
@@ -195,7 +195,7 @@ pub fn origins_by_text(
     }
 
     invariant every id in known[..at] {
-      every chain in chains { holds(by_text, id, chain, only) }
+      every chain in chains { holds(by_text, id, chain, is_wanted) }
     }
 
     for done, chain in chains {
@@ -206,13 +206,13 @@ pub fn origins_by_text(
       }
 
       invariant every id in known[..at] {
-        every each in chains { holds(by_text, id, each, only) }
+        every each in chains { holds(by_text, id, each, is_wanted) }
       }
 
-      invariant every each in chains[..done] { holds(by_text, original, each, only) }
+      invariant every each in chains[..done] { holds(by_text, original, each, is_wanted) }
 
       text = chain.apply(original)
-      if only is some(wanted) and not wanted.has(text) { continue }
+      if not is_wanted(text) { continue }
 
       edit origins = by_text.get_or_insert(text, Origins())
       if not origins.has(original) {
@@ -241,8 +241,8 @@ pub fn candidates_of(origins: Origins) -> List<Candidate> {
   origins.map((original, chain) => Candidate { original, chain })
 }
 
-fn outcome_of(origins: Origins) -> Outcome {
-  candidates = candidates_of(origins)
+fn outcome_of(take candidates: List<Candidate>, is_placeholder: Bool) -> Outcome {
+  if is_placeholder { return :placeholder(Frozen.of(candidates)) }
   match candidates.size {
     0 => :unmatched
     1 => :recovered(candidates[0])
@@ -250,63 +250,38 @@ fn outcome_of(origins: Origins) -> Outcome {
   }
 }
 
-// Returns the outcome for each of the marked texts.
-pub fn mark(known: [Text], texts: [Text], chains: [Chain]) -> Map<Text, Outcome> {
-  claim every text: Text { result.has(text) == texts.has(text) }
-  claim every text, outcome in result { is_marked(outcome, known, chains, text) }
-
-  var marked = Map<Text, Outcome>()
-  if texts.is_empty() { return marked }
-
-  by_text = origins_by_text(known, chains, only: Set.of(texts))
-  for done, text in texts {
-    invariant every each: Text { marked.has(each) == texts[..done].has(each) }
-    invariant every each, outcome in marked { is_marked(outcome, known, chains, each) }
-
-    candidates = if by_text.get(text) is some(origins) { candidates_of(origins) } else { [] }
-    prove lists_all(candidates, known, chains, text)
-    marked[text] = :placeholder(Frozen.of(candidates))
-  }
-
-  marked
-}
-
-// Returns an outcome for each record, in order. A marked one has the outcome that's given for it.
+// Returns an outcome for each record, in order.
 pub fn match_records(
   known: [Text],
   records: [Text],
   chains: [Chain],
-  marked: Map<Text, Outcome> = Map(),
+  marked: Set<Text> = Set(),
 ) -> List<Outcome> {
   claim result.size == records.size
-  claim every at in 0..records.size {
-    is_right_or_marked(result[at], known, chains, records[at], marked)
-  }
+  claim every row, record in records { (result[row] is :placeholder(_)) == marked.has(record) }
+  claim every row, record in records { is_right(result[row], known, chains, record) }
 
-  by_text = origins_by_text(known, chains)
-  var decided = copy marked
-  var outcomes = List<Outcome>()
+  // A text starts with no candidates, which is right unless some chain leads to it.
+  var outcomes = Map<Text, Outcome>()
   for row, record in records {
-    invariant every text, _ in marked { decided.has(text) }
-    invariant every text, outcome in decided {
-      is_right_or_marked(outcome, known, chains, text, marked)
-    }
+    invariant every each in records[..row] { outcomes.has(each) }
+    invariant every text, outcome in outcomes { outcome == outcome_of([], marked.has(text)) }
 
-    invariant outcomes.size == row
-    invariant every at in 0..row {
-      is_right_or_marked(outcomes[at], known, chains, records[at], marked)
-    }
-
-    if not decided.has(record) {
-      decided[record] = if by_text.get(record) is some(origins) {
-        outcome_of(origins)
-      } else {
-        :unmatched
-      }
-    }
-
-    outcomes.push(decided[record])
+    if not outcomes.has(record) { outcomes[record] = outcome_of([], marked.has(record)) }
   }
 
-  outcomes
+  by_text = origins_by_text(known, chains, text => outcomes.has(text))
+  for text, origins in by_text {
+    invariant every record in records {
+      outcomes.get(record) is some(outcome)
+        and (outcome is :placeholder(_)) == marked.has(record)
+        and (_rest.has(record) or is_right(outcome, known, chains, record))
+    }
+
+    candidates = candidates_of(origins)
+    prove lists_all(candidates, known, chains, text)
+    outcomes[text] = outcome_of(candidates, marked.has(text))
+  }
+
+  records.map(record => outcomes[record])
 }

@@ -156,17 +156,27 @@ pub fn recover(
 
   prove every record in records { placeholders.has(record) or findings.scope.texts.has(record) }
   evidence.Verdict { chains: accepted, rounds } = evidence.accept_chains(known, findings, support)
-  held = placeholders_held(records, placeholders)
-  wider = accepted + evidence.chains_for_marked(known, findings, rounds, held, proof_only(support))
-  outcomes = matching.match_records(known, records, accepted, matching.mark(known, held, wider))
+  marked = placeholders_held(records, placeholders)
+
+  // A marked row may fit a tied chain that `accepted` leaves out, since no other row needs it.
+  // Such chains fit nothing new to the other rows, so all the rows can be matched with one list.
+  chains =
+    accepted + evidence.chains_for_marked(known, findings, rounds, marked, proof_only(support))
+  outcomes = matching.match_records(known, records, chains, Set.of(marked))
+  prove every row in 0..records.size {
+    if not placeholders.has(records[row]) {
+      matching.is_right(outcomes[row], known, accepted, records[row])
+    }
+  } by {
+    matching.right_without_idle_chains(outcomes[row], known, accepted, chains, records[row])
+  }
+
   prove every row in 0..records.size {
     if placeholders.has(records[row]) {
-      held.has(records[row])
-        and matching.is_marked(outcomes[row], known, wider, records[row])
-        and matching.offers_what_fits(outcomes[row], known, wider, records[row])
+      marked.has(records[row])
+        and matching.offers_what_fits(outcomes[row], known, chains, records[row])
     } else {
       findings.scope.texts.has(records[row])
-        and matching.is_right(outcomes[row], known, accepted, records[row])
         and matching.offers_what_fits(outcomes[row], known, accepted, records[row])
     }
   }
@@ -177,7 +187,6 @@ pub fn recover(
         and (each.original == records[row]) == each.chain.steps.is_empty()
     }
   } by {
-    chains = if placeholders.has(records[row]) { wider } else { accepted }
     matching.names_what_happened(each, known, chains, records[row])
   }
 

@@ -114,7 +114,7 @@ pub proof fn names_only_their_kinds(
 pub fn hazards(known: [Text], chains: [Chain]) -> List<Hazard> {
   claim is_exact(result, known, chains)
 
-  by_text = matching.origins_by_text(known, chains)
+  by_text = matching.origins_by_text(known, chains, _ => true)
   var found = List<Hazard>()
   for text, origins in by_text {
     invariant every done, ids in by_text {
