@@ -37,14 +37,15 @@ pub spec fn Findings.is_complete(self, known: [Text]) -> Bool {
     }
 }
 
-pub fn search(known: [Text], records: [Text], kinds: [Kind]) -> Findings {
+// Searches for what could be behind each of the column's distinct texts.
+pub fn search(known: [Text], take texts: List<Text>, kinds: [Kind]) -> Findings {
+  proved require texts.all_distinct(text => text)
   claim never panics except ["deep recursion"]
   claim terminates
-  claim result.scope.texts == Set.of(records).keys() and result.scope.kinds == kinds
-  claim every record in records { result.scope.texts.has(record) }
+  claim result.scope.texts == old texts and result.scope.kinds == kinds
   claim result.is_complete(known) and result.is_traced(known)
 
-  scope = Scope { texts: Set.of(records).keys(), kinds }
+  scope = Scope { texts, kinds }
   traces = tracing.find_suspects(known, scope.texts, scope)
   families = assembly.families_for(traces.useful, scope.texts, scope)
   proof assembly.families_suffice(families, traces.useful, known, scope.texts, scope)

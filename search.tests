@@ -3,8 +3,7 @@ fn chains_of(family: Family) -> List<Chain> {
 }
 
 test "each distinct text lists the identifiers that could be behind it" {
-  findings =
-    search(["00123", "12399", "123", "777"], ["123", "8", "123"], [:lost_zeros, :truncation])
+  findings = search(["00123", "12399", "123", "777"], ["123", "8"], [:lost_zeros, :truncation])
   expect findings.traces.clues.map(clue => clue.text) == ["123", "8"]
   expect findings.traces.clues.map(clue => clue.suspects.sorted()) == [[0, 1, 2], []]
 }

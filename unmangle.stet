@@ -147,22 +147,16 @@ pub fn recover(
 
   claim warning.names_only(result.vulnerable, kinds)
 
-  // Leaving rows out copies the others, which a call with no placeholders shouldn't pay for.
-  findings = if placeholders.is_empty() {
-    search.search(known, records, kinds)
-  } else {
-    search.search(known, without_placeholders(records, placeholders), kinds)
-  }
-
+  Texts { unmarked, marked } = distinct_texts(records, placeholders)
+  findings = search.search(known, unmarked, kinds)
   prove every record in records { placeholders.has(record) or findings.scope.texts.has(record) }
   evidence.Verdict { chains: accepted, rounds } = evidence.accept_chains(known, findings, support)
-  marked = placeholders_held(records, placeholders)
 
   // A marked row may fit a tied chain that `accepted` leaves out, since no other row needs it.
   // Such chains fit nothing new to the other rows, so all the rows can be matched with one list.
-  chains =
-    accepted + evidence.chains_for_marked(known, findings, rounds, marked, proof_only(support))
-  outcomes = matching.match_records(known, records, chains, Set.of(marked))
+  chains = accepted
+    + evidence.chains_for_marked(known, findings, rounds, marked.keys(), proof_only(support))
+  outcomes = matching.match_records(known, records, chains, marked)
   prove every row in 0..records.size {
     if not placeholders.has(records[row]) {
       matching.is_right(outcomes[row], known, accepted, records[row])
@@ -196,23 +190,30 @@ pub fn recover(
   Report { outcomes, accepted, vulnerable }
 }
 
-fn without_placeholders(records: [Text], placeholders: [Text]) -> List<Text> {
-  claim result == records.filter(record => not placeholders.has(record))
-
-  named = Set.of(placeholders)
-  records.filter(record => not named.has(record))
+// A column's texts, each once.
+data Texts {
+  // The evidence, in the order of the rows.
+  unmarked: List<Text>,
+  // The placeholders that some row holds.
+  marked: Set<Text>,
 }
 
-// Returns each placeholder that some row holds, once.
-fn placeholders_held(records: [Text], placeholders: [Text]) -> List<Text> {
-  claim result.all_distinct(text => text)
+fn distinct_texts(records: [Text], placeholders: [Text]) -> Texts {
+  claim result.unmarked == Set.of(records.filter(record => not placeholders.has(record))).keys()
   claim every text: Text {
-    result.has(text) == (records.has(text) and placeholders.has(text))
+    result.marked.has(text) == (records.has(text) and placeholders.has(text))
   }
 
-  if placeholders.is_empty() { return [] }
+  // Leaving rows out copies the others, which a call with no placeholders shouldn't pay for.
+  if placeholders.is_empty() {
+    return Texts { unmarked: Set.of(records).keys(), marked: Set() }
+  }
+
   named = Set.of(placeholders)
-  Set.of(records.filter(record => named.has(record))).keys()
+  Texts {
+    unmarked: Set.of(records.filter(record => not named.has(record))).keys(),
+    marked: Set.of(records.filter(record => named.has(record))),
+  }
 }
 
 // Returns the identifiers that a spreadsheet's or a script's defaults would change. It needs no

@@ -114,6 +114,11 @@ test "only the kinds that were asked for are used" {
   expect summary(recover(["00123", "7"], ["123", "7"], []).outcomes) == ["?", "7"]
 }
 
+test "each text counts once, either as evidence or as marked" {
+  texts = distinct_texts(["123", "0", "8", "123", "0"], ["n/a", "0"])
+  expect texts == Texts { unmarked: ["123", "8"], marked: Set.of(["0"]) }
+}
+
 test "either list may be empty" {
   expect recovered([], ["123"]) == ["?"]
   expect recovered(["00123"], []).is_empty()
