@@ -56,11 +56,34 @@ pub fn recover(
   claim never panics except ["deep recursion"]
   claim terminates
 
+  // -- The accepted chains --
+
+  // Only chains that the rules accept are listed.
+  claim every chain in result.accepted { column.accepts(chain.steps) }
+
+  // A few stray records never bring in a cut or a rounding after the first round.
+  claim every chain in result.accepted { not column.rests_on_strays(chain.steps) } by {
+    acceptance.strays_bring_in_nothing(column, chain.steps)
+  }
+
+  // -- Which identifiers a row is offered --
+
+  // Each row has an outcome, and is marked just when it holds a placeholder.
   claim result.outcomes.size == records.size
   claim every row in 0..records.size {
     (result.outcomes[row] is :placeholder(_)) == placeholders.has(records[row])
   }
 
+  // A row, marked or not, is offered just the identifiers that some accepted chain turns into it,
+  // even one that's left out as redundant.
+  claim every row in 0..records.size {
+    every id in known {
+      matching.offers(result.outcomes[row], id) == column.allows(id, records[row])
+    }
+  }
+
+  // An unmarked row is recovered if one identifier fits, ambiguous if several do, and else
+  // unmatched.
   claim every row in 0..records.size {
     placeholders.has(records[row])
       or matching.is_right(result.outcomes[row], known, result.accepted, records[row])
@@ -81,20 +104,6 @@ pub fn recover(
     }
   }
 
-  // Only chains that the rules accept are used. And though some of those are left out as redundant,
-  // a row, marked or not, is offered every identifier that any of them turns into it.
-  claim every chain in result.accepted { column.accepts(chain.steps) }
-  claim every row in 0..records.size {
-    every id in known {
-      matching.offers(result.outcomes[row], id) == column.allows(id, records[row])
-    }
-  }
-
-  // A few stray records never bring in a cut or a rounding after the first round.
-  claim every chain in result.accepted { not column.rests_on_strays(chain.steps) } by {
-    acceptance.strays_bring_in_nothing(column, chain.steps)
-  }
-
   // If the whole column made one trip, each record is offered its true identifier, and is never
   // recovered as another.
   claim every row in 0..records.size {
@@ -106,18 +115,20 @@ pub fn recover(
     }
   }
 
-  // A recovery can be checked by applying its chain.
-  claim every row in 0..records.size {
-    if result.outcomes[row] is :recovered(found) {
-      if found.chain.apply(found.original) returns text { text == records[row] }
-    }
-  }
-
   // A record that is a known identifier is never lost, or turned into another one.
   claim every row in 0..records.size {
     if known.has(records[row]) {
       matching.offers(result.outcomes[row], records[row])
         and if result.outcomes[row] is :recovered(found) { found.original == records[row] }
+    }
+  }
+
+  // -- The steps that come with an identifier --
+
+  // A recovery can be checked by applying its chain.
+  claim every row in 0..records.size {
+    if result.outcomes[row] is :recovered(found) {
+      if found.chain.apply(found.original) returns text { text == records[row] }
     }
   }
 
@@ -132,17 +143,19 @@ pub fn recover(
     }
   }
 
-  // No kind of damage is used that wasn't asked for.
+  // -- The warning --
+
+  // It has every change that the accepted chains and the defaults would make, and no other.
+  claim if warning.usual_chains(kinds) returns usual {
+    warning.is_exact(result.vulnerable, known, result.accepted + usual)
+  }
+
+  // -- The kinds of damage --
+
+  // No kind is used that wasn't asked for.
   claim every chain in result.accepted { damage.are_of(chain.steps, kinds) }
   claim every outcome in result.outcomes {
     every each in matching.offered(outcome) { damage.are_of(each.chain.steps, kinds) }
-  }
-
-  claim warning.warns_of_all(result.vulnerable, known, result.accepted)
-
-  // The warning is of just what the accepted chains and the defaults would do.
-  claim if warning.usual_chains(kinds) returns usual {
-    warning.is_exact(result.vulnerable, known, result.accepted + usual)
   }
 
   claim warning.names_only(result.vulnerable, kinds)
