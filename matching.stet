@@ -180,7 +180,7 @@ pub fn origins_by_text(
   chains: [Chain],
   is_wanted: pure fn(Str) -> Bool,
 ) -> Map<Text, Origins> {
-  claim holds_only_sound(result, known, chains)
+  claim holds_only_sound(result, known, chains) and every text, _ in result { is_wanted(text) }
   claim every _, origins in result { is_ordered(origins, known) }
   claim every id in known {
     every chain in chains { holds(result, id, chain, is_wanted) }

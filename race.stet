@@ -42,12 +42,13 @@ pub spec fn leads(
 // column speaks against.
 pub fn best_chains(
   known: [Text],
-  clues: [Clue],
+  take course: List<Clue>,
   families: [Family],
   routes: Routes,
   min_score: Int,
   lossy_min_score: Int,
 ) -> Winners {
+  spec clues = old course
   proved require is_indexed(families, clues, known), min_score >= 1
   proved require is_routed(families, clues, routes, known)
   proved require clues.all_distinct(clue => clue.text)
@@ -65,14 +66,14 @@ pub fn best_chains(
   }
 
   // A miss has to try all of a clue's suspects, so the clues with the fewest come first.
-  course = clues.sorted_by(clue => clue.suspects.size)
+  course.sort_by(clue => clue.suspects.size)
 
   // The chains race through the clues, and a miss costs a lap. Those that finish first have the
   // fewest misses, and a poor chain never sees most of the column.
   var runners = List.filled(families.size, Runner {}), winners = List<Family>()
-  var pool = ChoicePool(), cache = DateCache(clues.map(clue => clue.text))
-  hurdle_lap = lap_for_hurdles(families, clues.size)
-  for lap in 0..clues.size - min_score + 1 {
+  var pool = ChoicePool(), cache = DateCache(course.map(clue => clue.text))
+  hurdle_lap = lap_for_hurdles(families, course.size)
+  for lap in 0..course.size - min_score + 1 {
     invariant runners.size == families.size and every clue in course { cache.texts.has(clue.text) }
     invariant every at, family in families {
       runners[at].keeps_up(lap, family, known, course, lossy_min_score)
@@ -104,7 +105,7 @@ pub fn best_chains(
         }
       }
 
-      if clues.size - lap < lossy_min_score and family.is_lossy() {
+      if course.size - lap < lossy_min_score and family.is_lossy() {
         proof drops_out(runners[at], lap, family, known, course, lossy_min_score)
         continue
       }
@@ -116,7 +117,7 @@ pub fn best_chains(
     if not winners.is_empty() {
       prove is_among(winners[0].chains[0], families)
         and misses(winners[0].chains[0], known, clues) == lap
-      return Winners { families: winners, score: clues.size - lap }
+      return Winners { families: winners, score: course.size - lap }
     }
   }
 

@@ -161,29 +161,24 @@ pub fn recover(
   claim warning.names_only(result.vulnerable, kinds)
 
   Texts { unmarked, marked } = distinct_texts(records, placeholders)
-  findings = search.search(known, unmarked, kinds)
-  prove every record in records { placeholders.has(record) or findings.scope.texts.has(record) }
-  evidence.Verdict { chains: accepted, rounds } = evidence.accept_chains(known, findings, support)
-
-  // A marked row may fit a tied chain that `accepted` leaves out, since no other row needs it.
-  // Such chains fit nothing new to the other rows, so all the rows can be matched with one list.
-  chains = accepted
-    + evidence.chains_for_marked(known, findings, rounds, marked.keys(), proof_only(support))
-  outcomes = matching.match_records(known, records, chains, marked)
+  prove every record in records { placeholders.has(record) or column.texts.has(record) }
+  ChosenChains { accepted, for_all_rows } =
+    choose_chains(known, unmarked, marked.keys(), kinds, support)
+  outcomes = matching.match_records(known, records, for_all_rows, marked)
   prove every row in 0..records.size {
     if not placeholders.has(records[row]) {
       matching.is_right(outcomes[row], known, accepted, records[row])
     }
   } by {
-    matching.right_without_idle_chains(outcomes[row], known, accepted, chains, records[row])
+    matching.right_without_idle_chains(outcomes[row], known, accepted, for_all_rows, records[row])
   }
 
   prove every row in 0..records.size {
     if placeholders.has(records[row]) {
       marked.has(records[row])
-        and matching.offers_what_fits(outcomes[row], known, chains, records[row])
+        and matching.offers_what_fits(outcomes[row], known, for_all_rows, records[row])
     } else {
-      findings.scope.texts.has(records[row])
+      column.texts.has(records[row])
         and matching.offers_what_fits(outcomes[row], known, accepted, records[row])
     }
   }
@@ -194,7 +189,7 @@ pub fn recover(
         and (each.original == records[row]) == each.chain.steps.is_empty()
     }
   } by {
-    matching.names_what_happened(each, known, chains, records[row])
+    matching.names_what_happened(each, known, for_all_rows, records[row])
   }
 
   warned_of = accepted + warning.usual_chains(kinds)
@@ -223,10 +218,43 @@ fn distinct_texts(records: [Text], placeholders: [Text]) -> Texts {
   }
 
   named = Set.of(placeholders)
-  Texts {
-    unmarked: Set.of(records.filter(record => not named.has(record))).keys(),
-    marked: Set.of(records.filter(record => named.has(record))),
+  var marked = Set<Text>()
+  for record in records {
+    if named.has(record) { marked.add(record) }
   }
+
+  Texts { unmarked: Set.of(records.filter(record => not named.has(record))).keys(), marked }
+}
+
+data ChosenChains {
+  // What the report lists, which is enough for the unmarked rows.
+  accepted: List<Chain>,
+  // The same, and then the tied chains that only a marked row needs.
+  for_all_rows: List<Chain>,
+}
+
+// This is a function of its own so that the findings are freed before the rows are matched.
+fn choose_chains(
+  known: [Text],
+  take unmarked: List<Text>,
+  take marked: List<Text>,
+  kinds: [Kind],
+  support: Support,
+) -> ChosenChains {
+  spec column = acceptance.Column { known, texts: old unmarked, kinds, support }
+  proved require unmarked.all_distinct(text => text), marked.all_distinct(text => text)
+  claim never panics except ["deep recursion"]
+  claim terminates
+  claim result.accepted.size >= 1 and result.accepted[0].steps.is_empty()
+  claim result.accepted.is_prefix_of(result.for_all_rows)
+  claim evidence.are_enough_for(result.accepted, column, column.texts)
+  claim evidence.are_enough_for(result.for_all_rows, column, column.texts)
+  claim evidence.are_enough_for(result.for_all_rows, column, old marked)
+
+  findings = search.search(known, unmarked, kinds)
+  evidence.Verdict { chains, rounds } = evidence.accept_chains(known, findings, support)
+  tied = evidence.chains_for_marked(known, findings, rounds, marked, proof_only(support))
+  ChosenChains { accepted: chains, for_all_rows: chains + tied }
 }
 
 // Returns the identifiers that a spreadsheet's or a script's defaults would change. It needs no

@@ -116,13 +116,20 @@ pub fn hazards(known: [Text], chains: [Chain]) -> List<Hazard> {
 
   by_text = matching.origins_by_text(known, chains, _ => true)
   var found = List<Hazard>()
-  for text, origins in by_text {
-    invariant every done, ids in by_text {
-      _rest.has(done) or every id, _ in ids { id == done or warns_of(found, id, done) }
+  spec entries = by_text.entry_list()
+  spec var done = 0
+
+  // Taking the entries frees each one as its hazard is made, when memory is at its peak.
+  for text, origins in take by_text {
+    invariant every entry in entries[..done] {
+      every id, _ in entry.value { id == entry.key or warns_of(found, id, entry.key) }
     }
 
-    invariant every hazard in found { by_text.has(hazard.text) and not _rest.has(hazard.text) }
+    invariant every hazard in found {
+      any entry in entries[..done] { entry.key == hazard.text }
+    }
 
+    spec done += 1
     if origins.any((original, _) => original != text) {
       hazard = Hazard { text, candidates: matching.candidates_of(origins) }
       prove is_real(hazard, known, chains)
