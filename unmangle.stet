@@ -161,7 +161,8 @@ pub fn recover(
   claim warning.names_only(result.vulnerable, kinds)
 
   Texts { unmarked, marked } = distinct_texts(records, placeholders)
-  prove every record in records { placeholders.has(record) or column.texts.has(record) }
+  spec texts = unmarked
+  prove every record in records { placeholders.has(record) or texts.has(record) }
   ChosenChains { accepted, for_all_rows } =
     choose_chains(known, unmarked, marked.keys(), kinds, support)
   outcomes = matching.match_records(known, records, for_all_rows, marked)
@@ -178,7 +179,7 @@ pub fn recover(
       marked.has(records[row])
         and matching.offers_what_fits(outcomes[row], known, for_all_rows, records[row])
     } else {
-      column.texts.has(records[row])
+      texts.has(records[row])
         and matching.offers_what_fits(outcomes[row], known, accepted, records[row])
     }
   }
@@ -190,6 +191,14 @@ pub fn recover(
     }
   } by {
     matching.names_what_happened(each, known, for_all_rows, records[row])
+  }
+
+  // The first chain has no steps, so it takes a known identifier to itself.
+  prove every row in 0..records.size {
+    if known.has(records[row]) { matching.offers(outcomes[row], records[row]) }
+  } by {
+    prove damage.after_steps(accepted[0].steps, records[row]) == records[row]
+    prove matching.fits(records[row], for_all_rows, records[row])
   }
 
   warned_of = accepted + warning.usual_chains(kinds)
@@ -208,6 +217,7 @@ data Texts {
 
 fn distinct_texts(records: [Text], placeholders: [Text]) -> Texts {
   claim result.unmarked == Set.of(records.filter(record => not placeholders.has(record))).keys()
+  claim every record in records { placeholders.has(record) or result.unmarked.has(record) }
   claim every text: Text {
     result.marked.has(text) == (records.has(text) and placeholders.has(text))
   }
