@@ -11,6 +11,14 @@ test "any five-digit record shows a year, so an unknown number can come back as 
   ]
 }
 
+test "an unused gene name puts an intact number in doubt, unless dates are left out" {
+  known: List<Text> = ["10001", "17412", "SEPT2"]
+  expect recovered(known, known[..2]) == ["10001", "17412|SEPT2"]
+
+  kinds = Kind.all.filter(kind => kind != :date_conversion)
+  expect summary(recover(known, known[..2], kinds).outcomes) == known[..2]
+}
+
 test "rows that all became one text count once" {
   known = List.filled_by(100, at => "{400_000_000_000 + at}")
   records = known[..50] + List.filled(50, "4E+11")
@@ -42,4 +50,8 @@ test "some spellings aren't read as numbers" {
   expect warnings(hazards) == ["007 > 7"]
   expect with_chain(hazards[0].candidates[0]) == "007: zeros lost"
   expect recovered(["123456789012"], ["1,23457E+11"]) == ["?"]
+}
+
+test "the General format leaves a long fraction alone" {
+  expect find_vulnerable(["1.1234567890123"], Kind.all).is_empty()
 }
