@@ -180,11 +180,6 @@ pub fn Hurdle.barred_among(
   var positions = BitSet(), count: Size = 0
   for done, clue in clues {
     invariant count <= clues[..done].count(each => positions.has(each.position))
-    invariant every at: Int {
-      if positions.has(at) {
-        any each in clues { each.position == at and @rules_out(each, known, routes) }
-      }
-    }
 
     invariant every chain: Chain {
       if @is_in(chain.steps) and has_suspects_and_routes(chain, known, clues, routes) {

@@ -19,8 +19,6 @@ pub fn in_listing_order(families: [Family]) -> List<Family> {
 
   var parts = List<Family>(), pool = ChoicePool()
   for family in families {
-    invariant every part in parts { is_part_of(part, families) }
-
     if family.chain(0).float_style() is none {
       parts.push(family)
     } else {

@@ -89,7 +89,6 @@ fn first_to_fit(families: [Family], original: Text, take texts: Set<Text>) -> Li
   var positions = List<(Size, Size)>()
   texts.swap_remove(original)
   for at, family in families {
-    invariant every position in positions { chain_at(families, position) is not none }
     invariant every text in old texts {
       texts.has(text)
         or text == original

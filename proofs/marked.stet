@@ -133,6 +133,7 @@ proof fn winners_have_stand_ins(
       }
     }
   } by {
+    // None of its steps was ruled out of the search.
     prove every step in steps { not round.is_lost_with(step, column.known, findings) }
   }
 
